@@ -1,0 +1,24 @@
+// Small values that the rules' tests are built from.
+import time
+import ./days { Day, Season }
+import ./garment { Details, Garment, Id }
+import ./kinds { Kind, Occasion, Weather }
+
+pub fn day(date: Str) -> Day {
+  (time.Date.parse(date) else panic("that's no date")).day_number()
+}
+
+// A piece that suits every day, and is washed as often as is usual for its kind.
+pub fn anytime(kind: Kind) -> Details {
+  Details {
+    name: kind.label,
+    kind,
+    color: :navy,
+    wears_per_wash: kind.usual_wears,
+    seasons: Season.all.list(),
+    weathers: Weather.all.list(),
+    occasions: Occasion.all.list(),
+  }
+}
+
+pub fn piece(id: Id, kind: Kind) -> Garment { Garment { id, details: anytime(kind) } }

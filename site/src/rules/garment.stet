@@ -1,0 +1,69 @@
+// One piece of clothing, and what can be said about it without looking at the log.
+import ./days { Day, Season }
+import ./fabric { Color, Pattern }
+import ./kinds { Kind, Occasion, Weather }
+
+pub type Id = Int
+pub type Money = Decimal(2)
+pub type Price = Money where 0 <= it, "A price can't be negative."
+pub type WearLimit = Int where 1 <= it
+
+// All that the owner says about a garment.
+pub data Details {
+  name: Text,
+  kind: Kind,
+  color: Color,
+  pattern: Pattern = :plain,
+  price: Price? = none,
+  owned_since: Day? = none,           // This is none if she had it before the log began.
+  wears_per_wash: WearLimit? = none,  // This is none if it never goes in the laundry.
+  seasons: List<Season>,
+  weathers: List<Weather>,
+  occasions: List<Occasion>,
+}
+
+// The days between a removal and a change of heart. The garment is back on `until`.
+pub data Absence { from: Day, until: Day }
+
+pub data Garment {
+  key id: Id,
+  details: Details,
+  removed_on: Day? = none,
+  absences: List<Absence> = [],
+}
+
+pub fn Garment.is_removed(self) -> Bool { @removed_on is not none }
+
+pub fn Garment.is_owned(self, day: Day) -> Bool {
+  claim if @details.owned_since is some(since) and day < since { not result }
+  claim if @removed_on is some(removed) and day >= removed { not result }
+
+  (@details.owned_since else day) <= day
+    and not (@removed_on is some(removed) and removed <= day)
+    and not @absences.any(absence => absence.from <= day < absence.until)
+}
+
+pub fn Garment.is_in_season(self, season: Season) -> Bool { @details.seasons.has(season) }
+
+pub fn Garment.suits(self, weather: Weather, occasion: Occasion) -> Bool {
+  @details.weathers.has(weather) and @details.occasions.has(occasion)
+}
+
+// `wears` counts the wears since its last wash.
+pub fn Garment.is_dirty_after(self, wears: Int) -> Bool {
+  @details.wears_per_wash is some(limit) and wears >= limit
+}
+
+// This is none if the price isn't known, or if the garment hasn't been worn.
+pub fn Garment.cost_per_wear(self, wears: Int) -> Money? {
+  claim (result is none) == (@details.price is none or wears < 1)
+
+  // It's right to the nearest cent.
+  claim if result is some(cost) and @details.price is some(price) {
+    -wears <= 2 * (cost.units * wears - price.units) <= wears
+  }
+
+  price: Money = try @details.price
+  if wears < 1 { return none }
+  price.div(wears, :half_up)
+}
