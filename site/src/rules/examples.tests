@@ -3,6 +3,8 @@ import time
 import ./days { Day, Season }
 import ./garment { Details, Garment, Id }
 import ./kinds { Kind, Occasion, Weather }
+import ./log { Entry }
+import ./wardrobe { Wardrobe }
 
 pub fn day(date: Str) -> Day {
   (time.Date.parse(date) else panic("that's no date")).day_number()
@@ -22,3 +24,14 @@ pub fn anytime(kind: Kind) -> Details {
 }
 
 pub fn piece(id: Id, kind: Kind) -> Garment { Garment { id, details: anytime(kind) } }
+
+pub fn wardrobe_of(kinds: [Kind]) -> Wardrobe {
+  var wardrobe = Wardrobe()
+  for kind in kinds { _ = wardrobe.add(anytime(kind)) }
+  wardrobe
+}
+
+// A mild day at work.
+pub fn wearing(day: Day, worn: List<Id>, is_laundry_day: Bool = false) -> Entry {
+  Entry { day, weather: :mild, occasion: :work, worn, is_laundry_day }
+}

@@ -1,0 +1,91 @@
+// The daily log, and what it says about which clothes are clean.
+import json { Json }
+import ./days { Day }
+import ./garment { Garment, Id }
+import ./kinds { Occasion, Weather }
+
+// One day. It may have no outfit, as when only the laundry was noted.
+pub data Entry {
+  key day: Day,
+  weather: Weather,
+  occasion: Occasion,
+  worn: List<Id> = [],
+  is_laundry_day: Bool = false,
+}
+
+pub fn Entry.has_outfit(self) -> Bool { not @worn.is_empty() }
+
+// The entries are in order, and no day has two.
+pub type Log { pub readonly entries: List<Entry> = [] }
+  claim every later in 1..@entries.size { @entries[later - 1].day < @entries[later].day }
+
+pub Log is Json
+
+pub fn Log.new() -> Log { Log {} }
+
+// Where the day's entry is, or would go.
+fn Log.place_of(self, day: Day) -> Size {
+  claim result <= @entries.size
+  claim every i, entry in @entries { (entry.day < day) == (i < result) }
+
+  @entries.partition_point(entry => entry.day < day)
+}
+
+// All that had happened by the morning of `day`.
+pub fn Log.before(self, day: Day) -> [Entry] {
+  claim result == @entries[..result.size]
+  claim every i, entry in @entries { (entry.day < day) == (i < result.size) }
+
+  @entries[..@place_of(day)]
+}
+
+pub fn Log.on(self, day: Day) -> Entry? {
+  claim if result is some(found) { found.day == day and @entries.has(found) }
+  claim every entry in @entries {
+    if entry.day == day { result == entry }
+  }
+
+  entry = try @entries.get(@place_of(day))
+  if entry.day == day { entry } else { none }
+}
+
+// Writes a day's entry, in place of any that it had.
+pub fn Log.put(edit self, take entry: Entry) {
+  claim @entries.has(entry)
+  claim every other in old @entries { other.day == entry.day or @entries.has(other) }
+  claim every other in @entries { other == entry or (old @entries).has(other) }
+
+  at = @place_of(entry.day)
+  if at < @entries.size and @entries[at].day == entry.day {
+    @entries[at] = entry
+  } else {
+    @entries.insert(at, entry)
+  }
+}
+
+// How often a garment has been worn since it was last washed, on the morning after `history`. A
+// laundry day washes everything but what she has on, so that day's wear is the first to count.
+pub fn wears_since_wash(history: [Entry], id: Id) -> Int {
+  last_wash = history.find_last_where(entry => entry.is_laundry_day) else 0
+  history[last_wash..].count(entry => entry.worn.has(id))
+}
+
+pub fn is_dirty(history: [Entry], garment: Garment) -> Bool {
+  // A garment that's worn up to its limit stays dirty until there's a later laundry day.
+  claim every from in 0..history.size {
+    if every i in from + 1..history.size { not history[i].is_laundry_day }
+        and garment.details.wears_per_wash is some(limit)
+        and history[from..].count(entry => entry.worn.has(garment.id)) >= limit {
+      result
+    }
+  }
+
+  // One that hasn't been worn since some laundry day is clean.
+  claim every from, wash in history {
+    if wash.is_laundry_day and not history[from..].any(entry => entry.worn.has(garment.id)) {
+      not result
+    }
+  }
+
+  garment.is_dirty_after(wears_since_wash(history, garment.id))
+}

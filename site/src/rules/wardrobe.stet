@@ -1,0 +1,123 @@
+// Everything that's saved: the clothes, the log and a few settings.
+import json { Json }
+import ./days { Day, Hemisphere, Season, season_of, weekday_of }
+import ./garment { Absence, Details, Garment, Id }
+import ./log { Entry, Log }
+
+pub data Settings {
+  currency: Text = "USD",
+  hemisphere: Hemisphere = :north,
+  workdays: List<Int> = [1, 2, 3, 4, 5],  // Monday is 1.
+}
+
+pub fn Settings.is_workday(self, day: Day) -> Bool { @workdays.has(weekday_of(day)) }
+
+pub fn Settings.season(self, day: Day) -> Season { season_of(day, @hemisphere) }
+
+pub type Wardrobe {
+  pub readonly garments: List<Garment>,
+  pub readonly log: Log,
+  pub readonly settings: Settings,
+}
+  // A garment's id is its place in the list, which it keeps even after it's removed.
+  claim every i, garment in @garments { garment.id == i }
+  // So every piece of every outfit can always be looked up.
+  claim every entry in @log.entries {
+    every id in entry.worn { 0 <= id < @garments.size }
+  }
+
+pub Wardrobe is Json
+
+pub type Refusal = not_owned(Id) | worn_earlier(Day)
+
+pub fn Wardrobe.new() -> Wardrobe { Wardrobe { garments: [], log: Log(), settings: Settings {} } }
+
+pub fn Wardrobe.configure(edit self, take settings: Settings) { @settings = settings }
+
+// The garments that haven't been removed.
+pub fn Wardrobe.kept(self) -> List<Garment> {
+  @garments.filter(garment => not garment.is_removed())
+}
+
+pub fn Wardrobe.pieces(self, ids: [Id]) -> List<Garment> { ids.map(id => @garments[id]) }
+
+pub fn Wardrobe.add(edit self, take details: Details) -> Id {
+  claim @garments == old @garments + [Garment { id: result, details }]
+  claim identical(@log, old @log)
+
+  id = @garments.size
+  @garments.push(Garment { id, details })
+  id
+}
+
+// Fails if the log has the garment worn before the day that she now says she got it.
+pub fn Wardrobe.describe(edit self, id: Id, take details: Details) {
+  claim identical(@log, old @log)
+  claim if fails { identical(self, old self) } else { @garments[id].details == details }
+
+  if details.owned_since is some(since)
+      and @log.before(since).first_where(entry => entry.worn.has(id)) is some(first) {
+    fail Refusal.worn_earlier(first.day)
+  }
+
+  @garments[id].details = details
+}
+
+// The garment isn't hers from `today` on. Removing it a second time changes nothing.
+pub fn Wardrobe.remove(edit self, id: Id, today: Day) {
+  claim @garments[id].is_removed()
+  claim if not old @garments[id].is_removed() { not @garments[id].is_owned(today) }
+
+  // Every past outfit has the same pieces, and each of those looks as it did.
+  claim identical(@log, old @log)
+  claim every i, was in old @garments { @garments[i].details == was.details }
+  claim every i, was in old @garments { i == id or @garments[i] == was }
+
+  // It was hers on just the same earlier days, so its history stands too.
+  claim every day: Day {
+    day >= today or @garments[id].is_owned(day) == old @garments[id].is_owned(day)
+  }
+
+  if not @garments[id].is_removed() { @garments[id].removed_on = today }
+}
+
+// The garment is hers again from `today`, and the days while it was gone are remembered.
+pub fn Wardrobe.bring_back(edit self, id: Id, today: Day) {
+  claim not @garments[id].is_removed()
+  claim identical(@log, old @log)
+  claim every day: Day {
+    day >= today or @garments[id].is_owned(day) == old @garments[id].is_owned(day)
+  }
+
+  removed = @garments[id].removed_on else return
+  if removed < today {
+    @garments[id].absences.push(Absence { from: removed, until: today })
+  }
+
+  @garments[id].removed_on = none
+}
+
+// The day's entry. If it has none, this guesses that the weather has held.
+pub fn Wardrobe.entry_on(self, day: Day) -> Entry {
+  @log.on(day) else Entry {
+    day,
+    weather: @log.before(day).last()?.weather else :mild,
+    occasion: if @settings.is_workday(day) { :work } else { :casual },
+  }
+}
+
+// Saves a day. A piece can join its outfit only if she owned it then, but one that's there can
+// stay.
+pub fn Wardrobe.record(edit self, take entry: Entry) {
+  claim identical(@garments, old @garments)
+  claim if fails { identical(self, old self) } else { @log.entries.has(entry) }
+  claim every other in old @log.entries { other.day == entry.day or @log.entries.has(other) }
+
+  already_worn = @entry_on(entry.day).worn
+  for id in entry.worn {
+    garment = @garments.get(id) else fail Refusal.not_owned(id)
+    if not (garment.is_owned(entry.day) or already_worn.has(id)) { fail Refusal.not_owned(id) }
+  }
+
+  @log.put(entry)
+}

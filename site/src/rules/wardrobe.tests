@@ -1,0 +1,48 @@
+import ./examples { anytime, day, wardrobe_of, wearing }
+
+test "a removed garment stays in its outfits, but can't join a later one" {
+  var wardrobe = wardrobe_of([:shirt, :jeans])
+  wardrobe.record(wearing(5, [0, 1]))
+  wardrobe.remove(0, 5)
+  expect wardrobe.pieces(wardrobe.entry_on(5).worn).map(it => it.details.name) == ["Shirt", "Jeans"]
+  expect wardrobe.kept().map(it => it.id) == [1]
+  expect wardrobe.record(wearing(6, [0])) fails :not_owned(0)
+
+  // Its last day can still be corrected, and so can an earlier one.
+  wardrobe.record(wearing(5, [0], is_laundry_day: true))
+  wardrobe.record(wearing(4, [0]))
+}
+
+test "a garment that's brought back wasn't owned while it was gone" {
+  var wardrobe = wardrobe_of([:shirt])
+  wardrobe.remove(0, 5)
+  wardrobe.remove(0, 6)
+  wardrobe.bring_back(0, 7)
+  expect [4, 5, 6, 7].filter(day => wardrobe.garments[0].is_owned(day)) == [4, 7]
+}
+
+test "a garment can't have been bought after it was worn" {
+  var wardrobe = wardrobe_of([:shirt])
+  wardrobe.record(wearing(5, [0]))
+  expect wardrobe.describe(0, Details { ..anytime(:shirt), owned_since: 6 }) fails :worn_earlier(5)
+  wardrobe.describe(0, Details { ..anytime(:shirt), owned_since: 5 })
+}
+
+test "a new day starts with the last weather, and with work on a workday" {
+  var wardrobe = wardrobe_of([])
+  (friday, saturday) = (day("2027-01-08"), day("2027-01-09"))
+  expect wardrobe.entry_on(friday) == Entry { day: friday, weather: :mild, occasion: :work }
+  wardrobe.record(Entry { day: friday, weather: :cold, occasion: :work })
+  expect wardrobe.entry_on(saturday) == Entry { day: saturday, weather: :cold, occasion: :casual }
+}
+
+test "saved text that breaks the wardrobe's rules isn't loaded" {
+  var wardrobe = wardrobe_of([:shirt])
+  wardrobe.record(wearing(5, [0]))
+  wardrobe.record(wearing(6, []))
+  saved = json.encode(wardrobe)
+  expect json.try_decode<Wardrobe>(saved) == wardrobe
+  for (good, bad) in [(`"worn":[0]`, `"worn":[1]`), (`"day":6`, `"day":5`), (`"id":0`, `"id":3`)] {
+    expect json.try_decode<Wardrobe>(saved.replace(good, bad)) is none
+  }
+}
