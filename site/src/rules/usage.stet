@@ -1,0 +1,128 @@
+// What became of a garment on each day of the log, and how often it was worn or passed over.
+import ./days { Day }
+import ./garment { Garment }
+import ./log { Entry, is_dirty, wears_since_wash }
+import ./wardrobe { Settings, Wardrobe }
+
+pub table Fate  | label: Str {
+  worn          | "Worn"
+  passed_over   | "Passed over"
+  dirty         | "In the laundry"
+  unsuited      | "Wrong weather or occasion"
+  out_of_season | "Out of season"
+  not_owned     | "Not yours then"
+  no_outfit     | "No outfit logged"
+}
+
+// Why a garment couldn't be chosen on the entry's day, or none if it was clean and suitable.
+pub fn obstacle(garment: Garment, entry: Entry, settings: Settings, is_clean: Bool) -> Fate? {
+  if not garment.is_owned(entry.day) { return :not_owned }
+  if not garment.is_in_season(settings.season(entry.day)) { return :out_of_season }
+  if not is_clean { return :dirty }
+  if not garment.suits(entry.weather, entry.occasion) { return :unsuited }
+  none
+}
+
+fn fate(garment: Garment, entry: Entry, settings: Settings, is_clean: Bool) -> Fate {
+  if entry.worn.has(garment.id) { return :worn }
+  if not entry.has_outfit() { return :no_outfit }
+  obstacle(garment, entry, settings, is_clean) else :passed_over
+}
+
+// The brief's rule, for the entry at one place in the log.
+spec fn was_passed_over(wardrobe: Wardrobe, garment: Garment, at: Int) -> Bool {
+  entry = wardrobe.log.entries[at]
+  entry.has_outfit()
+    and not entry.worn.has(garment.id)
+    and garment.is_owned(entry.day)
+    and garment.details.seasons.has(wardrobe.settings.season(entry.day))
+    and garment.details.weathers.has(entry.weather)
+    and garment.details.occasions.has(entry.occasion)
+    and not is_dirty(wardrobe.log.entries[..at], garment)
+}
+
+// There's a fate for each entry in the log.
+pub fn fates(wardrobe: Wardrobe, garment: Garment) -> List<Fate> {
+  claim result.size == wardrobe.log.entries.size
+  claim every i, entry in wardrobe.log.entries {
+    (result[i] == :worn) == entry.worn.has(garment.id)
+  }
+
+  claim every i in 0..result.size {
+    (result[i] == :passed_over) == was_passed_over(wardrobe, garment, i)
+  }
+
+  var found = List<Fate>(), wears = 0
+  for at, entry in wardrobe.log.entries {
+    // A running count saves looking back through the log on every day.
+    invariant wears == wears_since_wash(wardrobe.log.entries[..at], garment.id)
+
+    found.push(fate(garment, entry, wardrobe.settings, not garment.is_dirty_after(wears)))
+    if entry.is_laundry_day { wears = 0 }
+    if entry.worn.has(garment.id) { wears += 1 }
+  }
+
+  found
+}
+
+pub data Usage {
+  garment: Garment,
+  wears: Int,
+  passes: Int,
+  passes_in_a_row: Int,  // These are the ones since it was last worn.
+  last_worn: Day?,
+}
+
+pub fn usage(wardrobe: Wardrobe, garment: Garment) -> Usage {
+  claim result.garment == garment
+  claim result.wears == wardrobe.log.entries.count(entry => entry.worn.has(garment.id))
+  claim result.passes
+    == range_list(0, wardrobe.log.entries.size).count(i => was_passed_over(wardrobe, garment, i))
+  claim result.passes_in_a_row <= result.passes
+
+  history = fates(wardrobe, garment)
+  last_wear = history.find_last(:worn)
+  Usage {
+    garment,
+    wears: history.count(it => it == :worn),
+    passes: history.count(it => it == :passed_over),
+    passes_in_a_row: history[(last_wear else 0)..].count(it => it == :passed_over),
+    last_worn: last_wear.map(at => wardrobe.log.entries[at].day),
+  }
+}
+
+// A piece is only called overlooked after this many chances in a row.
+pub const patience = 5
+
+// The kept garments that go on being passed over, with the longest run first.
+pub fn overlooked(usages: [Usage]) -> List<Usage> {
+  usages
+    .filter(it => not it.garment.is_removed() and it.passes_in_a_row >= patience)
+    .sorted_by(it => -it.passes_in_a_row)
+}
+
+// The harms that the brief names, stated without the rule above.
+pub proof fn no_unfair_blame(wardrobe: Wardrobe, garment: Garment, at: Size) {
+  require at < wardrobe.log.entries.size
+
+  spec entries = wardrobe.log.entries
+  spec is_blamed = fates(wardrobe, garment)[at] == :passed_over
+
+  // It hadn't been bought yet, or had been removed.
+  claim if garment.details.owned_since is some(since) and entries[at].day < since { not is_blamed }
+  claim if garment.removed_on is some(removed) and entries[at].day >= removed { not is_blamed }
+
+  // It's for other seasons.
+  claim if not garment.details.seasons.has(wardrobe.settings.season(entries[at].day)) {
+    not is_blamed
+  }
+
+  // It takes one wear, has had it, and there's been no laundry day in between.
+  claim every worn_at in 0..at {
+    if garment.details.wears_per_wash == 1
+        and entries[worn_at].worn.has(garment.id)
+        and every i in worn_at + 1..at { not entries[i].is_laundry_day } {
+      not is_blamed
+    }
+  }
+}
