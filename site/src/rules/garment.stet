@@ -1,7 +1,7 @@
 // One piece of clothing, and what can be said about it without looking at the log.
 import ./days { Day, Season }
 import ./fabric { Color, Pattern }
-import ./kinds { Kind, Occasion, Weather }
+import ./kinds { Kind, Layer, Occasion, Shelf, Weather }
 
 pub type Id = Int
 pub type Money = Decimal(2)
@@ -31,6 +31,10 @@ pub data Garment {
   removed_on: Day? = none,
   absences: List<Absence> = [],
 }
+
+pub fn Garment.shelf(self) -> Shelf { @details.kind.shelf }
+
+pub fn Garment.covers(self, layer: Layer) -> Bool { @details.kind.covers(layer) }
 
 pub fn Garment.is_removed(self) -> Bool { @removed_on is not none }
 

@@ -1,0 +1,66 @@
+import ./examples { wardrobe_of, wearing }
+
+const shirt = 0
+const blouse = 1
+const jeans = 2
+const skirt = 3
+const boots = 4
+const coat = 5
+const dress = 6
+
+fn worn_as(outfits: [List<Id>]) -> Wardrobe {
+  var wardrobe = wardrobe_of([:shirt, :blouse, :jeans, :skirt, :boots, :coat, :dress])
+  for day, outfit in outfits {
+    wardrobe.record(wearing(day, outfit)) catch _ { panic("she owns them all") }
+  }
+
+  wardrobe
+}
+
+fn ids(ties: [Ties]) -> List<Id> { ties.map(it => it.garment.id) }
+
+test "an outfit counts once, in any order and under any coat, and half of one doesn't count" {
+  wardrobe = worn_as([[shirt, jeans, boots], [coat, boots, jeans, shirt], [dress], [shirt, boots]])
+  expect intact_outfits(wardrobe) == [[shirt, jeans, boots], [dress]]
+}
+
+test "linchpins are ranked by different outfits, and not by wears" {
+  found = network(worn_as([
+    [dress],
+    [dress],
+    [dress],
+    [dress],
+    [shirt, jeans],
+    [blouse, jeans],
+    [blouse, jeans, boots],
+  ]))
+  expect found.outfit_count == 4
+  expect found.linchpins().map(it => (it.garment.id, it.outfit_count)) == [(jeans, 3), (blouse, 2)]
+}
+
+test "a skirt is stranded when its only top goes, until it finds another" {
+  var wardrobe = worn_as([[blouse, skirt, boots], [blouse, jeans, boots], [shirt, jeans, boots]])
+  expect network(wardrobe).stranded().is_empty()
+  wardrobe.remove(blouse, 3)
+  expect ids(network(wardrobe).stranded()) == [skirt]
+  wardrobe.record(wearing(3, [shirt, skirt]))
+  expect network(wardrobe).stranded().is_empty()
+}
+
+type Piece = Int where 0 <= it <= 6
+
+test "what a removal is said to cost is what it does cost" (
+  outfits: List<List<Piece>>,
+  earlier: Piece,
+  going: Piece,
+) {
+  var wardrobe = worn_as(outfits.map(outfit => outfit.map(id => Int(id))))
+  if earlier != going { wardrobe.remove(earlier, 9999) }
+  before = network(wardrobe)
+  wardrobe.remove(going, 9999)
+  after = network(wardrobe)
+
+  expect before.outfit_count - after.outfit_count == before.ties_of(going)?.outfit_count
+  newly_stranded = ids(after.stranded()).filter(id => not ids(before.stranded()).has(id))
+  expect before.stranded_without(going).map(it => it.id) == newly_stranded
+}
