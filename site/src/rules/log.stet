@@ -49,6 +49,13 @@ pub fn Log.on(self, day: Day) -> Entry? {
   if entry.day == day { entry } else { none }
 }
 
+// Forgets `day` and all that came after it.
+pub fn Log.rewind(edit self, day: Day) {
+  claim @entries == old @before(day)
+
+  @entries.truncate(@place_of(day))
+}
+
 // Writes a day's entry, in place of any that it had.
 pub fn Log.put(edit self, take entry: Entry) {
   claim @entries.has(entry)

@@ -97,8 +97,16 @@ pub fn Wardrobe.bring_back(edit self, id: Id, today: Day) {
   @garments[id].removed_on = none
 }
 
+// A copy whose log stops on the morning of `day`.
+pub fn Wardrobe.as_it_was(take self, day: Day) -> Wardrobe {
+  @log.rewind(day)
+  self
+}
+
 // The day's entry. If it has none, this guesses that the weather has held.
 pub fn Wardrobe.entry_on(self, day: Day) -> Entry {
+  claim result.day == day
+
   @log.on(day) else Entry {
     day,
     weather: @log.before(day).last()?.weather else :mild,

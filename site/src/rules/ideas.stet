@@ -1,0 +1,84 @@
+// The outfits that are suggested in the morning.
+import ./days { Day }
+import ./garment { Garment, Id, Money }
+import ./kinds { Weather }
+import ./log { Entry }
+import ./outfits { complete, covers_every_layer, is_ready, rail }
+import ./usage { Usage, usage }
+import ./wardrobe { Wardrobe }
+
+pub type Reason =
+  | usual
+  | overlooked(Garment, passes: Int)
+  | costly(Garment, next_cost_per_wear: Money)
+
+pub data Idea { reason: Reason, pieces: List<Garment> }
+
+pub fn rail_on(wardrobe: Wardrobe, day: Day) -> List<Garment> {
+  rail(wardrobe.garments, wardrobe.log.before(day), wardrobe.entry_on(day), wardrobe.settings)
+}
+
+// Up to three outfits for the day's weather and occasion. They go by the earlier days alone, so
+// they hold still while she taps.
+pub fn ideas(wardrobe: Wardrobe, day: Day) -> List<Idea> {
+  spec entry = wardrobe.entry_on(day)
+  claim every idea in result { covers_every_layer(idea.pieces, entry.weather) }
+  claim every idea in result {
+    every piece in idea.pieces {
+      wardrobe.garments.has(piece)
+        and is_ready(piece, wardrobe.log.before(day), entry, wardrobe.settings)
+    }
+  }
+
+  // If the clothes that are ready can make an outfit, there's a suggestion.
+  claim if covers_every_layer(rail_on(wardrobe, day), entry.weather) { not result.is_empty() }
+
+  (ready, weather) = (rail_on(wardrobe, day), wardrobe.entry_on(day).weather)
+  past = wardrobe.as_it_was(day)
+  usual = complete([], ready, weather, past.log.entries) else return []
+  var found: List<Idea> = [Idea { reason: :usual, pieces: usual }]
+
+  usages = ready.map(garment => usage(past, garment))
+  for leads in [most_overlooked(usages), most_costly(usages)] {
+    invariant every idea in found { is_made_from(idea, ready, weather) }
+
+    unused = leads.filter(lead => not found.any(idea => idea.pieces.any(it => it.id == lead.id)))
+    if first_that_works(unused, ready, weather, past.log.entries) is some(idea) { found.push(idea) }
+  }
+
+  found
+}
+
+spec fn is_made_from(idea: Idea, ready: [Garment], weather: Weather) -> Bool {
+  covers_every_layer(idea.pieces, weather) and every piece in idea.pieces { ready.has(piece) }
+}
+
+// A garment to build an outfit around.
+data Lead { id: Id, reason: Reason }
+
+fn first_that_works(leads: [Lead], ready: [Garment], weather: Weather, history: [Entry]) -> Idea? {
+  claim if result is some(idea) { is_made_from(idea, ready, weather) }
+
+  for lead in leads {
+    pieces = complete(ready.filter(it => it.id == lead.id), ready, weather, history) else continue
+
+    // The lead can drop out, as a T-shirt does when the only warm layer is a sweater.
+    if pieces.any(it => it.id == lead.id) { return Idea { reason: lead.reason, pieces } }
+  }
+
+  none
+}
+
+fn most_overlooked(usages: [Usage]) -> List<Lead> {
+  usages
+    .filter(it => it.passes_in_a_row > 0)
+    .sorted_by(it => -it.passes_in_a_row)
+    .map(it => Lead { id: it.garment.id, reason: :overlooked(it.garment, it.passes_in_a_row) })
+}
+
+fn most_costly(usages: [Usage]) -> List<Lead> {
+  usages
+    .filter_map(it => (it.garment, try it.garment.cost_per_wear(it.wears + 1)))
+    .sorted_by(((_, cost)) => -cost.units)
+    .map(((garment, cost)) => Lead { id: garment.id, reason: :costly(garment, cost) })
+}

@@ -1,0 +1,33 @@
+import ./examples { anytime, wardrobe_of, wearing }
+import ./garment { Details }
+
+fn ids(found: [Idea]) -> List<List<Int>> {
+  found.map(idea => idea.pieces.map(it => it.id).sorted())
+}
+
+test "a dirty shirt is suggested again on the morning after its wash" {
+  var wardrobe = wardrobe_of([:shirt, :jeans, :boots])
+  wardrobe.record(wearing(1, [0, 1, 2]))
+  wardrobe.record(wearing(2, [], is_laundry_day: true))
+  expect ids(ideas(wardrobe, 1)) == [[0, 1, 2]]
+  expect ideas(wardrobe, 2).is_empty()
+  expect ids(ideas(wardrobe, 3)) == [[0, 1, 2]]
+}
+
+test "the ideas are the usual, the most overlooked and the costliest" {
+  var wardrobe = wardrobe_of([:sweater, :jeans, :boots, :blouse, :tee])
+  silk = wardrobe.add(Details { ..anytime(:shirt), price: 90.00, owned_since: 2 })
+  _ = wardrobe.add(Details { ..anytime(:shirt), price: 20.00, owned_since: 2 })
+  wardrobe.record(wearing(1, [4, 1, 2]))
+  wardrobe.record(wearing(2, [0, 1, 2], is_laundry_day: true))
+  wardrobe.record(wearing(3, [0, 1, 2]))
+
+  found = ideas(wardrobe, 4)
+  expect ids(found) == [[0, 1, 2], [1, 2, 3], [1, 2, silk]]
+  expect found[1].reason == :overlooked(wardrobe.garments[3], 3)
+  expect found[2].reason == :costly(wardrobe.garments[silk], 90.00)
+
+  // Taking one of them doesn't change the list.
+  wardrobe.record(wearing(4, [1, 2, 3]))
+  expect ideas(wardrobe, 4) == found
+}

@@ -1,0 +1,94 @@
+// Putting an outfit together from what's clean and suitable.
+import ./garment { Garment }
+import ./kinds { Layer, Weather, needs }
+import ./log { Entry, is_dirty }
+import ./usage { obstacle }
+import ./wardrobe { Settings }
+
+// The needed layers that none of the pieces cover.
+pub fn missing_layers(pieces: [Garment], weather: Weather) -> List<Layer> {
+  claim result.is_empty() == covers_every_layer(pieces, weather)
+
+  Layer.all.filter(layer => needs(weather, layer) and not pieces.any(piece => piece.covers(layer)))
+}
+
+pub spec fn covers_every_layer(pieces: [Garment], weather: Weather) -> Bool {
+  every layer: Layer {
+    not needs(weather, layer) or any piece in pieces { piece.covers(layer) }
+  }
+}
+
+// Whether the garment is hers, clean and suitable on the morning of `entry`, after `history`.
+pub spec fn is_ready(garment: Garment, history: [Entry], entry: Entry, settings: Settings) -> Bool {
+  not is_dirty(history, garment)
+    and garment.is_owned(entry.day)
+    and garment.details.seasons.has(settings.season(entry.day))
+    and garment.details.weathers.has(entry.weather)
+    and garment.details.occasions.has(entry.occasion)
+}
+
+// The garments that are ready to wear.
+pub fn rail(
+  garments: [Garment],
+  history: [Entry],
+  entry: Entry,
+  settings: Settings,
+) -> List<Garment> {
+  claim every garment in result {
+    garments.has(garment) and is_ready(garment, history, entry, settings)
+  }
+
+  claim every garment in garments {
+    if is_ready(garment, history, entry, settings) { result.has(garment) }
+  }
+
+  garments.filter(
+    garment => obstacle(garment, entry, settings, not is_dirty(history, garment)) is none
+  )
+}
+
+// Adds pieces from the rail until every needed layer is covered. `history` only guides the choice.
+pub fn complete(
+  take start: List<Garment>,
+  rail: [Garment],
+  weather: Weather,
+  history: [Entry],
+) -> List<Garment>? {
+  claim if result is some(outfit) {
+    covers_every_layer(outfit, weather)
+      and every piece in outfit { (old start).has(piece) or rail.has(piece) }
+  }
+
+  // It only gives up when no outfit can be made.
+  claim if covers_every_layer(rail, weather) { result is not none }
+
+  var outfit = start
+  for at, layer in Layer.all {
+    invariant every piece in outfit { (old start).has(piece) or rail.has(piece) }
+    invariant every done in Layer.all[..at] {
+      not needs(weather, done) or any piece in outfit { piece.covers(done) }
+    }
+
+    if not needs(weather, layer) or outfit.any(piece => piece.covers(layer)) { continue }
+    best =
+      try rail.filter(piece => piece.covers(layer)).max_by(piece => appeal(piece, outfit, history))
+    outfit.retain(piece => not makes_needless(best, piece))
+    outfit.push(best)
+  }
+
+  outfit
+}
+
+// A dress makes a blouse needless, for instance.
+fn makes_needless(piece: Garment, other: Garment) -> Bool {
+  Layer.all.all(layer => piece.covers(layer) or not other.covers(layer))
+}
+
+// The best piece doubles no layer, has often gone with the others, and is often worn.
+fn appeal(piece: Garment, outfit: [Garment], history: [Entry]) -> (Int, Int, Int) {
+  doubled =
+    Layer.all.count(layer => piece.covers(layer) and outfit.any(other => other.covers(layer)))
+  outings = history.filter(entry => entry.worn.has(piece.id))
+  together = outfit.sum(other => outings.count(entry => entry.worn.has(other.id)))
+  (-doubled, together, outings.size)
+}
