@@ -1,7 +1,9 @@
 // One piece of clothing, and what can be said about it without looking at the log.
 import ./days { Day, Season }
 import ./fabric { Color, Pattern }
-import ./kinds { Kind, Layer, Occasion, Shelf, Weather }
+import ./kinds {
+  Kind, Layer, Occasion, Shelf, Weather, usual_occasions, usual_seasons, usual_weathers,
+}
 
 pub type Id = Int
 pub type Money = Decimal(2)
@@ -20,6 +22,19 @@ pub data Details {
   seasons: List<Season>,
   weathers: List<Weather>,
   occasions: List<Occasion>,
+}
+
+// A first guess at the details, so that adding a garment takes only a kind and a color.
+pub fn Details.usual(kind: Kind, color: Color) -> Details {
+  Details {
+    name: "{color.label} {if kind == :tee { kind.label } else { kind.label.lower_ascii() }}",
+    kind,
+    color,
+    wears_per_wash: kind.usual_wears,
+    seasons: usual_seasons(kind),
+    weathers: usual_weathers(kind),
+    occasions: usual_occasions(kind),
+  }
 }
 
 // The days between a removal and a change of heart. The garment is back on `until`.

@@ -1,4 +1,5 @@
 // The kinds of clothes, the layers that they cover, and the layers that each weather calls for.
+import ./days { Season }
 
 pub table Layer | label: Str {
   top           | "top"
@@ -72,6 +73,29 @@ pub fn Kind.covers(self, layer: Layer) -> Bool {
     :coat => @shelf == :coats
     :shoes => @shelf == :shoes
   }
+}
+
+pub table usual_seasons(kind: Kind) -> List<Season> {
+  :tank or :shorts  => [:spring, :summer]
+  :sweater or :coat => [:spring, :autumn, :winter]
+  _                 => [:spring, :summer, :autumn, :winter]
+}
+
+pub table usual_weathers(kind: Kind) -> List<Weather> {
+  :tank or :shorts                 => [:hot, :mild]
+  :sweater or :cardigan or :blazer => [:cool, :cold]
+  :jacket                          => [:cold, :rainy]
+  :coat                            => [:cold]
+  :raincoat                        => [:rainy]
+  :boots                           => [:mild, :cool, :cold, :rainy]
+  _                                => [:hot, :mild, :cool, :cold, :rainy]
+}
+
+pub table usual_occasions(kind: Kind) -> List<Occasion> {
+  :tank or :shorts or :sneakers => [:casual]
+  :blazer or :heels             => [:work, :dressy]
+  :tee or :shirt or :sweater or :jeans or :cardigan => [:work, :casual]
+  _                             => [:work, :casual, :dressy]
 }
 
 // Nobody is sent out half dressed, or into the cold or the rain without a coat.

@@ -1,0 +1,16 @@
+import ./examples { day }
+import ./forecast { forecast }
+import ./ideas { ideas }
+import ./partners { network }
+import ./usage { overlooked, usage }
+
+test "the sample has something to show in every season" {
+  today = day("2027-01-08") + each(0..12) * 30
+  wardrobe = sample(today)
+  expect wardrobe.log.entries.count(entry => entry.has_outfit()) > 130
+  expect network(wardrobe).stranded().any(it => it.garment.details.name == "Pleated skirt")
+  expect overlooked(wardrobe.garments.map(it => usage(wardrobe, it))).size >= 2
+  expect not ideas(wardrobe, today).is_empty()
+  expect forecast(wardrobe, today, wardrobe.entry_on(today).weather).shortage?.is_cured_by_laundry()
+    == true
+}
