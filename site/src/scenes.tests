@@ -1,0 +1,49 @@
+// A small wardrobe for the page tests, whose figures were worked out by hand. The tests' clock
+// starts on Monday, March 1, 2027.
+import json
+import test_tabs { BrowserTab, open_tab }
+import ./rules/examples { anytime, day, wearing }
+import ./rules/garment { Details, Price }
+import ./rules/kinds { Kind }
+import ./rules/log { Entry }
+import ./rules/wardrobe { Wardrobe }
+
+fn priced(name: Str, kind: Kind, price: Price) -> Details {
+  Details { ..anytime(kind), name, price }
+}
+
+pub fn february() -> Wardrobe {
+  var wardrobe = Wardrobe()
+  shirt = wardrobe.add(priced("White shirt", :shirt, 60))
+  silk = wardrobe.add(priced("Silk blouse", :blouse, 120))
+  sweater = wardrobe.add(priced("Rust sweater", :sweater, 99))
+  trousers = wardrobe.add(priced("Black trousers", :trousers, 100))
+  skirt = wardrobe.add(priced("Green skirt", :skirt, 45))
+  boots = wardrobe.add(priced("Brown boots", :boots, 150))
+  _ = wardrobe.add(Details { ..anytime(:tank), name: "Pink tank", seasons: [:summer] })
+  _ = wardrobe.add(Details { ..priced("Yellow blouse", :blouse, 80), occasions: [:work] })
+  _ = wardrobe.add(Details { ..priced("Teal dress", :dress, 130), owned_since: day("2027-02-25") })
+  jeans = wardrobe.add(priced("Blue jeans", :jeans, 70))
+
+  for entry in [
+    wearing(day("2027-02-19"), [silk, skirt, boots]),
+    wearing(day("2027-02-22"), [shirt, trousers, boots]),
+    wearing(day("2027-02-23"), [sweater, trousers, boots], is_laundry_day: true),
+    wearing(day("2027-02-24"), [silk, trousers, boots]),
+    wearing(day("2027-02-25"), [shirt, trousers, boots]),
+    wearing(day("2027-02-26"), [sweater, jeans, boots]),
+    Entry { ..wearing(day("2027-02-27"), [sweater, jeans, boots]), occasion: :casual },
+  ] {
+    wardrobe.record(entry) catch _ { panic("she owns them all") }
+  }
+
+  wardrobe.remove(silk, day("2027-02-26"))
+  wardrobe
+}
+
+pub fn open_with(wardrobe: Wardrobe, address: Str) -> BrowserTab {
+  tab = open_tab(address)
+  tab.store(:unsent, "wardrobe", json.encode(wardrobe))
+  tab.reload()
+  tab
+}

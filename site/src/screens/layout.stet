@@ -1,0 +1,57 @@
+// The frame around every screen.
+import icons { Icon }
+import router
+import widgets/dialog
+import widgets/toasts
+import ../parts/drawing { Sketch, Weaves }
+import ../store
+import ./welcome { Welcome }
+
+pub view Layout(children: view()) {
+  live section = router.segments().first() else ""
+  live is_empty = store.wardrobe.garments.is_empty()
+
+  <div class="shell">
+    <header>
+      <a class="brand" href="/">
+        <Sketch kind={:sweater} color={:rust}/>
+        "What I Actually Wear"
+      </a>
+      if not @is_empty {
+        <nav aria-label="Screens">
+          <a href="/wardrobe" aria-current={if @section == "wardrobe" { "page" }}>
+            <Icon name={icons.shirt}/>"Wardrobe"
+          </a>
+        </nav>
+      }
+    </header>
+    <main class="flow">
+      <Notices/>
+      if @is_empty { <Welcome/> } else { children() }
+    </main>
+    <Weaves/>
+    <dialog.ConfirmDialog/>
+    <toasts.ToastList/>
+  </div>
+}
+
+view Notices() {
+  if store.is_sample {
+    <p class="sample-notice">
+      "This is a sample. Nothing that you do here touches your own wardrobe."
+      <button
+        class="small"
+        on.click={
+          store.close_sample()
+          router.push("/")
+        }
+      >
+        "Leave the sample"
+      </button>
+    </p>
+  } else if store.is_unreadable {
+    <p class="alert danger" role="alert">
+      "The wardrobe that's saved in this browser can't be read. If you have a backup, restore it in Settings."
+    </p>
+  }
+}
