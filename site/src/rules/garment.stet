@@ -8,7 +8,7 @@ import ./kinds {
 pub type Id = Int
 pub type Money = Decimal(2)
 pub type Price = Money where 0 <= it, "A price can't be negative."
-pub type WearLimit = Int where 1 <= it
+pub type WearLimit = Int where 1 <= it, "It has to take at least one wear."
 
 // All that the owner says about a garment.
 pub data Details {
@@ -35,6 +35,15 @@ pub fn Details.usual(kind: Kind, color: Color) -> Details {
     weathers: usual_weathers(kind),
     occasions: usual_occasions(kind),
   }
+}
+
+// Changes the kind, along with each guess that she hasn't corrected.
+pub fn Details.guess_again(edit self, kind: Kind) {
+  if @wears_per_wash == @kind.usual_wears { @wears_per_wash = kind.usual_wears }
+  if @seasons == usual_seasons(@kind) { @seasons = usual_seasons(kind) }
+  if @weathers == usual_weathers(@kind) { @weathers = usual_weathers(kind) }
+  if @occasions == usual_occasions(@kind) { @occasions = usual_occasions(kind) }
+  @kind = kind
 }
 
 // The days between a removal and a change of heart. The garment is back on `until`.

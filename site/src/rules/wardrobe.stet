@@ -28,7 +28,8 @@ pub type Wardrobe {
 
 pub Wardrobe is Json
 
-pub type Refusal = not_owned(Id) | worn_earlier(Day)
+pub data NotOwned { id: Id }
+pub data WornEarlier { day: Day }
 
 pub fn Wardrobe.new() -> Wardrobe { Wardrobe { garments: [], log: Log(), settings: Settings {} } }
 
@@ -57,7 +58,7 @@ pub fn Wardrobe.describe(edit self, id: Id, take details: Details) {
 
   if details.owned_since is some(since)
       and @log.before(since).first_where(entry => entry.worn.has(id)) is some(first) {
-    fail Refusal.worn_earlier(first.day)
+    fail WornEarlier { day: first.day }
   }
 
   @garments[id].details = details
@@ -123,8 +124,8 @@ pub fn Wardrobe.record(edit self, take entry: Entry) {
 
   already_worn = @entry_on(entry.day).worn
   for id in entry.worn {
-    garment = @garments.get(id) else fail Refusal.not_owned(id)
-    if not (garment.is_owned(entry.day) or already_worn.has(id)) { fail Refusal.not_owned(id) }
+    garment = @garments.get(id) else fail NotOwned { id }
+    if not (garment.is_owned(entry.day) or already_worn.has(id)) { fail NotOwned { id } }
   }
 
   @log.put(entry)

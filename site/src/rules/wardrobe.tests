@@ -6,7 +6,7 @@ test "a removed garment stays in its outfits, but can't join a later one" {
   wardrobe.remove(0, 5)
   expect wardrobe.pieces(wardrobe.entry_on(5).worn).map(it => it.details.name) == ["Shirt", "Jeans"]
   expect wardrobe.kept().map(it => it.id) == [1]
-  expect wardrobe.record(wearing(6, [0])) fails :not_owned(0)
+  expect wardrobe.record(wearing(6, [0])) fails NotOwned { id: 0 }
 
   // Its last day can still be corrected, and so can an earlier one.
   wardrobe.record(wearing(5, [0], is_laundry_day: true))
@@ -24,7 +24,10 @@ test "a garment that's brought back wasn't owned while it was gone" {
 test "a garment can't have been bought after it was worn" {
   var wardrobe = wardrobe_of([:shirt])
   wardrobe.record(wearing(5, [0]))
-  expect wardrobe.describe(0, Details { ..anytime(:shirt), owned_since: 6 }) fails :worn_earlier(5)
+  expect wardrobe.describe(0, Details { ..anytime(:shirt), owned_since: 6 }) fails WornEarlier {
+    day: 5,
+  }
+
   wardrobe.describe(0, Details { ..anytime(:shirt), owned_since: 5 })
 }
 

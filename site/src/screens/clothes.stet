@@ -1,5 +1,6 @@
 // The wardrobe as a table, with each garment's wears, passes and cost per wear.
 import fields
+import icons { Icon }
 import extra/data_table { DataTable, FilterOption }
 import ../parts/drawing { Drawing }
 import ../parts/words
@@ -8,6 +9,7 @@ import ../rules/garment { Id, Money }
 import ../rules/kinds { Shelf }
 import ../rules/usage { Usage }
 import ../store
+import ./editor
 import ./layout { Layout }
 
 data Row {
@@ -42,6 +44,9 @@ view Clothes() at "/wardrobe" in Layout {
   <title>"Wardrobe · What I Actually Wear"</title>
   <header>
     <h1>"Wardrobe"</h1>
+    <button class="primary" on.click={editor.add_garment()}>
+      <Icon name={icons.plus}/>"Add a piece"
+    </button>
   </header>
   <Totals usages={@kept}/>
   <ClothesTable rows={@kept.map(row_of)}/>

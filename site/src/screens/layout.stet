@@ -5,6 +5,7 @@ import widgets/dialog
 import widgets/toasts
 import ../parts/drawing { Sketch, Weaves }
 import ../store
+import ./editor { Editor }
 import ./welcome { Welcome }
 
 pub view Layout(children: view()) {
@@ -29,6 +30,7 @@ pub view Layout(children: view()) {
       <Notices/>
       if @is_empty { <Welcome/> } else { children() }
     </main>
+    <Editor/>
     <Weaves/>
     <dialog.ConfirmDialog/>
     <toasts.ToastList/>

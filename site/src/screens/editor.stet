@@ -1,0 +1,218 @@
+// The dialog for adding a garment or changing its details.
+import time
+import unicode
+import widgets/dialog
+import ../clock
+import ../parts/choices { OneOf, SomeOf }
+import ../parts/drawing { Sketch }
+import ../parts/words
+import ../rules/days { Season, date_of }
+import ../rules/fabric { Color, Pattern }
+import ../rules/garment { Details, Id, Price, WearLimit }
+import ../rules/kinds { Kind, Occasion, Weather }
+import ../store
+
+// What's in the form. The name may be blank, and the id is none for a new garment.
+data Draft { id: Id?, details: Details, owned_since: time.Date? }
+
+var draft: Draft? = none
+var untouched: Draft? = none  // The form as it was left by the last addition.
+var notice = ""
+var problem = ""
+
+pub fn add_garment() {
+  // Once the log has begun, a new garment mustn't be blamed for the days before it was added.
+  has_begun = store.wardrobe.log.before(clock.today).any(entry => entry.has_outfit())
+  open(Draft {
+    id: none,
+    details: Details { ..Details.usual(:shirt, :sky), name: "" },
+    owned_since: if has_begun { date_of(clock.today) } else { none },
+  })
+}
+
+pub fn edit_garment(id: Id) {
+  details = store.wardrobe.garments[id].details
+  open(Draft { id, details, owned_since: details.owned_since.map(date_of) })
+}
+
+fn open(take first: Draft) {
+  (@draft, @untouched, @notice, @problem) = (first, none, "", "")
+}
+
+pub fn close() { @draft = none }
+
+fn choose_kind(kind: Kind) {
+  if edit @draft is some(form) {
+    if form.id is none { form.details.guess_again(kind) } else { form.details.kind = kind }
+  }
+}
+
+fn Draft.usual_name(self) -> Text { Details.usual(@details.kind, @details.color).name }
+
+fn Draft.finished(self) -> Details {
+  name = unicode.trim(@details.name)
+  Details {
+    ..@details,
+    name: if name.is_empty() { @usual_name() } else { name },
+    owned_since: @owned_since?.day_number(),
+  }
+}
+
+fn problem_with(details: Details) -> Str {
+  if details.seasons.is_empty() { return "Choose at least one season." }
+  if details.weathers.is_empty() { return "Choose at least one kind of weather." }
+  if details.occasions.is_empty() { return "Choose at least one occasion." }
+  if details.owned_since is some(since) and since > clock.today {
+    return "That date hasn't come yet."
+  }
+
+  ""
+}
+
+fn save() {
+  form = copy (@draft else return)
+
+  // A second press doesn't add a twin.
+  if @untouched == form { return }
+  details = form.finished()
+  (@notice, @problem) = ("", problem_with(details))
+  if not @problem.is_empty() { return }
+
+  if form.id is some(id) {
+    store.describe(id, details) catch refusal {
+      @problem = "You wore it on {words.short_date(refusal.day)}, so it was yours by then."
+      return
+    }
+
+    close()
+  } else {
+    // Clothes are mostly added several at a time, so the form stays open for the next.
+    store.add(details)
+    @notice = "Added {details.name}. Add another, or close this."
+    @draft = Draft { ..form, details: Details { ..form.details, name: "", price: none } }
+    @untouched = @draft
+  }
+}
+
+// A stray click outside doesn't close it, which would lose a half-filled form.
+pub view Editor() {
+  if @draft is some(form) {
+    title = if form.id is none { "Add a piece" } else { "Edit this piece" }
+    <dialog.AlertDialog class="editor" aria-label={title} on.close={close()}>
+      <form on.submit={save()}>
+        <h2>{title}</h2>
+        <div class="columns">
+          <Looks details={edit form.details}/>
+          <Facts form={edit form}/>
+        </div>
+        <footer>
+          if not @problem.is_empty() { <p class="danger" role="alert">{@problem}</p> }
+          <p class="success" role="status">{@notice}</p>
+          <button type="button" on.click={close()}>
+            if form.id is none { "Close" } else { "Cancel" }
+          </button>
+          <button class="primary">
+            if form.id is none { "Add to wardrobe" } else { "Save" }
+          </button>
+        </footer>
+      </form>
+    </dialog.AlertDialog>
+  }
+}
+
+view Looks(edit details: Details) {
+  <div class="stack">
+    <OneOf
+      class="kinds"
+      legend="Kind"
+      options={Kind.all}
+      chosen={@details.kind}
+      on.choose={choose_kind(value)}
+    >
+      view label(kind) {
+        <Sketch kind={kind} color={@details.color} pattern={@details.pattern}/>
+        {kind.label}
+      }
+    </OneOf>
+    <OneOf
+      class="colors"
+      legend="Color"
+      options={Color.all}
+      chosen={@details.color}
+      on.choose={@details.color = value}
+    >
+      view label(color) {
+        <span class="swatch" style.background-color={color.paint}></span>
+        <span class="sr-only">{color.label}</span>
+      }
+    </OneOf>
+    <OneOf
+      legend="Pattern"
+      options={Pattern.all}
+      chosen={@details.pattern}
+      on.choose={@details.pattern = value}
+    >
+      view label(pattern) { {pattern.label} }
+    </OneOf>
+  </div>
+}
+
+view Facts(edit form: Draft) {
+  <div class="stack">
+    <div class="pair">
+      <label>
+        "Name"
+        <input maxlength="60" placeholder={@form.usual_name()} value={edit @form.details.name}/>
+      </label>
+      <label>
+        "Price" <input inputmode="decimal" placeholder="Optional" value={edit @form.details.price}/>
+      </label>
+    </div>
+    <div class="pair">
+      <label>
+        "Owned since"
+        <input
+          type="date"
+          aria-label="Owned since"
+          aria-describedby="since-hint"
+          value={edit @form.owned_since}
+        />
+        <small id="since-hint">"Leave it blank if you had it before your log began."</small>
+      </label>
+      <label>
+        "Wears per wash"
+        <input
+          inputmode="numeric"
+          aria-label="Wears per wash"
+          aria-describedby="wash-hint"
+          value={edit @form.details.wears_per_wash}
+        />
+        <small id="wash-hint">"Leave it blank if it skips the laundry."</small>
+      </label>
+    </div>
+    <SomeOf
+      legend="In season"
+      options={Season.all}
+      chosen={@form.details.seasons}
+      on.choose={@form.details.seasons = value}
+    >
+      view label(season) { {season.label} }
+    </SomeOf>
+    <SomeOf
+      legend="Right for this weather"
+      options={Weather.all}
+      chosen={@form.details.weathers}
+      on.choose={@form.details.weathers = value}
+    >
+      view label(weather) { {weather.label} }
+    </SomeOf>
+    <SomeOf
+      legend="Right for these occasions"
+      options={Occasion.all}
+      chosen={@form.details.occasions}
+      on.choose={@form.details.occasions = value}
+    >
+      view label(occasion) { {occasion.label} }
+    </SomeOf>
+  </div>
+}

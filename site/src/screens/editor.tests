@@ -1,0 +1,64 @@
+import test_tabs { BrowserTab, css, open_tab, role }
+import ../scenes { february, open_with }
+
+with test_tabs
+
+fn start_adding() -> BrowserTab {
+  tab = open_tab("/wardrobe")
+  tab.click("Add my first piece")
+  tab
+}
+
+test "a kind and a color are enough, and the form stays open for the next piece" {
+  tab = start_adding()
+  tab.click("Blazer")
+  tab.click("Navy")
+  tab.type("Price", "180")
+  tab.double_click("Add to wardrobe")
+  expect tab.is_visible("Added Navy blazer. Add another, or close this.")
+
+  tab.click("Jeans")
+  tab.type("Name", "  Old faithfuls ")
+  tab.click("Add to wardrobe")
+  tab.click("Close")
+  tab.reload()
+  expect tab.texts(css("tbody tr:has(.named)"))
+    == ["Old faithfuls Bottoms 0 0 Never – –", "Navy blazer Layers 0 0 Never $180.00 –"]
+}
+
+test "another kind brings new guesses, but keeps her own choices" {
+  tab = start_adding()
+  tab.click("Dressy")
+  tab.click("Shorts")
+  expect tab.value("Wears per wash") == "2" and not tab.is_checked("Winter")
+  expect tab.is_checked("Dressy") and tab.is_checked("Work")
+}
+
+test "a piece with a mistake in it isn't added" {
+  tab = start_adding()
+  for (field, bad, good) in [
+    ("Price", "-5", "5"), ("Price", "a lot", ""), ("Wears per wash", "0", "1"),
+  ] {
+    tab.type(field, bad)
+    tab.click("Add to wardrobe")
+    tab.type(field, good)
+  }
+
+  tab.type("Owned since", "2027-03-02")
+  tab.click("Add to wardrobe")
+  expect tab.texts(role(:alert)) == ["That date hasn't come yet."]
+  for occasion in ["Work", "Casual"] { tab.click(occasion) }
+  tab.click("Add to wardrobe")
+  expect tab.texts(role(:alert)) == ["Choose at least one occasion."]
+  tab.press("escape")
+  expect tab.is_visible("Add my first piece")
+}
+
+test "a piece that's added to a running log isn't blamed for earlier days" {
+  tab = open_with(february(), "/wardrobe")
+  tab.click("Add a piece")
+  expect tab.value("Owned since") == "2027-03-01"
+  tab.click("Add to wardrobe")
+  tab.click("Close")
+  expect tab.texts(css("tbody tr")).has("Sky blue shirt Tops 0 0 Never – –")
+}
