@@ -1,7 +1,11 @@
 // The wardrobe that's on show, and the ways to change it.
 import storage
+import widgets/toasts
 import ./clock
+import ./rules/days { Day }
 import ./rules/garment { Details, Id }
+import ./rules/kinds { Occasion, Weather }
+import ./rules/log { Entry }
 import ./rules/sample
 import ./rules/usage { usage }
 import ./rules/wardrobe { Wardrobe }
@@ -31,3 +35,33 @@ fn change<E>(make_change: pure fn(edit Wardrobe) fails E) fails E {
 pub fn add(details: Details) { change(it => _ = it.add(details)) }
 
 pub fn describe(id: Id, details: Details) { change(it => it.describe(id, details)) }
+
+fn change_day(day: Day, make_change: pure fn(edit Entry)) {
+  change(it => {
+    var entry = it.entry_on(day)
+    make_change(edit entry)
+    it.record(entry)
+  }) catch _ {
+    toasts.show("That piece was just removed in another tab.", kind: :warning)
+  }
+}
+
+pub fn set_weather(day: Day, weather: Weather) { change_day(day, entry => entry.weather = weather) }
+
+pub fn set_occasion(day: Day, occasion: Occasion) {
+  change_day(day, entry => entry.occasion = occasion)
+}
+
+pub fn set_laundry(day: Day, is_done: Bool) {
+  change_day(day, entry => entry.is_laundry_day = is_done)
+}
+
+pub fn set_outfit(day: Day, ids: List<Id>) { change_day(day, entry => entry.worn = ids) }
+
+pub fn set_worn(day: Day, id: Id, is_worn: Bool) {
+  change_day(day, entry => if is_worn {
+    entry.worn.push_unique(id)
+  } else {
+    entry.worn.retain(other => other != id)
+  })
+}

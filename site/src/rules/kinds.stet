@@ -6,7 +6,7 @@ pub table Layer | label: Str {
   bottom        | "bottom"
   warmth        | "warm layer"
   coat          | "coat"
-  shoes         | "pair of shoes"
+  shoes         | "shoes"
 }
 
 pub table Weather | label: Str {

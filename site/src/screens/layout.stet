@@ -9,7 +9,6 @@ import ./editor { Editor }
 import ./welcome { Welcome }
 
 pub view Layout(children: view()) {
-  live section = router.segments().first() else ""
   live is_empty = store.wardrobe.garments.is_empty()
 
   <div class="shell">
@@ -20,9 +19,8 @@ pub view Layout(children: view()) {
       </a>
       if not @is_empty {
         <nav aria-label="Screens">
-          <a href="/wardrobe" aria-current={if @section == "wardrobe" { "page" }}>
-            <Icon name={icons.shirt}/>"Wardrobe"
-          </a>
+          <NavLink section="" icon={icons.sunrise} label="Today"/>
+          <NavLink section="wardrobe" icon={icons.shirt} label="Wardrobe"/>
         </nav>
       }
     </header>
@@ -35,6 +33,14 @@ pub view Layout(children: view()) {
     <dialog.ConfirmDialog/>
     <toasts.ToastList/>
   </div>
+}
+
+view NavLink(section: Str, icon: icons.Drawing, label: Str) {
+  live is_current = (router.segments().first() else "") == section
+
+  <a href="/{section}" aria-current={if @is_current { "page" }}>
+    <Icon name={icon}/>{label}
+  </a>
 }
 
 view Notices() {

@@ -1,0 +1,47 @@
+.morning { display: grid; grid-template-columns: minmax(0, 1fr) 18rem; gap: 2.5rem; align-items: start; }
+.choosing { display: grid; grid-template-columns: minmax(0, 1fr); gap: 1.75rem; }
+.choosing > .row { --gap: 0.75rem 2rem; }
+.laundry-switch { margin: 0 0.75rem 0 0; }
+
+.mirror { position: sticky; top: 5rem; display: grid; gap: 0.75rem; justify-items: center; text-align: center; }
+.caption { display: grid; gap: 0.25rem; }
+.caption strong { font-weight: 500; }
+.caption small:not(.success) { color: var(--muted-foreground); }
+
+.glass {
+  display: grid;
+  place-items: center;
+  width: 100%;
+  aspect-ratio: 4 / 5;
+  padding: 2.5rem 0.75rem 0.5rem;
+  border: 6px double #b98b57;
+  border-radius: 10rem 10rem 1rem 1rem;
+  background: linear-gradient(150deg, var(--card), var(--linen) 70%);
+}
+
+.is-bare .glass :global(svg) { width: 30%; height: auto; stroke-width: 0.6; color: var(--input); }
+
+/* On a small screen the mirror is a bar that stays in view while she scrolls through her clothes. */
+@media (max-width: 56rem) {
+  .morning { display: flex; flex-direction: column; align-items: stretch; gap: 1rem; }
+
+  .mirror {
+    inset: auto 0 0.5rem;
+    display: flex;
+    align-items: center;
+    padding: 0.4rem 0.6rem;
+    border: 1px solid var(--border);
+    border-radius: var(--radius);
+    background: var(--card);
+    box-shadow: 0 4px 20px #00000026;
+    font-size: 0.85rem;
+    text-align: start;
+  }
+
+  .mirror.is-bare { position: static; box-shadow: none; }
+  .caption { flex: 1; min-width: 0; gap: 0; }
+  .caption strong { overflow: hidden; text-overflow: ellipsis; white-space: nowrap; }
+  .glass { flex: none; width: 3.5rem; aspect-ratio: 1; padding: 0; border: 0; border-radius: 0.5rem; }
+}
+
+@media (max-width: 48rem) { .mirror { bottom: 4.5rem; } }

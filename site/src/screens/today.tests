@@ -1,0 +1,85 @@
+import test_tabs { BrowserTab, css, open_blank_tab, open_tab, wait }
+import ../scenes { february, open_with }
+
+with test_tabs
+
+fn worn(tab: BrowserTab) -> List<Text> { tab.texts(css(".tile[aria-pressed=true]")) }
+
+test "an outfit is saved as it's tapped, and the mirror says what it lacks" {
+  tab = open_with(february(), "/")
+  expect tab.is_visible("Monday, March 1, 2027") and tab.is_visible("Nothing logged yet")
+  tab.click("Yellow blouse")
+  expect tab.is_visible("Logged, with no bottom or shoes so far.")
+  for name in ["Blue jeans", "Green skirt", "Brown boots", "Blue jeans"] { tab.click(name) }
+  expect tab.is_visible("Logged. Every layer is covered.")
+  tab.click("Rainy")
+  tab.click("Dressy")
+
+  tab.reload()
+  expect tab.texts(css(".caption strong")) == ["Yellow blouse, Green skirt, and Brown boots"]
+  expect tab.is_visible("Logged, with no coat so far.")
+  expect tab.is_checked("Rainy") and tab.is_checked("Dressy")
+  tab.click("Clear")
+  expect worn(tab).is_empty()
+}
+
+test "a piece that isn't ready says why, and can still be logged" {
+  tab = open_with(february(), "/")
+  tab.click("Casual")
+  expect tab.texts(css(".tile.is-unready")) == [
+    "White shirt In the laundry",
+    "Rust sweater In the laundry",
+    "Pink tank Out of season",
+    "Yellow blouse Not for this day",
+    "Black trousers In the laundry",
+  ]
+  tab.click("White shirt")
+  expect worn(tab) == ["White shirt In the laundry"]
+}
+
+test "a laundry day that's noted late makes today's clothes clean" {
+  tab = open_with(february(), "/")
+  tab.click("The day before")
+  tab.click("Laundry day")
+  tab.click("Back to today")
+  expect not tab.is_checked("Laundry day")
+  expect tab.texts(css(".tile.is-unready")) == ["Pink tank Out of season"]
+}
+
+test "an earlier day offers what she owned then" {
+  tab = open_with(february(), "/?date=2027-02-24")
+  expect worn(tab) == ["Silk blouse", "Black trousers", "Brown boots"]
+  expect not tab.is_visible("Teal dress")
+  expect tab.is_visible("This leaves out 1 piece that you didn't own on this day.")
+  tab.click("The day after")
+  expect tab.is_visible("Teal dress")
+}
+
+test "a day that hasn't come can't be logged" {
+  tab = open_with(february(), "/?date=2027-03-02")
+  expect tab.is_visible("Monday, March 1, 2027") and not tab.is_visible("The day after")
+}
+
+test "a page that's left open overnight moves on to the new day" {
+  tab = open_with(february(), "/")
+  tab.click("Teal dress")
+  wait(16h)
+  expect tab.is_visible("Tuesday, March 2, 2027") and worn(tab).is_empty()
+  expect tab.texts(css(".tile.is-unready")).has("Teal dress In the laundry")
+}
+
+test "the day is the one where she is" {
+  open_with(february(), "/").close()
+  tab = open_blank_tab()
+  tab.set_time_zone("Pacific/Honolulu")
+  tab.visit("/")
+  expect tab.is_visible("Sunday, February 28, 2027")
+}
+
+test "two tabs add to the same outfit" {
+  (first, second) = (open_with(february(), "/"), open_tab("/"))
+  first.click("Teal dress")
+  second.click("Brown boots")
+  first.click("Cool")
+  expect worn(first) == ["Teal dress", "Brown boots"] and worn(second) == worn(first)
+}
