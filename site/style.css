@@ -7,6 +7,8 @@
   --font-size: 15px;
   --radius: 10px;
   --background: light-dark(#fdfaf5, #191614);
+  --worn: light-dark(#2f7360, #62b89f);
+  --passed-over: light-dark(#eab04e, #b9822a);
   --linen: light-dark(#f4eee4, #2b2623);
 }
 
@@ -33,5 +35,6 @@ h2 { font-size: 1.4rem; }
 
 .sample-notice button { flex: none; }
 
-/* A small drawing with its name beside it. */
-.named { --sketch-size: 2.4rem; display: flex; align-items: center; gap: 0.6rem; }
+.plain-list { display: grid; gap: 0.6rem 1.5rem; padding: 0; list-style: none; }
+.plain-list li { margin: 0; }
+.plain-list.in-columns { grid-template-columns: repeat(auto-fill, minmax(13rem, 1fr)); }

@@ -3,6 +3,7 @@
 import calls { CallError }
 import ./screens/clothes
 import ./screens/layout { Layout }
+import ./screens/piece
 import ./screens/today
 
 view NotFound(error: CallError) at else in Layout {

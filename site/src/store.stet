@@ -6,6 +6,7 @@ import ./rules/days { Day }
 import ./rules/garment { Details, Id }
 import ./rules/kinds { Occasion, Weather }
 import ./rules/log { Entry }
+import ./rules/partners
 import ./rules/sample
 import ./rules/usage { usage }
 import ./rules/wardrobe { Wardrobe }
@@ -19,6 +20,7 @@ pub live is_sample = @borrowed.value is not none
 pub live is_unreadable = @own.is_unreadable
 pub live wardrobe = @borrowed.value else @own.value
 pub live usages = @wardrobe.garments.map(garment => usage(@wardrobe, garment))
+pub live network = partners.network(@wardrobe)
 
 pub fn open_sample() { @borrowed.set(sample.sample(clock.today)) }
 
@@ -35,6 +37,16 @@ fn change<E>(make_change: pure fn(edit Wardrobe) fails E) fails E {
 pub fn add(details: Details) { change(it => _ = it.add(details)) }
 
 pub fn describe(id: Id, details: Details) { change(it => it.describe(id, details)) }
+
+pub fn remove(id: Id) {
+  today = clock.today
+  change(it => it.remove(id, today))
+}
+
+pub fn bring_back(id: Id) {
+  today = clock.today
+  change(it => it.bring_back(id, today))
+}
 
 fn change_day(day: Day, make_change: pure fn(edit Entry)) {
   change(it => {

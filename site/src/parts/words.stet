@@ -2,7 +2,7 @@
 import locale
 import ../clock
 import ../rules/days { Day, date_of }
-import ../rules/garment { Garment, Money }
+import ../rules/garment { Garment, Id, Money }
 import ../rules/kinds { Layer }
 import ../store
 
@@ -19,4 +19,33 @@ pub fn names(garments: [Garment]) -> Text { locale.list(garments.map(it => it.de
 // Such as "top or coat", to follow "no".
 pub fn layers(missing: [Layer]) -> Text {
   locale.list(missing.map(it => "{it.label}"), :disjunction)
+}
+
+pub fn times(count: Int) -> Text {
+  if count == 1 { "once" } else { "{count} times" }
+}
+
+pub fn in_a_row(count: Int) -> Text {
+  if count == 1 { "last time" } else { "{count} times in a row" }
+}
+
+// A sentence on what would go with the garment if it were removed.
+pub fn cost_of_removing(id: Id) -> Text {
+  lost = store.network.ties_of(id)?.outfit_count else 0
+  stranded = store.network.stranded_without(id)
+  outfits = match (lost, store.network.outfit_count) {
+    (0, _) => "Without it you'd lose none of your outfits"
+    (_, 1) => "Without it you'd lose your only outfit"
+    (_, all) => "Without it you'd lose {lost} of your {all} outfits"
+  }
+
+  if stranded.is_empty() {
+    "{outfits}."
+  } else {
+    "{outfits}, and {names(stranded)} would have no partner left."
+  }
+}
+
+pub fn wears(count: Int) -> Text {
+  if count == 0 { "Never worn" } else { "Worn {times(count)}" }
 }

@@ -2,7 +2,7 @@
 import fields
 import icons { Icon }
 import extra/data_table { DataTable, FilterOption }
-import ../parts/drawing { Drawing }
+import ../parts/links { GarmentLink }
 import ../parts/words
 import ../rules/days { Day }
 import ../rules/garment { Id, Money }
@@ -50,6 +50,24 @@ view Clothes() at "/wardrobe" in Layout {
   </header>
   <Totals usages={@kept}/>
   <ClothesTable rows={@kept.map(row_of)}/>
+  <Removed usages={store.usages.filter(it => it.garment.is_removed())}/>
+}
+
+view Removed(usages: List<Usage>) {
+  if not usages.is_empty() {
+    <details class="removed">
+      <summary>"Removed ({usages.size})"</summary>
+      <ul class="plain-list in-columns">
+        for usage in usages key usage.garment.id {
+          <li>
+            <GarmentLink garment={usage.garment}>
+              <small>{words.wears(usage.wears)}</small>
+            </GarmentLink>
+          </li>
+        }
+      </ul>
+    </details>
+  }
 }
 
 view Totals(usages: List<Usage>) {
@@ -91,10 +109,9 @@ view ClothesTable(rows: List<Row>) {
   <DataTable table={@table} label="Your clothes" empty="Every piece has been removed.">
     view cell(row, field) {
       match field {
-        "name" => <span class="named">
-          if store.wardrobe.garments.get(row.id) is some(garment) { <Drawing garment={garment}/> }
-          {row.name}
-        </span>
+        "name" => if store.wardrobe.garments.get(row.id) is some(garment) {
+          <GarmentLink class="row-link" garment={garment}/>
+        }
         "shelf" => "{row.shelf.label}"
         "last_worn" => "{row.last_worn.map(words.short_date) else "Never"}"
         "price" => "{row.price.map(words.money) else "–"}"

@@ -3,6 +3,7 @@ import icons { Icon }
 import router
 import widgets/dialog
 import widgets/toasts
+import widgets/tooltips
 import ../parts/drawing { Sketch, Weaves }
 import ../store
 import ./editor { Editor }
@@ -19,8 +20,8 @@ pub view Layout(children: view()) {
       </a>
       if not @is_empty {
         <nav aria-label="Screens">
-          <NavLink section="" icon={icons.sunrise} label="Today"/>
-          <NavLink section="wardrobe" icon={icons.shirt} label="Wardrobe"/>
+          <NavLink to="/" icon={icons.sunrise} label="Today"/>
+          <NavLink to="/wardrobe" icon={icons.shirt} label="Wardrobe"/>
         </nav>
       }
     </header>
@@ -32,13 +33,14 @@ pub view Layout(children: view()) {
     <Weaves/>
     <dialog.ConfirmDialog/>
     <toasts.ToastList/>
+    <tooltips.Tooltips/>
   </div>
 }
 
-view NavLink(section: Str, icon: icons.Drawing, label: Str) {
-  live is_current = (router.segments().first() else "") == section
+view NavLink(to: Href, icon: icons.Drawing, label: Str) {
+  live is_current = "/{router.segments().first() else ""}" == to
 
-  <a href="/{section}" aria-current={if @is_current { "page" }}>
+  <a href={to} aria-current={if @is_current { "page" }}>
     <Icon name={icon}/>{label}
   </a>
 }
@@ -46,7 +48,7 @@ view NavLink(section: Str, icon: icons.Drawing, label: Str) {
 view Notices() {
   if store.is_sample {
     <p class="sample-notice">
-      "This is a sample. Nothing that you do here touches your own wardrobe."
+      "This is a sample, so change what you like."
       <button
         class="small"
         on.click={

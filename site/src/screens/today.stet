@@ -1,6 +1,7 @@
 // The morning's screen, which also corrects earlier days. Each tap is saved at once.
 import icons { Icon }
 import locale
+import router
 import time
 import ../clock
 import ../parts/conditions { OccasionChoice, WeatherChoice }
@@ -12,6 +13,7 @@ import ../rules/outfits { missing_layers }
 import ../store
 import ./layout { Layout }
 import ./picker { Picker }
+import ./suggestions { Suggestions }
 
 view Today(date: time.Date? = none) at "/" in Layout {
   live day: Day = min(date?.day_number() else clock.today, clock.today)
@@ -29,6 +31,7 @@ view Today(date: time.Date? = none) at "/" in Layout {
         />
         <OccasionChoice chosen={@entry.occasion} on.choose={store.set_occasion(@day, value)}/>
       </div>
+      if @day == clock.today { <Suggestions entry={@entry}/> }
       <Picker entry={@entry}/>
     </div>
     <Mirror entry={@entry}/>
@@ -44,7 +47,12 @@ view DayHeader(entry: Entry) {
         {if entry.day == clock.today { "Today" } else { locale.date(@date, :weekday) }}
       </h1>
       <p>
-        {locale.date(@date, if entry.day == clock.today { :full } else { :long })}
+        if entry.day == clock.today {
+          {locale.date(@date, :full)}
+        } else {
+          "{locale.date(@date, :long)} · "
+          <a href="/">"Back to today"</a>
+        }
       </p>
     </hgroup>
     <div class="row">
@@ -57,23 +65,38 @@ view DayHeader(entry: Entry) {
         />
         "Laundry day"
       </label>
-      if @date.plus_days(-1) is some(before) {
-        <a class="button icon" href="/?date={before}" aria-label="The day before">
-          <Icon name={icons.chevron_left}/>
-        </a>
-      }
-      if entry.day < clock.today {
-        <a class="button icon" href="/?date={date_of(entry.day + 1)}" aria-label="The day after">
-          <Icon name={icons.chevron_right}/>
-        </a>
-        <a class="button" href="/">"Back to today"</a>
-      }
+      <DayLink label="The day before" icon={icons.chevron_left} date={@date.plus_days(-1)}/>
+      <DayLink
+        label="The day after"
+        icon={icons.chevron_right}
+        date={if entry.day < clock.today { @date.plus_days(1) } else { none }}
+      />
     </div>
   </header>
 }
 
+view DayLink(label: Str, icon: icons.Drawing, date: time.Date?) {
+  <button
+    class="icon"
+    aria-label={label}
+    disabled={date is none}
+    on.click={if date is some(to) { go_to(to) }}
+  >
+    <Icon name={icon}/>
+  </button>
+}
+
+// Today has no date in its address, so that a tab left on it moves on at midnight.
+fn go_to(date: time.Date) {
+  if date.day_number() == clock.today {
+    router.replace("/")
+  } else {
+    router.replace("/?date={date}")
+  }
+}
+
 view Mirror(entry: Entry) {
-  live pieces = store.wardrobe.pieces(entry.worn)
+  live pieces = store.wardrobe.pieces(entry.worn).sorted_by(piece => Int(piece.shelf()))
   live missing = missing_layers(@pieces, entry.weather)
 
   <aside class="mirror" class.is-bare={@pieces.is_empty()} aria-label="The outfit">

@@ -57,7 +57,7 @@ test "an earlier day offers what she owned then" {
 
 test "a day that hasn't come can't be logged" {
   tab = open_with(february(), "/?date=2027-03-02")
-  expect tab.is_visible("Monday, March 1, 2027") and not tab.is_visible("The day after")
+  expect tab.is_visible("Monday, March 1, 2027") and tab.is_disabled("The day after")
 }
 
 test "a page that's left open overnight moves on to the new day" {

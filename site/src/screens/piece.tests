@@ -1,0 +1,77 @@
+import test_tabs { BrowserTab, css, role }
+import ../scenes { february, open_with }
+
+with test_tabs
+
+fn squares(tab: BrowserTab, fate: Str) -> Int { tab.count(css(".squares [data-fate={fate}]")) }
+
+test "a garment's screen accounts for every logged day" {
+  tab = open_with(february(), "/wardrobe/0")
+  expect tab.is_visible("Work, Casual, Dressy · Any weather · All year · 1 wear per wash · $60.00")
+  expect tab.texts(css(".stats dd")) == ["2", "2", "$30.00", "Feb 25"]
+  expect tab.texts(css(".key strong")) == ["2", "2", "3", "0", "0", "0"]
+  expect tab.texts(css(".partners li")) == ["Black trousers Together 2 times"]
+
+  // The squares start on a Monday, 25 weeks ago, so the 169th is last Monday's.
+  expect [169, 170, 171].map(n => tab.attribute(css(".square:nth-child({n})"), "data-tip") else "")
+    == ["Feb 22: Worn", "Feb 23: In the laundry", "Feb 24: Passed over"]
+  expect (squares(tab, "worn"), squares(tab, "passed_over"), squares(tab, "dirty")) == (2, 2, 3)
+}
+
+test "days out of season or before it was bought aren't held against a garment" {
+  tab = open_with(february(), "/wardrobe/6")
+  expect tab.texts(css(".key strong")) == ["0", "0", "0", "0", "7", "0"]
+  tab.visit("/wardrobe/8")
+  expect tab.texts(css(".key strong")) == ["0", "3", "0", "0", "0", "4"]
+}
+
+test "removing a garment says what it will cost, and leaves past outfits as they were" {
+  tab = open_with(february(), "/wardrobe/3")
+  tab.click("Remove")
+  expect tab.has_text(
+    css("dialog"),
+    "Without it you'd lose 2 of your 3 outfits, and White shirt would have no partner left.",
+  )
+  tab.press("escape")
+  tab.click("Remove")
+  tab.click("Remove it")
+  expect tab.is_visible("Removed on Mar 1.")
+  expect tab.texts(css(".stats dd")) == ["4", "1", "$25.00", "Feb 25"]
+
+  tab.click("Today")
+  expect not tab.is_visible("Black trousers") and tab.is_visible("Blue jeans")
+  tab.visit("/?date=2027-02-22")
+  expect tab.texts(css(".caption strong")) == ["White shirt, Black trousers, and Brown boots"]
+}
+
+test "a garment that's brought back isn't blamed for the days when it was gone" {
+  var wardrobe = february()
+  wardrobe.remove(7, wardrobe.log.entries[2].day)
+  tab = open_with(wardrobe, "/wardrobe")
+  tab.click("Removed (2)")
+  tab.click(css(".removed a", showing: "Yellow blouse"))
+  tab.click("Bring it back")
+  expect tab.texts(css(".key strong")) == ["0", "2", "0", "0", "0", "5"]
+  tab.click("Today")
+  expect tab.is_visible("Yellow blouse")
+}
+
+test "an edit corrects the counts, and a canceled one changes nothing" {
+  tab = open_with(february(), "/wardrobe/0")
+  tab.click("Edit")
+  tab.type("Price", "1")
+  tab.click("Cancel")
+  tab.click("Edit")
+  expect tab.value("Price") == "60.00"
+  tab.type("Owned since", "2027-02-23")
+  tab.click("Save")
+  expect tab.texts(role(:alert)) == ["You wore it on Feb 22, so it was yours by then."]
+  tab.type("Owned since", "2027-02-22")
+  tab.type("Price", "45")
+  tab.click("Save")
+  expect tab.texts(css(".stats dd")) == ["2", "1", "$22.50", "Feb 25"]
+}
+
+test "an address that names no garment says so" {
+  expect open_with(february(), "/wardrobe/10").is_visible("There's no such piece")
+}
