@@ -49,3 +49,14 @@ pub fn cost_of_removing(id: Id) -> Text {
 pub fn wears(count: Int) -> Text {
   if count == 0 { "Never worn" } else { "Worn {times(count)}" }
 }
+
+// Such as "tomorrow" or "Friday", with the date if it's a week or more away.
+pub fn coming_day(day: Day) -> Text {
+  weekday = locale.date(date_of(day), :weekday)
+  match day - clock.today {
+    0 => "today"
+    1 => "tomorrow"
+    2..=6 => weekday
+    else => "{weekday}, {short_date(day)}"
+  }
+}

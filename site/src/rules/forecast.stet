@@ -35,8 +35,11 @@ pub fn forecast(wardrobe: Wardrobe, today: Day, weather: Weather) -> Forecast {
 
     workday = Entry { ..logged, weather, occasion: :work }
     ready = rail(wardrobe.garments, history, workday, wardrobe.settings)
+
+    // A wash on the day before would leave only that day's wear behind.
+    washed = history.last_items(if day == today { 0 } else { 1 })
     pieces = complete([], ready, weather, history.last_items(entries_for_taste))
-      else return Forecast { plan, shortage: shortage_on(workday, ready, wardrobe) }
+      else return Forecast { plan, shortage: shortage_on(workday, ready, washed, wardrobe) }
     history.push(Entry { ..workday, worn: pieces.map(piece => piece.id) })
     plan.push(PlannedDay { day, pieces })
   }
@@ -44,8 +47,8 @@ pub fn forecast(wardrobe: Wardrobe, today: Day, weather: Weather) -> Forecast {
   Forecast { plan, shortage: none }
 }
 
-fn shortage_on(workday: Entry, ready: [Garment], wardrobe: Wardrobe) -> Shortage {
-  all_washed = rail(wardrobe.garments, [], workday, wardrobe.settings)
+fn shortage_on(workday: Entry, ready: [Garment], washed: [Entry], wardrobe: Wardrobe) -> Shortage {
+  all_washed = rail(wardrobe.garments, washed, workday, wardrobe.settings)
   Shortage {
     day: workday.day,
     missing: missing_layers(ready, workday.weather),

@@ -30,6 +30,12 @@ test "laundry is no cure if she has nothing suitable" {
   expect forecast(wardrobe, monday, :mild).shortage?.missing_even_if_washed == [:shoes]
 }
 
+test "laundry is no cure if her only top is the one that she has on" {
+  found = forecast(wardrobe_of([:shirt, :jeans, :boots]), monday, :mild)
+  expect found.shortage
+    == Shortage { day: monday + 1, missing: [:top], missing_even_if_washed: [:top] }
+}
+
 test "clothes that last four weeks have no shortage" {
   var wardrobe = wardrobe_of([:boots])
   _ = wardrobe.add(Details { ..anytime(:dress), wears_per_wash: 20 })

@@ -3,6 +3,20 @@
 .choosing > .row { --gap: 0.75rem 2rem; }
 .laundry-switch { margin: 0 0.75rem 0 0; }
 
+.forecast {
+  display: flex;
+  align-items: center;
+  gap: 0.5rem;
+  padding: 0.5rem 0.9rem;
+  border-radius: 2rem;
+  background: var(--linen);
+  color: inherit;
+  text-decoration: none;
+}
+
+.forecast:hover { text-decoration: underline; }
+.forecast.is-urgent { background: var(--destructive-soft); color: var(--destructive); }
+
 .mirror { position: sticky; top: 5rem; display: grid; gap: 0.75rem; justify-items: center; text-align: center; }
 .caption { display: grid; gap: 0.25rem; }
 .caption strong { font-weight: 500; }

@@ -6,8 +6,10 @@ import time
 import ../clock
 import ../parts/conditions { OccasionChoice, WeatherChoice }
 import ../parts/drawing { FlatLay }
+import ../parts/outlook { outlook }
 import ../parts/words
 import ../rules/days { Day, date_of }
+import ../rules/forecast { forecast }
 import ../rules/log { Entry }
 import ../rules/outfits { missing_layers }
 import ../store
@@ -55,6 +57,7 @@ view DayHeader(entry: Entry) {
         }
       </p>
     </hgroup>
+    if entry.day == clock.today { <ForecastLink entry={entry}/> }
     <div class="row">
       <label class="laundry-switch">
         <input
@@ -73,6 +76,15 @@ view DayHeader(entry: Entry) {
       />
     </div>
   </header>
+}
+
+view ForecastLink(entry: Entry) {
+  live news = outlook(forecast(store.wardrobe, entry.day, entry.weather), entry.weather)
+
+  <a class="forecast" class.is-urgent={@news.is_urgent} href="/laundry">
+    <Icon name={icons.washing_machine}/>
+    {@news.headline}
+  </a>
 }
 
 view DayLink(label: Str, icon: icons.Drawing, date: time.Date?) {

@@ -1,0 +1,52 @@
+// The laundry forecast in words.
+import ../clock
+import ../rules/forecast { Forecast, days_ahead }
+import ../rules/kinds { Weather }
+import ../store
+import ./words
+
+pub data Outlook { headline: Text, advice: Text, is_urgent: Bool = false }
+
+pub fn outlook(expected: Forecast, weather: Weather) -> Outlook {
+  if store.wardrobe.settings.workdays.is_empty() {
+    return Outlook {
+      headline: "You have no workdays",
+      advice: "Choose some in Settings to get a forecast.",
+    }
+  }
+
+  shortage = expected.shortage else return Outlook {
+    headline: "Work outfits last at least {days_ahead / 7} weeks",
+    advice: "Laundry can wait.",
+  }
+
+  if not shortage.is_cured_by_laundry() {
+    lacking = words.layers(shortage.missing_even_if_washed)
+    return Outlook {
+      headline: "There's no work outfit for {words.coming_day(shortage.day)}",
+      advice: "Even after a wash, you'd have no {lacking} for work in {weather.name} weather.",
+    }
+  }
+
+  if shortage.day == clock.today {
+    return Outlook {
+      headline: "You're out of clean work outfits",
+      advice: if store.wardrobe.entry_on(clock.today).is_laundry_day {
+        "Today's wash is ready tomorrow."
+      } else {
+        "Do laundry today."
+      },
+      is_urgent: true,
+    }
+  }
+
+  Outlook {
+    headline: "Work outfits run out {words.coming_day(shortage.day)}",
+    advice: if shortage.day == clock.today + 1 {
+      "Do laundry today."
+    } else {
+      "Do laundry by {words.coming_day(shortage.day - 1)}."
+    },
+    is_urgent: shortage.day <= clock.today + 2,
+  }
+}

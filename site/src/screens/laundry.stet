@@ -1,0 +1,105 @@
+// When the work outfits run out, and what's waiting to be washed.
+import icons { Icon }
+import locale
+import ../clock
+import ../parts/conditions { WeatherChoice }
+import ../parts/drawing { FlatLay }
+import ../parts/links { GarmentLink }
+import ../parts/outlook { outlook }
+import ../parts/words
+import ../rules/days { Day, date_of }
+import ../rules/forecast { Forecast, forecast }
+import ../rules/kinds { Weather }
+import ../rules/log { is_dirty, wears_since_wash }
+import ../store
+import ./layout { Layout }
+
+view Laundry(edit weather: Weather? = none) at "/laundry" in Layout {
+  live assumed = @weather else store.wardrobe.entry_on(clock.today).weather
+  live expected = forecast(store.wardrobe, clock.today, @assumed)
+  live news = outlook(@expected, @assumed)
+
+  <title>"Laundry · What I Actually Wear"</title>
+  <header>
+    <hgroup>
+      <h1 class.danger={@news.is_urgent}>{@news.headline}</h1>
+      <p>{@news.advice}</p>
+    </hgroup>
+  </header>
+  <div class="stack">
+    <WeatherChoice legend="If the weather stays" chosen={@assumed} on.choose={@weather = value}/>
+    <Plan expected={@expected}/>
+    <small class="muted">
+      "This is one way to stretch your clean clothes. It supposes that you save them for workdays, and that you'd wear any that suit."
+    </small>
+  </div>
+  <Basket/>
+}
+
+view Plan(expected: Forecast) {
+  <ol class="plan" aria-label="The coming workdays">
+    for planned in expected.plan {
+      <li><DayLabel day={planned.day}/><FlatLay pieces={planned.pieces}/></li>
+    }
+    if expected.shortage is some(shortage) {
+      <li class="short">
+        <DayLabel day={shortage.day}/>
+        <span class="gap">
+          <Icon name={icons.washing_machine}/>"No {words.layers(shortage.missing)}"
+        </span>
+      </li>
+    }
+  </ol>
+}
+
+view DayLabel(day: Day) {
+  <span class="when">
+    <strong>
+      {if day == clock.today { "Today" } else { locale.date(date_of(day), :short_weekday) }}
+    </strong>
+    " {words.short_date(day)}"
+  </span>
+}
+
+// The basket as it will be tonight, so it has what she's wearing and lacks what's in today's wash.
+view Basket() {
+  live history = store.wardrobe.log.before(clock.today + 1)
+  live dirty = store.wardrobe.kept().filter(garment => is_dirty(@history, garment))
+  live last_wash = @history.last_where(entry => entry.is_laundry_day)?.day
+  live is_washed_today = @last_wash == clock.today
+
+  <section class="basket">
+    <header>
+      <hgroup>
+        <h2>"In the basket by tonight"</h2>
+        <p>
+          match @last_wash {
+            none => "You haven't noted a laundry day yet."
+            some(_)
+              if @is_washed_today => "Today's wash is ready tomorrow. What you have on waits for the next."
+            some(day) => "Your last laundry day was {words.short_date(day)}."
+          }
+        </p>
+      </hgroup>
+      <label>
+        <input
+          type="checkbox"
+          role="switch"
+          checked={@is_washed_today}
+          on.change={store.set_laundry(clock.today, checked)}
+        />
+        "I did laundry today"
+      </label>
+    </header>
+    if @dirty.is_empty() { <p class="muted">"The basket is empty."</p> }
+    <ul class="plain-list in-columns">
+      for garment in @dirty {
+        <li>
+          <GarmentLink garment={garment}>
+            <small>{words.wears(wears_since_wash(@history, garment.id))}</small>
+          </GarmentLink>
+        </li>
+      }
+    </ul>
+  </section>
+}
