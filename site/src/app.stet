@@ -2,6 +2,7 @@
 // its own file in screens/.
 import calls { CallError }
 import ./screens/clothes
+import ./screens/insights
 import ./screens/laundry
 import ./screens/layout { Layout }
 import ./screens/piece

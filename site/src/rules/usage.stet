@@ -1,6 +1,6 @@
 // What became of a garment on each day of the log, and how often it was worn or passed over.
 import ./days { Day }
-import ./garment { Garment }
+import ./garment { Garment, Money }
 import ./log { Entry, is_dirty, wears_since_wash }
 import ./wardrobe { Settings, Wardrobe }
 
@@ -99,6 +99,14 @@ pub fn overlooked(usages: [Usage]) -> List<Usage> {
   usages
     .filter(it => not it.garment.is_removed() and it.passes_in_a_row >= patience)
     .sorted_by(it => -it.passes_in_a_row)
+}
+
+// The kept garments that have a cost per wear, with the cheapest first.
+pub fn by_cost_per_wear(usages: [Usage]) -> List<(Usage, Money)> {
+  usages
+    .filter(it => not it.garment.is_removed())
+    .filter_map(it => (it, try it.garment.cost_per_wear(it.wears)))
+    .sorted_by(((_, cost)) => cost)
 }
 
 // The harms that the brief names, stated without the rule above.

@@ -22,6 +22,7 @@ pub view Layout(children: view()) {
         <nav aria-label="Screens">
           <NavLink to="/" icon={icons.sunrise} label="Today"/>
           <NavLink to="/wardrobe" icon={icons.shirt} label="Wardrobe"/>
+          <NavLink to="/insights" icon={icons.spool} label="Insights"/>
           <NavLink to="/laundry" icon={icons.washing_machine} label="Laundry"/>
         </nav>
       }

@@ -1,0 +1,51 @@
+import test_tabs { BrowserTab, css }
+import ../rules/examples { wardrobe_of }
+import ../scenes { february, open_with }
+
+with test_tabs
+
+fn bars(tab: BrowserTab, list: Str) -> List<Text> {
+  List.filled_by(
+    tab.count(css("{list} li")),
+    i => tab.attribute(css("{list} li:nth-child({i + 1}) .bar"), "style") else "",
+  )
+}
+
+test "each list has the pieces and the figures that the log gives" {
+  tab = open_with(february(), "/insights")
+  expect tab.is_visible(
+    "From 7 logged days, with 3 different outfits that you can still put together."
+  )
+  expect tab.texts(css("#linchpins li")) == [
+    "Brown boots In 3 of 3 outfits",
+    "Rust sweater In 2 of 3 outfits",
+    "Black trousers In 2 of 3 outfits",
+  ]
+  expect bars(tab, "#linchpins") == ["width: 100%;", "width: 67%;", "width: 67%;"]
+  expect tab.texts(css("#overlooked li")) == [
+    "Green skirt 6 chances in a row · last worn Feb 19",
+    "Yellow blouse 6 chances in a row · never worn",
+  ]
+  expect tab.texts(css("#stranded li")) == ["Green skirt Only ever went with Silk blouse"]
+  expect tab.texts(css("#cheapest li")) == [
+    "Brown boots $21.43 a wear · worn 7 times",
+    "Black trousers $25.00 a wear · worn 4 times",
+    "White shirt $30.00 a wear · worn 2 times",
+  ]
+  expect tab.texts(css("#dearest .name")) == ["Green skirt", "Blue jeans", "Rust sweater"]
+  expect bars(tab, "#dearest") == ["width: 100%;", "width: 78%;", "width: 73%;"]
+}
+
+test "wearing a stranded piece with something new takes it off both lists" {
+  tab = open_with(february(), "/")
+  tab.click("Wear this: Give it a chance")
+  tab.click("Insights")
+  expect tab.is_visible("Nothing has been left on its own.")
+  expect tab.is_visible("Nothing has missed 5 chances in a row.")
+}
+
+test "with an empty log, each list says what it's waiting for" {
+  tab = open_with(wardrobe_of([:shirt]), "/insights")
+  expect tab.is_visible("No piece is in two different outfits yet.")
+  expect tab.is_visible("Cost per wear shows once you've worn a piece that has a price.")
+}
