@@ -5,6 +5,7 @@ import ../parts/words
 import ../rules/usage { by_cost_per_wear, overlooked, patience }
 import ../store
 import ./layout { Layout }
+import ./threads { Threads }
 
 const rows_shown = 5
 
@@ -25,6 +26,7 @@ view Insights() at "/insights" in Layout {
     <Overlooked/>
     <Stranded/>
   </div>
+  <Threads/>
   <Costs/>
 }
 
