@@ -79,9 +79,10 @@ pub fn Network.linchpins(self) -> List<Ties> {
 
 pub fn Network.stranded(self) -> List<Ties> { @ties.filter(it => it.is_stranded()) }
 
+// The pieces that are one removal away from being stranded.
+pub fn Network.fragile(self) -> List<Ties> { @ties.filter(it => it.kept_partners().size == 1) }
+
 // The garments whose last partner is this one.
 pub fn Network.stranded_without(self, id: Id) -> List<Garment> {
-  @ties
-    .filter(it => it.kept_partners().map(partner => partner.garment.id) == [id])
-    .map(it => it.garment)
+  @fragile().filter(it => it.kept_partners()[0].garment.id == id).map(it => it.garment)
 }

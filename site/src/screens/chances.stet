@@ -22,6 +22,15 @@ pub view Chances(garment: Garment) {
     <p class="muted">
       "It's only passed over on a day when it was yours, clean, in season, and right for the weather and the occasion."
     </p>
+    <ul class="key" aria-label="Days in the whole log">
+      for fate in Fate.all if fate != :no_outfit {
+        <li>
+          <span class="square" data-fate={fate}></span>
+          "{fate.label} "
+          <strong>{@all_fates.count(it => it == fate)}</strong>
+        </li>
+      }
+    </ul>
     <div
       class="squares"
       role="img"
@@ -37,14 +46,5 @@ pub view Chances(garment: Garment) {
       }
     </div>
     <div class="ends muted"><span>{words.short_date(@first_monday)}</span><span>"Today"</span></div>
-    <ul class="key" aria-label="Days in the whole log">
-      for fate in Fate.all if fate != :no_outfit {
-        <li>
-          <span class="square" data-fate={fate}></span>
-          "{fate.label} "
-          <strong>{@all_fates.count(it => it == fate)}</strong>
-        </li>
-      }
-    </ul>
   </section>
 }

@@ -1,13 +1,10 @@
 // What the log says about what to keep and what to let go.
-import ../parts/links { GarmentLink }
-import ../parts/meters { Ranked, Ranking, share }
+import ../parts/meters { Ranked, Ranking, rows_shown, share }
 import ../parts/words
 import ../rules/usage { by_cost_per_wear, overlooked, patience }
 import ../store
 import ./layout { Layout }
 import ./threads { Threads }
-
-const rows_shown = 5
 
 view Insights() at "/insights" in Layout {
   live days = store.wardrobe.log.entries.count(entry => entry.has_outfit())
@@ -31,7 +28,7 @@ view Insights() at "/insights" in Layout {
 }
 
 view Linchpins() {
-  live rows = store.network.linchpins().first_items(rows_shown).map(ties => Ranked {
+  live rows = store.network.linchpins().map(ties => Ranked {
     garment: ties.garment,
     note: "In {ties.outfit_count} of {store.network.outfit_count} outfits",
     share: share(ties.outfit_count, store.network.outfit_count),
@@ -46,7 +43,7 @@ view Linchpins() {
 
 view Overlooked() {
   live found = overlooked(store.usages)
-  live rows = @found.first_items(rows_shown).map(usage => Ranked {
+  live rows = @found.map(usage => Ranked {
     garment: usage.garment,
     note: "{usage.passes_in_a_row} chances in a row · {usage.last_worn.map(day => "last worn {words.short_date(day)}") else "never worn"}",
     share: share(usage.passes_in_a_row, @found[0].passes_in_a_row),
@@ -64,21 +61,24 @@ view Overlooked() {
 }
 
 view Stranded() {
-  live found = store.network.stranded()
+  live stranded = store.network.stranded().map(ties => Ranked {
+    garment: ties.garment,
+    note: "Only ever went with {words.names(ties.partners.map(it => it.garment))}",
+  })
 
-  <section id="stranded">
+  live fragile = store.network.fragile().map(ties => Ranked {
+    garment: ties.garment,
+    note: "Depends on {ties.kept_partners()[0].garment.details.name}",
+  })
+
+  <section>
     <h2>"Lost every partner"</h2>
     <p class="muted">"All that you paired these with has gone."</p>
-    if @found.is_empty() { <p class="muted">"Nothing has been left on its own."</p> }
-    <ul class="plain-list">
-      for ties in @found key ties.garment.id {
-        <li>
-          <GarmentLink garment={ties.garment}>
-            <small>"Only ever went with {words.names(ties.partners.map(it => it.garment))}"</small>
-          </GarmentLink>
-        </li>
-      }
-    </ul>
+    <div id="stranded"><Ranking rows={@stranded} empty="Nothing has been left on its own."/></div>
+    if not @fragile.is_empty() {
+      <h3>"Down to one partner"</h3>
+      <div id="fragile"><Ranking rows={@fragile} empty=""/></div>
+    }
   </section>
 }
 

@@ -1,5 +1,5 @@
 import test_tabs { BrowserTab, css }
-import ../rules/examples { wardrobe_of }
+import ../rules/examples { wardrobe_of, wearing }
 import ../scenes { february, open_with }
 
 with test_tabs
@@ -27,6 +27,8 @@ test "each list has the pieces and the figures that the log gives" {
     "Yellow blouse 6 chances in a row · never worn",
   ]
   expect tab.texts(css("#stranded li")) == ["Green skirt Only ever went with Silk blouse"]
+  expect tab.texts(css("#fragile li"))
+    == ["White shirt Depends on Black trousers", "Blue jeans Depends on Rust sweater"]
   expect tab.texts(css("#cheapest li")) == [
     "Brown boots $21.43 a wear · worn 7 times",
     "Black trousers $25.00 a wear · worn 4 times",
@@ -48,4 +50,13 @@ test "with an empty log, each list says what it's waiting for" {
   tab = open_with(wardrobe_of([:shirt]), "/insights")
   expect tab.is_visible("No piece is in two different outfits yet.")
   expect tab.is_visible("Cost per wear shows once you've worn a piece that has a price.")
+}
+
+test "a long list shows five until she asks for the rest" {
+  var wardrobe = wardrobe_of(List.filled(8, :boots))
+  for day in 0..5 { wardrobe.record(wearing(day, [0])) }
+  tab = open_with(wardrobe, "/insights")
+  expect tab.count(css("#overlooked li")) == 5
+  tab.click("Show all 7")
+  expect tab.count(css("#overlooked li")) == 7
 }
