@@ -1,6 +1,7 @@
 // A daily outfit log. The rules are in rules/, what's saved is in store.stet, and each screen has
 // its own file in screens/.
 import calls { CallError }
+import ./screens/calendar
 import ./screens/clothes
 import ./screens/insights
 import ./screens/laundry

@@ -21,6 +21,7 @@ pub view Layout(children: view()) {
       if not @is_empty {
         <nav aria-label="Screens">
           <NavLink to="/" icon={icons.sunrise} label="Today"/>
+          <NavLink to="/calendar" icon={icons.calendar_days} label="Calendar"/>
           <NavLink to="/wardrobe" icon={icons.shirt} label="Wardrobe"/>
           <NavLink to="/insights" icon={icons.spool} label="Insights"/>
           <NavLink to="/laundry" icon={icons.washing_machine} label="Laundry"/>

@@ -1,0 +1,28 @@
+import test_tabs { css }
+import ../scenes { february, open_with }
+
+with test_tabs
+
+test "a month shows each day's outfit, with the pieces that have since been removed" {
+  tab = open_with(february(), "/calendar")
+  expect tab.is_visible("March 2027") and tab.is_disabled("The month after")
+  expect tab.texts(css("a.day")) == ["1"]
+
+  tab.click("The month before")
+  expect tab.is_visible("7 days logged · 7 pieces worn · 1 wash")
+  expect tab.texts(css(".is-logged")) == ["19", "22", "23", "24", "25", "26", "27"]
+  expect tab.texts(css(".day:has(.wash)")) == ["23"]
+  expect tab.name_of(css(`[href="/?date=2027-02-19"] .flat-lay`))
+    == "Silk blouse, Green skirt, Brown boots"
+
+  tab.click(css(".day", text: "24"))
+  expect tab.texts(css(".caption strong")) == ["Silk blouse, Black trousers, and Brown boots"]
+}
+
+test "the first of the month is under its weekday" {
+  tab = open_with(february(), "/calendar?month=2027-01")
+
+  // It's a Friday, so it follows seven headings and four blanks.
+  expect tab.texts(css(".month > :nth-child(5), .month > :nth-child(12)")) == ["Fri", "1"]
+  expect tab.count(css(".day")) == 31
+}
