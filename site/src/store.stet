@@ -9,7 +9,7 @@ import ./rules/log { Entry }
 import ./rules/partners
 import ./rules/sample
 import ./rules/usage { usage }
-import ./rules/wardrobe { Wardrobe }
+import ./rules/wardrobe { Settings, Wardrobe }
 
 live own = storage.slot("wardrobe", Wardrobe(), area: :unsent)
 
@@ -26,12 +26,22 @@ pub fn open_sample() { @borrowed.set(sample.sample(clock.today)) }
 
 pub fn close_sample() { @borrowed.set(none) }
 
+pub fn replace_own(wardrobe: Wardrobe) { @own.set(wardrobe) }
+
 fn change<E>(make_change: pure fn(edit Wardrobe) fails E) fails E {
   if @is_sample {
     @borrowed.change(it => if edit it is some(wardrobe) { make_change(edit wardrobe) })
   } else {
     @own.change(make_change)
   }
+}
+
+pub fn configure(make_change: pure fn(edit Settings)) {
+  change(it => {
+    var settings = it.settings
+    make_change(edit settings)
+    it.configure(settings)
+  })
 }
 
 pub fn add(details: Details) { change(it => _ = it.add(details)) }

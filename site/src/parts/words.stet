@@ -6,7 +6,9 @@ import ../rules/garment { Garment, Id, Money }
 import ../rules/kinds { Layer }
 import ../store
 
-pub fn money(amount: Money) -> Text { locale.money(amount, store.wardrobe.settings.currency) }
+pub fn money(amount: Money) -> Text {
+  locale.money(amount, store.wardrobe.settings.currency.code())
+}
 
 // Such as "Mar 4", with the year if it isn't this one.
 pub fn short_date(day: Day) -> Text {

@@ -4,8 +4,30 @@ import ./days { Day, Hemisphere, Season, season_of, weekday_of }
 import ./garment { Absence, Details, Garment, Id }
 import ./log { Entry, Log }
 
+pub type Currency =
+  | usd
+  | eur
+  | gbp
+  | aud
+  | brl
+  | cad
+  | chf
+  | cny
+  | dkk
+  | inr
+  | jpy
+  | krw
+  | mxn
+  | nok
+  | nzd
+  | pln
+  | sek
+  | zar
+
+pub fn Currency.code(self) -> Text { @name.upper_ascii() }
+
 pub data Settings {
-  currency: Text = "USD",
+  currency: Currency = :usd,
   hemisphere: Hemisphere = :north,
   workdays: List<Int> = [1, 2, 3, 4, 5],  // Monday is 1.
 }

@@ -27,10 +27,14 @@ pub view Layout(children: view()) {
           <NavLink to="/laundry" icon={icons.washing_machine} label="Laundry"/>
         </nav>
       }
+      <a class="button ghost icon" href="/settings" aria-label="Settings" data-tip="Settings">
+        <Icon name={icons.settings}/>
+      </a>
     </header>
     <main class="flow">
       <Notices/>
-      if @is_empty { <Welcome/> } else { children() }
+      // A backup can be restored before there are any clothes.
+      if @is_empty and router.segments() != ["settings"] { <Welcome/> } else { children() }
     </main>
     <Editor/>
     <Weaves/>

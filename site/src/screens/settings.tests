@@ -1,0 +1,73 @@
+import json
+import test_tabs { BrowserTab, css, open_tab, role }
+import ../scenes { february, open_with }
+
+with test_tabs
+
+fn choose_file(tab: BrowserTab, contents: [u8]) {
+  tab.add_file("backup.json", "application/json", contents)
+  tab.type(css("input[type=file]"), "backup.json")
+}
+
+test "the settings change the forecast, the seasons and the prices" {
+  tab = open_with(february(), "/settings")
+  for choice in ["Wed", "June to August"] { tab.click(choice) }
+  tab.type("Currency", "EUR")
+  tab.click("Laundry")
+  expect tab.is_visible("Work outfits run out Thursday")
+
+  // February is now summer, so the tank top had seven chances.
+  tab.visit("/wardrobe/6")
+  expect tab.texts(css(".stats dd"))[1] == "7"
+  tab.visit("/wardrobe/0")
+  expect tab.texts(css(".stats dd"))[2] == "€30.00"
+}
+
+test "a backup moves the wardrobe to another browser" {
+  laptop = open_with(february(), "/settings")
+  laptop.click("Download a backup")
+  expect laptop.downloads().map(it => it.name) == ["wardrobe-2027-03-01.json"]
+
+  phone = open_tab("/", browser: "phone")
+  phone.click("Settings")
+  choose_file(phone, laptop.downloads()[0].body)
+  expect phone.is_visible(
+    "Its 9 pieces and 7 logged days will replace the 0 pieces and 0 logged days here."
+  )
+  phone.click("Restore it")
+  expect phone.stored(:unsent, "wardrobe") == json.encode(february())
+}
+
+test "a bad file, a declined restore and a declined erase all change nothing" {
+  tab = open_with(february(), "/settings")
+  saved = json.encode(february())
+  for bad in ["", "\{}", saved.first_bytes(200), saved.replace(`"worn":[1,`, `"worn":[77,`)] {
+    choose_file(tab, bad)
+    expect tab.texts(role(:alert))
+      == ["That file isn't a backup from this page, so nothing has changed."]
+  }
+
+  choose_file(tab, json.encode(Wardrobe()))
+  tab.click("Cancel")
+  tab.click("Erase everything")
+  tab.click("Cancel")
+  expect tab.stored(:unsent, "wardrobe") == saved
+
+  tab.click("Erase everything")
+  tab.click("Erase it all")
+  expect tab.is_visible("Add my first piece")
+}
+
+test "nothing that's done in the sample touches her own wardrobe" {
+  tab = open_with(february(), "/settings")
+  tab.click("Look around a sample")
+  tab.click("Wear this: A safe bet")
+  tab.click("Laundry day")
+  tab.reload()
+  expect tab.is_checked("Laundry day") and tab.is_visible("Breton top")
+  expect not open_tab("/").is_visible("Breton top")
+
+  tab.click("Leave the sample")
+  expect tab.is_visible("Nothing logged yet")
+  expect tab.stored(:unsent, "wardrobe") == json.encode(february())
+}
