@@ -7,7 +7,9 @@ import ./kinds {
 
 pub type Id = Int
 pub type Money = Decimal(2)
-pub type Price = Money where 0 <= it, "A price can't be negative."
+
+// The upper limit keeps the total of any wardrobe in range.
+pub type Price = Money where 0 <= it <= 1_000_000_000, "A price has to be from 0 to a billion."
 pub type WearLimit = Int where 1 <= it, "It has to take at least one wear."
 
 // All that the owner says about a garment.

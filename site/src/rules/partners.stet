@@ -34,7 +34,7 @@ pub fn intact_outfits(wardrobe: Wardrobe) -> List<List<Id>> {
   var outfits = Set<List<Id>>()
   for entry in wardrobe.log.entries {
     // A coat comes off at the door, so it doesn't make another outfit.
-    pieces = wardrobe.pieces(entry.worn).filter(piece => piece.shelf() != :coats)
+    pieces = wardrobe.outfit(entry).filter(piece => piece.shelf() != :coats)
     is_dressed =
       pieces.any(piece => piece.covers(:top)) and pieces.any(piece => piece.covers(:bottom))
     if is_dressed and not pieces.any(piece => piece.is_removed()) {

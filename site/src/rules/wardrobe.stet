@@ -62,7 +62,15 @@ pub fn Wardrobe.kept(self) -> List<Garment> {
   @garments.filter(garment => not garment.is_removed())
 }
 
-pub fn Wardrobe.pieces(self, ids: [Id]) -> List<Garment> { ids.map(id => @garments[id]) }
+// The pieces of a day's outfit, once each, whether or not they've since been removed.
+pub fn Wardrobe.outfit(self, entry: Entry) -> List<Garment> {
+  claim every piece in result { entry.worn.has(piece.id) }
+  claim if @log.entries.has(entry) {
+    every id in entry.worn { result.has(@garments[id]) }
+  }
+
+  @garments.filter(garment => entry.worn.has(garment.id))
+}
 
 pub fn Wardrobe.add(edit self, take details: Details) -> Id {
   claim @garments == old @garments + [Garment { id: result, details }]

@@ -4,7 +4,7 @@ test "a removed garment stays in its outfits, but can't join a later one" {
   var wardrobe = wardrobe_of([:shirt, :jeans])
   wardrobe.record(wearing(5, [0, 1]))
   wardrobe.remove(0, 5)
-  expect wardrobe.pieces(wardrobe.entry_on(5).worn).map(it => it.details.name) == ["Shirt", "Jeans"]
+  expect wardrobe.outfit(wardrobe.entry_on(5)).map(it => it.details.name) == ["Shirt", "Jeans"]
   expect wardrobe.kept().map(it => it.id) == [1]
   expect wardrobe.record(wearing(6, [0])) fails NotOwned { id: 0 }
 

@@ -76,7 +76,7 @@ view DayCell(day: Day) {
           </span>
         }
       </span>
-      if @entry.has_outfit() { <FlatLay pieces={store.wardrobe.pieces(@entry.worn)}/> }
+      if @entry.has_outfit() { <FlatLay pieces={store.wardrobe.outfit(@entry)}/> }
     </a>
   }
 }

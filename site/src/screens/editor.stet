@@ -16,7 +16,8 @@ import ../store
 data Draft { id: Id?, details: Details, owned_since: time.Date? }
 
 var draft: Draft? = none
-var untouched: Draft? = none  // The form as it was left by the last addition.
+var before_editing: Details? = none
+var left_by_last_addition: Draft? = none
 var notice = ""
 var problem = ""
 
@@ -33,10 +34,11 @@ pub fn add_garment() {
 pub fn edit_garment(id: Id) {
   details = store.wardrobe.garments[id].details
   open(Draft { id, details, owned_since: details.owned_since.map(date_of) })
+  @before_editing = details
 }
 
 fn open(take first: Draft) {
-  (@draft, @untouched, @notice, @problem) = (first, none, "", "")
+  (@draft, @left_by_last_addition, @notice, @problem) = (first, none, "", "")
 }
 
 pub fn close() { @draft = none }
@@ -71,27 +73,37 @@ fn problem_with(details: Details) -> Str {
 
 fn save() {
   form = copy (@draft else return)
-
-  // A second press doesn't add a twin.
-  if @untouched == form { return }
-  details = form.finished()
-  (@notice, @problem) = ("", problem_with(details))
-  if not @problem.is_empty() { return }
-
-  if form.id is some(id) {
-    store.describe(id, details) catch refusal {
-      @problem = "You wore it on {words.short_date(refusal.day)}, so it was yours by then."
-      return
-    }
-
-    close()
-  } else {
-    // Clothes are mostly added several at a time, so the form stays open for the next.
-    store.add(details)
-    @notice = "Added {details.name}. Add another, or close this."
-    @draft = Draft { ..form, details: Details { ..form.details, name: "", price: none } }
-    @untouched = @draft
+  @problem = problem_with(form.finished())
+  if not @problem.is_empty() {
+    @notice = ""
+  } else if form.id is some(id) {
+    save_changes(id, form.finished())
+  } else if @left_by_last_addition != form {
+    // That test stops a second press from adding a twin.
+    add_new(form)
   }
+}
+
+fn save_changes(id: Id, details: Details) {
+  if store.wardrobe.garments.get(id)?.details != @before_editing {
+    @problem = "This piece has changed in another tab. Cancel, and edit it again."
+    return
+  }
+
+  store.describe(id, details) catch refusal {
+    @problem = "You wore it on {words.short_date(refusal.day)}, so it was yours by then."
+    return
+  }
+
+  close()
+}
+
+// Clothes are mostly added several at a time, so the form stays open for the next.
+fn add_new(form: Draft) {
+  store.add(form.finished())
+  @notice = "Added {form.finished().name}. Add another, or close this."
+  @draft = Draft { ..form, details: Details { ..form.details, name: "", price: none } }
+  @left_by_last_addition = @draft
 }
 
 // A stray click outside doesn't close it, which would lose a half-filled form.

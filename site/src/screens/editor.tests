@@ -37,7 +37,8 @@ test "another kind brings new guesses, but keeps her own choices" {
 test "a piece with a mistake in it isn't added" {
   tab = start_adding()
   for (field, bad, good) in [
-    ("Price", "-5", "5"), ("Price", "a lot", ""), ("Wears per wash", "0", "1"),
+    ("Price", "-5", "5"), ("Price", "92233720368547758", "5"), ("Price", "a lot", ""),
+    ("Wears per wash", "0", "1"),
   ] {
     tab.type(field, bad)
     tab.click("Add to wardrobe")
@@ -61,4 +62,15 @@ test "a piece that's added to a running log isn't blamed for earlier days" {
   tab.click("Add to wardrobe")
   tab.click("Close")
   expect tab.texts(css("tbody tr")).has("Sky blue shirt Tops 0 0 Never – –")
+}
+
+test "an edit doesn't overwrite one that another tab made meanwhile" {
+  (first, second) = (open_with(february(), "/wardrobe/0"), open_tab("/wardrobe/0"))
+  for tab in [first, second] { tab.click("Edit") }
+  first.type("Price", "10")
+  second.type("Name", "Best shirt")
+  for tab in [first, second] { tab.click("Save") }
+  expect second.texts(role(:alert))
+    == ["This piece has changed in another tab. Cancel, and edit it again."]
+  expect first.texts(css("h1, .stats dd"))[..4] == ["White shirt", "2", "2", "$5.00"]
 }

@@ -108,7 +108,7 @@ fn go_to(date: time.Date) {
 }
 
 view Mirror(entry: Entry) {
-  live pieces = store.wardrobe.pieces(entry.worn).sorted_by(piece => Int(piece.shelf()))
+  live pieces = store.wardrobe.outfit(entry).sorted_by(piece => Int(piece.shelf()))
   live missing = missing_layers(@pieces, entry.weather)
 
   <aside class="mirror" class.is-bare={@pieces.is_empty()} aria-label="The outfit">

@@ -1,0 +1,65 @@
+import test_tabs { css, open_tab, role }
+import ./rules/examples { wardrobe_of, wearing }
+import ./scenes { february, open_with }
+
+with test_tabs
+
+const addresses = [
+  "/", "/calendar", "/wardrobe", "/wardrobe/0", "/insights", "/laundry", "/settings",
+]
+
+test "a newcomer adds three pieces, and is dressed and warned on her first morning" {
+  tab = open_tab("/")
+  tab.click("Add my first piece")
+  for kind in ["Sweater", "Trousers", "Flats"] {
+    tab.click(kind)
+    tab.click("Add to wardrobe")
+  }
+
+  tab.click("Close")
+  tab.click("Cool")
+  tab.click("Wear this: A safe bet")
+  expect tab.texts(css(".caption strong"))
+    == ["Sky blue sweater, Sky blue trousers, and Sky blue flats"]
+  expect tab.texts(css(".forecast")) == ["Work outfits run out Thursday"]
+}
+
+test "the page says so when what's saved can't be read" {
+  tab = open_tab("/")
+  tab.store(:unsent, "wardrobe", "[1, 2")
+  tab.reload()
+  expect tab.has_text(role(:alert), "can't be read")
+}
+
+test "the page says so when it can't save" {
+  tab = open_with(february(), "/")
+  tab.set_storage_full(true)
+  tab.click("Teal dress")
+  expect tab.screen().contains("couldn't be saved")
+}
+
+test "a piece that a hand-edited backup lists twice in a day is worn once" {
+  var wardrobe = wardrobe_of([:dress])
+  wardrobe.record(wearing(0, [0, 0]))
+  tab = open_with(wardrobe, "/?date=1970-01-01")
+  expect tab.texts(css(".caption strong")) == ["Dress"]
+  tab.visit("/wardrobe/0")
+  expect tab.texts(css(".stats dd"))[0] == "1"
+}
+
+test "every screen fits a small phone" {
+  set_time_limit(120s)
+  tab = open_tab("/")
+  tab.resize(340, 700)
+  expect not tab.overflows_horizontally(css("html"))
+  tab.click("Look around a sample")
+  for address in addresses {
+    tab.visit("{address}")
+    expect not tab.overflows_horizontally(css("html"))
+  }
+}
+
+test "random taps never break the page" {
+  set_time_limit(120s)
+  open_with(february(), each("/", "/wardrobe/3", "/settings")).run_random_steps(60)
+}
