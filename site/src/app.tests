@@ -1,5 +1,6 @@
 import test_tabs { css, open_tab, role }
-import ./rules/examples { wardrobe_of, wearing }
+import ./rules/kinds { Kind }
+import ./rules/examples { day, wardrobe_of, wearing }
 import ./scenes { february, open_with }
 
 with test_tabs
@@ -62,4 +63,26 @@ test "every screen fits a small phone" {
 test "random taps never break the page" {
   set_time_limit(120s)
   open_with(february(), each("/", "/wardrobe/3", "/settings")).run_random_steps(60)
+}
+
+test "a large wardrobe with five years of log still takes a tap" {
+  set_time_limit(120s)
+  kinds = Kind.all.list().repeat(8)
+  var wardrobe = wardrobe_of(kinds)
+  for days_ago in reverse 1..=1825 {
+    outfit: List<Int> = [days_ago % 5, 5 + days_ago % 4, 11, 16 + days_ago % 3]
+    wardrobe.record(
+      wearing(
+        day("2027-03-01") - days_ago,
+        outfit.map(id => id + 20 * (days_ago / 7 % 8)),
+        is_laundry_day: days_ago % 7 == 0,
+      )
+    )
+  }
+
+  tab = open_with(wardrobe, "/")
+  tab.click("Wear this: A safe bet")
+  expect tab.is_visible("Logged. Every layer is covered.")
+  tab.click("Insights")
+  expect tab.has_text(css("header p"), "From 1,826 logged days")
 }
