@@ -101,8 +101,8 @@ view Costs() {
         empty="Cost per wear shows once you've worn a piece that has a price."
       />
     </section>
-    <section id="dearest">
-      <h2>"Dearest per wear"</h2>
+    <section id="costliest">
+      <h2>"Costliest per wear"</h2>
       <Ranking
         rows={@rows[@cheap_count..].last_items(rows_shown).reversed()}
         is_warning={true}

@@ -34,8 +34,8 @@ test "each list has the pieces and the figures that the log gives" {
     "Black trousers $25.00 a wear · worn 4 times",
     "White shirt $30.00 a wear · worn 2 times",
   ]
-  expect tab.texts(css("#dearest .name")) == ["Green skirt", "Blue jeans", "Rust sweater"]
-  expect bars(tab, "#dearest") == ["width: 100%;", "width: 78%;", "width: 73%;"]
+  expect tab.texts(css("#costliest .name")) == ["Green skirt", "Blue jeans", "Rust sweater"]
+  expect bars(tab, "#costliest") == ["width: 100%;", "width: 78%;", "width: 73%;"]
 }
 
 test "wearing a stranded piece with something new takes it off both lists" {

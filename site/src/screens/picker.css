@@ -1,4 +1,4 @@
-.shelves { --tile: 5.45rem; display: flex; flex-wrap: wrap; gap: 1.25rem 1.6rem; }
+.shelves { --tile: 5.15rem; display: flex; flex-wrap: wrap; gap: 1.25rem 1.6rem; }
 section { margin: 0; padding: 0; border: 0; }
 h3 { margin: 0 0 0.4rem; font-size: 1.1rem; }
 .tiles { display: flex; flex-wrap: wrap; gap: 0.6rem 0.45rem; }
@@ -20,7 +20,7 @@ h3 { margin: 0 0 0.4rem; font-size: 1.1rem; }
   overflow-wrap: anywhere;
 }
 
-.tile small { font-size: 0.72rem; color: var(--muted-foreground); }
+.tile small { font-size: 0.7rem; color: var(--muted-foreground); }
 
 .cloth {
   margin-bottom: 0.2rem;

@@ -18,7 +18,7 @@ view Preferences() at "/settings" in Layout {
   live settings = store.wardrobe.settings
 
   <title>"Settings · What I Actually Wear"</title>
-  <h1>"Settings"</h1>
+  <header><h1>"Settings"</h1></header>
   <div class="stack">
     <SomeOf
       legend="Workdays"

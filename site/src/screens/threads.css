@@ -39,10 +39,21 @@ path.is-faint { opacity: 0.12; }
 .is-removed span { text-decoration: line-through; }
 .is-removed :global(svg) { opacity: 0.5; }
 
-.verdict { max-width: none; padding: 0.7rem 1rem; border: 1px solid var(--border); border-radius: var(--radius); background: var(--card); text-align: center; }
-.verdict.is-told { position: sticky; bottom: 0.5rem; }
+/* It stays in view above a tall picture, and keeps its height so that nothing moves at a tap. */
+.verdict {
+  position: sticky;
+  top: 3.75rem;
+  z-index: 1;
+  align-content: center;
+  max-width: none;
+  padding: 0.6rem 1rem;
+  border: 1px solid var(--border);
+  border-radius: var(--radius);
+  background: var(--card);
+  text-align: center;
+}
 
 @media (max-width: 48rem) {
   .column button { --sketch-size: 2.3rem; gap: 0.2rem; padding-inline: 0.2rem; font-size: 0.78rem; }
-  .verdict.is-told { bottom: 4.5rem; }
+  .verdict { min-height: 5.4rem; font-size: 0.9rem; }
 }

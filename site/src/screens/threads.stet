@@ -20,6 +20,14 @@ pub view Threads() {
       <p class="muted">
         "A thicker thread is a pair that you wear more. A dashed one leads to a piece that's gone."
       </p>
+      <p class="verdict" role="status">
+        if @chosen is some(id) and store.wardrobe.garments.get(id) is some(garment) {
+          <a href="/wardrobe/{id}">{garment.details.name}</a>
+          if garment.is_removed() { " has been removed." } else { ". {words.cost_of_removing(id)}" }
+        } else {
+          "Thinking of letting something go? Tap it to see what would go with it."
+        }
+      </p>
       <div class="loom">
         <Column
           side={:left}
@@ -41,14 +49,6 @@ pub view Threads() {
           on.choose={choose(value)}
         />
       </div>
-      <p class="verdict" class.is-told={@chosen is not none} role="status">
-        if @chosen is some(id) and store.wardrobe.garments.get(id) is some(garment) {
-          <a href="/wardrobe/{id}">{garment.details.name}</a>
-          if garment.is_removed() { " has been removed." } else { ". {words.cost_of_removing(id)}" }
-        } else {
-          "Thinking of letting something go? Tap it to see what it would take with it."
-        }
-      </p>
     </section>
   }
 }

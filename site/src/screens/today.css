@@ -7,6 +7,7 @@
   display: flex;
   align-items: center;
   gap: 0.5rem;
+  margin-inline-end: 0.75rem;
   padding: 0.5rem 0.9rem;
   border-radius: 2rem;
   background: var(--linen);

@@ -37,7 +37,7 @@ pub view Welcome() {
       </li>
       <li>
         <h2>"What you pass over"</h2>
-        "A piece only loses a point on a day when it was clean, in season and right for the day."
+        "A day only counts against a piece if it was clean, in season and right for the day."
       </li>
       <li>
         <h2>"When laundry gets urgent"</h2>
