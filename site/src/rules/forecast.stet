@@ -23,6 +23,14 @@ pub data Forecast { plan: List<PlannedDay>, shortage: Shortage? }
 // Dresses her for each coming workday in turn. It starts today, unless she's already dressed.
 pub fn forecast(wardrobe: Wardrobe, today: Day, weather: Weather) -> Forecast {
   claim every planned in result.plan { covers_every_layer(planned.pieces, weather) }
+  claim every planned in result.plan {
+    planned.day >= today and wardrobe.settings.is_workday(planned.day)
+  }
+
+  claim every planned in result.plan {
+    every piece in planned.pieces { piece.is_owned(planned.day) and piece.suits(weather, :work) }
+  }
+
   claim if result.shortage is some(shortage) { not shortage.missing.is_empty() }
 
   var history = wardrobe.log.before(today).list(), plan = List<PlannedDay>()

@@ -53,7 +53,12 @@ pub fn Ties.kept_partners(self) -> List<Partner> {
 }
 
 // A piece that has never had a partner hasn't lost any.
-pub fn Ties.is_stranded(self) -> Bool { not @partners.is_empty() and @kept_partners().is_empty() }
+pub fn Ties.is_stranded(self) -> Bool {
+  claim result
+    == (@partners.size > 0 and every partner in @partners { partner.garment.is_removed() })
+
+  not @partners.is_empty() and @kept_partners().is_empty()
+}
 
 // There are ties for each kept garment.
 pub data Network { ties: List<Ties>, outfit_count: Int }

@@ -137,6 +137,9 @@ pub fn Wardrobe.as_it_was(take self, day: Day) -> Wardrobe {
 // The day's entry. If it has none, this guesses that the weather has held.
 pub fn Wardrobe.entry_on(self, day: Day) -> Entry {
   claim result.day == day
+  claim every entry in @log.entries {
+    if entry.day == day { result == entry }
+  }
 
   @log.on(day) else Entry {
     day,
