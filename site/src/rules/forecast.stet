@@ -20,11 +20,12 @@ pub fn Shortage.is_cured_by_laundry(self) -> Bool { @missing_even_if_washed.is_e
 
 pub data Forecast { plan: List<PlannedDay>, shortage: Shortage? }
 
-// Dresses her for each coming workday in turn. It starts today, unless she's already dressed.
+// Dresses her for each coming workday in turn. It starts today, unless she's already dressed or has
+// said that today isn't for work.
 pub fn forecast(wardrobe: Wardrobe, today: Day, weather: Weather) -> Forecast {
   claim every planned in result.plan { covers_every_layer(planned.pieces, weather) }
   claim every planned in result.plan {
-    planned.day >= today and wardrobe.settings.is_workday(planned.day)
+    planned.day >= today and wardrobe.entry_on(planned.day).occasion == :work
   }
 
   claim every planned in result.plan {
@@ -36,12 +37,12 @@ pub fn forecast(wardrobe: Wardrobe, today: Day, weather: Weather) -> Forecast {
   var history = wardrobe.log.before(today).list(), plan = List<PlannedDay>()
   for day in today..today + days_ahead {
     logged = wardrobe.entry_on(day)
-    if logged.has_outfit() or not wardrobe.settings.is_workday(day) {
+    if logged.has_outfit() or logged.occasion != :work {
       history.push(logged)
       continue
     }
 
-    workday = Entry { ..logged, weather, occasion: :work }
+    workday = Entry { ..logged, weather }
     ready = rail(wardrobe.garments, history, workday, wardrobe.settings)
 
     // A wash on the day before would leave only that day's wear behind.

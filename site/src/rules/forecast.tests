@@ -36,6 +36,12 @@ test "laundry is no cure if her only top is the one that she has on" {
     == Shortage { day: monday + 1, missing: [:top], missing_even_if_washed: [:top] }
 }
 
+test "a day off needs no work outfit" {
+  var wardrobe = wardrobe_of([:shirt, :shirt, :jeans, :boots])
+  wardrobe.record(Entry { day: monday, weather: :mild, occasion: :casual })
+  expect forecast(wardrobe, monday, :mild).plan.map(it => it.day - monday) == [1, 2]
+}
+
 test "clothes that last four weeks have no shortage" {
   var wardrobe = wardrobe_of([:boots])
   _ = wardrobe.add(Details { ..anytime(:dress), wears_per_wash: 20 })
