@@ -1,4 +1,5 @@
 import test_tabs { css }
+import ../rules/examples { day, wearing }
 import ../scenes { february, open_with }
 
 with test_tabs
@@ -25,4 +26,14 @@ test "the first of the month is under its weekday" {
   // It's a Friday, so it follows seven headings and four blanks.
   expect tab.texts(css(".month > :nth-child(5), .month > :nth-child(12)")) == ["Fri", "1"]
   expect tab.count(css(".day")) == 31
+}
+
+test "a month's figures include its first and last days, and no others" {
+  var wardrobe = february()
+  for date in ["2027-01-31", "2027-02-01", "2027-02-28", "2027-03-01"] {
+    wardrobe.record(wearing(day(date), [6]))
+  }
+
+  expect open_with(wardrobe, "/calendar?month=2027-02")
+    .is_visible("9 days logged · 8 pieces worn · 1 wash")
 }

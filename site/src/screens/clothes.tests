@@ -25,3 +25,9 @@ test "the table sorts by cost per wear, with the unworn last" {
   expect tab.texts(css("tbody .named"))[..6]
     == ["Brown boots", "Black trousers", "White shirt", "Rust sweater", "Blue jeans", "Green skirt"]
 }
+
+test "a piece with no price doesn't bring the average down" {
+  tab = open_with(february(), "/")
+  for name in ["Pink tank", "Blue jeans", "Wardrobe"] { tab.click(name) }
+  expect tab.texts(css(".stats dd")) == ["9", "2", "$734.00", "$36.70"]
+}

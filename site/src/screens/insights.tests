@@ -60,3 +60,13 @@ test "a long list shows five until she asks for the rest" {
   tab.click("Show all 7")
   expect tab.count(css("#overlooked li")) == 7
 }
+
+test "a run of chances starts again at each wear" {
+  var wardrobe = wardrobe_of([:boots, :heels])
+  for day in 0..9 {
+    wardrobe.record(wearing(day, [if day == 2 { 1 } else { 0 }]))
+  }
+
+  expect open_with(wardrobe, "/insights").texts(css("#overlooked li"))
+    == ["Heels 6 chances in a row · last worn Jan 3, 1970"]
+}

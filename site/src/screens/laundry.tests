@@ -53,3 +53,12 @@ test "with no workdays there's no forecast" {
   wardrobe.configure(Settings { workdays: [] })
   expect news(open_with(wardrobe, "/laundry"))[0] == "You have no workdays"
 }
+
+test "today's warning follows the weather, and is urgent within two days" {
+  tab = open_with(february(), "/")
+  expect tab.texts(css(".forecast.is-urgent")) == ["Work outfits run out Wednesday"]
+  tab.click("Casual")
+  expect tab.texts(css(".forecast:not(.is-urgent)")) == ["Work outfits run out Thursday"]
+  tab.click("Cool")
+  expect tab.texts(css(".forecast.is-urgent")) == ["Work outfits run out tomorrow"]
+}

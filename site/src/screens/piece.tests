@@ -75,3 +75,11 @@ test "an edit corrects the counts, and a canceled one changes nothing" {
 test "an address that names no garment says so" {
   expect open_with(february(), "/wardrobe/10").is_visible("There's no such piece")
 }
+
+test "partners are listed by days together, with the removed ones marked" {
+  expect open_with(february(), "/wardrobe/3").texts(css(".partners li")) == [
+    "White shirt Together 2 times",
+    "Silk blouse Together once, now removed",
+    "Rust sweater Together once",
+  ]
+}
