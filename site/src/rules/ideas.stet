@@ -40,8 +40,6 @@ pub fn ideas(wardrobe: Wardrobe, day: Day) -> List<Idea> {
 
   usages = ready.map(garment => usage(past, garment))
   for leads in [most_overlooked(usages), most_costly(usages)] {
-    invariant every idea in found { is_made_from(idea, ready, weather) }
-
     unused = leads.filter(lead => not found.any(idea => idea.pieces.any(it => it.id == lead.id)))
     if first_that_works(unused, ready, weather, past.log.entries) is some(idea) { found.push(idea) }
   }

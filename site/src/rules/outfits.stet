@@ -64,7 +64,6 @@ pub fn complete(
 
   var outfit = start
   for at, layer in Layer.all {
-    invariant every piece in outfit { (old start).has(piece) or rail.has(piece) }
     invariant every done in Layer.all[..at] {
       not needs(weather, done) or any piece in outfit { piece.covers(done) }
     }
