@@ -17,7 +17,10 @@ h1 { font-size: clamp(1.6rem, 4vw, 2.2rem); }
 h2 { font-size: 1.4rem; }
 .stats dd { font-family: var(--font-heading); }
 
-.brand { --sketch-size: 1.9rem; margin-inline: 0 auto; font-family: var(--font-heading); font-size: 1.2rem; }
+.brand { --sketch-size: 1.9rem; margin-inline: 0 auto; font-family: var(--font-heading); font-size: 1.2rem; white-space: nowrap; }
+
+/* On a tablet the screens' names fit beside the title only without their icons. */
+@media (48rem < width < 60rem) { .shell > header nav svg { display: none; } }
 
 .sample-notice {
   display: flex;

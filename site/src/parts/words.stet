@@ -33,6 +33,12 @@ pub fn in_a_row(count: Int) -> Text {
 
 // A sentence on what would go with the garment if it were removed.
 pub fn cost_of_removing(id: Id) -> Text {
+  // Outfits are counted without their coats, so that count would make any coat look spare.
+  if store.wardrobe.garments[id].shelf() == :coats {
+    others = store.wardrobe.kept().count(it => it.shelf() == :coats and it.id != id)
+    return "Without it you'd have {if others == 0 { "no coat" } else { others.with_noun("coat", "coats") }} left."
+  }
+
   lost = store.network.ties_of(id)?.outfit_count else 0
   stranded = store.network.stranded_without(id)
   outfits = match (lost, store.network.outfit_count) {

@@ -1,4 +1,5 @@
 import test_tabs { BrowserTab, css, role }
+import ../rules/examples { wardrobe_of }
 import ../scenes { february, open_with }
 
 with test_tabs
@@ -82,4 +83,12 @@ test "partners are listed by days together, with the removed ones marked" {
     "Silk blouse Together once, now removed",
     "Rust sweater Together once",
   ]
+}
+
+test "her last coat isn't made to look spare" {
+  tab = open_with(wardrobe_of([:coat, :raincoat]), "/wardrobe/0")
+  expect tab.is_visible("Without it you'd have 1 coat left.")
+  for step in ["Remove", "Remove it"] { tab.click(step) }
+  tab.visit("/wardrobe/1")
+  expect tab.is_visible("Without it you'd have no coat left.")
 }

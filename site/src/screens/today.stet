@@ -118,7 +118,7 @@ view Mirror(entry: Entry) {
     <div class="caption" role="status">
       if @pieces.is_empty() {
         <strong>"Nothing logged yet"</strong>
-        <small>"Tap each piece of the outfit. It's saved as you go."</small>
+        <small>"Tap each piece. It's saved as you go."</small>
       } else {
         <strong>{words.names(@pieces)}</strong>
         if @missing.is_empty() {
