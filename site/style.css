@@ -20,7 +20,7 @@ h2 { font-size: 1.4rem; }
 .brand { --sketch-size: 1.9rem; margin-inline: 0 auto; font-family: var(--font-heading); font-size: 1.2rem; white-space: nowrap; }
 
 /* On a tablet the screens' names fit beside the title only without their icons. */
-@media (48rem < width < 60rem) { .shell > header nav svg { display: none; } }
+@media (48rem <= width < 60rem) { .shell > header nav svg { display: none; } }
 
 .sample-notice {
   display: flex;
