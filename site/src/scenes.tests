@@ -41,6 +41,22 @@ pub fn february() -> Wardrobe {
   wardrobe
 }
 
+// The trousers take three wears per wash, and the top and the boots skip the laundry.
+pub fn one_bottom() -> Wardrobe {
+  var wardrobe = Wardrobe()
+  _ = wardrobe.add(Details { ..anytime(:shirt), name: "Top", wears_per_wash: none })
+  _ = wardrobe.add(anytime(:boots))
+  _ = wardrobe.add(Details { ..anytime(:trousers), name: "Black trousers" })
+  wardrobe
+}
+
+// The skirt takes three wears too.
+pub fn two_bottoms() -> Wardrobe {
+  var wardrobe = one_bottom()
+  _ = wardrobe.add(Details { ..anytime(:skirt), name: "Green skirt" })
+  wardrobe
+}
+
 pub fn open_with(wardrobe: Wardrobe, address: Str) -> BrowserTab {
   tab = open_tab(address)
   tab.store(:unsent, "wardrobe", json.encode(wardrobe))

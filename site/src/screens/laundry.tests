@@ -1,6 +1,6 @@
-import test_tabs { BrowserTab, css }
+import test_tabs { BrowserTab, css, wait }
 import ../rules/wardrobe { Settings }
-import ../scenes { february, open_with }
+import ../scenes { february, open_with, two_bottoms }
 
 with test_tabs
 
@@ -61,4 +61,72 @@ test "today's warning follows the weather, and is urgent within two days" {
   expect tab.texts(css(".forecast:not(.is-urgent)")) == ["Work outfits run out Thursday"]
   tab.click("Cool")
   expect tab.texts(css(".forecast.is-urgent")) == ["Work outfits run out tomorrow"]
+}
+
+const trousers = "Black trousers"
+const skirt = "Green skirt"
+
+fn dress(tab: BrowserTab, bottom: Str) {
+  for name in ["Top", "Boots", bottom] { tab.click(name) }
+}
+
+// She wears the bottoms on a day each from Monday, March 1, and does laundry on the given dates.
+// The tab is left on the last of those days.
+fn after_wearing(bottoms: [Str], laundry_on: [Int]) -> BrowserTab {
+  tab = open_with(two_bottoms(), "/")
+  for i, bottom in bottoms {
+    if i > 0 { wait(24h) }
+    dress(tab, bottom)
+    if laundry_on.has(i + 1) { tab.click("Laundry day") }
+  }
+
+  tab
+}
+
+fn unready(tab: BrowserTab) -> List<Text> { tab.texts(css(".tile.is-unready")) }
+
+test "trousers that have their last wear on a laundry day are dirty that night" {
+  tab = after_wearing([trousers, trousers, trousers], [3])
+  tab.click("Laundry")
+  expect basket(tab) == ["Black trousers Worn 3 times"]
+
+  wait(24h)
+  tab.click("Today")
+  expect unready(tab) == ["Black trousers In the laundry"]
+  expect tab.count(css(".idea")) == 1
+  expect tab.name_of(css(".idea [role=img]")) == "Top, Green skirt, Boots"
+  expect tab.texts(css(".forecast")) == ["Work outfits run out Tuesday"]
+
+  dress(tab, skirt)
+  tab.visit("/wardrobe/2")
+  expect tab.texts(css(".key li"))[..3] == ["Worn 3", "Passed over 0", "In the laundry 1"]
+}
+
+test "they're washed on the next laundry day when she wears something else" {
+  tab = after_wearing([trousers, trousers, trousers, skirt], [3, 4])
+  wait(24h)
+  expect unready(tab).is_empty()
+  expect tab.texts(css(".forecast")) == ["Work outfits run out Friday, Mar 12"]
+}
+
+test "partly worn trousers keep their wears through a laundry day" {
+  tab = after_wearing([trousers, trousers], [2])
+  wait(24h)
+  expect unready(tab).is_empty()
+  dress(tab, trousers)
+  tab.click("Laundry")
+  expect basket(tab) == ["Black trousers Worn 3 times"]
+}
+
+test "dirty trousers aren't made clean by wearing them on a laundry day" {
+  tab = after_wearing([trousers, trousers, trousers, trousers], [4])
+  wait(24h)
+  tab.click("Laundry")
+  expect basket(tab) == ["Black trousers Worn 4 times"]
+}
+
+test "partly worn trousers are washed on a laundry day when she wears the skirt" {
+  tab = after_wearing([trousers, trousers, skirt], [3])
+  wait(24h)
+  expect tab.texts(css(".forecast")) == ["Work outfits run out Thursday, Mar 11"]
 }
