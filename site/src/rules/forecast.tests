@@ -52,15 +52,22 @@ test "clothes that last four weeks have no shortage" {
 type Basic = tee | sweater | skirt | dress | cardigan
 type SmallLimit = Int where 1 <= it <= 3
 
-test "the plan lasts as long as any could, and wears nothing past its limit" (
-  clothes: List<(Basic, SmallLimit)>,
-  is_cool: Bool,
-) {
+// She has boots too, which come first.
+fn wardrobe_with(clothes: [(Basic, SmallLimit)]) -> Wardrobe {
   var wardrobe = wardrobe_of([:boots])
   for (basic, limit) in clothes {
     kind = Kind.from_name(basic.name) else panic("each basic is a kind")
     _ = wardrobe.add(Details { ..anytime(kind), wears_per_wash: limit })
   }
+
+  wardrobe
+}
+
+test "the plan lasts as long as any could, and wears nothing past its limit" (
+  clothes: List<(Basic, SmallLimit)>,
+  is_cool: Bool,
+) {
+  wardrobe = wardrobe_with(clothes)
 
   // No plan can outlast the wears that are left in any one layer.
   [tees, sweaters, skirts, dresses, cardigans] = Basic.all.map(
@@ -73,5 +80,63 @@ test "the plan lasts as long as any could, and wears nothing past its limit" (
   expect plan.size == longest
   for i, (_, limit) in clothes {
     expect plan.count(it => it.pieces.any(piece => piece.id == i + 1)) <= limit
+  }
+}
+
+type Pick = Int where 0 <= it <= 5
+type Weekday = Int where 0 <= it <= 6
+data Lived { picks: List<Pick>, is_laundry_day: Bool }
+
+// A log that ends today. A pick counts round the wardrobe, so each one is some piece of hers.
+fn wardrobe_after(clothes: [(Basic, SmallLimit)], days: [Lived], today: Day) -> Wardrobe {
+  var wardrobe = wardrobe_with(clothes)
+  for i, lived in days {
+    wardrobe.record(Entry {
+      ..wardrobe.entry_on(today + 1 - days.size + i),
+      worn: lived.picks.map(pick => pick % wardrobe.garments.size),
+      is_laundry_day: lived.is_laundry_day,
+    }) catch _ {
+      panic("she owns them all")
+    }
+  }
+
+  wardrobe
+}
+
+// A plain model, which lives through the log and the plan a day at a time. It gives the pieces that
+// are clean on `morning`.
+fn clean_on(morning: Day, wardrobe: Wardrobe, plan: [PlannedDay]) -> List<Garment> {
+  var wears = List.filled(wardrobe.garments.size, 0)
+  for today in min(monday, wardrobe.log.entries.first()?.day else monday)..morning {
+    logged = wardrobe.entry_on(today)
+    planned = plan.filter(it => it.day == today).flat_map(it => it.pieces.map(piece => piece.id))
+    for id in 0..wears.size {
+      if logged.worn.has(id) or planned.has(id) {
+        wears[id] += 1
+      } else if logged.is_laundry_day {
+        wears[id] = 0
+      }
+    }
+  }
+
+  wardrobe.garments.filter(it => wears[it.id] < (it.details.wears_per_wash else Int.max_value()))
+}
+
+test "after any log, the plan has only clean pieces, and stops only when there's no outfit" (
+  clothes: List<(Basic, SmallLimit)>,
+  days: List<Lived>,
+  weekday: Weekday,
+  is_cool: Bool,
+) {
+  (today, weather) = (monday + weekday, if is_cool { Weather.cool } else { :mild })
+  wardrobe = wardrobe_after(clothes, days, today)
+  found = forecast(wardrobe, today, weather)
+  for planned in found.plan {
+    clean = clean_on(planned.day, wardrobe, found.plan)
+    expect planned.pieces.all(piece => clean.has(piece))
+  }
+
+  if found.shortage is some(shortage) {
+    expect shortage.missing == missing_layers(clean_on(shortage.day, wardrobe, found.plan), weather)
   }
 }

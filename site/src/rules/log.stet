@@ -78,19 +78,22 @@ pub fn wears_since_wash(history: [Entry], id: Id) -> Int {
 }
 
 pub fn is_dirty(history: [Entry], garment: Garment) -> Bool {
-  // A garment that's worn up to its limit stays dirty until there's a later laundry day.
+  // A garment that's worn up to its limit stays dirty until a laundry day when she doesn't wear it.
   claim every from in 0..history.size {
-    if every i in from + 1..history.size { not history[i].is_laundry_day }
+    if every i in from + 1..history.size {
+      not history[i].is_laundry_day or history[i].worn.has(garment.id)
+    }
         and garment.details.wears_per_wash is some(limit)
         and history[from..].count(entry => entry.worn.has(garment.id)) >= limit {
       result
     }
   }
 
-  // One that hasn't been worn since some laundry day is clean.
+  // It's only dirty once it's had all its wears, and a laundry day without it gives them all back.
+  claim if result { garment.is_dirty_after(history.count(entry => entry.worn.has(garment.id))) }
   claim every from, wash in history {
-    if wash.is_laundry_day and not history[from..].any(entry => entry.worn.has(garment.id)) {
-      not result
+    if result and wash.is_laundry_day and not wash.worn.has(garment.id) {
+      garment.is_dirty_after(history[from..].count(entry => entry.worn.has(garment.id)))
     }
   }
 

@@ -125,11 +125,13 @@ pub proof fn no_unfair_blame(wardrobe: Wardrobe, garment: Garment, at: Size) {
     not is_blamed
   }
 
-  // It takes one wear, has had it, and there's been no laundry day in between.
-  claim every worn_at in 0..at {
-    if garment.details.wears_per_wash == 1
-        and entries[worn_at].worn.has(garment.id)
-        and every i in worn_at + 1..at { not entries[i].is_laundry_day } {
+  // It's had all its wears since some day, and she's had it on for every laundry day after that.
+  claim every from in 0..at {
+    if garment.details.wears_per_wash is some(limit)
+        and entries[from..at].count(entry => entry.worn.has(garment.id)) >= limit
+        and every i in from + 1..at {
+          not entries[i].is_laundry_day or entries[i].worn.has(garment.id)
+        } {
       not is_blamed
     }
   }

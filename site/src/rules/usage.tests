@@ -58,7 +58,7 @@ test "the counts agree with a model that moves the garment to a basket and back"
   var wears_left: Int = limit, wears = 0, passes = 0
   for today, (morning, is_laundry_day) in days {
     if morning == :wear_another and wears_left > 0 { passes += 1 }
-    if is_laundry_day { wears_left = limit }
+    if is_laundry_day and morning != :wear_it { wears_left = limit }
     if morning == :wear_it { (wears, wears_left) = (wears + 1, wears_left - 1) }
 
     worn: List<Int> = match morning {
