@@ -22,7 +22,7 @@ To run it, you need Node 22.15 or later, and Chromium for some of the tests.
 
 These are proved for every wardrobe and log, by the claims in site/src/rules.
 
-- **A garment is never counted as passed over while it was dirty, out of season or not yet owned.** It's counted on exactly the days when an outfit was logged without it, and it was owned, clean, in season and right for the weather and the occasion (usage.stet). A garment that's worn to its limit stays dirty until a later laundry day (log.stet).
+- **A garment is never counted as passed over while it was dirty, out of season or not yet owned.** It's counted on exactly the days when an outfit was logged without it, and it was owned, clean, in season and right for the weather and the occasion (usage.stet). A garment that's worn to its limit stays dirty until a laundry day on which you don't wear it (log.stet).
 - **A suggested outfit has only clean pieces, and covers every needed layer.** Each piece is also owned, in season and suitable, and if such an outfit can be made, one is suggested (ideas.stet).
 - **Removing a garment keeps all past outfits intact.** The log doesn't change, nor do any garment's details or the earlier days on which it was owned, and every piece of a logged outfit can always be looked up (wardrobe.stet).
 - Wears are the logged days that have the garment, and cost per wear is its price over those, to the nearest cent.
@@ -35,7 +35,7 @@ The rest is only tested: the day when the outfits run out and the cleanness of t
 ## What was decided where the brief is silent
 
 - A day has one outfit, and each tap is saved at once. A day with no outfit counts against nothing. The weather starts as that of the last day in the log.
-- A garment is dirty once it's had its wears per wash. A laundry day washes everything except what you have on, and the wash is ready the next morning. You can still log a dirty or unsuitable piece, since the log is of what you did wear.
+- A garment is dirty once it's had its wears per wash. A laundry day washes everything except what you have on, and the wash is ready the next morning. What you have on keeps its wears, and gains that day's. You can still log a dirty or unsuitable piece, since the log is of what you did wear.
 - Every outfit needs a top, a bottom and shoes. Cool weather adds a warm layer, rain adds a coat, and cold adds both. A dress is a top and a bottom, and a sweater is a top and a warm layer.
 - Seasons are three whole months each. Changing a garment's details or the hemisphere recounts the whole log, so a mistake can be put right.
 - A piece is listed under "Passed over" after five chances in a row.

@@ -15,6 +15,9 @@ pub data Entry {
 
 pub fn Entry.has_outfit(self) -> Bool { not @worn.is_empty() }
 
+// A laundry day washes everything but what she has on.
+pub fn Entry.washes(self, id: Id) -> Bool { @is_laundry_day and not @worn.has(id) }
+
 // The entries are in order, and no day has two.
 pub type Log { pub readonly entries: List<Entry> = [] }
   claim every later in 1..@entries.size { @entries[later - 1].day < @entries[later].day }
@@ -70,10 +73,9 @@ pub fn Log.put(edit self, take entry: Entry) {
   }
 }
 
-// How often a garment has been worn since it was last washed, on the morning after `history`. A
-// laundry day washes everything but what she has on, so that day's wear is the first to count.
+// How often a garment has been worn since it was last washed, on the morning after `history`.
 pub fn wears_since_wash(history: [Entry], id: Id) -> Int {
-  last_wash = history.find_last_where(entry => entry.is_laundry_day) else 0
+  last_wash = history.find_last_where(entry => entry.washes(id)) else 0
   history[last_wash..].count(entry => entry.worn.has(id))
 }
 
@@ -90,7 +92,10 @@ pub fn is_dirty(history: [Entry], garment: Garment) -> Bool {
   }
 
   // It's only dirty once it's had all its wears, and a laundry day without it gives them all back.
-  claim if result { garment.is_dirty_after(history.count(entry => entry.worn.has(garment.id))) }
+  claim if result {
+    garment.is_dirty_after(history.count(entry => entry.worn.has(garment.id)))
+  }
+
   claim every from, wash in history {
     if result and wash.is_laundry_day and not wash.worn.has(garment.id) {
       garment.is_dirty_after(history[from..].count(entry => entry.worn.has(garment.id)))

@@ -58,7 +58,7 @@ pub fn fates(wardrobe: Wardrobe, garment: Garment) -> List<Fate> {
     invariant wears == wears_since_wash(wardrobe.log.entries[..at], garment.id)
 
     found.push(fate(garment, entry, wardrobe.settings, not garment.is_dirty_after(wears)))
-    if entry.is_laundry_day { wears = 0 }
+    if entry.washes(garment.id) { wears = 0 }
     if entry.worn.has(garment.id) { wears += 1 }
   }
 

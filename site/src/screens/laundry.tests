@@ -15,7 +15,7 @@ test "two clean tops last until Wednesday" {
   expect [1, 2].map(n => tab.name_of(css(".plan li:nth-child({n}) [role=img]")))
     == ["Yellow blouse, Blue jeans, Brown boots", "Teal dress, Brown boots"]
   expect basket(tab)
-    == ["White shirt Worn once", "Rust sweater Worn 3 times", "Black trousers Worn 3 times"]
+    == ["White shirt Worn once", "Rust sweater Worn 3 times", "Black trousers Worn 4 times"]
   expect tab.is_visible("Your last laundry day was Feb 23.")
 }
 
