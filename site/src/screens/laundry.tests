@@ -1,6 +1,6 @@
 import test_tabs { BrowserTab, css, wait }
 import ../rules/wardrobe { Settings }
-import ../scenes { february, open_with, two_bottoms }
+import ../scenes { february, one_bottom, open_with, two_bottoms }
 
 with test_tabs
 
@@ -129,4 +129,37 @@ test "partly worn trousers are washed on a laundry day when she wears the skirt"
   tab = after_wearing([trousers, trousers, skirt], [3])
   wait(24h)
   expect tab.texts(css(".forecast")) == ["Work outfits run out Thursday, Mar 11"]
+}
+
+test "her only trousers have to be washed on a day when the plan leaves them off" {
+  tab = open_with(one_bottom(), "/laundry")
+  wait(3 * 24h)
+  expect tab.texts(css(".plan li"))
+    == ["Today Mar 4", "Fri Mar 5", "Mon Mar 8", "Tue Mar 9 No bottom"]
+  expect news(tab) == ["Work outfits run out Tuesday", "Do laundry by Sunday."]
+
+  // She follows the advice, and on Tuesday there's an outfit.
+  for date in 4..=8 {
+    tab.click("Today")
+    if date is 4 | 5 | 8 { tab.click("Wear this: A safe bet") }
+    if date == 7 { tab.click("Laundry day") }
+    wait(24h)
+  }
+
+  expect tab.is_visible("Tuesday, March 9, 2027") and tab.is_visible("Wear this: A safe bet")
+}
+
+test "no wash helps if the plan has her only trousers on until they're dirty" {
+  expect news(open_with(one_bottom(), "/laundry")) == [
+    "There's no work outfit for Thursday",
+    "Even after a wash, you'd have no bottom for work in mild weather.",
+  ]
+}
+
+test "the last day for a wash can be today, though the outfits last for days" {
+  tab = open_with(one_bottom(), "/")
+  dress(tab, trousers)
+  wait(6 * 24h)
+  tab.click("Laundry")
+  expect news(tab) == ["Work outfits run out Wednesday", "Do laundry today."]
 }
