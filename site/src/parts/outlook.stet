@@ -42,10 +42,10 @@ pub fn outlook(expected: Forecast, weather: Weather) -> Outlook {
 
   Outlook {
     headline: "Work outfits run out {words.coming_day(shortage.day)}",
-    advice: if shortage.day == clock.today + 1 {
+    advice: if shortage.wash_by == clock.today {
       "Do laundry today."
     } else {
-      "Do laundry by {words.coming_day(shortage.day - 1)}."
+      "Do laundry by {words.coming_day(shortage.wash_by)}."
     },
     is_urgent: shortage.day <= clock.today + 2,
   }

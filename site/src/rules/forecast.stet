@@ -14,7 +14,12 @@ const entries_for_taste = 120
 pub data PlannedDay { key day: Day, pieces: List<Garment> }
 
 // The first workday that has no outfit.
-pub data Shortage { day: Day, missing: List<Layer>, missing_even_if_washed: List<Layer> }
+pub data Shortage {
+  day: Day,
+  missing: List<Layer>,
+  wash_by: Day,  // The last of the days on which a wash would help most.
+  missing_even_if_washed: List<Layer>,
+}
 
 pub fn Shortage.is_cured_by_laundry(self) -> Bool { @missing_even_if_washed.is_empty() }
 
@@ -48,7 +53,7 @@ pub fn forecast(wardrobe: Wardrobe, today: Day, weather: Weather) -> Forecast {
     // A wash on the day before would leave only that day's wear behind.
     washed = history.last_items(if day == today { 0 } else { 1 })
     pieces = complete([], ready, weather, history.last_items(entries_for_taste))
-      else return Forecast { plan, shortage: shortage_on(workday, ready, washed, wardrobe) }
+      else return Forecast { plan, shortage: shortage_on(workday, ready, washed, wardrobe, today) }
     history.push(Entry { ..workday, worn: pieces.map(piece => piece.id) })
     plan.push(PlannedDay { day, pieces })
   }
@@ -56,11 +61,18 @@ pub fn forecast(wardrobe: Wardrobe, today: Day, weather: Weather) -> Forecast {
   Forecast { plan, shortage: none }
 }
 
-fn shortage_on(workday: Entry, ready: [Garment], washed: [Entry], wardrobe: Wardrobe) -> Shortage {
+fn shortage_on(
+  workday: Entry,
+  ready: [Garment],
+  washed: [Entry],
+  wardrobe: Wardrobe,
+  today: Day,
+) -> Shortage {
   all_washed = rail(wardrobe.garments, washed, workday, wardrobe.settings)
   Shortage {
     day: workday.day,
     missing: missing_layers(ready, workday.weather),
+    wash_by: max(today, workday.day - 1),
     missing_even_if_washed: missing_layers(all_washed, workday.weather),
   }
 }

@@ -7,8 +7,12 @@ const monday = day("2027-01-04")
 test "the weekend is skipped, and the layer that runs out is named" {
   found = forecast(wardrobe_of([:shirt, :shirt, :sweater, :jeans, :boots]), monday + 1, :cool)
   expect found.plan.map(it => it.day - monday) == [1, 2, 3]
-  expect found.shortage
-    == Shortage { day: monday + 4, missing: [:warmth], missing_even_if_washed: [] }
+  expect found.shortage == Shortage {
+    day: monday + 4,
+    missing: [:warmth],
+    wash_by: monday + 3,
+    missing_even_if_washed: [],
+  }
 
   mild = forecast(wardrobe_of([:shirt, :shirt, :sweater, :jeans, :boots]), monday + 1, :mild)
   expect mild.plan.map(it => it.day - monday) == [1, 2, 3, 4, 7]
@@ -32,8 +36,12 @@ test "laundry is no cure if she has nothing suitable" {
 
 test "laundry is no cure if her only top is the one that she has on" {
   found = forecast(wardrobe_of([:shirt, :jeans, :boots]), monday, :mild)
-  expect found.shortage
-    == Shortage { day: monday + 1, missing: [:top], missing_even_if_washed: [:top] }
+  expect found.shortage == Shortage {
+    day: monday + 1,
+    missing: [:top],
+    wash_by: monday,
+    missing_even_if_washed: [:top],
+  }
 }
 
 test "a day off needs no work outfit" {
@@ -104,8 +112,13 @@ fn wardrobe_after(clothes: [(Basic, SmallLimit)], days: [Lived], today: Day) -> 
 }
 
 // A plain model, which lives through the log and the plan a day at a time. It gives the pieces that
-// are clean on `morning`.
-fn clean_on(morning: Day, wardrobe: Wardrobe, plan: [PlannedDay]) -> List<Garment> {
+// are clean on `morning`, with one more laundry day on `wash`.
+fn clean_on(
+  morning: Day,
+  wardrobe: Wardrobe,
+  plan: [PlannedDay],
+  wash: Day? = none,
+) -> List<Garment> {
   var wears = List.filled(wardrobe.garments.size, 0)
   for today in min(monday, wardrobe.log.entries.first()?.day else monday)..morning {
     logged = wardrobe.entry_on(today)
@@ -113,7 +126,7 @@ fn clean_on(morning: Day, wardrobe: Wardrobe, plan: [PlannedDay]) -> List<Garmen
     for id in 0..wears.size {
       if logged.worn.has(id) or planned.has(id) {
         wears[id] += 1
-      } else if logged.is_laundry_day {
+      } else if logged.is_laundry_day or wash == today {
         wears[id] = 0
       }
     }
@@ -139,4 +152,32 @@ test "after any log, the plan has only clean pieces, and stops only when there's
   if found.shortage is some(shortage) {
     expect shortage.missing == missing_layers(clean_on(shortage.day, wardrobe, found.plan), weather)
   }
+}
+
+test "after any log, the advice is the last day when a wash would leave an outfit, if there is one" (
+  clothes: List<(Basic, SmallLimit)>,
+  days: List<Lived>,
+  weekday: Weekday,
+  is_cool: Bool,
+) {
+  (today, weather) = (monday + weekday, if is_cool { Weather.cool } else { :mild })
+  wardrobe = wardrobe_after(clothes, days, today)
+  found = forecast(wardrobe, today, weather)
+  shortage = found.shortage else return
+  if shortage.day == today {
+    // No wash is in time, so it's enough that she owns an outfit.
+    expect shortage.missing_even_if_washed == missing_layers(wardrobe.garments, weather)
+    return
+  }
+
+  var last_in_time: Day? = none
+  for wash in today..shortage.day {
+    missing = missing_layers(clean_on(shortage.day, wardrobe, found.plan, wash: wash), weather)
+    if missing.is_empty() { last_in_time = wash }
+    if wash == shortage.wash_by { expect shortage.missing_even_if_washed == missing }
+    expect shortage.missing_even_if_washed.size <= missing.size
+  }
+
+  expect today <= shortage.wash_by < shortage.day
+  expect last_in_time == if shortage.is_cured_by_laundry() { some(shortage.wash_by) } else { none }
 }
