@@ -27,10 +27,11 @@ These are proved for every wardrobe and log, by the claims in site/src/rules.
 - **Removing a garment keeps all past outfits intact.** The log doesn't change, nor do any garment's details or the earlier days on which it was owned, and every piece of a logged outfit can always be looked up (wardrobe.stet).
 - Wears are the logged days that have the garment, and cost per wear is its price over those, to the nearest cent.
 - Each outfit in the laundry forecast covers every needed layer, with pieces that are owned and suit work.
+- If the outfits run out after today, the day to do laundry by is the last one, from today on, when a wash leaves you an outfit for that morning, and one is named whenever there is one (forecast.stet). That's proved of the log as it would stand if you followed the plan. Working out that log, with the wash in it, is only tested.
 
 Which layers a weather needs, which a garment covers, and which months make a season are tables that the proofs take as given, with a few claims of their own. It's also proved, under Stet's experimental model of pages, that Erase and Restore go ahead only after a yes.
 
-The rest is only tested: the day when the outfits run out and the cleanness of the forecast's pieces, which pieces outfits depend on, finding partners, runs of missed chances, which suggestions are chosen, saving, and all that the screens show. The forecast is compared with the longest that any plan could last, within one season. The page tests read back figures that were worked out by hand.
+The rest is only tested: the day when the outfits run out and the cleanness of the forecast's pieces, which pieces outfits depend on, finding partners, runs of missed chances, which suggestions are chosen, saving, and all that the screens show. The forecast is compared with the longest that any plan could last, within one season. After generated logs, its plan and its advice are also followed a day at a time in a plain model. The page tests read back figures that were worked out by hand.
 
 ## What was decided where the brief is silent
 
@@ -42,6 +43,7 @@ The rest is only tested: the day when the outfits run out and the cleanness of t
 - An outfit that "depends on" a piece is a different combination that you've logged and still have all of. It has to cover top and bottom, and its coat is ignored.
 - Partners have been worn together. A top's are bottoms and dresses, a bottom's are tops and dresses, a dress's are shoes, and anything else's are tops, bottoms and dresses.
 - The forecast looks four weeks ahead. It supposes that the weather holds, that work clothes are kept for workdays, and that you'd wear any that suit, so take its day as the latest to expect.
+- "Do laundry by" goes by the plan that's shown, so it may be days before the outfits run out. If no wash would leave an outfit, "Even after a wash" names what you'd still lack after the one that helps most. The warning turns red when the outfits run out within two days, whichever day the wash is.
 - A removed garment is never deleted. It can be brought back, and isn't blamed for the days when it was gone.
 
 ## The code

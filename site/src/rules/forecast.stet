@@ -49,11 +49,8 @@ pub fn forecast(wardrobe: Wardrobe, today: Day, weather: Weather) -> Forecast {
 
     workday = Entry { ..logged, weather }
     ready = rail(wardrobe.garments, history, workday, wardrobe.settings)
-
-    // A wash on the day before would leave only that day's wear behind.
-    washed = history.last_items(if day == today { 0 } else { 1 })
     pieces = complete([], ready, weather, history.last_items(entries_for_taste))
-      else return Forecast { plan, shortage: shortage_on(workday, ready, washed, wardrobe, today) }
+      else return Forecast { plan, shortage: shortage_on(workday, history, wardrobe, today) }
     history.push(Entry { ..workday, worn: pieces.map(piece => piece.id) })
     plan.push(PlannedDay { day, pieces })
   }
@@ -61,18 +58,49 @@ pub fn forecast(wardrobe: Wardrobe, today: Day, weather: Weather) -> Forecast {
   Forecast { plan, shortage: none }
 }
 
-fn shortage_on(
-  workday: Entry,
-  ready: [Garment],
-  washed: [Entry],
-  wardrobe: Wardrobe,
-  today: Day,
-) -> Shortage {
-  all_washed = rail(wardrobe.garments, washed, workday, wardrobe.settings)
-  Shortage {
-    day: workday.day,
-    missing: missing_layers(ready, workday.weather),
-    wash_by: max(today, workday.day - 1),
-    missing_even_if_washed: missing_layers(all_washed, workday.weather),
+// `history` is the log as it will be on the morning of `workday`, if she follows the plan.
+fn shortage_on(workday: Entry, history: [Entry], wardrobe: Wardrobe, today: Day) -> Shortage {
+  proved require today <= workday.day and not can_dress(workday, history, wardrobe)
+
+  // The advice is the last day on which a wash leaves her an outfit.
+  claim if today < workday.day and result.is_cured_by_laundry() {
+    today <= result.wash_by < workday.day
+      and can_dress(workday, with_wash(history, result.wash_by), wardrobe)
   }
+
+  // Nor is she told that no wash would help when one would.
+  claim every day in today..workday.day {
+    if can_dress(workday, with_wash(history, day), wardrobe) {
+      result.is_cured_by_laundry() and day <= result.wash_by
+    }
+  }
+
+  missing = missing_on(workday, history, wardrobe)
+  if workday.day == today {
+    // No wash is in time, so this only asks whether she'd have an outfit if everything were clean.
+    lacking = missing_on(workday, [], wardrobe)
+    return Shortage { day: today, missing, wash_by: today, missing_even_if_washed: lacking }
+  }
+
+  // The day before may not do, since what she has on then isn't washed.
+  var wash_by: Day = workday.day - 1, fewest = missing
+  for day in reverse today..workday.day {
+    left = missing_on(workday, with_wash(history, day), wardrobe)
+    if left.size < fewest.size { (wash_by, fewest) = (day, left) }
+    if fewest.is_empty() { break }
+  }
+
+  Shortage { day: workday.day, missing, wash_by, missing_even_if_washed: fewest }
+}
+
+spec fn can_dress(workday: Entry, history: [Entry], wardrobe: Wardrobe) -> Bool {
+  covers_every_layer(rail(wardrobe.garments, history, workday, wardrobe.settings), workday.weather)
+}
+
+fn missing_on(workday: Entry, history: [Entry], wardrobe: Wardrobe) -> List<Layer> {
+  missing_layers(rail(wardrobe.garments, history, workday, wardrobe.settings), workday.weather)
+}
+
+fn with_wash(history: [Entry], day: Day) -> List<Entry> {
+  history.map(entry => Entry { ..entry, is_laundry_day: entry.is_laundry_day or entry.day == day })
 }

@@ -11,7 +11,7 @@ test "the weekend is skipped, and the layer that runs out is named" {
     day: monday + 4,
     missing: [:warmth],
     wash_by: monday + 3,
-    missing_even_if_washed: [],
+    missing_even_if_washed: [:warmth],  // She has her only sweater on every day until then.
   }
 
   mild = forecast(wardrobe_of([:shirt, :shirt, :sweater, :jeans, :boots]), monday + 1, :mild)
@@ -180,4 +180,17 @@ test "after any log, the advice is the last day when a wash would leave an outfi
 
   expect today <= shortage.wash_by < shortage.day
   expect last_in_time == if shortage.is_cured_by_laundry() { some(shortage.wash_by) } else { none }
+}
+
+test "if no wash is enough, only what's lacking after the best one is named" {
+  // A wash on Tuesday brings back neither, and one on Monday brings back the skirt.
+  var wardrobe = wardrobe_with([(:sweater, 2), (:skirt, 2)])
+  wardrobe.record(wearing(monday - 1, [2]))
+  wardrobe.record(wearing(monday, [0, 1]))
+  expect forecast(wardrobe, monday, :mild).shortage == Shortage {
+    day: monday + 2,
+    missing: [:top, :bottom],
+    wash_by: monday,
+    missing_even_if_washed: [:top],
+  }
 }
