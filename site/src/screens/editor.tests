@@ -1,4 +1,4 @@
-import test_tabs { BrowserTab, css, open_tab, role }
+import test_tabs { BrowserTab, css, open_tab, role, wait }
 import ../scenes { february, open_with }
 
 with test_tabs
@@ -24,6 +24,48 @@ test "a kind and a color are enough, and the form stays open for the next piece"
   tab.reload()
   expect tab.texts(css("tbody tr:has(.named)"))
     == ["Old faithfuls Bottoms 0 0 Never – –", "Navy blazer Layers 0 0 Never $180.00 –"]
+}
+
+fn choose_white_tee() -> BrowserTab {
+  tab = open_tab("/")
+  for step in ["Add my first piece", "T-shirt", "White"] { tab.click(step) }
+  tab
+}
+
+fn status(tab: BrowserTab) -> Text { tab.texts(css(".editor [role=status]")).join("") }
+
+test "three presses add three T-shirts, each with its own wears" {
+  tab = choose_white_tee()
+  for _ in 0..3 {
+    tab.click("Add to wardrobe")
+    wait(2s)
+  }
+
+  expect status(tab) == "Added White T-shirt. You now have 3. Add another, or close this."
+  tab.click("Close")
+  expect tab.texts(css(".tile")) == ["White T-shirt", "White T-shirt", "White T-shirt"]
+  tab.click(css(".tile:nth-child(2)"))
+  expect tab.count(css(".tile[aria-pressed=true]")) == 1
+  for (id, wears) in [(0, "0"), (1, "1"), (2, "0")] {
+    tab.visit("/wardrobe/{id}")
+    expect tab.texts(css(".stats dd"))[0] == wears
+  }
+}
+
+test "a double click adds one T-shirt" {
+  tab = choose_white_tee()
+  tab.double_click("Add to wardrobe")
+  expect status(tab) == "Added White T-shirt. Add another, or close this."
+  expect tab.count(css(".tile")) == 1
+}
+
+test "a press that a bad number stops doesn't leave the form saying that it added a piece" {
+  tab = choose_white_tee()
+  tab.click("Add to wardrobe")
+  tab.type(each("Price", "Wears per wash"), "-5")
+  tab.click("Add to wardrobe")
+  expect tab.count(css(".tile")) == 1
+  expect status(tab) == ""
 }
 
 test "another kind brings new guesses, but keeps her own choices" {
