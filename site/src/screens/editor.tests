@@ -68,6 +68,55 @@ test "a press that a bad number stops doesn't leave the form saying that it adde
   expect status(tab) == ""
 }
 
+type Step = press | press_soon | press_later | change_color | press_with_bad_price
+type Steps = List<Step> where it.size <= 8
+
+test "each press adds a piece and says so, unless it's a quick repeat or is refused" (
+  steps: Steps,
+) {
+  set_time_limit(120s)
+  tab = choose_white_tee()
+  var color = "White", added = List<Text>(), since_addition = 0s
+  for step in steps {
+    if step == :change_color {
+      color = if color == "White" { "Black" } else { "White" }
+      tab.click(color)
+      continue
+    }
+
+    if step == :press_with_bad_price {
+      tab.type("Price", "-5")
+      tab.click("Add to wardrobe")
+      expect status(tab) == ""
+      tab.type("Price", "")
+    } else {
+      pause = match step {
+        :press_soon => 600ms
+        :press_later => 5s
+        else => 0s
+      }
+
+      wait(pause)
+      since_addition += pause
+      before = status(tab)
+      tab.click("Add to wardrobe")
+      name = "{color} T-shirt"
+      if added.last() == name and since_addition < 1s {
+        expect status(tab) == before
+      } else {
+        added.push(name)
+        since_addition = 0s
+        expect status(tab) == match added.count(it => it == name) {
+          1 => "Added {name}. Add another, or close this."
+          count => "Added {name}. You now have {count}. Add another, or close this."
+        }
+      }
+    }
+
+    expect tab.texts(css(".tile")) == added
+  }
+}
+
 test "another kind brings new guesses, but keeps her own choices" {
   tab = start_adding()
   tab.click("Dressy")
