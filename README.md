@@ -38,6 +38,7 @@ The rest is only tested: the day when the outfits run out and the cleanness of t
 - A day has one outfit, and each tap is saved at once. A day with no outfit counts against nothing. The weather starts as that of the last day in the log.
 - A garment is dirty once it's had its wears per wash. A laundry day washes everything except what you have on, and the wash is ready the next morning. What you have on keeps its wears, and gains that day's. You can still log a dirty or unsuitable piece, since the log is of what you did wear.
 - Every outfit needs a top, a bottom and shoes. Cool weather adds a warm layer, rain adds a coat, and cold adds both. A dress is a top and a bottom, and a sweater is a top and a warm layer.
+- Each press of "Add to wardrobe" adds a piece, unless it comes less than a second after an addition with the form unchanged. If you then have several of that name, the form says how many. That count ignores capitals and removed pieces.
 - Seasons are three whole months each. Changing a garment's details or the hemisphere recounts the whole log, so a mistake can be put right.
 - A piece is listed under "Passed over" after five chances in a row.
 - An outfit that "depends on" a piece is a different combination that you've logged and still have all of. It has to cover top and bottom, and its coat is ignored.

@@ -1,5 +1,6 @@
 // Everything that's saved: the clothes, the log and a few settings.
 import json { Json }
+import unicode
 import ./days { Day, Hemisphere, Season, season_of, weekday_of }
 import ./garment { Absence, Details, Garment, Id }
 import ./log { Entry, Log }
@@ -60,6 +61,11 @@ pub fn Wardrobe.configure(edit self, take settings: Settings) { @settings = sett
 // The garments that haven't been removed.
 pub fn Wardrobe.kept(self) -> List<Garment> {
   @garments.filter(garment => not garment.is_removed())
+}
+
+// How many kept garments have this name, whatever its capitals.
+pub fn Wardrobe.count_named(self, name: Str) -> Int {
+  @kept().count(garment => unicode.name_key(garment.details.name) == unicode.name_key(name))
 }
 
 // The pieces of a day's outfit, once each, whether or not they've since been removed.

@@ -15,9 +15,14 @@ import ../store
 // What's in the form. The name may be blank, and the id is none for a new garment.
 data Draft { id: Id?, details: Details, owned_since: time.Date? }
 
+// When a piece was added, and the form that it left for the next.
+data Addition { at: MonotonicTime, form_left: Draft }
+
+const double_click_time = 1s
+
 var draft: Draft? = none
 var before_editing: Details? = none
-var left_by_last_addition: Draft? = none
+var last_addition: Addition? = none
 var notice = ""
 var problem = ""
 
@@ -38,7 +43,7 @@ pub fn edit_garment(id: Id) {
 }
 
 fn open(take first: Draft) {
-  (@draft, @left_by_last_addition, @notice, @problem) = (first, none, "", "")
+  (@draft, @last_addition, @notice, @problem) = (first, none, "", "")
 }
 
 pub fn close() { @draft = none }
@@ -78,10 +83,14 @@ fn save() {
     @notice = ""
   } else if form.id is some(id) {
     save_changes(id, form.finished())
-  } else if @left_by_last_addition != form {
-    // That test stops a second press from adding a twin.
+  } else if not is_double_click(form) {
     add_new(form)
   }
+}
+
+fn is_double_click(form: Draft) -> Bool {
+  last = @last_addition else return false
+  form == last.form_left and Clock.monotonic() - last.at < double_click_time
 }
 
 fn save_changes(id: Id, details: Details) {
@@ -100,11 +109,19 @@ fn save_changes(id: Id, details: Details) {
 
 // Clothes are mostly added several at a time, so the form stays open for the next.
 fn add_new(form: Draft) {
-  store.add(form.finished())
-  @notice = "Added {form.finished().name}. Add another, or close this."
-  @draft = Draft { ..form, details: Details { ..form.details, name: "", price: none } }
-  @left_by_last_addition = @draft
+  details = form.finished()
+  store.add(details)
+  owned = store.wardrobe.count_named(details.name)
+  tally = if owned > 1 { " You now have {owned}." } else { "" }
+  @notice = "Added {details.name}.{tally} Add another, or close this."
+
+  form_left = Draft { ..form, details: Details { ..form.details, name: "", price: none } }
+  @draft = form_left
+  @last_addition = Addition { at: Clock.monotonic(), form_left }
 }
+
+// The browser stops a press while a field is invalid, so `save` never hears of it.
+fn withdraw_notice() { @notice = "" }
 
 // A stray click outside doesn't close it, which would lose a half-filled form.
 pub view Editor() {
@@ -177,7 +194,13 @@ view Facts(edit form: Draft) {
         <input maxlength="60" placeholder={@form.usual_name()} value={edit @form.details.name}/>
       </label>
       <label>
-        "Price" <input inputmode="decimal" placeholder="Optional" value={edit @form.details.price}/>
+        "Price"
+        <input
+          inputmode="decimal"
+          placeholder="Optional"
+          value={edit @form.details.price}
+          on.invalid={withdraw_notice()}
+        />
       </label>
     </div>
     <div class="pair">
@@ -188,6 +211,7 @@ view Facts(edit form: Draft) {
           aria-label="Owned since"
           aria-describedby="since-hint"
           value={edit @form.owned_since}
+          on.invalid={withdraw_notice()}
         />
         <small id="since-hint">"Leave it blank if you had it before your log began."</small>
       </label>
@@ -198,6 +222,7 @@ view Facts(edit form: Draft) {
           aria-label="Wears per wash"
           aria-describedby="wash-hint"
           value={edit @form.details.wears_per_wash}
+          on.invalid={withdraw_notice()}
         />
         <small id="wash-hint">"Leave it blank if it skips the laundry."</small>
       </label>

@@ -59,6 +59,34 @@ test "a double click adds one T-shirt" {
   expect tab.count(css(".tile")) == 1
 }
 
+test "the second is counted from the addition, and not from a press that added nothing" {
+  tab = choose_white_tee()
+  for (pause, tiles) in [(0ms, 1), (990ms, 1), (10ms, 2)] {
+    wait(pause)
+    tab.click("Add to wardrobe")
+    expect tab.count(css(".tile")) == tiles
+  }
+}
+
+test "the count is of her pieces with that name, leaving out the removed ones" {
+  tab = open_with(february(), "/wardrobe")
+  tab.click("Add a piece")
+  for (name, tally) in [
+    ("Silk blouse", ""), ("Silk blouse", " You now have 2."), ("white shirt", " You now have 2."),
+  ] {
+    tab.type("Name", name)
+    tab.click("Add to wardrobe")
+    expect status(tab) == "Added {name}.{tally} Add another, or close this."
+  }
+}
+
+test "two tabs that add the same piece at once each add one" {
+  tabs = [choose_white_tee(), choose_white_tee()]
+  for tab in tabs { tab.click("Add to wardrobe") }
+  expect status(tabs[1]) == "Added White T-shirt. You now have 2. Add another, or close this."
+  expect tabs[0].count(css(".tile")) == 2
+}
+
 test "a press that a bad number stops doesn't leave the form saying that it added a piece" {
   tab = choose_white_tee()
   tab.click("Add to wardrobe")
