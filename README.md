@@ -31,7 +31,7 @@ These are proved for every wardrobe and log, by the claims in site/src/rules.
 
 Which layers a weather needs, which a garment covers, and which months make a season are tables that the proofs take as given, with a few claims of their own. It's also proved, under Stet's experimental model of pages, that Erase and Restore go ahead only after a yes.
 
-The rest is only tested: the day when the outfits run out and the cleanness of the forecast's pieces, which pieces outfits depend on, finding partners, runs of missed chances, which suggestions are chosen, saving, and all that the screens show. The forecast is compared with the longest that any plan could last, within one season. After generated logs, its plan and its advice are also followed a day at a time in a plain model. The page tests read back figures that were worked out by hand.
+The rest is only tested: the day when the outfits run out and the cleanness of the forecast's pieces, which pieces outfits depend on, finding partners, runs of missed chances, which suggestions are chosen, which presses add a piece, saving, and all that the screens show. The forecast is compared with the longest that any plan could last, within one season. After generated logs, its plan and its advice are also followed a day at a time in a plain model. The page tests read back figures that were worked out by hand.
 
 ## What was decided where the brief is silent
 
