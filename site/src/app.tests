@@ -22,7 +22,9 @@ test "a newcomer adds three pieces, and is dressed and warned on her first morni
   tab.click("Wear this: A safe bet")
   expect tab.texts(css(".caption strong"))
     == ["Sky blue sweater, Sky blue trousers, and Sky blue flats"]
-  expect tab.texts(css(".forecast")) == ["Work outfits run out Thursday"]
+
+  // She has her only clothes on until then, so no wash would help.
+  expect tab.texts(css(".forecast")) == ["There's no work outfit for Thursday"]
 }
 
 test "the page says so when what's saved can't be read" {
