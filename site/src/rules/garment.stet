@@ -67,6 +67,15 @@ pub fn Garment.is_removed(self) -> Bool { @removed_on is not none }
 pub fn Garment.is_owned(self, day: Day) -> Bool {
   claim if @details.owned_since is some(since) and day < since { not result }
   claim if @removed_on is some(removed) and day >= removed { not result }
+  claim every absence in @absences {
+    if absence.from <= day and day < absence.until { not result }
+  }
+
+  // It's hers on every other day.
+  claim result
+    or (@details.owned_since is some(since) and day < since)
+    or (@removed_on is some(removed) and day >= removed)
+    or any absence in @absences { absence.from <= day and day < absence.until }
 
   (@details.owned_since else day) <= day
     and not (@removed_on is some(removed) and removed <= day)

@@ -120,6 +120,11 @@ pub proof fn no_unfair_blame(wardrobe: Wardrobe, garment: Garment, at: Size) {
   claim if garment.details.owned_since is some(since) and entries[at].day < since { not is_blamed }
   claim if garment.removed_on is some(removed) and entries[at].day >= removed { not is_blamed }
 
+  // It had been removed then, though it's since been brought back.
+  claim every absence in garment.absences {
+    if absence.from <= entries[at].day < absence.until { not is_blamed }
+  }
+
   // It's for other seasons.
   claim if not garment.details.seasons.has(wardrobe.settings.season(entries[at].day)) {
     not is_blamed

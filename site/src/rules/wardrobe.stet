@@ -90,7 +90,15 @@ pub fn Wardrobe.add(edit self, take details: Details) -> Id {
 // Fails if the log has the garment worn before the day that she now says she got it.
 pub fn Wardrobe.describe(edit self, id: Id, take details: Details) {
   claim identical(@log, old @log)
+  claim fails
+    == (details.owned_since is some(since)
+      and any entry in old @log.entries { entry.day < since and entry.worn.has(id) })
   claim if fails { identical(self, old self) } else { @garments[id].details == details }
+
+  // An edit forgets no removal, and touches no other garment.
+  claim every i, was in old @garments {
+    @garments[i] == if i == id { Garment { ..was, details: @garments[id].details } } else { was }
+  }
 
   if details.owned_since is some(since)
       and @log.before(since).first_where(entry => entry.worn.has(id)) is some(first) {
@@ -103,6 +111,7 @@ pub fn Wardrobe.describe(edit self, id: Id, take details: Details) {
 // The garment isn't hers from `today` on. Removing it a second time changes nothing.
 pub fn Wardrobe.remove(edit self, id: Id, today: Day) {
   claim @garments[id].is_removed()
+  claim @garments[id].removed_on == (old @garments[id].removed_on else today)
   claim if not old @garments[id].is_removed() { not @garments[id].is_owned(today) }
 
   // Every past outfit has the same pieces, and each of those looks as it did.
@@ -122,8 +131,17 @@ pub fn Wardrobe.remove(edit self, id: Id, today: Day) {
 pub fn Wardrobe.bring_back(edit self, id: Id, today: Day) {
   claim not @garments[id].is_removed()
   claim identical(@log, old @log)
+  claim every i, was in old @garments { @garments[i].details == was.details }
+  claim every i, was in old @garments { i == id or @garments[i] == was }
   claim every day: Day {
     day >= today or @garments[id].is_owned(day) == old @garments[id].is_owned(day)
+  }
+
+  // From today it's as if it had never been removed.
+  claim every day: Day {
+    day < today
+      or @garments[id].is_owned(day)
+        == Garment { ..old @garments[id], removed_on: none }.is_owned(day)
   }
 
   removed = @garments[id].removed_on else return
@@ -132,6 +150,23 @@ pub fn Wardrobe.bring_back(edit self, id: Id, today: Day) {
   }
 
   @garments[id].removed_on = none
+}
+
+// After a removal and a return, a garment is hers on the days that it was, less those in between.
+pub fn only_the_days_away_are_lost(
+  take wardrobe: Wardrobe,
+  id: Id,
+  left: Day,
+  back: Day,
+  day: Day,
+) -> Bool {
+  require not wardrobe.garments[id].is_removed()
+  claim result
+
+  was_owned = wardrobe.garments[id].is_owned(day)
+  wardrobe.remove(id, left)
+  wardrobe.bring_back(id, back)
+  wardrobe.garments[id].is_owned(day) == (was_owned and not (left <= day < back))
 }
 
 // A copy whose log stops on the morning of `day`.
@@ -147,6 +182,13 @@ pub fn Wardrobe.entry_on(self, day: Day) -> Entry {
     if entry.day == day { result == entry }
   }
 
+  // A guess never makes up an outfit or a wash.
+  claim if every entry in @log.entries { entry.day != day } {
+    result.worn.is_empty()
+      and not result.is_laundry_day
+      and (result.occasion == :work) == @settings.workdays.has(weekday_of(day))
+  }
+
   @log.on(day) else Entry {
     day,
     weather: @log.before(day).last()?.weather else :mild,
@@ -160,6 +202,11 @@ pub fn Wardrobe.record(edit self, take entry: Entry) {
   claim identical(@garments, old @garments)
   claim if fails { identical(self, old self) } else { @log.entries.has(entry) }
   claim every other in old @log.entries { other.day == entry.day or @log.entries.has(other) }
+  claim every other in @log.entries { other == entry or (old @log.entries).has(other) }
+  claim succeeds == every id in entry.worn {
+    0 <= id < @garments.size
+      and (@garments[id].is_owned(entry.day) or old @entry_on(entry.day).worn.has(id))
+  }
 
   already_worn = @entry_on(entry.day).worn
   for id in entry.worn {

@@ -49,3 +49,22 @@ test "saved text that breaks the wardrobe's rules isn't loaded" {
     expect json.try_decode<Wardrobe>(saved.replace(good, bad)) is none
   }
 }
+
+type Press = remove | bring_back
+
+test "after any removals and returns, a garment is hers on the days that ended with it kept" (
+  presses_by_day: List<List<Press>>,
+) {
+  var wardrobe = wardrobe_of([:shirt]), is_kept = true, kept_by_day = List<Bool>()
+  for today, presses in presses_by_day {
+    for press in presses {
+      if press == :remove { wardrobe.remove(0, today) } else { wardrobe.bring_back(0, today) }
+      is_kept = press == :bring_back
+    }
+
+    kept_by_day.push(is_kept)
+  }
+
+  for today, was_kept in kept_by_day { expect wardrobe.garments[0].is_owned(today) == was_kept }
+  expect wardrobe.garments[0].is_owned(presses_by_day.size) == is_kept
+}
