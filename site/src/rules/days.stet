@@ -19,6 +19,10 @@ pub fn date_of(day: Day) -> time.Date { time.Date.from_day_number(day) }
 pub fn weekday_of(day: Day) -> Int { date_of(day).weekday() }
 
 pub fn season_of(day: Day, hemisphere: Hemisphere) -> Season {
+  // Spring starts in March in the north and September in the south, and the others follow in turn.
+  spec start_of_spring = if hemisphere == :north { 3 } else { 9 }
+  claim Int(result) == (date_of(day).month - start_of_spring).floor_mod(12) / 3
+
   season_in(date_of(day).month, hemisphere)
 }
 

@@ -15,6 +15,11 @@ pub type Reason =
 pub data Idea { reason: Reason, pieces: List<Garment> }
 
 pub fn rail_on(wardrobe: Wardrobe, day: Day) -> List<Garment> {
+  claim every garment in wardrobe.garments {
+    result.has(garment)
+      == is_ready(garment, wardrobe.log.before(day), wardrobe.entry_on(day), wardrobe.settings)
+  }
+
   rail(wardrobe.garments, wardrobe.log.before(day), wardrobe.entry_on(day), wardrobe.settings)
 }
 
@@ -32,6 +37,7 @@ pub fn ideas(wardrobe: Wardrobe, day: Day) -> List<Idea> {
 
   // If the clothes that are ready can make an outfit, there's a suggestion.
   claim if covers_every_layer(rail_on(wardrobe, day), entry.weather) { not result.is_empty() }
+  claim result.size <= 3
 
   (ready, weather) = (rail_on(wardrobe, day), wardrobe.entry_on(day).weather)
   past = wardrobe.as_it_was(day)

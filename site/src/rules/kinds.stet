@@ -105,6 +105,17 @@ claim every weather: Weather {
 
 claim needs(:cold, :coat) and needs(:cold, :warmth) and needs(:rainy, :coat)
 
+claim needs(:cool, :warmth)
+
 claim every kind: Kind {
   any layer: Layer { kind.covers(layer) }
+}
+
+// Nothing stands in for a layer that it isn't.
+claim every kind: Kind {
+  kind.covers(:top) == (kind is :tee | :shirt | :blouse | :tank | :sweater | :dress | :jumpsuit)
+    and kind.covers(:bottom) == (kind is :trousers | :jeans | :skirt | :shorts | :dress | :jumpsuit)
+    and kind.covers(:warmth) == (kind is :sweater | :cardigan | :blazer)
+    and kind.covers(:coat) == (kind is :jacket | :coat | :raincoat)
+    and kind.covers(:shoes) == (kind is :sneakers | :flats | :heels | :boots)
 }

@@ -92,15 +92,19 @@ pub fn is_dirty(history: [Entry], garment: Garment) -> Bool {
   }
 
   // It's only dirty once it's had all its wears, and a laundry day without it gives them all back.
-  claim if result {
-    garment.is_dirty_after(history.count(entry => entry.worn.has(garment.id)))
-  }
+  claim if result { has_had_all_its_wears(history, garment) }
 
   claim every from, wash in history {
     if result and wash.is_laundry_day and not wash.worn.has(garment.id) {
-      garment.is_dirty_after(history[from..].count(entry => entry.worn.has(garment.id)))
+      has_had_all_its_wears(history[from..], garment)
     }
   }
 
   garment.is_dirty_after(wears_since_wash(history, garment.id))
+}
+
+// This doesn't call `is_dirty_after`, so that a slip there can't be in the claims too.
+spec fn has_had_all_its_wears(days: [Entry], garment: Garment) -> Bool {
+  garment.details.wears_per_wash is some(limit)
+    and days.count(entry => entry.worn.has(garment.id)) >= limit
 }

@@ -8,6 +8,10 @@ import ./wardrobe { Settings }
 // The needed layers that none of the pieces cover.
 pub fn missing_layers(pieces: [Garment], weather: Weather) -> List<Layer> {
   claim result.is_empty() == covers_every_layer(pieces, weather)
+  claim every layer: Layer {
+    result.has(layer)
+      == (needs(weather, layer) and every piece in pieces { not piece.details.kind.covers(layer) })
+  }
 
   Layer.all.filter(layer => needs(weather, layer) and not pieces.any(piece => piece.covers(layer)))
 }

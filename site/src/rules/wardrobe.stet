@@ -35,7 +35,12 @@ pub data Settings {
 
 pub fn Settings.is_workday(self, day: Day) -> Bool { @workdays.has(weekday_of(day)) }
 
-pub fn Settings.season(self, day: Day) -> Season { season_of(day, @hemisphere) }
+pub fn Settings.season(self, day: Day) -> Season {
+  // The claims on passes and suggestions ask this for the season, so they'd share a slip here.
+  claim result == season_of(day, @hemisphere)
+
+  season_of(day, @hemisphere)
+}
 
 pub type Wardrobe {
   pub readonly garments: List<Garment>,
