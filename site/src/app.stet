@@ -14,6 +14,19 @@ import ./store
 
 // Her wardrobe is only erased or replaced once she's said yes.
 claim before store.replace_own(_) { dialog.confirm returned true }
+claim never uses store.replace_own except [settings.Backups]
+
+// A day in the log is only changed from that day's screen, or by the laundry switch.
+claim never uses store.change_day except [today.Today, laundry.Basket]
+
+// Nothing is saved in any other way.
+claim never uses Storage.set except [
+  store.change_beside_log,
+  store.change_day,
+  store.replace_own,
+  store.open_sample,
+  store.close_sample,
+]
 
 view NotFound(error: CallError) at else in Layout {
   <title>"Not found · What I Actually Wear"</title>

@@ -36,30 +36,45 @@ fn change<E>(make_change: pure fn(edit Wardrobe) fails E) fails E {
   }
 }
 
-pub fn configure(make_change: pure fn(edit Settings)) {
+// Makes a change to the clothes or the settings. Whatever is passed has to be proved to leave the
+// log as it was.
+fn change_beside_log<E>(make_change: pure fn(edit Wardrobe) fails E) fails E {
   change(it => {
+    claim identical(it.log, old it.log)
+
+    make_change(edit it)
+  })
+}
+
+pub fn configure(make_change: pure fn(edit Settings)) {
+  change_beside_log(it => {
     var settings = it.settings
     make_change(edit settings)
     it.configure(settings)
   })
 }
 
-pub fn add(details: Details) { change(it => _ = it.add(details)) }
+pub fn add(details: Details) { change_beside_log(it => _ = it.add(details)) }
 
-pub fn describe(id: Id, details: Details) { change(it => it.describe(id, details)) }
+pub fn describe(id: Id, details: Details) { change_beside_log(it => it.describe(id, details)) }
 
 pub fn remove(id: Id) {
   today = clock.today
-  change(it => it.remove(id, today))
+  change_beside_log(it => it.remove(id, today))
 }
 
 pub fn bring_back(id: Id) {
   today = clock.today
-  change(it => it.bring_back(id, today))
+  change_beside_log(it => it.bring_back(id, today))
 }
 
 fn change_day(day: Day, make_change: pure fn(edit Entry)) {
   change(it => {
+    // A tap changes no other day, and no garment.
+    claim every entry in old it.log.entries { entry.day == day or it.log.entries.has(entry) }
+    claim every entry in it.log.entries { entry.day == day or (old it.log.entries).has(entry) }
+    claim identical(it.garments, old it.garments)
+
     var entry = it.entry_on(day)
     make_change(edit entry)
     it.record(entry)

@@ -53,6 +53,9 @@ pub type Wardrobe {
   claim every entry in @log.entries {
     every id in entry.worn { 0 <= id < @garments.size }
   }
+  // Only saving a day changes the log, and no garment is ever deleted.
+  claim every method except [record] { identical(@log, old @log) }
+  claim every method { @garments.size >= old @garments.size }
 
 pub Wardrobe is Json
 

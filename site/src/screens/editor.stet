@@ -77,6 +77,9 @@ fn problem_with(details: Details) -> Str {
 }
 
 fn save() {
+  // Adding or editing a piece leaves the log alone.
+  claim never uses Storage.set except [store.change_beside_log]
+
   form = copy (@draft else return)
   @problem = problem_with(form.finished())
   if not @problem.is_empty() {

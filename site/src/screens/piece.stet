@@ -27,6 +27,9 @@ view Piece(id: Id) at "/wardrobe/{id}" in Layout {
 }
 
 view Portrait(usage: Usage) {
+  // Removing a piece or bringing it back leaves the log alone.
+  claim never uses Storage.set except [store.change_beside_log]
+
   live garment = usage.garment
 
   action ask_to_remove() {

@@ -1,5 +1,7 @@
-import test_tabs { BrowserTab, css, role }
-import ../rules/examples { wardrobe_of }
+import json
+import test_tabs { BrowserTab, css, open_tab, role, wait }
+import ../rules/examples { day, wardrobe_of, wearing }
+import ../rules/wardrobe { Wardrobe }
 import ../scenes { february, open_with }
 
 with test_tabs
@@ -91,4 +93,38 @@ test "her last coat isn't made to look spare" {
   for step in ["Remove", "Remove it"] { tab.click(step) }
   tab.visit("/wardrobe/1")
   expect tab.is_visible("Without it you'd have no coat left.")
+}
+
+fn saved(tab: BrowserTab) -> Wardrobe {
+  json.try_decode<Wardrobe>(tab.stored(:unsent, "wardrobe") else "") else panic("it can be read")
+}
+
+test "the saved log is the same after a removal, an edit while it's gone, and a return" {
+  tab = open_with(february(), "/wardrobe/3")
+  for step in ["Remove", "Remove it"] { tab.click(step) }
+  expect saved(tab).log == february().log and saved(tab).garments[3].is_removed()
+
+  for step in ["Edit", "Skirt", "Save"] { tab.click(step) }
+  expect saved(tab).log == february().log and saved(tab).garments[3].details.kind == :skirt
+
+  wait(48h)
+  tab.click("Bring it back")
+  expect saved(tab).log == february().log
+  expect [-1, 0, 1, 2].map(n => saved(tab).garments[3].is_owned(day("2027-03-01") + n))
+    == [true, false, false, true]
+}
+
+test "an outfit that another tab logs while she's removing or editing one of its pieces is kept" {
+  (first, second) = (open_with(february(), "/wardrobe/8"), open_tab("/"))
+  first.click("Remove")
+  second.click("Teal dress")
+  first.click("Remove it")
+  first.click("Edit")
+  first.type("Name", "Old dress")
+  second.click("Brown boots")
+  first.click("Save")
+
+  expect saved(first).log.entries == february().log.entries + [wearing(day("2027-03-01"), [8, 5])]
+  expect saved(first).garments[8].is_removed()
+  expect second.texts(css(".caption strong")) == ["Old dress and Brown boots"]
 }
