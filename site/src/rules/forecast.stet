@@ -3,7 +3,7 @@ import ./days { Day }
 import ./garment { Garment }
 import ./kinds { Layer, Weather }
 import ./log { Entry }
-import ./outfits { complete, covers_every_layer, missing_layers, rail }
+import ./outfits { complete, covers_every_layer, is_ready, missing_layers, rail }
 import ./wardrobe { Wardrobe }
 
 pub const days_ahead = 28
@@ -39,8 +39,49 @@ pub fn forecast(wardrobe: Wardrobe, today: Day, weather: Weather) -> Forecast {
 
   claim if result.shortage is some(shortage) { not shortage.missing.is_empty() }
 
+  // Each piece is clean and in season on its day, once she's worn all that's planned before it.
+  claim every planned in result.plan { is_wearable(planned, wardrobe, result.plan, today, weather) }
+
+  // Each workday has one outfit, until they run out or four weeks are up.
+  spec end = result.shortage?.day else today + 28
+  claim every later in 1..result.plan.size { result.plan[later - 1].day < result.plan[later].day }
+  claim every planned in result.plan { planned.day < end and needs_outfit(wardrobe, planned.day) }
+  claim every day in today..end {
+    not needs_outfit(wardrobe, day) or any planned in result.plan { planned.day == day }
+  }
+
+  // They only run out on a workday when no outfit can be made.
+  claim if result.shortage is some(shortage) {
+    workday = Entry { ..wardrobe.entry_on(shortage.day), weather }
+    followed = log_if_followed(wardrobe, result.plan, today, weather, shortage.day)
+    today <= shortage.day < today + 28
+      and needs_outfit(wardrobe, shortage.day)
+      and not can_dress(workday, followed, wardrobe)
+      and shortage.missing == missing_on(workday, followed, wardrobe)
+  }
+
+  // The advice is the last day when a wash would leave an outfit, if she follows this very plan.
+  claim if result.shortage is some(shortage) and today < shortage.day {
+    workday = Entry { ..wardrobe.entry_on(shortage.day), weather }
+    followed = log_if_followed(wardrobe, result.plan, today, weather, shortage.day)
+    is_cured = shortage.missing_even_if_washed.is_empty()
+    (if is_cured {
+      today <= shortage.wash_by < shortage.day
+        and can_dress(workday, with_wash(followed, shortage.wash_by), wardrobe)
+    })
+      and every day in today..shortage.day {
+        if can_dress(workday, with_wash(followed, day), wardrobe) {
+          is_cured and day <= shortage.wash_by
+        }
+      }
+  }
+
   var history = wardrobe.log.before(today).list(), plan = List<PlannedDay>()
   for day in today..today + days_ahead {
+    invariant history == log_if_followed(wardrobe, plan, today, weather, day)
+    invariant every planned in plan { planned.day < day }
+    invariant every planned in plan { is_wearable(planned, wardrobe, plan, today, weather) }
+
     logged = wardrobe.entry_on(day)
     if logged.has_outfit() or logged.occasion != :work {
       history.push(logged)
@@ -51,16 +92,94 @@ pub fn forecast(wardrobe: Wardrobe, today: Day, weather: Weather) -> Forecast {
     ready = rail(wardrobe.garments, history, workday, wardrobe.settings)
     pieces = complete([], ready, weather, history.last_items(entries_for_taste))
       else return Forecast { plan, shortage: shortage_on(workday, history, wardrobe, today) }
-    history.push(Entry { ..workday, worn: pieces.map(piece => piece.id) })
-    plan.push(PlannedDay { day, pieces })
+    next = PlannedDay { day, pieces }
+
+    // Planning this day doesn't change what was clean on it, or on an earlier one.
+    prove every morning in today..=day {
+      log_if_followed(wardrobe, plan + [next], today, weather, morning)
+        == log_if_followed(wardrobe, plan, today, weather, morning)
+    } by {
+      later_plans_change_nothing(wardrobe, plan, next, today, weather, morning)
+    }
+
+    history.push(Entry { ..workday, worn: next.pieces.map(piece => piece.id) })
+    plan.push(next)
   }
 
   Forecast { plan, shortage: none }
 }
 
+spec fn needs_outfit(wardrobe: Wardrobe, day: Day) -> Bool {
+  wardrobe.entry_on(day).occasion == :work and wardrobe.entry_on(day).worn.is_empty()
+}
+
+// The log as it would stand on `morning`, if she wore what's planned and noted no more laundry.
+spec fn log_if_followed(
+  wardrobe: Wardrobe,
+  plan: [PlannedDay],
+  today: Day,
+  weather: Weather,
+  morning: Int,
+) -> [Entry] {
+  decreases max(morning - today, 0)
+
+  if morning <= today { return wardrobe.log.before(today) }
+  day = Day.of(morning - 1) else return []
+  log_if_followed(wardrobe, plan, today, weather, day)
+    + [day_if_followed(wardrobe, plan, weather, day)]
+}
+
+spec fn day_if_followed(
+  wardrobe: Wardrobe,
+  plan: [PlannedDay],
+  weather: Weather,
+  day: Day,
+) -> Entry {
+  planned = plan.first_where(it => it.day == day) else return wardrobe.entry_on(day)
+  Entry { ..wardrobe.entry_on(day), weather, worn: planned.pieces.map(piece => piece.id) }
+}
+
+proof fn later_plans_change_nothing(
+  wardrobe: Wardrobe,
+  plan: [PlannedDay],
+  later: PlannedDay,
+  today: Day,
+  weather: Weather,
+  morning: Day,
+) {
+  require morning <= later.day
+  decreases max(morning - today, 0)
+  claim log_if_followed(wardrobe, plan + [later], today, weather, morning)
+    == log_if_followed(wardrobe, plan, today, weather, morning)
+
+  if morning > today {
+    prove (plan + [later]).first_where(it => it.day == morning - 1)
+      == plan.first_where(it => it.day == morning - 1)
+    prove day_if_followed(wardrobe, plan + [later], weather, morning - 1)
+      == day_if_followed(wardrobe, plan, weather, morning - 1)
+    later_plans_change_nothing(wardrobe, plan, later, today, weather, morning - 1)
+  }
+}
+
+spec fn is_wearable(
+  planned: PlannedDay,
+  wardrobe: Wardrobe,
+  plan: [PlannedDay],
+  today: Day,
+  weather: Weather,
+) -> Bool {
+  history = log_if_followed(wardrobe, plan, today, weather, planned.day)
+  workday = Entry { ..wardrobe.entry_on(planned.day), weather }
+  every piece in planned.pieces {
+    wardrobe.garments.has(piece) and is_ready(piece, history, workday, wardrobe.settings)
+  }
+}
+
 // `history` is the log as it will be on the morning of `workday`, if she follows the plan.
 fn shortage_on(workday: Entry, history: [Entry], wardrobe: Wardrobe, today: Day) -> Shortage {
   proved require today <= workday.day and not can_dress(workday, history, wardrobe)
+
+  claim result.day == workday.day and result.missing == missing_on(workday, history, wardrobe)
 
   // The advice is the last day on which a wash leaves her an outfit.
   claim if today < workday.day and result.is_cured_by_laundry() {
@@ -102,5 +221,11 @@ fn missing_on(workday: Entry, history: [Entry], wardrobe: Wardrobe) -> List<Laye
 }
 
 fn with_wash(history: [Entry], day: Day) -> List<Entry> {
+  // The advice counts on one more wash, and on nothing else.
+  claim result.size == history.size
+  claim every i, was in history {
+    result[i] == if was.day == day { Entry { ..was, is_laundry_day: true } } else { was }
+  }
+
   history.map(entry => Entry { ..entry, is_laundry_day: entry.is_laundry_day or entry.day == day })
 }
