@@ -1,3 +1,4 @@
+import ./closets { Closet }
 import ./examples { anytime, day, wardrobe_of, wearing }
 import ./garment { Details }
 import ./kinds { Kind }
@@ -193,4 +194,73 @@ test "if no wash is enough, only what's lacking after the best one is named" {
     wash_by: monday,
     missing_even_if_washed: [:top],
   }
+}
+
+fn names(layers: [Layer]) -> List<Text> { layers.map(it => "{it.name}") }
+
+test "with clothes that are gone, unsuitable or going out of season, the forecast can be lived" (
+  seed: u64,
+  weather: Weather,
+) {
+  closet = Closet(seed)
+  found = forecast(closet.wardrobe(), closet.today, weather)
+  var log = copy closet.log, planned = 0, runs_out: Entry? = none
+  for day in closet.today..closet.today + 28 {
+    // Only today can have an entry already.
+    var morning = Entry {
+      day,
+      weather,
+      occasion: if (day - monday) % 7 < 5 { :work } else { :casual },
+    }
+
+    if log.last() is some(last) and last.day == day {
+      morning = Entry { ..last, weather }
+      _ = log.pop()
+    }
+
+    if morning.occasion == :work and morning.worn.is_empty() {
+      wearable = closet.wearable(morning, log)
+      if not closet.lacks(wearable, weather).is_empty() {
+        runs_out = morning
+        break
+      }
+
+      expect found.plan.get(planned)?.day == day
+      morning.worn = found.plan[planned].pieces.map(it => it.id)
+      expect morning.worn.all(id => wearable.has(id))
+      expect closet.lacks(morning.worn, weather).is_empty()
+      planned += 1
+    }
+
+    log.push(morning)
+  }
+
+  expect found.plan.size == planned and found.shortage?.day == runs_out?.day
+  (some(shortage), some(morning)) = (found.shortage, runs_out) else return
+  expect names(shortage.missing) == closet.lacks(closet.wearable(morning, log), weather)
+
+  if shortage.day == closet.today {
+    expect names(shortage.missing_even_if_washed)
+      == closet.lacks(closet.wearable(morning, []), weather)
+    return
+  }
+
+  // The advice is the last of the washes that leave the least lacking.
+  var best: Day = closet.today, least: List<Text>? = none
+  for wash in closet.today..shortage.day {
+    washed = log.map(it => if it.day == wash { Entry { ..it, is_laundry_day: true } } else { it })
+    lacking = closet.lacks(closet.wearable(morning, washed), weather)
+    if lacking.size <= (least?.size else lacking.size) { (best, least) = (wash, lacking) }
+  }
+
+  expect shortage.wash_by == best and names(shortage.missing_even_if_washed) == least
+}
+
+test "a piece leaves the plan when its season ends, and joins it when its season begins" {
+  var wardrobe = wardrobe_of([:boots])
+  winter = wardrobe.add(Details { ..anytime(:dress), wears_per_wash: none, seasons: [:winter] })
+  spring = wardrobe.add(Details { ..anytime(:dress), wears_per_wash: 2, seasons: [:spring] })
+  found = forecast(wardrobe, day("2027-02-25"), :mild)
+  expect found.plan.map(it => it.pieces[0].id) == [winter, winter, spring, spring]
+  expect found.shortage?.day == day("2027-03-03")
 }

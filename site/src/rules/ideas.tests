@@ -1,3 +1,4 @@
+import ./closets { Closet }
 import ./examples { anytime, wardrobe_of, wearing }
 import ./garment { Details }
 
@@ -30,4 +31,20 @@ test "the ideas are the usual, the most overlooked and the costliest" {
   // Taking one of them doesn't change the list.
   wardrobe.record(wearing(4, [1, 2, 3]))
   expect ideas(wardrobe, 4) == found
+}
+
+test "in any closet, each suggestion can be worn, and there's one whenever there could be" (
+  seed: u64,
+) {
+  closet = Closet(seed)
+  (wardrobe, log) = (closet.wardrobe(), closet.log)
+  for morning in log {
+    wearable = closet.wearable(morning, log)
+    found = ids(ideas(wardrobe, morning.day))
+    expect found.is_empty() == not closet.lacks(wearable, morning.weather).is_empty()
+    for outfit in found {
+      expect outfit.all(id => wearable.has(id)) and closet.lacks(outfit, morning.weather).is_empty()
+      expect Set.of(outfit).size == outfit.size and found.count(it => it == outfit) == 1
+    }
+  }
 }

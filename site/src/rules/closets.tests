@@ -1,0 +1,174 @@
+// Generated wardrobes in which not everything can be worn, and a plain model of them. The model
+// goes by README.md and by what was generated, and asks none of the rules.
+import random
+import time
+import ./days { Day }
+import ./examples { anytime, day }
+import ./garment { Details, Id }
+import ./kinds { Kind, Weather }
+import ./log { Entry }
+import ./wardrobe { Settings, Wardrobe }
+
+// The seasons turn on this Monday, and every closet's today is near it.
+const march_1 = day("2027-03-01")
+
+pub type Sort = tee | sweater | skirt | dress | cardigan | raincoat | flats
+
+// What keeps an item from being worn on some days.
+pub type Snag =
+  | winter_only
+  | never_in_winter
+  | casual_only
+  | mild_only
+  | bought(Day)
+  | removed(Day)
+  | away(Day, back: Day)
+
+pub data Item { sort: Sort, limit: Int?, snag: Snag? }
+
+// An item's id is its place, and the log ends today at the latest.
+pub data Closet { items: List<Item>, log: List<Entry>, today: Day, is_south: Bool }
+
+// Closets that Stet generated were too bare to run out of outfits today, so these come from a seed.
+pub fn Closet.new(seed: u64) -> Closet {
+  var rng = random.new(seed)
+  today: Day = march_1 - rng.between(-3, 12)
+
+  // She always has a few basics, so that most closets can make some outfits.
+  var sorts: List<Sort> = [:flats, :raincoat, :sweater, :skirt]
+  for _ in 0..rng.below(10) { sorts.push(Sort.all[rng.below(Sort.all.size)]) }
+
+  var closet = Closet { items: [], log: [], today, is_south: rng.chance(0.2) }
+  for id, sort in sorts {
+    is_washed = sort is not :flats | :raincoat and rng.chance(0.9)
+    closet.items.push(Item {
+      sort,
+      limit: if is_washed { 1 + rng.below(4) } else { none },
+      snag: if rng.chance(if id < 4 { 0.1 } else { 0.6 }) {
+        any_snag(today, edit rng)
+      } else {
+        none
+      },
+    })
+  }
+
+  length = rng.below(if rng.chance(0.05) { 200 } else { 20 })
+  for days_ago in reverse 0..length {
+    if rng.chance(0.85) {
+      closet.log.push(closet.any_entry(today - days_ago, edit rng))
+    }
+  }
+
+  closet
+}
+
+// A day after today can be reached by setting the clock back.
+fn any_snag(today: Day, edit rng: random.Rng) -> Snag {
+  when: Day = today + rng.between(-8, 4)
+  match rng.below(8) {
+    0 => :winter_only
+    1 => :never_in_winter
+    2 => :casual_only
+    3 => :mild_only
+    4 => :bought(when)
+    5 => :away(when, when + rng.below(5))
+    else => :removed(when)
+  }
+}
+
+// She often repeats an outfit, tapped in another order, and may log half of one or a dirty piece.
+fn Closet.any_entry(self, when: Day, edit rng: random.Rng) -> Entry {
+  var worn = rng.sample(@ids(), rng.below(5))
+  if rng.chance(0.3) and rng.choice(@log) is some(earlier) { worn = earlier.worn }
+  if rng.chance(0.3) { worn.push_unique(1) }
+  if when == @today and rng.chance(0.5) { worn = [] }
+  rng.shuffle(edit worn)
+  Entry {
+    day: when,
+    weather: Weather.all[rng.below(Weather.all.size)],
+    occasion: if rng.chance(0.75) { :work } else { :casual },
+    worn: worn.filter(id => @owns(id, when)),
+    is_laundry_day: rng.chance(0.25),
+  }
+}
+
+pub fn Closet.ids(self) -> List<Id> { List.filled_by(@items.size, id => id) }
+
+pub fn Closet.wardrobe(self) -> Wardrobe {
+  var wardrobe = Wardrobe()
+  wardrobe.configure(Settings { hemisphere: if @is_south { :south } else { :north } })
+  for item in @items {
+    kind = Kind.from_name(item.sort.name) else panic("each sort is a kind")
+    var details = Details { ..anytime(kind), wears_per_wash: item.limit }
+    match item.snag {
+      some(:winter_only) => details.seasons = [:winter]
+      some(:never_in_winter) => details.seasons = [:spring, :summer, :autumn]
+      some(:casual_only) => details.occasions = [:casual]
+      some(:mild_only) => details.weathers = [:mild]
+      some(:bought(since)) => details.owned_since = since
+      else => {}
+    }
+
+    id = wardrobe.add(details)
+    if item.snag is some(:removed(left)) { wardrobe.remove(id, left) }
+    if item.snag is some(:away(left, back)) {
+      wardrobe.remove(id, left)
+      wardrobe.bring_back(id, back)
+    }
+  }
+
+  for entry in @log {
+    wardrobe.record(entry) catch _ { panic("she owned them then") }
+  }
+
+  wardrobe
+}
+
+pub fn Closet.owns(self, id: Id, when: Day) -> Bool {
+  match @items[id].snag {
+    some(:bought(since)) => when >= since
+    some(:removed(left)) => when < left
+    some(:away(left, back)) => when < left or when >= back
+    else => true
+  }
+}
+
+// Whether an item is hers, clean and right on the morning of `morning`, if `log` is how she lives.
+pub fn Closet.can_wear(self, id: Id, morning: Entry, log: [Entry]) -> Bool {
+  item = @items[id]
+  var wears = 0
+  for entry in log.filter(it => it.day < morning.day) {
+    if entry.worn.has(id) { wears += 1 } else if entry.is_laundry_day { wears = 0 }
+  }
+
+  month = time.Date.from_day_number(morning.day).month
+  is_winter = if @is_south { month is 6 | 7 | 8 } else { month is 12 | 1 | 2 }
+  is_right = match item.snag {
+    some(:winter_only) => is_winter
+    some(:never_in_winter) => not is_winter
+    some(:casual_only) => morning.occasion == :casual
+    some(:mild_only) => morning.weather == :mild
+    else => true
+  }
+
+  @owns(id, morning.day) and is_right and not (item.limit is some(limit) and wears >= limit)
+}
+
+pub fn Closet.wearable(self, morning: Entry, log: [Entry]) -> List<Id> {
+  @ids().filter(id => @can_wear(id, morning, log))
+}
+
+// The names of the layers that she'd lack in this weather, with only these items.
+pub fn Closet.lacks(self, ids: [Id], weather: Weather) -> List<Text> {
+  sorts = ids.map(id => @items[id].sort)
+  var lacking = List<Text>()
+  if not sorts.any(it => it is :tee | :sweater | :dress) { lacking.push("top") }
+  if not sorts.any(it => it is :skirt | :dress) { lacking.push("bottom") }
+  if weather is :cool | :cold and not sorts.any(it => it is :sweater | :cardigan) {
+    lacking.push("warmth")
+  }
+
+  if weather is :cold | :rainy and not sorts.has(:raincoat) { lacking.push("coat") }
+  if not sorts.has(:flats) { lacking.push("shoes") }
+  lacking
+}
