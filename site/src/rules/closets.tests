@@ -124,6 +124,8 @@ pub fn Closet.wardrobe(self) -> Wardrobe {
   wardrobe
 }
 
+pub fn Closet.is_kept(self, id: Id) -> Bool { @items[id].snag is not some(:removed(_)) }
+
 pub fn Closet.owns(self, id: Id, when: Day) -> Bool {
   match @items[id].snag {
     some(:bought(since)) => when >= since

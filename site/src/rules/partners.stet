@@ -4,6 +4,8 @@ import ./kinds { Shelf }
 import ./log { Entry }
 import ./wardrobe { Wardrobe }
 
+part proofs/partners
+
 // Whether a piece from the second shelf is a partner to one from the first. A skirt whose only
 // blouse has gone is stranded, even though the boots that she wore with both are still there.
 table partners_with(own: Shelf, other: Shelf) -> Bool {
@@ -14,19 +16,59 @@ table partners_with(own: Shelf, other: Shelf) -> Bool {
   _                           | _                             => false
 }
 
+spec fn are_partners(wardrobe: Wardrobe, own: Garment, other: Garment) -> Bool {
+  partners_with(own.details.kind.shelf, other.details.kind.shelf)
+    and any entry in wardrobe.log.entries { entry.worn.has(own.id) and entry.worn.has(other.id) }
+}
+
 pub data Partner { garment: Garment, days_together: Int }
 
 // Every partner that the garment has had, removed or not, with the most frequent first.
 pub fn partners(wardrobe: Wardrobe, garment: Garment) -> List<Partner> {
+  claim every partner in result {
+    wardrobe.garments.has(partner.garment)
+      and are_partners(wardrobe, garment, partner.garment)
+      and partner.days_together == wardrobe.log.entries.count(
+        it => it.worn.has(garment.id) and it.worn.has(partner.garment.id)
+      )
+  }
+
+  // None is left out, and none is listed twice.
+  claim every other in wardrobe.garments {
+    if are_partners(wardrobe, garment, other) {
+      any partner in result { partner.garment == other }
+    }
+  }
+
+  claim are_all_different(result)
+
+  claim every later in 1..result.size {
+    result[later - 1].days_together >= result[later].days_together
+  }
+
   outings = wardrobe.log.entries.filter(entry => entry.worn.has(garment.id))
-  wardrobe.garments
-    .filter(other => partners_with(garment.shelf(), other.shelf()))
-    .map(other => Partner {
-      garment: other,
-      days_together: outings.count(entry => entry.worn.has(other.id)),
-    })
-    .filter(partner => partner.days_together > 0)
-    .sorted_by(partner => -partner.days_together)
+  others = wardrobe.garments.filter(other => partners_with(garment.shelf(), other.shelf()))
+  prove every later in 0..others.size {
+    every earlier in 0..later { others[earlier].id != others[later].id }
+  }
+
+  counted = others.map(other => Partner {
+    garment: other,
+    days_together: outings.count(entry => entry.worn.has(other.id)),
+  })
+
+  prove are_all_different(counted)
+
+  found = counted.filter(partner => partner.days_together > 0)
+  prove are_all_different(found)
+
+  found.sorted_by(partner => -partner.days_together)
+}
+
+spec fn are_all_different(found: [Partner]) -> Bool {
+  every i in 0..found.size {
+    every j in 0..found.size { i == j or found[i].garment.id != found[j].garment.id }
+  }
 }
 
 // The different outfits that she has worn and still has every piece of, each as its sorted ids.
@@ -64,6 +106,9 @@ pub fn Ties.is_stranded(self) -> Bool {
 pub data Network { ties: List<Ties>, outfit_count: Int }
 
 pub fn network(wardrobe: Wardrobe) -> Network {
+  claim result.ties.map(it => it.garment) == wardrobe.garments.filter(it => it.removed_on is none)
+  claim every ties in result.ties { ties.partners == partners(wardrobe, ties.garment) }
+
   outfits = intact_outfits(wardrobe)
   Network {
     ties: wardrobe.kept().map(garment => Ties {
@@ -90,4 +135,59 @@ pub fn Network.fragile(self) -> List<Ties> { @ties.filter(it => it.kept_partners
 // The garments whose last partner is this one.
 pub fn Network.stranded_without(self, id: Id) -> List<Garment> {
   @fragile().filter(it => it.kept_partners()[0].garment.id == id).map(it => it.garment)
+}
+
+// A kept piece is stranded just when it's had a partner, and each one that it had has been removed.
+pub proof fn who_is_stranded(wardrobe: Wardrobe, ties: Ties) {
+  require network(wardrobe).ties.has(ties)
+  claim network(wardrobe).stranded().has(ties)
+    == ((any other in wardrobe.garments { are_partners(wardrobe, ties.garment, other) })
+      and every other in wardrobe.garments { not is_kept_partner(wardrobe, ties.garment, other) })
+
+  prove ties.partners == partners(wardrobe, ties.garment)
+  prove network(wardrobe).stranded().has(ties) == ties.is_stranded()
+  prove if ties.partners.size > 0 {
+    wardrobe.garments.has(ties.partners[0].garment)
+      and are_partners(wardrobe, ties.garment, ties.partners[0].garment)
+  }
+}
+
+// It's down to one partner just when it has one left, and that's the one that's named.
+pub proof fn who_is_fragile(wardrobe: Wardrobe, ties: Ties) {
+  require network(wardrobe).ties.has(ties)
+  claim network(wardrobe).fragile().has(ties)
+    == any last in wardrobe.garments { is_last_partner(wardrobe, ties.garment, last) }
+  claim if network(wardrobe).fragile().has(ties) {
+    is_last_partner(wardrobe, ties.garment, ties.kept_partners()[0].garment)
+  }
+
+  prove network(wardrobe).fragile().has(ties) == (ties.kept_partners().size == 1)
+
+  only_kept_partner(wardrobe, ties)
+}
+
+// She's warned of just the pieces that would lose their last partner with `going`.
+pub proof fn who_would_be_stranded(wardrobe: Wardrobe, ties: Ties, going: Garment) {
+  require network(wardrobe).ties.has(ties) and wardrobe.garments.has(going)
+  claim network(wardrobe).stranded_without(going.id).has(ties.garment)
+    == is_last_partner(wardrobe, ties.garment, going)
+
+  spec found = network(wardrobe)
+  prove every other in found.ties {
+    if other.garment == ties.garment { other.kept_partners() == ties.kept_partners() }
+  }
+
+  prove found.stranded_without(going.id).has(ties.garment)
+    == (ties.kept_partners().size == 1 and ties.kept_partners()[0].garment.id == going.id)
+  only_kept_partner(wardrobe, ties)
+}
+
+spec fn is_kept_partner(wardrobe: Wardrobe, own: Garment, other: Garment) -> Bool {
+  are_partners(wardrobe, own, other) and other.removed_on is none
+}
+
+spec fn is_last_partner(wardrobe: Wardrobe, own: Garment, last: Garment) -> Bool {
+  every other in wardrobe.garments {
+    is_kept_partner(wardrobe, own, other) == (other.id == last.id)
+  }
 }
