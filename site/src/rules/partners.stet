@@ -73,18 +73,90 @@ spec fn are_all_different(found: [Partner]) -> Bool {
 
 // The different outfits that she has worn and still has every piece of, each as its sorted ids.
 pub fn intact_outfits(wardrobe: Wardrobe) -> List<List<Id>> {
+  claim result.size == count_outfits(wardrobe, wardrobe.log.entries.size)
+  claim every garment in wardrobe.garments {
+    result.count(it => it.has(garment.id))
+      == count_outfits_with(wardrobe, garment, wardrobe.log.entries.size)
+  }
+
   var outfits = Set<List<Id>>()
-  for entry in wardrobe.log.entries {
-    // A coat comes off at the door, so it doesn't make another outfit.
-    pieces = wardrobe.outfit(entry).filter(piece => piece.shelf() != :coats)
-    is_dressed =
-      pieces.any(piece => piece.covers(:top)) and pieces.any(piece => piece.covers(:bottom))
-    if is_dressed and not pieces.any(piece => piece.is_removed()) {
-      outfits.add(pieces.map(piece => piece.id).sorted())
+  for at, entry in wardrobe.log.entries {
+    invariant holds_the_outfits_before(outfits.keys(), wardrobe, at)
+    invariant outfits.size == count_outfits(wardrobe, at)
+    invariant every garment in wardrobe.garments {
+      outfits.keys().count(it => it.has(garment.id)) == count_outfits_with(wardrobe, garment, at)
+    }
+
+    proof first_wearing_is_new(outfits.keys(), wardrobe, at)
+    spec before = outfits.keys()
+    if intact_outfit(wardrobe, entry) is some(ids) {
+      outfits.add(ids)
+      prove outfits.keys() == if before.has(ids) { before } else { before + [ids] }
+      prove outfits.keys().has(ids) and every old_ids in before { outfits.keys().has(old_ids) }
     }
   }
 
+  prove outfits.into_list() == outfits.keys()
   outfits.into_list()
+}
+
+// This is none if the day's outfit is only half of one, or if a piece of it has been removed.
+fn intact_outfit(wardrobe: Wardrobe, entry: Entry) -> List<Id>? {
+  claim (result is not none) == is_intact(wardrobe, entry)
+  claim if result is some(ids) {
+    every piece in wardrobe.garments { ids.has(piece.id) == is_part_of(entry, piece) }
+  }
+
+  pieces = worn_indoors(wardrobe, entry)
+  is_dressed =
+    pieces.any(piece => piece.covers(:top)) and pieces.any(piece => piece.covers(:bottom))
+  if not is_dressed or pieces.any(piece => piece.is_removed()) { return none }
+  ids = pieces.map(piece => piece.id)
+  prove every piece in pieces { ids.has(piece.id) }
+  prove every piece in wardrobe.garments { ids.has(piece.id) == is_part_of(entry, piece) }
+  ids.sorted()
+}
+
+// A coat comes off at the door, so it doesn't make another outfit.
+fn worn_indoors(wardrobe: Wardrobe, entry: Entry) -> List<Garment> {
+  claim identical(result, wardrobe.garments.filter(piece => is_part_of(entry, piece)))
+
+  wardrobe.garments.filter(piece => entry.worn.has(piece.id) and piece.shelf() != :coats)
+}
+
+spec fn is_part_of(entry: Entry, garment: Garment) -> Bool {
+  entry.worn.has(garment.id) and garment.details.kind.shelf != :coats
+}
+
+spec fn is_intact(wardrobe: Wardrobe, entry: Entry) -> Bool {
+  (any piece in wardrobe.garments { is_part_of(entry, piece) and piece.details.kind.covers(:top) })
+    and (any piece in wardrobe.garments {
+      is_part_of(entry, piece) and piece.details.kind.covers(:bottom)
+    })
+    and every piece in wardrobe.garments {
+      not is_part_of(entry, piece) or piece.removed_on is none
+    }
+}
+
+spec fn are_alike(wardrobe: Wardrobe, one: Entry, other: Entry) -> Bool {
+  every piece in wardrobe.garments { is_part_of(one, piece) == is_part_of(other, piece) }
+}
+
+// An outfit is counted at the first entry that has it, and so only once.
+spec fn is_first_wearing(wardrobe: Wardrobe, at: Int) -> Bool {
+  entries = wardrobe.log.entries
+  0 <= at < entries.size
+    and is_intact(wardrobe, entries[at])
+    and every earlier in 0..at { not are_alike(wardrobe, entries[earlier], entries[at]) }
+}
+
+spec fn count_outfits(wardrobe: Wardrobe, until: Int) -> Int {
+  range_list(0, until).count(at => is_first_wearing(wardrobe, at))
+}
+
+spec fn count_outfits_with(wardrobe: Wardrobe, garment: Garment, until: Int) -> Int {
+  range_list(0, until)
+    .count(at => is_first_wearing(wardrobe, at) and is_part_of(wardrobe.log.entries[at], garment))
 }
 
 // How one kept garment is tied to the others.
@@ -108,6 +180,10 @@ pub data Network { ties: List<Ties>, outfit_count: Int }
 pub fn network(wardrobe: Wardrobe) -> Network {
   claim result.ties.map(it => it.garment) == wardrobe.garments.filter(it => it.removed_on is none)
   claim every ties in result.ties { ties.partners == partners(wardrobe, ties.garment) }
+  claim result.outfit_count == count_outfits(wardrobe, wardrobe.log.entries.size)
+  claim every ties in result.ties {
+    ties.outfit_count == count_outfits_with(wardrobe, ties.garment, wardrobe.log.entries.size)
+  }
 
   outfits = intact_outfits(wardrobe)
   Network {
@@ -124,6 +200,11 @@ pub fn Network.ties_of(self, id: Id) -> Ties? { @ties.first_where(it => it.garme
 
 // The pieces that several outfits depend on, with the most needed first.
 pub fn Network.linchpins(self) -> List<Ties> {
+  claim is_permutation(result, @ties.filter(it => it.outfit_count > 1))
+  claim every later in 1..result.size {
+    result[later - 1].outfit_count >= result[later].outfit_count
+  }
+
   @ties.filter(it => it.outfit_count >= 2).sorted_by(it => -it.outfit_count)
 }
 

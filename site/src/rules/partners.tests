@@ -113,3 +113,23 @@ test "in any closet, the partners, the stranded and those down to one agree with
       == last_partners.filter(it => it.1 == id).map(it => it.0)
   }
 }
+
+test "in any closet, the outfits that depend on each piece agree with a plain model" (seed: u64) {
+  closet = Closet(seed)
+  var outfits = List<List<Id>>()
+  for entry in closet.log {
+    outfit = entry.worn.filter(id => closet.items[id].sort != :raincoat).sorted()
+    is_dressed = not closet.lacks(outfit, :mild).any(layer => layer != "shoes")
+    if is_dressed and outfit.all(id => closet.is_kept(id)) { outfits.push_unique(outfit) }
+  }
+
+  counts = closet.ids()
+    .filter(id => closet.is_kept(id))
+    .map(id => (id, outfits.count(outfit => outfit.has(id))))
+
+  found = network(closet.wardrobe())
+  expect found.outfit_count == outfits.size
+  expect found.ties.map(it => (it.garment.id, it.outfit_count)) == counts
+  expect found.linchpins().map(it => (it.garment.id, it.outfit_count))
+    == counts.filter(it => it.1 > 1).sorted_by(it => (-it.1, it.0))
+}

@@ -27,3 +27,46 @@ proof fn only_kept_partner(wardrobe: Wardrobe, ties: Ties) {
 
   prove if kept.size > 1 { kept[0].garment.id != kept[1].garment.id }
 }
+
+spec fn holds_the_outfits_before(outfits: [List<Id>], wardrobe: Wardrobe, until: Int) -> Bool {
+  entries = wardrobe.log.entries
+  until <= entries.size
+    and (every at in 0..until {
+      if intact_outfit(wardrobe, entries[at]) is some(ids) { outfits.has(ids) }
+    })
+    and every ids in outfits {
+      any at in 0..until { intact_outfit(wardrobe, entries[at]) == ids }
+    }
+}
+
+proof fn alike_outfits_are_equal(wardrobe: Wardrobe, one: Entry, other: Entry) {
+  require is_intact(wardrobe, other)
+  claim are_alike(wardrobe, one, other)
+    == (intact_outfit(wardrobe, one) == intact_outfit(wardrobe, other))
+
+  if are_alike(wardrobe, one, other) {
+    filter_same(
+      wardrobe.garments,
+      piece => is_part_of(one, piece),
+      piece => is_part_of(other, piece),
+    )
+    prove identical(worn_indoors(wardrobe, one), worn_indoors(wardrobe, other))
+  }
+}
+
+proof fn first_wearing_is_new(outfits: [List<Id>], wardrobe: Wardrobe, at: Size) {
+  require at < wardrobe.log.entries.size and holds_the_outfits_before(outfits, wardrobe, at)
+
+  spec entries = wardrobe.log.entries
+  claim is_first_wearing(wardrobe, at)
+    == (intact_outfit(wardrobe, entries[at]) is some(ids) and not outfits.has(ids))
+
+  if is_intact(wardrobe, entries[at]) {
+    prove every earlier in 0..at {
+      are_alike(wardrobe, entries[earlier], entries[at])
+        == (intact_outfit(wardrobe, entries[earlier]) == intact_outfit(wardrobe, entries[at]))
+    } by {
+      alike_outfits_are_equal(wardrobe, entries[earlier], entries[at])
+    }
+  }
+}
