@@ -156,6 +156,20 @@ pub fn Closet.can_wear(self, id: Id, morning: Entry, log: [Entry]) -> Bool {
   @owns(id, morning.day) and is_right and not (item.limit is some(limit) and wears >= limit)
 }
 
+// Its passes, those since it was last worn, and when that was, by the morning of `until`.
+pub fn Closet.passes(self, id: Id, until: Day) -> (Int, Int, Day?) {
+  var passes = 0, run = 0, last_worn: Day? = none
+  for entry in @log.filter(it => it.day < until) {
+    if entry.worn.has(id) {
+      (run, last_worn) = (0, entry.day)
+    } else if entry.worn.size > 0 and @can_wear(id, entry, @log) {
+      (passes, run) = (passes + 1, run + 1)
+    }
+  }
+
+  (passes, run, last_worn)
+}
+
 pub fn Closet.wearable(self, morning: Entry, log: [Entry]) -> List<Id> {
   @ids().filter(id => @can_wear(id, morning, log))
 }

@@ -48,3 +48,14 @@ test "in any closet, each suggestion can be worn, and there's one whenever there
     }
   }
 }
+
+test "in any closet, a piece that's given a chance is in its outfit, with its run by that morning" (
+  seed: u64,
+) {
+  closet = Closet(seed)
+  for idea in ideas(closet.wardrobe(), closet.today) {
+    :overlooked(garment, passes) = idea.reason else continue
+    expect idea.pieces.has(garment)
+    expect passes > 0 and passes == closet.passes(garment.id, closet.today).1
+  }
+}

@@ -80,8 +80,33 @@ pub fn usage(wardrobe: Wardrobe, garment: Garment) -> Usage {
     == range_list(0, wardrobe.log.entries.size).count(i => was_passed_over(wardrobe, garment, i))
   claim result.passes_in_a_row <= result.passes
 
+  // A run starts after the last wear, and a day that doesn't count neither ends it nor adds to it.
+  spec entries = wardrobe.log.entries
+  claim if every entry in entries { not entry.worn.has(garment.id) } {
+    result.last_worn is none and result.passes_in_a_row == result.passes
+  }
+
+  claim every last, entry in entries {
+    if entry.worn.has(garment.id)
+        and every i in last + 1..entries.size { not entries[i].worn.has(garment.id) } {
+      result.last_worn == entry.day
+        and result.passes_in_a_row
+          == range_list(last + 1, entries.size).count(i => was_passed_over(wardrobe, garment, i))
+    }
+  }
+
   history = fates(wardrobe, garment)
   last_wear = history.find_last(:worn)
+  prove every from in 0..=history.size {
+    history[from..].count(it => it == :passed_over)
+      == range_list(from, history.size).count(i => was_passed_over(wardrobe, garment, i))
+  }
+
+  prove if last_wear is some(at) {
+    history[at..].count(it => it == :passed_over)
+      == history[at + 1..].count(it => it == :passed_over)
+  }
+
   Usage {
     garment,
     wears: history.count(it => it == :worn),
@@ -96,6 +121,14 @@ pub const patience = 5
 
 // The kept garments that go on being passed over, with the longest run first.
 pub fn overlooked(usages: [Usage]) -> List<Usage> {
+  claim is_permutation(
+    result,
+    usages.filter(it => it.garment.removed_on is none and it.passes_in_a_row >= 5),
+  )
+  claim every later in 1..result.size {
+    result[later - 1].passes_in_a_row >= result[later].passes_in_a_row
+  }
+
   usages
     .filter(it => not it.garment.is_removed() and it.passes_in_a_row >= patience)
     .sorted_by(it => -it.passes_in_a_row)
@@ -103,6 +136,20 @@ pub fn overlooked(usages: [Usage]) -> List<Usage> {
 
 // The kept garments that have a cost per wear, with the cheapest first.
 pub fn by_cost_per_wear(usages: [Usage]) -> List<(Usage, Money)> {
+  claim every row in result {
+    usages.has(row.0)
+      and row.0.garment.removed_on is none
+      and row.0.garment.cost_per_wear(row.0.wears) == row.1
+  }
+
+  claim every it in usages {
+    if it.garment.removed_on is none and it.garment.cost_per_wear(it.wears) is some(cost) {
+      result.has((it, cost))
+    }
+  }
+
+  claim every later in 1..result.size { result[later - 1].1 <= result[later].1 }
+
   usages
     .filter(it => not it.garment.is_removed())
     .filter_map(it => (it, try it.garment.cost_per_wear(it.wears)))

@@ -1,3 +1,4 @@
+import ./closets { Closet }
 import ./examples { anytime, day, wardrobe_of, wearing }
 import ./garment { Details }
 
@@ -72,4 +73,22 @@ test "the counts agree with a model that moves the garment to a basket and back"
 
   found = usage(wardrobe, wardrobe.garments[id])
   expect (found.wears, found.passes) == (wears, passes)
+}
+
+test "in any closet, the passes, their runs and the overlooked agree with a plain model" (
+  seed: u64,
+) {
+  closet = Closet(seed)
+  wardrobe = closet.wardrobe()
+  usages = wardrobe.garments.map(it => usage(wardrobe, it))
+
+  var runs = List<(Int, Int)>()
+  for id, found in usages {
+    (passes, run, last_worn) = closet.passes(id, closet.today + 1)
+    expect (found.passes, found.passes_in_a_row, found.last_worn) == (passes, run, last_worn)
+    if closet.is_kept(id) and run >= 5 { runs.push((id, run)) }
+  }
+
+  expect overlooked(usages).map(it => (it.garment.id, it.passes_in_a_row))
+    == runs.sorted_by(it => (-it.1, it.0))
 }
