@@ -188,3 +188,25 @@ pub fn Closet.lacks(self, ids: [Id], weather: Weather) -> List<Text> {
   if not sorts.has(:flats) { lacking.push("shoes") }
   lacking
 }
+
+// README.md's rule, by sort. The model keeps its own, so that a slip in the table is noticed.
+fn partner_sorts(sort: Sort) -> List<Sort> {
+  match sort {
+    :tee | :sweater => [:skirt, :dress]
+    :skirt => [:tee, :sweater, :dress]
+    :dress => [:flats]
+    :cardigan | :raincoat | :flats => [:tee, :sweater, :skirt, :dress]
+  }
+}
+
+// Each partner's id and days together, with the most frequent first.
+pub fn Closet.partners(self, id: Id) -> List<(Id, Int)> {
+  var days = List.filled(@items.size, 0)
+  for entry in @log.filter(it => it.worn.has(id)) {
+    for other in entry.worn {
+      if partner_sorts(@items[id].sort).has(@items[other].sort) { days[other] += 1 }
+    }
+  }
+
+  @ids().filter(it => days[it] > 0).map(it => (it, days[it])).sorted_by(it => (-it.1, it.0))
+}

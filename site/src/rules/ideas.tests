@@ -59,3 +59,14 @@ test "in any closet, a piece that's given a chance is in its outfit, with its ru
     expect passes > 0 and passes == closet.passes(garment.id, closet.today).1
   }
 }
+
+test "the chance goes to the longest run, however short, and not to the most passes" {
+  var wardrobe = wardrobe_of([:jumpsuit, :boots, :heels, :flats])
+  wardrobe.describe(0, Details { ..anytime(:jumpsuit), wears_per_wash: none })
+  for today, shoes in [1, 1, 1, 3, 3, 2, 1] { wardrobe.record(wearing(today, [0, shoes])) }
+
+  // The heels have six passes and a run of one, and the flats have five and a run of two.
+  expect ideas(wardrobe, 7)[1].reason == :overlooked(wardrobe.garments[3], 2)
+  wardrobe.remove(3, 7)
+  expect ideas(wardrobe, 7)[1].reason == :overlooked(wardrobe.garments[2], 1)
+}

@@ -1,4 +1,4 @@
-import ./closets { Closet, Sort }
+import ./closets { Closet }
 import ./examples { wardrobe_of, wearing }
 
 const shirt = 0
@@ -66,28 +66,6 @@ test "what a removal is said to cost is what it does cost" (
   expect before.stranded_without(going).map(it => it.id) == newly_stranded
 }
 
-// README.md's rule, by sort. The model keeps its own, so that a slip in the table is noticed.
-fn partner_sorts(sort: Sort) -> List<Sort> {
-  match sort {
-    :tee | :sweater => [:skirt, :dress]
-    :skirt => [:tee, :sweater, :dress]
-    :dress => [:flats]
-    :cardigan | :raincoat | :flats => [:tee, :sweater, :skirt, :dress]
-  }
-}
-
-// Each partner's id and days together, with the most frequent first.
-fn model_partners(closet: Closet, id: Id) -> List<(Id, Int)> {
-  var days = List.filled(closet.items.size, 0)
-  for entry in closet.log.filter(it => it.worn.has(id)) {
-    for other in entry.worn {
-      if partner_sorts(closet.items[id].sort).has(closet.items[other].sort) { days[other] += 1 }
-    }
-  }
-
-  closet.ids().filter(it => days[it] > 0).map(it => (it, days[it])).sorted_by(it => (-it.1, it.0))
-}
-
 test "in any closet, the partners, the stranded and those down to one agree with a plain model" (
   seed: u64,
 ) {
@@ -98,7 +76,7 @@ test "in any closet, the partners, the stranded and those down to one agree with
 
   var stranded = List<Id>(), last_partners = List<(Id, Id)>()
   for i, id in kept {
-    had = model_partners(closet, id)
+    had = closet.partners(id)
     expect found.ties[i].partners.map(it => (it.garment.id, it.days_together)) == had
 
     left = had.filter(it => closet.is_kept(it.0))

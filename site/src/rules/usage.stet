@@ -52,6 +52,19 @@ pub fn fates(wardrobe: Wardrobe, garment: Garment) -> List<Fate> {
     (result[i] == :passed_over) == was_passed_over(wardrobe, garment, i)
   }
 
+  // The reason that's given for not counting a day is true.
+  claim every i, entry in wardrobe.log.entries {
+    match result[i] {
+      :no_outfit => entry.worn.is_empty()
+      :not_owned => not garment.is_owned(entry.day)
+      :out_of_season => not garment.details.seasons.has(wardrobe.settings.season(entry.day))
+      :dirty => is_dirty(wardrobe.log.entries[..i], garment)
+      :unsuited => not (garment.details.weathers.has(entry.weather)
+        and garment.details.occasions.has(entry.occasion))
+      :worn | :passed_over => true
+    }
+  }
+
   var found = List<Fate>(), wears = 0
   for at, entry in wardrobe.log.entries {
     // A running count saves looking back through the log on every day.

@@ -92,3 +92,13 @@ test "in any closet, the passes, their runs and the overlooked agree with a plai
   expect overlooked(usages).map(it => (it.garment.id, it.passes_in_a_row))
     == runs.sorted_by(it => (-it.1, it.0))
 }
+
+test "when several things kept a piece from being worn, the most lasting is named" {
+  var wardrobe = wardrobe_of([:boots])
+  last_of_winter = day("2027-02-28")
+  id = wardrobe.add(Details { ..anytime(:shirt), seasons: [:winter], occasions: [:casual] })
+  wardrobe.record(wearing(last_of_winter - 1, [id]))
+  for later in 0..3 { wardrobe.record(wearing(last_of_winter + later, [0])) }
+  wardrobe.remove(id, last_of_winter + 2)
+  expect fates(wardrobe, wardrobe.garments[id]) == [:worn, :dirty, :out_of_season, :not_owned]
+}
