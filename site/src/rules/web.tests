@@ -1,4 +1,5 @@
 import ./closets { Closet }
+import ./examples { wardrobe_of, wearing }
 import ./partners { network }
 
 test "in any closet, the threads are the tops and bottoms that were worn together" (seed: u64) {
@@ -29,4 +30,15 @@ test "in any closet, the threads are the tops and bottoms that were worn togethe
     == threads.sorted()
   expect found.tops.size == Set.of(threads.map(it => it.0)).size
   expect found.bottoms.size == Set.of(threads.map(it => it.1)).size
+}
+
+test "of two removed tops, only the one that left a piece stranded is drawn" {
+  (shirt, blouse, tee, jeans, skirt) = (0, 1, 2, 3, 4)
+  var wardrobe = wardrobe_of([:shirt, :blouse, :tee, :jeans, :skirt])
+  for day, (top, bottom) in [(shirt, jeans), (tee, jeans), (blouse, skirt)] {
+    wardrobe.record(wearing(day, [top, bottom]))
+  }
+
+  for id in [blouse, tee] { wardrobe.remove(id, 3) }
+  expect web(wardrobe, network(wardrobe)).tops.map(it => it.id) == [shirt, blouse]
 }

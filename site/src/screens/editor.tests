@@ -1,5 +1,5 @@
 import test_tabs { BrowserTab, css, open_tab, role, wait }
-import ../scenes { february, open_with }
+import ../scenes { february, one_bottom, open_with }
 
 with test_tabs
 
@@ -192,4 +192,12 @@ test "an edit doesn't overwrite one that another tab made meanwhile" {
   expect second.texts(role(:alert))
     == ["This piece has changed in another tab. Cancel, and edit it again."]
   expect first.texts(css("h1, .stats dd"))[..4] == ["White shirt", "2", "2", "$5.00"]
+}
+
+test "a piece that's added on her first morning has no date, so earlier days can be filled in" {
+  tab = open_with(one_bottom(), "/")
+  for step in ["Top", "Add a piece"] { tab.click(step) }
+  expect tab.value("Owned since") == ""
+  for step in ["Add to wardrobe", "Close", "The day before", "Sky blue shirt"] { tab.click(step) }
+  expect tab.texts(css(".caption strong")) == ["Sky blue shirt"]
 }

@@ -70,3 +70,11 @@ test "a run of chances starts again at each wear" {
   expect open_with(wardrobe, "/insights").texts(css("#overlooked li"))
     == ["Heels 6 chances in a row · last worn Jan 3, 1970"]
 }
+
+test "a piece depends on the partner that it has left, and not on a closer one that has gone" {
+  var wardrobe = wardrobe_of([:shirt, :blouse, :jeans])
+  for day, top in [0, 0, 1] { wardrobe.record(wearing(day, [top, 2])) }
+  wardrobe.remove(0, 3)
+  expect open_with(wardrobe, "/insights").texts(css("#fragile li"))
+    == ["Blouse Depends on Jeans", "Jeans Depends on Blouse"]
+}

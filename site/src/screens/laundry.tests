@@ -163,3 +163,18 @@ test "the last day for a wash can be today, though the outfits last for days" {
   tab.click("Laundry")
   expect news(tab) == ["Work outfits run out Wednesday", "Do laundry today."]
 }
+
+test "the forecast starts from today's weather, and knows of today's wash" {
+  tab = open_with(february(), "/")
+  for step in ["Cool", "Laundry day", "Laundry"] { tab.click(step) }
+  expect tab.is_checked("Cool")
+  expect news(tab) == ["You're out of clean work outfits", "Today's wash is ready tomorrow."]
+}
+
+test "running out today is red if a wash would help, and not if none would" {
+  tab = open_with(february(), "/laundry")
+  tab.click("Cool")
+  expect tab.texts(css("h1.danger")) == ["You're out of clean work outfits"]
+  tab.click("Rainy")
+  expect tab.texts(css("h1:not(.danger)")) == ["There's no work outfit for today"]
+}

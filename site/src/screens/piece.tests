@@ -128,3 +128,16 @@ test "an outfit that another tab logs while she's removing or editing one of its
   expect saved(first).garments[8].is_removed()
   expect second.texts(css(".caption strong")) == ["Old dress and Brown boots"]
 }
+
+test "an edit keeps the details that she didn't touch, so no earlier day starts to count" {
+  (id, counts) = each((6, "0 0 0 0 7 0"), (8, "0 3 0 0 0 4"))
+  tab = open_with(february(), "/wardrobe/{id}")
+  tab.click("Edit")
+  tab.type("Name", "Renamed")
+  tab.click("Save")
+
+  var expected = february().garments
+  expected[id].details.name = "Renamed"
+  expect saved(tab).garments == expected
+  expect tab.texts(css(".key strong")).join(" ") == counts
+}

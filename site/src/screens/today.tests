@@ -83,3 +83,13 @@ test "two tabs add to the same outfit" {
   first.click("Cool")
   expect worn(first) == ["Teal dress", "Brown boots"] and worn(second) == worn(first)
 }
+
+test "a piece that's removed on a day when she wore it keeps its tile for that day" {
+  tab = open_with(february(), "/")
+  tab.click("Teal dress")
+  tab.visit("/wardrobe/8")
+  for step in ["Remove", "Remove it", "Today"] { tab.click(step) }
+  expect worn(tab) == ["Teal dress Removed"]
+  tab.click("Brown boots")
+  expect worn(tab) == ["Teal dress Removed", "Brown boots"]
+}
