@@ -153,10 +153,6 @@ proof fn later_plans_change_nothing(
     == log_if_followed(wardrobe, plan, today, weather, morning)
 
   if morning > today {
-    prove (plan + [later]).first_where(it => it.day == morning - 1)
-      == plan.first_where(it => it.day == morning - 1)
-    prove day_if_followed(wardrobe, plan + [later], weather, morning - 1)
-      == day_if_followed(wardrobe, plan, weather, morning - 1)
     later_plans_change_nothing(wardrobe, plan, later, today, weather, morning - 1)
   }
 }

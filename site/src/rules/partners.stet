@@ -112,7 +112,6 @@ fn intact_outfit(wardrobe: Wardrobe, entry: Entry) -> List<Id>? {
     pieces.any(piece => piece.covers(:top)) and pieces.any(piece => piece.covers(:bottom))
   if not is_dressed or pieces.any(piece => piece.is_removed()) { return none }
   ids = pieces.map(piece => piece.id)
-  prove every piece in pieces { ids.has(piece.id) }
   prove every piece in wardrobe.garments { ids.has(piece.id) == is_part_of(entry, piece) }
   ids.sorted()
 }
@@ -241,8 +240,6 @@ pub proof fn who_is_fragile(wardrobe: Wardrobe, ties: Ties) {
   claim if network(wardrobe).fragile().has(ties) {
     is_last_partner(wardrobe, ties.garment, ties.kept_partners()[0].garment)
   }
-
-  prove network(wardrobe).fragile().has(ties) == (ties.kept_partners().size == 1)
 
   only_kept_partner(wardrobe, ties)
 }

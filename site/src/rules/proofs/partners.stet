@@ -50,7 +50,6 @@ proof fn alike_outfits_are_equal(wardrobe: Wardrobe, one: Entry, other: Entry) {
       piece => is_part_of(one, piece),
       piece => is_part_of(other, piece),
     )
-    prove identical(worn_indoors(wardrobe, one), worn_indoors(wardrobe, other))
   }
 }
 
