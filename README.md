@@ -18,20 +18,40 @@ To run it, you need Node 22.15 or later, and Chromium for some of the tests.
     stet prove
     stet release        # writes site/dist, whose host has to answer each screen's address with index.html
 
+## Open questions
+
+- Should the forecast look ahead? It dresses you a day at a time by your taste, so its plan can always be lived, but a cleverer order can last longer when the season is about to turn, or when today is a laundry day and you haven't dressed yet. With an all-year dress and a winter one, at five wears each, a plan from February 22 can use the all-year one first and last five workdays, where ten were possible.
+
 ## The rules, and what's proved
 
 These are proved for every wardrobe and log, by the claims in site/src/rules.
 
-- **A garment is never counted as passed over while it was dirty, out of season or not yet owned.** It's counted on exactly the days when an outfit was logged without it, and it was owned, clean, in season and right for the weather and the occasion (usage.stet). A garment that's worn to its limit stays dirty until a laundry day on which you don't wear it (log.stet).
+- **A garment is never counted as passed over while it was dirty, out of season or not yet owned.** It's counted on exactly the days when an outfit was logged without it, and it was owned, clean, in season and right for the weather and the occasion. The reason that's given for any other day is true (usage.stet).
+- A garment is owned on every day except those before it was bought, from its removal on, and between a removal and a return (garment.stet, wardrobe.stet). It's dirty exactly when it's had its wears since the last laundry day on which you didn't wear it (log.stet).
 - **A suggested outfit has only clean pieces, and covers every needed layer.** Each piece is also owned, in season and suitable, and if such an outfit can be made, one is suggested (ideas.stet).
 - **Removing a garment keeps all past outfits intact.** The log doesn't change, nor do any garment's details or the earlier days on which it was owned, and every piece of a logged outfit can always be looked up (wardrobe.stet).
-- Wears are the logged days that have the garment, and cost per wear is its price over those, to the nearest cent.
-- Each outfit in the laundry forecast covers every needed layer, with pieces that are owned and suit work.
-- If the outfits run out after today, the day to do laundry by is the last one, from today on, when a wash leaves you an outfit for that morning, and one is named whenever there is one (forecast.stet). That's proved of the log as it would stand if you followed the plan. Working out that log, with the wash in it, is only tested.
+- Wears are the logged days that have the garment, and cost per wear is its price over those, to the nearest cent. A run of missed chances is its passes since it was last worn, and "Passed over" lists just the kept pieces with a run of five or more, longest first (usage.stet).
+- A piece's partners are listed once each, with the right number of days together and the most frequent first. A kept piece is called stranded, down to one partner, or at risk from a removal exactly when the log makes it so (partners.stet).
+- The count of outfits, and of those that depend on each piece, takes each different outfit once. "Holding it together" lists just the kept pieces that are in two or more, with the most needed first (partners.stet).
+- The forecast has one outfit for each workday that has none logged, until they run out or four weeks are up. Each covers every needed layer, with pieces that are owned, in season, suitable, and still clean if you've followed the plan so far. On the day that they run out, no outfit could be made after following it (forecast.stet).
+- If the outfits run out after today, the day to do laundry by is the last one, from today on, when a wash leaves you an outfit for that morning if you follow the plan. One is named whenever there is one (forecast.stet).
 
-Which layers a weather needs, which a garment covers, and which months make a season are tables that the proofs take as given, with a few claims of their own. It's also proved, under Stet's experimental model of pages, that Erase and Restore go ahead only after a yes.
+These hold for every handler, under Stet's experimental model of pages (app.stet, store.stet).
 
-The rest is only tested: the day when the outfits run out and the cleanness of the forecast's pieces, which pieces outfits depend on, finding partners, runs of missed chances, which suggestions are chosen, which presses add a piece, saving, and all that the screens show. The forecast is compared with the longest that any plan could last, within one season. After generated logs, its plan and its advice are also followed a day at a time in a plain model. The page tests read back figures that were worked out by hand.
+- Adding, editing, removing or bringing back a piece leaves the log as it was, and so does changing a setting.
+- Short of Erase and Restore, the log is changed only from Today or by the laundry switch. Each such change is to one day, and touches no garment.
+- Erase and Restore go ahead only after a yes.
+
+### Where the proofs stop
+
+- The proofs take the tables as given: which layers a weather needs, which a kind covers, which months make a season, and which shelves are partners. Claims state the covered layers and the seasons a second time, and say which layers must be needed. The plain model has its own copy of the layers and the partners.
+- The claims about handlers are about the change that's handed to `change` in store.stet. Saving it, keeping the sample apart, and sharing it between tabs are only tested. So is that a handler passes the right piece, day and details, such as the date that the form gives a new piece.
+- Also only tested are which suggestions are chosen and the figures that they quote, what "Even after a wash" names, whether a wash would help if you've run out today, the threads between tops and bottoms, which presses add a piece, and all that the screens show.
+- A saved wardrobe or a backup is checked as it's read, and refused if its days are out of order or an outfit has a piece that doesn't exist.
+
+### How it's tested
+
+closets.tests generates wardrobes whose pieces are removed, away, not yet bought, unsuitable or about to go out of season. Their passes, runs, partners, outfits, threads, suggestions and forecasts are compared with a plain model that calls none of the rules. The forecast is also compared with the longest that any plan could last, for clean clothes that suit every day. The page tests read back figures that were worked out by hand, and some have two tabs at work at once.
 
 ## What was decided where the brief is silent
 
@@ -43,12 +63,12 @@ The rest is only tested: the day when the outfits run out and the cleanness of t
 - A piece is listed under "Passed over" after five chances in a row.
 - An outfit that "depends on" a piece is a different combination that you've logged and still have all of. It has to cover top and bottom, and its coat is ignored.
 - Partners have been worn together. A top's are bottoms and dresses, a bottom's are tops and dresses, a dress's are shoes, and anything else's are tops, bottoms and dresses.
-- The forecast looks four weeks ahead. It supposes that the weather holds, that work clothes are kept for workdays, and that you'd wear any that suit, so take its day as the latest to expect.
-- "Do laundry by" goes by the plan that's shown, so it may be days before the outfits run out. If no wash would leave an outfit, "Even after a wash" names what you'd still lack after the one that helps most. The warning turns red when the outfits run out within two days, whichever day the wash is.
+- The forecast looks four weeks ahead. It supposes that the weather holds, that work clothes are kept for workdays, and that you'd wear any that suit, so you may well run out sooner. Its day is the latest to expect, apart from the two cases under Open questions.
+- "Do laundry by" goes by the plan that's shown, so it may be days before the outfits run out. If no wash would leave an outfit, "Even after a wash" names what you'd still lack after the one that helps most. The warning turns red when the outfits run out within two days and laundry is the cure, whichever day the wash is. If no wash would help, it isn't red.
 - A removed garment is never deleted. It can be brought back, and isn't blamed for the days when it was gone.
 
 ## The code
 
-site/src/rules has plain values and functions, store.stet saves them, screens/ has the screens and their larger pieces, and parts/ has what they share.
+site/src/rules has plain values and functions, with some lemmas in its proofs/. store.stet saves them, screens/ has the screens and their larger pieces, and parts/ has what they share.
 
 It uses Stet's look, data table, dialogs, toasts, tooltips, icons and file button. It leaves out three parts that might have fitted. Tabs: each screen has its own address, so they're links. The combobox's MultiSelect: no choice has more than seven options, and chips show them all for one tap each. extra/undo: a tap or a removal is reversed where it was made, and a history of whole wardrobes could erase another tab's work.
