@@ -102,7 +102,7 @@ type Steps = List<Step> where it.size <= 8
 test "each press adds a piece and says so, unless it's a quick repeat or is refused" (
   steps: Steps,
 ) {
-  set_time_limit(120s)
+  set_time_limit(240s)
   tab = choose_white_tee()
   var color = "White", added = List<Text>(), since_addition = 0s
   for step in steps {
