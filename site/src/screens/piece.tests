@@ -59,6 +59,31 @@ test "a garment that's brought back isn't blamed for the days when it was gone" 
   expect tab.is_visible("Yellow blouse")
 }
 
+test "a piece that's bought after she's dressed wasn't passed over that morning" {
+  tab = open_with(february(), "/")
+  for step in ["Wear this: A safe bet", "Add a piece", "Add to wardrobe", "Close"] {
+    tab.click(step)
+  }
+
+  tab.visit("/wardrobe/10")
+  expect tab.texts(css(".key strong")) == ["0", "0", "0", "0", "0", "8"]
+
+  wait(24h)
+  for step in ["Today", "Brown boots"] { tab.click(step) }
+  tab.visit("/wardrobe/10")
+  expect tab.texts(css(".key strong")) == ["0", "1", "0", "0", "0", "8"]
+}
+
+test "nor was a piece that's brought back after she's dressed" {
+  var wardrobe = february()
+  wardrobe.remove(7, wardrobe.log.entries[0].day)
+  tab = open_with(wardrobe, "/")
+  tab.click("Wear this: A safe bet")
+  tab.visit("/wardrobe/7")
+  tab.click("Bring it back")
+  expect tab.texts(css(".key strong")) == ["0", "0", "0", "0", "0", "8"]
+}
+
 test "an edit corrects the counts, and a canceled one changes nothing" {
   tab = open_with(february(), "/wardrobe/0")
   tab.click("Edit")
