@@ -162,7 +162,7 @@ pub fn Closet.passes(self, id: Id, until: Day) -> (Int, Int, Day?) {
   for entry in @log.filter(it => it.day < until) {
     if entry.worn.has(id) {
       (run, last_worn) = (0, entry.day)
-    } else if entry.worn.size > 0 and @can_wear(id, entry, @log) {
+    } else if entry.worn.size > 0 and @owns(id, entry.day - 1) and @can_wear(id, entry, @log) {
       (passes, run) = (passes + 1, run + 1)
     }
   }

@@ -185,6 +185,11 @@ pub proof fn no_unfair_blame(wardrobe: Wardrobe, garment: Garment, at: Size) {
     if absence.from <= entries[at].day < absence.until { not is_blamed }
   }
 
+  // It wasn't hers the day before, so she may have been dressed by the time that it came.
+  claim every eve: Day {
+    if eve + 1 == entries[at].day and not garment.is_owned(eve) { not is_blamed }
+  }
+
   // It's for other seasons.
   claim if not garment.details.seasons.has(wardrobe.settings.season(entries[at].day)) {
     not is_blamed
