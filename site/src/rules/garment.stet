@@ -82,6 +82,13 @@ pub fn Garment.is_owned(self, day: Day) -> Bool {
     and not @absences.any(absence => absence.from <= day < absence.until)
 }
 
+// Whether it was bought or brought back on this day.
+pub fn Garment.came_on(self, day: Day) -> Bool {
+  claim result == (@details.owned_since == day or any absence in @absences { absence.until == day })
+
+  @details.owned_since == day or @absences.any(absence => absence.until == day)
+}
+
 pub fn Garment.is_in_season(self, season: Season) -> Bool { @details.seasons.has(season) }
 
 pub fn Garment.suits(self, weather: Weather, occasion: Occasion) -> Bool {

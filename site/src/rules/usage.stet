@@ -26,6 +26,9 @@ pub fn obstacle(garment: Garment, entry: Entry, settings: Settings, is_clean: Bo
 fn fate(garment: Garment, entry: Entry, settings: Settings, is_clean: Bool) -> Fate {
   if entry.worn.has(garment.id) { return :worn }
   if not entry.has_outfit() { return :no_outfit }
+
+  // The log has no times, so she may have been dressed before it came.
+  if garment.came_on(entry.day) { return :not_owned }
   obstacle(garment, entry, settings, is_clean) else :passed_over
 }
 
@@ -35,6 +38,7 @@ spec fn was_passed_over(wardrobe: Wardrobe, garment: Garment, at: Int) -> Bool {
   entry.has_outfit()
     and not entry.worn.has(garment.id)
     and garment.is_owned(entry.day)
+    and not garment.came_on(entry.day)
     and garment.details.seasons.has(wardrobe.settings.season(entry.day))
     and garment.details.weathers.has(entry.weather)
     and garment.details.occasions.has(entry.occasion)
@@ -56,7 +60,7 @@ pub fn fates(wardrobe: Wardrobe, garment: Garment) -> List<Fate> {
   claim every i, entry in wardrobe.log.entries {
     match result[i] {
       :no_outfit => entry.worn.is_empty()
-      :not_owned => not garment.is_owned(entry.day)
+      :not_owned => not garment.is_owned(entry.day) or garment.came_on(entry.day)
       :out_of_season => not garment.details.seasons.has(wardrobe.settings.season(entry.day))
       :dirty => is_dirty(wardrobe.log.entries[..i], garment)
       :unsuited => not (garment.details.weathers.has(entry.weather)

@@ -7,12 +7,13 @@ test "each day gets the reason why the garment wasn't worn" {
   first = day("2027-02-22")
   id = wardrobe.add(Details {
     ..anytime(:shirt),
-    owned_since: first + 1,
+    owned_since: first,
     seasons: [:winter],
     weathers: [:mild],
   })
 
   for entry in [
+    wearing(first - 1, [0]),
     wearing(first, [0]),
     wearing(first + 1, [0]),
     wearing(first + 2, [0, id]),
@@ -27,7 +28,8 @@ test "each day gets the reason why the garment wasn't worn" {
 
   shirt = wardrobe.garments[id]
   expect fates(wardrobe, shirt) == [
-    :not_owned, :passed_over, :worn, :dirty, :passed_over, :no_outfit, :unsuited, :out_of_season,
+    :not_owned, :not_owned, :passed_over, :worn, :dirty, :passed_over, :no_outfit, :unsuited,
+    :out_of_season,
   ]
   expect usage(wardrobe, shirt)
     == Usage { garment: shirt, wears: 1, passes: 2, passes_in_a_row: 1, last_worn: first + 2 }

@@ -20,7 +20,7 @@ pub view Chances(garment: Garment) {
   <section class="wide">
     <h2>"Every chance it had"</h2>
     <p class="muted">
-      "It's only passed over on a day when it was yours, clean, in season, and right for the weather and the occasion."
+      "It's only passed over on a day when it was already yours, clean, in season, and right for the weather and the occasion."
     </p>
     <ul class="key" aria-label="Days in the whole log">
       for fate in Fate.all if fate != :no_outfit {

@@ -13,7 +13,7 @@ test "the table has each kept garment's wears, passes and cost per wear" {
     "Black trousers Bottoms 4 1 Feb 25 $100.00 $25.00",
     "Green skirt Bottoms 1 6 Feb 19 $45.00 $45.00",
     "Blue jeans Bottoms 2 5 Feb 27 $70.00 $35.00",
-    "Teal dress Dresses 0 3 Never $130.00 –",
+    "Teal dress Dresses 0 2 Never $130.00 –",
     "Brown boots Shoes 7 0 Feb 27 $150.00 $21.43",
   ]
   expect tab.texts(css(".stats dd")) == ["9", "3", "$734.00", "$38.63"]

@@ -25,7 +25,7 @@ test "days out of season or before it was bought aren't held against a garment" 
   tab = open_with(february(), "/wardrobe/6")
   expect tab.texts(css(".key strong")) == ["0", "0", "0", "0", "7", "0"]
   tab.visit("/wardrobe/8")
-  expect tab.texts(css(".key strong")) == ["0", "3", "0", "0", "0", "4"]
+  expect tab.texts(css(".key strong")) == ["0", "2", "0", "0", "0", "5"]
 }
 
 test "removing a garment says what it will cost, and leaves past outfits as they were" {
@@ -155,7 +155,7 @@ test "an outfit that another tab logs while she's removing or editing one of its
 }
 
 test "an edit keeps the details that she didn't touch, so no earlier day starts to count" {
-  (id, counts) = each((6, "0 0 0 0 7 0"), (8, "0 3 0 0 0 4"))
+  (id, counts) = each((6, "0 0 0 0 7 0"), (8, "0 2 0 0 0 5"))
   tab = open_with(february(), "/wardrobe/{id}")
   tab.click("Edit")
   tab.type("Name", "Renamed")
