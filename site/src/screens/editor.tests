@@ -183,6 +183,17 @@ test "a piece that's added to a running log isn't blamed for earlier days" {
   expect tab.texts(css("tbody tr")).has("Sky blue shirt Tops 0 0 Never – –")
 }
 
+test "a piece that's added from a form left open for days isn't blamed for those days" {
+  tab = open_with(february(), "/")
+  for step in ["Add a piece", "Add to wardrobe"] { tab.click(step) }
+  wait(48h)
+  for step in ["Add to wardrobe", "Close", "The day before", "Brown boots"] { tab.click(step) }
+  for (id, passes) in [(10, "1"), (11, "0")] {
+    tab.visit("/wardrobe/{id}")
+    expect tab.texts(css(".stats dd"))[1] == passes
+  }
+}
+
 test "an edit doesn't overwrite one that another tab made meanwhile" {
   (first, second) = (open_with(february(), "/wardrobe/0"), open_tab("/wardrobe/0"))
   for tab in [first, second] { tab.click("Edit") }
