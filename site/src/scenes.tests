@@ -63,3 +63,7 @@ pub fn open_with(wardrobe: Wardrobe, address: Str) -> BrowserTab {
   tab.reload()
   tab
 }
+
+pub fn saved(tab: BrowserTab) -> Wardrobe {
+  json.try_decode<Wardrobe>(tab.stored(:unsent, "wardrobe") else "") else panic("it can be read")
+}

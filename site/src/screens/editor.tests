@@ -1,5 +1,6 @@
 import test_tabs { BrowserTab, css, open_tab, role, wait }
-import ../scenes { february, one_bottom, open_with }
+import ../rules/days { date_of }
+import ../scenes { february, one_bottom, open_with, saved }
 
 with test_tabs
 
@@ -192,6 +193,36 @@ test "a piece that's added from a form left open for days isn't blamed for those
     tab.visit("/wardrobe/{id}")
     expect tab.texts(css(".stats dd"))[1] == passes
   }
+}
+
+type Log = empty | begun_today | running
+
+test "however long the form is open, a new piece has the date that she typed, or else a fresh one" {
+  set_time_limit(120s)
+  (log, typed) = (each(Log.empty, :begun_today, :running), each(none, some(""), some("2027-02-01")))
+  tab = open_with(if log == :running { february() } else { one_bottom() }, "/")
+  if log == :begun_today { tab.click("Top") }
+  tab.click("Add a piece")
+  if typed is some(date) {
+    for text in ["2027-01-01", date] { tab.type("Owned since", text) }
+  }
+
+  // What she typed was about the first piece, so it isn't kept for one that's added a day later.
+  for (today, hers) in [("2027-03-02", typed), ("2027-03-03", none)] {
+    wait(24h)
+    tab.click("Add to wardrobe")
+    since = saved(tab).garments.last()?.details.owned_since
+    expect (since.map(it => "{date_of(it)}") else "")
+      == (hers else if log == :empty { "" } else { today })
+  }
+}
+
+test "an edit that's left open overnight keeps its date" {
+  (id, date) = each((0, ""), (8, "2027-02-25"))
+  tab = open_with(february(), "/wardrobe/{id}")
+  tab.click("Edit")
+  wait(24h)
+  expect tab.value("Owned since") == date
 }
 
 test "an edit doesn't overwrite one that another tab made meanwhile" {

@@ -1,8 +1,6 @@
-import json
 import test_tabs { BrowserTab, css, open_tab, role, wait }
 import ../rules/examples { day, wardrobe_of, wearing }
-import ../rules/wardrobe { Wardrobe }
-import ../scenes { february, open_with }
+import ../scenes { february, open_with, saved }
 
 with test_tabs
 
@@ -118,10 +116,6 @@ test "her last coat isn't made to look spare" {
   for step in ["Remove", "Remove it"] { tab.click(step) }
   tab.visit("/wardrobe/1")
   expect tab.is_visible("Without it you'd have no coat left.")
-}
-
-fn saved(tab: BrowserTab) -> Wardrobe {
-  json.try_decode<Wardrobe>(tab.stored(:unsent, "wardrobe") else "") else panic("it can be read")
 }
 
 test "the saved log is the same after a removal, an edit while it's gone, and a return" {
