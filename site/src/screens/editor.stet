@@ -13,7 +13,7 @@ import ../rules/kinds { Kind, Occasion, Weather }
 import ../store
 
 // What's in the form. The name may be blank, and the id is none for a new garment.
-data Draft { id: Id?, details: Details, owned_since: time.Date? }
+data Draft { id: Id?, details: Details, owned_since: time.Date?, is_date_typed: Bool = false }
 
 // When a piece was added, and the form that it left for the next.
 data Addition { at: MonotonicTime, form_left: Draft }
@@ -26,13 +26,26 @@ var last_addition: Addition? = none
 var notice = ""
 var problem = ""
 
-pub fn add_garment() {
-  // Once the log has begun, a new garment mustn't be blamed for the days before it was added.
+// Once the log has begun, a new garment mustn't be blamed for the days before it was added.
+fn usual_date() -> time.Date? {
   has_begun = store.wardrobe.log.before(clock.today).any(entry => entry.has_outfit())
+  if has_begun { date_of(clock.today) } else { none }
+}
+
+// The form stays open after an addition, and may be left so for days.
+task keep_the_date_fresh {
+  restart on clock.today
+
+  if edit @draft is some(form) and form.id is none and not form.is_date_typed {
+    form.owned_since = usual_date()
+  }
+}
+
+pub fn add_garment() {
   open(Draft {
     id: none,
     details: Details { ..Details.usual(:shirt, :sky), name: "" },
-    owned_since: if has_begun { date_of(clock.today) } else { none },
+    owned_since: usual_date(),
   })
 }
 
@@ -118,7 +131,12 @@ fn add_new(form: Draft) {
   tally = if owned > 1 { " You now have {owned}." } else { "" }
   @notice = "Added {details.name}.{tally} Add another, or close this."
 
-  form_left = Draft { ..form, details: Details { ..form.details, name: "", price: none } }
+  form_left = Draft {
+    ..form,
+    details: Details { ..form.details, name: "", price: none },
+    is_date_typed: false,
+  }
+
   @draft = form_left
   @last_addition = Addition { at: Clock.monotonic(), form_left }
 }
@@ -214,6 +232,7 @@ view Facts(edit form: Draft) {
           aria-label="Owned since"
           aria-describedby="since-hint"
           value={edit @form.owned_since}
+          on.input={@form.is_date_typed = true}
           on.invalid={withdraw_notice()}
         />
         <small id="since-hint">"Leave it blank if you had it before your log began."</small>
