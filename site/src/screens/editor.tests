@@ -154,6 +154,22 @@ test "another kind brings new guesses, but keeps her own choices" {
   expect tab.is_checked("Dressy") and tab.is_checked("Work")
 }
 
+test "boots don't take on what she said about the blazer before them" {
+  tab = start_adding()
+  tab.click("Blazer")
+  tab.type("Wears per wash", "2")
+  for step in ["Summer", "Add to wardrobe", "Boots", "Add to wardrobe", "Close"] { tab.click(step) }
+  tab.visit("/wardrobe/1")
+  expect tab.texts(css("hgroup p")) == ["Work, Casual, Dressy · Mild, Cool, Cold, Rainy · All year"]
+}
+
+test "her own choice is kept past a kind for which it's the usual one" {
+  tab = start_adding()
+  tab.type("Wears per wash", "3")
+  for kind in ["Trousers", "Jeans"] { tab.click(kind) }
+  expect tab.value("Wears per wash") == "3"
+}
+
 test "a piece with a mistake in it isn't added" {
   tab = start_adding()
   for (field, bad, good) in [
