@@ -1,5 +1,8 @@
+import random
 import test_tabs { BrowserTab, css, open_tab, role, wait }
-import ../rules/days { date_of }
+import ../rules/days { Season, date_of }
+import ../rules/garment { Details }
+import ../rules/kinds { Kind, Occasion, Weather }
 import ../scenes { february, one_bottom, open_with, saved }
 
 with test_tabs
@@ -168,6 +171,66 @@ test "her own choice is kept past a kind for which it's the usual one" {
   tab.type("Wears per wash", "3")
   for kind in ["Trousers", "Jeans"] { tab.click(kind) }
   expect tab.value("Wears per wash") == "3"
+}
+
+const seasons = Season.all.map(it => "{it.label}")
+const weathers = Weather.all.map(it => "{it.label}")
+const occasions = Occasion.all.map(it => "{it.label}")
+
+// The wears per wash, and then the chips that are on in each of the three rows.
+fn guesses_shown(tab: BrowserTab) -> List<List<Text>> {
+  var rows: List<List<Text>> = [[tab.value("Wears per wash")]]
+  for row in [seasons, weathers, occasions] { rows.push(row.filter(it => tab.is_checked(it))) }
+  rows
+}
+
+fn guesses_for(kind: Kind) -> List<List<Text>> {
+  usual = Details.usual(kind, :sky)
+  [
+    [usual.wears_per_wash.map(it => "{it}") else ""],
+    usual.seasons.map(it => "{it.label}"),
+    usual.weathers.map(it => "{it.label}"),
+    usual.occasions.map(it => "{it.label}"),
+  ]
+}
+
+test "in any run of steps, a new kind replaces just what she hasn't set since the last addition" {
+  set_time_limit(120s)
+  tab = start_adding()
+  var rng = random.new(each(1, 2)), kind = Kind.shirt, expected = guesses_for(:shirt)
+  var hers = Set<Int>()
+  for _ in 0..60 {
+    match rng.below(6) {
+      0 => {
+        wears = "{rng.between(1, 5)}"
+        tab.type("Wears per wash", wears)
+        expected[0] = [wears]
+        hers.add(0)
+      }
+      1 => {
+        row = 1 + rng.below(3)
+        chips = [seasons, weathers, occasions][row - 1]
+        chip = chips[rng.below(chips.size)]
+        tab.click(chip)
+        expected[row] = chips.filter(it => expected[row].has(it) != (it == chip))
+        hers.add(row)
+      }
+      2 => {
+        tab.click("Add to wardrobe")
+        if expected.all(row => not row.is_empty()) { hers = Set() }
+      }
+      else => {
+        others = Kind.all.filter(it => it != kind)
+        kind = others[rng.below(others.size)]
+        tab.click(kind.label)
+        for row, guess in guesses_for(kind) {
+          if not hers.has(row) { expected[row] = guess }
+        }
+      }
+    }
+
+    expect guesses_shown(tab) == expected
+  }
 }
 
 test "a piece with a mistake in it isn't added" {
