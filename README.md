@@ -59,6 +59,7 @@ closets.tests generates wardrobes whose pieces are removed, away, not yet bought
 - A garment is dirty once it's had its wears per wash. A laundry day washes everything except what you have on, and the wash is ready the next morning. What you have on keeps its wears, and gains that day's. You can still log a dirty or unsuitable piece, since the log is of what you did wear.
 - Every outfit needs a top, a bottom and shoes. Cool weather adds a warm layer, rain adds a coat, and cold adds both. A dress is a top and a bottom, and a sweater is a top and a warm layer.
 - Each press of "Add to wardrobe" adds a piece, unless it comes less than a second after an addition with the form unchanged. If you then have several of that name, the form says how many. That count ignores capitals and removed pieces.
+- Choosing a kind fills in its usual wears, seasons, weather and occasions, apart from any that you've set for this piece. After an addition the form keeps them for another of the same kind, and another kind starts afresh.
 - A new piece is dated the day when it's added, unless you type another date. If no earlier day has an outfit, it has no date, and counts as yours from the start.
 - Seasons are three whole months each. Changing a garment's details or the hemisphere recounts the whole log, so a mistake can be put right.
 - The log has no times, so a piece is never passed over on the day when it's bought, removed or brought back after a night away. It can be worn and suggested on the day that it comes.

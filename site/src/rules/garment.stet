@@ -39,12 +39,15 @@ pub fn Details.usual(kind: Kind, color: Color) -> Details {
   }
 }
 
-// Changes the kind, along with each guess that she hasn't corrected.
-pub fn Details.guess_again(edit self, kind: Kind) {
-  if @wears_per_wash == @kind.usual_wears { @wears_per_wash = kind.usual_wears }
-  if @seasons == usual_seasons(@kind) { @seasons = usual_seasons(kind) }
-  if @weathers == usual_weathers(@kind) { @weathers = usual_weathers(kind) }
-  if @occasions == usual_occasions(@kind) { @occasions = usual_occasions(kind) }
+// The details that are filled in for her when she adds a garment.
+pub type Guess = owned_since | wears_per_wash | seasons | weathers | occasions
+
+// Changes the kind, along with each guess from it that she hasn't corrected.
+pub fn Details.guess_again(edit self, kind: Kind, corrected: [Guess]) {
+  if not corrected.has(:wears_per_wash) { @wears_per_wash = kind.usual_wears }
+  if not corrected.has(:seasons) { @seasons = usual_seasons(kind) }
+  if not corrected.has(:weathers) { @weathers = usual_weathers(kind) }
+  if not corrected.has(:occasions) { @occasions = usual_occasions(kind) }
   @kind = kind
 }
 

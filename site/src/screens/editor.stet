@@ -8,12 +8,17 @@ import ../parts/drawing { Sketch }
 import ../parts/words
 import ../rules/days { Season, date_of }
 import ../rules/fabric { Color, Pattern }
-import ../rules/garment { Details, Id, Price, WearLimit }
+import ../rules/garment { Details, Guess, Id, Price, WearLimit }
 import ../rules/kinds { Kind, Occasion, Weather }
 import ../store
 
 // What's in the form. The name may be blank, and the id is none for a new garment.
-data Draft { id: Id?, details: Details, owned_since: time.Date?, is_date_typed: Bool = false }
+data Draft {
+  id: Id?,
+  details: Details,
+  owned_since: time.Date?,
+  corrected: List<Guess> = [],  // What she's set by hand since the last addition.
+}
 
 // When a piece was added, and the form that it left for the next.
 data Addition { at: MonotonicTime, form_left: Draft }
@@ -36,7 +41,7 @@ fn usual_date() -> time.Date? {
 task keep_the_date_fresh {
   restart on clock.today
 
-  if edit @draft is some(form) and form.id is none and not form.is_date_typed {
+  if edit @draft is some(form) and form.id is none and not form.corrected.has(:owned_since) {
     form.owned_since = usual_date()
   }
 }
@@ -63,7 +68,11 @@ pub fn close() { @draft = none }
 
 fn choose_kind(kind: Kind) {
   if edit @draft is some(form) {
-    if form.id is none { form.details.guess_again(kind) } else { form.details.kind = kind }
+    if form.id is none {
+      form.details.guess_again(kind, form.corrected)
+    } else {
+      form.details.kind = kind
+    }
   }
 }
 
@@ -134,7 +143,7 @@ fn add_new(form: Draft) {
   form_left = Draft {
     ..form,
     details: Details { ..form.details, name: "", price: none },
-    is_date_typed: false,
+    corrected: [],
   }
 
   @draft = form_left
@@ -232,7 +241,7 @@ view Facts(edit form: Draft) {
           aria-label="Owned since"
           aria-describedby="since-hint"
           value={edit @form.owned_since}
-          on.input={@form.is_date_typed = true}
+          on.input={@form.corrected.push_unique(:owned_since)}
           on.invalid={withdraw_notice()}
         />
         <small id="since-hint">"Leave it blank if you had it before your log began."</small>
@@ -244,6 +253,7 @@ view Facts(edit form: Draft) {
           aria-label="Wears per wash"
           aria-describedby="wash-hint"
           value={edit @form.details.wears_per_wash}
+          on.input={@form.corrected.push_unique(:wears_per_wash)}
           on.invalid={withdraw_notice()}
         />
         <small id="wash-hint">"Leave it blank if it skips the laundry."</small>
@@ -253,7 +263,10 @@ view Facts(edit form: Draft) {
       legend="In season"
       options={Season.all}
       chosen={@form.details.seasons}
-      on.choose={@form.details.seasons = value}
+      on.choose={
+        @form.details.seasons = value
+        @form.corrected.push_unique(:seasons)
+      }
     >
       view label(season) { {season.label} }
     </SomeOf>
@@ -261,7 +274,10 @@ view Facts(edit form: Draft) {
       legend="Right for this weather"
       options={Weather.all}
       chosen={@form.details.weathers}
-      on.choose={@form.details.weathers = value}
+      on.choose={
+        @form.details.weathers = value
+        @form.corrected.push_unique(:weathers)
+      }
     >
       view label(weather) { {weather.label} }
     </SomeOf>
@@ -269,7 +285,10 @@ view Facts(edit form: Draft) {
       legend="Right for these occasions"
       options={Occasion.all}
       chosen={@form.details.occasions}
-      on.choose={@form.details.occasions = value}
+      on.choose={
+        @form.details.occasions = value
+        @form.corrected.push_unique(:occasions)
+      }
     >
       view label(occasion) { {occasion.label} }
     </SomeOf>
