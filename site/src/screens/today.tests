@@ -1,4 +1,5 @@
 import test_tabs { BrowserTab, css, open_blank_tab, open_tab, wait }
+import ../rules/examples { day }
 import ../scenes { february, open_with }
 
 with test_tabs
@@ -92,4 +93,27 @@ test "a piece that's removed on a day when she wore it keeps its tile for that d
   expect worn(tab) == ["Teal dress Removed"]
   tab.click("Brown boots")
   expect worn(tab) == ["Teal dress Removed", "Brown boots"]
+}
+
+test "a slip of the finger on that tile can be put right, then or later" {
+  tab = open_with(february(), "/")
+  tab.click("Teal dress")
+  tab.visit("/wardrobe/8")
+  for step in ["Remove", "Remove it"] { tab.click(step) }
+  wait(each(0s, 16h))
+  tab.visit("/?date=2027-03-01")
+  tab.click(each("Teal dress", "Clear"))
+  expect worn(tab).is_empty()
+  tab.click("Teal dress")
+  expect worn(tab) == ["Teal dress Removed"]
+}
+
+test "the day of a removal can be filled in afterward, whether or not the piece has come back" {
+  var wardrobe = february()
+  if each(false, true) { wardrobe.bring_back(1, day("2027-03-01")) }
+  tab = open_with(wardrobe, "/?date=2027-02-26")
+  tab.click("Silk blouse")
+  expect worn(tab).has("Silk blouse Removed") and not tab.has_text(css("main"), "This leaves out")
+  tab.click("The day after")
+  expect not tab.is_visible("Silk blouse")
 }
