@@ -177,6 +177,24 @@ pub fn only_the_days_away_are_lost(
   wardrobe.garments[id].is_owned(day) == (was_owned and not (left <= day < back))
 }
 
+// An outfit that she owned on the day of a removal, or before it, can always be logged afterward.
+pub fn a_removal_locks_no_outfit(
+  take wardrobe: Wardrobe,
+  id: Id,
+  left: Day,
+  back: Day?,
+  entry: Entry,
+) -> Bool {
+  require entry.day <= left and not wardrobe.garments[id].is_removed()
+  require entry.worn.all(it => wardrobe.garments.get(it)?.is_owned(entry.day) else false)
+  claim result
+
+  wardrobe.remove(id, left)
+  if back is some(day) { wardrobe.bring_back(id, day) }
+  wardrobe.record(entry) catch _ { return false }
+  true
+}
+
 // A copy whose log stops on the morning of `day`.
 pub fn Wardrobe.as_it_was(take self, day: Day) -> Wardrobe {
   @log.rewind(day)
