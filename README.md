@@ -29,7 +29,7 @@ These are proved for every wardrobe and log, by the claims in site/src/rules.
 - **A garment is never counted as passed over while it was dirty, out of season or not yet owned.** It's counted on exactly the days when an outfit was logged without it, and it was owned, clean, in season and right for the weather and the occasion, other than the day when it was bought or brought back. The reason that's given for any other day is true (usage.stet).
 - A garment is owned on every day except those before it was bought, from its removal on, and between a removal and a return (garment.stet, wardrobe.stet). It's dirty exactly when it's had its wears since the last laundry day on which you didn't wear it (log.stet).
 - **A suggested outfit has only clean pieces, and covers every needed layer.** Each piece is also owned, in season and suitable, and if such an outfit can be made, one is suggested (ideas.stet).
-- **Removing a garment keeps all past outfits intact.** The log doesn't change, nor do any garment's details or the earlier days on which it was owned, and every piece of a logged outfit can always be looked up (wardrobe.stet).
+- **Removing a garment keeps all past outfits intact.** The log doesn't change, nor do any garment's details or the earlier days on which it was owned, and every piece of a logged outfit can always be looked up. Any outfit that you owned up to the day of the removal can still be logged or corrected (wardrobe.stet).
 - Wears are the logged days that have the garment, and cost per wear is its price over those, to the nearest cent. A run of missed chances is its passes since it was last worn, and "Passed over" lists just the kept pieces with a run of five or more, longest first (usage.stet).
 - A piece's partners are listed once each, with the right number of days together and the most frequent first. A kept piece is called stranded, down to one partner, or at risk from a removal exactly when the log makes it so (partners.stet).
 - The count of outfits, and of those that depend on each piece, takes each different outfit once. "Holding it together" lists just the kept pieces that are in two or more, with the most needed first (partners.stet).
@@ -68,7 +68,7 @@ closets.tests generates wardrobes whose pieces are removed, away, not yet bought
 - Partners have been worn together. A top's are bottoms and dresses, a bottom's are tops and dresses, a dress's are shoes, and anything else's are tops, bottoms and dresses.
 - The forecast looks four weeks ahead. It supposes that the weather holds, that work clothes are kept for workdays, and that you'd wear any that suit, so you may well run out sooner. Its day is the latest to expect, apart from the two cases under Open questions.
 - "Do laundry by" goes by the plan that's shown, so it may be days before the outfits run out. If no wash would leave an outfit, "Even after a wash" names what you'd still lack after the one that helps most. The warning turns red when the outfits run out within two days and laundry is the cure, whichever day the wash is. If no wash would help, it isn't red.
-- A removed garment is never deleted. It can be brought back, and isn't blamed for the days when it was gone.
+- A removed garment is never deleted. It can be brought back, and isn't blamed for the days when it was gone. It leaves Today at once unless you have it on, and from the next day you can add it to the outfit of the day when it went.
 
 ## The code
 

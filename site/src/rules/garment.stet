@@ -85,6 +85,18 @@ pub fn Garment.is_owned(self, day: Day) -> Bool {
     and not @absences.any(absence => absence.from <= day < absence.until)
 }
 
+// She still had it on the morning of a removal, so it may be in that day's outfit.
+pub fn Garment.can_be_logged(self, day: Day) -> Bool {
+  claim if @is_owned(day) { result }
+  claim if result and not @is_owned(day) {
+    @removed_on == day or any absence in @absences { absence.from == day }
+  }
+
+  (@details.owned_since else day) <= day
+    and not (@removed_on is some(removed) and removed < day)
+    and not @absences.any(absence => absence.from < day < absence.until)
+}
+
 // Whether it was bought or brought back on this day.
 pub fn Garment.came_on(self, day: Day) -> Bool {
   claim result == (@details.owned_since == day or any absence in @absences { absence.until == day })

@@ -222,8 +222,7 @@ pub fn Wardrobe.entry_on(self, day: Day) -> Entry {
   }
 }
 
-// Saves a day. A piece can join its outfit only if she owned it then, but one that's there can
-// stay.
+// Saves a day. A piece can join its outfit only if she had it then, but one that's there can stay.
 pub fn Wardrobe.record(edit self, take entry: Entry) {
   claim identical(@garments, old @garments)
   claim if fails { identical(self, old self) } else { @log.entries.has(entry) }
@@ -231,13 +230,13 @@ pub fn Wardrobe.record(edit self, take entry: Entry) {
   claim every other in @log.entries { other == entry or (old @log.entries).has(other) }
   claim succeeds == every id in entry.worn {
     0 <= id < @garments.size
-      and (@garments[id].is_owned(entry.day) or old @entry_on(entry.day).worn.has(id))
+      and (@garments[id].can_be_logged(entry.day) or old @entry_on(entry.day).worn.has(id))
   }
 
   already_worn = @entry_on(entry.day).worn
   for id in entry.worn {
     garment = @garments.get(id) else fail NotOwned { id }
-    if not (garment.is_owned(entry.day) or already_worn.has(id)) { fail NotOwned { id } }
+    if not (garment.can_be_logged(entry.day) or already_worn.has(id)) { fail NotOwned { id } }
   }
 
   @log.put(entry)

@@ -1,7 +1,8 @@
 // The clothes to tap. Those that were dirty or unsuitable come last, but she can still log them.
 import icons { Icon }
+import ../clock
 import ../parts/drawing { Drawing }
-import ../rules/garment { Garment }
+import ../rules/garment { Garment, Id }
 import ../rules/kinds { Shelf }
 import ../rules/log { Entry, is_dirty }
 import ../rules/usage { Fate, obstacle }
@@ -10,10 +11,17 @@ import ./editor
 
 data Offer { garment: Garment, obstacle: Fate? }
 
-fn offers_for(entry: Entry) -> List<Offer> {
+// A piece that she removed today is put away at once, unless she'd logged it.
+fn is_offered(garment: Garment, entry: Entry, worn_at_first: [Id]) -> Bool {
+  is_put_away = garment.removed_on == clock.today and entry.day == clock.today
+  entry.worn.has(garment.id)
+    or (garment.can_be_logged(entry.day) and (not is_put_away or worn_at_first.has(garment.id)))
+}
+
+fn offers_for(entry: Entry, worn_at_first: [Id]) -> List<Offer> {
   history = store.wardrobe.log.before(entry.day)
   store.wardrobe.garments
-    .filter(garment => garment.is_owned(entry.day) or entry.worn.has(garment.id))
+    .filter(garment => is_offered(garment, entry, worn_at_first))
     .map(garment => Offer {
       garment,
       obstacle: obstacle(garment, entry, store.wardrobe.settings, not is_dirty(history, garment)),
@@ -29,8 +37,9 @@ table note_for(obstacle: Fate) -> Str {
 }
 
 pub view Picker(entry: Entry) {
-  live offers = offers_for(entry)
-  live not_owned = store.wardrobe.kept().count(garment => not garment.is_owned(entry.day))
+  var worn_at_first = entry.worn
+  live offers = offers_for(entry, @worn_at_first)
+  live not_owned = store.wardrobe.kept().count(garment => not garment.can_be_logged(entry.day))
 
   <div class="shelves">
     for shelf in Shelf.all {

@@ -34,7 +34,7 @@ view Today(date: time.Date? = none) at "/" in Layout {
         <OccasionChoice chosen={@entry.occasion} on.choose={store.set_occasion(@day, value)}/>
       </div>
       if @day == clock.today { <Suggestions entry={@entry}/> }
-      <Picker entry={@entry}/>
+      <Picker key={@day} entry={@entry}/>
     </div>
     <Mirror entry={@entry}/>
   </div>
