@@ -1,3 +1,4 @@
+import json
 import test_tabs { BrowserTab, css, open_tab, role, wait }
 import ../rules/examples { day, wardrobe_of, wearing }
 import ../scenes { february, open_with, saved }
@@ -146,6 +147,14 @@ test "an outfit that another tab logs while she's removing or editing one of its
   expect saved(first).log.entries == february().log.entries + [wearing(day("2027-03-01"), [8, 5])]
   expect saved(first).garments[8].is_removed()
   expect second.texts(css(".caption strong")) == ["Old dress and Brown boots"]
+}
+
+test "a yes to removing one piece doesn't remove another that a restore has put in its place" {
+  tab = open_with(february(), "/wardrobe/0")
+  tab.click("Remove")
+  tab.store(:unsent, "wardrobe", json.encode(wardrobe_of([:dress])))
+  tab.click("Remove it")
+  expect saved(tab) == wardrobe_of([:dress])
 }
 
 test "an edit keeps the details that she didn't touch, so no earlier day starts to count" {

@@ -1,6 +1,6 @@
 import json
 import test_tabs { BrowserTab, css, open_tab, role }
-import ../scenes { february, open_with }
+import ../scenes { february, open_with, saved }
 
 with test_tabs
 
@@ -56,6 +56,15 @@ test "a bad file, a declined restore and a declined erase all change nothing" {
   tab.click("Erase everything")
   tab.click("Erase it all")
   expect tab.is_visible("Add my first piece")
+}
+
+test "a restore doesn't replace clothes that another tab added while it was asking" {
+  (first, second) = (open_tab("/settings"), open_tab("/"))
+  choose_file(first, json.encode(february()))
+  expect first.has_text(css("dialog"), "will replace the 0 pieces and 0 logged days here.")
+  for step in ["Add my first piece", "Add to wardrobe"] { second.click(step) }
+  first.click("Restore it")
+  expect saved(first).garments.map(it => it.details.name) == ["Sky blue shirt"]
 }
 
 test "nothing that's done in the sample touches her own wardrobe" {
