@@ -1,7 +1,9 @@
+import json
 import test_tabs { css, open_tab, role }
 import ./rules/kinds { Kind }
-import ./rules/examples { day, wardrobe_of, wearing }
-import ./scenes { february, open_with }
+import ./rules/examples { anytime, day, wardrobe_of, wearing }
+import ./rules/garment { Details }
+import ./scenes { choose_file, february, one_bottom, open_with, saved }
 
 with test_tabs
 
@@ -39,6 +41,48 @@ test "the page says so when it can't save" {
   tab.set_storage_full(true)
   tab.click("Teal dress")
   expect tab.screen().contains("couldn't be saved")
+}
+
+type Question = remove | erase | restore
+type Meanwhile = nothing | new_day | new_piece | new_name | other_wardrobe
+
+test "a yes goes ahead unless another tab has changed what the question was about" {
+  set_time_limit(120s)
+  (question, meanwhile) = (each(Question.remove, :erase, :restore), Meanwhile.all[each(0..5)])
+  tab = open_with(february(), if question == :remove { "/wardrobe/0" } else { "/settings" })
+  match question {
+    :remove => tab.click("Remove")
+    :erase => tab.click("Erase everything")
+    :restore => choose_file(tab, json.encode(one_bottom()))
+  }
+
+  var expected = february()
+  match meanwhile {
+    :nothing => {}
+    :new_day => expected.record(wearing(day("2027-03-01"), [0]))
+    :new_piece => _ = expected.add(anytime(:coat))
+    :new_name => expected.describe(0, Details { ..expected.garments[0].details, name: "Best" })
+    :other_wardrobe => expected = wardrobe_of([:dress])
+  }
+
+  tab.store(:unsent, "wardrobe", json.encode(expected))
+  tab.click(match question {
+    :remove => "Remove it"
+    :erase => "Erase it all"
+    :restore => "Restore it"
+  })
+
+  goes_ahead = meanwhile == :nothing or (question == :remove and meanwhile is :new_day | :new_piece)
+  if goes_ahead {
+    match question {
+      :remove => expected.remove(0, day("2027-03-01"))
+      :erase => expected = wardrobe_of([])
+      :restore => expected = one_bottom()
+    }
+  }
+
+  expect saved(tab) == expected
+  expect tab.screen().contains("changed in another tab") == not goes_ahead
 }
 
 test "a piece that a hand-edited backup lists twice in a day is worn once" {

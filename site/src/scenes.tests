@@ -1,7 +1,7 @@
 // A small wardrobe for the page tests, whose figures were worked out by hand. The tests' clock
 // starts on Monday, March 1, 2027.
 import json
-import test_tabs { BrowserTab, open_tab }
+import test_tabs { BrowserTab, css, open_tab }
 import ./rules/examples { anytime, day, wearing }
 import ./rules/garment { Details, Price }
 import ./rules/kinds { Kind }
@@ -66,4 +66,9 @@ pub fn open_with(wardrobe: Wardrobe, address: Str) -> BrowserTab {
 
 pub fn saved(tab: BrowserTab) -> Wardrobe {
   json.try_decode<Wardrobe>(tab.stored(:unsent, "wardrobe") else "") else panic("it can be read")
+}
+
+pub fn choose_file(tab: BrowserTab, contents: [u8]) {
+  tab.add_file("backup.json", "application/json", contents)
+  tab.type(css("input[type=file]"), "backup.json")
 }

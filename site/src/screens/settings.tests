@@ -1,13 +1,8 @@
 import json
-import test_tabs { BrowserTab, css, open_tab, role }
-import ../scenes { february, open_with, saved }
+import test_tabs { css, open_tab, role }
+import ../scenes { choose_file, february, open_with, saved }
 
 with test_tabs
-
-fn choose_file(tab: BrowserTab, contents: [u8]) {
-  tab.add_file("backup.json", "application/json", contents)
-  tab.type(css("input[type=file]"), "backup.json")
-}
 
 test "the settings change the forecast, the seasons and the prices" {
   tab = open_with(february(), "/settings")
