@@ -68,6 +68,7 @@ closets.tests generates wardrobes whose pieces are removed, away, not yet bought
 - Partners have been worn together. A top's are bottoms and dresses, a bottom's are tops and dresses, a dress's are shoes, and anything else's are tops, bottoms and dresses.
 - The forecast looks four weeks ahead. It supposes that the weather holds, that work clothes are kept for workdays, and that you'd wear any that suit, so you may well run out sooner. Its day is the latest to expect, apart from the two cases under Open questions.
 - "Do laundry by" goes by the plan that's shown, so it may be days before the outfits run out. If no wash would leave an outfit, "Even after a wash" names what you'd still lack after the one that helps most. The warning turns red when the outfits run out within two days and laundry is the cure, whichever day the wash is. If no wash would help, it isn't red.
+- A yes to Remove, Erase or Restore does nothing if another tab has meanwhile changed the piece or the wardrobe that it was about, and the page says so.
 - A removed garment is never deleted. It can be brought back, and isn't blamed for the days when it was gone. It leaves Today at once unless you have it on, and from the next day you can add it to the outfit of the day when it went.
 
 ## The code

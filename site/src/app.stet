@@ -13,7 +13,7 @@ import ./screens/today
 import ./store
 
 // Her wardrobe is only erased or replaced once she's said yes.
-claim before store.replace_own(_) { dialog.confirm returned true }
+claim before store.replace_own(_, _) { dialog.confirm returned true }
 claim never uses store.replace_own except [settings.Backups]
 
 // A day in the log is only changed from that day's screen, or by the laundry switch.

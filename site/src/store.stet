@@ -3,7 +3,7 @@ import storage
 import widgets/toasts
 import ./clock
 import ./rules/days { Day }
-import ./rules/garment { Details, Id }
+import ./rules/garment { Details, Garment, Id }
 import ./rules/kinds { Occasion, Weather }
 import ./rules/log { Entry }
 import ./rules/partners
@@ -26,7 +26,15 @@ pub fn open_sample() { @borrowed.set(sample.sample(clock.today)) }
 
 pub fn close_sample() { @borrowed.set(none) }
 
-pub fn replace_own(wardrobe: Wardrobe) { @own.set(wardrobe) }
+// Another tab has changed what she was asked about, so her yes no longer applies.
+pub data Outdated {}
+
+pub fn replace_own(wardrobe: Wardrobe, asked_about: Wardrobe) {
+  @own.change(it => {
+    if it != asked_about { fail Outdated {} }
+    it = wardrobe
+  })
+}
 
 fn change<E>(make_change: pure fn(edit Wardrobe) fails E) fails E {
   if @is_sample {
@@ -58,9 +66,12 @@ pub fn add(details: Details) { change_beside_log(it => _ = it.add(details)) }
 
 pub fn describe(id: Id, details: Details) { change_beside_log(it => it.describe(id, details)) }
 
-pub fn remove(id: Id) {
+pub fn remove(asked_about: Garment) {
   today = clock.today
-  change_beside_log(it => it.remove(id, today))
+  change_beside_log(it => {
+    if it.garments.get(asked_about.id)?.details != asked_about.details { fail Outdated {} }
+    it.remove(asked_about.id, today)
+  })
 }
 
 pub fn bring_back(id: Id) {

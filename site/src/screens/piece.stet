@@ -1,6 +1,7 @@
 // One garment's own screen.
 import icons { Icon }
 import widgets/dialog
+import widgets/toasts
 import ../parts/drawing { Drawing }
 import ../parts/links { GarmentLink }
 import ../parts/words
@@ -35,13 +36,16 @@ view Portrait(usage: Usage) {
   action ask_to_remove() {
     skip if running
 
+    shown = copy @garment
     if await dialog.confirm(
-      "Remove {@garment.details.name}?",
-      detail: "{words.cost_of_removing(@garment.id)} It stays in every outfit that you've logged.",
+      "Remove {shown.details.name}?",
+      detail: "{words.cost_of_removing(shown.id)} It stays in every outfit that you've logged.",
       accept: "Remove it",
       is_destructive: true,
     ) {
-      store.remove(@garment.id)
+      store.remove(shown) catch _ {
+        toasts.show("This piece has changed in another tab, so it wasn't removed.", kind: :warning)
+      }
     }
   }
 

@@ -75,13 +75,13 @@ view Backups() {
     run while @offered is not none
 
     backup = copy (@offered else return)
+    shown = copy store.wardrobe
     if await dialog.confirm(
       "Restore this backup?",
-      detail: "Its {size_of(backup)} will replace the {size_of(store.wardrobe)} here.",
+      detail: "Its {size_of(backup)} will replace the {size_of(shown)} here.",
       accept: "Restore it",
       is_destructive: true,
-    ) {
-      store.replace_own(backup)
+    ) and replace_if_unchanged(shown, backup) {
       toasts.show("Restored {size_of(backup)}.", kind: :success)
     }
 
@@ -91,13 +91,13 @@ view Backups() {
   action erase() {
     skip if running
 
+    shown = copy store.wardrobe
     if await dialog.confirm(
       "Erase everything?",
-      detail: "Your {size_of(store.wardrobe)} will be gone for good.",
+      detail: "Your {size_of(shown)} will be gone for good.",
       accept: "Erase it all",
       is_destructive: true,
-    ) {
-      store.replace_own(Wardrobe())
+    ) and replace_if_unchanged(shown, Wardrobe()) {
       router.push("/")
     }
   }
@@ -131,6 +131,18 @@ view Backups() {
     <button class="ghost danger" on.click={erase()}>"Erase everything"</button>
   </div>
   if not @problem.is_empty() { <p class="danger" role="alert">{@problem}</p> }
+}
+
+fn replace_if_unchanged(shown: Wardrobe, replacement: Wardrobe) -> Bool {
+  store.replace_own(replacement, shown) catch _ {
+    toasts.show(
+      "Your wardrobe has changed in another tab, so it's been left as it is.",
+      kind: :warning,
+    )
+    return false
+  }
+
+  true
 }
 
 fn size_of(wardrobe: Wardrobe) -> Text {
