@@ -1,5 +1,5 @@
 import json
-import test_tabs { css, open_tab, role }
+import test_tabs { BrowserTab, css, open_tab, role }
 import ../scenes { choose_file, february, open_with, saved }
 
 with test_tabs
@@ -60,6 +60,34 @@ test "a restore doesn't replace clothes that another tab added while it was aski
   for step in ["Add my first piece", "Add to wardrobe"] { second.click(step) }
   first.click("Restore it")
   expect saved(first).garments.map(it => it.details.name) == ["Sky blue shirt"]
+}
+
+// This has a color from a later version of the page.
+const too_new = json.encode(february()).replace("navy", "mauve")
+
+fn open_unreadable(text: Str) -> BrowserTab {
+  tab = open_tab("/settings")
+  tab.store(:unsent, "wardrobe", text)
+  tab.reload()
+  tab
+}
+
+fn download_everything(tab: BrowserTab) -> List<Text> {
+  for label in tab.texts(role(:button)) {
+    if label.starts_with("Download") and tab.is_enabled(label) { tab.click(label) }
+  }
+
+  tab.downloads().map(it => it.body.utf8_lossy())
+}
+
+test "if what's saved can't be read, she can download it, and gets no empty backup in its place" {
+  expect download_everything(open_unreadable(too_new)) == [too_new]
+}
+
+test "erasing everything leaves no copy of a wardrobe that couldn't be read" {
+  tab = open_unreadable(too_new)
+  for step in ["Erase everything", "Erase it all"] { tab.click(step) }
+  expect tab.stored_keys(:unsent) == ["wardrobe"] and saved(tab) == Wardrobe()
 }
 
 test "nothing that's done in the sample touches her own wardrobe" {
