@@ -90,6 +90,37 @@ test "erasing everything leaves no copy of a wardrobe that couldn't be read" {
   expect tab.stored_keys(:unsent) == ["wardrobe"] and saved(tab) == Wardrobe()
 }
 
+type Next = nothing | setting | new_piece | restore
+
+test "whatever the damage and whatever she does next, the text is hers until she erases it" {
+  set_time_limit(120s)
+  good = json.encode(february())
+  text = each(too_new, copy good.first_bytes(200), good.replace(`"worn":[1,`, `"worn":[77,`))
+  tab = open_unreadable(text)
+  next = each(Next.nothing, :setting, :new_piece, :restore)
+  match next {
+    :nothing => {}
+    :setting => tab.click("Sat")
+    :new_piece => {
+      tab.visit("/")
+      for step in ["Add my first piece", "Add to wardrobe", "Close"] { tab.click(step) }
+    }
+    :restore => {
+      choose_file(tab, good)
+      tab.click("Restore it")
+    }
+  }
+
+  tab.visit("/settings")
+  backups: List<Text> = if next == :nothing { [] } else { [json.encode(saved(tab))] }
+  expect download_everything(tab).sorted() == (backups + [text]).sorted()
+
+  tab.click("Erase everything")
+  expect tab.has_text(css("dialog"), "So will the wardrobe that couldn't be read.")
+  tab.click("Erase it all")
+  expect tab.stored_keys(:unsent) == ["wardrobe"] and saved(tab) == Wardrobe()
+}
+
 test "nothing that's done in the sample touches her own wardrobe" {
   tab = open_with(february(), "/settings")
   tab.click("Look around a sample")
