@@ -47,7 +47,7 @@ These hold for every handler, under Stet's experimental model of pages (app.stet
 - The proofs take the tables as given: which layers a weather needs, which a kind covers, which months make a season, and which shelves are partners. Claims state the covered layers and the seasons a second time, and say which layers must be needed. The plain model has its own copy of the layers and the partners.
 - The claims about handlers are about the change that's handed to `change` in store.stet. Saving it, keeping the sample apart, and sharing it between tabs are only tested. So is that a handler passes the right piece, day and details, such as the date that the form gives a new piece.
 - Also only tested are which suggestions are chosen and the figures that they quote, what "Even after a wash" names, whether a wash would help if you've run out today, the threads between tops and bottoms, which presses add a piece, and all that the screens show.
-- A saved wardrobe or a backup is checked as it's read, and refused if its days are out of order or an outfit has a piece that doesn't exist.
+- A saved wardrobe or a backup is checked as it's read, and refused if its days are out of order or an outfit has a piece that doesn't exist. Saved text that's refused can be downloaded from Settings until you erase everything.
 
 ### How it's tested
 

@@ -14,6 +14,8 @@ import ./store
 
 // Her wardrobe is only erased or replaced once she's said yes.
 claim before store.replace_own(_, _) { dialog.confirm returned true }
+claim before store.erase_copies() { dialog.confirm returned true }
+claim never uses store.erase_copies except [settings.Backups]
 claim never uses store.replace_own except [settings.Backups]
 
 // A day in the log is only changed from that day's screen, or by the laundry switch.
@@ -24,6 +26,7 @@ claim never uses Storage.set except [
   store.change_beside_log,
   store.change_day,
   store.replace_own,
+  store.erase_copies,
   store.open_sample,
   store.close_sample,
 ]

@@ -1,4 +1,5 @@
 // The wardrobe that's on show, and the ways to change it.
+import json
 import storage
 import widgets/toasts
 import ./clock
@@ -34,6 +35,18 @@ pub fn replace_own(wardrobe: Wardrobe, asked_about: Wardrobe) {
     if it != asked_about { fail Outdated {} }
     it = wardrobe
   })
+}
+
+// Saved text that couldn't be read. The slot sets it aside when it next saves.
+pub fn unread_text() -> Text? {
+  Storage.get(:unsent, if @is_unreadable { "wardrobe" } else { "wardrobe.unread" })
+}
+
+// Deletes the text that the slot keeps of a wardrobe that it couldn't read, or read only in part.
+pub fn erase_copies() {
+  // Unreadable text already counts as an empty wardrobe, so the slot won't save one over it.
+  if @is_unreadable { _ = Storage.set(:unsent, "wardrobe", json.encode(Wardrobe())) }
+  for key in ["wardrobe.unread", "wardrobe.replaced"] { _ = Storage.set(:unsent, key, none) }
 }
 
 fn change<E>(make_change: pure fn(edit Wardrobe) fails E) fails E {

@@ -68,7 +68,7 @@ view Notices() {
     </p>
   } else if store.is_unreadable {
     <p class="alert danger" role="alert">
-      "The wardrobe that's saved in this browser can't be read. If you have a backup, restore it in Settings."
+      "The wardrobe that's saved in this browser can't be read. In Settings you can download it as it is, or restore a backup."
     </p>
   }
 }

@@ -58,6 +58,7 @@ view Preferences() at "/settings" in Layout {
 view Backups() {
   var problem = ""
   var offered: Wardrobe? = none
+  var unread = store.unread_text()
 
   action read_backup(file: File) {
     skip if running
@@ -92,12 +93,19 @@ view Backups() {
     skip if running
 
     shown = copy store.wardrobe
+    also = if store.unread_text() is none {
+      ""
+    } else {
+      " So will the wardrobe that couldn't be read."
+    }
+
     if await dialog.confirm(
       "Erase everything?",
-      detail: "Your {size_of(shown)} will be gone for good.",
+      detail: "Your {size_of(shown)} will be gone for good.{also}",
       accept: "Erase it all",
       is_destructive: true,
     ) and replace_if_unchanged(shown, Wardrobe()) {
+      store.erase_copies()
       router.push("/")
     }
   }
@@ -107,12 +115,18 @@ view Backups() {
   </p>
   <div class="row">
     <button
+      disabled={store.is_unreadable}
       on.click={Files.download(
         File([json.encode(store.wardrobe)], "wardrobe-{date_of(clock.today)}.json")
       )}
     >
       <Icon name={icons.download}/>"Download a backup"
     </button>
+    if @unread is some(text) {
+      <button on.click={Files.download(File([text], "wardrobe-unread.json"))}>
+        <Icon name={icons.download}/>"Download what couldn't be read"
+      </button>
+    }
     <uploads.FileButton
       accept=".json"
       multiple={false}

@@ -88,6 +88,7 @@ test "erasing everything leaves no copy of a wardrobe that couldn't be read" {
   tab = open_unreadable(too_new)
   for step in ["Erase everything", "Erase it all"] { tab.click(step) }
   expect tab.stored_keys(:unsent) == ["wardrobe"] and saved(tab) == Wardrobe()
+  expect tab.is_visible("Add my first piece") and tab.count(role(:alert)) == 0
 }
 
 type Next = nothing | setting | new_piece | restore
