@@ -45,7 +45,10 @@ pub fn unread_text() -> Text? {
 // Deletes the text that the slot keeps of a wardrobe that it couldn't read, or read only in part.
 pub fn erase_copies() {
   // Unreadable text already counts as an empty wardrobe, so the slot won't save one over it.
-  if @is_unreadable { _ = Storage.set(:unsent, "wardrobe", json.encode(Wardrobe())) }
+  if @is_unreadable {
+    _ = Storage.set(:unsent, "wardrobe", json.encode(Wardrobe()))
+  }
+
   for key in ["wardrobe.unread", "wardrobe.replaced"] { _ = Storage.set(:unsent, key, none) }
 }
 

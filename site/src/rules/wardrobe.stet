@@ -56,6 +56,8 @@ pub type Wardrobe {
   // Only saving a day changes the log, and no garment is ever deleted.
   claim every method except [record] { identical(@log, old @log) }
   claim every method { @garments.size >= old @garments.size }
+  // The seasons and the days of ownership decide the passes, so neither changes in passing.
+  claim every method except [configure] { identical(@settings, old @settings) }
 
 pub Wardrobe is Json
 
@@ -64,7 +66,11 @@ pub data WornEarlier { day: Day }
 
 pub fn Wardrobe.new() -> Wardrobe { Wardrobe { garments: [], log: Log(), settings: Settings {} } }
 
-pub fn Wardrobe.configure(edit self, take settings: Settings) { @settings = settings }
+pub fn Wardrobe.configure(edit self, take settings: Settings) {
+  claim identical(@garments, old @garments)
+
+  @settings = settings
+}
 
 // The garments that haven't been removed.
 pub fn Wardrobe.kept(self) -> List<Garment> {
