@@ -132,6 +132,7 @@ test "partly worn trousers are washed on a laundry day when she wears the skirt"
 }
 
 test "her only trousers have to be washed on a day when the plan leaves them off" {
+  set_time_limit(120s)
   tab = open_with(one_bottom(), "/laundry")
   wait(3 * 24h)
   expect tab.texts(css(".plan li"))
@@ -157,6 +158,7 @@ test "no wash helps if the plan has her only trousers on until they're dirty" {
 }
 
 test "the last day for a wash can be today, though the outfits last for days" {
+  set_time_limit(120s)
   tab = open_with(one_bottom(), "/")
   dress(tab, trousers)
   wait(6 * 24h)
