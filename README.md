@@ -21,12 +21,15 @@ To run it, you need Node 22.15 or later, and Chromium for some of the tests.
 ## Open questions
 
 - Should the forecast look ahead? It dresses you a day at a time by your taste, so its plan can always be lived, but a cleverer order can last longer when the season is about to turn, or when today is a laundry day and you haven't dressed yet. With an all-year dress and a winter one, at five wears each, a plan from February 22 can use the all-year one first and last five workdays, where ten were possible.
+- Should the warning be red whenever the outfits run out within two days? It's only red if a wash would help. With one pair of trousers, worn from Monday to Wednesday, it's first red on Thursday morning, when there's nothing to wear.
+- Should "Clear" and "Wear this" ask first, or have an undo? Each replaces the day's outfit at one tap. The pieces can be tapped again, but on a day long past you may not remember them.
+- Should a piece that's added on your first morning count for that morning? It has no date, since it's taken to be an old one, so one that you really bought that afternoon gets a pass unless you type the date.
 
 ## The rules, and what's proved
 
 These are proved for every wardrobe and log, by the claims in site/src/rules.
 
-- **A garment is never counted as passed over while it was dirty, out of season or not yet owned.** It's counted on exactly the days when an outfit was logged without it, and it was owned, clean, in season and right for the weather and the occasion, other than the day when it was bought or brought back. The reason that's given for any other day is true (usage.stet).
+- **A garment is never counted as passed over while it was dirty, out of season or not yet owned.** It's counted on exactly the days when an outfit was logged without it, and it was owned, clean, in season and right for the weather and the occasion, other than the day when it was bought, or came back after a night or more away. The reason that's given for any other day is true (usage.stet).
 - A garment is owned on every day except those before it was bought, from its removal on, and between a removal and a return (garment.stet, wardrobe.stet). It's dirty exactly when it's had its wears since the last laundry day on which you didn't wear it (log.stet).
 - **A suggested outfit has only clean pieces, and covers every needed layer.** Each piece is also owned, in season and suitable, and if such an outfit can be made, one is suggested (ideas.stet).
 - **Removing a garment keeps all past outfits intact.** The log doesn't change, nor do any garment's details or the earlier days on which it was owned, and every piece of a logged outfit can always be looked up. Any outfit that you owned up to the day of the removal can still be logged or corrected (wardrobe.stet).
@@ -39,14 +42,14 @@ These are proved for every wardrobe and log, by the claims in site/src/rules.
 These hold for every handler, under Stet's experimental model of pages (app.stet, store.stet).
 
 - Adding, editing, removing or bringing back a piece leaves the log as it was, and so does changing a setting.
-- Short of Erase and Restore, the log is changed only from Today or by the laundry switch. Each such change is to one day, and touches no garment.
+- Short of Erase, Restore, and opening or leaving the sample, the log is changed only from Today or by the laundry switch. Each such change is to one day, and touches no garment.
 - Erase and Restore go ahead only after a yes.
 
 ### Where the proofs stop
 
-- The proofs take the tables as given: which layers a weather needs, which a kind covers, which months make a season, and which shelves are partners. Claims state the covered layers and the seasons a second time, and say which layers must be needed. The plain model has its own copy of the layers and the partners.
-- The claims about handlers are about the change that's handed to `change` in store.stet. Saving it, keeping the sample apart, and sharing it between tabs are only tested. So is that a handler passes the right piece, day and details, such as the date that the form gives a new piece.
-- Also only tested are which suggestions are chosen and the figures that they quote, what "Even after a wash" names, whether a wash would help if you've run out today, the threads between tops and bottoms, which presses add a piece, and all that the screens show.
+- The proofs take the tables as given: which layers a weather needs, which a kind covers, which months make a season, and which shelves are partners. Claims state the covered layers and the seasons a second time, and say which layers must be needed. They also take a day's month and weekday as given. The plain model has its own copy of the layers and the partners.
+- The claims about handlers are about the change that's handed to `change` in store.stet. Saving it, keeping the sample apart, and sharing it between tabs are only tested. So is that a handler passes the right piece, day and details, such as the date that the form gives a new piece, and that a yes is refused once another tab has changed what it was about.
+- Also only tested are which suggestions are chosen and the figures that they quote, what "Even after a wash" names, whether a wash would help if you've run out today, the threads between tops and bottoms, which presses add a piece, which tiles a day offers, and all that the screens show.
 - A saved wardrobe or a backup is checked as it's read, and refused if its days are out of order or an outfit has a piece that doesn't exist. Saved text that's refused can be downloaded from Settings until you erase everything.
 
 ### How it's tested
@@ -62,11 +65,11 @@ closets.tests generates wardrobes whose pieces are removed, away, not yet bought
 - Choosing a kind fills in its usual wears, seasons, weather and occasions, apart from any that you've set for this piece. After an addition the form keeps them for another of the same kind, and another kind starts afresh.
 - A new piece is dated the day when it's added, unless you type another date. If no earlier day has an outfit, it has no date, and counts as yours from the start.
 - Seasons are three whole months each. Changing a garment's details or the hemisphere recounts the whole log, so a mistake can be put right.
-- The log has no times, so a piece is never passed over on the day when it's bought, removed or brought back after a night away. It can be worn and suggested on the day that it comes.
+- The log has no times, so a piece is never passed over on the day when it's bought or brought back, though it can be worn and suggested then. A removal that's undone on the same day changes nothing.
 - A piece is listed under "Passed over" after five chances in a row.
 - An outfit that "depends on" a piece is a different combination that you've logged and still have all of. It has to cover top and bottom, and its coat is ignored.
 - Partners have been worn together. A top's are bottoms and dresses, a bottom's are tops and dresses, a dress's are shoes, and anything else's are tops, bottoms and dresses.
-- The forecast looks four weeks ahead. It supposes that the weather holds, that work clothes are kept for workdays, and that you'd wear any that suit, so you may well run out sooner. Its day is the latest to expect, apart from the two cases under Open questions.
+- The forecast looks four weeks ahead. It supposes that the weather holds, that work clothes are kept for workdays, and that you'd wear any that suit, so you may well run out sooner. Its day is the latest to expect, apart from the two cases in the first of the open questions.
 - "Do laundry by" goes by the plan that's shown, so it may be days before the outfits run out. If no wash would leave an outfit, "Even after a wash" names what you'd still lack after the one that helps most. The warning turns red when the outfits run out within two days and laundry is the cure, whichever day the wash is. If no wash would help, it isn't red.
 - A yes to Remove, Erase or Restore does nothing if another tab has meanwhile changed the piece or the wardrobe that it was about, and the page says so.
 - A removed garment is never deleted. It can be brought back, and isn't blamed for the days when it was gone. It leaves Today at once unless you have it on, and from the next day you can add it to the outfit of the day when it went.
