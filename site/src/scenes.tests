@@ -1,7 +1,9 @@
 // A small wardrobe for the page tests, whose figures were worked out by hand. The tests' clock
 // starts on Monday, March 1, 2027.
+import clock { FakeClock }
 import json
 import test_tabs { BrowserTab, css, open_tab }
+import ./rules/days { Season }
 import ./rules/examples { anytime, day, wearing }
 import ./rules/garment { Details, Price }
 import ./rules/kinds { Kind }
@@ -56,6 +58,20 @@ pub fn two_bottoms() -> Wardrobe {
   _ = wardrobe.add(Details { ..anytime(:skirt), name: "Green skirt" })
   wardrobe
 }
+
+// Each dress takes five wears per wash. The first has the id 0, and the flats come last.
+pub fn dresses(names_and_seasons: [(Str, List<Season>)]) -> Wardrobe {
+  var wardrobe = Wardrobe()
+  for (name, seasons) in names_and_seasons {
+    _ = wardrobe.add(Details { ..anytime(:dress), name, seasons, wears_per_wash: 5 })
+  }
+
+  _ = wardrobe.add(anytime(:flats))
+  wardrobe
+}
+
+// For a test that starts at nine on another morning.
+pub fn clock_on(date: Str) -> FakeClock { FakeClock { ms: (day(date) * 24 + 9) * 3_600_000 } }
 
 pub fn open_with(wardrobe: Wardrobe, address: Str) -> BrowserTab {
   tab = open_tab(address)

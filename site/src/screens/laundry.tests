@@ -1,6 +1,9 @@
 import test_tabs { BrowserTab, css, wait }
-import ../rules/wardrobe { Settings }
-import ../scenes { february, one_bottom, open_with, two_bottoms }
+import ../rules/days { Season }
+import ../rules/examples { day, wearing }
+import ../rules/log { Entry }
+import ../rules/wardrobe { Settings, Wardrobe }
+import ../scenes { clock_on, dresses, february, one_bottom, open_with, two_bottoms }
 
 with test_tabs
 
@@ -179,4 +182,56 @@ test "running out today is red if a wash would help, and not if none would" {
   expect tab.texts(css("h1.danger")) == ["You're out of clean work outfits"]
   tab.click("Rainy")
   expect tab.texts(css("h1:not(.danger)")) == ["There's no work outfit for today"]
+}
+
+const all_year: List<Season> = Season.all.list()
+
+fn planned(tab: BrowserTab) -> List<Text> {
+  List.filled_by(
+    tab.count(css(".plan li:not(.short)")),
+    i => tab.name_of(css(".plan li:nth-child({i + 1}) [role=img]")),
+  )
+}
+
+fn five_days_each(names: [Str]) -> List<Text> {
+  names.flat_map(name => List.filled_by(5, _ => "{name}, Flats"))
+}
+
+test "on a laundry morning the plan leaves the dress that most needs it for the wash" {
+  var wardrobe = dresses([("Blue dress", all_year), ("Green dress", all_year)])
+  for date in 23..=26 { wardrobe.record(wearing(day("2027-02-{date}"), [0, 2])) }
+  tab = open_with(wardrobe, "/")
+  tab.click("Laundry day")
+  expect tab.name_of(css(".idea:first-child [role=img]")) == "Blue dress, Flats"
+
+  tab.click("Laundry")
+  expect news(tab) == ["Work outfits run out Monday, Mar 15", "Do laundry by Sunday, Mar 14."]
+  expect planned(tab).size == 10 and planned(tab)[0] == "Green dress, Flats"
+}
+
+// She wore the all-year one on that Friday, and did laundry the next day.
+fn all_year_and_spring(friday: Str) -> Wardrobe {
+  var wardrobe = dresses([("All-year dress", all_year), ("Spring dress", [:spring])])
+  for entry in [
+    wearing(day(friday), [0, 2]),
+    Entry { ..wearing(day(friday) + 1, [], is_laundry_day: true), occasion: :casual },
+  ] {
+    wardrobe.record(entry) catch _ { panic("she owns them all") }
+  }
+
+  wardrobe
+}
+
+test "before summer the plan uses the spring dress first" with Clock = clock_on("2027-05-24") {
+  tab = open_with(all_year_and_spring("2027-05-21"), "/")
+  expect tab.name_of(css(".idea:first-child [role=img]")) == "All-year dress, Flats"
+
+  tab.click("Laundry")
+  expect news(tab) == ["Work outfits run out Monday, Jun 7", "Do laundry by Sunday, Jun 6."]
+  expect planned(tab) == five_days_each(["Spring dress", "All-year dress"])
+}
+
+test "with no change of season near, the plan goes by her taste" {
+  tab = open_with(all_year_and_spring("2027-02-26"), "/laundry")
+  expect planned(tab) == five_days_each(["All-year dress", "Spring dress"])
 }
