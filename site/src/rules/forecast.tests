@@ -1,6 +1,7 @@
-import ./closets { Closet }
+import random
+import ./closets { Closet, Item, Snag, Sort }
 import ./examples { anytime, day, wardrobe_of, wearing }
-import ./garment { Details }
+import ./garment { Details, Id }
 import ./kinds { Kind }
 
 const monday = day("2027-01-04")
@@ -263,4 +264,84 @@ test "a piece leaves the plan when its season ends, and joins it when its season
   found = forecast(wardrobe, day("2027-02-25"), :mild)
   expect found.plan.map(it => it.pieces[0].id) == [winter, winter, spring, spring]
   expect found.shortage?.day == day("2027-03-03")
+}
+
+// Each item is partly worn, and may be for winter or for the other seasons. She has flats too, and
+// hasn't dressed yet.
+fn partly_worn(sorts: [Sort], today: Day, is_laundry_day: Bool, edit rng: random.Rng) -> Closet {
+  var items: List<Item> = [Item { sort: :flats, limit: none, snag: none }], wears: List<Int> = [0]
+  snags: List<Snag?> = [none, none, :winter_only, :winter_only, :never_in_winter]
+  for sort in sorts {
+    limit: Int? = if rng.chance(0.9) { 1 + rng.below(4) } else { none }
+    items.push(Item { sort, limit, snag: snags[rng.below(snags.size)] })
+    wears.push(rng.below(limit else 5))
+  }
+
+  var closet = Closet { items, log: [], today, is_south: false }
+  for days_ago in reverse 1..=4 {
+    closet.log.push(wearing(today - days_ago, closet.ids().filter(id => wears[id] >= days_ago)))
+  }
+
+  closet.log.push(wearing(today, [], is_laundry_day: is_laundry_day))
+  closet
+}
+
+// The day when the outfits run out at the latest, found by trying every plan.
+fn latest_possible(closet: Closet, weather: Weather) -> Day? {
+  var outfits: List<List<Id>> = [[]]
+  for id in closet.ids() { outfits = outfits + outfits.map(it => it + [id]) }
+  outfits.retain(it => closet.lacks(it, weather).is_empty())
+  outfits.retain(
+    it => it.all(id => not closet.lacks(it.filter(other => other != id), weather).is_empty())
+  )
+
+  // Each plan so far is known by the wears that it leaves each item with.
+  var plans = Set.of([closet.ids().map(id => closet.log.count(it => it.worn.has(id)))])
+  for day in closet.today..closet.today + 28 {
+    if day > closet.today and (day - monday) % 7 >= 5 { continue }
+    is_washing = closet.log.any(it => it.day == day and it.is_laundry_day)
+    in_season = closet.wearable(Entry { day, weather, occasion: :work }, [])
+    var longer = Set<List<Int>>()
+    for wears in plans {
+      for outfit in outfits {
+        if outfit.all(id => in_season.has(id) and wears[id] < (closet.items[id].limit else 99)) {
+          longer.add(closet.ids().map(id => if outfit.has(id) {
+            wears[id] + 1
+          } else if is_washing {
+            0
+          } else {
+            wears[id]
+          }))
+        }
+      }
+    }
+
+    if longer.is_empty() { return day }
+    plans = longer
+  }
+
+  none
+}
+
+const first_of_spring = day("2027-03-01")
+
+test "with only dresses, no plan lasts longer, whatever the wash and the season" (seed: u64) {
+  var rng = random.new(seed)
+  sorts = List.filled(2 + rng.below(3), Sort.dress)
+  closet = partly_worn(sorts, first_of_spring - rng.between(-2, 10), rng.chance(0.5), edit rng)
+  expect forecast(closet.wardrobe(), closet.today, :mild).shortage?.day
+    == latest_possible(closet, :mild)
+}
+
+test "with separates, no plan lasts longer on a laundry morning, or else before a season" (
+  seed: u64,
+  is_laundry_day: Bool,
+) {
+  var rng = random.new(seed)
+  today: Day = if is_laundry_day { monday + rng.below(7) } else { first_of_spring - rng.below(8) }
+  sorts: List<Sort> = [:tee, :tee, :skirt, :skirt, :cardigan, :cardigan]
+  closet = partly_worn(sorts, today, is_laundry_day, edit rng)
+  weather = if rng.chance(0.5) { Weather.cool } else { :mild }
+  expect forecast(closet.wardrobe(), today, weather).shortage?.day
+    == latest_possible(closet, weather)
 }
