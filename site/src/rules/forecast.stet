@@ -1,9 +1,10 @@
 // When the clean work outfits run out, if there's no more laundry.
-import ./days { Day }
+import ./days { Day, Season }
 import ./garment { Garment }
 import ./kinds { Layer, Weather }
 import ./log { Entry }
 import ./outfits { complete, covers_every_layer, is_ready, missing_layers, rail }
+import ./thrift { Thrift, kept_back, thrifty_ways }
 import ./wardrobe { Wardrobe }
 
 pub const days_ahead = 28
@@ -25,9 +26,50 @@ pub fn Shortage.is_cured_by_laundry(self) -> Bool { @missing_even_if_washed.is_e
 
 pub data Forecast { plan: List<PlannedDay>, shortage: Shortage? }
 
-// Dresses her for each coming workday in turn. It starts today, unless she's already dressed or has
-// said that today isn't for work.
+// Goes by her taste, unless keeping some clothes back makes the outfits last longer.
 pub fn forecast(wardrobe: Wardrobe, today: Day, weather: Weather) -> Forecast {
+  spec by_taste = forecast_by([], wardrobe, today, weather)
+  claim result == by_taste or result.outlasts(by_taste)
+
+  // It never runs out sooner than her taste alone would.
+  claim if result.shortage is some(shortage) {
+    by_taste.shortage is some(other) and other.day <= shortage.day
+  }
+
+  // All that's claimed of `forecast_by` holds of it too, so each planned outfit can be lived.
+  claim result == by_taste
+    or any rules in thrifty_ways { result == forecast_by(rules, wardrobe, today, weather) }
+
+  var best = forecast_by([], wardrobe, today, weather)
+  for rules in thrifty_ways {
+    if best.shortage is none { break }
+    if not rules.all(rule => can_matter(rule, wardrobe, today)) { continue }
+    thrifty = forecast_by(rules, wardrobe, today, weather)
+    if thrifty.outlasts(best) { best = thrifty }
+  }
+
+  best
+}
+
+fn Forecast.outlasts(self, other: Forecast) -> Bool {
+  other.shortage is some(theirs) and not (@shortage is some(ours) and ours.day <= theirs.day)
+}
+
+// On most days neither rule can change the plan, so it's only made once.
+fn can_matter(rule: Thrift, wardrobe: Wardrobe, today: Day) -> Bool {
+  match rule {
+    :freshest_first => wardrobe.entry_on(today).is_laundry_day
+    :outgoing_first => wardrobe.settings.season(today) != last_season(wardrobe, today)
+  }
+}
+
+fn last_season(wardrobe: Wardrobe, today: Day) -> Season {
+  wardrobe.settings.season(today + days_ahead - 1)
+}
+
+// Dresses her for each coming workday in turn, by the rules and then by her taste. It starts
+// today, unless she's already dressed or has said that today isn't for work.
+fn forecast_by(rules: [Thrift], wardrobe: Wardrobe, today: Day, weather: Weather) -> Forecast {
   claim every planned in result.plan { covers_every_layer(planned.pieces, weather) }
   claim every planned in result.plan {
     planned.day >= today and wardrobe.entry_on(planned.day).occasion == :work
@@ -90,7 +132,8 @@ pub fn forecast(wardrobe: Wardrobe, today: Day, weather: Weather) -> Forecast {
 
     workday = Entry { ..logged, weather }
     ready = rail(wardrobe.garments, history, workday, wardrobe.settings)
-    pieces = complete([], ready, weather, history.last_items(entries_for_taste))
+    spared = kept_back(rules, ready, workday, history, last_season(wardrobe, today))
+    pieces = complete([], ready, weather, history.last_items(entries_for_taste), spared: spared)
       else return Forecast { plan, shortage: shortage_on(workday, history, wardrobe, today) }
     next = PlannedDay { day, pieces }
 

@@ -345,3 +345,80 @@ test "with separates, no plan lasts longer on a laundry morning, or else before 
   expect forecast(closet.wardrobe(), today, weather).shortage?.day
     == latest_possible(closet, weather)
 }
+
+// What she'd wear on each workday if she always took her favorites, until they run out.
+fn plan_by_taste(closet: Closet, weather: Weather) -> List<PlannedDay> {
+  wardrobe = closet.wardrobe()
+  var log = closet.log.filter(it => it.day < closet.today), plan = List<PlannedDay>()
+  for day in closet.today..closet.today + 28 {
+    var entry = wardrobe.entry_on(day)
+    if entry.occasion == :work and entry.worn.is_empty() {
+      entry.weather = weather
+      ready = closet.wearable(entry, log).map(id => wardrobe.garments[id])
+      pieces = complete([], ready, weather, log.last_items(120)) else break
+      entry.worn = pieces.map(it => it.id)
+      plan.push(PlannedDay { day, pieces })
+    }
+
+    log.push(entry)
+  }
+
+  plan
+}
+
+test "the plan goes by her taste unless it lasts longer" (seed: u64, weather: Weather) {
+  closet = Closet(seed)
+  plan = forecast(closet.wardrobe(), closet.today, weather).plan
+  by_taste = plan_by_taste(closet, weather)
+  expect plan == by_taste or plan.size > by_taste.size
+}
+
+test "a rule that gains no day isn't followed, though the other one is" {
+  // Either winter dress lasts until spring, so it doesn't matter that this one misses the wash.
+  var wardrobe = wardrobe_of([:boots, :flats])
+  worn_twice = wardrobe.add(Details { ..anytime(:dress), wears_per_wash: 5, seasons: [:winter] })
+  _ = wardrobe.add(Details { ..anytime(:dress), wears_per_wash: 5, seasons: [:winter] })
+  all_year = wardrobe.add(Details { ..anytime(:dress), wears_per_wash: 5 })
+  for date in 10..=14 {
+    wardrobe.record(wearing(day("2027-02-{date}"), [1, all_year]))
+  }
+
+  wardrobe.record(wearing(day("2027-02-15"), [1, worn_twice], is_laundry_day: true))
+  wardrobe.record(wearing(day("2027-02-16"), [1, worn_twice]))
+  wardrobe.record(wearing(day("2027-02-25"), [], is_laundry_day: true))
+  found = forecast(wardrobe, day("2027-02-25"), :mild)
+  expect found.plan.map(it => it.pieces[0].id)
+    == [worn_twice, worn_twice, all_year, all_year, all_year, all_year, all_year]
+}
+
+test "shoes that are never washed go by her taste, whatever their wears and their season" {
+  var wardrobe = wardrobe_with([(:dress, 3), (:dress, 3)])
+  _ = wardrobe.add(Details { ..anytime(:flats), seasons: [:winter] })
+  for date in 22..=23 { wardrobe.record(wearing(day("2027-02-{date}"), [0, 1])) }
+  wardrobe.record(wearing(day("2027-02-24"), [], is_laundry_day: true))
+  plan = forecast(wardrobe, day("2027-02-24"), :mild).plan
+  expect plan.size == 6 and plan.all(it => it.pieces[1].id == 0)
+}
+
+test "a top or a skirt that's going out of season is used before her favorite dress" {
+  var wardrobe = wardrobe_with([(:dress, 2), (:tee, 2), (:skirt, 2)])
+  outgoing = each(2, 3)
+  wardrobe.describe(outgoing, Details { ..wardrobe.garments[outgoing].details, seasons: [:winter] })
+  wardrobe.record(wearing(day("2027-02-23"), [0, 1]))
+  wardrobe.record(wearing(day("2027-02-24"), [], is_laundry_day: true))
+  expect forecast(wardrobe, day("2027-02-25"), :mild).plan
+      .map(it => it.pieces.map(piece => piece.id))
+    == [[2, 3, 0], [2, 3, 0], [1, 0], [1, 0]]
+}
+
+test "the rules go a layer at a time, so README.md's example lasts three days and not four" {
+  var wardrobe = wardrobe_with([(:dress, 3), (:tee, 1), (:skirt, 3)])
+  for (days_ago, worn) in [(2, [0, 3]), (1, [1, 3])] {
+    wardrobe.record(wearing(monday - days_ago, worn))
+  }
+
+  wardrobe.record(wearing(monday, [], is_laundry_day: true))
+  expect forecast(wardrobe, monday, :mild).shortage?.day == monday + 3
+  wardrobe.record(wearing(monday, [0, 2, 3], is_laundry_day: true))
+  expect forecast(wardrobe, monday, :mild).shortage?.day == monday + 4
+}

@@ -110,6 +110,8 @@ pub fn Garment.suits(self, weather: Weather, occasion: Occasion) -> Bool {
   @details.weathers.has(weather) and @details.occasions.has(occasion)
 }
 
+pub fn Garment.is_laundered(self) -> Bool { @details.wears_per_wash is not none }
+
 // `wears` counts the wears since its last wash.
 pub fn Garment.is_dirty_after(self, wears: Int) -> Bool {
   @details.wears_per_wash is some(limit) and wears >= limit

@@ -1,5 +1,5 @@
 // Putting an outfit together from what's clean and suitable.
-import ./garment { Garment }
+import ./garment { Garment, Id }
 import ./kinds { Layer, Weather, needs }
 import ./log { Entry, is_dirty }
 import ./usage { obstacle }
@@ -51,12 +51,14 @@ pub fn rail(
   )
 }
 
-// Adds pieces from the rail until every needed layer is covered. `history` only guides the choice.
+// Adds pieces from the rail until every needed layer is covered. `history` and `spared` only guide
+// the choice.
 pub fn complete(
   take start: List<Garment>,
   rail: [Garment],
   weather: Weather,
   history: [Entry],
+  spared: [(Layer, Id)] = [],
 ) -> List<Garment>? {
   claim if result is some(outfit) {
     covers_every_layer(outfit, weather)
@@ -73,8 +75,9 @@ pub fn complete(
     }
 
     if not needs(weather, layer) or outfit.any(piece => piece.covers(layer)) { continue }
-    best =
-      try rail.filter(piece => piece.covers(layer)).max_by(piece => appeal(piece, outfit, history))
+    best = try rail
+      .filter(piece => piece.covers(layer))
+      .max_by(piece => (priority(piece, layer, spared), appeal(piece, outfit, history)))
     outfit.retain(piece => not makes_needless(best, piece))
     outfit.push(best)
   }
@@ -85,6 +88,12 @@ pub fn complete(
 // A dress makes a blouse needless, for instance.
 fn makes_needless(piece: Garment, other: Garment) -> Bool {
   Layer.all.all(layer => piece.covers(layer) or not other.covers(layer))
+}
+
+// A dress that's spared as a bottom gives way as a top too, or the skirt would never get its turn.
+fn priority(piece: Garment, layer: Layer, spared: [(Layer, Id)]) -> Int {
+  if spared.has((layer, piece.id)) { return 0 }
+  if spared.any(((_, id)) => id == piece.id) { 1 } else { 2 }
 }
 
 // The best piece doubles no layer, has often gone with the others, and is often worn.
