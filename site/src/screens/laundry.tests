@@ -1,6 +1,7 @@
 import test_tabs { BrowserTab, css, wait }
 import ../rules/days { Season }
-import ../rules/examples { day, wearing }
+import ../rules/examples { anytime, day, wardrobe_of, wearing }
+import ../rules/garment { Details }
 import ../rules/log { Entry }
 import ../rules/wardrobe { Settings, Wardrobe }
 import ../scenes { clock_on, dresses, february, one_bottom, open_with, two_bottoms }
@@ -234,4 +235,57 @@ test "before summer the plan uses the spring dress first" with Clock = clock_on(
 test "with no change of season near, the plan goes by her taste" {
   tab = open_with(all_year_and_spring("2027-02-26"), "/laundry")
   expect planned(tab) == five_days_each(["All-year dress", "Spring dress"])
+}
+
+// The Laundry screen's words, and whether they're red. Today's warning has to agree with it.
+fn warning(wardrobe: Wardrobe) -> (List<Text>, Bool) {
+  tab = open_with(wardrobe, "/")
+  (headline, is_red) = (tab.texts(css(".forecast")), tab.count(css(".forecast.is-urgent")) == 1)
+  tab.click("Laundry")
+  expect news(tab)[..1] == headline and (tab.count(css("h1.danger")) == 1) == is_red
+  (news(tab), is_red)
+}
+
+const no_bottom = "Even after a wash, you'd have no bottom for work in mild weather."
+
+test "with one pair of trousers it's red from two days before, though no wash fits the plan" {
+  var wardrobe = wardrobe_of([:trousers, :flats])
+  _ = wardrobe.add(Details { ..anytime(:shirt), wears_per_wash: 10 })
+  (date, headline, advice, is_red) = each(
+    (1, "There's no work outfit for Thursday", no_bottom, false),
+    (2, "There's no work outfit for Thursday", no_bottom, true),
+    (3, "There's no work outfit for tomorrow", no_bottom, true),
+    (4, "You're out of clean work outfits", "Do laundry today.", true),
+  )
+  for earlier in 1..date {
+    wardrobe.record(wearing(day("2027-03-0{earlier}"), [0, 1, 2]))
+  }
+
+  with Clock = clock_on("2027-03-0{date}") {
+    expect warning(wardrobe) == ([headline, advice], is_red)
+  }
+}
+
+test "it isn't red if she'd lack a layer even with everything clean" {
+  expect warning(wardrobe_of([:shirt, :trousers]))
+    == (
+      [
+        "There's no work outfit for today",
+        "Even after a wash, you'd have no shoes for work in mild weather.",
+      ],
+      false,
+    )
+}
+
+test "it's red from the day before the last chance to wash, though the outfits last for days" {
+  var wardrobe = dresses([("Dress", all_year)])
+  wardrobe.record(wearing(day("2027-03-05"), [0, 1]))
+  (date, headline, advice, is_red) = each(
+    (5, "Work outfits run out Friday, Mar 12", "Do laundry by Sunday.", false),
+    (6, "Work outfits run out Friday", "Do laundry by tomorrow.", true),
+    (7, "Work outfits run out Friday", "Do laundry today.", true),
+  )
+  with Clock = clock_on("2027-03-0{date}") {
+    expect warning(wardrobe) == ([headline, advice], is_red)
+  }
 }
