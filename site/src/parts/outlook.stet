@@ -25,6 +25,7 @@ pub fn outlook(expected: Forecast, weather: Weather) -> Outlook {
     return Outlook {
       headline: "There's no work outfit for {words.coming_day(shortage.day)}",
       advice: "Even after a wash, you'd have no {lacking} for work in {weather.name} weather.",
+      is_urgent: shortage.is_urgent,
     }
   }
 
@@ -36,7 +37,7 @@ pub fn outlook(expected: Forecast, weather: Weather) -> Outlook {
       } else {
         "Do laundry today."
       },
-      is_urgent: true,
+      is_urgent: shortage.is_urgent,
     }
   }
 
@@ -47,6 +48,6 @@ pub fn outlook(expected: Forecast, weather: Weather) -> Outlook {
     } else {
       "Do laundry by {words.coming_day(shortage.wash_by)}."
     },
-    is_urgent: shortage.day <= clock.today + 2,
+    is_urgent: shortage.is_urgent,
   }
 }

@@ -20,6 +20,7 @@ pub data Shortage {
   missing: List<Layer>,
   wash_by: Day,  // The last of the days on which a wash would help most.
   missing_even_if_washed: List<Layer>,
+  is_urgent: Bool,  // The warning is red.
 }
 
 pub fn Shortage.is_cured_by_laundry(self) -> Bool { @missing_even_if_washed.is_empty() }
@@ -116,6 +117,33 @@ fn forecast_by(rules: [Thrift], wardrobe: Wardrobe, today: Day, weather: Weather
           is_cured and day <= shortage.wash_by
         }
       }
+  }
+
+  // It's urgent when they run out within two days for want of clean clothes, or when the last day
+  // for a wash is today or tomorrow.
+  claim if result.shortage is some(shortage) {
+    workday = Entry { ..wardrobe.entry_on(shortage.day), weather }
+    shortage.is_urgent
+      == ((shortage.day - today <= 2 and can_dress(workday, [], wardrobe))
+        or (shortage.missing_even_if_washed.is_empty() and shortage.wash_by - today <= 1))
+  }
+
+  // While it isn't urgent she loses nothing by waiting: if any wash would leave her an outfit, so
+  // would one after tomorrow.
+  claim if result.shortage is some(shortage) and not shortage.is_urgent {
+    workday = Entry { ..wardrobe.entry_on(shortage.day), weather }
+    followed = log_if_followed(wardrobe, result.plan, today, weather, shortage.day)
+    every day in today..shortage.day {
+      if can_dress(workday, with_wash(followed, day), wardrobe) {
+        shortage.wash_by > today + 1
+          and can_dress(workday, with_wash(followed, shortage.wash_by), wardrobe)
+      }
+    }
+  }
+
+  // Nor is she alarmed when she'd lack a layer even with everything clean.
+  claim if result.shortage is some(shortage) and shortage.is_urgent {
+    can_dress(Entry { ..wardrobe.entry_on(shortage.day), weather }, [], wardrobe)
   }
 
   var history = wardrobe.log.before(today).list(), plan = List<PlannedDay>()
@@ -237,7 +265,13 @@ fn shortage_on(workday: Entry, history: [Entry], wardrobe: Wardrobe, today: Day)
   if workday.day == today {
     // No wash is in time, so this only asks whether she'd have an outfit if everything were clean.
     lacking = missing_on(workday, [], wardrobe)
-    return Shortage { day: today, missing, wash_by: today, missing_even_if_washed: lacking }
+    return Shortage {
+      day: today,
+      missing,
+      wash_by: today,
+      missing_even_if_washed: lacking,
+      is_urgent: lacking.is_empty(),
+    }
   }
 
   // The day before may not do, since what she has on then isn't washed.
@@ -248,7 +282,8 @@ fn shortage_on(workday: Entry, history: [Entry], wardrobe: Wardrobe, today: Day)
     if fewest.is_empty() { break }
   }
 
-  Shortage { day: workday.day, missing, wash_by, missing_even_if_washed: fewest }
+  is_urgent = fewest.is_empty() and workday.day <= today + 2
+  Shortage { day: workday.day, missing, wash_by, missing_even_if_washed: fewest, is_urgent }
 }
 
 spec fn can_dress(workday: Entry, history: [Entry], wardrobe: Wardrobe) -> Bool {

@@ -14,6 +14,7 @@ test "the weekend is skipped, and the layer that runs out is named" {
     missing: [:warmth],
     wash_by: monday + 3,
     missing_even_if_washed: [:warmth],  // She has her only sweater on every day until then.
+    is_urgent: false,
   }
 
   mild = forecast(wardrobe_of([:shirt, :shirt, :sweater, :jeans, :boots]), monday + 1, :mild)
@@ -43,6 +44,7 @@ test "laundry is no cure if her only top is the one that she has on" {
     missing: [:top],
     wash_by: monday,
     missing_even_if_washed: [:top],
+    is_urgent: true,
   }
 }
 
@@ -194,6 +196,7 @@ test "if no wash is enough, only what's lacking after the best one is named" {
     missing: [:top, :bottom],
     wash_by: monday,
     missing_even_if_washed: [:top],
+    is_urgent: true,
   }
 }
 
@@ -240,9 +243,10 @@ test "with clothes that are gone, unsuitable or going out of season, the forecas
   (some(shortage), some(morning)) = (found.shortage, runs_out) else return
   expect names(shortage.missing) == closet.lacks(closet.wearable(morning, log), weather)
 
+  lacking_if_clean = closet.lacks(closet.wearable(morning, []), weather)
   if shortage.day == closet.today {
-    expect names(shortage.missing_even_if_washed)
-      == closet.lacks(closet.wearable(morning, []), weather)
+    expect names(shortage.missing_even_if_washed) == lacking_if_clean
+    expect shortage.is_urgent == lacking_if_clean.is_empty()
     return
   }
 
@@ -255,6 +259,9 @@ test "with clothes that are gone, unsuitable or going out of season, the forecas
   }
 
   expect shortage.wash_by == best and names(shortage.missing_even_if_washed) == least
+  expect shortage.is_urgent
+    == ((morning.day <= closet.today + 2 and lacking_if_clean.is_empty())
+      or (least?.size == 0 and best <= closet.today + 1))
 }
 
 test "a piece leaves the plan when its season ends, and joins it when its season begins" {
@@ -421,4 +428,30 @@ test "the rules go a layer at a time, so README.md's example lasts three days an
   expect forecast(wardrobe, monday, :mild).shortage?.day == monday + 3
   wardrobe.record(wearing(monday, [0, 2, 3], is_laundry_day: true))
   expect forecast(wardrobe, monday, :mild).shortage?.day == monday + 4
+}
+
+test "if she follows each morning's plan, it's red on the eve of her last chance to wash" (
+  seed: u64,
+  weather: Weather,
+) {
+  closet = Closet(seed)
+  var wardrobe = closet.wardrobe(), was_red = true
+  for today in closet.today..closet.today + 14 {
+    found = forecast(wardrobe, today, weather)
+    if found.shortage is some(shortage)
+        and shortage.is_cured_by_laundry()
+        and shortage.wash_by == today {
+      expect was_red and shortage.is_urgent
+      return
+    }
+
+    was_red = found.shortage?.is_urgent else false
+    if found.plan.first() is some(planned) and planned.day == today {
+      wardrobe.record(Entry {
+        ..wardrobe.entry_on(today),
+        weather,
+        worn: planned.pieces.map(it => it.id),
+      })
+    }
+  }
 }
