@@ -20,7 +20,6 @@ To run it, you need Node 22.15 or later, and Chromium for some of the tests.
 
 ## Open questions
 
-- Should the warning be red whenever the outfits run out within two days? It's only red if a wash would help. With one pair of trousers, worn from Monday to Wednesday, it's first red on Thursday morning, when there's nothing to wear.
 - Should "Clear" and "Wear this" ask first, or have an undo? Each replaces the day's outfit at one tap. The pieces can be tapped again, but on a day long past you may not remember them.
 - Should a piece that's added on your first morning count for that morning? It has no date, since it's taken to be an old one, so one that you really bought that afternoon gets a pass unless you type the date.
 
@@ -38,6 +37,7 @@ These are proved for every wardrobe and log, by the claims in site/src/rules.
 - The forecast has one outfit for each workday that has none logged, until they run out or four weeks are up. Each covers every needed layer, with pieces that are owned, in season, suitable, and still clean if you've followed the plan so far. On the day that they run out, no outfit could be made after following it (forecast.stet).
 - The forecast never runs out sooner than the plan that goes by taste alone, and is that very plan unless it lasts longer (forecast.stet).
 - If the outfits run out after today, the day to do laundry by is the last one, from today on, when a wash leaves you an outfit for that morning if you follow the plan. One is named whenever there is one (forecast.stet).
+- The forecast calls for red in just the two cases that are given below. While it doesn't, if any wash would leave you an outfit, one after tomorrow would too. It never does when you'd lack a layer with everything clean (forecast.stet).
 
 These hold for every handler, under Stet's experimental model of pages (app.stet, store.stet).
 
@@ -49,7 +49,7 @@ These hold for every handler, under Stet's experimental model of pages (app.stet
 
 - The proofs take the tables as given: which layers a weather needs, which a kind covers, which months make a season, and which shelves are partners. Claims state the covered layers and the seasons a second time, and say which layers must be needed. They also take a day's month and weekday as given. The plain model has its own copy of the layers and the partners.
 - The claims about handlers are about the change that's handed to `change` in store.stet. Saving it, keeping the sample apart, and sharing it between tabs are only tested. So is that a handler passes the right piece, day and details, such as the date that the form gives a new piece, and that a yes is refused once another tab has changed what it was about.
-- Also only tested are which suggestions are chosen and the figures that they quote, which pieces the forecast picks by taste or by its two rules, what "Even after a wash" names, whether a wash would help if you've run out today, the threads between tops and bottoms, which presses add a piece, which tiles a day offers, and all that the screens show.
+- Also only tested are which suggestions are chosen and the figures that they quote, which pieces the forecast picks by taste or by its two rules, what "Even after a wash" names, whether the words say that a wash would help if you've run out today, that following each morning's new plan brings red on the eve of your last chance to wash, the threads between tops and bottoms, which presses add a piece, which tiles a day offers, and all that the screens show.
 - A saved wardrobe or a backup is checked as it's read, and refused if its days are out of order or an outfit has a piece that doesn't exist. Saved text that's refused can be downloaded from Settings until you erase everything.
 
 ### How it's tested
@@ -72,7 +72,8 @@ closets.tests generates wardrobes whose pieces are removed, away, not yet bought
 - The forecast looks four weeks ahead. It supposes that the weather holds, that work clothes are kept for workdays, and that you'd wear any that suit, so you may well run out sooner.
 - The plan goes by your taste, unless one or both of two rules make it last longer. On a laundry morning before you've dressed, it takes what has had the fewest wears since its wash. When the season changes within the four weeks, it first uses what's about to go out of season. A rule that gains a day is followed for every layer, but a piece that's never washed is never kept back. Suggestions follow neither rule.
 - The plan isn't always the longest possible, since the rules choose one layer at a time. A cleverer one can last longer when a dress or a sweater competes with separate pieces, when the two rules disagree for different layers, or when the log already has a purchase, a removal or a wash on a later day. Say that on a laundry morning you have a clean T-shirt of one wear, and a dress and a skirt of three, worn once and twice. The plan starts with the dress and lasts three workdays, where starting with the other two gives four.
-- "Do laundry by" goes by the plan that's shown, so it may be days before the outfits run out. If no wash would leave an outfit, "Even after a wash" names what you'd still lack after the one that helps most. The warning turns red when the outfits run out within two days and laundry is the cure, whichever day the wash is. If no wash would help, it isn't red.
+- "Do laundry by" goes by the plan that's shown, so it may be days before the outfits run out. If no wash would leave an outfit, "Even after a wash" names what you'd still lack after the one that helps most.
+- The warning is red in just two cases. One is that the outfits run out today, tomorrow or the day after, and you'd have one for that day if everything were clean, even if no wash fits the plan. The other is that the last day to do laundry is today or tomorrow, however far off they run out. So it isn't red when you'd lack a layer even with everything clean, and since the forecast stops at such a day, it says nothing yet of a wash that's needed for a later one. With no workdays there's no warning.
 - A yes to Remove, Erase or Restore does nothing if another tab has meanwhile changed the piece or the wardrobe that it was about, and the page says so.
 - A removed garment is never deleted. It can be brought back, and isn't blamed for the days when it was gone. It leaves Today at once unless you have it on, and from the next day you can add it to the outfit of the day when it went.
 

@@ -261,16 +261,23 @@ fn shortage_on(workday: Entry, history: [Entry], wardrobe: Wardrobe, today: Day)
     }
   }
 
+  // It's only urgent if she owns an outfit for that day, and then once either day is close.
+  claim if result.is_urgent { can_dress(workday, [], wardrobe) }
+  claim result.is_urgent
+    == ((workday.day <= today + 2 and can_dress(workday, [], wardrobe))
+      or (result.is_cured_by_laundry() and result.wash_by <= today + 1))
+
   missing = missing_on(workday, history, wardrobe)
+  missing_if_clean = missing_on(workday, [], wardrobe)
+  is_near = workday.day <= today + 2 and missing_if_clean.is_empty()
   if workday.day == today {
     // No wash is in time, so this only asks whether she'd have an outfit if everything were clean.
-    lacking = missing_on(workday, [], wardrobe)
     return Shortage {
       day: today,
       missing,
       wash_by: today,
-      missing_even_if_washed: lacking,
-      is_urgent: lacking.is_empty(),
+      missing_even_if_washed: missing_if_clean,
+      is_urgent: is_near,
     }
   }
 
@@ -282,7 +289,7 @@ fn shortage_on(workday: Entry, history: [Entry], wardrobe: Wardrobe, today: Day)
     if fewest.is_empty() { break }
   }
 
-  is_urgent = fewest.is_empty() and workday.day <= today + 2
+  is_urgent = is_near or (fewest.is_empty() and wash_by <= today + 1)
   Shortage { day: workday.day, missing, wash_by, missing_even_if_washed: fewest, is_urgent }
 }
 

@@ -445,6 +445,8 @@ test "if she follows each morning's plan, it's red on the eve of her last chance
       return
     }
 
+    // There's no plan to follow past a day with no outfit.
+    if found.shortage?.day == today { return }
     was_red = found.shortage?.is_urgent else false
     if found.plan.first() is some(planned) and planned.day == today {
       wardrobe.record(Entry {
