@@ -18,11 +18,6 @@ To run it, you need Node 22.15 or later, and Chromium for some of the tests.
     stet prove
     stet release        # writes site/dist, whose host has to answer each screen's address with index.html
 
-## Open questions
-
-- Should "Clear" and "Wear this" ask first, or have an undo? Each replaces the day's outfit at one tap. The pieces can be tapped again, but on a day long past you may not remember them.
-- Should a piece that's added on your first morning count for that morning? It has no date, since it's taken to be an old one, so one that you really bought that afternoon gets a pass unless you type the date.
-
 ## The rules, and what's proved
 
 These are proved for every wardrobe and log, by the claims in site/src/rules.
@@ -63,7 +58,7 @@ closets.tests generates wardrobes whose pieces are removed, away, not yet bought
 - Every outfit needs a top, a bottom and shoes. Cool weather adds a warm layer, rain adds a coat, and cold adds both. A dress is a top and a bottom, and a sweater is a top and a warm layer.
 - Each press of "Add to wardrobe" adds a piece, unless it comes less than a second after an addition with the form unchanged. If you then have several of that name, the form says how many. That count ignores capitals and removed pieces.
 - Choosing a kind fills in its usual wears, seasons, weather and occasions, apart from any that you've set for this piece. After an addition the form keeps them for another of the same kind, and another kind starts afresh.
-- A new piece is dated the day when it's added, unless you type another date. If no earlier day has an outfit, it has no date, and counts as yours from the start.
+- A new piece is dated the day when it's added, unless you type another date. If no earlier day has an outfit, it has no date, and counts as yours from the start. That includes your first morning, since the form says what a blank "Owned since" means.
 - Seasons are three whole months each. Changing a garment's details or the hemisphere recounts the whole log, so a mistake can be put right.
 - The log has no times, so a piece is never passed over on the day when it's bought or brought back, though it can be worn and suggested then. A removal that's undone on the same day changes nothing.
 - A piece is listed under "Passed over" after five chances in a row.
@@ -74,6 +69,8 @@ closets.tests generates wardrobes whose pieces are removed, away, not yet bought
 - The plan isn't always the longest possible, since the rules choose one layer at a time. A cleverer one can last longer when a dress or a sweater competes with separate pieces, when the two rules disagree for different layers, or when the log already has a purchase, a removal or a wash on a later day. Say that on a laundry morning you have a clean T-shirt of one wear, and a dress and a skirt of three, worn once and twice. The plan starts with the dress and lasts three workdays, where starting with the other two gives four.
 - "Do laundry by" goes by the plan that's shown, so it may be days before the outfits run out. If no wash would leave an outfit, "Even after a wash" names what you'd still lack after the one that helps most.
 - The warning is red in just two cases. One is that the outfits run out today, tomorrow or the day after, and you'd have one for that day if everything were clean, even if no wash fits the plan. The other is that the last day to do laundry is today or tomorrow, however far off they run out. So it isn't red when you'd lack a layer even with everything clean, and since the forecast stops at such a day, it says nothing yet of a wash that's needed for a later one. With no workdays there's no warning.
+- "Clear" and "Wear this" don't ask first. When either takes at least one piece out of the outfit, "Undo" is offered. It puts back exactly the pieces that the day had before that tap, even any that you've since removed or given a later date, and leaves the weather, the occasion and the laundry switch as they now are. It goes back one step.
+- Undo doesn't time out. It's offered until you use it, change that day's outfit again or leave that day's screen, as you also do by a reload, by leaving the sample, or when Today moves on at midnight. It changes nothing once another tab has changed that day's outfit, or erased or replaced the wardrobe.
 - A yes to Remove, Erase or Restore does nothing if another tab has meanwhile changed the piece or the wardrobe that it was about, and the page says so.
 - A removed garment is never deleted. It can be brought back, and isn't blamed for the days when it was gone. It leaves Today at once unless you have it on, and from the next day you can add it to the outfit of the day when it went.
 
