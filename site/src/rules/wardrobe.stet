@@ -4,6 +4,7 @@ import unicode
 import ./days { Day, Hemisphere, Season, season_of, weekday_of }
 import ./garment { Absence, Details, Garment, Id }
 import ./log { Entry, Log }
+import ./undo { Loss, loss_of }
 
 pub type Currency =
   | usd
@@ -53,8 +54,8 @@ pub type Wardrobe {
   claim every entry in @log.entries {
     every id in entry.worn { 0 <= id < @garments.size }
   }
-  // Only saving a day changes the log, and no garment is ever deleted.
-  claim every method except [record] { identical(@log, old @log) }
+  // Only saving a day or undoing that changes the log, and no garment is ever deleted.
+  claim every method except [record, undo] { identical(@log, old @log) }
   claim every method { @garments.size >= old @garments.size }
   // The seasons and the days of ownership decide the passes, so neither changes in passing.
   claim every method except [configure] { identical(@settings, old @settings) }
@@ -246,4 +247,52 @@ pub fn Wardrobe.record(edit self, take entry: Entry) {
   }
 
   @log.put(entry)
+}
+
+// Whether the day has just the pieces that the tap left it with, in any order.
+pub fn Wardrobe.can_undo(self, loss: Loss) -> Bool {
+  entry = @log.on(loss.day) else return false
+  entry.worn.all(id => loss.after.has(id))
+    and loss.after.all(id => entry.worn.has(id))
+    and loss.before.all(id => 0 <= id < @garments.size)
+}
+
+// Gives the day its outfit back. The pieces were there, so their dates aren't asked about.
+pub fn Wardrobe.undo(edit self, loss: Loss) -> Bool {
+  claim result == old @can_undo(loss)
+  claim if result {
+    @log.entries.has(Entry { ..old @entry_on(loss.day), worn: loss.before })
+  } else {
+    identical(self, old self)
+  }
+
+  // It wipes out no later change, to this outfit, to another day or to a garment.
+  claim if result {
+    every id: Id { old @entry_on(loss.day).worn.has(id) == loss.after.has(id) }
+  }
+
+  claim every other in old @log.entries { other.day == loss.day or @log.entries.has(other) }
+  claim every other in @log.entries { other.day == loss.day or (old @log.entries).has(other) }
+  claim identical(@garments, old @garments)
+
+  if not @can_undo(loss) { return false }
+  @log.put(Entry { ..@entry_on(loss.day), worn: loss.before })
+  true
+}
+
+// A piece that a tap took off comes back with the rest, even if something has been removed since.
+pub fn a_lost_outfit_comes_back(
+  take wardrobe: Wardrobe,
+  day: Day,
+  ids: List<Id>,
+  removed: Id,
+  left: Day,
+) -> Bool {
+  claim result
+
+  was = copy wardrobe.entry_on(day)
+  loss = loss_of(was, ids) else return true
+  wardrobe.record(Entry { ..was, worn: ids }) catch _ { return true }
+  wardrobe.remove(removed, left)
+  wardrobe.undo(loss) and wardrobe.entry_on(day) == was
 }
