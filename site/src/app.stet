@@ -20,11 +20,13 @@ claim never uses store.replace_own except [settings.Backups]
 
 // A day in the log is only changed from that day's screen, or by the laundry switch.
 claim never uses store.change_day except [today.Today, laundry.Basket]
+claim never uses store.undo except [today.Today]
 
 // Nothing is saved in any other way.
 claim never uses Storage.set except [
   store.change_beside_log,
   store.change_day,
+  store.undo,
   store.replace_own,
   store.erase_copies,
   store.open_sample,

@@ -9,6 +9,7 @@ import ./rules/kinds { Occasion, Weather }
 import ./rules/log { Entry }
 import ./rules/partners
 import ./rules/sample
+import ./rules/undo { Loss, loss_of }
 import ./rules/usage { usage }
 import ./rules/wardrobe { Settings, Wardrobe }
 
@@ -52,9 +53,13 @@ pub fn erase_copies() {
   for key in ["wardrobe.unread", "wardrobe.replaced"] { _ = Storage.set(:unsent, key, none) }
 }
 
-fn change<E>(make_change: pure fn(edit Wardrobe) fails E) fails E {
+fn change<R: Owned, E>(make_change: pure fn(edit Wardrobe) -> R fails E) -> R fails E {
   if @is_sample {
-    @borrowed.change(it => if edit it is some(wardrobe) { make_change(edit wardrobe) })
+    @borrowed.change(it => if edit it is some(wardrobe) {
+      make_change(edit wardrobe)
+    } else {
+      panic("only this tab can close its sample")
+    })
   } else {
     @own.change(make_change)
   }
@@ -95,35 +100,46 @@ pub fn bring_back(id: Id) {
   change_beside_log(it => it.bring_back(id, today))
 }
 
-fn change_day(day: Day, make_change: pure fn(edit Entry)) {
+// Returns the entry as it was last saved, or none if the change was refused.
+fn change_day(day: Day, make_change: pure fn(edit Entry)) -> Entry? {
   change(it => {
     // A tap changes no other day, and no garment.
     claim every entry in old it.log.entries { entry.day == day or it.log.entries.has(entry) }
     claim every entry in it.log.entries { entry.day == day or (old it.log.entries).has(entry) }
     claim identical(it.garments, old it.garments)
 
-    var entry = it.entry_on(day)
+    was = it.entry_on(day)
+    var entry = was
     make_change(edit entry)
     it.record(entry)
+    was
   }) catch _ {
     toasts.show("That piece was just removed in another tab.", kind: :warning)
+    return none
   }
 }
 
-pub fn set_weather(day: Day, weather: Weather) { change_day(day, entry => entry.weather = weather) }
+pub fn set_weather(day: Day, weather: Weather) {
+  _ = change_day(day, entry => entry.weather = weather)
+}
 
 pub fn set_occasion(day: Day, occasion: Occasion) {
-  change_day(day, entry => entry.occasion = occasion)
+  _ = change_day(day, entry => entry.occasion = occasion)
 }
 
 pub fn set_laundry(day: Day, is_done: Bool) {
-  change_day(day, entry => entry.is_laundry_day = is_done)
+  _ = change_day(day, entry => entry.is_laundry_day = is_done)
 }
 
-pub fn set_outfit(day: Day, ids: List<Id>) { change_day(day, entry => entry.worn = ids) }
+// Returns what she's lost, if that took any piece out of the outfit.
+pub fn set_outfit(day: Day, ids: List<Id>) -> Loss? {
+  loss_of(try change_day(day, entry => entry.worn = ids), ids)
+}
+
+pub fn undo(loss: Loss) -> Bool { change(it => it.undo(loss)) }
 
 pub fn set_worn(day: Day, id: Id, is_worn: Bool) {
-  change_day(day, entry => if is_worn {
+  _ = change_day(day, entry => if is_worn {
     entry.worn.push_unique(id)
   } else {
     entry.worn.retain(other => other != id)

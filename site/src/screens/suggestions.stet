@@ -1,6 +1,7 @@
 // The outfits that are suggested for today.
 import ../parts/drawing { FlatLay }
 import ../parts/words
+import ../rules/garment { Id }
 import ../rules/ideas { Idea, Reason, ideas, rail_on }
 import ../rules/log { Entry }
 import ../rules/outfits { missing_layers }
@@ -20,7 +21,7 @@ fn explain(idea: Idea) -> Text {
   }
 }
 
-pub view Suggestions(entry: Entry) {
+pub view Suggestions(entry: Entry, on.wear: List<Id>) {
   live found = ideas(store.wardrobe, entry.day)
 
   if @found.is_empty() {
@@ -30,12 +31,14 @@ pub view Suggestions(entry: Entry) {
     </p>
   } else {
     <div class="ideas" role="group" aria-label="Suggested outfits">
-      for i, idea in @found key i { <IdeaCard idea={idea} entry={entry}/> }
+      for i, idea in @found key i {
+        <IdeaCard idea={idea} entry={entry} on.wear={on.wear(value)}/>
+      }
     </div>
   }
 }
 
-view IdeaCard(idea: Idea, entry: Entry) {
+view IdeaCard(idea: Idea, entry: Entry, on.wear: List<Id>) {
   live ids = idea.pieces.map(piece => piece.id)
   live is_worn = @ids.sorted() == entry.worn.sorted()
 
@@ -48,7 +51,7 @@ view IdeaCard(idea: Idea, entry: Entry) {
         class="small"
         aria-label="Wear this: {heading(idea.reason)}"
         aria-pressed={@is_worn}
-        on.click={store.set_outfit(entry.day, @ids)}
+        on.click={on.wear(@ids)}
       >
         if @is_worn { "Wearing it" } else { "Wear this" }
       </button>

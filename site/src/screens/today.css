@@ -53,7 +53,8 @@
     text-align: start;
   }
 
-  .mirror.is-bare { position: static; box-shadow: none; }
+  .mirror.is-bare:not(.can-undo) { position: static; box-shadow: none; }
+  .undo { flex: none; min-height: 44px; }
   .caption { flex: 1; min-width: 0; gap: 0; }
   .caption strong { overflow: hidden; text-overflow: ellipsis; white-space: nowrap; }
   .glass { flex: none; width: 3.5rem; aspect-ratio: 1; padding: 0; border: 0; border-radius: 0.5rem; }

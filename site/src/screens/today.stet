@@ -3,6 +3,7 @@ import icons { Icon }
 import locale
 import router
 import time
+import widgets/toasts
 import ../clock
 import ../parts/conditions { OccasionChoice, WeatherChoice }
 import ../parts/drawing { FlatLay }
@@ -10,8 +11,10 @@ import ../parts/outlook { outlook }
 import ../parts/words
 import ../rules/days { Day, date_of }
 import ../rules/forecast { forecast }
+import ../rules/garment { Id }
 import ../rules/log { Entry }
 import ../rules/outfits { missing_layers }
+import ../rules/undo { Loss }
 import ../store
 import ./layout { Layout }
 import ./picker { Picker }
@@ -20,6 +23,29 @@ import ./suggestions { Suggestions }
 view Today(date: time.Date? = none) at "/" in Layout {
   live day: Day = min(date?.day_number() else clock.today, clock.today)
   live entry = store.wardrobe.entry_on(@day)
+  var loss: Loss? = none
+  live can_undo = @loss is some(loss) and loss.day == @day and store.wardrobe.can_undo(loss)
+
+  // Once Undo has gone it stays gone, even if she comes back to the same day or the same outfit.
+  task forget_loss {
+    run while @loss is not none and not @can_undo
+
+    @loss = none
+  }
+
+  fn wear(ids: List<Id>) {
+    if store.set_outfit(@day, ids) is some(lost) { @loss = lost }
+  }
+
+  fn undo() {
+    lost = @loss.take() else return
+    if not store.undo(lost) {
+      toasts.show(
+        "This day has changed in another tab, so it's been left as it is.",
+        kind: :warning,
+      )
+    }
+  }
 
   <title>"What I Actually Wear"</title>
   <DayHeader entry={@entry}/>
@@ -33,10 +59,10 @@ view Today(date: time.Date? = none) at "/" in Layout {
         />
         <OccasionChoice chosen={@entry.occasion} on.choose={store.set_occasion(@day, value)}/>
       </div>
-      if @day == clock.today { <Suggestions entry={@entry}/> }
+      if @day == clock.today { <Suggestions entry={@entry} on.wear={wear(value)}/> }
       <Picker key={@day} entry={@entry}/>
     </div>
-    <Mirror entry={@entry}/>
+    <Mirror entry={@entry} can_undo={@can_undo} on.clear={wear([])} on.undo={undo()}/>
   </div>
 }
 
@@ -107,14 +133,26 @@ fn go_to(date: time.Date) {
   }
 }
 
-view Mirror(entry: Entry) {
+view Mirror(entry: Entry, can_undo: Bool, on.clear, on.undo) {
   live pieces = store.wardrobe.outfit(entry).sorted_by(piece => Int(piece.shelf()))
   live missing = missing_layers(@pieces, entry.weather)
 
-  <aside class="mirror" class.is-bare={@pieces.is_empty()} aria-label="The outfit">
+  <aside
+    class="mirror"
+    class.is-bare={@pieces.is_empty()}
+    class.can-undo={can_undo}
+    aria-label="The outfit"
+    tabindex="-1"
+  >
     <div class="glass">
       if @pieces.is_empty() { <Icon name={icons.shirt}/> } else { <FlatLay pieces={@pieces}/> }
     </div>
+    // It's kept apart from Clear, so that a double tap on one can't land on the other.
+    if can_undo {
+      <button class="undo" autofocus={@pieces.is_empty()} on.click={on.undo()}>
+        <Icon name={icons.undo_2}/>"Undo"
+      </button>
+    }
     <div class="caption" role="status">
       if @pieces.is_empty() {
         <strong>"Nothing logged yet"</strong>
@@ -129,7 +167,7 @@ view Mirror(entry: Entry) {
       }
     </div>
     if not @pieces.is_empty() {
-      <button class="ghost small" on.click={store.set_outfit(entry.day, [])}>"Clear"</button>
+      <button class="ghost small" on.click={on.clear()}>"Clear"</button>
     }
   </aside>
 }

@@ -1,0 +1,119 @@
+import json
+import test_tabs { BrowserTab, css, open_tab, wait }
+import ../rules/examples { day, wardrobe_of, wearing }
+import ../rules/log { Entry }
+import ../rules/wardrobe { Wardrobe }
+import ../scenes { february, open_with, saved }
+
+with test_tabs
+
+const safe_bet = "Wear this: A safe bet"
+
+fn worn(tab: BrowserTab) -> List<Text> { tab.texts(css(".tile[aria-pressed=true]")) }
+
+// She's logged the dress and the boots today, and then tapped `button`.
+fn after_losing_the_dress(button: Str) -> BrowserTab {
+  tab = open_with(february(), "/")
+  for step in ["Teal dress", "Brown boots", button] { tab.click(step) }
+  expect not worn(tab).has("Teal dress") and tab.is_visible("Undo")
+  tab
+}
+
+test "Undo gives an old day its outfit back, with a removed piece, and keeps the new weather" {
+  var wardrobe = wardrobe_of([:shirt, :trousers, :flats])
+  wardrobe.record(wearing(day("2027-02-10"), [0, 1, 2]))
+  wardrobe.remove(0, day("2027-02-20"))
+  tab = open_with(wardrobe, "/?date=2027-02-10")
+  for step in ["Clear", "Rainy", "Dressy", "Laundry day"] { tab.click(step) }
+  wait(5m)
+  tab.click("Undo")
+  expect worn(tab) == ["Shirt", "Trousers", "Flats"] and not tab.is_visible("Undo")
+
+  wardrobe.record(Entry {
+    day: day("2027-02-10"),
+    weather: :rainy,
+    occasion: :dressy,
+    worn: [0, 1, 2],
+    is_laundry_day: true,
+  })
+
+  expect saved(tab) == wardrobe
+}
+
+test "Undo is offered when a piece comes off, and goes when she taps another" {
+  tab = open_with(wardrobe_of([:shirt, :trousers, :cardigan, :flats]), "/")
+  tab.click(safe_bet)
+  expect not tab.is_visible("Undo")
+  for step in ["Cardigan", safe_bet] { tab.click(step) }
+  expect worn(tab) == ["Shirt", "Trousers", "Flats"]
+  tab.click("Undo")
+  expect worn(tab) == ["Shirt", "Trousers", "Cardigan", "Flats"]
+
+  for step in ["Clear", "Shirt"] { tab.click(step) }
+  expect not tab.is_visible("Undo")
+  tab.click("Shirt")
+  expect worn(tab).is_empty() and not tab.is_visible("Undo")
+}
+
+test "a second tap on the same suggestion leaves Undo on offer" {
+  tab = after_losing_the_dress(safe_bet)
+  for step in [safe_bet, "Undo"] { tab.click(step) }
+  expect worn(tab) == ["Teal dress", "Brown boots"]
+}
+
+test "Undo goes back one step" {
+  tab = after_losing_the_dress(safe_bet)
+  for step in ["Clear", "Undo"] { tab.click(step) }
+  expect worn(tab) == ["Yellow blouse", "Blue jeans", "Brown boots"] and not tab.is_visible("Undo")
+
+  for step in ["Clear", safe_bet] { tab.click(step) }
+  expect not tab.is_visible("Undo")
+}
+
+test "Undo is gone once she has left the day's screen" {
+  tab = after_losing_the_dress("Clear")
+  for step in each(["The day before", "The day after"], ["Wardrobe", "Today"]) {
+    tab.click(step)
+    expect not tab.is_visible("Undo")
+  }
+}
+
+test "Undo is gone when Today moves on at midnight" {
+  tab = after_losing_the_dress("Clear")
+  wait(14h)
+  expect tab.is_visible("Undo")
+  wait(2h)
+  expect not tab.is_visible("Undo")
+}
+
+test "Undo works when nothing can be saved" {
+  tab = open_with(february(), "/?date=2027-02-24")
+  tab.set_storage_full(true)
+  for step in ["Clear", "Undo"] { tab.click(step) }
+  expect worn(tab) == ["Silk blouse", "Black trousers", "Brown boots"]
+}
+
+test "Undo leaves an outfit that another tab has logged, and keeps its other changes" {
+  (first, second) = (after_losing_the_dress("Clear"), open_tab("/?date=2027-02-28"))
+  second.click("Green skirt")
+  second.visit("/wardrobe/8")
+  for step in ["Remove", "Remove it", "Today"] { second.click(step) }
+  first.click("Undo")
+  expect worn(second) == ["Teal dress Removed", "Brown boots"]
+  expect saved(first).entry_on(day("2027-02-28")).worn == [4]
+
+  first.click("Clear")
+  second.click("Blue jeans")
+  expect worn(first) == ["Blue jeans"] and not first.is_visible("Undo")
+  second.click("Blue jeans")
+  expect not first.is_visible("Undo")
+}
+
+test "a tab that slept through another's outfit for the day changes nothing, and says why" {
+  tab = after_losing_the_dress("Clear")
+  var other = saved(tab)
+  other.record(wearing(day("2027-03-01"), [9]))
+  tab.store(:unsent, "wardrobe", json.encode(other), is_heard: false)
+  tab.click("Undo")
+  expect saved(tab) == other and tab.screen().contains("changed in another tab")
+}
