@@ -18,9 +18,14 @@ live own = storage.slot("wardrobe", Wardrobe(), area: :unsent)
 // The sample is kept apart, and by one tab alone, so that playing with it can't touch her own.
 live borrowed = storage.slot<Wardrobe?>("sample", none, area: :tab)
 
+// How often hers has been erased or replaced. A backup can look just like an edit, and this tells
+// the other tabs which it was.
+live replacements = storage.slot("replacements", 0, shows_notice: false)
+
 pub live is_sample = @borrowed.value is not none
 pub live is_unreadable = @own.is_unreadable
 pub live wardrobe = @borrowed.value else @own.value
+live edition: Int? = if @is_sample { none } else { @replacements.value }
 pub live usages = @wardrobe.garments.map(garment => usage(@wardrobe, garment))
 pub live network = partners.network(@wardrobe)
 
@@ -36,6 +41,8 @@ pub fn replace_own(wardrobe: Wardrobe, asked_about: Wardrobe) {
     if it != asked_about { fail Outdated {} }
     it = wardrobe
   })
+
+  @replacements.change(count => count += 1)
 }
 
 // Saved text that couldn't be read. The slot sets it aside when it next saves.
@@ -131,12 +138,23 @@ pub fn set_laundry(day: Day, is_done: Bool) {
   _ = change_day(day, entry => entry.is_laundry_day = is_done)
 }
 
-// Returns what she's lost, if that took any piece out of the outfit.
-pub fn set_outfit(day: Day, ids: List<Id>) -> Loss? {
-  loss_of(try change_day(day, entry => entry.worn = ids), ids)
+// A loss can only be undone in the wardrobe that it happened to.
+pub type Undo { pub readonly loss: Loss, edition: Int? }
+
+// Returns a way back, if that took any piece out of the outfit.
+pub fn set_outfit(day: Day, ids: List<Id>) -> Undo? {
+  @replacements.read_again()
+  was = try change_day(day, entry => entry.worn = ids)
+  Undo { loss: try loss_of(was, ids), edition: @edition }
 }
 
-pub fn undo(loss: Loss) -> Bool { change(it => it.undo(loss)) }
+pub fn can_undo(step: Undo) -> Bool { step.edition == @edition and @wardrobe.can_undo(step.loss) }
+
+// A tab that was asleep may have missed a change, so this goes by what's saved now.
+pub fn undo(step: Undo) -> Bool {
+  @replacements.read_again()
+  step.edition == @edition and change(it => it.undo(step.loss))
+}
 
 pub fn set_worn(day: Day, id: Id, is_worn: Bool) {
   _ = change_day(day, entry => if is_worn {

@@ -14,7 +14,6 @@ import ../rules/forecast { forecast }
 import ../rules/garment { Id }
 import ../rules/log { Entry }
 import ../rules/outfits { missing_layers }
-import ../rules/undo { Loss }
 import ../store
 import ./layout { Layout }
 import ./picker { Picker }
@@ -23,25 +22,25 @@ import ./suggestions { Suggestions }
 view Today(date: time.Date? = none) at "/" in Layout {
   live day: Day = min(date?.day_number() else clock.today, clock.today)
   live entry = store.wardrobe.entry_on(@day)
-  var loss: Loss? = none
-  live can_undo = @loss is some(loss) and loss.day == @day and store.wardrobe.can_undo(loss)
+  var last_step: store.Undo? = none
+  live can_undo = @last_step is some(step) and step.loss.day == @day and store.can_undo(step)
 
   // Once Undo has gone it stays gone, even if she comes back to the same day or the same outfit.
-  task forget_loss {
-    run while @loss is not none and not @can_undo
+  task forget_last_step {
+    run while @last_step is not none and not @can_undo
 
-    @loss = none
+    @last_step = none
   }
 
   fn wear(ids: List<Id>) {
-    if store.set_outfit(@day, ids) is some(lost) { @loss = lost }
+    if store.set_outfit(@day, ids) is some(step) { @last_step = step }
   }
 
   fn undo() {
-    lost = @loss.take() else return
-    if not store.undo(lost) {
+    step = @last_step.take() else return
+    if not store.undo(step) {
       toasts.show(
-        "This day has changed in another tab, so it's been left as it is.",
+        "Your log has changed in another tab, so it's been left as it is.",
         kind: :warning,
       )
     }

@@ -1,9 +1,10 @@
 import json
+import random
 import test_tabs { BrowserTab, css, open_tab, wait }
 import ../rules/examples { day, wardrobe_of, wearing }
 import ../rules/log { Entry }
 import ../rules/wardrobe { Wardrobe }
-import ../scenes { february, open_with, saved }
+import ../scenes { choose_file, february, open_with, saved }
 
 with test_tabs
 
@@ -91,6 +92,12 @@ test "Undo works when nothing can be saved" {
   tab.set_storage_full(true)
   for step in ["Clear", "Undo"] { tab.click(step) }
   expect worn(tab) == ["Silk blouse", "Black trousers", "Brown boots"]
+
+  for step in ["Settings", "Look around a sample", "Breton top", "Clear", "Undo"] {
+    tab.click(step)
+  }
+
+  expect tab.texts(css(".caption strong")) == ["Breton top"]
 }
 
 test "Undo leaves an outfit that another tab has logged, and keeps its other changes" {
@@ -116,4 +123,88 @@ test "a tab that slept through another's outfit for the day changes nothing, and
   tab.store(:unsent, "wardrobe", json.encode(other), is_heard: false)
   tab.click("Undo")
   expect saved(tab) == other and tab.screen().contains("changed in another tab")
+}
+
+fn restore(tab: BrowserTab, backup: Wardrobe) {
+  choose_file(tab, json.encode(backup))
+  tab.click("Restore it")
+}
+
+test "Undo is gone once another tab erases the wardrobe, or restores one that looks the same" {
+  (first, second) = (after_losing_the_dress(each("Clear", safe_bet)), open_tab("/settings"))
+  backup = saved(first)
+  if each(false, true) {
+    for step in ["Erase everything", "Erase it all", "Settings"] { second.click(step) }
+    expect not first.is_visible("Undo")
+  }
+
+  restore(second, backup)
+  expect not first.is_visible("Undo")
+
+  // A later slip can be undone as usual.
+  for step in ["Green skirt", "Clear", "Undo"] { first.click(step) }
+  expect worn(first).has("Green skirt")
+}
+
+test "a tab that slept through a restore changes nothing, and says why" {
+  tab = after_losing_the_dress("Clear")
+  backup = saved(tab)
+  tab.store(:local, "replacements", "1", is_heard: false)
+  tab.click("Undo")
+  expect saved(tab) == backup and tab.screen().contains("changed in another tab")
+}
+
+test "the sample has its own Undo, which never reaches her wardrobe" {
+  // Her own day is empty too, and she has a piece for each of the sample's.
+  var own = wardrobe_of(List.filled(30, :dress))
+  own.record(wearing(day("2027-03-01"), []))
+  tab = open_with(own, "/settings")
+  for step in ["Look around a sample", "Breton top", "Clear"] { tab.click(step) }
+  restore(open_tab("/settings"), own)
+  tab.click("Undo")
+  expect tab.texts(css(".caption strong")) == ["Breton top"]
+
+  for step in ["Clear", "Leave the sample"] { tab.click(step) }
+  expect not tab.is_visible("Undo") and saved(tab) == own
+}
+
+type Step = clear | suggestion | cardigan | laundry | undo
+
+test "after any taps in two tabs, Undo is offered just when it's due, and gives back what was lost" {
+  set_time_limit(120s)
+  var rng = random.new(u64(each(0..4)))
+  tabs = [open_with(wardrobe_of([:dress, :flats, :cardigan]), "/"), open_tab("/")]
+  var outfit = List<Int>(), is_laundry_day = false, offers: List<List<Int>?> = [none, none]
+  for _ in 0..50 {
+    (at, step, was) = (rng.below(2), Step.all[rng.below(Step.all.size)], copy outfit)
+    match step {
+      :clear => {
+        if was.is_empty() { continue }
+        tabs[at].click("Clear")
+        outfit = []
+      }
+      :suggestion => {
+        tabs[at].click(safe_bet)
+        outfit = [0, 1]
+      }
+      :cardigan => {
+        tabs[at].click("Cardigan")
+        outfit = if was.has(2) { was.filter(id => id != 2) } else { was + [2] }
+      }
+      :laundry => {
+        tabs[at].click("Laundry day")
+        is_laundry_day = not is_laundry_day
+      }
+      :undo => {
+        outfit = offers[at] else continue
+        tabs[at].click("Undo")
+      }
+    }
+
+    if outfit != was { offers = [none, none] }
+    if step is :clear | :suggestion and was.any(id => not outfit.has(id)) { offers[at] = was }
+    today = day("2027-03-01")
+    expect saved(tabs[at]).log.entries == [wearing(today, outfit, is_laundry_day: is_laundry_day)]
+    for i, tab in tabs { expect tab.is_visible("Undo") == (offers[i] is not none) }
+  }
 }
