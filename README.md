@@ -26,6 +26,7 @@ These are proved for every wardrobe and log, by the claims in site/src/rules.
 - A garment is owned on every day except those before it was bought, from its removal on, and between a removal and a return (garment.stet, wardrobe.stet). It's dirty exactly when it's had its wears since the last laundry day on which you didn't wear it (log.stet).
 - **A suggested outfit has only clean pieces, and covers every needed layer.** Each piece is also owned, in season and suitable, and if such an outfit can be made, one is suggested (ideas.stet).
 - **Removing a garment keeps all past outfits intact.** The log doesn't change, nor do any garment's details or the earlier days on which it was owned, and every piece of a logged outfit can always be looked up. Any outfit that you owned up to the day of the removal can still be logged or corrected (wardrobe.stet).
+- A tap counts as a loss exactly when it takes a piece out of the outfit. Undoing one puts back just the pieces that the day had, even if one has since been removed, and changes nothing else. It changes nothing at all unless the day has just the pieces that the tap left (undo.stet, wardrobe.stet).
 - Wears are the logged days that have the garment, and cost per wear is its price over those, to the nearest cent. A run of missed chances is its passes since it was last worn, and "Passed over" lists just the kept pieces with a run of five or more, longest first (usage.stet).
 - A piece's partners are listed once each, with the right number of days together and the most frequent first. A kept piece is called stranded, down to one partner, or at risk from a removal exactly when the log makes it so (partners.stet).
 - The count of outfits, and of those that depend on each piece, takes each different outfit once. "Holding it together" lists just the kept pieces that are in two or more, with the most needed first (partners.stet).
@@ -43,7 +44,7 @@ These hold for every handler, under Stet's experimental model of pages (app.stet
 ### Where the proofs stop
 
 - The proofs take the tables as given: which layers a weather needs, which a kind covers, which months make a season, and which shelves are partners. Claims state the covered layers and the seasons a second time, and say which layers must be needed. They also take a day's month and weekday as given. The plain model has its own copy of the layers and the partners.
-- The claims about handlers are about the change that's handed to `change` in store.stet. Saving it, keeping the sample apart, and sharing it between tabs are only tested. So is that a handler passes the right piece, day and details, such as the date that the form gives a new piece, and that a yes is refused once another tab has changed what it was about.
+- The claims about handlers are about the change that's handed to `change` in store.stet. Saving it, keeping the sample apart, and sharing it between tabs are only tested. So is that a handler passes the right piece, day and details, such as the date that the form gives a new piece, that a yes is refused once another tab has changed what it was about, and when Undo is offered and withdrawn, as after an erase or a restore.
 - Also only tested are which suggestions are chosen and the figures that they quote, which pieces the forecast picks by taste or by its two rules, what "Even after a wash" names, whether the words say that a wash would help if you've run out today, that following each morning's new plan brings red on the eve of your last chance to wash, the threads between tops and bottoms, which presses add a piece, which tiles a day offers, and all that the screens show.
 - A saved wardrobe or a backup is checked as it's read, and refused if its days are out of order or an outfit has a piece that doesn't exist. Saved text that's refused can be downloaded from Settings until you erase everything.
 
@@ -69,7 +70,7 @@ closets.tests generates wardrobes whose pieces are removed, away, not yet bought
 - The plan isn't always the longest possible, since the rules choose one layer at a time. A cleverer one can last longer when a dress or a sweater competes with separate pieces, when the two rules disagree for different layers, or when the log already has a purchase, a removal or a wash on a later day. Say that on a laundry morning you have a clean T-shirt of one wear, and a dress and a skirt of three, worn once and twice. The plan starts with the dress and lasts three workdays, where starting with the other two gives four.
 - "Do laundry by" goes by the plan that's shown, so it may be days before the outfits run out. If no wash would leave an outfit, "Even after a wash" names what you'd still lack after the one that helps most.
 - The warning is red in just two cases. One is that the outfits run out today, tomorrow or the day after, and you'd have one for that day if everything were clean, even if no wash fits the plan. The other is that the last day to do laundry is today or tomorrow, however far off they run out. So it isn't red when you'd lack a layer even with everything clean, and since the forecast stops at such a day, it says nothing yet of a wash that's needed for a later one. With no workdays there's no warning.
-- "Clear" and "Wear this" don't ask first. When either takes at least one piece out of the outfit, "Undo" is offered. It puts back exactly the pieces that the day had before that tap, even any that you've since removed or given a later date, and leaves the weather, the occasion and the laundry switch as they now are. It goes back one step.
+- "Clear" and "Wear this" don't ask first. When either takes at least one piece out of the outfit, "Undo" is offered. It puts back exactly the pieces that the day had before that tap, even any that you've since removed or given a later date, and leaves the weather, the occasion and the laundry switch as they now are. It goes back one step. The button is in the mirror, which stays in view on a phone. It takes the focus after "Clear", and Ctrl+Z or ⌘Z does the same from any of the day's controls.
 - Undo doesn't time out. It's offered until you use it, change that day's outfit again or leave that day's screen, as you also do by a reload, by leaving the sample, or when Today moves on at midnight. It changes nothing once another tab has changed that day's outfit, or erased or replaced the wardrobe. To tell a restore from an edit, the browser keeps a count of erases and restores beside the wardrobe. A tab that was frozen while another changed the outfit and then changed it back can't tell, and still undoes its own tap.
 - A yes to Remove, Erase or Restore does nothing if another tab has meanwhile changed the piece or the wardrobe that it was about, and the page says so.
 - A removed garment is never deleted. It can be brought back, and isn't blamed for the days when it was gone. It leaves Today at once unless you have it on, and from the next day you can add it to the outfit of the day when it went.
@@ -78,4 +79,4 @@ closets.tests generates wardrobes whose pieces are removed, away, not yet bought
 
 site/src/rules has plain values and functions, with some lemmas in its proofs/. store.stet saves them, screens/ has the screens and their larger pieces, and parts/ has what they share.
 
-It uses Stet's look, data table, dialogs, toasts, tooltips, icons and file button. It leaves out three parts that might have fitted. Tabs: each screen has its own address, so they're links. The combobox's MultiSelect: no choice has more than seven options, and chips show them all for one tap each. extra/undo: a tap or a removal is reversed where it was made, and a history of whole wardrobes could erase another tab's work.
+It uses Stet's look, data table, dialogs, toasts, tooltips, shortcuts, icons and file button. It leaves out three parts that might have fitted. Tabs: each screen has its own address, so they're links. The combobox's MultiSelect: no choice has more than seven options, and chips show them all for one tap each. extra/undo: Undo is one step, for one day's outfit, and has to be checked against what another tab has saved, which a history of whole values would overwrite. Nor is Undo a toast's button, since a toast can be dismissed, and one that stayed would cover the mirror on a phone.

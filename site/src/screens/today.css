@@ -19,6 +19,7 @@
 .forecast.is-urgent { background: var(--destructive-soft); color: var(--destructive); }
 
 .mirror { position: sticky; top: 5rem; display: grid; gap: 0.75rem; justify-items: center; text-align: center; }
+.undo { display: flex; align-items: center; gap: 0.5rem; }
 .caption { display: grid; gap: 0.25rem; }
 .caption strong { font-weight: 500; }
 .caption small:not(.success) { color: var(--muted-foreground); }
@@ -54,7 +55,8 @@
   }
 
   .mirror.is-bare:not(.can-undo) { position: static; box-shadow: none; }
-  .undo { flex: none; min-height: 44px; }
+  .can-undo .glass { display: none; }
+  .undo button { min-height: 44px; }
   .caption { flex: 1; min-width: 0; gap: 0; }
   .caption strong { overflow: hidden; text-overflow: ellipsis; white-space: nowrap; }
   .glass { flex: none; width: 3.5rem; aspect-ratio: 1; padding: 0; border: 0; border-radius: 0.5rem; }

@@ -3,6 +3,7 @@ import icons { Icon }
 import locale
 import router
 import time
+import widgets/shortcuts
 import widgets/toasts
 import ../clock
 import ../parts/conditions { OccasionChoice, WeatherChoice }
@@ -22,6 +23,7 @@ import ./suggestions { Suggestions }
 view Today(date: time.Date? = none) at "/" in Layout {
   live day: Day = min(date?.day_number() else clock.today, clock.today)
   live entry = store.wardrobe.entry_on(@day)
+  var listener = shortcuts.Listener()
   var last_step: store.Undo? = none
   live can_undo = @last_step is some(step) and step.loss.day == @day and store.can_undo(step)
 
@@ -46,9 +48,14 @@ view Today(date: time.Date? = none) at "/" in Layout {
     }
   }
 
+  fn press(key: KeyEvent) {
+    command = shortcuts.Command { id: "undo", label: "Undo", keys: "mod+z" }
+    if @can_undo and @listener.press(key, [command]) is not none { undo() }
+  }
+
   <title>"What I Actually Wear"</title>
-  <DayHeader entry={@entry}/>
-  <div class="morning">
+  <DayHeader entry={@entry} on.keydown={press(event)}/>
+  <div class="morning" on.keydown={press(event)}>
     <div class="choosing">
       <div class="row">
         <WeatherChoice
@@ -65,10 +72,10 @@ view Today(date: time.Date? = none) at "/" in Layout {
   </div>
 }
 
-view DayHeader(entry: Entry) {
+view DayHeader(entry: Entry, ...header) {
   live date = date_of(entry.day)
 
-  <header>
+  <header ...>
     <hgroup>
       <h1>
         {if entry.day == clock.today { "Today" } else { locale.date(@date, :weekday) }}
@@ -148,9 +155,16 @@ view Mirror(entry: Entry, can_undo: Bool, on.clear, on.undo) {
     </div>
     // It's kept apart from Clear, so that a double tap on one can't land on the other.
     if can_undo {
-      <button class="undo" autofocus={@pieces.is_empty()} on.click={on.undo()}>
-        <Icon name={icons.undo_2}/>"Undo"
-      </button>
+      <div class="undo">
+        <button
+          aria-keyshortcuts="Control+Z Meta+Z"
+          autofocus={@pieces.is_empty()}
+          on.click={on.undo()}
+        >
+          <Icon name={icons.undo_2}/>"Undo"
+        </button>
+        <span class="wide-only" aria-hidden="true"><shortcuts.KeyCaps keys="mod+z"/></span>
+      </div>
     }
     <div class="caption" role="status">
       if @pieces.is_empty() {

@@ -208,3 +208,42 @@ test "after any taps in two tabs, Undo is offered just when it's due, and gives 
     for i, tab in tabs { expect tab.is_visible("Undo") == (offers[i] is not none) }
   }
 }
+
+test "after Clear the focus is on Undo" {
+  tab = open_with(february(), "/?date=2027-02-24")
+  tab.press_in("Clear", "enter")
+  expect tab.is_focused("Undo")
+  tab.press("enter")
+  expect worn(tab).size == 3 and tab.is_focused(css(".mirror"))
+}
+
+test "after a suggestion the focus stays put, and Ctrl+Z undoes it from anywhere on the day" {
+  tab = after_losing_the_dress(safe_bet)
+  expect tab.is_focused(safe_bet)
+  tab.press_in(each(safe_bet, "Mild", "Laundry day"), "ctrl+z")
+  expect worn(tab) == ["Teal dress", "Brown boots"]
+}
+
+test "Ctrl+Z in the form for a new piece leaves the outfit alone" {
+  tab = after_losing_the_dress("Clear")
+  tab.click("Add a piece")
+  tab.press_in("Name", "ctrl+z")
+  tab.click("Close")
+  expect worn(tab).is_empty() and tab.is_visible("Undo")
+}
+
+test "Undo is in view wherever she has scrolled to, and a double tap doesn't land on it" {
+  set_time_limit(120s)
+  tab = open_with(february(), "/")
+  (width, height) = each((340, 600), (820, 700), (1280, 800))
+  tab.resize(width, height)
+  tab.click("Teal dress")
+  tab.double_click(each("Clear", safe_bet))
+  expect not worn(tab).has("Teal dress")
+
+  button = tab.bounding_box("Undo")
+  expect 0.0 <= button.y and button.y + button.height <= F64(height)
+  expect not tab.overflows_horizontally(css("html"))
+  tab.double_click("Undo")
+  expect worn(tab) == ["Teal dress"]
+}
