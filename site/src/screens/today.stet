@@ -163,7 +163,7 @@ view Mirror(entry: Entry, can_undo: Bool, on.clear, on.undo) {
         >
           <Icon name={icons.undo_2}/>"Undo"
         </button>
-        <span class="wide-only" aria-hidden="true"><shortcuts.KeyCaps keys="mod+z"/></span>
+        <kbd class="wide-only" aria-hidden="true">"Ctrl+Z"</kbd>
       </div>
     }
     <div class="caption" role="status">

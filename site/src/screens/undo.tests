@@ -220,7 +220,7 @@ test "after Clear the focus is on Undo" {
 test "after a suggestion the focus stays put, and Ctrl+Z undoes it from anywhere on the day" {
   tab = after_losing_the_dress(safe_bet)
   expect tab.is_focused(safe_bet)
-  tab.press_in(each(safe_bet, "Mild", "Laundry day"), "ctrl+z")
+  tab.press_in(each(safe_bet, "Mild", "Laundry day"), each("ctrl+z", "meta+z"))
   expect worn(tab) == ["Teal dress", "Brown boots"]
 }
 
