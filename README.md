@@ -52,10 +52,20 @@ These hold for every handler, under Stet's experimental model of pages (app.stet
 
 closets.tests generates wardrobes whose pieces are removed, away, not yet bought, unsuitable or about to go out of season. Their passes, runs, partners, outfits, threads, suggestions and forecasts are compared with a plain model that calls none of the rules. The forecast is also compared with the longest that any plan could last, for clean clothes that suit every day, and for partly worn dresses or separates on a laundry morning or before a change of season. The page tests read back figures that were worked out by hand, and some have two tabs at work at once.
 
+## Loads, stains and the cleaner's
+
+- A load is the pieces that you washed on one day, and can have any that you could log then, even one that skips the laundry. It runs that night, so it leaves that day's passes and suggestions alone. Its pieces start the next morning clean, with all their wears ahead, even one that you had on. A day can have a load and "Laundry day", and neither changes the other. The calendar marks both, and counts the day as one wash.
+- "Lights" and "Darks" add the pieces of those colors that have a wear or a stain to wash out, apart from what you have on, what skips the laundry and what's at the cleaner's. Gray, white, cream, camel, pink, lilac, sky blue and mustard are lights.
+- A stained piece is dirty from the day of its mark, whatever its wears, until a wash takes it that day or later. A stain isn't a wear. A laundry day never takes what you have on, or what skips the laundry.
+- A piece is at the cleaner's from the day when it's sent until the day before it's back. It's still yours and can be logged, but it's never suggested, planned or passed over, and no wash brings it back. It comes back in the morning, clean and with all its wears ahead. It can be suggested that day but isn't passed over, and that day's wear or stain counts.
+- A trip is refused if a date hasn't come yet, if it's back before it was sent, if the piece wasn't yours on the day of sending, or if it shares a day with another of that piece's trips, counting the days of return. Any trip can be canceled.
+- The forecast counts all of these, and never supposes a return or a further load. Its advice is about a laundry day, and never asks for one that wouldn't help or that today's load has made needless. For the red warning, "if everything were clean" includes what's stained or at the cleaner's.
+- "Clear", "Wear this", Undo and removing a piece leave these notes alone.
+
 ## What was decided where the brief is silent
 
 - A day has one outfit, and each tap is saved at once. A day with no outfit counts against nothing. The weather starts as that of the last day in the log.
-- A garment is dirty once it's had its wears per wash. A laundry day washes everything except what you have on, and the wash is ready the next morning. What you have on keeps its wears, and gains that day's. You can still log a dirty or unsuitable piece, since the log is of what you did wear.
+- A garment is dirty once it's had its wears per wash. A laundry day washes everything except what you have on and what skips the laundry, and the wash is ready the next morning. What you have on keeps its wears, and gains that day's. You can still log a dirty or unsuitable piece, since the log is of what you did wear.
 - Every outfit needs a top, a bottom and shoes. Cool weather adds a warm layer, rain adds a coat, and cold adds both. A dress is a top and a bottom, and a sweater is a top and a warm layer.
 - Each press of "Add to wardrobe" adds a piece, unless it comes less than a second after an addition with the form unchanged. If you then have several of that name, the form says how many. That count ignores capitals and removed pieces.
 - Choosing a kind fills in its usual wears, seasons, weather and occasions, apart from any that you've set for this piece. After an addition the form keeps them for another of the same kind, and another kind starts afresh.
