@@ -32,7 +32,7 @@ pub fn outlook(expected: Forecast, weather: Weather) -> Outlook {
   if shortage.day == clock.today {
     return Outlook {
       headline: "You're out of clean work outfits",
-      advice: if store.wardrobe.entry_on(clock.today).is_laundry_day {
+      advice: if shortage.is_cured_tonight {
         "Today's wash is ready tomorrow."
       } else {
         "Do laundry today."

@@ -59,7 +59,16 @@ pub fn Closet.new(seed: u64) -> Closet {
     }
   }
 
+  if rng.chance(0.6) { closet.add_notes(edit rng) }
   closet
+}
+
+fn Closet.add_notes(edit self, edit rng: random.Rng) {
+  for at in 0..@log.size {
+    if rng.chance(0.3) {
+      @log[at].load = rng.sample(@ids(), 1 + rng.below(4)).filter(id => @owns(id, @log[at].day))
+    }
+  }
 }
 
 // A day after today can be reached by setting the clock back.
@@ -136,11 +145,13 @@ pub fn Closet.owns(self, id: Id, when: Day) -> Bool {
 }
 
 // Whether an item is hers, clean and right on the morning of `morning`, if `log` is how she lives.
-pub fn Closet.can_wear(self, id: Id, morning: Entry, log: [Entry]) -> Bool {
+// With `is_night`, that day's washing has been done.
+pub fn Closet.can_wear(self, id: Id, morning: Entry, log: [Entry], is_night: Bool = false) -> Bool {
   item = @items[id]
   var wears = 0
-  for entry in log.filter(it => it.day < morning.day) {
+  for entry in log.filter(it => it.day < morning.day or (is_night and it.day == morning.day)) {
     if entry.worn.has(id) { wears += 1 } else if entry.is_laundry_day { wears = 0 }
+    if entry.load.has(id) { wears = 0 }
   }
 
   month = time.Date.from_day_number(morning.day).month
@@ -170,8 +181,8 @@ pub fn Closet.passes(self, id: Id, until: Day) -> (Int, Int, Day?) {
   (passes, run, last_worn)
 }
 
-pub fn Closet.wearable(self, morning: Entry, log: [Entry]) -> List<Id> {
-  @ids().filter(id => @can_wear(id, morning, log))
+pub fn Closet.wearable(self, morning: Entry, log: [Entry], is_night: Bool = false) -> List<Id> {
+  @ids().filter(id => @can_wear(id, morning, log, is_night: is_night))
 }
 
 // The names of the layers that she'd lack in this weather, with only these items.

@@ -20,7 +20,8 @@ pub data Shortage {
   missing: List<Layer>,
   wash_by: Day,  // The last of the days on which a wash would help most.
   missing_even_if_washed: List<Layer>,
-  is_urgent: Bool,  // The warning is red.
+  is_urgent: Bool,                 // The warning is red.
+  is_cured_tonight: Bool = false,  // It's today, and the washing that she's noted is enough.
 }
 
 pub fn Shortage.is_cured_by_laundry(self) -> Bool { @missing_even_if_washed.is_empty() }
@@ -117,6 +118,16 @@ fn forecast_by(rules: [Thrift], wardrobe: Wardrobe, today: Day, weather: Weather
           is_cured and day <= shortage.wash_by
         }
       }
+  }
+
+  // If they've run out today, she's only asked for a laundry day that would leave her an outfit,
+  // and only if the washing that she's already noted wouldn't.
+  claim if result.shortage is some(shortage) and shortage.day == today {
+    workday = Entry { ..wardrobe.entry_on(today), weather }
+    past = wardrobe.log.before(today)
+    shortage.is_cured_tonight == can_dress(workday, past + [workday], wardrobe)
+      and shortage.missing_even_if_washed.is_empty()
+        == can_dress(workday, past + [Entry { ..workday, is_laundry_day: true }], wardrobe)
   }
 
   // It's urgent when they run out within two days for want of clean clothes, or when the last day
@@ -261,6 +272,12 @@ fn shortage_on(workday: Entry, history: [Entry], wardrobe: Wardrobe, today: Day)
     }
   }
 
+  claim if workday.day == today {
+    result.is_cured_tonight == can_dress(workday, history + [workday], wardrobe)
+      and result.is_cured_by_laundry()
+        == can_dress(workday, history + [Entry { ..workday, is_laundry_day: true }], wardrobe)
+  }
+
   // It's only urgent if she owns an outfit for that day, and then once either day is close.
   claim if result.is_urgent { can_dress(workday, [], wardrobe) }
   claim result.is_urgent
@@ -268,16 +285,17 @@ fn shortage_on(workday: Entry, history: [Entry], wardrobe: Wardrobe, today: Day)
       or (result.is_cured_by_laundry() and result.wash_by <= today + 1))
 
   missing = missing_on(workday, history, wardrobe)
-  missing_if_clean = missing_on(workday, [], wardrobe)
-  is_near = workday.day <= today + 2 and missing_if_clean.is_empty()
+  is_near = workday.day <= today + 2 and missing_on(workday, [], wardrobe).is_empty()
   if workday.day == today {
-    // No wash is in time, so this only asks whether she'd have an outfit if everything were clean.
+    // No wash is in time, so this asks whether tonight's would leave her an outfit for such a day.
+    laundry_day = Entry { ..workday, is_laundry_day: true }
     return Shortage {
       day: today,
       missing,
       wash_by: today,
-      missing_even_if_washed: missing_if_clean,
+      missing_even_if_washed: missing_on(workday, history + [laundry_day], wardrobe),
       is_urgent: is_near,
+      is_cured_tonight: missing_on(workday, history + [workday], wardrobe).is_empty(),
     }
   }
 

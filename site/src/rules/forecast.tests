@@ -247,6 +247,8 @@ test "with clothes that are gone, unsuitable or going out of season, the forecas
   if shortage.day == closet.today {
     expect names(shortage.missing_even_if_washed) == lacking_if_clean
     expect shortage.is_urgent == lacking_if_clean.is_empty()
+    tonight = closet.wearable(morning, log + [morning], is_night: true)
+    expect shortage.is_cured_tonight == closet.lacks(tonight, weather).is_empty()
     return
   }
 
@@ -456,4 +458,15 @@ test "if she follows each morning's plan, it's red on the eve of her last chance
       })
     }
   }
+}
+
+test "once the outfits have run out, today's load is enough only if it brings back every layer" {
+  var wardrobe = wardrobe_of([:shirt, :boots])
+  skirt = wardrobe.add(Details { ..anytime(:skirt), wears_per_wash: 1 })
+  wardrobe.record(wearing(monday - 1, [0, 1, skirt]))
+  (load, is_enough): (List<Id>, Bool) = each(([], false), ([0], false), ([0, skirt], true))
+  wardrobe.record(Entry { ..wearing(monday, []), load })
+  shortage = forecast(wardrobe, monday, :mild).shortage else panic("nothing is clean yet")
+  expect shortage.day == monday and shortage.is_cured_by_laundry()
+  expect shortage.is_cured_tonight == is_enough
 }

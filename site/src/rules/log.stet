@@ -11,12 +11,25 @@ pub data Entry {
   occasion: Occasion,
   worn: List<Id> = [],
   is_laundry_day: Bool = false,
+  load: List<Id> = [],  // The pieces that she washed that night, besides any laundry day.
 }
 
 pub fn Entry.has_outfit(self) -> Bool { not @worn.is_empty() }
 
-// A laundry day washes everything but what she has on.
-pub fn Entry.washes(self, id: Id) -> Bool { @is_laundry_day and not @worn.has(id) }
+pub fn Entry.has_wash(self) -> Bool { @is_laundry_day or not @load.is_empty() }
+
+// A load takes all that's in it. A laundry day leaves what she has on, and what skips the laundry.
+pub fn Entry.washes(self, garment: Garment) -> Bool {
+  @load.has(garment.id)
+    or (@is_laundry_day and garment.is_laundered() and not @worn.has(garment.id))
+}
+
+// The claims don't call `washes`, so that a slip there can't be in them too.
+pub spec fn is_washed_on(entry: Entry, garment: Garment) -> Bool {
+  if entry.load.has(garment.id) { return true }
+  if entry.worn.has(garment.id) or garment.details.wears_per_wash is none { return false }
+  entry.is_laundry_day
+}
 
 // The entries are in order, and no day has two.
 pub type Log { pub readonly entries: List<Entry> = [] }
@@ -74,33 +87,29 @@ pub fn Log.put(edit self, take entry: Entry) {
 }
 
 // How often a garment has been worn since it was last washed, on the morning after `history`.
-pub fn wears_since_wash(history: [Entry], id: Id) -> Int {
-  last_wash = history.find_last_where(entry => entry.washes(id)) else 0
-  history[last_wash..].count(entry => entry.worn.has(id))
+pub fn wears_since_wash(history: [Entry], garment: Garment) -> Int {
+  last_wash = history.find_last_where(entry => entry.washes(garment)) else -1
+  history[last_wash + 1..].count(entry => entry.worn.has(garment.id))
 }
 
 pub fn is_dirty(history: [Entry], garment: Garment) -> Bool {
-  // A garment that's worn up to its limit stays dirty until a laundry day when she doesn't wear it.
+  // A garment that's worn up to its limit stays dirty until a wash takes it.
   claim every from in 0..history.size {
-    if every i in from + 1..history.size {
-      not history[i].is_laundry_day or history[i].worn.has(garment.id)
-    }
-        and garment.details.wears_per_wash is some(limit)
-        and history[from..].count(entry => entry.worn.has(garment.id)) >= limit {
+    if every i in from..history.size { not is_washed_on(history[i], garment) }
+        and has_had_all_its_wears(history[from..], garment) {
       result
     }
   }
 
-  // It's only dirty once it's had all its wears, and a laundry day without it gives them all back.
+  // It's only dirty once it's had all its wears, and a wash gives them all back, even that day's.
   claim if result { has_had_all_its_wears(history, garment) }
 
-  claim every from, wash in history {
-    if result and wash.is_laundry_day and not wash.worn.has(garment.id) {
-      has_had_all_its_wears(history[from..], garment)
-    }
+  claim every at, entry in history {
+    if result and is_washed_on(entry, garment) { has_had_all_its_wears(history[at + 1..], garment) }
   }
 
-  garment.is_dirty_after(wears_since_wash(history, garment.id))
+  // Shoes may never have been washed, so counting their wears would go through the whole log.
+  garment.is_laundered() and garment.is_dirty_after(wears_since_wash(history, garment))
 }
 
 // This doesn't call `is_dirty_after`, so that a slip there can't be in the claims too.

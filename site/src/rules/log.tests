@@ -26,6 +26,13 @@ test "a wash starts the count again for a piece that was only partly worn" {
     wearing(3, [], is_laundry_day: true),
     wearing(4, [0]),
   ]
-  expect wears_since_wash(history[..2], 0) == 2
-  expect wears_since_wash(history, 0) == 1
+  expect wears_since_wash(history[..2], piece(0, :jeans)) == 2
+  expect wears_since_wash(history, piece(0, :jeans)) == 1
+}
+
+test "a load washes just its pieces, even one that she has on" {
+  (worn, basket, left_out) = (piece(0, :jeans), piece(1, :shirt), piece(2, :shirt))
+  history = [wearing(1, [0, 1, 2]), Entry { ..wearing(2, [0]), load: [0, 1] }]
+  expect wears_since_wash(history, worn) == 0
+  expect not is_dirty(history, basket) and is_dirty(history, left_out)
 }

@@ -72,11 +72,11 @@ pub fn fates(wardrobe: Wardrobe, garment: Garment) -> List<Fate> {
   var found = List<Fate>(), wears = 0
   for at, entry in wardrobe.log.entries {
     // A running count saves looking back through the log on every day.
-    invariant wears == wears_since_wash(wardrobe.log.entries[..at], garment.id)
+    invariant wears == wears_since_wash(wardrobe.log.entries[..at], garment)
 
     found.push(fate(garment, entry, wardrobe.settings, not garment.is_dirty_after(wears)))
-    if entry.washes(garment.id) { wears = 0 }
     if entry.worn.has(garment.id) { wears += 1 }
+    if entry.washes(garment) { wears = 0 }
   }
 
   found
@@ -199,10 +199,12 @@ pub proof fn no_unfair_blame(wardrobe: Wardrobe, garment: Garment, at: Size) {
     not is_blamed
   }
 
-  // It's had all its wears since some day, and she's had it on for every laundry day after that.
+  // It's had all its wears since some day, and since then it's been in no load, and she's had it
+  // on for every laundry day.
   claim every from in 0..at {
     if garment.details.wears_per_wash is some(limit)
         and entries[from..at].count(entry => entry.worn.has(garment.id)) >= limit
+        and every i in from..at { not entries[i].load.has(garment.id) }
         and every i in from + 1..at {
           not entries[i].is_laundry_day or entries[i].worn.has(garment.id)
         } {

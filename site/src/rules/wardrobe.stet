@@ -54,6 +54,10 @@ pub type Wardrobe {
   claim every entry in @log.entries {
     every id in entry.worn { 0 <= id < @garments.size }
   }
+  // And so can every piece of every load.
+  claim every entry in @log.entries {
+    every id in entry.load { 0 <= id < @garments.size }
+  }
   // Only saving a day or undoing that changes the log, and no garment is ever deleted.
   claim every method except [record, undo] { identical(@log, old @log) }
   claim every method { @garments.size >= old @garments.size }
@@ -219,6 +223,7 @@ pub fn Wardrobe.entry_on(self, day: Day) -> Entry {
   claim if every entry in @log.entries { entry.day != day } {
     result.worn.is_empty()
       and not result.is_laundry_day
+      and result.load.is_empty()
       and (result.occasion == :work) == @settings.workdays.has(weekday_of(day))
   }
 
@@ -226,27 +231,41 @@ pub fn Wardrobe.entry_on(self, day: Day) -> Entry {
     day,
     weather: @log.before(day).last()?.weather else :mild,
     occasion: if @settings.is_workday(day) { :work } else { :casual },
+    load: [],
   }
 }
 
-// Saves a day. A piece can join its outfit only if she had it then, but one that's there can stay.
+// Saves a day. A piece can join its outfit or its load only if she had it then, but one that's
+// there can stay, and whatever she had on can be washed.
 pub fn Wardrobe.record(edit self, take entry: Entry) {
   claim identical(@garments, old @garments)
   claim if fails { identical(self, old self) } else { @log.entries.has(entry) }
   claim every other in old @log.entries { other.day == entry.day or @log.entries.has(other) }
   claim every other in @log.entries { other == entry or (old @log.entries).has(other) }
-  claim succeeds == every id in entry.worn {
-    0 <= id < @garments.size
-      and (@garments[id].can_be_logged(entry.day) or old @entry_on(entry.day).worn.has(id))
+  claim succeeds
+    == (every id in entry.worn { old @can_log(id, entry.day) } and every id in entry.load {
+      old @can_log(id, entry.day) or old @entry_on(entry.day).load.has(id)
+    })
+
+  already_loaded = @entry_on(entry.day).load
+  for id in entry.worn {
+    if not @can_log(id, entry.day) { fail NotOwned { id } }
   }
 
-  already_worn = @entry_on(entry.day).worn
-  for id in entry.worn {
-    garment = @garments.get(id) else fail NotOwned { id }
-    if not (garment.can_be_logged(entry.day) or already_worn.has(id)) { fail NotOwned { id } }
+  for id in entry.load {
+    if not (@can_log(id, entry.day) or already_loaded.has(id)) { fail NotOwned { id } }
   }
 
   @log.put(entry)
+}
+
+fn Wardrobe.can_log(self, id: Id, day: Day) -> Bool {
+  claim result
+    == (0 <= id < @garments.size
+      and (@garments[id].can_be_logged(day) or @entry_on(day).worn.has(id)))
+
+  garment = @garments.get(id) else return false
+  garment.can_be_logged(day) or @entry_on(day).worn.has(id)
 }
 
 // Whether the day has just the pieces that the tap left it with, in any order.

@@ -42,10 +42,15 @@ test "a new day starts with the last weather, and with work on a workday" {
 test "saved text that breaks the wardrobe's rules isn't loaded" {
   var wardrobe = wardrobe_of([:shirt])
   wardrobe.record(wearing(5, [0]))
-  wardrobe.record(wearing(6, []))
+  wardrobe.record(Entry { ..wearing(6, []), load: [0] })
   saved = json.encode(wardrobe)
   expect json.try_decode<Wardrobe>(saved) == wardrobe
-  for (good, bad) in [(`"worn":[0]`, `"worn":[1]`), (`"day":6`, `"day":5`), (`"id":0`, `"id":3`)] {
+  for (good, bad) in [
+    (`"worn":[0]`, `"worn":[1]`),
+    (`"day":6`, `"day":5`),
+    (`"id":0`, `"id":3`),
+    (`"load":[0]`, `"load":[1]`),
+  ] {
     expect json.try_decode<Wardrobe>(saved.replace(good, bad)) is none
   }
 }
@@ -67,4 +72,16 @@ test "after any removals and returns, a garment is hers on the days that ended w
 
   for today, was_kept in kept_by_day { expect wardrobe.garments[0].is_owned(today) == was_kept }
   expect wardrobe.garments[0].is_owned(presses_by_day.size) == is_kept
+}
+
+test "a load takes any piece that could be logged that day, and keeps one that's already in it" {
+  var wardrobe = wardrobe_of([:flats, :shirt])
+  wardrobe.remove(0, 5)
+  wardrobe.record(Entry { ..wearing(5, []), load: [0, 1] })
+  expect wardrobe.record(Entry { ..wearing(6, []), load: [0] }) fails NotOwned { id: 0 }
+  expect wardrobe.record(Entry { ..wearing(6, []), load: [2] }) fails NotOwned { id: 2 }
+
+  wardrobe.describe(1, Details { ..anytime(:shirt), owned_since: 6 })
+  wardrobe.record(Entry { ..wardrobe.entry_on(5), weather: :cold })
+  expect wardrobe.record(Entry { ..wardrobe.entry_on(5), worn: [1] }) fails NotOwned { id: 1 }
 }

@@ -96,7 +96,7 @@ view Basket() {
       for garment in @dirty {
         <li>
           <GarmentLink garment={garment}>
-            <small>{words.wears(wears_since_wash(@history, garment.id))}</small>
+            <small>{words.wears(wears_since_wash(@history, garment))}</small>
           </GarmentLink>
         </li>
       }
