@@ -10,6 +10,7 @@ import ./screens/layout { Layout }
 import ./screens/piece
 import ./screens/settings
 import ./screens/today
+import ./screens/washing
 import ./store
 
 // Her wardrobe is only erased or replaced once she's said yes.
@@ -18,8 +19,8 @@ claim before store.erase_copies() { dialog.confirm returned true }
 claim never uses store.erase_copies except [settings.Backups]
 claim never uses store.replace_own except [settings.Backups]
 
-// A day in the log is only changed from that day's screen, or by the laundry switch.
-claim never uses store.change_day except [today.Today, laundry.Basket]
+// A day in the log is only changed from that day's screen, by the laundry switch, or by a load.
+claim never uses store.change_day except [today.Today, laundry.Basket, washing.Load]
 claim never uses store.undo except [today.Today]
 
 // Nothing is saved in any other way.

@@ -88,3 +88,31 @@ pub fn choose_file(tab: BrowserTab, contents: [u8]) {
   tab.add_file("backup.json", "application/json", contents)
   tab.type(css("input[type=file]"), "backup.json")
 }
+
+pub fn news(tab: BrowserTab) -> List<Text> { tab.texts(css("main > header h1, main > header p")) }
+
+pub fn basket(tab: BrowserTab) -> List<Text> { tab.texts(css(".basket li")) }
+
+pub fn suggested(tab: BrowserTab) -> List<Text> {
+  List.filled_by(tab.count(css(".idea")), i => tab.name_of(css(".idea:nth-child({i + 1}) [role=img]")))
+}
+
+// This leaves the tab on the piece's screen.
+pub fn passes(tab: BrowserTab, id: Int) -> Text {
+  tab.visit("/wardrobe/{id}")
+  tab.texts(css(".stats dd"))[1]
+}
+
+pub fn load(tab: BrowserTab) -> List<Text> { chips(tab, ".load") }
+
+fn chips(tab: BrowserTab, within: Str) -> List<Text> {
+  tab.texts(css("{within} .chip")).map(it => it.replace(" ×", ""))
+}
+
+pub fn put_in_load(tab: BrowserTab, name: Str) { pick(tab, "Add to the load", name) }
+
+fn pick(tab: BrowserTab, field: Str, name: Str) {
+  tab.click(field)
+  tab.click(css("[role=option]", showing: name))
+  tab.press("escape")
+}

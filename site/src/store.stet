@@ -138,6 +138,14 @@ pub fn set_laundry(day: Day, is_done: Bool) {
   _ = change_day(day, entry => entry.is_laundry_day = is_done)
 }
 
+pub fn add_to_load(day: Day, ids: List<Id>) {
+  _ = change_day(day, entry => for id in ids { entry.load.push_unique(id) })
+}
+
+pub fn take_from_load(day: Day, id: Id) {
+  _ = change_day(day, entry => entry.load.retain(other => other != id))
+}
+
 // A loss can only be undone in the wardrobe that it happened to.
 pub type Undo { pub readonly loss: Loss, edition: Int? }
 

@@ -13,6 +13,7 @@ import ../rules/kinds { Weather }
 import ../rules/log { is_dirty, wears_since_wash }
 import ../store
 import ./layout { Layout }
+import ./washing { Load }
 
 view Laundry(edit weather: Weather? = none) at "/laundry" in Layout {
   live assumed = @weather else store.wardrobe.entry_on(clock.today).weather
@@ -33,6 +34,7 @@ view Laundry(edit weather: Weather? = none) at "/laundry" in Layout {
       "This is one way to stretch your clean clothes. It supposes that you save them for workdays, and that you'd wear any that suit."
     </small>
   </div>
+  <Load key={clock.today} entry={store.wardrobe.entry_on(clock.today)}/>
   <Basket/>
 }
 
@@ -67,6 +69,8 @@ view Basket() {
   live dirty = store.wardrobe.kept().filter(garment => is_dirty(@history, garment))
   live last_wash = @history.last_where(entry => entry.is_laundry_day)?.day
   live is_washed_today = @last_wash == clock.today
+  live entry = store.wardrobe.entry_on(clock.today)
+  live is_washing_outfit = @entry.worn.any(id => @entry.load.has(id))
 
   <section class="basket">
     <header>
@@ -76,7 +80,7 @@ view Basket() {
           match @last_wash {
             none => "You haven't noted a laundry day yet."
             some(_)
-              if @is_washed_today => "Today's wash is ready tomorrow. What you have on waits for the next."
+              if @is_washed_today => "Today's wash is ready tomorrow. What you have on waits for the next{if @is_washing_outfit { ", unless it's in the load" } else { "" }}."
             some(day) => "Your last laundry day was {words.short_date(day)}."
           }
         </p>

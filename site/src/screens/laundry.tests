@@ -4,13 +4,9 @@ import ../rules/examples { anytime, day, wardrobe_of, wearing }
 import ../rules/garment { Details }
 import ../rules/log { Entry }
 import ../rules/wardrobe { Settings, Wardrobe }
-import ../scenes { clock_on, dresses, february, one_bottom, open_with, two_bottoms }
+import ../scenes { basket, clock_on, dresses, february, news, one_bottom, open_with, two_bottoms }
 
 with test_tabs
-
-fn news(tab: BrowserTab) -> List<Text> { tab.texts(css("main > header h1, main > header p")) }
-
-fn basket(tab: BrowserTab) -> List<Text> { tab.texts(css(".basket li")) }
 
 test "two clean tops last until Wednesday" {
   tab = open_with(february(), "/laundry")

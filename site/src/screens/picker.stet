@@ -12,7 +12,7 @@ import ./editor
 data Offer { garment: Garment, obstacle: Fate? }
 
 // A piece that she removed today is put away at once, unless she'd logged it.
-fn is_offered(garment: Garment, entry: Entry, worn_at_first: [Id]) -> Bool {
+pub fn is_offered(garment: Garment, entry: Entry, worn_at_first: [Id]) -> Bool {
   is_put_away = garment.removed_on == clock.today and entry.day == clock.today
   entry.worn.has(garment.id)
     or (garment.can_be_logged(entry.day) and (not is_put_away or worn_at_first.has(garment.id)))

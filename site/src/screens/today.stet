@@ -19,6 +19,7 @@ import ../store
 import ./layout { Layout }
 import ./picker { Picker }
 import ./suggestions { Suggestions }
+import ./washing { Load }
 
 view Today(date: time.Date? = none) at "/" in Layout {
   live day: Day = min(date?.day_number() else clock.today, clock.today)
@@ -67,6 +68,7 @@ view Today(date: time.Date? = none) at "/" in Layout {
       </div>
       if @day == clock.today { <Suggestions entry={@entry} on.wear={wear(value)}/> }
       <Picker key={@day} entry={@entry}/>
+      <Load key={@day} entry={@entry}/>
     </div>
     <Mirror entry={@entry} can_undo={@can_undo} on.clear={wear([])} on.undo={undo()}/>
   </div>

@@ -1,0 +1,15 @@
+import ./examples { piece, wearing }
+
+test "a pile has the worn pieces of its shade, less what she has on or never washes" {
+  var garments = [
+    piece(0, :shirt), piece(1, :jeans), piece(2, :shirt), piece(3, :flats), piece(4, :tee),
+    piece(5, :tee),
+  ]
+  garments[5].details.color = :mustard
+  history = [wearing(1, [0, 1, 3, 4, 5])]
+
+  // A laundry day on the same day makes no difference.
+  today = wearing(2, [4], is_laundry_day: each(false, true))
+  expect pile_of(:darks, garments, history, today).map(it => it.id) == [0, 1]
+  expect pile_of(:lights, garments, history, today).map(it => it.id) == [5]
+}

@@ -1,0 +1,60 @@
+// What she can note about a day's washing, besides a laundry day.
+import ../clock
+import ../parts/pieces { PieceField }
+import ../parts/words
+import ../rules/garment { Garment }
+import ../rules/loads { Shade, pile_of }
+import ../rules/log { Entry, wears_since_wash }
+import ../store
+import ./picker { is_offered }
+
+fn offered_on(entry: Entry) -> List<Garment> {
+  store.wardrobe.garments.filter(garment => is_offered(garment, entry, []))
+}
+
+pub view Load(entry: Entry) {
+  var empty_pile: Shade? = none
+
+  fn add(shade: Shade) {
+    pile = pile_of(shade, offered_on(entry), store.wardrobe.log.before(entry.day), entry)
+    @empty_pile = if pile.is_empty() { shade } else { none }
+    if not pile.is_empty() { store.add_to_load(entry.day, pile.map(it => it.id)) }
+  }
+
+  <section class="load">
+    <div class="row">
+      <h2>
+        if entry.day == clock.today { "Today's load" } else { "This day's load" }
+      </h2>
+      for shade in Shade.all { <button on.click={add(shade)}>{shade.label}</button> }
+    </div>
+    <PieceField
+      label="Add to the load"
+      placeholder="Add a piece that you washed"
+      chosen={store.wardrobe.garments.filter(it => entry.load.has(it.id))}
+      offered={offered_on(entry)}
+      on.add={
+        @empty_pile = none
+        store.add_to_load(entry.day, [value])
+      }
+      on.remove={store.take_from_load(entry.day, value)}
+    >
+      view note(garment) { {state_of(garment, entry)} }
+    </PieceField>
+    <small class="muted" role="status">
+      if @empty_pile is some(shade) {
+        "There were no {shade.name} to add."
+      } else {
+        "A load is clean the next morning, even what you have on."
+      }
+    </small>
+  </section>
+}
+
+// How the piece stood that morning, which also tells apart two of the same name.
+fn state_of(garment: Garment, entry: Entry) -> Text {
+  if entry.worn.has(garment.id) { return "In the outfit" }
+  if not garment.is_laundered() { return "Skips the laundry" }
+  wears = wears_since_wash(store.wardrobe.log.before(entry.day), garment)
+  if wears == 0 { "Clean" } else { words.wears(wears) }
+}
