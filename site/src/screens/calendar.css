@@ -19,7 +19,7 @@
 .day.is-to-come { align-items: start; border-style: dashed; }
 a.day:hover { border-color: var(--input); }
 .day[aria-current] { border-color: var(--primary); box-shadow: 0 0 0 1px var(--primary); }
-.heading { display: flex; align-items: center; gap: 0.3rem; width: 100%; }
+.heading { display: flex; flex-wrap: wrap; align-items: center; gap: 0 0.3rem; width: 100%; }
 .heading time { flex: 1; }
 .heading :global(svg) { display: block; }
 .wash { color: light-dark(#2f6aa8, #8fbbea); }

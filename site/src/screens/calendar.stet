@@ -17,7 +17,7 @@ view Calendar(edit month: YearMonth? = none) at "/calendar" in Layout {
   live entries = store.wardrobe.log.entries.filter(entry => @first <= entry.day <= @last)
   live outfits = @entries.count(entry => entry.has_outfit())
   live pieces = Set.of(@entries.flat_map(entry => entry.worn)).size
-  live washes = @entries.count(entry => entry.is_laundry_day)
+  live washes = @entries.count(entry => entry.has_wash())
 
   <title>"Calendar · What I Actually Wear"</title>
   <header>
@@ -68,6 +68,15 @@ view DayCell(day: Day) {
         if @entry.is_laundry_day {
           <span class="wash" role="img" aria-label="Laundry day">
             <Icon name={icons.washing_machine}/>
+          </span>
+        }
+        if not @entry.load.is_empty() {
+          <span
+            class="wash"
+            role="img"
+            aria-label="A load of {@entry.load.size.with_noun("piece", "pieces")}"
+          >
+            <Icon name={icons.droplets}/>
           </span>
         }
         if @entry.has_outfit() {

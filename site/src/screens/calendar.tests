@@ -1,6 +1,6 @@
 import test_tabs { css }
-import ../rules/examples { day, wearing }
-import ../scenes { february, open_with }
+import ../rules/examples { day, wardrobe_of, wearing }
+import ../scenes { february, open_with, passes, put_in_load }
 
 with test_tabs
 
@@ -36,4 +36,18 @@ test "a month's figures include its first and last days, and no others" {
 
   expect open_with(wardrobe, "/calendar?month=2027-02")
     .is_visible("9 days logged · 8 pieces worn · 1 wash")
+}
+
+test "a load is marked, and its day is one wash even if it's a laundry day too" {
+  tab = open_with(wardrobe_of([:shirt, :jeans]), "/?date=2027-02-20")
+  put_in_load(tab, "Shirt")
+  for marks in 1..=2 {
+    tab.visit("/calendar?month=2027-02")
+    expect tab.is_visible("0 days logged · 0 pieces worn · 1 wash")
+    expect tab.texts(css(".day:has(.wash)")) == ["20"] and tab.count(css(".wash")) == marks
+    expect tab.count(css(`.wash[aria-label="A load of 1 piece"]`)) == 1
+    expect [0, 1].map(id => passes(tab, id)) == ["0", "0"]
+    tab.visit("/?date=2027-02-20")
+    tab.click("Laundry day")
+  }
 }
