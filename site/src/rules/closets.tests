@@ -24,7 +24,7 @@ pub type Snag =
   | removed(Day)
   | away(Day, back: Day)
 
-pub data Item { sort: Sort, limit: Int?, snag: Snag? }
+pub data Item { sort: Sort, limit: Int?, snag: Snag?, stains: List<Day> = [] }
 
 // An item's id is its place, and the log ends today at the latest.
 pub data Closet { items: List<Item>, log: List<Entry>, today: Day, is_south: Bool }
@@ -68,6 +68,12 @@ fn Closet.add_notes(edit self, edit rng: random.Rng) {
     if rng.chance(0.3) {
       @log[at].load = rng.sample(@ids(), 1 + rng.below(4)).filter(id => @owns(id, @log[at].day))
     }
+  }
+
+  for _ in 0..rng.below(5) {
+    id = rng.below(@items.size)
+    when: Day = @today - rng.below(if rng.chance(0.3) { 2 } else { 20 })
+    if @owns(id, when) { @items[id].stains.push(when) }
   }
 }
 
@@ -119,6 +125,10 @@ pub fn Closet.wardrobe(self) -> Wardrobe {
     }
 
     id = wardrobe.add(details)
+    for stain in item.stains {
+      wardrobe.mark_stain(id, stain) catch _ { panic("she owned it then") }
+    }
+
     if item.snag is some(:removed(left)) { wardrobe.remove(id, left) }
     if item.snag is some(:away(left, back)) {
       wardrobe.remove(id, left)
@@ -144,16 +154,31 @@ pub fn Closet.owns(self, id: Id, when: Day) -> Bool {
   }
 }
 
-// Whether an item is hers, clean and right on the morning of `morning`, if `log` is how she lives.
-// With `is_night`, that day's washing has been done.
-pub fn Closet.can_wear(self, id: Id, morning: Entry, log: [Entry], is_night: Bool = false) -> Bool {
+// Whether an item is clean on `when`, if `log` is how she lives. With `is_night`, that day's
+// washing has been done.
+pub fn Closet.is_clean(self, id: Id, when: Day, log: [Entry], is_night: Bool = false) -> Bool {
   item = @items[id]
-  var wears = 0
-  for entry in log.filter(it => it.day < morning.day or (is_night and it.day == morning.day)) {
-    if entry.worn.has(id) { wears += 1 } else if entry.is_laundry_day { wears = 0 }
-    if entry.load.has(id) { wears = 0 }
+  var wears = 0, is_stained = false, next = 0
+  for today in min(log.first()?.day else when, @today - 20)..=when {
+    if item.stains.has(today) { is_stained = true }
+    if today == when and not is_night { break }
+    entry = log.get(next) else continue
+    if entry.day != today { continue }
+    next += 1
+
+    if entry.worn.has(id) { wears += 1 }
+    if entry.load.has(id)
+        or (entry.is_laundry_day and item.limit is not none and not entry.worn.has(id)) {
+      (wears, is_stained) = (0, false)
+    }
   }
 
+  not is_stained and not (item.limit is some(limit) and wears >= limit)
+}
+
+// Whether an item is hers and right for the morning, clean or not.
+pub fn Closet.is_right(self, id: Id, morning: Entry) -> Bool {
+  item = @items[id]
   month = time.Date.from_day_number(morning.day).month
   is_winter = if @is_south { month is 6 | 7 | 8 } else { month is 12 | 1 | 2 }
   is_right = match item.snag {
@@ -164,7 +189,11 @@ pub fn Closet.can_wear(self, id: Id, morning: Entry, log: [Entry], is_night: Boo
     else => true
   }
 
-  @owns(id, morning.day) and is_right and not (item.limit is some(limit) and wears >= limit)
+  @owns(id, morning.day) and is_right
+}
+
+pub fn Closet.can_wear(self, id: Id, morning: Entry, log: [Entry], is_night: Bool = false) -> Bool {
+  @is_right(id, morning) and @is_clean(id, morning.day, log, is_night: is_night)
 }
 
 // Its passes, those since it was last worn, and when that was, by the morning of `until`.

@@ -3,7 +3,7 @@ import ./days { Day, Season }
 import ./garment { Garment }
 import ./kinds { Layer, Weather }
 import ./log { Entry }
-import ./outfits { complete, covers_every_layer, is_ready, missing_layers, rail }
+import ./outfits { complete, covers_every_layer, is_ready, missing_layers, rail, rail_if_clean }
 import ./thrift { Thrift, kept_back, thrifty_ways }
 import ./wardrobe { Wardrobe }
 
@@ -135,7 +135,7 @@ fn forecast_by(rules: [Thrift], wardrobe: Wardrobe, today: Day, weather: Weather
   claim if result.shortage is some(shortage) {
     workday = Entry { ..wardrobe.entry_on(shortage.day), weather }
     shortage.is_urgent
-      == ((shortage.day - today <= 2 and can_dress(workday, [], wardrobe))
+      == ((shortage.day - today <= 2 and owns_an_outfit(workday, wardrobe))
         or (shortage.missing_even_if_washed.is_empty() and shortage.wash_by - today <= 1))
   }
 
@@ -154,7 +154,7 @@ fn forecast_by(rules: [Thrift], wardrobe: Wardrobe, today: Day, weather: Weather
 
   // Nor is she alarmed when she'd lack a layer even with everything clean.
   claim if result.shortage is some(shortage) and shortage.is_urgent {
-    can_dress(Entry { ..wardrobe.entry_on(shortage.day), weather }, [], wardrobe)
+    owns_an_outfit(Entry { ..wardrobe.entry_on(shortage.day), weather }, wardrobe)
   }
 
   var history = wardrobe.log.before(today).list(), plan = List<PlannedDay>()
@@ -279,13 +279,14 @@ fn shortage_on(workday: Entry, history: [Entry], wardrobe: Wardrobe, today: Day)
   }
 
   // It's only urgent if she owns an outfit for that day, and then once either day is close.
-  claim if result.is_urgent { can_dress(workday, [], wardrobe) }
+  claim if result.is_urgent { owns_an_outfit(workday, wardrobe) }
   claim result.is_urgent
-    == ((workday.day <= today + 2 and can_dress(workday, [], wardrobe))
+    == ((workday.day <= today + 2 and owns_an_outfit(workday, wardrobe))
       or (result.is_cured_by_laundry() and result.wash_by <= today + 1))
 
   missing = missing_on(workday, history, wardrobe)
-  is_near = workday.day <= today + 2 and missing_on(workday, [], wardrobe).is_empty()
+  if_clean = rail_if_clean(wardrobe.garments, workday, wardrobe.settings)
+  is_near = workday.day <= today + 2 and missing_layers(if_clean, workday.weather).is_empty()
   if workday.day == today {
     // No wash is in time, so this asks whether tonight's would leave her an outfit for such a day.
     laundry_day = Entry { ..workday, is_laundry_day: true }
@@ -313,6 +314,10 @@ fn shortage_on(workday: Entry, history: [Entry], wardrobe: Wardrobe, today: Day)
 
 spec fn can_dress(workday: Entry, history: [Entry], wardrobe: Wardrobe) -> Bool {
   covers_every_layer(rail(wardrobe.garments, history, workday, wardrobe.settings), workday.weather)
+}
+
+spec fn owns_an_outfit(workday: Entry, wardrobe: Wardrobe) -> Bool {
+  covers_every_layer(rail_if_clean(wardrobe.garments, workday, wardrobe.settings), workday.weather)
 }
 
 fn missing_on(workday: Entry, history: [Entry], wardrobe: Wardrobe) -> List<Layer> {

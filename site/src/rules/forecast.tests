@@ -243,9 +243,11 @@ test "with clothes that are gone, unsuitable or going out of season, the forecas
   (some(shortage), some(morning)) = (found.shortage, runs_out) else return
   expect names(shortage.missing) == closet.lacks(closet.wearable(morning, log), weather)
 
-  lacking_if_clean = closet.lacks(closet.wearable(morning, []), weather)
+  lacking_if_clean = closet.lacks(closet.ids().filter(id => closet.is_right(id, morning)), weather)
   if shortage.day == closet.today {
-    expect names(shortage.missing_even_if_washed) == lacking_if_clean
+    laundry_day = Entry { ..morning, is_laundry_day: true }
+    washed = closet.wearable(morning, log + [laundry_day], is_night: true)
+    expect names(shortage.missing_even_if_washed) == closet.lacks(washed, weather)
     expect shortage.is_urgent == lacking_if_clean.is_empty()
     tonight = closet.wearable(morning, log + [morning], is_night: true)
     expect shortage.is_cured_tonight == closet.lacks(tonight, weather).is_empty()

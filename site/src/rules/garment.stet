@@ -59,6 +59,7 @@ pub data Garment {
   details: Details,
   removed_on: Day? = none,
   absences: List<Absence> = [],
+  stains: List<Day> = [],  // The days that she marked, whether or not they've since washed out.
 }
 
 pub fn Garment.shelf(self) -> Shelf { @details.kind.shelf }
@@ -115,6 +116,11 @@ pub fn Garment.is_laundered(self) -> Bool { @details.wears_per_wash is not none 
 // `wears` counts the wears since its last wash.
 pub fn Garment.is_dirty_after(self, wears: Int) -> Bool {
   @details.wears_per_wash is some(limit) and wears >= limit
+}
+
+// Whether it has a stain on `day` that came after its last wash.
+pub fn Garment.is_stained_since(self, last_wash: Day?, day: Day) -> Bool {
+  @stains.any(stain => stain <= day and not (last_wash is some(washed) and stain <= washed))
 }
 
 // This is none if the price isn't known, or if the garment hasn't been worn.

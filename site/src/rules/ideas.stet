@@ -23,7 +23,7 @@ pub fn rail_on(wardrobe: Wardrobe, day: Day) -> List<Garment> {
   rail(wardrobe.garments, wardrobe.log.before(day), wardrobe.entry_on(day), wardrobe.settings)
 }
 
-// Up to three outfits for the day's weather and occasion. They go by the earlier days alone, so
+// Up to three outfits for the day's weather and occasion. They don't go by its own outfit, so
 // they hold still while she taps.
 pub fn ideas(wardrobe: Wardrobe, day: Day) -> List<Idea> {
   spec entry = wardrobe.entry_on(day)

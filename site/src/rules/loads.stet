@@ -1,7 +1,7 @@
 // Sorting the washing into lights and darks.
 import ./fabric { Color }
 import ./garment { Garment }
-import ./log { Entry, wears_since_wash }
+import ./log { Entry, is_stained, wears_since_wash }
 
 pub table Shade | label: Str {
   lights        | "Lights"
@@ -21,12 +21,14 @@ pub fn pile_of(shade: Shade, garments: [Garment], history: [Entry], entry: Entry
   claim every garment in garments {
     result.has(garment)
       == (shade_of(garment.details.color) == shade
-        and wears_since_wash(history, garment) > 0
+        and (wears_since_wash(history, garment) > 0 or is_stained(history, garment, entry.day))
         and not entry.worn.has(garment.id)
         and garment.details.wears_per_wash is not none)
   }
 
   garments
-    .filter(it => shade_of(it.details.color) == shade and it.is_laundered())
-    .filter(it => not entry.worn.has(it.id) and wears_since_wash(history, it) > 0)
+    .filter(
+      it => shade_of(it.details.color) == shade and it.is_laundered() and not entry.worn.has(it.id)
+    )
+    .filter(it => wears_since_wash(history, it) > 0 or is_stained(history, it, entry.day))
 }

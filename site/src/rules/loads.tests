@@ -13,3 +13,9 @@ test "a pile has the worn pieces of its shade, less what she has on or never was
   expect pile_of(:darks, garments, history, today).map(it => it.id) == [0, 1]
   expect pile_of(:lights, garments, history, today).map(it => it.id) == [5]
 }
+
+test "a pile has a stained piece that's never been worn, unless it skips the laundry" {
+  garments = [piece(0, :shirt), piece(1, :flats)].map(it => Garment { ..it, stains: [2] })
+  expect pile_of(:darks, garments, [], wearing(1, [])).is_empty()
+  expect pile_of(:darks, garments, [], wearing(2, [])).map(it => it.id) == [0]
+}

@@ -88,11 +88,38 @@ pub fn Log.put(edit self, take entry: Entry) {
 
 // How often a garment has been worn since it was last washed, on the morning after `history`.
 pub fn wears_since_wash(history: [Entry], garment: Garment) -> Int {
-  last_wash = history.find_last_where(entry => entry.washes(garment)) else -1
-  history[last_wash + 1..].count(entry => entry.worn.has(garment.id))
+  washed_at = history.find_last_where(entry => entry.washes(garment)) else -1
+  history[washed_at + 1..].count(entry => entry.worn.has(garment.id))
 }
 
-pub fn is_dirty(history: [Entry], garment: Garment) -> Bool {
+pub fn last_wash(history: [Entry], garment: Garment) -> Day? {
+  history.last_where(entry => entry.washes(garment))?.day
+}
+
+// Whether it's dirty on `day`. `history` ends the night before, or with that day for how it will be
+// once the washing is done.
+pub fn is_dirty(history: [Entry], garment: Garment, day: Day) -> Bool {
+  is_worn_out(history, garment) or is_stained(history, garment, day)
+}
+
+pub fn is_stained(history: [Entry], garment: Garment, day: Day) -> Bool {
+  // A stain is there from its own day until a wash takes the garment, that day or later.
+  spec has_one_left = any stain in garment.stains {
+    stain <= day
+      and every entry in history { entry.day < stain or not is_washed_on(entry, garment) }
+  }
+
+  claim if has_one_left { result }
+  claim if result and is_in_order(history) { has_one_left }
+
+  not garment.stains.is_empty() and garment.is_stained_since(last_wash(history, garment), day)
+}
+
+spec fn is_in_order(history: [Entry]) -> Bool {
+  every later in 1..history.size { history[later - 1].day < history[later].day }
+}
+
+fn is_worn_out(history: [Entry], garment: Garment) -> Bool {
   // A garment that's worn up to its limit stays dirty until a wash takes it.
   claim every from in 0..history.size {
     if every i in from..history.size { not is_washed_on(history[i], garment) }
@@ -101,7 +128,8 @@ pub fn is_dirty(history: [Entry], garment: Garment) -> Bool {
     }
   }
 
-  // It's only dirty once it's had all its wears, and a wash gives them all back, even that day's.
+  // It's only worn out once it's had all its wears, and a wash gives them all back, even that
+  // day's.
   claim if result { has_had_all_its_wears(history, garment) }
 
   claim every at, entry in history {

@@ -1,4 +1,5 @@
 import ./examples { piece, wearing }
+import ./kinds { Kind }
 
 test "days that are written in any order are kept in order, once each" {
   var log = Log()
@@ -14,9 +15,9 @@ test "days that are written in any order are kept in order, once each" {
 test "a laundry day washes everything but what she has on" {
   (monday_shirt, tuesday_shirt) = (piece(0, :shirt), piece(1, :shirt))
   history = [wearing(1, [0]), wearing(2, [1], is_laundry_day: true)]
-  expect is_dirty(history[..1], monday_shirt)
-  expect not is_dirty(history, monday_shirt)
-  expect is_dirty(history, tuesday_shirt)
+  expect is_dirty(history[..1], monday_shirt, 2)
+  expect not is_dirty(history, monday_shirt, 3)
+  expect is_dirty(history, tuesday_shirt, 3)
 }
 
 test "a wash starts the count again for a piece that was only partly worn" {
@@ -34,5 +35,19 @@ test "a load washes just its pieces, even one that she has on" {
   (worn, basket, left_out) = (piece(0, :jeans), piece(1, :shirt), piece(2, :shirt))
   history = [wearing(1, [0, 1, 2]), Entry { ..wearing(2, [0]), load: [0, 1] }]
   expect wears_since_wash(history, worn) == 0
-  expect not is_dirty(history, basket) and is_dirty(history, left_out)
+  expect not is_dirty(history, basket, 3) and is_dirty(history, left_out, 3)
+}
+
+test "a stain is there from its own day until the first wash that takes the piece" {
+  (kind, day_2, dirty_days): (Kind, Entry, List<Int>) = each(
+    (:jeans, wearing(2, []), [2, 3]),
+    (:jeans, wearing(2, [], is_laundry_day: true), [2]),
+    (:jeans, wearing(2, [0], is_laundry_day: true), [2, 3]),
+    (:jeans, Entry { ..wearing(2, [0]), load: [0] }, [2]),
+    (:flats, wearing(2, [], is_laundry_day: true), [2, 3, 4]),
+    (:flats, Entry { ..wearing(2, []), load: [0] }, [2]),
+  )
+  garment = Garment { ..piece(0, kind), stains: [2] }
+  history = [Entry { ..wearing(1, []), load: [0] }, day_2, wearing(3, [], is_laundry_day: true)]
+  expect [1, 2, 3, 4].filter(day => is_dirty(history[..day - 1], garment, day)) == dirty_days
 }

@@ -24,8 +24,12 @@ pub spec fn covers_every_layer(pieces: [Garment], weather: Weather) -> Bool {
 
 // Whether the garment is hers, clean and suitable on the morning of `entry`, after `history`.
 pub spec fn is_ready(garment: Garment, history: [Entry], entry: Entry, settings: Settings) -> Bool {
-  not is_dirty(history, garment)
-    and garment.is_owned(entry.day)
+  not is_dirty(history, garment, entry.day) and is_right(garment, entry, settings)
+}
+
+// Whether it would be ready if it were clean.
+pub spec fn is_right(garment: Garment, entry: Entry, settings: Settings) -> Bool {
+  garment.is_owned(entry.day)
     and garment.details.seasons.has(settings.season(entry.day))
     and garment.details.weathers.has(entry.weather)
     and garment.details.occasions.has(entry.occasion)
@@ -47,7 +51,22 @@ pub fn rail(
   }
 
   garments.filter(
-    garment => obstacle(garment, entry, settings, not is_dirty(history, garment)) is none
+    garment => obstacle(garment, entry, settings, not is_dirty(history, garment, entry.day)) is none
+  )
+}
+
+// The garments that would be ready if everything were clean.
+pub fn rail_if_clean(garments: [Garment], entry: Entry, settings: Settings) -> List<Garment> {
+  claim every garment in result { garments.has(garment) and is_right(garment, entry, settings) }
+  claim every garment in garments {
+    if is_right(garment, entry, settings) { result.has(garment) }
+  }
+
+  season = settings.season(entry.day)
+  garments.filter(
+    it => it.is_owned(entry.day)
+      and it.is_in_season(season)
+      and it.suits(entry.weather, entry.occasion)
   )
 }
 

@@ -1,7 +1,7 @@
 // What became of a garment on each day of the log, and how often it was worn or passed over.
 import ./days { Day }
 import ./garment { Garment, Money }
-import ./log { Entry, is_dirty, wears_since_wash }
+import ./log { Entry, is_dirty, last_wash, wears_since_wash }
 import ./wardrobe { Settings, Wardrobe }
 
 pub table Fate  | label: Str {
@@ -42,7 +42,7 @@ spec fn was_passed_over(wardrobe: Wardrobe, garment: Garment, at: Int) -> Bool {
     and garment.details.seasons.has(wardrobe.settings.season(entry.day))
     and garment.details.weathers.has(entry.weather)
     and garment.details.occasions.has(entry.occasion)
-    and not is_dirty(wardrobe.log.entries[..at], garment)
+    and not is_dirty(wardrobe.log.entries[..at], garment, entry.day)
 }
 
 // There's a fate for each entry in the log.
@@ -62,21 +62,23 @@ pub fn fates(wardrobe: Wardrobe, garment: Garment) -> List<Fate> {
       :no_outfit => entry.worn.is_empty()
       :not_owned => not garment.is_owned(entry.day) or garment.came_on(entry.day)
       :out_of_season => not garment.details.seasons.has(wardrobe.settings.season(entry.day))
-      :dirty => is_dirty(wardrobe.log.entries[..i], garment)
+      :dirty => is_dirty(wardrobe.log.entries[..i], garment, entry.day)
       :unsuited => not (garment.details.weathers.has(entry.weather)
         and garment.details.occasions.has(entry.occasion))
       :worn | :passed_over => true
     }
   }
 
-  var found = List<Fate>(), wears = 0
+  var found = List<Fate>(), wears = 0, washed: Day? = none
   for at, entry in wardrobe.log.entries {
     // A running count saves looking back through the log on every day.
     invariant wears == wears_since_wash(wardrobe.log.entries[..at], garment)
+    invariant washed == last_wash(wardrobe.log.entries[..at], garment)
 
-    found.push(fate(garment, entry, wardrobe.settings, not garment.is_dirty_after(wears)))
+    is_clean = not garment.is_dirty_after(wears) and not garment.is_stained_since(washed, entry.day)
+    found.push(fate(garment, entry, wardrobe.settings, is_clean))
     if entry.worn.has(garment.id) { wears += 1 }
-    if entry.washes(garment) { wears = 0 }
+    if entry.washes(garment) { (wears, washed) = (0, entry.day) }
   }
 
   found
@@ -208,6 +210,20 @@ pub proof fn no_unfair_blame(wardrobe: Wardrobe, garment: Garment, at: Size) {
         and every i in from + 1..at {
           not entries[i].is_laundry_day or entries[i].worn.has(garment.id)
         } {
+      not is_blamed
+    }
+  }
+
+  // It was stained by then, and has been in no load since. Nor has a laundry day taken it, since
+  // she's had it on for each, or it skips the laundry.
+  claim every stain in garment.stains {
+    if stain <= entries[at].day and every entry in entries[..at] {
+      entry.day < stain
+        or (not entry.load.has(garment.id)
+          and (not entry.is_laundry_day
+            or entry.worn.has(garment.id)
+            or garment.details.wears_per_wash is none))
+    } {
       not is_blamed
     }
   }

@@ -138,6 +138,9 @@ pub fn Wardrobe.remove(edit self, id: Id, today: Day) {
   claim every i, was in old @garments { @garments[i].details == was.details }
   claim every i, was in old @garments { i == id or @garments[i] == was }
 
+  // Its notes are left alone.
+  claim @garments[id] == Garment { ..old @garments[id], removed_on: @garments[id].removed_on }
+
   // It was hers on just the same earlier days, so its history stands too.
   claim every day: Day {
     day >= today or @garments[id].is_owned(day) == old @garments[id].is_owned(day)
@@ -152,6 +155,8 @@ pub fn Wardrobe.bring_back(edit self, id: Id, today: Day) {
   claim identical(@log, old @log)
   claim every i, was in old @garments { @garments[i].details == was.details }
   claim every i, was in old @garments { i == id or @garments[i] == was }
+  claim @garments[id]
+    == Garment { ..old @garments[id], removed_on: none, absences: @garments[id].absences }
   claim every day: Day {
     day >= today or @garments[id].is_owned(day) == old @garments[id].is_owned(day)
   }
@@ -204,6 +209,41 @@ pub fn a_removal_locks_no_outfit(
   if back is some(day) { wardrobe.bring_back(id, day) }
   wardrobe.record(entry) catch _ { return false }
   true
+}
+
+// Marks the garment as stained on a day when she could log it.
+pub fn Wardrobe.mark_stain(edit self, id: Id, day: Day) {
+  claim succeeds == old @can_log(id, day)
+  claim if fails {
+    identical(self, old self)
+  } else {
+    every other: Day {
+      @garments[id].stains.has(other) == (other == day or old @garments[id].stains.has(other))
+    }
+  }
+
+  claim every i, was in old @garments {
+    @garments[i] == if i == id { Garment { ..was, stains: @garments[id].stains } } else { was }
+  }
+
+  if not @can_log(id, day) { fail NotOwned { id } }
+  @garments[id].stains.push_unique(day)
+}
+
+// A mark can be taken back even if the garment's dates have since changed.
+pub fn Wardrobe.unmark_stain(edit self, id: Id, day: Day) {
+  claim fails == not (0 <= id < @garments.size)
+  claim every i, was in old @garments {
+    @garments[i]
+      == if i == id {
+        Garment { ..was, stains: was.stains.filter(it => it != day) }
+      } else {
+        was
+      }
+  }
+
+  if @garments.get(id) is none { fail NotOwned { id } }
+  @garments[id].stains.retain(it => it != day)
 }
 
 // A copy whose log stops on the morning of `day`.

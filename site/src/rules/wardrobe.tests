@@ -85,3 +85,14 @@ test "a load takes any piece that could be logged that day, and keeps one that's
   wardrobe.record(Entry { ..wardrobe.entry_on(5), weather: :cold })
   expect wardrobe.record(Entry { ..wardrobe.entry_on(5), worn: [1] }) fails NotOwned { id: 1 }
 }
+
+test "a stain can be marked on any day when the piece could be logged, and always taken back" {
+  var wardrobe = wardrobe_of([:shirt])
+  wardrobe.remove(0, 5)
+  for marked in [5, 3, 5] { wardrobe.mark_stain(0, marked) }
+  expect wardrobe.mark_stain(0, 6) fails NotOwned { id: 0 }
+  expect wardrobe.mark_stain(1, 5) fails NotOwned { id: 1 }
+  wardrobe.describe(0, Details { ..anytime(:shirt), owned_since: 4 })
+  wardrobe.unmark_stain(0, 3)
+  expect wardrobe.garments[0].stains == [5] and wardrobe.log.entries.is_empty()
+}

@@ -66,7 +66,7 @@ view DayLabel(day: Day) {
 // The basket as it will be tonight, so it has what she's wearing and lacks what's in today's wash.
 view Basket() {
   live history = store.wardrobe.log.before(clock.today + 1)
-  live dirty = store.wardrobe.kept().filter(garment => is_dirty(@history, garment))
+  live dirty = store.wardrobe.kept().filter(garment => is_dirty(@history, garment, clock.today))
   live last_wash = @history.last_where(entry => entry.is_laundry_day)?.day
   live is_washed_today = @last_wash == clock.today
   live entry = store.wardrobe.entry_on(clock.today)

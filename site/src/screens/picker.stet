@@ -24,7 +24,7 @@ fn offers_for(entry: Entry, worn_at_first: [Id]) -> List<Offer> {
     .filter(garment => is_offered(garment, entry, worn_at_first))
     .map(garment => Offer {
       garment,
-      obstacle: obstacle(garment, entry, store.wardrobe.settings, not is_dirty(history, garment)),
+      obstacle: obstacle(garment, entry, store.wardrobe.settings, not is_dirty(history, garment, entry.day)),
     })
     .sorted_by(offer => offer.obstacle is not none)
 }
