@@ -70,6 +70,21 @@ pub fn dresses(names_and_seasons: [(Str, List<Season>)]) -> Wardrobe {
   wardrobe
 }
 
+// The flats have the id 0, and the dress, which takes ten wears per wash, has 1. She wore them on
+// these dates in February.
+pub fn one_dress(dates: [Int], laundry_on: Int? = none) -> Wardrobe {
+  var wardrobe = Wardrobe()
+  _ = wardrobe.add(anytime(:flats))
+  _ = wardrobe.add(Details { ..anytime(:dress), wears_per_wash: 10 })
+  for date in dates {
+    wardrobe.record(wearing(day("2027-02-{date}"), [0, 1], is_laundry_day: laundry_on == date)) catch _ {
+      panic("she owns them both")
+    }
+  }
+
+  wardrobe
+}
+
 // For a test that starts at nine on another morning.
 pub fn clock_on(date: Str) -> FakeClock { FakeClock { ms: (day(date) * 24 + 9) * 3_600_000 } }
 
@@ -110,6 +125,12 @@ fn chips(tab: BrowserTab, within: Str) -> List<Text> {
 }
 
 pub fn put_in_load(tab: BrowserTab, name: Str) { pick(tab, "Add to the load", name) }
+
+pub fn stains(tab: BrowserTab) -> List<Text> { chips(tab, ".stains") }
+
+pub fn mark_stained(tab: BrowserTab, name: Str) { pick(tab, "Mark as stained", name) }
+
+pub fn unready(tab: BrowserTab) -> List<Text> { tab.texts(css(".tile.is-unready")) }
 
 fn pick(tab: BrowserTab, field: Str, name: Str) {
   tab.click(field)

@@ -15,9 +15,7 @@ pub view PieceField(
   on.remove: Id,
 ) {
   var typed = ""
-  live found = offered
-    .filter(it => text_search.contains(it.details.name, @typed))
-    .sorted_by(it => Int(it.shelf()))
+  live found = offered.filter(it => text_search.contains(it.details.name, @typed))
 
   fn choose(options: List<Option>) {
     added = offered.filter(it => has(options, it) and not chosen.has(it))

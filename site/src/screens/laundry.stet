@@ -10,7 +10,7 @@ import ../parts/words
 import ../rules/days { Day, date_of }
 import ../rules/forecast { Forecast, forecast }
 import ../rules/kinds { Weather }
-import ../rules/log { is_dirty, wears_since_wash }
+import ../rules/log { is_dirty, is_stained, wears_since_wash }
 import ../store
 import ./layout { Layout }
 import ./washing { Load }
@@ -100,7 +100,13 @@ view Basket() {
       for garment in @dirty {
         <li>
           <GarmentLink garment={garment}>
-            <small>{words.wears(wears_since_wash(@history, garment))}</small>
+            <small>
+              if is_stained(@history, garment, clock.today) {
+                "Stained"
+              } else {
+                {words.wears(wears_since_wash(@history, garment))}
+              }
+            </small>
           </GarmentLink>
         </li>
       }

@@ -4,7 +4,7 @@ import ../rules/examples { anytime, day, wardrobe_of, wearing }
 import ../rules/garment { Details }
 import ../rules/log { Entry }
 import ../rules/wardrobe { Settings, Wardrobe }
-import ../scenes { basket, clock_on, dresses, february, news, one_bottom, open_with, two_bottoms }
+import ../scenes { basket, clock_on, dresses, february, news, one_bottom, open_with, two_bottoms, unready }
 
 with test_tabs
 
@@ -82,8 +82,6 @@ fn after_wearing(bottoms: [Str], laundry_on: [Int]) -> BrowserTab {
 
   tab
 }
-
-fn unready(tab: BrowserTab) -> List<Text> { tab.texts(css(".tile.is-unready")) }
 
 test "trousers that have their last wear on a laundry day are dirty that night" {
   tab = after_wearing([trousers, trousers, trousers], [3])

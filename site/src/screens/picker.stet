@@ -4,12 +4,12 @@ import ../clock
 import ../parts/drawing { Drawing }
 import ../rules/garment { Garment, Id }
 import ../rules/kinds { Shelf }
-import ../rules/log { Entry, is_dirty }
+import ../rules/log { Entry, is_dirty, is_stained }
 import ../rules/usage { Fate, obstacle }
 import ../store
 import ./editor
 
-data Offer { garment: Garment, obstacle: Fate? }
+data Offer { garment: Garment, obstacle: Fate?, is_stained: Bool }
 
 // A piece that she removed today is put away at once, unless she'd logged it.
 pub fn is_offered(garment: Garment, entry: Entry, worn_at_first: [Id]) -> Bool {
@@ -25,15 +25,17 @@ fn offers_for(entry: Entry, worn_at_first: [Id]) -> List<Offer> {
     .map(garment => Offer {
       garment,
       obstacle: obstacle(garment, entry, store.wardrobe.settings, not is_dirty(history, garment, entry.day)),
+      is_stained: is_stained(history, garment, entry.day),
     })
     .sorted_by(offer => offer.obstacle is not none)
 }
 
-table note_for(obstacle: Fate) -> Str {
-  :dirty         => "In the laundry"
-  :out_of_season => "Out of season"
-  :not_owned     => "Removed"
-  _              => "Not for this day"
+table note_for(obstacle: Fate, is_stained: Bool) -> Str {
+  :not_owned     | _ => "Removed"
+  _ | true => "Stained"
+  :dirty         | _ => "In the laundry"
+  :out_of_season | _ => "Out of season"
+  _              | _ => "Not for this day"
 }
 
 pub view Picker(entry: Entry) {
@@ -78,7 +80,7 @@ view Tile(offer: Offer, entry: Entry) {
     if @is_worn { <span class="tick"><Icon name={icons.check}/></span> }
     <span>{offer.garment.details.name}</span>
     <small id="note-{offer.garment.id}">
-      if offer.obstacle is some(obstacle) { {note_for(obstacle)} }
+      if offer.obstacle is some(obstacle) { {note_for(obstacle, offer.is_stained)} }
     </small>
   </button>
 }

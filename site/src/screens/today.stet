@@ -19,7 +19,7 @@ import ../store
 import ./layout { Layout }
 import ./picker { Picker }
 import ./suggestions { Suggestions }
-import ./washing { Load }
+import ./washing { Load, Stains }
 
 view Today(date: time.Date? = none) at "/" in Layout {
   live day: Day = min(date?.day_number() else clock.today, clock.today)
@@ -68,7 +68,10 @@ view Today(date: time.Date? = none) at "/" in Layout {
       </div>
       if @day == clock.today { <Suggestions entry={@entry} on.wear={wear(value)}/> }
       <Picker key={@day} entry={@entry}/>
-      <Load key={@day} entry={@entry}/>
+      <div class="columns" key={@day}>
+        <Load entry={@entry}/>
+        <Stains entry={@entry}/>
+      </div>
     </div>
     <Mirror entry={@entry} can_undo={@can_undo} on.clear={wear([])} on.undo={undo()}/>
   </div>

@@ -1,15 +1,17 @@
-// What she can note about a day's washing, besides a laundry day.
+// A day's load, and its stains.
 import ../clock
 import ../parts/pieces { PieceField }
 import ../parts/words
 import ../rules/garment { Garment }
 import ../rules/loads { Shade, pile_of }
-import ../rules/log { Entry, wears_since_wash }
+import ../rules/log { Entry, is_stained, wears_since_wash }
 import ../store
 import ./picker { is_offered }
 
 fn offered_on(entry: Entry) -> List<Garment> {
-  store.wardrobe.garments.filter(garment => is_offered(garment, entry, []))
+  store.wardrobe.garments
+    .filter(garment => is_offered(garment, entry, []))
+    .sorted_by(it => Int(it.shelf()))
 }
 
 pub view Load(entry: Entry) {
@@ -51,10 +53,37 @@ pub view Load(entry: Entry) {
   </section>
 }
 
+pub view Stains(entry: Entry) {
+  <section class="stains">
+    <div class="row">
+      <h2>
+        if entry.day == clock.today { "Today's stains" } else { "This day's stains" }
+      </h2>
+    </div>
+    <PieceField
+      label="Mark as stained"
+      placeholder="Mark a piece as stained"
+      chosen={store.wardrobe.garments.filter(it => it.stains.has(entry.day))}
+      offered={offered_on(entry).sorted_by(it => not entry.worn.has(it.id))}
+      on.add={store.set_stain(entry.day, value, true)}
+      on.remove={store.set_stain(entry.day, value, false)}
+    >
+      view note(garment) { {state_of(garment, entry)} }
+    </PieceField>
+    <small class="muted">"A stained piece is dirty until a wash takes it."</small>
+  </section>
+}
+
 // How the piece stood that morning, which also tells apart two of the same name.
 fn state_of(garment: Garment, entry: Entry) -> Text {
+  history = store.wardrobe.log.before(entry.day)
+  if is_stained(history, garment, entry.day)
+      and garment.stains.filter(it => it <= entry.day).max() is some(marked) {
+    return "Stained {words.short_date(marked)}"
+  }
+
   if entry.worn.has(garment.id) { return "In the outfit" }
   if not garment.is_laundered() { return "Skips the laundry" }
-  wears = wears_since_wash(store.wardrobe.log.before(entry.day), garment)
+  wears = wears_since_wash(history, garment)
   if wears == 0 { "Clean" } else { words.wears(wears) }
 }

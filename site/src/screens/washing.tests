@@ -3,7 +3,8 @@ import ../rules/examples { anytime, day, wardrobe_of, wearing }
 import ../rules/garment { Details }
 import ../rules/wardrobe { Wardrobe }
 import ../scenes {
-  basket, clock_on, february, load, news, open_with, passes, put_in_load, saved, suggested,
+  basket, clock_on, february, load, mark_stained, news, one_dress, open_with, passes, put_in_load,
+  saved, stains, suggested, unready,
 }
 
 with test_tabs
@@ -97,4 +98,92 @@ test "a load can be made and corrected by keyboard" {
   expect load(tab) == ["White shirt", "Black jeans"]
   tab.press("backspace")
   expect load(tab) == ["White shirt"]
+}
+
+test "a stained blouse isn't passed over until a laundry day takes it" {
+  set_time_limit(120s)
+  var wardrobe = one_dress([22, 23, 24, 25, 26], laundry_on: 25)
+  blouse = wardrobe.add(Details { ..anytime(:blouse), wears_per_wash: 3 })
+  tab = open_with(wardrobe, "/?date=2027-02-23")
+  mark_stained(tab, "Blouse")
+  expect unready(tab) == ["Blouse Stained"]
+  tab.visit("/wardrobe/{blouse}")
+  expect tab.texts(css(".key li"))[..3] == ["Worn 0", "Passed over 2", "In the laundry 3"]
+  tab.click("Insights")
+  expect tab.texts(css("#overlooked .name")).is_empty()
+
+  tab.visit("/?date=2027-02-23")
+  tab.click("Remove: Blouse")
+  expect saved(tab) == wardrobe and passes(tab, blouse) == "5"
+  tab.click("Insights")
+  expect tab.texts(css("#overlooked .name")) == ["Blouse"]
+
+  // She has it on for the laundry day, so the stain stays.
+  tab.visit("/?date=2027-02-23")
+  mark_stained(tab, "Blouse")
+  tab.visit("/?date=2027-02-25")
+  tab.click("Blouse")
+  expect passes(tab, blouse) == "1"
+  tab.click("Laundry")
+  expect basket(tab) == ["Blouse Stained"]
+  tab.click("Add to the load")
+  expect tab.texts(css("[role=option] small"))
+    == ["Stained Feb 23", "Worn 5 times", "Skips the laundry"]
+}
+
+test "stained flats need a load, and no laundry day is asked for" {
+  set_time_limit(120s)
+  tab = open_with(one_dress([]), "/")
+  mark_stained(tab, "Flats")
+  for _ in 0..2 {
+    for step in ["Lights", "Darks"] { tab.click(step) }
+    expect suggested(tab).is_empty() and load(tab).is_empty()
+    tab.click("Laundry")
+    expect news(tab) == [
+      "There's no work outfit for today",
+      "Even after a wash, you'd have no shoes for work in mild weather.",
+    ]
+    expect tab.count(css("h1.danger")) == 1 and basket(tab) == ["Flats Stained"]
+    for step in ["Today", "Laundry day"] { tab.click(step) }
+  }
+
+  put_in_load(tab, "Flats")
+  expect not tab.is_checked("Laundry day") and suggested(tab).is_empty()
+  tab.click("Laundry")
+  expect news(tab) == ["You're out of clean work outfits", "Today's wash is ready tomorrow."]
+  expect basket(tab).is_empty()
+  wait(24h)
+  tab.click("Today")
+  expect suggested(tab) == ["Dress, Flats"]
+}
+
+test "Clear, Wear this and Undo leave a stain and a load alone" {
+  tab = open_with(wardrobe_of([:shirt, :blouse, :jeans, :flats]), "/")
+  for name in ["Shirt", "Jeans", "Flats"] { tab.click(name) }
+  mark_stained(tab, "Shirt")
+  tab.click(each("Clear", "Wear this: A safe bet"))
+  put_in_load(tab, "Shirt")
+  tab.click("Undo")
+  expect tab.texts(css(".tile[aria-pressed=true]")) == ["Shirt Stained", "Jeans", "Flats"]
+  expect stains(tab) == ["Shirt"] and load(tab) == ["Shirt"]
+  wait(24h)
+  expect unready(tab).is_empty()
+}
+
+test "a stain shows on a piece that's out of season, and goes in with its shade" {
+  tab = open_with(february(), "/")
+  mark_stained(tab, "Pink tank")
+  expect unready(tab).has("Pink tank Stained")
+  tab.click("Darks")
+  expect load(tab).has("Pink tank")
+}
+
+test "Ctrl+Z in the load's field is about what's typed there, and not the outfit" {
+  tab = open_with(february(), "/")
+  for step in ["Teal dress", "Clear"] { tab.click(step) }
+  tab.type("Add to the load", "sh")
+  tab.press("ctrl+z")
+  expect tab.is_visible("Nothing logged yet")
+  tab.press_in("Darks", "ctrl+z")
+  expect not tab.is_visible("Nothing logged yet")
 }
