@@ -4,6 +4,7 @@ import ./fabric { Color, Pattern }
 import ./kinds {
   Kind, Layer, Occasion, Shelf, Weather, usual_occasions, usual_seasons, usual_weathers,
 }
+import ./trips { Trips }
 
 pub type Id = Int
 pub type Money = Decimal(2)
@@ -60,6 +61,7 @@ pub data Garment {
   removed_on: Day? = none,
   absences: List<Absence> = [],
   stains: List<Day> = [],  // The days that she marked, whether or not they've since washed out.
+  trips: Trips = Trips(),
 }
 
 pub fn Garment.shelf(self) -> Shelf { @details.kind.shelf }

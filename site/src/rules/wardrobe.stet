@@ -4,6 +4,7 @@ import unicode
 import ./days { Day, Hemisphere, Season, season_of, weekday_of }
 import ./garment { Absence, Details, Garment, Id }
 import ./log { Entry, Log }
+import ./trips { Refusal, Trip, can_add }
 import ./undo { Loss, loss_of }
 
 pub type Currency =
@@ -244,6 +245,58 @@ pub fn Wardrobe.unmark_stain(edit self, id: Id, day: Day) {
 
   if @garments.get(id) is none { fail NotOwned { id } }
   @garments[id].stains.retain(it => it != day)
+}
+
+pub fn Wardrobe.send_to_cleaners(edit self, id: Id, trip: Trip, today: Day) {
+  claim succeeds
+    == (old @garments.get(id) is some(was)
+      and was.is_owned(trip.sent)
+      and can_add(was.trips, trip, today))
+  claim if fails {
+    identical(self, old self)
+  } else {
+    @garments[id].trips.all == old @garments[id].trips.all + [trip]
+  }
+
+  claim only_trips_changed(old @garments, @garments, id)
+
+  if not (@garments.get(id)?.is_owned(trip.sent) else false) { fail Refusal.not_owned }
+  @garments[id].trips.add(trip, today)
+}
+
+pub fn Wardrobe.collect(edit self, id: Id, back: Day, today: Day) {
+  claim succeeds
+    == (old @garments.get(id) is some(was)
+      and was.trips.on(today) is some(trip)
+      and trip.sent <= back <= today)
+  claim if fails {
+    identical(self, old self)
+  } else {
+    @garments[id].trips.came_back_on(back) and not @garments[id].trips.is_away(today)
+  }
+
+  claim only_trips_changed(old @garments, @garments, id)
+
+  if @garments.get(id) is none { fail Refusal.not_away }
+  @garments[id].trips.finish(back, today)
+}
+
+// If another tab has canceled it already, there's nothing to do.
+pub fn Wardrobe.cancel_trip(edit self, id: Id, trip: Trip) {
+  claim if old @garments.get(id) is some(was) {
+    @garments[id].trips.all == was.trips.all.filter(other => other != trip)
+  }
+
+  claim only_trips_changed(old @garments, @garments, id)
+
+  if edit @garments.get(id) is some(garment) { garment.trips.cancel(trip) }
+}
+
+// So it's still hers at the same price, and no other garment is touched.
+spec fn only_trips_changed(earlier: [Garment], later: [Garment], id: Id) -> Bool {
+  later.size == earlier.size and every i, was in earlier {
+    later[i] == if i == id { Garment { ..was, trips: later[i].trips } } else { was }
+  }
 }
 
 // A copy whose log stops on the morning of `day`.

@@ -96,3 +96,31 @@ test "a stain can be marked on any day when the piece could be logged, and alway
   wardrobe.unmark_stain(0, 3)
   expect wardrobe.garments[0].stains == [5] and wardrobe.log.entries.is_empty()
 }
+
+test "a piece can only be sent on a day when it was hers, and a removal leaves its trip alone" {
+  var wardrobe = Wardrobe()
+  id = wardrobe.add(Details { ..anytime(:blazer), owned_since: 3 })
+  wardrobe.remove(id, 5)
+  wardrobe.bring_back(id, 7)
+  for sent in [2, 5, 6] {
+    expect wardrobe.send_to_cleaners(id, Trip { sent }, 9) fails Refusal.not_owned
+  }
+
+  wardrobe.send_to_cleaners(id, Trip { sent: 3 }, 9)
+  wardrobe.remove(id, 8)
+  wardrobe.collect(id, 9, 9)
+  expect wardrobe.garments[id].trips.all == [Trip { sent: 3, back: 9 }]
+}
+
+test "saved trips that overlap, or end before they begin, aren't loaded" {
+  var wardrobe = wardrobe_of([:blazer])
+  for trip in [Trip { sent: 1, back: 2 }, Trip { sent: 4 }] {
+    wardrobe.send_to_cleaners(0, trip, 9)
+  }
+
+  saved = json.encode(wardrobe)
+  expect json.try_decode<Wardrobe>(saved) == wardrobe
+  for bad in [`"back":4`, `"back":0`, `"back":null`] {
+    expect json.try_decode<Wardrobe>(saved.replace(`"back":2`, bad)) is none
+  }
+}
