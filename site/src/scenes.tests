@@ -77,7 +77,9 @@ pub fn one_dress(dates: [Int], laundry_on: Int? = none) -> Wardrobe {
   _ = wardrobe.add(anytime(:flats))
   _ = wardrobe.add(Details { ..anytime(:dress), wears_per_wash: 10 })
   for date in dates {
-    wardrobe.record(wearing(day("2027-02-{date}"), [0, 1], is_laundry_day: laundry_on == date)) catch _ {
+    wardrobe.record(
+      wearing(day("2027-02-{date}"), [0, 1], is_laundry_day: laundry_on == date)
+    ) catch _ {
       panic("she owns them both")
     }
   }
@@ -109,7 +111,10 @@ pub fn news(tab: BrowserTab) -> List<Text> { tab.texts(css("main > header h1, ma
 pub fn basket(tab: BrowserTab) -> List<Text> { tab.texts(css(".basket li")) }
 
 pub fn suggested(tab: BrowserTab) -> List<Text> {
-  List.filled_by(tab.count(css(".idea")), i => tab.name_of(css(".idea:nth-child({i + 1}) [role=img]")))
+  List.filled_by(
+    tab.count(css(".idea")),
+    i => tab.name_of(css(".idea:nth-child({i + 1}) [role=img]")),
+  )
 }
 
 // This leaves the tab on the piece's screen.

@@ -111,12 +111,18 @@ pub fn set_stain(day: Day, id: Id, is_stained: Bool) {
   // A stain leaves the log alone.
   claim never uses Storage.set except [change_beside_log]
 
-  change_beside_log(it => if is_stained { it.mark_stain(id, day) } else { it.unmark_stain(id, day) }) catch _ {
+  change_beside_log(it => if is_stained {
+    it.mark_stain(id, day)
+  } else {
+    it.unmark_stain(id, day)
+  }) catch _ {
     warn_of_removal()
   }
 }
 
-fn warn_of_removal() { toasts.show("That piece was just removed in another tab.", kind: :warning) }
+fn warn_of_removal() {
+  toasts.show("That piece was just removed in another tab.", kind: :warning)
+}
 
 // Returns the entry as it was last saved, or none if the change was refused.
 fn change_day(day: Day, make_change: pure fn(edit Entry)) -> Entry? {

@@ -7,6 +7,7 @@ import ./examples { anytime, day }
 import ./garment { Details, Id }
 import ./kinds { Kind, Weather }
 import ./log { Entry }
+import ./trips { Trip }
 import ./wardrobe { Settings, Wardrobe }
 
 // The seasons turn on this Monday, and every closet's today is near it.
@@ -24,7 +25,13 @@ pub type Snag =
   | removed(Day)
   | away(Day, back: Day)
 
-pub data Item { sort: Sort, limit: Int?, snag: Snag?, stains: List<Day> = [] }
+pub data Item {
+  sort: Sort,
+  limit: Int?,
+  snag: Snag?,
+  stains: List<Day> = [],
+  trips: List<Trip> = [],
+}
 
 // An item's id is its place, and the log ends today at the latest.
 pub data Closet { items: List<Item>, log: List<Entry>, today: Day, is_south: Bool }
@@ -74,6 +81,15 @@ fn Closet.add_notes(edit self, edit rng: random.Rng) {
     id = rng.below(@items.size)
     when: Day = @today - rng.below(if rng.chance(0.3) { 2 } else { 20 })
     if @owns(id, when) { @items[id].stains.push(when) }
+  }
+
+  for id in rng.sample(@ids(), rng.below(3)) {
+    var sent: Day = @today - rng.below(20)
+    while sent <= @today and @owns(id, sent) {
+      back: Day = sent + rng.below(6)
+      @items[id].trips.push(Trip { sent, back: if back <= @today { back } else { none } })
+      sent = back + 1 + rng.below(10)
+    }
   }
 }
 
@@ -129,6 +145,10 @@ pub fn Closet.wardrobe(self) -> Wardrobe {
       wardrobe.mark_stain(id, stain) catch _ { panic("she owned it then") }
     }
 
+    for trip in item.trips {
+      wardrobe.send_to_cleaners(id, trip, @today) catch _ { panic("the trips are in order") }
+    }
+
     if item.snag is some(:removed(left)) { wardrobe.remove(id, left) }
     if item.snag is some(:away(left, back)) {
       wardrobe.remove(id, left)
@@ -154,12 +174,13 @@ pub fn Closet.owns(self, id: Id, when: Day) -> Bool {
   }
 }
 
-// Whether an item is clean on `when`, if `log` is how she lives. With `is_night`, that day's
-// washing has been done.
-pub fn Closet.is_clean(self, id: Id, when: Day, log: [Entry], is_night: Bool = false) -> Bool {
+// An item's wears, and whether it's stained, on `when`, if `log` is how she lives. With `is_night`,
+// that day's washing has been done.
+pub fn Closet.soil(self, id: Id, when: Day, log: [Entry], is_night: Bool = false) -> (Int, Bool) {
   item = @items[id]
   var wears = 0, is_stained = false, next = 0
   for today in min(log.first()?.day else when, @today - 20)..=when {
+    if @is_just_back(id, today) { (wears, is_stained) = (0, false) }
     if item.stains.has(today) { is_stained = true }
     if today == when and not is_night { break }
     entry = log.get(next) else continue
@@ -173,7 +194,15 @@ pub fn Closet.is_clean(self, id: Id, when: Day, log: [Entry], is_night: Bool = f
     }
   }
 
-  not is_stained and not (item.limit is some(limit) and wears >= limit)
+  (wears, is_stained)
+}
+
+fn Closet.is_just_back(self, id: Id, when: Day) -> Bool {
+  @items[id].trips.any(trip => trip.back == when)
+}
+
+pub fn Closet.is_at_cleaners(self, id: Id, when: Day) -> Bool {
+  @items[id].trips.any(trip => trip.sent <= when and when < (trip.back else when + 1))
 }
 
 // Whether an item is hers and right for the morning, clean or not.
@@ -193,7 +222,9 @@ pub fn Closet.is_right(self, id: Id, morning: Entry) -> Bool {
 }
 
 pub fn Closet.can_wear(self, id: Id, morning: Entry, log: [Entry], is_night: Bool = false) -> Bool {
-  @is_right(id, morning) and @is_clean(id, morning.day, log, is_night: is_night)
+  (wears, is_stained) = @soil(id, morning.day, log, is_night: is_night)
+  is_dirty = is_stained or (@items[id].limit is some(limit) and wears >= limit)
+  @is_right(id, morning) and not is_dirty and not @is_at_cleaners(id, morning.day)
 }
 
 // Its passes, those since it was last worn, and when that was, by the morning of `until`.
@@ -202,7 +233,10 @@ pub fn Closet.passes(self, id: Id, until: Day) -> (Int, Int, Day?) {
   for entry in @log.filter(it => it.day < until) {
     if entry.worn.has(id) {
       (run, last_worn) = (0, entry.day)
-    } else if entry.worn.size > 0 and @owns(id, entry.day - 1) and @can_wear(id, entry, @log) {
+    } else if entry.worn.size > 0
+        and @owns(id, entry.day - 1)
+        and not @is_just_back(id, entry.day)
+        and @can_wear(id, entry, @log) {
       (passes, run) = (passes + 1, run + 1)
     }
   }

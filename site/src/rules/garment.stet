@@ -120,9 +120,13 @@ pub fn Garment.is_dirty_after(self, wears: Int) -> Bool {
   @details.wears_per_wash is some(limit) and wears >= limit
 }
 
-// Whether it has a stain on `day` that came after its last wash.
+// Whether it has a stain on `day` that came after its last wash and its last cleaning.
 pub fn Garment.is_stained_since(self, last_wash: Day?, day: Day) -> Bool {
-  @stains.any(stain => stain <= day and not (last_wash is some(washed) and stain <= washed))
+  @stains.any(
+    stain => stain <= day
+      and not (last_wash is some(washed) and stain <= washed)
+      and not @trips.cleaned(stain, day)
+  )
 }
 
 // This is none if the price isn't known, or if the garment hasn't been worn.

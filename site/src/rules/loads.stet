@@ -21,14 +21,17 @@ pub fn pile_of(shade: Shade, garments: [Garment], history: [Entry], entry: Entry
   claim every garment in garments {
     result.has(garment)
       == (shade_of(garment.details.color) == shade
-        and (wears_since_wash(history, garment) > 0 or is_stained(history, garment, entry.day))
+        and (wears_since_wash(history, garment, entry.day) > 0
+          or is_stained(history, garment, entry.day))
         and not entry.worn.has(garment.id)
-        and garment.details.wears_per_wash is not none)
+        and garment.details.wears_per_wash is not none
+        and not garment.trips.is_away(entry.day))
   }
 
   garments
+    .filter(it => shade_of(it.details.color) == shade and it.is_laundered())
+    .filter(it => not entry.worn.has(it.id) and not it.trips.is_away(entry.day))
     .filter(
-      it => shade_of(it.details.color) == shade and it.is_laundered() and not entry.worn.has(it.id)
+      it => wears_since_wash(history, it, entry.day) > 0 or is_stained(history, it, entry.day)
     )
-    .filter(it => wears_since_wash(history, it) > 0 or is_stained(history, it, entry.day))
 }

@@ -86,9 +86,11 @@ pub fn Log.put(edit self, take entry: Entry) {
   }
 }
 
-// How often a garment has been worn since it was last washed, on the morning after `history`.
-pub fn wears_since_wash(history: [Entry], garment: Garment) -> Int {
-  washed_at = history.find_last_where(entry => entry.washes(garment)) else -1
+// How often a garment has been worn since it was last washed or cleaned, on `day` after `history`.
+pub fn wears_since_wash(history: [Entry], garment: Garment, day: Day) -> Int {
+  washed_at = history.find_last_where(
+    entry => entry.washes(garment) or garment.trips.cleaned(entry.day, day)
+  ) else -1
   history[washed_at + 1..].count(entry => entry.worn.has(garment.id))
 }
 
@@ -99,13 +101,15 @@ pub fn last_wash(history: [Entry], garment: Garment) -> Day? {
 // Whether it's dirty on `day`. `history` ends the night before, or with that day for how it will be
 // once the washing is done.
 pub fn is_dirty(history: [Entry], garment: Garment, day: Day) -> Bool {
-  is_worn_out(history, garment) or is_stained(history, garment, day)
+  is_worn_out(history, garment, day) or is_stained(history, garment, day)
 }
 
 pub fn is_stained(history: [Entry], garment: Garment, day: Day) -> Bool {
-  // A stain is there from its own day until a wash takes the garment, that day or later.
+  // A stain is there from its own day until a wash takes the garment, that day or later, or it
+  // comes back from the cleaner's.
   spec has_one_left = any stain in garment.stains {
     stain <= day
+      and not garment.trips.cleaned(stain, day)
       and every entry in history { entry.day < stain or not is_washed_on(entry, garment) }
   }
 
@@ -119,10 +123,10 @@ spec fn is_in_order(history: [Entry]) -> Bool {
   every later in 1..history.size { history[later - 1].day < history[later].day }
 }
 
-fn is_worn_out(history: [Entry], garment: Garment) -> Bool {
-  // A garment that's worn up to its limit stays dirty until a wash takes it.
+fn is_worn_out(history: [Entry], garment: Garment, day: Day) -> Bool {
+  // A garment that's worn up to its limit stays dirty until it's washed or cleaned.
   claim every from in 0..history.size {
-    if every i in from..history.size { not is_washed_on(history[i], garment) }
+    if every i in from..history.size { not is_reset_after(history[i], garment, day) }
         and has_had_all_its_wears(history[from..], garment) {
       result
     }
@@ -133,11 +137,17 @@ fn is_worn_out(history: [Entry], garment: Garment) -> Bool {
   claim if result { has_had_all_its_wears(history, garment) }
 
   claim every at, entry in history {
-    if result and is_washed_on(entry, garment) { has_had_all_its_wears(history[at + 1..], garment) }
+    if result and is_reset_after(entry, garment, day) {
+      has_had_all_its_wears(history[at + 1..], garment)
+    }
   }
 
   // Shoes may never have been washed, so counting their wears would go through the whole log.
-  garment.is_laundered() and garment.is_dirty_after(wears_since_wash(history, garment))
+  garment.is_laundered() and garment.is_dirty_after(wears_since_wash(history, garment, day))
+}
+
+spec fn is_reset_after(entry: Entry, garment: Garment, day: Day) -> Bool {
+  is_washed_on(entry, garment) or garment.trips.cleaned(entry.day, day)
 }
 
 // This doesn't call `is_dirty_after`, so that a slip there can't be in the claims too.

@@ -22,12 +22,15 @@ pub spec fn covers_every_layer(pieces: [Garment], weather: Weather) -> Bool {
   }
 }
 
-// Whether the garment is hers, clean and suitable on the morning of `entry`, after `history`.
+// Whether the garment is hers, at home, clean and suitable on the morning of `entry`, after
+// `history`.
 pub spec fn is_ready(garment: Garment, history: [Entry], entry: Entry, settings: Settings) -> Bool {
-  not is_dirty(history, garment, entry.day) and is_right(garment, entry, settings)
+  not is_dirty(history, garment, entry.day)
+    and not garment.trips.is_away(entry.day)
+    and is_right(garment, entry, settings)
 }
 
-// Whether it would be ready if it were clean.
+// Whether it would be ready if it were clean and at home.
 pub spec fn is_right(garment: Garment, entry: Entry, settings: Settings) -> Bool {
   garment.is_owned(entry.day)
     and garment.details.seasons.has(settings.season(entry.day))
@@ -55,7 +58,7 @@ pub fn rail(
   )
 }
 
-// The garments that would be ready if everything were clean.
+// The garments that would be ready if everything were clean, and back from the cleaner's.
 pub fn rail_if_clean(garments: [Garment], entry: Entry, settings: Settings) -> List<Garment> {
   claim every garment in result { garments.has(garment) and is_right(garment, entry, settings) }
   claim every garment in garments {

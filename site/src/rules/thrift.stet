@@ -54,7 +54,7 @@ fn Thrift.cost_of(
 ) -> Int {
   match self {
     :freshest_first if workday.is_laundry_day and piece.is_laundered() =>
-      wears_since_wash(history, piece)
+      wears_since_wash(history, piece, workday.day)
     :outgoing_first if piece.is_in_season(last_season) => 1
     else => 0
   }

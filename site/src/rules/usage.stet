@@ -2,6 +2,7 @@
 import ./days { Day }
 import ./garment { Garment, Money }
 import ./log { Entry, is_dirty, last_wash, wears_since_wash }
+import ./trips { is_during }
 import ./wardrobe { Settings, Wardrobe }
 
 pub table Fate  | label: Str {
@@ -11,12 +12,15 @@ pub table Fate  | label: Str {
   unsuited      | "Wrong weather or occasion"
   out_of_season | "Out of season"
   not_owned     | "Not yours then"
+  at_cleaners   | "At the cleaner's"
+  just_back     | "Back from the cleaner's"
   no_outfit     | "No outfit logged"
 }
 
 // Why a garment couldn't be chosen on the entry's day, or none if it was clean and suitable.
 pub fn obstacle(garment: Garment, entry: Entry, settings: Settings, is_clean: Bool) -> Fate? {
   if not garment.is_owned(entry.day) { return :not_owned }
+  if garment.trips.is_away(entry.day) { return :at_cleaners }
   if not garment.is_in_season(settings.season(entry.day)) { return :out_of_season }
   if not is_clean { return :dirty }
   if not garment.suits(entry.weather, entry.occasion) { return :unsuited }
@@ -29,7 +33,8 @@ fn fate(garment: Garment, entry: Entry, settings: Settings, is_clean: Bool) -> F
 
   // The log has no times, so she may have been dressed before it came.
   if garment.came_on(entry.day) { return :not_owned }
-  obstacle(garment, entry, settings, is_clean) else :passed_over
+  if obstacle(garment, entry, settings, is_clean) is some(reason) { return reason }
+  if garment.trips.came_back_on(entry.day) { :just_back } else { :passed_over }
 }
 
 // The brief's rule, for the entry at one place in the log.
@@ -39,6 +44,7 @@ spec fn was_passed_over(wardrobe: Wardrobe, garment: Garment, at: Int) -> Bool {
     and not entry.worn.has(garment.id)
     and garment.is_owned(entry.day)
     and not garment.came_on(entry.day)
+    and every trip in garment.trips.all { not is_during(trip, entry.day) }
     and garment.details.seasons.has(wardrobe.settings.season(entry.day))
     and garment.details.weathers.has(entry.weather)
     and garment.details.occasions.has(entry.occasion)
@@ -65,16 +71,28 @@ pub fn fates(wardrobe: Wardrobe, garment: Garment) -> List<Fate> {
       :dirty => is_dirty(wardrobe.log.entries[..i], garment, entry.day)
       :unsuited => not (garment.details.weathers.has(entry.weather)
         and garment.details.occasions.has(entry.occasion))
+      :at_cleaners => any trip in garment.trips.all {
+        is_during(trip, entry.day) and trip.back != entry.day
+      }
+      :just_back => any trip in garment.trips.all { trip.back == entry.day }
       :worn | :passed_over => true
     }
   }
 
   var found = List<Fate>(), wears = 0, washed: Day? = none
-  for at, entry in wardrobe.log.entries {
+  entries = wardrobe.log.entries
+  for at, entry in entries {
     // A running count saves looking back through the log on every day.
-    invariant wears == wears_since_wash(wardrobe.log.entries[..at], garment)
-    invariant washed == last_wash(wardrobe.log.entries[..at], garment)
+    invariant wears
+      == if at == 0 {
+        0
+      } else {
+        wears_since_wash(entries[..at], garment, entries[at - 1].day)
+      }
 
+    invariant washed == last_wash(entries[..at], garment)
+
+    if at > 0 and garment.trips.cleaned(entries[at - 1].day, entry.day) { wears = 0 }
     is_clean = not garment.is_dirty_after(wears) and not garment.is_stained_since(washed, entry.day)
     found.push(fate(garment, entry, wardrobe.settings, is_clean))
     if entry.worn.has(garment.id) { wears += 1 }
@@ -201,11 +219,12 @@ pub proof fn no_unfair_blame(wardrobe: Wardrobe, garment: Garment, at: Size) {
     not is_blamed
   }
 
-  // It's had all its wears since some day, and since then it's been in no load, and she's had it
-  // on for every laundry day.
+  // It's had all its wears since some day, and since then it's been in no load, hasn't come back
+  // from the cleaner's, and she's had it on for every laundry day.
   claim every from in 0..at {
     if garment.details.wears_per_wash is some(limit)
         and entries[from..at].count(entry => entry.worn.has(garment.id)) >= limit
+        and not garment.trips.cleaned(entries[from].day, entries[at].day)
         and every i in from..at { not entries[i].load.has(garment.id) }
         and every i in from + 1..at {
           not entries[i].is_laundry_day or entries[i].worn.has(garment.id)
@@ -214,16 +233,23 @@ pub proof fn no_unfair_blame(wardrobe: Wardrobe, garment: Garment, at: Size) {
     }
   }
 
-  // It was stained by then, and has been in no load since. Nor has a laundry day taken it, since
-  // she's had it on for each, or it skips the laundry.
+  // It was at the cleaner's, or had only come back that day.
+  claim every trip in garment.trips.all {
+    if trip.sent <= entries[at].day <= (trip.back else entries[at].day) { not is_blamed }
+  }
+
+  // It was stained by then, and hasn't since been cleaned or in a load. Nor has a laundry day taken
+  // it, since she's had it on for each, or it skips the laundry.
   claim every stain in garment.stains {
-    if stain <= entries[at].day and every entry in entries[..at] {
-      entry.day < stain
-        or (not entry.load.has(garment.id)
-          and (not entry.is_laundry_day
-            or entry.worn.has(garment.id)
-            or garment.details.wears_per_wash is none))
-    } {
+    if stain <= entries[at].day
+        and not garment.trips.cleaned(stain, entries[at].day)
+        and every entry in entries[..at] {
+          entry.day < stain
+            or (not entry.load.has(garment.id)
+              and (not entry.is_laundry_day
+                or entry.worn.has(garment.id)
+                or garment.details.wears_per_wash is none))
+        } {
       not is_blamed
     }
   }

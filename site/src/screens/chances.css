@@ -3,6 +3,8 @@
 .square[data-fate="worn"] { background: var(--worn); }
 .square[data-fate="passed_over"] { background: var(--passed-over); }
 .square[data-fate="dirty"] { background: light-dark(#a9c6e4, #3f5f82); }
+.square[data-fate="at_cleaners"] { background: light-dark(#a58bcb, #7d63a6); }
+.square[data-fate="just_back"] { box-shadow: inset 0 0 0 2px light-dark(#a58bcb, #7d63a6); }
 .square[data-fate="unsuited"] { background: light-dark(#ddd5c8, #48413b); }
 .square[data-fate="out_of_season"] { background: repeating-linear-gradient(135deg, var(--input) 0 1px, var(--linen) 1px 4px); }
 .square[data-fate="not_owned"] { background: radial-gradient(var(--input) 18%, transparent 24%); }

@@ -24,6 +24,7 @@ pub view Chances(garment: Garment) {
     </p>
     <ul class="key" aria-label="Days in the whole log">
       for fate in Fate.all if fate != :no_outfit {
+        if fate is :at_cleaners | :just_back and garment.trips.all.is_empty() { continue }
         <li>
           <span class="square" data-fate={fate}></span>
           "{fate.label} "

@@ -66,7 +66,9 @@ view DayLabel(day: Day) {
 // The basket as it will be tonight, so it has what she's wearing and lacks what's in today's wash.
 view Basket() {
   live history = store.wardrobe.log.before(clock.today + 1)
-  live dirty = store.wardrobe.kept().filter(garment => is_dirty(@history, garment, clock.today))
+  live dirty = store.wardrobe.kept().filter(
+    garment => is_dirty(@history, garment, clock.today) and not garment.trips.is_away(clock.today)
+  )
   live last_wash = @history.last_where(entry => entry.is_laundry_day)?.day
   live is_washed_today = @last_wash == clock.today
   live entry = store.wardrobe.entry_on(clock.today)
@@ -104,7 +106,7 @@ view Basket() {
               if is_stained(@history, garment, clock.today) {
                 "Stained"
               } else {
-                {words.wears(wears_since_wash(@history, garment))}
+                {words.wears(wears_since_wash(@history, garment, clock.today))}
               }
             </small>
           </GarmentLink>

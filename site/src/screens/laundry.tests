@@ -4,7 +4,9 @@ import ../rules/examples { anytime, day, wardrobe_of, wearing }
 import ../rules/garment { Details }
 import ../rules/log { Entry }
 import ../rules/wardrobe { Settings, Wardrobe }
-import ../scenes { basket, clock_on, dresses, february, news, one_bottom, open_with, two_bottoms, unready }
+import ../scenes {
+  basket, clock_on, dresses, february, news, one_bottom, open_with, two_bottoms, unready,
+}
 
 with test_tabs
 

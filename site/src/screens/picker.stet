@@ -24,18 +24,24 @@ fn offers_for(entry: Entry, worn_at_first: [Id]) -> List<Offer> {
     .filter(garment => is_offered(garment, entry, worn_at_first))
     .map(garment => Offer {
       garment,
-      obstacle: obstacle(garment, entry, store.wardrobe.settings, not is_dirty(history, garment, entry.day)),
+      obstacle: obstacle(
+        garment,
+        entry,
+        store.wardrobe.settings,
+        not is_dirty(history, garment, entry.day),
+      ),
       is_stained: is_stained(history, garment, entry.day),
     })
     .sorted_by(offer => offer.obstacle is not none)
 }
 
 table note_for(obstacle: Fate, is_stained: Bool) -> Str {
-  :not_owned     | _ => "Removed"
-  _ | true => "Stained"
-  :dirty         | _ => "In the laundry"
-  :out_of_season | _ => "Out of season"
-  _              | _ => "Not for this day"
+  :not_owned     | _    => "Removed"
+  :at_cleaners   | _    => "At the cleaner's"
+  _              | true => "Stained"
+  :dirty         | _    => "In the laundry"
+  :out_of_season | _    => "Out of season"
+  _              | _    => "Not for this day"
 }
 
 pub view Picker(entry: Entry) {

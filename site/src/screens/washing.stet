@@ -76,6 +76,7 @@ pub view Stains(entry: Entry) {
 
 // How the piece stood that morning, which also tells apart two of the same name.
 fn state_of(garment: Garment, entry: Entry) -> Text {
+  if garment.trips.is_away(entry.day) { return "At the cleaner's" }
   history = store.wardrobe.log.before(entry.day)
   if is_stained(history, garment, entry.day)
       and garment.stains.filter(it => it <= entry.day).max() is some(marked) {
@@ -84,6 +85,6 @@ fn state_of(garment: Garment, entry: Entry) -> Text {
 
   if entry.worn.has(garment.id) { return "In the outfit" }
   if not garment.is_laundered() { return "Skips the laundry" }
-  wears = wears_since_wash(history, garment)
+  wears = wears_since_wash(history, garment, entry.day)
   if wears == 0 { "Clean" } else { words.wears(wears) }
 }
