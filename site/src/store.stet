@@ -9,6 +9,7 @@ import ./rules/kinds { Occasion, Weather }
 import ./rules/log { Entry }
 import ./rules/partners
 import ./rules/sample
+import ./rules/trips { Trip }
 import ./rules/undo { Loss, loss_of }
 import ./rules/usage { usage }
 import ./rules/wardrobe { Settings, Wardrobe }
@@ -106,6 +107,18 @@ pub fn bring_back(id: Id) {
   today = clock.today
   change_beside_log(it => it.bring_back(id, today))
 }
+
+pub fn send_to_cleaners(id: Id, trip: Trip) {
+  today = clock.today
+  change_beside_log(it => it.send_to_cleaners(id, trip, today))
+}
+
+pub fn collect(id: Id, back: Day) {
+  today = clock.today
+  change_beside_log(it => it.collect(id, back, today))
+}
+
+pub fn cancel_trip(id: Id, trip: Trip) { change_beside_log(it => it.cancel_trip(id, trip)) }
 
 pub fn set_stain(day: Day, id: Id, is_stained: Bool) {
   // A stain leaves the log alone.

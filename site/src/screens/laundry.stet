@@ -12,6 +12,7 @@ import ../rules/forecast { Forecast, forecast }
 import ../rules/kinds { Weather }
 import ../rules/log { is_dirty, is_stained, wears_since_wash }
 import ../store
+import ./cleaners { AtTheCleaners }
 import ./layout { Layout }
 import ./washing { Load }
 
@@ -36,6 +37,7 @@ view Laundry(edit weather: Weather? = none) at "/laundry" in Layout {
   </div>
   <Load key={clock.today} entry={store.wardrobe.entry_on(clock.today)}/>
   <Basket/>
+  <AtTheCleaners/>
 }
 
 view Plan(expected: Forecast) {

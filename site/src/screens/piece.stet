@@ -2,6 +2,7 @@
 import icons { Icon }
 import widgets/dialog
 import widgets/toasts
+import ../clock
 import ../parts/drawing { Drawing }
 import ../parts/links { GarmentLink }
 import ../parts/words
@@ -10,6 +11,7 @@ import ../rules/partners { partners }
 import ../rules/usage { Usage }
 import ../store
 import ./chances { Chances }
+import ./cleaners { TripLog }
 import ./editor
 import ./layout { Layout }
 
@@ -21,6 +23,7 @@ view Piece(id: Id) at "/wardrobe/{id}" in Layout {
       <Chances garment={usage.garment}/>
       <Partners garment={usage.garment}/>
     </div>
+    <TripLog key={(id, clock.today)} garment={usage.garment}/>
   } else {
     <h1>"There's no such piece"</h1>
     <p><a href="/wardrobe">"Go to your wardrobe"</a></p>
