@@ -6,7 +6,9 @@ import ./garment { Details, Garment, Price }
 import ./kinds { Kind, Occasion, Weather }
 import ./log { Entry }
 import ./ideas { rail_on }
+import ./loads { pile_of }
 import ./outfits { complete }
+import ./trips { Trip }
 import ./wardrobe { Wardrobe }
 
 const days_of_history = 150
@@ -80,10 +82,19 @@ table weathers_in(season: Season) -> List<Weather> {
 }
 
 // The log runs up to yesterday. The silk blouse went three weeks ago, which strands a skirt.
+// She runs the odd load of darks, stained a shirt yesterday, and has a blazer at the cleaner's.
 pub fn sample(today: Day) -> Wardrobe {
   var wardrobe = Wardrobe(), rng = random.new(7)
   for piece in Piece.all { _ = wardrobe.add(details_of(piece, today)) }
   wardrobe.remove(Int(Piece.silk_blouse), today - 21)
+  for (piece, trip) in [
+    (Piece.coat, Trip { sent: today - 25, back: today - 19 }),
+    (Piece.blazer, Trip { sent: today - 2 }),
+  ] {
+    wardrobe.send_to_cleaners(Int(piece), trip, today) catch _ { panic("each has one past trip") }
+  }
+
+  wardrobe.mark_stain(Int(Piece.white_shirt), today - 1) catch _ { panic("it's hers") }
 
   for days_ago in reverse 1..=days_of_history {
     var entry = wardrobe.entry_on(today - days_ago)
@@ -93,6 +104,11 @@ pub fn sample(today: Day) -> Wardrobe {
     wardrobe.record(entry) catch _ { panic("nothing is worn yet") }
 
     entry.worn = dress(rail_on(wardrobe, entry.day), entry.weather, edit rng).map(piece => piece.id)
+    if days_ago % (2 * days_between_washes) == 6 {
+      entry.load = pile_of(:darks, wardrobe.kept(), wardrobe.log.before(entry.day), entry)
+        .map(piece => piece.id)
+    }
+
     wardrobe.record(entry) catch _ { panic("what's on the rail is hers") }
   }
 

@@ -1,6 +1,7 @@
 import ./examples { day }
 import ./forecast { forecast }
 import ./ideas { ideas }
+import ./log { is_stained }
 import ./partners { network }
 import ./usage { overlooked, usage }
 
@@ -13,4 +14,12 @@ test "the sample has something to show in every season" {
   expect not ideas(wardrobe, today).is_empty()
   expect forecast(wardrobe, today, wardrobe.entry_on(today).weather).shortage?.is_cured_by_laundry()
     == true
+}
+
+test "the sample has a load, a stain and a piece at the cleaner's, on any day" {
+  today = day("2027-01-08") + each(0..36) * 10
+  wardrobe = sample(today)
+  expect wardrobe.log.entries.any(entry => not entry.load.is_empty())
+  expect wardrobe.kept().any(it => is_stained(wardrobe.log.entries, it, today))
+  expect wardrobe.kept().any(it => it.trips.is_away(today))
 }
