@@ -19,11 +19,11 @@ view Piece(id: Id) at "/wardrobe/{id}" in Layout {
   if store.usages.get(id) is some(usage) {
     <title>"{usage.garment.details.name} · What I Actually Wear"</title>
     <Portrait usage={usage}/>
+    <TripLog key={(id, clock.today)} garment={usage.garment}/>
     <div class="columns">
       <Chances garment={usage.garment}/>
       <Partners garment={usage.garment}/>
     </div>
-    <TripLog key={(id, clock.today)} garment={usage.garment}/>
   } else {
     <h1>"There's no such piece"</h1>
     <p><a href="/wardrobe">"Go to your wardrobe"</a></p>
