@@ -1,9 +1,14 @@
 import json
-import test_tabs { css, open_tab, role }
+import test_tabs { BrowserTab, css, open_tab, role }
 import ./rules/kinds { Kind }
 import ./rules/examples { anytime, day, wardrobe_of, wearing }
 import ./rules/garment { Details }
-import ./scenes { choose_file, february, one_bottom, open_with, saved }
+import ./rules/log { Entry }
+import ./rules/trips { Trip }
+import ./scenes {
+  basket, choose_file, february, load, mark_stained, news, one_bottom, open_with, passes, saved,
+  stains, unready,
+}
 
 with test_tabs
 
@@ -94,6 +99,72 @@ test "a piece that a hand-edited backup lists twice in a day is worn once" {
   expect tab.texts(css(".stats dd"))[0] == "1"
 }
 
+// Each piece's passes, and then the forecast.
+fn figures(tab: BrowserTab) -> List<Text> {
+  counts = List.filled_by(10, id => passes(tab, id))
+  tab.click("Laundry")
+  counts + news(tab)
+}
+
+test "a load, a stain and a trip reach another tab, and outlast a removal and a restore" {
+  set_time_limit(120s)
+  (tab, other) = (open_with(february(), "/?date=2027-02-27"), open_tab("/?date=2027-02-27"))
+  tab.click("Darks")
+  mark_stained(tab, "Yellow blouse")
+  tab.visit("/wardrobe/4")
+  tab.type("Sent on", "2027-02-26")
+  tab.click("Send to the cleaner's")
+  expect load(other) == ["White shirt", "Black trousers"] and stains(other) == ["Yellow blouse"]
+  expect unready(other).has("Green skirt At the cleaner's")
+
+  noted = saved(tab)
+  tab.visit("/wardrobe/7")
+  for step in ["Remove", "Remove it", "Bring it back", "Laundry"] { tab.click(step) }
+  expect basket(tab) == ["Rust sweater Worn 3 times", "Yellow blouse Stained"]
+
+  before = figures(tab)
+  for step in ["Settings", "Download a backup", "Erase everything", "Erase it all", "Settings"] {
+    tab.click(step)
+  }
+
+  expect other.is_visible("Add my first piece")
+  choose_file(tab, tab.downloads()[0].body)
+  tab.click("Restore it")
+  expect saved(tab) == noted and figures(tab) == before
+}
+
+const suits_any_day = `"seasons":["spring","summer","autumn","winter"],"weathers":["hot","mild","cool","cold","rainy"],"occasions":["work","casual","dressy"]`
+
+// As it was saved before there were loads, stains or trips. The days are February 22 to 24.
+const saved_earlier = concat([
+  `{"garments":[{"id":0,"details":{"name":"Flats","kind":"flats","color":"navy","pattern":"plain",`,
+  suits_any_day,
+  `},"absences":[]},{"id":1,"details":{"name":"Blue dress","kind":"dress","color":"blue","pattern":"plain","price":60.00,"wears_per_wash":1,`,
+  suits_any_day,
+  `},"absences":[]},{"id":2,"details":{"name":"Red dress","kind":"dress","color":"red","pattern":"plain","wears_per_wash":2,`,
+  suits_any_day,
+  `},"absences":[]}],"log":{"entries":[{"day":20871,"weather":"mild","occasion":"work","worn":[1,0],"is_laundry_day":false},`,
+  `{"day":20872,"weather":"mild","occasion":"work","worn":[2,0],"is_laundry_day":true},`,
+  `{"day":20873,"weather":"mild","occasion":"work","worn":[2,0],"is_laundry_day":false}]},`,
+  `"settings":{"currency":"usd","hemisphere":"north","workdays":[1,2,3,4,5]}}`,
+]).utf8_lossy()
+
+test "a wardrobe or a backup from before these notes opens with the figures that it had" {
+  tab = open_tab("/settings")
+  if each(false, true) {
+    choose_file(tab, saved_earlier)
+    tab.click("Restore it")
+  } else {
+    tab.store(:unsent, "wardrobe", saved_earlier)
+  }
+
+  tab.visit("/wardrobe/1")
+  expect tab.texts(css(".stats dd")) == ["1", "1", "$60.00", "Feb 22"]
+  tab.click("Laundry")
+  expect news(tab) == ["Work outfits run out tomorrow", "Do laundry today."]
+  expect basket(tab) == ["Red dress Worn 2 times"]
+}
+
 test "every screen fits a small phone" {
   set_time_limit(120s)
   tab = open_tab("/")
@@ -131,4 +202,32 @@ test "a large wardrobe with five years of log still takes a tap" {
   expect tab.is_visible("Logged. Every layer is covered.")
   tab.click("Insights")
   expect tab.has_text(css("header p"), "From 1,826 logged days")
+}
+
+test "a large wardrobe with five years of loads, stains and trips still takes a tap" {
+  set_time_limit(120s)
+  today = day("2027-03-01")
+  var wardrobe = wardrobe_of(Kind.all.list().repeat(8)), week = List<Int>()
+  for days_ago in reverse 1..=1825 {
+    outfit: List<Int> = [days_ago % 5, 5 + days_ago % 4, 11, 16 + days_ago % 3]
+    entry = wearing(today - days_ago, outfit.map(id => id + 20 * (days_ago / 7 % 8)))
+    for id in entry.worn { week.push_unique(id) }
+    wardrobe.record(Entry {
+      ..entry,
+      load: if days_ago % 7 == 0 { replace(edit week, []) } else { [] },
+    })
+
+    if days_ago % 9 == 0 { wardrobe.mark_stain(days_ago % 160, entry.day) }
+    if days_ago % 11 == 0 {
+      wardrobe.send_to_cleaners(
+        days_ago % 160,
+        Trip { sent: entry.day, back: entry.day + 3 },
+        today,
+      )
+    }
+  }
+
+  tab = open_with(wardrobe, "/")
+  for step in ["Wear this: A safe bet", "Darks"] { tab.click(step) }
+  expect tab.is_visible("Logged. Every layer is covered.") and not load(tab).is_empty()
 }
