@@ -125,9 +125,9 @@ fn forecast_by(rules: [Thrift], wardrobe: Wardrobe, today: Day, weather: Weather
   claim if result.shortage is some(shortage) and shortage.day == today {
     workday = Entry { ..wardrobe.entry_on(today), weather }
     past = wardrobe.log.before(today)
-    shortage.is_cured_tonight == can_dress(workday, past + [workday], wardrobe)
+    shortage.is_cured_tonight == can_dress(workday, by_night(past, workday), wardrobe)
       and shortage.missing_even_if_washed.is_empty()
-        == can_dress(workday, past + [Entry { ..workday, is_laundry_day: true }], wardrobe)
+        == can_dress(workday, by_night(past, Entry { ..workday, is_laundry_day: true }), wardrobe)
   }
 
   // It's urgent when they run out within two days for want of clean clothes, or when the last day
@@ -273,9 +273,12 @@ fn shortage_on(workday: Entry, history: [Entry], wardrobe: Wardrobe, today: Day)
   }
 
   claim if workday.day == today {
-    result.is_cured_tonight == can_dress(workday, history + [workday], wardrobe)
-      and result.is_cured_by_laundry()
-        == can_dress(workday, history + [Entry { ..workday, is_laundry_day: true }], wardrobe)
+    result.is_cured_tonight == can_dress(workday, by_night(history, workday), wardrobe)
+      and result.is_cured_by_laundry() == can_dress(
+        workday,
+        by_night(history, Entry { ..workday, is_laundry_day: true }),
+        wardrobe,
+      )
   }
 
   // It's only urgent if she owns an outfit for that day, and then once either day is close.
@@ -294,9 +297,9 @@ fn shortage_on(workday: Entry, history: [Entry], wardrobe: Wardrobe, today: Day)
       day: today,
       missing,
       wash_by: today,
-      missing_even_if_washed: missing_on(workday, history + [laundry_day], wardrobe),
+      missing_even_if_washed: missing_on(workday, by_night(history, laundry_day), wardrobe),
       is_urgent: is_near,
-      is_cured_tonight: missing_on(workday, history + [workday], wardrobe).is_empty(),
+      is_cured_tonight: missing_on(workday, by_night(history, workday), wardrobe).is_empty(),
     }
   }
 
@@ -322,6 +325,13 @@ spec fn owns_an_outfit(workday: Entry, wardrobe: Wardrobe) -> Bool {
 
 fn missing_on(workday: Entry, history: [Entry], wardrobe: Wardrobe) -> List<Layer> {
   missing_layers(rail(wardrobe.garments, history, workday, wardrobe.settings), workday.weather)
+}
+
+// The log once the entry's day is over, and its washing is done.
+fn by_night(history: [Entry], entry: Entry) -> List<Entry> {
+  claim result == history + [entry]
+
+  history.list() + [entry]
 }
 
 fn with_wash(history: [Entry], day: Day) -> List<Entry> {

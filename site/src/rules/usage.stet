@@ -51,6 +51,23 @@ spec fn was_passed_over(wardrobe: Wardrobe, garment: Garment, at: Int) -> Bool {
     and not is_dirty(wardrobe.log.entries[..at], garment, entry.day)
 }
 
+spec fn is_true_of(reason: Fate, wardrobe: Wardrobe, garment: Garment, at: Int) -> Bool {
+  entry = wardrobe.log.entries[at]
+  match reason {
+    :no_outfit => entry.worn.is_empty()
+    :not_owned => not garment.is_owned(entry.day) or garment.came_on(entry.day)
+    :out_of_season => not garment.details.seasons.has(wardrobe.settings.season(entry.day))
+    :dirty => is_dirty(wardrobe.log.entries[..at], garment, entry.day)
+    :unsuited => not (garment.details.weathers.has(entry.weather)
+      and garment.details.occasions.has(entry.occasion))
+    :at_cleaners => any trip in garment.trips.all {
+      is_during(trip, entry.day) and trip.back != entry.day
+    }
+    :just_back => any trip in garment.trips.all { trip.back == entry.day }
+    :worn | :passed_over => true
+  }
+}
+
 // There's a fate for each entry in the log.
 pub fn fates(wardrobe: Wardrobe, garment: Garment) -> List<Fate> {
   claim result.size == wardrobe.log.entries.size
@@ -63,21 +80,7 @@ pub fn fates(wardrobe: Wardrobe, garment: Garment) -> List<Fate> {
   }
 
   // The reason that's given for not counting a day is true.
-  claim every i, entry in wardrobe.log.entries {
-    match result[i] {
-      :no_outfit => entry.worn.is_empty()
-      :not_owned => not garment.is_owned(entry.day) or garment.came_on(entry.day)
-      :out_of_season => not garment.details.seasons.has(wardrobe.settings.season(entry.day))
-      :dirty => is_dirty(wardrobe.log.entries[..i], garment, entry.day)
-      :unsuited => not (garment.details.weathers.has(entry.weather)
-        and garment.details.occasions.has(entry.occasion))
-      :at_cleaners => any trip in garment.trips.all {
-        is_during(trip, entry.day) and trip.back != entry.day
-      }
-      :just_back => any trip in garment.trips.all { trip.back == entry.day }
-      :worn | :passed_over => true
-    }
-  }
+  claim every i in 0..result.size { is_true_of(result[i], wardrobe, garment, i) }
 
   var found = List<Fate>(), wears = 0, washed: Day? = none
   entries = wardrobe.log.entries
@@ -91,9 +94,14 @@ pub fn fates(wardrobe: Wardrobe, garment: Garment) -> List<Fate> {
       }
 
     invariant washed == last_wash(entries[..at], garment)
+    invariant every i in 0..at { is_true_of(found[i], wardrobe, garment, i) }
 
     if at > 0 and garment.trips.cleaned(entries[at - 1].day, entry.day) { wears = 0 }
+    prove wears == wears_since_wash(entries[..at], garment, entry.day)
+
     is_clean = not garment.is_dirty_after(wears) and not garment.is_stained_since(washed, entry.day)
+    prove is_clean == not is_dirty(entries[..at], garment, entry.day)
+
     found.push(fate(garment, entry, wardrobe.settings, is_clean))
     if entry.worn.has(garment.id) { wears += 1 }
     if entry.washes(garment) { (wears, washed) = (0, entry.day) }
@@ -252,5 +260,28 @@ pub proof fn no_unfair_blame(wardrobe: Wardrobe, garment: Garment, at: Size) {
         } {
       not is_blamed
     }
+  }
+
+  // The log is in order, so a return after any of those wears is a return after the first.
+  prove every from in 0..at {
+    every i in from..at {
+      if garment.trips.cleaned(entries[i].day, entries[at].day) {
+        garment.trips.cleaned(entries[from].day, entries[at].day)
+      }
+    }
+  }
+
+  prove every from in 0..at {
+    if garment.details.wears_per_wash is some(limit)
+        and entries[from..at].count(entry => entry.worn.has(garment.id)) >= limit
+        and not garment.trips.cleaned(entries[from].day, entries[at].day)
+        and every i in from..at { not entries[i].load.has(garment.id) }
+        and every i in from + 1..at {
+          not entries[i].is_laundry_day or entries[i].worn.has(garment.id)
+        } {
+      is_dirty(entries[..at], garment, entries[at].day)
+    }
+  } by {
+    cases entries[from].worn.has(garment.id)
   }
 }

@@ -204,6 +204,7 @@ pub fn a_removal_locks_no_outfit(
 ) -> Bool {
   require entry.day <= left and not wardrobe.garments[id].is_removed()
   require entry.worn.all(it => wardrobe.garments.get(it)?.is_owned(entry.day) else false)
+  require entry.load.all(it => wardrobe.garments.get(it)?.is_owned(entry.day) else false)
   claim result
 
   wardrobe.remove(id, left)
