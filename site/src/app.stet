@@ -20,7 +20,8 @@ claim never uses store.erase_copies except [settings.Backups]
 claim never uses store.replace_own except [settings.Backups]
 
 // A day in the log is only changed from that day's screen, by the laundry switch, or by a load.
-claim never uses store.change_day except [today.Today, laundry.Basket, washing.Load]
+claim never uses store.change_day except [today.Today, laundry.Basket, store.change_load]
+claim never uses store.change_load except [washing.Load]
 claim never uses store.undo except [today.Today]
 
 // Nothing is saved in any other way.

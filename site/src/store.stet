@@ -168,13 +168,20 @@ pub fn set_laundry(day: Day, is_done: Bool) {
   _ = change_day(day, entry => entry.is_laundry_day = is_done)
 }
 
-pub fn add_to_load(day: Day, ids: List<Id>) {
-  _ = change_day(day, entry => for id in ids { entry.load.push_unique(id) })
+fn change_load(day: Day, make_change: pure fn(edit List<Id>)) {
+  _ = change_day(day, entry => {
+    // A load leaves the day's outfit and its laundry switch alone.
+    claim entry == Entry { ..old entry, load: entry.load }
+
+    make_change(edit entry.load)
+  })
 }
 
-pub fn take_from_load(day: Day, id: Id) {
-  _ = change_day(day, entry => entry.load.retain(other => other != id))
+pub fn add_to_load(day: Day, ids: List<Id>) {
+  change_load(day, load => for id in ids { load.push_unique(id) })
 }
+
+pub fn take_from_load(day: Day, id: Id) { change_load(day, load => load.retain(other => other != id)) }
 
 // A loss can only be undone in the wardrobe that it happened to.
 pub type Undo { pub readonly loss: Loss, edition: Int? }

@@ -1,6 +1,8 @@
+import random
 import ./closets { Closet }
 import ./examples { anytime, day, wardrobe_of, wearing }
 import ./garment { Details }
+import ./trips { Trip }
 
 test "each day gets the reason why the garment wasn't worn" {
   var wardrobe = wardrobe_of([:jeans])
@@ -103,4 +105,32 @@ test "when several things kept a piece from being worn, the most lasting is name
   for later in 0..3 { wardrobe.record(wearing(last_of_winter + later, [0])) }
   wardrobe.remove(id, last_of_winter + 2)
   expect fates(wardrobe, wardrobe.garments[id]) == [:worn, :dirty, :out_of_season, :not_owned]
+}
+
+test "in any closet, one piece's load, stain or trip changes no outfit and no other piece" (
+  seed: u64,
+) {
+  closet = Closet(seed)
+  before = closet.wardrobe()
+  var after = copy before, rng = random.new(seed)
+  id = rng.below(closet.items.size)
+  when: Day = closet.today - rng.below(20)
+  if not closet.owns(id, when) { return }
+  match rng.below(3) {
+    0 => after.record(Entry { ..after.entry_on(when), load: after.entry_on(when).load + [id] })
+    1 => after.mark_stain(id, when)
+    else => after.send_to_cleaners(id, Trip { sent: when }, closet.today) catch :overlaps(_) {
+      return
+    }
+  }
+
+  expect after.entry_on(when).worn == before.entry_on(when).worn
+  expect usage(after, after.garments[id]).wears == usage(before, before.garments[id]).wears
+  for other in before.garments.filter(it => it.id != id) {
+    expect usage(after, after.garments[other.id]) == usage(before, other)
+    for morning in when..=closet.today + 1 {
+      expect is_dirty(after.log.before(morning), other, morning)
+        == is_dirty(before.log.before(morning), other, morning)
+    }
+  }
 }
