@@ -181,7 +181,9 @@ pub fn add_to_load(day: Day, ids: List<Id>) {
   change_load(day, load => for id in ids { load.push_unique(id) })
 }
 
-pub fn take_from_load(day: Day, id: Id) { change_load(day, load => load.retain(other => other != id)) }
+pub fn take_from_load(day: Day, id: Id) {
+  change_load(day, load => load.retain(other => other != id))
+}
 
 // A loss can only be undone in the wardrobe that it happened to.
 pub type Undo { pub readonly loss: Loss, edition: Int? }

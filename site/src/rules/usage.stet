@@ -142,6 +142,8 @@ pub fn usage(wardrobe: Wardrobe, garment: Garment) -> Usage {
 
   history = fates(wardrobe, garment)
   last_wear = history.find_last(:worn)
+
+  // Counting the fates from any day on counts the passes from that day on.
   prove every from in 0..=history.size {
     history[from..].count(it => it == :passed_over)
       == range_list(from, history.size).count(i => was_passed_over(wardrobe, garment, i))
@@ -281,7 +283,5 @@ pub proof fn no_unfair_blame(wardrobe: Wardrobe, garment: Garment, at: Size) {
         } {
       is_dirty(entries[..at], garment, entries[at].day)
     }
-  } by {
-    cases entries[from].worn.has(garment.id)
   }
 }
