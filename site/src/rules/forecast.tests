@@ -248,6 +248,10 @@ test "with clothes that are gone, unsuitable or going out of season, the forecas
     laundry_day = Entry { ..morning, is_laundry_day: true }
     washed = closet.wearable(morning, log + [laundry_day], is_night: true)
     expect names(shortage.missing_even_if_washed) == closet.lacks(washed, weather)
+    if closet.items.all(it => it.stains.is_empty() and it.trips.is_empty()) {
+      expect names(shortage.missing_even_if_washed) == lacking_if_clean
+    }
+
     expect shortage.is_urgent == lacking_if_clean.is_empty()
     tonight = closet.wearable(morning, log + [morning], is_night: true)
     expect shortage.is_cured_tonight == closet.lacks(tonight, weather).is_empty()

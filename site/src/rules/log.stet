@@ -101,7 +101,32 @@ pub fn last_wash(history: [Entry], garment: Garment) -> Day? {
 // Whether it's dirty on `day`. `history` ends the night before, or with that day for how it will be
 // once the washing is done.
 pub fn is_dirty(history: [Entry], garment: Garment, day: Day) -> Bool {
-  is_worn_out(history, garment, day) or is_stained(history, garment, day)
+  // A garment that's worn up to its limit stays dirty until it's washed or cleaned.
+  claim every from in 0..history.size {
+    if every i in from..history.size { not is_reset_after(history[i], garment, day) }
+        and has_had_all_its_wears(history[from..], garment) {
+      result
+    }
+  }
+
+  // A stain makes it dirty, whatever its wears.
+  spec has_stain = is_stained(history, garment, day)
+  claim if has_stain { result }
+
+  // Otherwise it's only dirty once it's had all its wears, and a wash gives them all back, even
+  // that day's.
+  claim if result and not has_stain { has_had_all_its_wears(history, garment) }
+
+  claim every at, entry in history {
+    if result and not has_stain and is_reset_after(entry, garment, day) {
+      has_had_all_its_wears(history[at + 1..], garment)
+    }
+  }
+
+  if is_stained(history, garment, day) { return true }
+
+  // Shoes may never have been washed, so counting their wears would go through the whole log.
+  garment.is_laundered() and garment.is_dirty_after(wears_since_wash(history, garment, day))
 }
 
 pub fn is_stained(history: [Entry], garment: Garment, day: Day) -> Bool {
@@ -121,29 +146,6 @@ pub fn is_stained(history: [Entry], garment: Garment, day: Day) -> Bool {
 
 spec fn is_in_order(history: [Entry]) -> Bool {
   every later in 1..history.size { history[later - 1].day < history[later].day }
-}
-
-fn is_worn_out(history: [Entry], garment: Garment, day: Day) -> Bool {
-  // A garment that's worn up to its limit stays dirty until it's washed or cleaned.
-  claim every from in 0..history.size {
-    if every i in from..history.size { not is_reset_after(history[i], garment, day) }
-        and has_had_all_its_wears(history[from..], garment) {
-      result
-    }
-  }
-
-  // It's only worn out once it's had all its wears, and a wash gives them all back, even that
-  // day's.
-  claim if result { has_had_all_its_wears(history, garment) }
-
-  claim every at, entry in history {
-    if result and is_reset_after(entry, garment, day) {
-      has_had_all_its_wears(history[at + 1..], garment)
-    }
-  }
-
-  // Shoes may never have been washed, so counting their wears would go through the whole log.
-  garment.is_laundered() and garment.is_dirty_after(wears_since_wash(history, garment, day))
 }
 
 spec fn is_reset_after(entry: Entry, garment: Garment, day: Day) -> Bool {
