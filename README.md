@@ -4,11 +4,11 @@ A daily outfit log. It finds the clothes that hold a wardrobe together, those th
 
 Add your clothes, or look around the sample first. Then:
 
-- **Today** is where you tap the weather, the occasion and your outfit, or take one of up to three suggestions, and note a laundry day.
+- **Today** is where you tap the weather, the occasion and your outfit, or take one of up to three suggestions, and note a laundry day, a load or a stain.
 - **Calendar** shows a month of outfits. Tap a day to fill it in or correct it.
-- **Wardrobe** has each piece's wears, passes and cost per wear. A piece's own screen shows why each day did or didn't count, and what removing it would cost.
+- **Wardrobe** has each piece's wears, passes and cost per wear. A piece's own screen shows why each day did or didn't count, and what removing it would cost, and sends it to the cleaner's.
 - **Insights** shows what many outfits depend on, what you keep passing over, what has lost its partners, and which tops go with which bottoms.
-- **Laundry** says when the work outfits run out, and what's in the basket.
+- **Laundry** says when the work outfits run out, what's in the basket and what's at the cleaner's, and takes today's load.
 - **Settings** has your workdays, hemisphere and currency, and backups.
 
 To run it, you need Node 22.15 or later, and Chromium for some of the tests.
@@ -22,35 +22,37 @@ To run it, you need Node 22.15 or later, and Chromium for some of the tests.
 
 These are proved for every wardrobe and log, by the claims in site/src/rules.
 
-- **A garment is never counted as passed over while it was dirty, out of season or not yet owned.** It's counted on exactly the days when an outfit was logged without it, and it was owned, clean, in season and right for the weather and the occasion, other than the day when it was bought, or came back after a night or more away. The reason that's given for any other day is true (usage.stet).
-- A garment is owned on every day except those before it was bought, from its removal on, and between a removal and a return (garment.stet, wardrobe.stet). It's dirty exactly when it's had its wears since the last laundry day on which you didn't wear it (log.stet).
-- **A suggested outfit has only clean pieces, and covers every needed layer.** Each piece is also owned, in season and suitable, and if such an outfit can be made, one is suggested (ideas.stet).
+- **A garment is never counted as passed over while it was dirty, out of season or not yet owned,** nor while it was stained or at the cleaner's. It's counted on exactly the days when an outfit was logged without it, and it was owned, at home, clean, in season and right for the weather and the occasion, other than the day when it was bought, came back from the cleaner's, or came back after being removed for a night or more. The reason that's given for any other day is true (usage.stet).
+- A garment is owned on every day except those before it was bought, from its removal on, and between a removal and a return (garment.stet, wardrobe.stet). It's dirty exactly when it's had its wears, or has been stained, since it was last washed or came back from the cleaner's. It's washed by a load that has it, and by a laundry day unless you have it on or it skips the laundry (log.stet).
+- "Lights" and "Darks" pick just the pieces that are described below, out of those that the screen offers (loads.stet).
+- A trip is refused for just the reasons below, and no piece is ever on two trips in one day. A stain can be marked on just the days when the piece could be logged. Neither changes the log, another piece, or anything else about that piece, and a removal or a return leaves both alone (trips.stet, wardrobe.stet).
+- **A suggested outfit has only clean pieces, and covers every needed layer.** Each piece is also owned, not at the cleaner's, in season and suitable, and if such an outfit can be made, one is suggested (ideas.stet).
 - **Removing a garment keeps all past outfits intact.** The log doesn't change, nor do any garment's details or the earlier days on which it was owned, and every piece of a logged outfit can always be looked up. Any outfit that you owned up to the day of the removal can still be logged or corrected (wardrobe.stet).
 - A tap counts as a loss exactly when it takes a piece out of the outfit. Undoing one puts back just the pieces that the day had, even if one has since been removed, and changes nothing else. It changes nothing at all unless the day has just the pieces that the tap left (undo.stet, wardrobe.stet).
 - Wears are the logged days that have the garment, and cost per wear is its price over those, to the nearest cent. A run of missed chances is its passes since it was last worn, and "Passed over" lists just the kept pieces with a run of five or more, longest first (usage.stet).
 - A piece's partners are listed once each, with the right number of days together and the most frequent first. A kept piece is called stranded, down to one partner, or at risk from a removal exactly when the log makes it so (partners.stet).
 - The count of outfits, and of those that depend on each piece, takes each different outfit once. "Holding it together" lists just the kept pieces that are in two or more, with the most needed first (partners.stet).
-- The forecast has one outfit for each workday that has none logged, until they run out or four weeks are up. Each covers every needed layer, with pieces that are owned, in season, suitable, and still clean if you've followed the plan so far. On the day that they run out, no outfit could be made after following it (forecast.stet).
+- The forecast has one outfit for each workday that has none logged, until they run out or four weeks are up. Each covers every needed layer, with pieces that are owned, not at the cleaner's, in season, suitable, and still clean if you've followed the plan so far. On the day that they run out, no outfit could be made after following it (forecast.stet).
 - The forecast never runs out sooner than the plan that goes by taste alone, and is that very plan unless it lasts longer (forecast.stet).
-- If the outfits run out after today, the day to do laundry by is the last one, from today on, when a wash leaves you an outfit for that morning if you follow the plan. One is named whenever there is one (forecast.stet).
+- If the outfits run out after today, the day to do laundry by is the last one, from today on, when a laundry day leaves you an outfit for that morning if you follow the plan. One is named whenever there is one. If they've run out today, the forecast rightly says whether the washing that you've noted would leave an outfit for such a day, and whether it would with a laundry day (forecast.stet).
 - The forecast calls for red in just the two cases that are given below. While it doesn't, if any wash would leave you an outfit, one after tomorrow would too. It never does when you'd lack a layer with everything clean (forecast.stet).
 
 These hold for every handler, under Stet's experimental model of pages (app.stet, store.stet).
 
-- Adding, editing, removing or bringing back a piece leaves the log as it was, and so does changing a setting.
-- Short of Erase, Restore, and opening or leaving the sample, the log is changed only from Today or by the laundry switch. Each such change is to one day, and touches no garment.
+- Adding, editing, removing or bringing back a piece leaves the log as it was, and so does changing a setting, a stain or a trip.
+- Short of Erase, Restore, and opening or leaving the sample, the log is changed only from Today, by the laundry switch or by a load. Each such change is to one day, and touches no garment. A load's buttons and field change nothing of that day but its load.
 - Erase and Restore go ahead only after a yes.
 
 ### Where the proofs stop
 
 - The proofs take the tables as given: which layers a weather needs, which a kind covers, which months make a season, and which shelves are partners. Claims state the covered layers and the seasons a second time, and say which layers must be needed. They also take a day's month and weekday as given. The plain model has its own copy of the layers and the partners.
 - The claims about handlers are about the change that's handed to `change` in store.stet. Saving it, keeping the sample apart, and sharing it between tabs are only tested. So is that a handler passes the right piece, day and details, such as the date that the form gives a new piece, that a yes is refused once another tab has changed what it was about, and when Undo is offered and withdrawn, as after an erase or a restore.
-- Also only tested are which suggestions are chosen and the figures that they quote, which pieces the forecast picks by taste or by its two rules, what "Even after a wash" names, whether the words say that a wash would help if you've run out today, that following each morning's new plan brings red on the eve of your last chance to wash, the threads between tops and bottoms, which presses add a piece, which tiles a day offers, and all that the screens show.
-- A saved wardrobe or a backup is checked as it's read, and refused if its days are out of order or an outfit has a piece that doesn't exist. Saved text that's refused can be downloaded from Settings until you erase everything.
+- Also only tested are which suggestions are chosen and the figures that they quote, which pieces the forecast picks by taste or by its two rules, what "Even after a wash" names, which words go with the forecast, that a load, a stain or a trip changes no other piece's cleanliness or passes, that "Clear" and "Wear this" leave the load alone, that older wardrobes give the answers that they did, that following each morning's new plan brings red on the eve of your last chance to wash, the threads between tops and bottoms, which presses add a piece, which tiles a day offers, and all that the screens show.
+- A saved wardrobe or a backup is checked as it's read, and refused if its days are out of order, an outfit or a load has a piece that doesn't exist, or a piece's trips overlap or end before they begin. Saved text that's refused can be downloaded from Settings until you erase everything.
 
 ### How it's tested
 
-closets.tests generates wardrobes whose pieces are removed, away, not yet bought, unsuitable or about to go out of season. Their passes, runs, partners, outfits, threads, suggestions and forecasts are compared with a plain model that calls none of the rules. The forecast is also compared with the longest that any plan could last, for clean clothes that suit every day, and for partly worn dresses or separates on a laundry morning or before a change of season. The page tests read back figures that were worked out by hand, and some have two tabs at work at once.
+closets.tests generates wardrobes whose pieces are removed, away, not yet bought, unsuitable or about to go out of season, and over half of which have loads, stains or trips. Their passes, runs, partners, outfits, threads, suggestions, darks and forecasts are compared with a plain model that calls none of the rules. The forecast is also compared with the longest that any plan could last, for clean clothes that suit every day, and for partly worn dresses or separates on a laundry morning or before a change of season. The page tests read back figures that were worked out by hand, and some have two tabs at work at once.
 
 ## Loads, stains and the cleaner's
 
@@ -61,6 +63,14 @@ closets.tests generates wardrobes whose pieces are removed, away, not yet bought
 - A trip is refused if a date hasn't come yet, if it's back before it was sent, if the piece wasn't yours on the day of sending, or if it shares a day with another of that piece's trips, counting the days of return. Any trip can be canceled.
 - The forecast counts all of these, and never supposes a return or a further load. Its advice is about a laundry day, and never asks for one that wouldn't help or that today's load has made needless. For the red warning, "if everything were clean" includes what's stained or at the cleaner's.
 - "Clear", "Wear this", Undo and removing a piece leave these notes alone.
+
+The ticket left these open:
+
+- A day's load and stains are below its tiles. A mark is taken back on the day when it was made, and the list of pieces says which day that was. "Lights" and "Darks" go by how things stood that morning, with that day's stains, so what they add stays in the load if you put it on afterward. Like the laundry switch, a load saves its day's weather and occasion as they then stand.
+- The form for a sending takes a day of return too, so that you can fill in a trip before one that's already noted. A trip can end on the day when it began. A piece isn't yours on the day of its removal, so it can't be sent then. Laundry lists only kept pieces, and a removed one's trip can be ended on its own screen.
+- Moving "Owned since" past a load, a stain or a trip leaves the note as it is, and it can still be taken back.
+- A piece's chart shows a stained day as "In the laundry", and a day of return that would have been a pass as "Back from the cleaner's". A day with no outfit stays blank, even during a trip. A tile says "At the cleaner's" before "Stained", and either of those before "Out of season".
+- If the outfits have run out today, "Even after a wash" names what you'd lack after today's load and a laundry day. "Today's wash is ready tomorrow" means that the washing you've noted is enough, and otherwise you're asked to do laundry.
 
 ## What was decided where the brief is silent
 
@@ -77,10 +87,10 @@ closets.tests generates wardrobes whose pieces are removed, away, not yet bought
 - Partners have been worn together. A top's are bottoms and dresses, a bottom's are tops and dresses, a dress's are shoes, and anything else's are tops, bottoms and dresses.
 - The forecast looks four weeks ahead. It supposes that the weather holds, that work clothes are kept for workdays, and that you'd wear any that suit, so you may well run out sooner.
 - The plan goes by your taste, unless one or both of two rules make it last longer. On a laundry morning before you've dressed, it takes what has had the fewest wears since its wash. When the season changes within the four weeks, it first uses what's about to go out of season. A rule that gains a day is followed for every layer, but a piece that's never washed is never kept back. Suggestions follow neither rule.
-- The plan isn't always the longest possible, since the rules choose one layer at a time. A cleverer one can last longer when a dress or a sweater competes with separate pieces, when the two rules disagree for different layers, or when the log already has a purchase, a removal or a wash on a later day. Say that on a laundry morning you have a clean T-shirt of one wear, and a dress and a skirt of three, worn once and twice. The plan starts with the dress and lasts three workdays, where starting with the other two gives four.
+- The plan isn't always the longest possible, since the rules choose one layer at a time. A cleverer one can last longer when a dress or a sweater competes with separate pieces, when the two rules disagree for different layers, when you could wear something that's in today's load before it's washed, or when the log already has a purchase, a removal or a wash on a later day. Say that on a laundry morning you have a clean T-shirt of one wear, and a dress and a skirt of three, worn once and twice. The plan starts with the dress and lasts three workdays, where starting with the other two gives four.
 - "Do laundry by" goes by the plan that's shown, so it may be days before the outfits run out. If no wash would leave an outfit, "Even after a wash" names what you'd still lack after the one that helps most.
 - The warning is red in just two cases. One is that the outfits run out today, tomorrow or the day after, and you'd have one for that day if everything were clean, even if no wash fits the plan. The other is that the last day to do laundry is today or tomorrow, however far off they run out. So it isn't red when you'd lack a layer even with everything clean, and since the forecast stops at such a day, it says nothing yet of a wash that's needed for a later one. With no workdays there's no warning.
-- "Clear" and "Wear this" don't ask first. When either takes at least one piece out of the outfit, "Undo" is offered. It puts back exactly the pieces that the day had before that tap, even any that you've since removed or given a later date, and leaves the weather, the occasion and the laundry switch as they now are. It goes back one step. The button is in the mirror, which stays in view on a phone. It takes the focus after "Clear". Ctrl+Z or ⌘Z undoes too, from any of the day's controls.
+- "Clear" and "Wear this" don't ask first. When either takes at least one piece out of the outfit, "Undo" is offered. It puts back exactly the pieces that the day had before that tap, even any that you've since removed or given a later date, and leaves the weather, the occasion and the laundry switch as they now are. It goes back one step. The button is in the mirror, which stays in view on a phone. It takes the focus after "Clear". Ctrl+Z or ⌘Z undoes too, from any of the day's controls but the two that you type in.
 - Undo doesn't time out. It's offered until you use it, change that day's outfit again or leave that day's screen, as you also do by a reload, by leaving the sample, or when Today moves on at midnight. It changes nothing once another tab has changed that day's outfit, or erased or replaced the wardrobe. To tell a restore from an edit, the browser keeps a count of erases and restores beside the wardrobe. A tab that was frozen while another changed the outfit and then changed it back can't tell, and still undoes its own tap.
 - A yes to Remove, Erase or Restore does nothing if another tab has meanwhile changed the piece or the wardrobe that it was about, and the page says so.
 - A removed garment is never deleted. It can be brought back, and isn't blamed for the days when it was gone. It leaves Today at once unless you have it on, and from the next day you can add it to the outfit of the day when it went.
@@ -89,4 +99,4 @@ closets.tests generates wardrobes whose pieces are removed, away, not yet bought
 
 site/src/rules has plain values and functions, with some lemmas in its proofs/. store.stet saves them, screens/ has the screens and their larger pieces, and parts/ has what they share.
 
-It uses Stet's look, data table, dialogs, toasts, tooltips, shortcuts, icons and file button. It leaves out three parts that might have fitted. Tabs: each screen has its own address, so they're links. The combobox's MultiSelect: no choice has more than seven options, and chips show them all for one tap each. extra/undo: Undo is one step, for one day's outfit, and has to be checked against what another tab has saved, which a history of whole values would overwrite. Nor is Undo a toast's button, since a toast can be dismissed, and one that stayed would cover the mirror on a phone.
+It uses Stet's look, data table, dialogs, toasts, tooltips, shortcuts, icons, file button, and the combobox's MultiSelect for loads and stains. It leaves out three parts where they might have fitted. Tabs: each screen has its own address, so they're links. MultiSelect, for the other choices: none has more than seven options, and chips show them all for one tap each. extra/undo: Undo is one step, for one day's outfit, and has to be checked against what another tab has saved, which a history of whole values would overwrite. Nor is Undo a toast's button, since a toast can be dismissed, and one that stayed would cover the mirror on a phone.
