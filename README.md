@@ -4,7 +4,7 @@ A daily outfit log. It finds the clothes that hold a wardrobe together, those th
 
 Add your clothes, or look around the sample first. Then:
 
-- **Today** is where you tap the weather, the occasion and your outfit, or take one of up to three suggestions, and note a laundry day, a load or a stain.
+- **Today** is where you tap the weather, the occasion and your outfit, or take one of up to three suggestions, or let "Finish the look" add to what you've tapped, and note a laundry day, a load or a stain.
 - **Calendar** shows a month of outfits. Tap a day to fill it in or correct it.
 - **Wardrobe** has each piece's wears, passes and cost per wear. A piece's own screen shows why each day did or didn't count, and what removing it would cost, and sends it to the cleaner's.
 - **Insights** shows what many outfits depend on, what you keep passing over, what has lost its partners, and which tops go with which bottoms.
@@ -71,6 +71,19 @@ The ticket left these open:
 - Moving "Owned since" past a load, a stain or a trip leaves the note as it is, and it can still be taken back.
 - A piece's chart shows a stained day as "In the laundry", and a day of return that would have been a pass as "Back from the cleaner's". A day with no outfit stays blank, even during a trip. A tile says "At the cleaner's" before "Stained", and either of those before "Out of season".
 - If the outfits have run out today, "Even after a wash" names what you'd lack after today's load and a laundry day. "Today's wash is ready tomorrow" means that the washing you've noted is enough, and otherwise you're asked to do laundry.
+
+## Finish the look
+
+- When today's outfit has a piece in it but lacks a layer that the weather needs, "Finish the look" suggests the rest. It has every piece that you've tapped, and adds pieces only for the missing layers. It chooses them as "A safe bet" does, starting from your pieces, so it favors what you've most often worn with those.
+- It pictures the outfit and names what it adds, and follows each change to the outfit, the weather and the occasion. It logs nothing until you tap its "Wear this". That takes nothing out, so there's no Undo.
+- It isn't there when you've tapped nothing, when every layer is covered, or on an earlier day. If you have nothing clean and right for a missing layer, a line in its place names the layer.
+- It's in the mirror, which stays in view, and no tile moves when it comes or goes.
+
+The ticket left these open:
+
+- **A question for the owner:** should it finish an outfit that you've begun with a piece that couldn't be suggested? It may not take that piece out, and a suggested outfit has only pieces that are clean, owned, at home, in season and suitable. So it offers nothing, and the line names each such piece with the reason on its tile. "Clean" is the brief's rule. "In season and suitable" is only this page's, and could be dropped for the pieces that you tap.
+- A piece that it adds may double a layer that you have on, but only if nothing else would do. So a sweater goes over your T-shirt if there's no other warm layer, and a dress goes with your skirt if there's no other top.
+- If another tab has meanwhile added to the outfit, its "Wear this" keeps those pieces too.
 
 ## What was decided where the brief is silent
 
