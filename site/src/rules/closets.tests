@@ -263,6 +263,32 @@ pub fn Closet.lacks(self, ids: [Id], weather: Weather) -> List<Text> {
   lacking
 }
 
+// What "Finish the look" adds to the morning's outfit, if there's something to wear for each layer.
+pub fn Closet.rest_of(self, morning: Entry) -> List<Id> {
+  past = @log.filter(it => it.day < morning.day)
+  var added = List<Id>()
+  while @lacks(morning.worn + added, morning.weather).first() is some(layer) {
+    outfit = morning.worn + added
+    var best: Id? = none, best_score = (-9, 0, 0)
+    for id in @wearable(morning, @log).filter(it => @layers_of(it).has(layer)) {
+      doubled = @layers_of(id).count(own => outfit.any(other => @layers_of(other).has(own)))
+      outings = past.filter(it => it.worn.has(id))
+      score = (-doubled, outings.sum(it => it.worn.count(other => outfit.has(other))), outings.size)
+      if score > best_score { (best, best_score) = (id, score) }
+    }
+
+    chosen = best else panic("there's something for each layer")
+    added.retain(id => @layers_of(id).any(own => not @layers_of(chosen).has(own)))
+    added.push(chosen)
+  }
+
+  added
+}
+
+fn Closet.layers_of(self, id: Id) -> List<Text> {
+  @lacks([], :cold).filter(layer => not @lacks([id], :cold).has(layer))
+}
+
 // README.md's rule, by sort. The model keeps its own, so that a slip in the table is noticed.
 fn partner_sorts(sort: Sort) -> List<Sort> {
   match sort {

@@ -1,9 +1,9 @@
 // The outfits that are suggested in the morning.
 import ./days { Day }
 import ./garment { Garment, Id, Money }
-import ./kinds { Weather }
+import ./kinds { Layer, Weather }
 import ./log { Entry }
-import ./outfits { complete, covers_every_layer, is_ready, rail }
+import ./outfits { complete, covers_every_layer, is_ready, missing_layers, rail }
 import ./usage { Usage, usage }
 import ./wardrobe { Wardrobe }
 
@@ -85,4 +85,25 @@ fn most_costly(usages: [Usage]) -> List<Lead> {
     .filter_map(it => (it.garment, try it.garment.cost_per_wear(it.wears + 1)))
     .sorted_by(((_, cost)) => -cost.units)
     .map(((garment, cost)) => Lead { id: garment.id, reason: :costly(garment, cost) })
+}
+
+// The rest of an outfit that she's begun, or why there's none to suggest.
+pub type Finish =
+  | look(pieces: List<Garment>, added: List<Garment>)
+  | unready(List<Garment>)  // She has these on, and no suggestion may have them.
+  | lacking(List<Layer>)
+
+// It's none if the day's outfit is empty, or lacks no layer.
+pub fn finish(wardrobe: Wardrobe, day: Day) -> Finish? {
+  entry = wardrobe.entry_on(day)
+  tapped = wardrobe.outfit(entry)
+  if tapped.is_empty() or missing_layers(tapped, entry.weather).is_empty() { return none }
+
+  ready = rail_on(wardrobe, day)
+  unready = tapped.filter(piece => not ready.has(piece))
+  if not unready.is_empty() { return :unready(unready) }
+
+  pieces = complete(tapped, ready, entry.weather, wardrobe.log.before(day), kept: tapped)
+    else return :lacking(missing_layers(ready, entry.weather))
+  :look(pieces, pieces.filter(piece => not tapped.has(piece)))
 }

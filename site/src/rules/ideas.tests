@@ -1,6 +1,7 @@
 import ./closets { Closet }
 import ./examples { anytime, wardrobe_of, wearing }
 import ./garment { Details }
+import ./kinds { Kind }
 
 fn ids(found: [Idea]) -> List<List<Int>> {
   found.map(idea => idea.pieces.map(it => it.id).sorted())
@@ -69,4 +70,60 @@ test "the chance goes to the longest run, however short, and not to the most pas
   expect ideas(wardrobe, 7)[1].reason == :overlooked(wardrobe.garments[3], 2)
   wardrobe.remove(3, 7)
   expect ideas(wardrobe, 7)[1].reason == :overlooked(wardrobe.garments[2], 1)
+}
+
+// The ids that are added to `tapped`, on the day after `history`.
+fn added_to(tapped: List<Id>, kinds: [Kind], weather: Weather, history: [Entry] = []) -> List<Id>? {
+  var wardrobe = wardrobe_of(kinds)
+  for entry in history + [Entry { ..wearing(history.size, tapped), weather }] {
+    wardrobe.record(entry) catch _ { panic("she owns them all") }
+  }
+
+  some(:look(pieces, added)) = finish(wardrobe, history.size) else return none
+  expect pieces.map(it => it.id).sorted() == (tapped + added.map(it => it.id)).sorted()
+  added.map(it => it.id)
+}
+
+test "a look is finished over a piece that a safe bet would drop, but only as a last resort" {
+  expect added_to([0], [:tee, :sweater, :jeans, :flats], :cool) == [2, 1, 3]
+  expect added_to([0], [:tee, :sweater, :jeans, :flats, :cardigan], :cool) == [2, 4, 3]
+  expect added_to([0], [:skirt, :dress, :flats], :mild) == [1, 2]
+  expect added_to([0], [:skirt, :dress, :flats, :tee], :mild) == [3, 2]
+}
+
+test "a piece that she didn't tap still drops out when it's needless" {
+  expect added_to([3], [:tee, :sweater, :jeans, :flats], :cool) == [2, 1]
+}
+
+test "a piece that's under another still has its say in the shoes" {
+  history = [wearing(0, [0, 4]), wearing(1, [3]), wearing(2, [3], is_laundry_day: true)]
+  expect added_to([0], [:tee, :sweater, :jeans, :flats, :boots], :cool, history) == [2, 1, 4]
+}
+
+test "in any closet, a look that she's begun is finished as the plain model does it" (seed: u64) {
+  closet = Closet(seed)
+  (wardrobe, log) = (closet.wardrobe(), closet.log)
+  for morning in log {
+    found = finish(wardrobe, morning.day)
+    if morning.worn.is_empty() or closet.lacks(morning.worn, morning.weather).is_empty() {
+      expect found is none
+      continue
+    }
+
+    wearable = closet.wearable(morning, log)
+    unwearable = morning.worn.filter(id => not wearable.has(id)).sorted()
+    lacking = closet.lacks(wearable, morning.weather)
+    match found else panic("she's told something") {
+      :unready(pieces) => expect not pieces.is_empty() and pieces.map(it => it.id) == unwearable
+      :lacking(layers) => {
+        expect unwearable.is_empty() and not layers.is_empty()
+        expect layers.map(it => "{it.name}") == lacking
+      }
+      :look(pieces, added) => {
+        expect unwearable.is_empty() and lacking.is_empty()
+        expect added.map(it => it.id) == closet.rest_of(morning)
+        expect pieces.map(it => it.id).sorted() == (morning.worn + closet.rest_of(morning)).sorted()
+      }
+    }
+  }
 }

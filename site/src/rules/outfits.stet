@@ -74,13 +74,14 @@ pub fn rail_if_clean(garments: [Garment], entry: Entry, settings: Settings) -> L
 }
 
 // Adds pieces from the rail until every needed layer is covered. `history` and `spared` only guide
-// the choice.
+// the choice. A piece that a later one makes needless drops out, unless it's one of `kept`.
 pub fn complete(
   take start: List<Garment>,
   rail: [Garment],
   weather: Weather,
   history: [Entry],
   spared: [(Layer, Id)] = [],
+  kept: [Garment] = [],
 ) -> List<Garment>? {
   claim if result is some(outfit) {
     covers_every_layer(outfit, weather)
@@ -100,7 +101,7 @@ pub fn complete(
     best = try rail
       .filter(piece => piece.covers(layer))
       .max_by(piece => (priority(piece, layer, spared), appeal(piece, outfit, history)))
-    outfit.retain(piece => not makes_needless(best, piece))
+    outfit.retain(piece => kept.has(piece) or not makes_needless(best, piece))
     outfit.push(best)
   }
 
