@@ -203,6 +203,10 @@ pub fn undo(step: Undo) -> Bool {
   step.edition == @edition and change(it => it.undo(step.loss))
 }
 
+pub fn add_to_outfit(day: Day, ids: List<Id>) {
+  _ = change_day(day, entry => for id in ids { entry.worn.push_unique(id) })
+}
+
 pub fn set_worn(day: Day, id: Id, is_worn: Bool) {
   _ = change_day(day, entry => if is_worn {
     entry.worn.push_unique(id)

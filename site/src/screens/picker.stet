@@ -18,20 +18,24 @@ pub fn is_offered(garment: Garment, entry: Entry, worn_at_first: [Id]) -> Bool {
     or (garment.can_be_logged(entry.day) and (not is_put_away or worn_at_first.has(garment.id)))
 }
 
-fn offers_for(entry: Entry, worn_at_first: [Id]) -> List<Offer> {
+fn offer_of(garment: Garment, entry: Entry) -> Offer {
   history = store.wardrobe.log.before(entry.day)
+  Offer {
+    garment,
+    obstacle: obstacle(
+      garment,
+      entry,
+      store.wardrobe.settings,
+      not is_dirty(history, garment, entry.day),
+    ),
+    is_stained: is_stained(history, garment, entry.day),
+  }
+}
+
+fn offers_for(entry: Entry, worn_at_first: [Id]) -> List<Offer> {
   store.wardrobe.garments
     .filter(garment => is_offered(garment, entry, worn_at_first))
-    .map(garment => Offer {
-      garment,
-      obstacle: obstacle(
-        garment,
-        entry,
-        store.wardrobe.settings,
-        not is_dirty(history, garment, entry.day),
-      ),
-      is_stained: is_stained(history, garment, entry.day),
-    })
+    .map(garment => offer_of(garment, entry))
     .sorted_by(offer => offer.obstacle is not none)
 }
 
@@ -42,6 +46,12 @@ table note_for(obstacle: Fate, is_stained: Bool) -> Str {
   :dirty         | _    => "In the laundry"
   :out_of_season | _    => "Out of season"
   _              | _    => "Not for this day"
+}
+
+// What the piece's tile says about it, if it isn't ready to wear.
+pub fn note_on(garment: Garment, entry: Entry) -> Text? {
+  offer = offer_of(garment, entry)
+  note_for(try offer.obstacle, offer.is_stained)
 }
 
 pub view Picker(entry: Entry) {

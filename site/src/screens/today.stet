@@ -16,6 +16,7 @@ import ../rules/garment { Id }
 import ../rules/log { Entry }
 import ../rules/outfits { missing_layers }
 import ../store
+import ./finish { FinishTheLook }
 import ./layout { Layout }
 import ./picker { Picker }
 import ./suggestions { Suggestions }
@@ -187,5 +188,6 @@ view Mirror(entry: Entry, can_undo: Bool, on.clear, on.undo) {
     if not @pieces.is_empty() {
       <button class="ghost small" on.click={on.clear()}>"Clear"</button>
     }
+    if entry.day == clock.today { <FinishTheLook entry={entry}/> }
   </aside>
 }

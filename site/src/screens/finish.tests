@@ -1,0 +1,217 @@
+import json
+import test_tabs { BrowserTab, css, open_tab, wait }
+import ../rules/examples { anytime, day, wardrobe_of, wearing }
+import ../rules/garment { Details }
+import ../rules/kinds { Kind }
+import ../rules/log { Entry }
+import ../rules/trips { Trip }
+import ../rules/wardrobe { Wardrobe }
+import ../scenes { load, mark_stained, open_with, put_in_load, saved, suggested }
+
+with test_tabs
+
+const wear_this = "Wear this: Finish the look"
+const today = day("2027-03-01")
+
+// Each piece takes ten wears. She wore the shirt, the trousers and the flats three times, and then
+// the blouse, the skirt and the boots twice.
+fn two_habits(has_raincoat: Bool = true) -> Wardrobe {
+  var wardrobe = Wardrobe()
+  for (name, kind) in [
+    ("White shirt", Kind.shirt),
+    ("Blue blouse", Kind.blouse),
+    ("Black trousers", Kind.trousers),
+    ("Green skirt", Kind.skirt),
+    ("Flats", Kind.flats),
+    ("Boots", Kind.boots),
+    ("Dress", Kind.dress),
+    ("Cardigan", Kind.cardigan),
+    ("Raincoat", Kind.raincoat),
+  ] {
+    if kind == :raincoat and not has_raincoat { continue }
+    _ = wardrobe.add(Details { ..anytime(kind), name, wears_per_wash: 10 })
+  }
+
+  for date in 22..=26 {
+    outfit: List<Int> = if date <= 24 { [0, 2, 4] } else { [1, 3, 5] }
+    wardrobe.record(wearing(day("2027-02-{date}"), outfit)) catch _ { panic("she owns them all") }
+  }
+
+  wardrobe
+}
+
+fn after_tapping(steps: [Str], wardrobe: Wardrobe = two_habits()) -> BrowserTab {
+  tab = open_with(wardrobe, "/")
+  for step in steps { tab.click(step) }
+  tab
+}
+
+// What it adds, or the line in its place.
+fn says(tab: BrowserTab) -> List<Text> { tab.texts(css(".finish p, p.finish")) }
+
+fn pictured(tab: BrowserTab) -> Text { tab.name_of(css(".finish [role=img]")) }
+
+fn worn(tab: BrowserTab) -> List<Text> { tab.texts(css(".tile[aria-pressed=true]")) }
+
+fn wears_of_blouse() -> Text { open_tab("/wardrobe/1").texts(css(".stats dd"))[0] }
+
+test "the skirt gets its usual partners, which aren't logged until she takes them" {
+  tab = after_tapping([])
+  expect not tab.is_visible("Finish the look") and says(tab).is_empty()
+  others = suggested(tab)
+  tab.click("Green skirt")
+  expect tab.is_visible("Finish the look") and pictured(tab) == "Blue blouse, Green skirt, Boots"
+  expect says(tab) == ["Adds Blue blouse and Boots."]
+  expect suggested(tab) == others and others[0] == "White shirt, Black trousers, Flats"
+  expect saved(tab).entry_on(today).worn == [3] and wears_of_blouse() == "2"
+
+  tab.click(wear_this)
+  expect worn(tab) == ["Blue blouse", "Green skirt", "Boots"] and wears_of_blouse() == "3"
+  expect not tab.is_visible("Finish the look") and says(tab).is_empty()
+  expect not tab.is_visible("Undo")
+}
+
+test "it goes by all that she has tapped, and follows each tap" {
+  tab = after_tapping(["Green skirt", "Flats"])
+  expect says(tab) == ["Adds White shirt."]
+  tab.click("Flats")
+  expect says(tab) == ["Adds Blue blouse and Boots."]
+  tab.click("Green skirt")
+  expect says(tab).is_empty()
+}
+
+test "a dress needs only shoes, until it turns cold" {
+  tab = after_tapping(["Dress"])
+  expect says(tab) == ["Adds Flats."]
+  tab.click("Cold")
+  expect says(tab) == ["Adds Cardigan, Raincoat, and Flats."]
+}
+
+test "a whole outfit needs nothing until it rains, and then a coat, if she has one" {
+  has_raincoat = each(true, false)
+  tab = after_tapping(
+    ["White shirt", "Black trousers", "Flats"],
+    wardrobe: two_habits(has_raincoat: has_raincoat),
+  )
+  expect says(tab).is_empty()
+  tab.click("Rainy")
+  if has_raincoat {
+    expect says(tab) == ["Adds Raincoat."]
+  } else {
+    expect says(tab)
+      == ["This look can't be finished, since you have no coat clean and right for today."]
+  }
+
+  expect tab.is_visible(wear_this) == has_raincoat
+}
+
+test "a coat that the weather doesn't need is kept" {
+  tab = after_tapping(["Raincoat"])
+  expect says(tab) == ["Adds White shirt, Black trousers, and Flats."]
+  expect pictured(tab) == "White shirt, Black trousers, Raincoat, Flats"
+}
+
+test "a T-shirt stays on under the only sweater" {
+  tab = after_tapping(["Cool", "T-shirt"], wardrobe: wardrobe_of([:tee, :sweater, :jeans, :flats]))
+  expect says(tab) == ["Adds Jeans, Sweater, and Flats."]
+  tab.click(wear_this)
+  expect worn(tab) == ["T-shirt", "Sweater", "Jeans", "Flats"] and not tab.is_visible("Undo")
+}
+
+test "an earlier day gets no suggestion, and no line" {
+  tab = open_with(two_habits(has_raincoat: false), "/?date=2027-02-27")
+  for step in ["Green skirt", "Rainy"] {
+    tab.click(step)
+    expect says(tab).is_empty() and suggested(tab).is_empty()
+  }
+}
+
+test "it goes when its day ends" {
+  tab = open_with(two_habits(), each("/", "/?date=2027-03-01"))
+  tab.click("Green skirt")
+  expect tab.is_visible(wear_this)
+  wait(16h)
+  expect says(tab).is_empty()
+}
+
+test "it follows the occasion" {
+  var wardrobe = two_habits()
+  wardrobe.describe(5, Details { ..wardrobe.garments[5].details, occasions: [:work] })
+  tab = after_tapping(["Green skirt", "Dressy"], wardrobe: wardrobe)
+  expect says(tab) == ["Adds Blue blouse and Flats."]
+}
+
+test "it adds nothing that's stained or at the cleaner's, and leaves today's load alone" {
+  var wardrobe = two_habits()
+  wardrobe.send_to_cleaners(5, Trip { sent: today }, today)
+  tab = after_tapping(["Green skirt"], wardrobe: wardrobe)
+  expect says(tab) == ["Adds Blue blouse and Flats."]
+  mark_stained(tab, "Blue blouse")
+  put_in_load(tab, "Blue blouse")
+  expect says(tab) == ["Adds White shirt and Flats."]
+  tab.click(wear_this)
+  expect worn(tab) == ["White shirt", "Green skirt", "Flats"] and load(tab) == ["Blue blouse"]
+}
+
+test "a piece that no suggestion may have is named, and stays in her outfit" {
+  note = each(
+    "in the laundry",
+    "stained",
+    "at the cleaner's",
+    "out of season",
+    "not for this day",
+    "removed",
+  )
+  var wardrobe = two_habits(), skirt = wardrobe.garments[3].details
+  wardrobe.record(wearing(today, [3]))
+  match note {
+    "in the laundry" => skirt.wears_per_wash = 2
+    "stained" => wardrobe.mark_stain(3, today)
+    "at the cleaner's" => wardrobe.send_to_cleaners(3, Trip { sent: today }, today)
+    "out of season" => skirt.seasons = [:summer]
+    "not for this day" => skirt.occasions = [:dressy]
+    else => wardrobe.remove(3, today)
+  }
+
+  wardrobe.describe(3, skirt)
+  tab = open_with(wardrobe, "/")
+  expect says(tab) == ["Nothing is suggested to go with Green skirt ({note})."]
+  expect not tab.is_visible(wear_this) and saved(tab) == wardrobe
+
+  for step in ["Blue blouse", "Boots"] { tab.click(step) }
+  expect says(tab).is_empty()
+}
+
+test "today's own wear doesn't make a tapped piece dirty" {
+  tab = after_tapping(["Dress"], wardrobe: wardrobe_of([:dress, :flats]))
+  expect says(tab) == ["Adds Flats."]
+}
+
+test "it follows another tab's taps, and takes out none that it slept through" {
+  (tab, other) = (after_tapping([]), open_tab("/"))
+  other.click("Green skirt")
+  expect says(tab) == ["Adds Blue blouse and Boots."]
+
+  var changed = saved(tab)
+  changed.record(Entry { ..changed.entry_on(today), worn: [3, 7, 5] })
+  tab.store(:unsent, "wardrobe", json.encode(changed), is_heard: false)
+  tab.click(wear_this)
+  expect saved(tab).entry_on(today).worn == [3, 7, 5, 1] and not tab.is_visible("Undo")
+}
+
+test "taking it is a change to the outfit, which ends an earlier Undo" {
+  tab = after_tapping(["Dress", "Wear this: A safe bet", "Rainy"])
+  expect tab.is_visible("Undo") and says(tab) == ["Adds Raincoat."]
+  tab.click(wear_this)
+  expect not tab.is_visible("Undo")
+}
+
+test "it's taken by keyboard, and leaves the focus on the mirror" {
+  tab = after_tapping([])
+  tab.press_in("Green skirt", "space")
+  expect tab.is_focused("Green skirt")
+  tab.press_in("Clear", "tab")
+  expect tab.is_focused(wear_this)
+  tab.press(each("enter", "space"))
+  expect worn(tab) == ["Blue blouse", "Green skirt", "Boots"] and tab.is_focused(css(".mirror"))
+}
