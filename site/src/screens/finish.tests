@@ -215,3 +215,79 @@ test "it's taken by keyboard, and leaves the focus on the mirror" {
   tab.press(each("enter", "space"))
   expect worn(tab) == ["Blue blouse", "Green skirt", "Boots"] and tab.is_focused(css(".mirror"))
 }
+
+fn sample_at(width: Int, height: Int) -> BrowserTab {
+  tab = open_tab("/")
+  tab.resize(width, height)
+  tab.click("Look around a sample")
+  tab
+}
+
+fn is_in_view(tab: BrowserTab, target: Str, height: Int) -> Bool {
+  box = tab.bounding_box(target)
+  bars = tab.bounding_boxes(css(".shell > header, .shell > header nav"))
+  0.0 <= box.y and box.y + box.height <= F64(height) and not bars.any(bar => bar.overlaps(box))
+}
+
+test "on a phone it's seen from the shoes, and no tile moves when it comes or goes" {
+  set_time_limit(120s)
+  tab = sample_at(390, 800)
+  to_the_shoes = tab.bounding_box("Black flats").y - 400.0
+  tab.scroll_by(css("h1"), 0.0, each(to_the_shoes, 9000.0))
+  tab.hover("Black flats")
+  tiles = tab.bounding_boxes(css(".tile"))
+
+  for step in ["Black flats", "Black flats", "Black flats", wear_this] {
+    wait(1s)
+    was_there = tab.is_visible(wear_this)
+    tab.tap(step)
+    expect tab.is_visible(wear_this) != was_there and tab.bounding_boxes(css(".tile")) == tiles
+    if not was_there { expect is_in_view(tab, css(".finish"), 800) }
+  }
+}
+
+test "it's in view from the weather to the page's end in any window, and covers no control" {
+  set_time_limit(120s)
+  (width, height) = each((340, 600), (667, 375), (1280, 600), (1280, 900))
+  tab = sample_at(width, height)
+  for step in ["Black flats", "Cold"] { tab.click(step) }
+  tab.scroll_by(css(".finish h3"), 0.0, -9000.0)
+
+  // On a phone that's held sideways, even the weather has to be scrolled to.
+  to_the_weather = max(0.0, tab.bounding_box(css(".choosing")).y + 200.0 - F64(height))
+  for distance in [to_the_weather, 9000.0] {
+    tab.scroll_by(css(".finish h3"), 0.0, distance)
+    expect is_in_view(tab, css(".finish"), height) and is_in_view(tab, "Clear", height)
+    expect not tab.bounding_box(css(".finish")).overlaps(tab.bounding_box("Clear"))
+  }
+
+  expect not tab.bounding_box(css(".mirror")).overlaps(tab.bounding_box("Mark as stained"))
+  expect not tab.overflows_horizontally(css("html"))
+
+  // The second tap lands on whatever has taken the button's place.
+  tiles = tab.bounding_boxes(css(".tile"))
+  tab.double_click(wear_this)
+  expect worn(tab) == ["Wrap dress", "Oatmeal cardigan", "Camel coat", "Black flats"]
+  expect tab.bounding_boxes(css(".tile")) == tiles
+}
+
+test "no tile moves at the end of a page that's shorter than the mirror" {
+  set_time_limit(120s)
+  tab = open_with(wardrobe_of([:dress]), "/")
+  tab.resize(1280, 650)
+  tab.click("Dress")
+  tab.scroll_by(css("h1"), 0.0, 9000.0)
+  tiles = tab.bounding_boxes(css(".tile"))
+  tab.click("Dress")
+  expect says(tab).is_empty() and tab.bounding_boxes(css(".tile")) == tiles
+}
+
+test "on a phone it doesn't cover the tile that the keyboard is on" {
+  set_time_limit(120s)
+  tab = sample_at(390, 800)
+  tab.press_in("Breton top", "space")
+  for _ in 0..22 {
+    tab.press("tab")
+    expect not tab.bounding_box(css(".tile:focus")).overlaps(tab.bounding_box(css(".mirror")))
+  }
+}

@@ -18,7 +18,17 @@
 .forecast:hover { text-decoration: underline; }
 .forecast.is-urgent { background: var(--destructive-soft); color: var(--destructive); }
 
-.mirror { position: sticky; top: 5rem; display: grid; gap: 0.75rem; justify-items: center; text-align: center; }
+/* Today keeps room for "Finish the look". If the page got shorter when that went, and she had
+   scrolled to its end, the tiles would move. */
+.stand { position: sticky; top: 5rem; }
+.is-today .stand { height: 39rem; }
+
+.mirror { text-align: center; }
+.foot { display: grid; gap: 0.75rem; justify-items: center; padding-block: 0.75rem 0.5rem; }
+
+/* In a window that's too short for it all, "Finish the look" slides up over the glass. */
+.foot:has(:global(.finish)) { position: sticky; bottom: 0; background: var(--background); }
+
 .undo { display: flex; align-items: center; gap: 0.5rem; }
 .caption { display: grid; gap: 0.25rem; }
 .caption strong { font-weight: 500; }
@@ -39,12 +49,21 @@
 
 /* On a small screen the mirror is a bar that stays in view while she scrolls through her clothes. */
 @media (max-width: 56rem) {
-  .morning { display: flex; flex-direction: column; align-items: stretch; gap: 1rem; }
+  .morning { --bar-height: 5.5rem; display: flex; flex-direction: column; align-items: stretch; gap: 1rem; }
+
+  .stand { inset: auto 0 0.5rem; display: flex; flex-direction: column; justify-content: flex-end; pointer-events: none; }
+  .stand:has(.is-bare:not(.can-undo)) { position: static; justify-content: flex-start; }
+  .is-today .stand { height: var(--bar-height); }
+
+  /* A control that the keyboard reaches is scrolled clear of the bar. */
+  .is-today .choosing :global(:is(button, input)) { scroll-margin-bottom: calc(var(--bar-height) + 4.5rem); }
 
   .mirror {
-    inset: auto 0 0.5rem;
     display: flex;
+    flex: none;
+    flex-wrap: wrap;
     align-items: center;
+    gap: 0.4rem 0.75rem;
     padding: 0.4rem 0.6rem;
     border: 1px solid var(--border);
     border-radius: var(--radius);
@@ -52,9 +71,11 @@
     box-shadow: 0 4px 20px #00000026;
     font-size: 0.85rem;
     text-align: start;
+    pointer-events: auto;
   }
 
-  .mirror.is-bare:not(.can-undo) { position: static; box-shadow: none; }
+  .mirror.is-bare:not(.can-undo) { box-shadow: none; }
+  .foot { display: contents; }
   .can-undo .glass { display: none; }
   .undo button { min-height: 44px; }
   .caption { flex: 1; min-width: 0; gap: 0; }
@@ -62,4 +83,5 @@
   .glass { flex: none; width: 3.5rem; aspect-ratio: 1; padding: 0; border: 0; border-radius: 0.5rem; }
 }
 
-@media (max-width: 48rem) { .mirror { bottom: 4.5rem; } }
+@media (max-width: 48rem) { .stand { bottom: 4.5rem; } }
+@media (max-width: 40rem) { .morning { --bar-height: 11rem; } }

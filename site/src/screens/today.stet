@@ -57,7 +57,7 @@ view Today(date: time.Date? = none) at "/" in Layout {
 
   <title>"What I Actually Wear"</title>
   <DayHeader entry={@entry} on.keydown={press(event)}/>
-  <div class="morning" on.keydown={press(event)}>
+  <div class="morning" class.is-today={@day == clock.today} on.keydown={press(event)}>
     <div class="choosing">
       <div class="row">
         <WeatherChoice
@@ -74,7 +74,9 @@ view Today(date: time.Date? = none) at "/" in Layout {
         <Stains entry={@entry}/>
       </div>
     </div>
-    <Mirror entry={@entry} can_undo={@can_undo} on.clear={wear([])} on.undo={undo()}/>
+    <div class="stand">
+      <Mirror entry={@entry} can_undo={@can_undo} on.clear={wear([])} on.undo={undo()}/>
+    </div>
   </div>
 }
 
@@ -159,35 +161,37 @@ view Mirror(entry: Entry, can_undo: Bool, on.clear, on.undo) {
     <div class="glass">
       if @pieces.is_empty() { <Icon name={icons.shirt}/> } else { <FlatLay pieces={@pieces}/> }
     </div>
-    // It's kept apart from Clear, so that a double tap on one can't land on the other.
-    if can_undo {
-      <div class="undo">
-        <button
-          aria-keyshortcuts="Control+Z Meta+Z"
-          autofocus={@pieces.is_empty()}
-          on.click={on.undo()}
-        >
-          <Icon name={icons.undo_2}/>"Undo"
-        </button>
-        <kbd class="wide-only" aria-hidden="true">"Ctrl+Z"</kbd>
-      </div>
-    }
-    <div class="caption" role="status">
-      if @pieces.is_empty() {
-        <strong>"Nothing logged yet"</strong>
-        <small>"Tap each piece. It's saved as you go."</small>
-      } else {
-        <strong>{words.names(@pieces)}</strong>
-        if @missing.is_empty() {
-          <small class="success">"Logged. Every layer is covered."</small>
-        } else {
-          <small>"Logged, with no {words.layers(@missing)} so far."</small>
-        }
+    <div class="foot">
+      // It's kept apart from Clear, so that a double tap on one can't land on the other.
+      if can_undo {
+        <div class="undo">
+          <button
+            aria-keyshortcuts="Control+Z Meta+Z"
+            autofocus={@pieces.is_empty()}
+            on.click={on.undo()}
+          >
+            <Icon name={icons.undo_2}/>"Undo"
+          </button>
+          <kbd class="wide-only" aria-hidden="true">"Ctrl+Z"</kbd>
+        </div>
       }
+      <div class="caption" role="status">
+        if @pieces.is_empty() {
+          <strong>"Nothing logged yet"</strong>
+          <small>"Tap each piece. It's saved as you go."</small>
+        } else {
+          <strong>{words.names(@pieces)}</strong>
+          if @missing.is_empty() {
+            <small class="success">"Logged. Every layer is covered."</small>
+          } else {
+            <small>"Logged, with no {words.layers(@missing)} so far."</small>
+          }
+        }
+      </div>
+      if not @pieces.is_empty() {
+        <button class="ghost small" on.click={on.clear()}>"Clear"</button>
+      }
+      if entry.day == clock.today { <FinishTheLook entry={entry}/> }
     </div>
-    if not @pieces.is_empty() {
-      <button class="ghost small" on.click={on.clear()}>"Clear"</button>
-    }
-    if entry.day == clock.today { <FinishTheLook entry={entry}/> }
   </aside>
 }
