@@ -204,7 +204,16 @@ pub fn undo(step: Undo) -> Bool {
 }
 
 pub fn add_to_outfit(day: Day, ids: List<Id>) {
-  _ = change_day(day, entry => for id in ids { entry.worn.push_unique(id) })
+  _ = change_day(day, entry => {
+    // It takes nothing out, even a piece that another tab has only just put in.
+    claim every id: Id {
+      entry.worn.has(id) == ((old entry.worn).has(id) or ids.has(id))
+    }
+
+    claim entry == Entry { ..old entry, worn: entry.worn }
+
+    for id in ids { entry.worn.push_unique(id) }
+  })
 }
 
 pub fn set_worn(day: Day, id: Id, is_worn: Bool) {

@@ -1,9 +1,9 @@
 // The outfits that are suggested in the morning.
 import ./days { Day }
 import ./garment { Garment, Id, Money }
-import ./kinds { Layer, Weather }
+import ./kinds { Layer, Weather, needs }
 import ./log { Entry }
-import ./outfits { complete, covers_every_layer, is_ready, missing_layers, rail }
+import ./outfits { complete, covers_every_layer, fills_a_gap, is_ready, missing_layers, rail }
 import ./usage { Usage, usage }
 import ./wardrobe { Wardrobe }
 
@@ -93,8 +93,48 @@ pub type Finish =
   | unready(List<Garment>)  // She has these on, and no suggestion may have them.
   | lacking(List<Layer>)
 
-// It's none if the day's outfit is empty, or lacks no layer.
 pub fn finish(wardrobe: Wardrobe, day: Day) -> Finish? {
+  spec begun = wardrobe.entry_on(day)
+  claim (result is none)
+    == (begun.worn.is_empty() or every layer: Layer { not is_missing(layer, wardrobe, day) })
+
+  // It never takes out a piece that she tapped, and what it names is just the rest.
+  claim if result is some(:look(pieces, added)) {
+    every id in begun.worn { pieces.has(wardrobe.garments[id]) }
+      and every piece in pieces { added.has(piece) or begun.worn.has(piece.id) }
+      and every piece in added { pieces.has(piece) and not begun.worn.has(piece.id) }
+  }
+
+  // It's held to the same rule as any suggestion, her own pieces included.
+  claim if result is some(:look(pieces, _)) {
+    covers_every_layer(pieces, begun.weather) and every piece in pieces {
+      wardrobe.garments.has(piece) and can_suggest(piece, wardrobe, day)
+    }
+  }
+
+  claim if result is some(:look(_, added)) {
+    every piece in added {
+      any layer: Layer { piece.covers(layer) and is_missing(layer, wardrobe, day) }
+    }
+  }
+
+  // Each reason is true, so there's a look whenever there could be one.
+  claim if result is some(:unready(pieces)) {
+    not pieces.is_empty() and every garment in wardrobe.garments {
+      pieces.has(garment)
+        == (begun.worn.has(garment.id) and not can_suggest(garment, wardrobe, day))
+    }
+  }
+
+  claim if result is some(:lacking(layers)) {
+    not layers.is_empty() and every layer: Layer {
+      layers.has(layer)
+        == (is_missing(layer, wardrobe, day) and every garment in wardrobe.garments {
+          not (garment.covers(layer) and can_suggest(garment, wardrobe, day))
+        })
+    }
+  }
+
   entry = wardrobe.entry_on(day)
   tapped = wardrobe.outfit(entry)
   if tapped.is_empty() or missing_layers(tapped, entry.weather).is_empty() { return none }
@@ -105,5 +145,33 @@ pub fn finish(wardrobe: Wardrobe, day: Day) -> Finish? {
 
   pieces = complete(tapped, ready, entry.weather, wardrobe.log.before(day), kept: tapped)
     else return :lacking(missing_layers(ready, entry.weather))
-  :look(pieces, pieces.filter(piece => not tapped.has(piece)))
+  added = pieces.filter(piece => not tapped.has(piece))
+  prove every piece in added {
+    any layer: Layer { piece.covers(layer) and is_missing(layer, wardrobe, day) }
+  } by {
+    gap_is_missing(piece, tapped, wardrobe, day)
+  }
+
+  :look(pieces, added)
+}
+
+// Whether the day's weather needs the layer, and nothing that she has tapped covers it.
+spec fn is_missing(layer: Layer, wardrobe: Wardrobe, day: Day) -> Bool {
+  entry = wardrobe.entry_on(day)
+  needs(entry.weather, layer) and every garment in wardrobe.garments {
+    not (entry.worn.has(garment.id) and garment.covers(layer))
+  }
+}
+
+spec fn can_suggest(garment: Garment, wardrobe: Wardrobe, day: Day) -> Bool {
+  is_ready(garment, wardrobe.log.before(day), wardrobe.entry_on(day), wardrobe.settings)
+}
+
+proof fn gap_is_missing(piece: Garment, tapped: [Garment], wardrobe: Wardrobe, day: Day) {
+  require fills_a_gap(piece, tapped, tapped, wardrobe.entry_on(day).weather)
+  require every garment in wardrobe.garments {
+    tapped.has(garment) or not wardrobe.entry_on(day).worn.has(garment.id)
+  }
+
+  claim any layer: Layer { piece.covers(layer) and is_missing(layer, wardrobe, day) }
 }

@@ -88,6 +88,17 @@ pub fn complete(
       and every piece in outfit { (old start).has(piece) or rail.has(piece) }
   }
 
+  claim if result is some(outfit) {
+    every piece in old start { outfit.has(piece) or not kept.has(piece) }
+  }
+
+  // It adds a piece only for a needed layer that no kept piece covers.
+  claim if result is some(outfit) {
+    every piece in outfit {
+      (old start).has(piece) or fills_a_gap(piece, old start, kept, weather)
+    }
+  }
+
   // It only gives up when no outfit can be made.
   claim if covers_every_layer(rail, weather) { result is not none }
 
@@ -106,6 +117,19 @@ pub fn complete(
   }
 
   outfit
+}
+
+pub spec fn fills_a_gap(
+  piece: Garment,
+  start: [Garment],
+  kept: [Garment],
+  weather: Weather,
+) -> Bool {
+  any layer: Layer {
+    needs(weather, layer)
+      and piece.covers(layer)
+      and every other in start { not (kept.has(other) and other.covers(layer)) }
+  }
 }
 
 // A dress makes a blouse needless, for instance.
