@@ -200,6 +200,8 @@ test "a large wardrobe with five years of log still takes a tap" {
   tab = open_with(wardrobe, "/")
   tab.click("Wear this: A safe bet")
   expect tab.is_visible("Logged. Every layer is covered.")
+  for step in ["Cold", "Wear this: Finish the look"] { tab.click(step) }
+  expect tab.is_visible("Logged. Every layer is covered.")
   tab.click("Insights")
   expect tab.has_text(css("header p"), "From 1,826 logged days")
 }

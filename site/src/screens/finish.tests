@@ -282,6 +282,17 @@ test "no tile moves at the end of a page that's shorter than the mirror" {
   expect says(tab).is_empty() and tab.bounding_boxes(css(".tile")) == tiles
 }
 
+test "no tile moves when the same tap changes the forecast above it" {
+  set_time_limit(120s)
+  tab = open_with(two_habits(), "/")
+  for width in [340, 390, 480, 560, 720, 800] {
+    tab.resize(width, 1400)
+    (tiles, headline) = (tab.bounding_boxes(css(".tile")), tab.texts(css(".forecast")))
+    tab.click("Green skirt")
+    expect tab.texts(css(".forecast")) != headline and tab.bounding_boxes(css(".tile")) == tiles
+  }
+}
+
 test "on a phone it doesn't cover the tile that the keyboard is on" {
   set_time_limit(120s)
   tab = sample_at(390, 800)
@@ -290,4 +301,26 @@ test "on a phone it doesn't cover the tile that the keyboard is on" {
     tab.press("tab")
     expect not tab.bounding_box(css(".tile:focus")).overlaps(tab.bounding_box(css(".mirror")))
   }
+}
+
+test "the longest names move no tile and cover no field, even beside Undo" {
+  set_time_limit(120s)
+  var wardrobe = two_habits()
+  for garment in copy wardrobe.garments {
+    name = garment.details.name.pad_end(60, fill: 'w')
+    wardrobe.describe(garment.id, Details { ..garment.details, name })
+  }
+
+  wardrobe.record(wearing(today, [6]))
+  tab = open_with(wardrobe, "/")
+  tab.resize(each(340, 1280), 800)
+  for step in ["Wear this: A safe bet", "Cold"] { tab.click(step) }
+  tab.scroll_by(css(".finish h3"), 0.0, 9000.0)
+  expect tab.is_visible("Undo") and is_in_view(tab, wear_this, 800)
+  expect not tab.bounding_box(css(".mirror")).overlaps(tab.bounding_box("Mark as stained"))
+  expect not tab.overflows_horizontally(css("html"))
+
+  tiles = tab.bounding_boxes(css(".tile"))
+  tab.click(wear_this)
+  expect says(tab).is_empty() and tab.bounding_boxes(css(".tile")) == tiles
 }

@@ -3,15 +3,20 @@
 .choosing > .row { --gap: 0.75rem 2rem; }
 .laundry-switch { margin: 0 0.75rem 0 0; }
 
+/* A tap can change the forecast's words. They always get the same room, so that no tile moves. */
+.news { display: flex; flex: 1 1 17rem; justify-content: end; }
+
 .forecast {
   display: flex;
   align-items: center;
   gap: 0.5rem;
   margin-inline-end: 0.75rem;
-  padding: 0.5rem 0.9rem;
+  min-height: 2.4rem;
+  padding: 0 0.9rem;
   border-radius: 2rem;
   background: var(--linen);
   color: inherit;
+  line-height: 1.1;
   text-decoration: none;
 }
 
@@ -21,17 +26,17 @@
 /* Today keeps room for "Finish the look". If the page got shorter when that went, and she had
    scrolled to its end, the tiles would move. */
 .stand { position: sticky; top: 5rem; }
-.is-today .stand { height: 39rem; }
+.is-today .stand { height: 39rem; contain: layout; }
 
 .mirror { text-align: center; }
 .foot { display: grid; gap: 0.75rem; justify-items: center; padding-block: 0.75rem 0.5rem; }
 
-/* In a window that's too short for it all, "Finish the look" slides up over the glass. */
-.foot:has(:global(.finish)) { position: sticky; bottom: 0; background: var(--background); }
+/* In a window that's too short for it all, Clear and "Finish the look" slide up over the glass. */
+.is-today .mirror:not(.is-bare) .foot { position: sticky; bottom: 0; background: var(--background); }
 
 .undo { display: flex; align-items: center; gap: 0.5rem; }
 .caption { display: grid; gap: 0.25rem; }
-.caption strong { font-weight: 500; }
+.caption strong { font-weight: 500; overflow-wrap: anywhere; }
 .caption small:not(.success) { color: var(--muted-foreground); }
 
 .glass {
@@ -84,4 +89,8 @@
 }
 
 @media (max-width: 48rem) { .stand { bottom: 4.5rem; } }
-@media (max-width: 40rem) { .morning { --bar-height: 11rem; } }
+
+@media (max-width: 40rem) {
+  .morning { --bar-height: 13rem; }
+  .news { justify-content: start; }
+}

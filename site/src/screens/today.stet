@@ -121,10 +121,12 @@ view DayHeader(entry: Entry, ...header) {
 view ForecastLink(entry: Entry) {
   live news = outlook(forecast(store.wardrobe, entry.day, entry.weather), entry.weather)
 
-  <a class="forecast" class.is-urgent={@news.is_urgent} href="/laundry">
-    <Icon name={icons.washing_machine}/>
-    {@news.headline}
-  </a>
+  <div class="news">
+    <a class="forecast" class.is-urgent={@news.is_urgent} href="/laundry">
+      <Icon name={icons.washing_machine}/>
+      {@news.headline}
+    </a>
+  </div>
 }
 
 view DayLink(label: Str, icon: icons.Drawing, date: time.Date?) {
