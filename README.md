@@ -27,6 +27,7 @@ These are proved for every wardrobe and log, by the claims in site/src/rules.
 - "Lights" and "Darks" pick just the pieces that are described below, out of those that the screen offers (loads.stet).
 - A trip is refused for just the reasons below, and no piece is ever on two trips in one day. A stain can be marked on just the days when the piece could be logged. Neither changes the log, another piece, or anything else about that piece, and a removal or a return leaves both alone (trips.stet, wardrobe.stet).
 - **A suggested outfit has only clean pieces, and covers every needed layer.** Each piece is also owned, not at the cleaner's, in season and suitable, and if such an outfit can be made, one is suggested (ideas.stet).
+- "Finish the look" keeps that rule too, for your own pieces as well. It has every piece that you've tapped, what it says it adds is just the rest, and each of those covers a needed layer that yours don't. It has an outfit or a reason exactly when you've tapped something and lack a layer. The reason gives just the tapped pieces that can't be suggested, or just the layers that nothing could fill, so there's an outfit whenever there could be (ideas.stet).
 - **Removing a garment keeps all past outfits intact.** The log doesn't change, nor do any garment's details or the earlier days on which it was owned, and every piece of a logged outfit can always be looked up. Any outfit that you owned up to the day of the removal can still be logged or corrected (wardrobe.stet).
 - A tap counts as a loss exactly when it takes a piece out of the outfit. Undoing one puts back just the pieces that the day had, even if one has since been removed, and changes nothing else. It changes nothing at all unless the day has just the pieces that the tap left (undo.stet, wardrobe.stet).
 - Wears are the logged days that have the garment, and cost per wear is its price over those, to the nearest cent. A run of missed chances is its passes since it was last worn, and "Passed over" lists just the kept pieces with a run of five or more, longest first (usage.stet).
@@ -41,18 +42,19 @@ These hold for every handler, under Stet's experimental model of pages (app.stet
 
 - Adding, editing, removing or bringing back a piece leaves the log as it was, and so does changing a setting, a stain or a trip.
 - Short of Erase, Restore, and opening or leaving the sample, the log is changed only from Today, by the laundry switch or by a load. Each such change is to one day, and touches no garment. A load's buttons and field change nothing of that day but its load.
+- The change that "Finish the look" saves adds the pieces that it's given to the outfit, takes none out, and leaves the rest of the day alone.
 - Erase and Restore go ahead only after a yes.
 
 ### Where the proofs stop
 
 - The proofs take the tables as given: which layers a weather needs, which a kind covers, which months make a season, and which shelves are partners. Claims state the covered layers and the seasons a second time, and say which layers must be needed. They also take a day's month and weekday as given. The plain model has its own copy of the layers and the partners.
 - The claims about handlers are about the change that's handed to `change` in store.stet. Saving it, keeping the sample apart, and sharing it between tabs are only tested. So is that a handler passes the right piece, day and details, such as the date that the form gives a new piece, that a yes is refused once another tab has changed what it was about, and when Undo is offered and withdrawn, as after an erase or a restore.
-- Also only tested are which suggestions are chosen and the figures that they quote, which pieces the forecast picks by taste or by its two rules, what "Even after a wash" names, which words go with the forecast, that a load, a stain or a trip changes no other piece's cleanliness or passes, that "Clear" and "Wear this" leave the load alone, that older wardrobes give the answers that they did, that following each morning's new plan brings red on the eve of your last chance to wash, the threads between tops and bottoms, which presses add a piece, which tiles a day offers, and all that the screens show.
+- Also only tested are which suggestions are chosen and the figures that they quote, which pieces "Finish the look" prefers, that it's only there today and logs nothing until it's tapped, which pieces the forecast picks by taste or by its two rules, what "Even after a wash" names, which words go with the forecast, that a load, a stain or a trip changes no other piece's cleanliness or passes, that "Clear" and "Wear this" leave the load alone, that older wardrobes give the answers that they did, that following each morning's new plan brings red on the eve of your last chance to wash, the threads between tops and bottoms, which presses add a piece, which tiles a day offers, and all that the screens show.
 - A saved wardrobe or a backup is checked as it's read, and refused if its days are out of order, an outfit or a load has a piece that doesn't exist, or a piece's trips overlap or end before they begin. Saved text that's refused can be downloaded from Settings until you erase everything.
 
 ### How it's tested
 
-closets.tests generates wardrobes whose pieces are removed, away, not yet bought, unsuitable or about to go out of season, and over half of which have loads, stains or trips. Their passes, runs, partners, outfits, threads, suggestions, darks and forecasts are compared with a plain model that calls none of the rules. The forecast is also compared with the longest that any plan could last, for clean clothes that suit every day, and for partly worn dresses or separates on a laundry morning or before a change of season. The page tests read back figures that were worked out by hand, and some have two tabs at work at once.
+closets.tests generates wardrobes whose pieces are removed, away, not yet bought, unsuitable or about to go out of season, and over half of which have loads, stains or trips. Their passes, runs, partners, outfits, threads, suggestions, finished looks, darks and forecasts are compared with a plain model that calls none of the rules. The forecast is also compared with the longest that any plan could last, for clean clothes that suit every day, and for partly worn dresses or separates on a laundry morning or before a change of season. The page tests read back figures that were worked out by hand, and some have two tabs at work at once. Others measure in Chromium that "Finish the look" is in view and moves no tile.
 
 ## Loads, stains and the cleaner's
 
@@ -77,12 +79,12 @@ The ticket left these open:
 - When today's outfit has a piece in it but lacks a layer that the weather needs, "Finish the look" suggests the rest. It has every piece that you've tapped, and adds pieces only for the missing layers. It chooses them as "A safe bet" does, starting from your pieces, so it favors what you've most often worn with those.
 - It pictures the outfit and names what it adds, and follows each change to the outfit, the weather and the occasion. It logs nothing until you tap its "Wear this". That takes nothing out, so there's no Undo.
 - It isn't there when you've tapped nothing, when every layer is covered, or on an earlier day. If you have nothing clean and right for a missing layer, a line in its place names the layer.
-- It's in the mirror, which stays in view, and no tile moves when it comes or goes.
+- It's in the mirror, which stays in view, and no tile moves when it comes or goes. On a phone it's part of the mirror's bar, which is taller while it's there. Tab reaches it after "Clear".
 
 The ticket left these open:
 
 - **A question for the owner:** should it finish an outfit that you've begun with a piece that couldn't be suggested? It may not take that piece out, and a suggested outfit has only pieces that are clean, owned, at home, in season and suitable. So it offers nothing, and the line names each such piece with the reason on its tile. "Clean" is the brief's rule. "In season and suitable" is only this page's, and could be dropped for the pieces that you tap.
-- A piece that it adds may double a layer that you have on, but only if nothing else would do. So a sweater goes over your T-shirt if there's no other warm layer, and a dress goes with your skirt if there's no other top.
+- A piece that it adds may double a layer that you have on, but only if every choice for the missing layer would. So a sweater goes over your T-shirt if there's no other warm layer, and a dress goes with your skirt if there's no other top.
 - If another tab has meanwhile added to the outfit, its "Wear this" keeps those pieces too.
 
 ## What was decided where the brief is silent
