@@ -20,37 +20,66 @@ To run it, you need Node 22.15 or later, and Chromium for some of the tests.
 
 ## The rules, and what's proved
 
-These are proved for every wardrobe and log, by the claims in site/src/rules.
+These are proved for every wardrobe and log, by the claims in site/src/rules. They go by what's saved, such as each piece's "Owned since", and a day counts as having an outfit once one piece is tapped. Later sections give the details of each rule.
 
-- **A garment is never counted as passed over while it was dirty, out of season or not yet owned,** nor while it was stained or at the cleaner's. It's counted on exactly the days when an outfit was logged without it, and it was owned, at home, clean, in season and right for the weather and the occasion, other than the day when it was bought, came back from the cleaner's, or came back after being removed for a night or more. The reason that's given for any other day is true (usage.stet).
-- A garment is owned on every day except those before it was bought, from its removal on, and between a removal and a return (garment.stet, wardrobe.stet). It's dirty exactly when it's had its wears, or has been stained, since it was last washed or came back from the cleaner's. It's washed by a load that has it, and by a laundry day unless you have it on or it skips the laundry (log.stet).
-- "Lights" and "Darks" pick just the pieces that are described below, out of those that the screen offers (loads.stet).
-- A trip is refused for just the reasons below, and no piece is ever on two trips in one day. A stain can be marked on just the days when the piece could be logged. Neither changes the log, another piece, or anything else about that piece, and a removal or a return leaves both alone (trips.stet, wardrobe.stet).
-- **A suggested outfit has only clean pieces, and covers every needed layer.** Each piece is also owned, not at the cleaner's, in season and suitable, and if such an outfit can be made, one is suggested (ideas.stet).
-- "Finish the look" keeps that rule too, for your own pieces as well. It has every piece that you've tapped, what it says it adds is just the rest, and each of those covers a needed layer that yours don't. It has an outfit or a reason exactly when you've tapped something and lack a layer. The reason gives just the tapped pieces that can't be suggested, or just the layers that nothing could fill, so there's an outfit whenever there could be (ideas.stet).
-- **Removing a garment keeps all past outfits intact.** The log doesn't change, nor do any garment's details or the earlier days on which it was owned, and every piece of a logged outfit can always be looked up. Any outfit that you owned up to the day of the removal can still be logged or corrected (wardrobe.stet).
-- A tap counts as a loss exactly when it takes a piece out of the outfit. Undoing one puts back just the pieces that the day had, even if one has since been removed, and changes nothing else. It changes nothing at all unless the day has just the pieces that the tap left (undo.stet, wardrobe.stet).
-- Wears are the logged days that have the garment, and cost per wear is its price over those, to the nearest cent. A run of missed chances is its passes since it was last worn, and "Passed over" lists just the kept pieces with a run of five or more, longest first (usage.stet).
-- A piece's partners are listed once each, with the right number of days together and the most frequent first. A kept piece is called stranded, down to one partner, or at risk from a removal exactly when the log makes it so (partners.stet).
-- The count of outfits, and of those that depend on each piece, takes each different outfit once. "Holding it together" lists just the kept pieces that are in two or more, with the most needed first (partners.stet).
-- The forecast has one outfit for each workday that has none logged, until they run out or four weeks are up. Each covers every needed layer, with pieces that are owned, not at the cleaner's, in season, suitable, and still clean if you've followed the plan so far. On the day that they run out, no outfit could be made after following it (forecast.stet).
-- The forecast never runs out sooner than the plan that goes by taste alone, and is that very plan unless it lasts longer (forecast.stet).
-- If the outfits run out after today, the day to do laundry by is the last one, from today on, when a laundry day leaves you an outfit for that morning if you follow the plan. One is named whenever there is one. If they've run out today, the forecast rightly says whether the washing that you've noted would leave an outfit for such a day, and whether it would with a laundry day (forecast.stet).
-- The forecast calls for red in just the two cases that are given below. While it doesn't, if any wash would leave you an outfit, one after tomorrow would too. It never does when you'd lack a layer with everything clean (forecast.stet).
+Passes and cleanliness (usage.stet, garment.stet, log.stet, loads.stet, trips.stet, wardrobe.stet):
 
-These hold for every handler, under Stet's experimental model of pages (app.stet, store.stet).
+- **A garment is never counted as passed over while it was dirty, out of season or not yet owned,** nor while it was stained or at the cleaner's.
+- It's passed over on exactly the days when you logged an outfit without it, though it was owned, at home, clean, in season and right for the weather and the occasion. The day when it was bought or came back, from the cleaner's or from a removal of a night or more, doesn't count. The reason that's given for not counting a day is true.
+- A garment is owned on every day except those before it was bought and those when it stood removed.
+- It's dirty exactly when it's had its wears, or has been stained, since it was last washed or came back from the cleaner's. A load washes all that's in it. A laundry day washes all but what you have on and what skips the laundry.
+- "Lights" and "Darks" pick just the pieces that are described below, out of those that the screen offers.
+- A trip to the cleaner's is refused for just the reasons below, and no piece is on two trips in one day. A stain can be marked on just the days when the piece could be logged. Noting a trip or a stain changes nothing else that's saved, and removing a piece or bringing it back keeps both.
+
+Suggestions (ideas.stet):
+
+- **A suggested outfit has only clean pieces, and covers every needed layer.** Each piece is also owned, not at the cleaner's, in season and suitable. If such an outfit can be made, one is suggested.
+- "Finish the look" keeps that rule, even for the pieces that you've tapped. It has all of those, and names just the rest as added. Each added piece covers a needed layer that yours don't.
+- It answers exactly when you've tapped something and lack a layer, with an outfit if there could be one. Otherwise it gives just the tapped pieces that can't be suggested, or just the layers that nothing could fill.
+
+Removing and undoing (wardrobe.stet, undo.stet):
+
+- **Removing a garment keeps all past outfits intact.** The log doesn't change, nor do any garment's details or the earlier days on which it was owned. Every piece of a logged outfit can always be looked up, and outfits up to the day of the removal can still be logged or corrected.
+- Undo puts back just the pieces that it remembered, even one that has since been removed, and changes nothing else. It does nothing unless the day still has just the pieces that "Clear" or "Wear this" left.
+
+Figures (usage.stet, garment.stet, partners.stet):
+
+- Wears are the logged days that have the garment, and cost per wear is its price over those, to the nearest cent.
+- "Passed over" lists just the kept pieces with five or more passes since they were last worn, with the most first.
+- A piece's partners are listed once each, with the right number of days together and the most frequent first.
+- A kept piece has "lost every partner" exactly when it has had some and all are removed, and is "down to one partner" exactly when one is left. The pieces that a removal would leave with none are just those whose last partner it is.
+- Each different outfit is counted once, in the total and for each piece in it. "Holding it together" lists just the kept pieces that are in two or more, with the most needed first.
+
+The forecast (forecast.stet). All of this supposes that the weather holds and that you follow its plan. It looks no further than the first workday with no outfit, and its advice is about laundry days, so a load may help where it says that no wash would.
+
+- The plan has one outfit for each workday that has none logged, until they run out or four weeks are up. Each covers every needed layer, with pieces that are owned, not at the cleaner's, in season, suitable and still clean. On the day that they run out, no outfit could be made from what's left.
+- The plan is the one that goes by your taste, unless another that it tries lasts longer. It isn't always the longest possible.
+- If the outfits run out after today, "Do laundry by" is the last day when a laundry day would leave you an outfit for that morning. One is named whenever there is one.
+- If they've run out today, it rightly tells whether the washing that you've noted would leave an outfit for such a day, and whether adding a laundry day would.
+- It calls for a red warning in just the two cases that are given below, and never when you'd lack a layer even with everything clean. While it doesn't, any laundry day that's advised is after tomorrow.
+
+These are proved of the page's buttons and fields, under Stet's experimental model of pages (app.stet, store.stet):
 
 - Adding, editing, removing or bringing back a piece leaves the log as it was, and so does changing a setting, a stain or a trip.
-- Short of Erase, Restore, and opening or leaving the sample, the log is changed only from Today, by the laundry switch or by a load. Each such change is to one day, and touches no garment. A load's buttons and field change nothing of that day but its load.
-- The change that "Finish the look" saves adds the pieces that it's given to the outfit, takes none out, and leaves the rest of the day alone.
-- Erase and Restore go ahead only after a yes.
+- Only Today, and Laundry's switch and load, can edit the log. Each edit is to one day, and touches no garment. A load's buttons and field change nothing of that day but its load.
+- Erase and Restore, which replace the whole wardrobe, go ahead only after a yes.
+- The save that's written for "Finish the look" only adds pieces to the outfit, and leaves the rest of the day alone. That its "Wear this" uses that save is only tested.
 
 ### Where the proofs stop
 
-- The proofs take the tables as given: which layers a weather needs, which a kind covers, which months make a season, and which shelves are partners. Claims state the covered layers and the seasons a second time, and say which layers must be needed. They also take a day's month and weekday as given. The plain model has its own copy of the layers and the partners.
-- The claims about handlers are about the change that's handed to `change` in store.stet. Saving it, keeping the sample apart, and sharing it between tabs are only tested. So is that a handler passes the right piece, day and details, such as the date that the form gives a new piece, that a yes is refused once another tab has changed what it was about, and when Undo is offered and withdrawn, as after an erase or a restore.
-- Also only tested are which suggestions are chosen and the figures that they quote, which pieces "Finish the look" prefers, that it's only there today and logs nothing until it's tapped, which pieces the forecast picks by taste or by its two rules, what "Even after a wash" names, which words go with the forecast, that a load, a stain or a trip changes no other piece's cleanliness or passes, that "Clear" and "Wear this" leave the load alone, that older wardrobes give the answers that they did, that following each morning's new plan brings red on the eve of your last chance to wash, the threads between tops and bottoms, which presses add a piece, which tiles a day offers, and all that the screens show.
-- A saved wardrobe or a backup is checked as it's read, and refused if its days are out of order, an outfit or a load has a piece that doesn't exist, or a piece's trips overlap or end before they begin. Saved text that's refused can be downloaded from Settings until you erase everything.
+The proofs take some facts as given: a day's month and weekday, which layers a weather needs, which a kind covers, which months make a season, and which shelves are partners. Claims state the covered layers and the seasons a second time, and say which layers must be needed. The tests' plain model has its own copy of the layers and the partners.
+
+These are only tested:
+
+- **All that the screens show,** including which tiles a day offers, the forecast's words and color, the threads between tops and bottoms, and that "Finish the look" is only there today.
+- **That each button and form saves the right piece, day and details.** That includes the date that the form gives a new piece, on which its passes depend, and which presses add one. It also includes that "Finish the look" logs nothing until it's tapped, and that "Clear" and "Wear this" leave the load alone.
+- **Undo's part on the page:** that it remembers the right outfit, and when it's offered and withdrawn, as after an erase or a restore.
+- **Saving:** keeping your wardrobe in the browser, keeping the sample apart, and sharing changes between tabs. That includes that a yes is refused once another tab has changed what it was about, and that older wardrobes give the answers that they did.
+- **Choices:** which pieces the suggestions, "Finish the look" and the forecast prefer, the figures that the suggestions quote, and what "Even after a wash" names.
+- That a load, a stain or a trip changes no other piece's cleanliness or passes.
+- That following each morning's new plan brings red on the eve of your last chance to wash.
+
+A saved wardrobe or a backup is checked as it's read. It's refused if its days are out of order, an outfit or a load has a piece that doesn't exist, or a piece's trips overlap or end before they begin. Saved text that's refused can be downloaded from Settings until you erase everything.
 
 ### How it's tested
 
