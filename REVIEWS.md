@@ -32,3 +32,33 @@ README.md allows each of these, but they could hurt.
 - A trip that spans a removal and a return, and then canceling it. Huge and malformed prices and wears, markup and emoji in a name, and the years 0 and 9999 in an address.
 
 It wasn't tried in any other browser, or on a real phone.
+
+## January 9, 2027, a second review, at 9f02b20
+
+No new bug was found. The code hasn't changed, so the one above is still open. This review looked at failed saves, the clock, the keyboard, other languages and Insights. Everything below was seen on the released page in Chromium, with the clock at Monday, March 1, 2027 unless it says otherwise.
+
+### For the owner to decide
+
+Each of these could hurt, worst first. README.md allows 2 to 5, and doesn't rule out the rest.
+
+1. **Once "Your changes couldn't be saved" is dismissed, the page acts as if it were saving.** Block site data in the browser, add a piece, and press "Dismiss". Add two more, log an outfit, and restore a backup. It says "Logged" and "Restored 5 pieces and 2 logged days", with no further warning, and after a reload there's nothing. With full storage, the next morning's outfit gets no warning either. The warning only comes back after a save has worked or the page is reloaded.
+2. **Trying two suggestions loses the outfit that she tapped.** Tap a T-shirt, a skirt and boots. Press "Wear this" on "A safe bet", and then on "Give it a chance". Undo gives back the safe bet, and is then gone.
+3. **An edit makes passes of days that were spent in the laundry.** In the sample, change Blue oxford from one wear per wash to two, as she would on deciding to wash it less. Its 68 days "In the laundry" become 0, and its 52 passes become 120. The form doesn't say that an edit reaches back, and SPEC.md rules out a pass while a piece was dirty.
+4. **A piece that's bought on the first day is passed over that day.** Start afresh, add a shirt, trousers and flats, and log them. Then add a blouse, as if bought that evening. It gets no date, and has a pass at once.
+5. **Insights can say that a dress goes with nothing, when only its shoes have gone.** In the sample, remove Black flats. Wrap dress is listed under "All that you paired these with has gone", with "Only ever went with Black flats". She wore it with Navy blazer on February 24, and still has the blazer and three pairs of shoes. The screen doesn't say that only shoes count for a dress, and she may let it go on that advice.
+6. **A trip is easy to spoil.** "Cancel" deletes a finished trip at one tap, with no question and no Undo, and its days become passes. And two quick presses of Enter on "Send to the cleaner's" send the piece and bring it back, so the sample's dirty Rust merino counts as clean. A double click or tap only sends it.
+7. **For half a minute after a sleep, "Today" can be yesterday.** Log an outfit, and move the clock on a day with no change of focus or visibility, as a computer might on waking. "Wear this" then replaces Monday's outfit. Within 30 seconds the page moves to Tuesday and withdraws Undo, so Monday's outfit is lost. The date under the heading did say Monday. This was only seen with a simulated clock.
+
+### What else was tried, and held
+
+- 25 random wardrobes with removals, against a separate model. "Holding it together", the pieces with no partner or one, the costs per wear on Insights, the calendar's totals and the basket all matched.
+- Killing the browser just after a tap, and just after an erase. The taps were kept, and the erased wardrobe stayed gone. A frozen tab, and one brought back by Back, both caught up with another tab's changes.
+- With full storage, a backup has the taps that couldn't be saved, and they're saved at the next tap once there's room.
+- Prices such as "12,50", "1.200" and "1,200" in English, German and French browsers, which were read rightly or refused. Editing a piece kept its price in Persian, Thai and Arabic ones too. Two-digit years and half-typed dates are refused.
+- Flying east and west over the date line with the page open. It followed the new date, though not always at the first focus, and lost no entry.
+- Double clicks and taps on a load's and a stain's options, a chip's ×, a calendar day, "It's back", "Remove it" and "Bring it back". Each counted once. Ctrl+Z worked from the weather, the occasion, the laundry switch and "Darks".
+- The table's sorts and search, and the sample on seven dates around the ends of seasons and years.
+- Twelve windows from 320 to 1,920 pixels wide, some with a phone on its side. "Finish the look" was in view, and the tapped tile didn't move.
+- 400 pieces and ten years of log. Each tap and screen took under a third of a second.
+
+It wasn't tried in any other browser, on a real phone or with a screen reader.
