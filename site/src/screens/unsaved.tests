@@ -1,9 +1,10 @@
 import json
+import random
 import test_tabs { BrowserTab, css, wait }
 import ../rules/examples { anytime, wardrobe_of }
 import ../rules/garment { Details }
 import ../rules/wardrobe { Wardrobe }
-import ../scenes { open_with }
+import ../scenes { choose_file, february, mark_stained, open_with, put_in_load, saved }
 
 with test_tabs
 
@@ -42,4 +43,80 @@ test "with storage full, the page says that her taps aren't saved until they are
   expect tab.texts(css(".caption strong")) == ["Other shirt"]
   tab.click("The day before")
   expect tab.texts(css(".caption strong")) == ["Shirt, Trousers, and Flats"]
+}
+
+// Each way in which the page changes a wardrobe.
+type Change =
+  | tap
+  | weather
+  | suggestion
+  | undo
+  | laundry_switch
+  | load
+  | stain
+  | trip
+  | addition
+  | rename
+  | removal
+  | setting
+  | erase
+  | restore
+
+// This leaves the tab on the screen, or in the form, where the change was made.
+fn make(tab: BrowserTab, change: Change) {
+  steps: List<Str> = match change {
+    :tap => ["Today", "Green skirt"]
+    :weather => ["Today", "Hot"]
+    :suggestion => ["Today", "Wear this: A safe bet"]
+    :undo => ["Today", "Pink tank", "Clear", "Undo"]
+    :laundry_switch => ["Laundry", "I did laundry today"]
+    :load | :stain => ["Today"]
+    :trip => ["Wardrobe", "Rust sweater", "Send to the cleaner's"]
+    :addition => ["Wardrobe", "Add a piece", "Add to wardrobe"]
+    :rename => ["Wardrobe", "White shirt", "Edit"]
+    :removal => ["Wardrobe", "Black trousers", "Remove", "Remove it"]
+    :setting => ["Settings", "Sat"]
+    :erase => ["Settings", "Erase everything", "Erase it all"]
+    :restore => ["Settings"]
+  }
+
+  for step in steps { tab.click(step) }
+  match change {
+    :load => put_in_load(tab, "Blue jeans")
+    :stain => mark_stained(tab, "Pink tank")
+    :rename => {
+      tab.type("Name", "Best shirt")
+      tab.click("Save")
+    }
+    :restore => {
+      choose_file(tab, json.encode(wardrobe_of([:dress])))
+      tab.click("Restore it")
+    }
+    else => {}
+  }
+}
+
+const claims_of_saving = ["Logged", "It's saved", "Added", "Restored", "is kept"]
+
+test "after any change, the page says that it isn't saved just when a reload would lose it" {
+  set_time_limit(240s)
+  var rng = random.new(each(1, 2, 3))
+  var changes = Change.all.filter(it => it is not :erase | :restore)
+  rng.shuffle(edit changes)
+  tab = open_with(february(), "/")
+  for change in changes + [:erase, :restore] {
+    tab.set_storage_full(rng.chance(0.7))
+    make(tab, change)
+    if tab.is_visible("Dismiss") and not tab.is_visible("Close") { tab.click("Dismiss") }
+    (is_said, shown) = (says_unsaved(tab), tab.screen())
+    if change == :addition {
+      expect tab.has_text(css("dialog"), "Your changes aren't saved.") == is_said
+      tab.click("Close")
+    }
+
+    expect is_said == (backup_of(tab) != saved(tab))
+    if is_said {
+      expect not claims_of_saving.any(it => shown.contains(it) or tab.screen().contains(it))
+    }
+  }
 }
