@@ -116,6 +116,17 @@ The ticket left these open:
 - A piece that it adds may double a layer that you have on, but only if every choice for the missing layer would. So a sweater goes over your T-shirt if there's no other warm layer, and a dress goes with your skirt if there's no other top.
 - If another tab has meanwhile added to the outfit, its "Wear this" keeps those pieces too.
 
+## When a save fails
+
+- While anything is unsaved, as when the browser's storage is full, every screen says "Your changes aren't saved" and points to a backup, which has those changes. The line can't be dismissed, and goes once a save works. Each change tries again, and saves the earlier ones with it.
+- Meanwhile the mirror says "Not saved" in place of "Logged", and neither an addition nor a restore is reported as saved.
+
+The ticket left these open:
+
+- The line takes the title's place in the top bar, so it stays in view, covers no control and moves no tile. The form for a piece hides that bar, so it has the line too.
+- Only the tab that has the unsaved changes says so. If another tab saves meanwhile, this one never saves over that, and its line stays. Download a backup there before reloading it.
+- The line stays while you look around the sample. It also comes if the sample can't be saved, until you leave that.
+
 ## What was decided where the brief is silent
 
 - A day has one outfit, and each tap is saved at once. A day with no outfit counts against nothing. The weather starts as that of the last day in the log.

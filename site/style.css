@@ -17,7 +17,22 @@ h1 { font-size: clamp(1.6rem, 4vw, 2.2rem); }
 h2 { font-size: 1.4rem; }
 .stats dd { font-family: var(--font-heading); }
 
-.brand { --sketch-size: 1.9rem; margin-inline: 0 auto; font-family: var(--font-heading); font-size: 1.2rem; white-space: nowrap; }
+.masthead { display: flex; align-items: center; gap: 0.5rem; margin-inline: 0 auto; }
+.brand { --sketch-size: 1.9rem; margin: 0; font-family: var(--font-heading); font-size: 1.2rem; white-space: nowrap; }
+
+.unsaved {
+  display: grid;
+  margin: 0;
+  padding: 0.2rem 0.5rem;
+  border-radius: 0.4rem;
+  background: var(--destructive);
+  color: var(--background);
+  font-size: 0.85rem;
+  line-height: 1.2;
+  white-space: nowrap;
+}
+
+.unsaved a { color: inherit; text-decoration: underline; }
 
 /* On a tablet the screens' names fit beside the title only without their icons. */
 @media (48rem <= width < 60rem) { .shell > header nav svg { display: none; } }

@@ -45,7 +45,7 @@ test "the page says so when it can't save" {
   tab = open_with(february(), "/")
   tab.set_storage_full(true)
   tab.click("Teal dress")
-  expect tab.screen().contains("couldn't be saved")
+  expect tab.screen().contains("aren't saved")
 }
 
 type Question = remove | erase | restore

@@ -14,10 +14,10 @@ import ./rules/undo { Loss, loss_of }
 import ./rules/usage { usage }
 import ./rules/wardrobe { Settings, Wardrobe }
 
-live own = storage.slot("wardrobe", Wardrobe(), area: :unsent)
+live own = storage.slot("wardrobe", Wardrobe(), area: :unsent, shows_notice: false)
 
 // The sample is kept apart, and by one tab alone, so that playing with it can't touch her own.
-live borrowed = storage.slot<Wardrobe?>("sample", none, area: :tab)
+live borrowed = storage.slot<Wardrobe?>("sample", none, area: :tab, shows_notice: false)
 
 // How often hers has been erased or replaced. A backup can look just like an edit, and this tells
 // the other tabs which it was.
@@ -25,6 +25,10 @@ live replacements = storage.slot("replacements", 0, shows_notice: false)
 
 pub live is_sample = @borrowed.value is not none
 pub live is_unreadable = @own.is_unreadable
+
+// Whether a reload would lose a change. One to the sample no longer matters once she's left it.
+pub live is_unsaved = @own.has_failed or (@is_sample and @borrowed.has_failed)
+
 pub live wardrobe = @borrowed.value else @own.value
 live edition: Int? = if @is_sample { none } else { @replacements.value }
 pub live usages = @wardrobe.garments.map(garment => usage(@wardrobe, garment))

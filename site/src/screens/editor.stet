@@ -138,7 +138,11 @@ fn add_new(form: Draft) {
   store.add(details)
   owned = store.wardrobe.count_named(details.name)
   tally = if owned > 1 { " You now have {owned}." } else { "" }
-  @notice = "Added {details.name}.{tally} Add another, or close this."
+  @notice = if store.is_unsaved {
+    "{details.name} is on show, but isn't saved.{tally}"
+  } else {
+    "Added {details.name}.{tally} Add another, or close this."
+  }
 
   form_left = Draft {
     ..form,
@@ -166,7 +170,13 @@ pub view Editor() {
         </div>
         <footer>
           if not @problem.is_empty() { <p class="danger" role="alert">{@problem}</p> }
-          <p class="success" role="status">{@notice}</p>
+          // The page's own warning is behind the dialog.
+          if store.is_unsaved {
+            <p class="danger" role="alert">
+              "Your changes aren't saved. Close this, and get a backup in Settings."
+            </p>
+          }
+          <p class.success={not store.is_unsaved} role="status">{@notice}</p>
           <button type="button" on.click={close()}>
             if form.id is none { "Close" } else { "Cancel" }
           </button>

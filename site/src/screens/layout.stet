@@ -14,10 +14,7 @@ pub view Layout(children: view()) {
 
   <div class="shell">
     <header>
-      <a class="brand" href="/">
-        <Sketch kind={:sweater} color={:rust}/>
-        "What I Actually Wear"
-      </a>
+      <Masthead/>
       if not @is_empty {
         <nav aria-label="Screens">
           <NavLink to="/" icon={icons.sunrise} label="Today"/>
@@ -41,6 +38,22 @@ pub view Layout(children: view()) {
     <dialog.ConfirmDialog/>
     <toasts.ToastList/>
     <tooltips.Tooltips/>
+  </div>
+}
+
+// The warning takes the title's place, where it's always in view, and covers and moves nothing.
+view Masthead() {
+  <div class="masthead">
+    <a class="brand" href="/">
+      <Sketch kind={:sweater} color={:rust}/>
+      <span class.sr-only={store.is_unsaved}>"What I Actually Wear"</span>
+    </a>
+    if store.is_unsaved {
+      <p class="unsaved" role="alert">
+        <strong>"Your changes aren't saved. "</strong>
+        <a href="/settings">"Get a backup in Settings."</a>
+      </p>
+    }
   </div>
 }
 

@@ -83,7 +83,11 @@ view Backups() {
       accept: "Restore it",
       is_destructive: true,
     ) and replace_if_unchanged(shown, backup) {
-      toasts.show("Restored {size_of(backup)}.", kind: :success)
+      if store.is_unsaved {
+        toasts.show("The backup's {size_of(backup)} are on show, but aren't saved.", kind: :warning)
+      } else {
+        toasts.show("Restored {size_of(backup)}.", kind: :success)
+      }
     }
 
     @offered = none
@@ -110,12 +114,18 @@ view Backups() {
     }
   }
 
-  <p class="muted">
-    "Your wardrobe is kept in this browser alone. Download a backup now and then, or to move it to another device."
-  </p>
+  if store.is_unsaved {
+    <p class="danger">
+      "This browser wouldn't take your latest changes, as when its storage is full. They'll be lost if you reload or close this tab, so download a backup, which has them all."
+    </p>
+  } else {
+    <p class="muted">
+      "Your wardrobe is kept in this browser alone. Download a backup now and then, or to move it to another device."
+    </p>
+  }
   <div class="row">
     <button
-      disabled={store.is_unreadable}
+      disabled={store.is_unreadable and not store.is_unsaved}
       on.click={Files.download(
         File([json.encode(store.wardrobe)], "wardrobe-{date_of(clock.today)}.json")
       )}

@@ -37,7 +37,7 @@
 .undo { display: flex; align-items: center; gap: 0.5rem; }
 .caption { display: grid; gap: 0.25rem; }
 .caption strong { font-weight: 500; overflow-wrap: anywhere; }
-.caption small:not(.success) { color: var(--muted-foreground); }
+.caption small:not(.success, .danger) { color: var(--muted-foreground); }
 
 .glass {
   display: grid;

@@ -180,14 +180,22 @@ view Mirror(entry: Entry, can_undo: Bool, on.clear, on.undo) {
       <div class="caption" role="status">
         if @pieces.is_empty() {
           <strong>"Nothing logged yet"</strong>
-          <small>"Tap each piece. It's saved as you go."</small>
+          <small>
+            "Tap each piece." if not store.is_unsaved { " It's saved as you go." }
+          </small>
         } else {
           <strong>{words.names(@pieces)}</strong>
-          if @missing.is_empty() {
-            <small class="success">"Logged. Every layer is covered."</small>
-          } else {
-            <small>"Logged, with no {words.layers(@missing)} so far."</small>
-          }
+          <small
+            class.danger={store.is_unsaved}
+            class.success={not store.is_unsaved and @missing.is_empty()}
+          >
+            if store.is_unsaved { "Not saved" } else { "Logged" }
+            if @missing.is_empty() {
+              ". Every layer is covered."
+            } else {
+              ", with no {words.layers(@missing)} so far."
+            }
+          </small>
         }
       </div>
       if not @pieces.is_empty() {

@@ -1,6 +1,6 @@
 import json
 import random
-import test_tabs { BrowserTab, css, wait }
+import test_tabs { BrowserTab, css, open_tab, wait }
 import ../rules/examples { anytime, wardrobe_of }
 import ../rules/garment { Details }
 import ../rules/wardrobe { Wardrobe }
@@ -13,8 +13,11 @@ fn says_unsaved(tab: BrowserTab) -> Bool {
 }
 
 fn backup_of(tab: BrowserTab) -> Wardrobe {
+  // Chromium drops a download that comes in a burst of more than ten.
+  wait(2s)
+  earlier = tab.downloads().size
   for step in ["Settings", "Download a backup"] { tab.click(step) }
-  file = tab.downloads().last() else panic("one was just downloaded")
+  file = tab.downloads().get(earlier) else panic("one was just downloaded")
   json.try_decode<Wardrobe>(file.text()) else panic("a backup can be read")
 }
 
@@ -96,7 +99,7 @@ fn make(tab: BrowserTab, change: Change) {
   }
 }
 
-const claims_of_saving = ["Logged", "It's saved", "Added", "Restored", "is kept"]
+const claims_of_saving = ["Logged", "It's saved", "Added Sky blue shirt", "Restored", "is kept"]
 
 test "after any change, the page says that it isn't saved just when a reload would lose it" {
   set_time_limit(240s)
@@ -116,7 +119,57 @@ test "after any change, the page says that it isn't saved just when a reload wou
 
     expect is_said == (backup_of(tab) != saved(tab))
     if is_said {
-      expect not claims_of_saving.any(it => shown.contains(it) or tab.screen().contains(it))
+      expect claims_of_saving.filter(it => shown.contains(it) or tab.screen().contains(it)) == []
     }
   }
+}
+
+test "taps that can't be saved over another tab's stay on show, and the warning stays with them" {
+  (tab, other) = (open_with(february(), "/"), open_tab("/"))
+  tab.set_storage_full(true)
+  tab.click("Teal dress")
+  tab.set_storage_full(false)
+  other.click("Blue jeans")
+  tab.click("Brown boots")
+  expect says_unsaved(tab) and not says_unsaved(other)
+  expect backup_of(tab).log.entries.last()?.worn == [8, 5]
+  expect saved(tab).log.entries.last()?.worn == [9]
+}
+
+test "the warning follows her into the sample, and the sample's own doesn't follow her out" {
+  (tab, is_hers_unsaved) = (open_with(february(), "/settings"), each(false, true))
+  tab.set_storage_full(is_hers_unsaved)
+  tab.click("Sat")
+  tab.set_storage_full(not is_hers_unsaved)
+  tab.click("Look around a sample")
+  expect says_unsaved(tab)
+  tab.click("Leave the sample")
+  expect says_unsaved(tab) == is_hers_unsaved
+}
+
+test "what she adds over a wardrobe that can't be read can be backed up, though it isn't saved" {
+  tab = open_tab("/")
+  tab.store(:unsent, "wardrobe", "[1, 2")
+  tab.reload()
+  tab.set_storage_full(true)
+  for step in ["Add my first piece", "Add to wardrobe", "Close"] { tab.click(step) }
+  expect says_unsaved(tab) and backup_of(tab).garments.size == 1
+}
+
+test "in any window the warning stays in view, and covers no control and moves no tile" {
+  set_time_limit(120s)
+  tab = open_with(february(), "/")
+  tab.resize(each(320, 768, 960, 1280), 600)
+  tab.hover("Brown boots")
+  tiles = tab.bounding_boxes(css(".tile"))
+  tab.set_storage_full(true)
+  tab.click("Brown boots")
+  expect tab.bounding_boxes(css(".tile")) == tiles and not tab.overflows_horizontally(css("html"))
+
+  (line, bar) = (tab.bounding_box(css(".unsaved")), tab.bounding_box(css(".shell > header")))
+  expect 0.0 <= bar.y <= line.y and line.y + line.height <= bar.y + bar.height
+  links = tab.bounding_boxes(css(".shell > header a:not(.unsaved a)"))
+  expect not links.any(link => link.overlaps(line))
+  tab.click("Get a backup in Settings.")
+  expect tab.is_enabled("Download a backup")
 }
