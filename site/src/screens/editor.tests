@@ -3,7 +3,7 @@ import test_tabs { BrowserTab, css, open_tab, role, wait }
 import ../rules/days { Season, date_of }
 import ../rules/garment { Details }
 import ../rules/kinds { Kind, Occasion, Weather }
-import ../scenes { february, one_bottom, open_with, saved }
+import ../scenes { february, one_bottom, open_with, passes, saved }
 
 with test_tabs
 
@@ -321,4 +321,29 @@ test "a piece that's added on her first morning has no date, so earlier days can
   expect tab.value("Owned since") == ""
   for step in ["Add to wardrobe", "Close", "The day before", "Sky blue shirt"] { tab.click(step) }
   expect tab.texts(css(".caption strong")) == ["Sky blue shirt"]
+}
+
+test "a new piece doesn't take the date of the one before it" {
+  set_time_limit(120s)
+  (typed, kind) = (each("2027-01-01", ""), each("Blouse", "Shirt"))
+  tab = open_tab("/")
+  for step in ["Look around a sample", "Add a piece"] { tab.click(step) }
+  tab.type("Name", "Old shirt")
+  tab.type("Owned since", typed)
+  tab.click("Add to wardrobe")
+  expect tab.value("Owned since") == "2027-03-01"
+
+  tab.click(kind)
+  tab.type("Name", "New blouse")
+  for step in ["Add to wardrobe", "Close"] { tab.click(step) }
+  expect passes(tab, 27) == "0" and tab.texts(css("h1")) == ["New blouse"]
+  tab.click("Edit")
+  expect tab.value("Owned since") == "2027-03-01"
+}
+
+test "with no outfit on an earlier day, the form's date goes back to blank" {
+  tab = start_adding()
+  tab.type("Owned since", "2027-01-01")
+  tab.click("Add to wardrobe")
+  expect tab.value("Owned since") == ""
 }
