@@ -347,3 +347,38 @@ test "with no outfit on an earlier day, the form's date goes back to blank" {
   tab.click("Add to wardrobe")
   expect tab.value("Owned since") == ""
 }
+
+fn date_in_a_fresh_form(other: BrowserTab) -> Text {
+  other.click("Add a piece")
+  date = other.value("Owned since")
+  other.click("Close")
+  date
+}
+
+test "in any run of steps, a piece has the date that she typed for it, or else a fresh form's" {
+  set_time_limit(240s)
+  var rng = random.new(each(1, 2, 3, 4)), typed: Text? = none
+  (tab, other) = (open_with(one_bottom(), "/"), open_tab("/?date=2027-02-26"))
+  tab.click("Add a piece")
+  for _ in 0..20 {
+    match rng.below(6) {
+      0 => {
+        date = ["2027-01-01", "2027-02-14", ""][rng.below(3)]
+        for text in ["2026-01-01", date] { tab.type("Owned since", text) }
+        typed = date
+      }
+      1 => tab.click(Kind.all[rng.below(Kind.all.size)].label)
+      2 => other.click("Top")  // This begins the log, or empties it again.
+      3 => wait(if rng.chance(0.3) { 24h } else { 1m })
+      else => {
+        expected = typed.take() else date_in_a_fresh_form(other)
+        wait(1s)
+        tab.click("Add to wardrobe")
+        since = saved(tab).garments.last()?.details.owned_since
+        expect (since.map(it => "{date_of(it)}") else "") == expected
+      }
+    }
+
+    expect tab.value("Owned since") == (typed else date_in_a_fresh_form(other))
+  }
+}
