@@ -134,7 +134,7 @@ The ticket left these open:
 - Every outfit needs a top, a bottom and shoes. Cool weather adds a warm layer, rain adds a coat, and cold adds both. A dress is a top and a bottom, and a sweater is a top and a warm layer.
 - Each press of "Add to wardrobe" adds a piece, unless it comes less than a second after an addition with the form unchanged. If you then have several of that name, the form says how many. That count ignores capitals and removed pieces.
 - Choosing a kind fills in its usual wears, seasons, weather and occasions, apart from any that you've set for this piece. After an addition the form keeps them for another of the same kind, and another kind starts afresh.
-- A new piece is dated the day when it's added, unless you type another date. If no earlier day has an outfit, it has no date, and counts as yours from the start. That includes your first morning, since the form says what a blank "Owned since" means.
+- A new piece is dated the day when it's added, unless you type another date. If no earlier day has an outfit, it has no date, and counts as yours from the start. That includes your first morning, since the form says what a blank "Owned since" means. A date that you type is for that piece alone, and after each addition the form has the date that a freshly opened one would.
 - Seasons are three whole months each. Changing a garment's details or the hemisphere recounts the whole log, so a mistake can be put right.
 - The log has no times, so a piece is never passed over on the day when it's bought or brought back, though it can be worn and suggested then. A removal that's undone on the same day changes nothing.
 - A piece is listed under "Passed over" after five chances in a row.

@@ -37,9 +37,9 @@ fn usual_date() -> time.Date? {
   if has_begun { date_of(clock.today) } else { none }
 }
 
-// The form stays open after an addition, and may be left so for days.
+// The form stays open after an addition, perhaps for days, or while another tab begins the log.
 task keep_the_date_fresh {
-  restart on clock.today
+  restart on usual_date()
 
   if edit @draft is some(form) and form.id is none and not form.corrected.has(:owned_since) {
     form.owned_since = usual_date()
@@ -147,6 +147,7 @@ fn add_new(form: Draft) {
   form_left = Draft {
     ..form,
     details: Details { ..form.details, name: "", price: none },
+    owned_since: usual_date(),
     corrected: [],
   }
 
