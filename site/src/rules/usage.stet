@@ -1,6 +1,6 @@
 // What became of a garment on each day of the log, and how often it was worn or passed over.
 import ./days { Day }
-import ./garment { Garment, Money }
+import ./garment { Details, Garment, Id, Money, WearLimit }
 import ./log { Entry, is_dirty, last_wash, wears_since_wash }
 import ./trips { is_during }
 import ./wardrobe { Settings, Wardrobe }
@@ -284,4 +284,21 @@ pub proof fn no_unfair_blame(wardrobe: Wardrobe, garment: Garment, at: Size) {
       is_dirty(entries[..at], garment, entries[at].day)
     }
   }
+}
+
+// A change of wears per wash leaves the answer for each earlier day as it was.
+pub fn a_new_limit_alters_no_earlier_day(
+  take wardrobe: Wardrobe,
+  id: Id,
+  wears_per_wash: WearLimit?,
+  today: Day,
+  at: Size,
+) -> Bool {
+  require at < wardrobe.log.entries.size and wardrobe.log.entries[at].day < today
+  claim result
+
+  was = copy wardrobe.garments[id]
+  answer = fates(wardrobe, was)[at]
+  wardrobe.describe(id, Details { ..was.details, wears_per_wash }) catch _ { return true }
+  fates(wardrobe, wardrobe.garments[id])[at] == answer
 }
