@@ -116,6 +116,17 @@ The ticket left these open:
 - A piece that it adds may double a layer that you have on, but only if every choice for the missing layer would. So a sweater goes over your T-shirt if there's no other warm layer, and a dress goes with your skirt if there's no other top.
 - If another tab has meanwhile added to the outfit, its "Wear this" keeps those pieces too.
 
+## Changing wears per wash
+
+- A change of wears per wash, including to or from blank, counts from the day when you save it. Earlier days keep their answers, even if you fill them in later, and wears since the last wash still count. The day's last change stands.
+- Ticking "It was always so" applies the number in the form to the whole log, in place of any earlier ones. The box is in every edit, and starts unticked.
+- Backups keep these changes. A wardrobe or a backup from before there were any has had its numbers all along.
+
+The ticket left these open:
+
+- A laundry day goes by its own day's number. So a piece that used to skip the laundry has every wear since its last load or cleaning, and may be dirty as soon as you give it a number.
+- If the clock has gone back, a change also replaces any that are dated after today.
+
 ## When a save fails
 
 - While anything is unsaved, as when the browser's storage is full, every screen says "Your changes aren't saved" and points to a backup, which has those changes. The line can't be dismissed, and goes once a save works. Each change tries again, and saves the earlier ones with it.
@@ -135,7 +146,7 @@ The ticket left these open:
 - Each press of "Add to wardrobe" adds a piece, unless it comes less than a second after an addition with the form unchanged. If you then have several of that name, the form says how many. That count ignores capitals and removed pieces.
 - Choosing a kind fills in its usual wears, seasons, weather and occasions, apart from any that you've set for this piece. After an addition the form keeps them for another of the same kind, and another kind starts afresh.
 - A new piece is dated the day when it's added, unless you type another date. If no earlier day has an outfit, it has no date, and counts as yours from the start. That includes your first morning, since the form says what a blank "Owned since" means. A date that you type is for that piece alone, and after each addition the form has the date that a freshly opened one would.
-- Seasons are three whole months each. Changing a garment's details or the hemisphere recounts the whole log, so a mistake can be put right.
+- Seasons are three whole months each. Changing the hemisphere, or any of a garment's details but its wears per wash, recounts the whole log, so a mistake can be put right.
 - The log has no times, so a piece is never passed over on the day when it's bought or brought back, though it can be worn and suggested then. A removal that's undone on the same day changes nothing.
 - A piece is listed under "Passed over" after five chances in a row.
 - An outfit that "depends on" a piece is a different combination that you've logged and still have all of. It has to cover top and bottom, and its coat is ignored.

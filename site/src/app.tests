@@ -66,7 +66,8 @@ test "a yes goes ahead unless another tab has changed what the question was abou
     :nothing => {}
     :new_day => expected.record(wearing(day("2027-03-01"), [0]))
     :new_piece => _ = expected.add(anytime(:coat))
-    :new_name => expected.describe(0, Details { ..expected.garments[0].details, name: "Best" })
+    :new_name =>
+      expected.describe(0, Details { ..expected.garments[0].details, name: "Best" }, :whole_log)
     :other_wardrobe => expected = wardrobe_of([:dress])
   }
 

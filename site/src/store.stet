@@ -4,7 +4,7 @@ import storage
 import widgets/toasts
 import ./clock
 import ./rules/days { Day }
-import ./rules/garment { Details, Garment, Id }
+import ./rules/garment { Details, Garment, Id, Reach }
 import ./rules/kinds { Occasion, Weather }
 import ./rules/log { Entry }
 import ./rules/partners
@@ -97,7 +97,9 @@ pub fn configure(make_change: pure fn(edit Settings)) {
 
 pub fn add(details: Details) { change_beside_log(it => _ = it.add(details)) }
 
-pub fn describe(id: Id, details: Details) { change_beside_log(it => it.describe(id, details)) }
+pub fn describe(id: Id, details: Details, reach: Reach) {
+  change_beside_log(it => it.describe(id, details, reach))
+}
 
 pub fn remove(asked_about: Garment) {
   today = clock.today

@@ -31,6 +31,7 @@ pub data Item {
   snag: Snag?,
   stains: List<Day> = [],
   trips: List<Trip> = [],
+  changes: List<(Day, Int?)> = [],  // Each new limit and its day, in the order that she made them.
 }
 
 // An item's id is its place, and the log ends today at the latest.
@@ -67,7 +68,29 @@ pub fn Closet.new(seed: u64) -> Closet {
   }
 
   if rng.chance(0.6) { closet.add_notes(edit rng) }
+  if rng.chance(0.5) { closet.change_limits(edit rng) }
   closet
+}
+
+// She may change one twice in a day, to or from blank, or with the clock set back.
+fn Closet.change_limits(edit self, edit rng: random.Rng) {
+  for id in rng.sample(@ids(), 1 + rng.below(3)) {
+    var when: Day = @today - rng.below(12), latest = @items[id].limit
+    for _ in 0..=rng.below(3) {
+      limit: Int? = if rng.chance(0.75) { 1 + rng.below(4) } else { none }
+      if limit != latest { @items[id].changes.push((when, limit)) }
+      (when, latest) = (when + rng.between(-1, 4), limit)
+    }
+  }
+}
+
+pub fn Closet.limit_on(self, id: Id, when: Day) -> Int? {
+  var limit = @items[id].limit
+  for (made_on, new_limit) in @items[id].changes {
+    if made_on <= when { limit = new_limit }
+  }
+
+  limit
 }
 
 fn Closet.add_notes(edit self, edit rng: random.Rng) {
@@ -141,6 +164,12 @@ pub fn Closet.wardrobe(self) -> Wardrobe {
     }
 
     id = wardrobe.add(details)
+    for (made_on, wears_per_wash) in item.changes {
+      wardrobe.describe(id, Details { ..details, wears_per_wash }, :from(made_on)) catch _ {
+        panic("nothing is logged yet")
+      }
+    }
+
     for stain in item.stains {
       wardrobe.mark_stain(id, stain) catch _ { panic("she owned it then") }
     }
@@ -189,7 +218,7 @@ pub fn Closet.soil(self, id: Id, when: Day, log: [Entry], is_night: Bool = false
 
     if entry.worn.has(id) { wears += 1 }
     if entry.load.has(id)
-        or (entry.is_laundry_day and item.limit is not none and not entry.worn.has(id)) {
+        or (entry.is_laundry_day and @limit_on(id, today) is not none and not entry.worn.has(id)) {
       (wears, is_stained) = (0, false)
     }
   }
@@ -223,7 +252,7 @@ pub fn Closet.is_right(self, id: Id, morning: Entry) -> Bool {
 
 pub fn Closet.can_wear(self, id: Id, morning: Entry, log: [Entry], is_night: Bool = false) -> Bool {
   (wears, is_stained) = @soil(id, morning.day, log, is_night: is_night)
-  is_dirty = is_stained or (@items[id].limit is some(limit) and wears >= limit)
+  is_dirty = is_stained or (@limit_on(id, morning.day) is some(limit) and wears >= limit)
   @is_right(id, morning) and not is_dirty and not @is_at_cleaners(id, morning.day)
 }
 

@@ -418,7 +418,11 @@ test "shoes that are never washed go by her taste, whatever their wears and thei
 test "a top or a skirt that's going out of season is used before her favorite dress" {
   var wardrobe = wardrobe_with([(:dress, 2), (:tee, 2), (:skirt, 2)])
   outgoing = each(2, 3)
-  wardrobe.describe(outgoing, Details { ..wardrobe.garments[outgoing].details, seasons: [:winter] })
+  wardrobe.describe(
+    outgoing,
+    Details { ..wardrobe.garments[outgoing].details, seasons: [:winter] },
+    :whole_log,
+  )
   wardrobe.record(wearing(day("2027-02-23"), [0, 1]))
   wardrobe.record(wearing(day("2027-02-24"), [], is_laundry_day: true))
   expect forecast(wardrobe, day("2027-02-25"), :mild).plan

@@ -55,6 +55,12 @@ pub fn Details.guess_again(edit self, kind: Kind, corrected: [Guess]) {
 // The days between a removal and a change of heart. The garment is back on `until`.
 pub data Absence { from: Day, until: Day }
 
+// The wears per wash that a garment had before she changed them, on the day `until`.
+pub data EarlierLimit { until: Day, wears_per_wash: WearLimit? }
+
+// The days that an edit's wears per wash are for.
+pub type Reach = whole_log | from(Day)
+
 pub data Garment {
   key id: Id,
   details: Details,
@@ -62,6 +68,7 @@ pub data Garment {
   absences: List<Absence> = [],
   stains: List<Day> = [],  // The days that she marked, whether or not they've since washed out.
   trips: Trips = Trips(),
+  earlier_limits: List<EarlierLimit> = [],  // The oldest is first, and the details have the latest.
 }
 
 pub fn Garment.shelf(self) -> Shelf { @details.kind.shelf }
@@ -113,11 +120,45 @@ pub fn Garment.suits(self, weather: Weather, occasion: Occasion) -> Bool {
   @details.weathers.has(weather) and @details.occasions.has(occasion)
 }
 
-pub fn Garment.is_laundered(self) -> Bool { @details.wears_per_wash is not none }
+pub fn Garment.wears_per_wash_on(self, day: Day) -> WearLimit? {
+  earlier = @earlier_limits.first_where(it => day < it.until) else return @details.wears_per_wash
+  earlier.wears_per_wash
+}
+
+pub fn Garment.describe(edit self, take details: Details, reach: Reach) {
+  claim self == Garment { ..old self, details, earlier_limits: @earlier_limits }
+  claim every day: Day {
+    @wears_per_wash_on(day) == limit_after_edit(old self, details, reach, day)
+  }
+
+  match reach {
+    :whole_log => @earlier_limits = []
+    :from(today) if details.wears_per_wash != @details.wears_per_wash => {
+      // A change can be dated after today, if she has since flown west or set the clock back.
+      @earlier_limits =
+        @earlier_limits.map(it => EarlierLimit { ..it, until: min(it.until, today) })
+      if not @earlier_limits.any(it => it.until == today) {
+        @earlier_limits.push(EarlierLimit { until: today, wears_per_wash: @details.wears_per_wash })
+      }
+    }
+    :from(_) => {}
+  }
+
+  @details = details
+}
+
+// A new number counts from the day of the edit, and any number from the start if it was always so.
+pub spec fn limit_after_edit(was: Garment, details: Details, reach: Reach, day: Day) -> WearLimit? {
+  is_new = details.wears_per_wash != was.details.wears_per_wash
+  if reach is :from(today) and (day < today or not is_new) { return was.wears_per_wash_on(day) }
+  details.wears_per_wash
+}
+
+pub fn Garment.is_laundered(self, day: Day) -> Bool { @wears_per_wash_on(day) is not none }
 
 // `wears` counts the wears since its last wash.
-pub fn Garment.is_dirty_after(self, wears: Int) -> Bool {
-  @details.wears_per_wash is some(limit) and wears >= limit
+pub fn Garment.is_dirty_after(self, wears: Int, day: Day) -> Bool {
+  @wears_per_wash_on(day) is some(limit) and wears >= limit
 }
 
 // Whether it has a stain on `day` that came after its last wash and its last cleaning.

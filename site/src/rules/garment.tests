@@ -17,6 +17,6 @@ test "cost per wear needs a price and a wear" {
 }
 
 test "jeans are dirty after their fifth wear, and boots never are" {
-  expect not piece(0, :jeans).is_dirty_after(4) and piece(0, :jeans).is_dirty_after(5)
-  expect not piece(0, :boots).is_dirty_after(1000)
+  expect not piece(0, :jeans).is_dirty_after(4, 0) and piece(0, :jeans).is_dirty_after(5, 0)
+  expect not piece(0, :boots).is_dirty_after(1000, 0)
 }

@@ -63,7 +63,7 @@ test "in any closet, a piece that's given a chance is in its outfit, with its ru
 
 test "the chance goes to the longest run, however short, and not to the most passes" {
   var wardrobe = wardrobe_of([:jumpsuit, :boots, :heels, :flats])
-  wardrobe.describe(0, Details { ..anytime(:jumpsuit), wears_per_wash: none })
+  wardrobe.describe(0, Details { ..anytime(:jumpsuit), wears_per_wash: none }, :whole_log)
   for today, shoes in [1, 1, 1, 3, 3, 2, 1] { wardrobe.record(wearing(today, [0, shoes])) }
 
   // The heels have six passes and a run of one, and the flats have five and a run of two.

@@ -24,12 +24,12 @@ pub fn pile_of(shade: Shade, garments: [Garment], history: [Entry], entry: Entry
         and (wears_since_wash(history, garment, entry.day) > 0
           or is_stained(history, garment, entry.day))
         and not entry.worn.has(garment.id)
-        and garment.details.wears_per_wash is not none
+        and garment.wears_per_wash_on(entry.day) is not none
         and not garment.trips.is_away(entry.day))
   }
 
   garments
-    .filter(it => shade_of(it.details.color) == shade and it.is_laundered())
+    .filter(it => shade_of(it.details.color) == shade and it.is_laundered(entry.day))
     .filter(it => not entry.worn.has(it.id) and not it.trips.is_away(entry.day))
     .filter(
       it => wears_since_wash(history, it, entry.day) > 0 or is_stained(history, it, entry.day)

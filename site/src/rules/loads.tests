@@ -27,7 +27,7 @@ test "in any closet, the darks agree with a plain model" (seed: u64) {
   for entry in closet.log.last_items(20) {
     expected = closet.ids().filter(
       id => closet.soil(id, entry.day, closet.log) != (0, false)
-        and closet.items[id].limit is not none
+        and closet.limit_on(id, entry.day) is not none
         and not entry.worn.has(id)
         and not closet.is_at_cleaners(id, entry.day)
     )

@@ -21,13 +21,13 @@ pub fn Entry.has_wash(self) -> Bool { @is_laundry_day or not @load.is_empty() }
 // A load takes all that's in it. A laundry day leaves what she has on, and what skips the laundry.
 pub fn Entry.washes(self, garment: Garment) -> Bool {
   @load.has(garment.id)
-    or (@is_laundry_day and garment.is_laundered() and not @worn.has(garment.id))
+    or (@is_laundry_day and garment.is_laundered(@day) and not @worn.has(garment.id))
 }
 
 // The claims don't call `washes`, so that a slip there can't be in them too.
 pub spec fn is_washed_on(entry: Entry, garment: Garment) -> Bool {
   if entry.load.has(garment.id) { return true }
-  if entry.worn.has(garment.id) or garment.details.wears_per_wash is none { return false }
+  if entry.worn.has(garment.id) or garment.wears_per_wash_on(entry.day) is none { return false }
   entry.is_laundry_day
 }
 
@@ -104,7 +104,7 @@ pub fn is_dirty(history: [Entry], garment: Garment, day: Day) -> Bool {
   // A garment that's worn up to its limit stays dirty until it's washed or cleaned.
   claim every from in 0..history.size {
     if every i in from..history.size { not is_reset_after(history[i], garment, day) }
-        and has_had_all_its_wears(history[from..], garment) {
+        and has_had_all_its_wears(history[from..], garment, day) {
       result
     }
   }
@@ -115,18 +115,18 @@ pub fn is_dirty(history: [Entry], garment: Garment, day: Day) -> Bool {
 
   // Otherwise it's only dirty once it's had all its wears, and a wash gives them all back, even
   // that day's.
-  claim if result and not has_stain { has_had_all_its_wears(history, garment) }
+  claim if result and not has_stain { has_had_all_its_wears(history, garment, day) }
 
   claim every at, entry in history {
     if result and not has_stain and is_reset_after(entry, garment, day) {
-      has_had_all_its_wears(history[at + 1..], garment)
+      has_had_all_its_wears(history[at + 1..], garment, day)
     }
   }
 
   if is_stained(history, garment, day) { return true }
 
   // Shoes may never have been washed, so counting their wears would go through the whole log.
-  garment.is_laundered() and garment.is_dirty_after(wears_since_wash(history, garment, day))
+  garment.is_laundered(day) and garment.is_dirty_after(wears_since_wash(history, garment, day), day)
 }
 
 pub fn is_stained(history: [Entry], garment: Garment, day: Day) -> Bool {
@@ -153,7 +153,7 @@ spec fn is_reset_after(entry: Entry, garment: Garment, day: Day) -> Bool {
 }
 
 // This doesn't call `is_dirty_after`, so that a slip there can't be in the claims too.
-spec fn has_had_all_its_wears(days: [Entry], garment: Garment) -> Bool {
-  garment.details.wears_per_wash is some(limit)
+spec fn has_had_all_its_wears(days: [Entry], garment: Garment, day: Day) -> Bool {
+  garment.wears_per_wash_on(day) is some(limit)
     and days.count(entry => entry.worn.has(garment.id)) >= limit
 }

@@ -28,7 +28,7 @@ pub fn kept_back(
   // Without a rule her taste decides, and so it does for a piece that can't be used up.
   claim if rules.is_empty() { result.is_empty() }
   claim every (_, id) in result {
-    any piece in ready { piece.id == id and piece.is_laundered() }
+    any piece in ready { piece.id == id and piece.is_laundered(workday.day) }
   }
 
   var found = List<(Layer, Id)>()
@@ -38,7 +38,7 @@ pub fn kept_back(
       .map(piece => (piece, rules.map(rule => rule.cost_of(piece, workday, history, last_season))))
     (_, least) = costs.min_by(((_, cost)) => cost) else continue
     for (piece, cost) in costs {
-      if piece.is_laundered() and cost != least { found.push((layer, piece.id)) }
+      if piece.is_laundered(workday.day) and cost != least { found.push((layer, piece.id)) }
     }
   }
 
@@ -53,7 +53,7 @@ fn Thrift.cost_of(
   last_season: Season,
 ) -> Int {
   match self {
-    :freshest_first if workday.is_laundry_day and piece.is_laundered() =>
+    :freshest_first if workday.is_laundry_day and piece.is_laundered(workday.day) =>
       wears_since_wash(history, piece, workday.day)
     :outgoing_first if piece.is_in_season(last_season) => 1
     else => 0

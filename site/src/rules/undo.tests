@@ -17,7 +17,7 @@ fn after_a_tap(ids: List<Id>) -> (Wardrobe, Loss) {
 test "an undo puts back pieces that couldn't be tapped on, and keeps the rest of the day" {
   var (wardrobe, loss) = after_a_tap([2])
   wardrobe.remove(0, 4)
-  wardrobe.describe(1, Details { ..anytime(:jeans), owned_since: 6 })
+  wardrobe.describe(1, Details { ..anytime(:jeans), owned_since: 6 }, :whole_log)
   later = Entry { day: 5, weather: :rainy, occasion: :dressy, worn: [2], is_laundry_day: true }
   wardrobe.record(later)
   expect wardrobe.undo(loss) and wardrobe.log.entries == [Entry { ..later, worn: [0, 1] }]

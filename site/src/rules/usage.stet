@@ -82,6 +82,12 @@ pub fn fates(wardrobe: Wardrobe, garment: Garment) -> List<Fate> {
   // The reason that's given for not counting a day is true.
   claim every i in 0..result.size { is_true_of(result[i], wardrobe, garment, i) }
 
+  // Its wears per wash only matter through whether it was dirty that morning.
+  claim every i, entry in wardrobe.log.entries {
+    is_clean = not is_dirty(wardrobe.log.entries[..i], garment, entry.day)
+    result[i] == fate(garment, entry, wardrobe.settings, is_clean)
+  }
+
   var found = List<Fate>(), wears = 0, washed: Day? = none
   entries = wardrobe.log.entries
   for at, entry in entries {
@@ -99,7 +105,8 @@ pub fn fates(wardrobe: Wardrobe, garment: Garment) -> List<Fate> {
     if at > 0 and garment.trips.cleaned(entries[at - 1].day, entry.day) { wears = 0 }
     prove wears == wears_since_wash(entries[..at], garment, entry.day)
 
-    is_clean = not garment.is_dirty_after(wears) and not garment.is_stained_since(washed, entry.day)
+    is_clean = not garment.is_dirty_after(wears, entry.day)
+      and not garment.is_stained_since(washed, entry.day)
     prove is_clean == not is_dirty(entries[..at], garment, entry.day)
 
     found.push(fate(garment, entry, wardrobe.settings, is_clean))
@@ -229,10 +236,10 @@ pub proof fn no_unfair_blame(wardrobe: Wardrobe, garment: Garment, at: Size) {
     not is_blamed
   }
 
-  // It's had all its wears since some day, and since then it's been in no load, hasn't come back
-  // from the cleaner's, and she's had it on for every laundry day.
+  // It's had all of that day's wears per wash since some day, and since then it's been in no load,
+  // hasn't come back from the cleaner's, and she's had it on for every laundry day.
   claim every from in 0..at {
-    if garment.details.wears_per_wash is some(limit)
+    if garment.wears_per_wash_on(entries[at].day) is some(limit)
         and entries[from..at].count(entry => entry.worn.has(garment.id)) >= limit
         and not garment.trips.cleaned(entries[from].day, entries[at].day)
         and every i in from..at { not entries[i].load.has(garment.id) }
@@ -258,7 +265,7 @@ pub proof fn no_unfair_blame(wardrobe: Wardrobe, garment: Garment, at: Size) {
             or (not entry.load.has(garment.id)
               and (not entry.is_laundry_day
                 or entry.worn.has(garment.id)
-                or garment.details.wears_per_wash is none))
+                or garment.wears_per_wash_on(entry.day) is none))
         } {
       not is_blamed
     }
@@ -274,7 +281,7 @@ pub proof fn no_unfair_blame(wardrobe: Wardrobe, garment: Garment, at: Size) {
   }
 
   prove every from in 0..at {
-    if garment.details.wears_per_wash is some(limit)
+    if garment.wears_per_wash_on(entries[at].day) is some(limit)
         and entries[from..at].count(entry => entry.worn.has(garment.id)) >= limit
         and not garment.trips.cleaned(entries[from].day, entries[at].day)
         and every i in from..at { not entries[i].load.has(garment.id) }
@@ -294,11 +301,30 @@ pub fn a_new_limit_alters_no_earlier_day(
   today: Day,
   at: Size,
 ) -> Bool {
+  require 0 <= id < wardrobe.garments.size
   require at < wardrobe.log.entries.size and wardrobe.log.entries[at].day < today
   claim result
 
-  was = copy wardrobe.garments[id]
-  answer = fates(wardrobe, was)[at]
-  wardrobe.describe(id, Details { ..was.details, wears_per_wash }) catch _ { return true }
+  spec was = wardrobe.garments[id]
+  answer = fates(wardrobe, wardrobe.garments[id])[at]
+  details = Details { ..wardrobe.garments[id].details, wears_per_wash }
+  wardrobe.describe(id, details, :from(today)) catch _ { return true }
+
+  spec entries = wardrobe.log.entries
+  proof same_limits_same_dirt(entries[..at], was, wardrobe.garments[id], entries[at].day)
   fates(wardrobe, wardrobe.garments[id])[at] == answer
+}
+
+proof fn same_limits_same_dirt(history: [Entry], was: Garment, now: Garment, day: Day) {
+  require now.id == was.id and now.stains == was.stains and now.trips == was.trips
+  require now.wears_per_wash_on(day) == was.wears_per_wash_on(day)
+  require every entry in history {
+    now.wears_per_wash_on(entry.day) == was.wears_per_wash_on(entry.day)
+  }
+
+  claim is_dirty(history, now, day) == is_dirty(history, was, day)
+
+  prove every entry in history { entry.washes(now) == entry.washes(was) }
+  prove last_wash(history, now) == last_wash(history, was)
+  prove wears_since_wash(history, now, day) == wears_since_wash(history, was, day)
 }

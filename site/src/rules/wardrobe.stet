@@ -2,7 +2,7 @@
 import json { Json }
 import unicode
 import ./days { Day, Hemisphere, Season, season_of, weekday_of }
-import ./garment { Absence, Details, Garment, Id }
+import ./garment { Absence, Details, Garment, Id, Reach, limit_after_edit }
 import ./log { Entry, Log }
 import ./trips { Refusal, Trip, can_add }
 import ./undo { Loss, loss_of }
@@ -108,16 +108,32 @@ pub fn Wardrobe.add(edit self, take details: Details) -> Id {
 }
 
 // Fails if the log has the garment worn before the day that she now says she got it.
-pub fn Wardrobe.describe(edit self, id: Id, take details: Details) {
+pub fn Wardrobe.describe(edit self, id: Id, take details: Details, reach: Reach) {
   claim identical(@log, old @log)
   claim fails
     == (details.owned_since is some(since)
       and any entry in old @log.entries { entry.day < since and entry.worn.has(id) })
   claim if fails { identical(self, old self) } else { @garments[id].details == details }
 
+  claim if succeeds {
+    every day: Day {
+      @garments[id].wears_per_wash_on(day)
+        == limit_after_edit(old @garments[id], details, reach, day)
+    }
+  }
+
   // An edit forgets no removal, and touches no other garment.
   claim every i, was in old @garments {
-    @garments[i] == if i == id { Garment { ..was, details: @garments[id].details } } else { was }
+    @garments[i]
+      == if i == id {
+        Garment {
+          ..was,
+          details: @garments[id].details,
+          earlier_limits: @garments[id].earlier_limits,
+        }
+      } else {
+        was
+      }
   }
 
   if details.owned_since is some(since)
@@ -125,7 +141,7 @@ pub fn Wardrobe.describe(edit self, id: Id, take details: Details) {
     fail WornEarlier { day: first.day }
   }
 
-  @garments[id].details = details
+  @garments[id].describe(details, reach)
 }
 
 // The garment isn't hers from `today` on. Removing it a second time changes nothing.

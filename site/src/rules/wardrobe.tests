@@ -24,11 +24,13 @@ test "a garment that's brought back wasn't owned while it was gone" {
 test "a garment can't have been bought after it was worn" {
   var wardrobe = wardrobe_of([:shirt])
   wardrobe.record(wearing(5, [0]))
-  expect wardrobe.describe(0, Details { ..anytime(:shirt), owned_since: 6 }) fails WornEarlier {
-    day: 5,
-  }
+  expect wardrobe.describe(
+    0,
+    Details { ..anytime(:shirt), owned_since: 6 },
+    :whole_log,
+  ) fails WornEarlier { day: 5 }
 
-  wardrobe.describe(0, Details { ..anytime(:shirt), owned_since: 5 })
+  wardrobe.describe(0, Details { ..anytime(:shirt), owned_since: 5 }, :whole_log)
 }
 
 test "a new day starts with the last weather, and with work on a workday" {
@@ -81,7 +83,7 @@ test "a load takes any piece that could be logged that day, and keeps one that's
   expect wardrobe.record(Entry { ..wearing(6, []), load: [0] }) fails NotOwned { id: 0 }
   expect wardrobe.record(Entry { ..wearing(6, []), load: [2] }) fails NotOwned { id: 2 }
 
-  wardrobe.describe(1, Details { ..anytime(:shirt), owned_since: 6 })
+  wardrobe.describe(1, Details { ..anytime(:shirt), owned_since: 6 }, :whole_log)
   wardrobe.record(Entry { ..wardrobe.entry_on(5), weather: :cold })
   expect wardrobe.record(Entry { ..wardrobe.entry_on(5), worn: [1] }) fails NotOwned { id: 1 }
 }
@@ -92,7 +94,7 @@ test "a stain can be marked on any day when the piece could be logged, and alway
   for marked in [5, 3, 5] { wardrobe.mark_stain(0, marked) }
   expect wardrobe.mark_stain(0, 6) fails NotOwned { id: 0 }
   expect wardrobe.mark_stain(1, 5) fails NotOwned { id: 1 }
-  wardrobe.describe(0, Details { ..anytime(:shirt), owned_since: 4 })
+  wardrobe.describe(0, Details { ..anytime(:shirt), owned_since: 4 }, :whole_log)
   wardrobe.unmark_stain(0, 3)
   expect wardrobe.garments[0].stains == [5] and wardrobe.log.entries.is_empty()
 }

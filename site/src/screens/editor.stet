@@ -8,7 +8,7 @@ import ../parts/drawing { Sketch }
 import ../parts/words
 import ../rules/days { Season, date_of }
 import ../rules/fabric { Color, Pattern }
-import ../rules/garment { Details, Guess, Id, Price, WearLimit }
+import ../rules/garment { Details, Guess, Id, Price, Reach, WearLimit }
 import ../rules/kinds { Kind, Occasion, Weather }
 import ../store
 
@@ -18,6 +18,7 @@ data Draft {
   details: Details,
   owned_since: time.Date?,
   corrected: List<Guess> = [],  // What she's set by hand since the last addition.
+  was_always_so: Bool = false,
 }
 
 // When a piece was added, and the form that it left for the next.
@@ -107,7 +108,11 @@ fn save() {
   if not @problem.is_empty() {
     @notice = ""
   } else if form.id is some(id) {
-    save_changes(id, form.finished())
+    save_changes(
+      id,
+      form.finished(),
+      if form.was_always_so { :whole_log } else { :from(clock.today) },
+    )
   } else if not is_double_click(form) {
     add_new(form)
   }
@@ -118,13 +123,13 @@ fn is_double_click(form: Draft) -> Bool {
   form == last.form_left and Clock.monotonic() - last.at < double_click_time
 }
 
-fn save_changes(id: Id, details: Details) {
+fn save_changes(id: Id, details: Details, reach: Reach) {
   if store.wardrobe.garments.get(id)?.details != @before_editing {
     @problem = "This piece has changed in another tab. Cancel, and edit it again."
     return
   }
 
-  store.describe(id, details) catch refusal {
+  store.describe(id, details, reach) catch refusal {
     @problem = "You wore it on {words.short_date(refusal.day)}, so it was yours by then."
     return
   }
@@ -270,6 +275,17 @@ view Facts(edit form: Draft) {
         <small id="wash-hint">"Leave it blank if it skips the laundry."</small>
       </label>
     </div>
+    if @form.id is not none {
+      <div class="reach">
+        <label>
+          <input type="checkbox" aria-describedby="reach-hint" checked={edit @form.was_always_so}/>
+          "It was always so"
+        </label>
+        <small id="reach-hint" class="muted">
+          "A change of wears per wash counts from today. Tick this to apply the number to your whole log, in place of any earlier ones. Changing any other detail recounts the whole log."
+        </small>
+      </div>
+    }
     <SomeOf
       legend="In season"
       options={Season.all}

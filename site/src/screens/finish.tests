@@ -136,7 +136,7 @@ test "it goes when its day ends" {
 
 test "it follows the occasion" {
   var wardrobe = two_habits()
-  wardrobe.describe(5, Details { ..wardrobe.garments[5].details, occasions: [:work] })
+  wardrobe.describe(5, Details { ..wardrobe.garments[5].details, occasions: [:work] }, :whole_log)
   tab = after_tapping(["Green skirt", "Dressy"], wardrobe: wardrobe)
   expect says(tab) == ["Adds Blue blouse and Flats."]
 }
@@ -173,7 +173,7 @@ test "a piece that no suggestion may have is named, and stays in her outfit" {
     else => wardrobe.remove(3, today)
   }
 
-  wardrobe.describe(3, skirt)
+  wardrobe.describe(3, skirt, :whole_log)
   tab = open_with(wardrobe, "/")
   expect says(tab) == ["Nothing is suggested to go with Green skirt ({note})."]
   expect not tab.is_visible(wear_this) and saved(tab) == wardrobe
@@ -308,7 +308,7 @@ test "the longest names move no tile and cover no field, even beside Undo" {
   var wardrobe = two_habits()
   for garment in copy wardrobe.garments {
     name = garment.details.name.pad_end(60, fill: 'w')
-    wardrobe.describe(garment.id, Details { ..garment.details, name })
+    wardrobe.describe(garment.id, Details { ..garment.details, name }, :whole_log)
   }
 
   wardrobe.record(wearing(today, [6]))

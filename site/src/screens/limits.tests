@@ -1,10 +1,10 @@
 // Changing a piece's wears per wash.
-import test_tabs { BrowserTab, css, open_tab }
+import test_tabs { BrowserTab, css, open_tab, wait }
 import ../rules/examples { anytime, day, wearing }
 import ../rules/garment { Details, WearLimit }
 import ../rules/kinds { Kind }
 import ../rules/wardrobe { Wardrobe }
-import ../scenes { choose_file, open_with, suggested, unready }
+import ../scenes { choose_file, load, open_with, suggested, unready }
 
 with test_tabs
 
@@ -87,4 +87,47 @@ test "the sample's oxford keeps its figures at two wears, unless it was always s
   expect figures(tab, 1) == ["Passed over 52", "In the laundry 68"]
   change_wears(tab, 1, "2", was_always_so: true)
   expect figures(tab, 1) == ["Passed over 120", "In the laundry 0"]
+}
+
+test "a shirt that now skips the laundry was still washed by an earlier laundry day" {
+  var wardrobe = shirt_worn_once(1)
+  wardrobe.record(wearing(day("2027-02-24"), [1, 2, 3], is_laundry_day: true))
+  tab = open_with(wardrobe, "/")
+  change_wears(tab, 0, "")
+  expect figures(tab, 0) == ["Passed over 2", "In the laundry 2"]
+  tab.visit("/?date=2027-02-23")
+  tab.click("Darks")
+  expect unready(tab) == ["Shirt In the laundry"] and load(tab) == ["Shirt"]
+}
+
+test "a shirt that used to skip the laundry has all the wears that no wash has taken" {
+  var wardrobe = shirt_worn_once(none)
+  wardrobe.record(wearing(day("2027-02-24"), [1, 2, 3], is_laundry_day: true))
+  tab = open_with(wardrobe, "/")
+  change_wears(tab, 0, "1")
+  expect figures(tab, 0) == ["Passed over 4", "In the laundry 0"]
+  tab.click("Today")
+  expect unready(tab) == ["Shirt In the laundry"]
+}
+
+test "each day's last change stands, and counts from the day when it's saved" {
+  set_time_limit(120s)
+  tab = open_with(shirt_worn_once(1), "/")
+  tab.click("Blouse")
+  for wears in ["3", "1", "2"] { change_wears(tab, 0, wears) }
+  tab.click("Edit")
+  tab.type("Wears per wash", "1")
+  wait(24h)
+  for step in ["Save", "Today", "Blouse"] { tab.click(step) }
+  expect figures(tab, 0) == ["Passed over 1", "In the laundry 5"]
+}
+
+test "the box is in every edit, unticked, with a word on what an edit recounts" {
+  tab = open_with(shirt_worn_once(1), "/")
+  tab.click("Add a piece")
+  expect not tab.is_visible(always)
+  tab.visit("/wardrobe/{each(0, 3)}")
+  for step in ["Edit", always, each("Save", "Cancel"), "Edit"] { tab.click(step) }
+  expect not tab.is_checked(always)
+  expect tab.has_text(css("dialog"), "Changing any other detail recounts the whole log.")
 }

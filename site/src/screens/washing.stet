@@ -84,7 +84,7 @@ fn state_of(garment: Garment, entry: Entry) -> Text {
   }
 
   if entry.worn.has(garment.id) { return "In the outfit" }
-  if not garment.is_laundered() { return "Skips the laundry" }
+  if not garment.is_laundered(entry.day) { return "Skips the laundry" }
   wears = wears_since_wash(history, garment, entry.day)
   if wears == 0 { "Clean" } else { words.wears(wears) }
 }
