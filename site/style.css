@@ -17,12 +17,14 @@ h1 { font-size: clamp(1.6rem, 4vw, 2.2rem); }
 h2 { font-size: 1.4rem; }
 .stats dd { font-family: var(--font-heading); }
 
-.masthead { display: flex; align-items: center; gap: 0.5rem; margin-inline: 0 auto; }
-.brand { --sketch-size: 1.9rem; margin: 0; font-family: var(--font-heading); font-size: 1.2rem; white-space: nowrap; }
+.brand { --sketch-size: 1.9rem; margin-inline: 0 auto; font-family: var(--font-heading); font-size: 1.2rem; white-space: nowrap; }
+
+.brand:has(+ .unsaved) { margin-inline: 0; }
 
 .unsaved {
   display: grid;
   margin: 0;
+  margin-inline-end: auto;
   padding: 0.2rem 0.5rem;
   border-radius: 0.4rem;
   background: var(--destructive);

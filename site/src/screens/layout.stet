@@ -43,18 +43,16 @@ pub view Layout(children: view()) {
 
 // The warning takes the title's place, where it's always in view, and covers and moves nothing.
 view Masthead() {
-  <div class="masthead">
-    <a class="brand" href="/">
-      <Sketch kind={:sweater} color={:rust}/>
-      <span class.sr-only={store.is_unsaved}>"What I Actually Wear"</span>
-    </a>
-    if store.is_unsaved {
-      <p class="unsaved" role="alert">
-        <strong>"Your changes aren't saved. "</strong>
-        <a href="/settings">"Get a backup in Settings."</a>
-      </p>
-    }
-  </div>
+  <a class="brand" href="/">
+    <Sketch kind={:sweater} color={:rust}/>
+    <span class.sr-only={store.is_unsaved}>"What I Actually Wear"</span>
+  </a>
+  if store.is_unsaved {
+    <p class="unsaved" role="alert">
+      <strong>"Your changes aren't saved. "</strong>
+      <a href="/settings">"Get a backup in Settings."</a>
+    </p>
+  }
 }
 
 view NavLink(to: Href, icon: icons.Drawing, label: Str) {

@@ -159,7 +159,7 @@ test "what she adds over a wardrobe that can't be read can be backed up, though 
 test "in any window the warning stays in view, and covers no control and moves no tile" {
   set_time_limit(120s)
   tab = open_with(february(), "/")
-  tab.resize(each(320, 768, 960, 1280), 600)
+  tab.resize(each(320, 768, 769, 960, 1280), 600)
   tab.hover("Brown boots")
   tiles = tab.bounding_boxes(css(".tile"))
   tab.set_storage_full(true)
