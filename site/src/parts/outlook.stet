@@ -1,14 +1,22 @@
 // The laundry forecast in words.
 import ../clock
-import ../rules/forecast { Forecast, days_ahead }
+import ../rules/forecast { Forecast, days_ahead, forecast }
 import ../rules/kinds { Weather }
 import ../store
 import ./words
 
 pub data Outlook { headline: Text, advice: Text, is_urgent: Bool = false }
 
+fn has_no_workdays() -> Bool { store.wardrobe.settings.workdays.is_empty() }
+
+// Mild weather's outlook, if the one for `expected` speaks only of a coat or a warm layer.
+pub fn mild_outlook(expected: Forecast) -> Outlook? {
+  if has_no_workdays() or not (try expected.shortage).lacks_only_outer_layers() { return none }
+  outlook(forecast(store.wardrobe, clock.today, :mild), :mild)
+}
+
 pub fn outlook(expected: Forecast, weather: Weather) -> Outlook {
-  if store.wardrobe.settings.workdays.is_empty() {
+  if has_no_workdays() {
     return Outlook {
       headline: "You have no workdays",
       advice: "Choose some in Settings to get a forecast.",
@@ -50,4 +58,8 @@ pub fn outlook(expected: Forecast, weather: Weather) -> Outlook {
     },
     is_urgent: shortage.is_urgent,
   }
+}
+
+pub view MildNews(news: Outlook) {
+  <strong>"In mild weather: "</strong>"{news.headline}. {news.advice}"
 }

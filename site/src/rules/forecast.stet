@@ -1,7 +1,7 @@
 // When the clean work outfits run out, if there's no more laundry.
 import ./days { Day, Season }
 import ./garment { Garment }
-import ./kinds { Layer, Weather }
+import ./kinds { Layer, Weather, needs }
 import ./log { Entry }
 import ./outfits { complete, covers_every_layer, is_ready, missing_layers, rail, rail_if_clean }
 import ./thrift { Thrift, kept_back, thrifty_ways }
@@ -25,6 +25,16 @@ pub data Shortage {
 }
 
 pub fn Shortage.is_cured_by_laundry(self) -> Bool { @missing_even_if_washed.is_empty() }
+
+// Whether all that she'd lack after a wash is a coat or a warm layer. The forecast stops there, and
+// so may hide a wash that her other clothes need.
+pub fn Shortage.lacks_only_outer_layers(self) -> Bool {
+  claim result
+    == (not @missing_even_if_washed.is_empty()
+      and every layer in @missing_even_if_washed { not needs(:mild, layer) })
+
+  not @is_cured_by_laundry() and @missing_even_if_washed.all(layer => layer is :coat | :warmth)
+}
 
 pub data Forecast { plan: List<PlannedDay>, shortage: Shortage? }
 

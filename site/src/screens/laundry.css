@@ -1,3 +1,6 @@
+.mild { max-width: none; margin: 0; padding: 0.75rem 1rem; border-radius: var(--radius); background: var(--linen); }
+.mild.is-urgent { background: var(--destructive-soft); color: var(--destructive); }
+
 .plan { display: grid; grid-template-columns: repeat(auto-fill, minmax(6.6rem, 1fr)); gap: 0.6rem; margin: 0; padding: 0; list-style: none; }
 .plan li { display: grid; grid-template-rows: auto 1fr; gap: 0.4rem; margin: 0; padding: 0.6rem; border-radius: var(--radius); background: var(--linen); }
 .when { font-size: 0.85rem; text-align: center; }

@@ -5,7 +5,7 @@ import ../clock
 import ../parts/conditions { WeatherChoice }
 import ../parts/drawing { FlatLay }
 import ../parts/links { GarmentLink }
-import ../parts/outlook { outlook }
+import ../parts/outlook { MildNews, mild_outlook, outlook }
 import ../parts/words
 import ../rules/days { Day, date_of }
 import ../rules/forecast { Forecast, forecast }
@@ -20,6 +20,7 @@ view Laundry(edit weather: Weather? = none) at "/laundry" in Layout {
   live assumed = @weather else store.wardrobe.entry_on(clock.today).weather
   live expected = forecast(store.wardrobe, clock.today, @assumed)
   live news = outlook(@expected, @assumed)
+  live mild_news = mild_outlook(@expected)
 
   <title>"Laundry · What I Actually Wear"</title>
   <header>
@@ -30,6 +31,9 @@ view Laundry(edit weather: Weather? = none) at "/laundry" in Layout {
   </header>
   <div class="stack">
     <WeatherChoice legend="If the weather stays" chosen={@assumed} on.choose={@weather = value}/>
+    if @mild_news is some(mild) {
+      <p class="mild" class.is-urgent={mild.is_urgent}><MildNews news={mild}/></p>
+    }
     <Plan expected={@expected}/>
     <small class="muted">
       "This is one way to stretch your clean clothes. It supposes that you save them for workdays, and that you'd wear any that suit."

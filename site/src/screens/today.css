@@ -3,8 +3,9 @@
 .choosing > .row { --gap: 0.75rem 2rem; }
 .laundry-switch { margin: 0 0.75rem 0 0; }
 
-/* A tap can change the forecast's words. They always get the same room, so that no tile moves. */
-.news { display: flex; flex: 1 1 17rem; justify-content: end; }
+/* A tap can change the forecast's words, or bring mild weather's. They always get the same room,
+   so that no tile moves. They borrow some of it from the gaps around them. */
+.news { display: grid; flex: 1 1 17rem; gap: 0.2rem; align-content: center; justify-items: end; height: 4.4rem; margin-block: -0.5rem; }
 
 .forecast {
   display: flex;
@@ -22,6 +23,8 @@
 
 .forecast:hover { text-decoration: underline; }
 .forecast.is-urgent { background: var(--destructive-soft); color: var(--destructive); }
+.news:has(.mild) .forecast { min-height: 1.7rem; padding-block: 0.15rem; border-radius: 0.85rem; font-size: 0.85rem; }
+.mild span { display: -webkit-box; -webkit-box-orient: vertical; -webkit-line-clamp: 2; overflow: hidden; }
 
 /* Today keeps room for "Finish the look". If the page got shorter when that went, and she had
    scrolled to its end, the tiles would move. */
@@ -92,5 +95,5 @@
 
 @media (max-width: 40rem) {
   .morning { --bar-height: 13rem; }
-  .news { justify-content: start; }
+  .news { justify-items: start; }
 }

@@ -8,7 +8,7 @@ import widgets/toasts
 import ../clock
 import ../parts/conditions { OccasionChoice, WeatherChoice }
 import ../parts/drawing { FlatLay }
-import ../parts/outlook { outlook }
+import ../parts/outlook { MildNews, mild_outlook, outlook }
 import ../parts/words
 import ../rules/days { Day, date_of }
 import ../rules/forecast { forecast }
@@ -119,13 +119,18 @@ view DayHeader(entry: Entry, ...header) {
 }
 
 view ForecastLink(entry: Entry) {
-  live news = outlook(forecast(store.wardrobe, entry.day, entry.weather), entry.weather)
+  live expected = forecast(store.wardrobe, entry.day, entry.weather)
+  live news = outlook(@expected, entry.weather)
+  live mild_news = mild_outlook(@expected)
 
   <div class="news">
     <a class="forecast" class.is-urgent={@news.is_urgent} href="/laundry">
       <Icon name={icons.washing_machine}/>
       {@news.headline}
     </a>
+    if @mild_news is some(mild) and mild.is_urgent {
+      <a class="forecast mild is-urgent" href="/laundry"><span><MildNews news={mild}/></span></a>
+    }
   </div>
 }
 
