@@ -171,3 +171,40 @@ test "two tabs take turns with one trip" {
   first.click(send)
   expect first.has_text(role(:alert), "would share a day") and away(second).is_empty()
 }
+
+// She wore other clothes from February 22 to 26. The blazer, whose id is 2, was away until the
+// 25th.
+fn blazer_back() -> Wardrobe {
+  var wardrobe = one_dress([22, 23, 24, 25, 26])
+  trip = Trip { sent: day("2027-02-22"), back: day("2027-02-25") }
+  wardrobe.send_to_cleaners(wardrobe.add(anytime(:blazer)), trip, day("2027-03-01")) catch _ {
+    panic("it's her first trip")
+  }
+
+  wardrobe
+}
+
+test "canceling a trip asks first, with its dates" {
+  (answer, expected) = each(("Keep it", "1"), ("Cancel the trip", "5"))
+  tab = open_with(blazer_back(), "/wardrobe/2")
+  tab.click("Cancel the trip of Feb 22")
+  expect tab.texts(css(".stats dd"))[1] == "1"
+  expect tab.has_text(css("dialog"), "sent Feb 22, back Feb 25")
+  tab.click(answer)
+  expect passes(tab, 2) == expected
+}
+
+test "two quick presses of Enter send the sample's merino, and two more bring it back" {
+  tab = open_tab("/")
+  tab.click("Look around a sample")
+  tab.visit("/wardrobe/9")
+  for (button, trip) in [
+    (send, "Sent Mar 1, not back yet"),
+    ("It's back", "Sent Mar 1, back Mar 1"),
+  ] {
+    tab.press_in(button, "enter")
+    tab.press("enter")
+    expect trips(tab) == [trip] and tab.count(role(:alert)) == 0
+    wait(2s)
+  }
+}
