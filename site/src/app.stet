@@ -19,6 +19,9 @@ claim before store.erase_copies() { dialog.confirm returned true }
 claim never uses store.erase_copies except [settings.Backups]
 claim never uses store.replace_own except [settings.Backups]
 
+// Nor is a trip to the cleaner's deleted without one.
+claim before store.cancel_trip(_, _) { dialog.confirm returned true }
+
 // A day in the log is only changed from that day's screen, by the laundry switch, or by a load.
 claim never uses store.change_day except [today.Today, laundry.Basket, store.change_load]
 claim never uses store.change_load except [washing.Load]

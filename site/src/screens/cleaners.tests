@@ -208,3 +208,31 @@ test "two quick presses of Enter send the sample's merino, and two more bring it
     wait(2s)
   }
 }
+
+type Press = click | enter | space | enter_in_the_date
+
+fn press(tab: BrowserTab, how: Press) {
+  match how {
+    :click => tab.click(css(".trips form button"))
+    :enter | :space => tab.press_in(css(".trips form button"), how.name)
+    :enter_in_the_date => tab.press_in(css(".trips label:first-child input"), "enter")
+  }
+}
+
+type Job = sending | collecting | filling_in
+
+test "however the form is sent twice, the second counts just if a second has passed" {
+  set_time_limit(120s)
+  (job, how, pause) = (Job.all[each(0..3)], Press.all[each(0..4)], each(0ms, 990ms, 1s))
+  tab = open_with(blue_dress_away(), if job == :collecting { "/wardrobe/0" } else { "/wardrobe/1" })
+  if job == :filling_in {
+    tab.type("Sent on", "2027-02-10")
+    tab.type("Back on, if it's back", "2027-02-12")
+  }
+
+  press(tab, how)
+  after_one = tab.texts(css(".trips"))
+  wait(pause)
+  press(tab, how)
+  expect (tab.texts(css(".trips")) == after_one) == (pause < 1s)
+}
