@@ -91,7 +91,8 @@ closets.tests generates wardrobes whose pieces are removed, away, not yet bought
 - "Lights" and "Darks" add the pieces of those colors that have a wear or a stain to wash out, apart from what you have on, what skips the laundry and what's at the cleaner's. Gray, white, cream, camel, pink, lilac, sky blue and mustard are lights.
 - A stained piece is dirty from the day of its mark, whatever its wears, until a wash takes it that day or later. A stain isn't a wear. A laundry day never takes what you have on, or what skips the laundry.
 - A piece is at the cleaner's from the day when it's sent until the day before it's back. It's still yours and can be logged, but it's never suggested, planned or passed over, and no wash brings it back. It comes back in the morning, clean and with all its wears ahead. It can be suggested that day but isn't passed over, and that day's wear or stain counts.
-- A trip is refused if a date hasn't come yet, if it's back before it was sent, if the piece wasn't yours on the day of sending, or if it shares a day with another of that piece's trips, counting the days of return. Any trip can be canceled.
+- A trip is refused if a date hasn't come yet, if it's back before it was sent, if the piece wasn't yours on the day of sending, or if it shares a day with another of that piece's trips, counting the days of return. Any trip can be canceled, after a question that names its dates.
+- On a piece's screen, a press of "Send to the cleaner's" or "It's back" does nothing if it comes less than a second after one that was taken, with the form unchanged. On Laundry each piece has its own "It's back", which goes once it's pressed, and a double tap doesn't reach the next piece's.
 - The forecast counts all of these, and never supposes a return or a further load. Its advice is about a laundry day, and never asks for one that wouldn't help or that today's load has made needless. For the red warning, "if everything were clean" includes what's stained or at the cleaner's.
 - "Clear", "Wear this", Undo and removing a piece leave these notes alone.
 
@@ -159,7 +160,7 @@ The ticket left these open:
 - When "Even after a wash" names nothing but a coat or a warm layer, Laundry adds mild weather's headline and advice, labeled "In mild weather". If mild weather's warning is red, so is that addition, and Today shows it too, in up to two lines that move no tile. The chosen weather's own plan and warning stay as they are.
 - "Clear" and "Wear this" don't ask first. When either takes at least one piece out of the outfit, "Undo" is offered. It puts back exactly the pieces that the day had before that tap, even any that you've since removed or given a later date, and leaves the weather, the occasion and the laundry switch as they now are. It goes back one step. The button is in the mirror, which stays in view on a phone. It takes the focus after "Clear". Ctrl+Z or ⌘Z undoes too, from any of the day's controls but the two that you type in.
 - Undo doesn't time out. It's offered until you use it, change that day's outfit again or leave that day's screen, as you also do by a reload, by leaving the sample, or when Today moves on at midnight. It changes nothing once another tab has changed that day's outfit, or erased or replaced the wardrobe. To tell a restore from an edit, the browser keeps a count of erases and restores beside the wardrobe. A tab that was frozen while another changed the outfit and then changed it back can't tell, and still undoes its own tap.
-- A yes to Remove, Erase or Restore does nothing if another tab has meanwhile changed the piece or the wardrobe that it was about, and the page says so.
+- A yes to Remove, Erase, Restore or canceling a trip does nothing if another tab has meanwhile changed the piece, the trip or the wardrobe that it was about, and the page says so.
 - A removed garment is never deleted. It can be brought back, and isn't blamed for the days when it was gone. It leaves Today at once unless you have it on, and from the next day you can add it to the outfit of the day when it went.
 
 ## The code

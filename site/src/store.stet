@@ -124,7 +124,13 @@ pub fn collect(id: Id, back: Day) {
   change_beside_log(it => it.collect(id, back, today))
 }
 
-pub fn cancel_trip(id: Id, trip: Trip) { change_beside_log(it => it.cancel_trip(id, trip)) }
+pub fn cancel_trip(asked_about: Garment, trip: Trip) {
+  change_beside_log(it => {
+    found = it.garments.get(asked_about.id) else fail Outdated {}
+    if found.details != asked_about.details or not found.trips.all.has(trip) { fail Outdated {} }
+    it.cancel_trip(asked_about.id, trip)
+  })
+}
 
 pub fn set_stain(day: Day, id: Id, is_stained: Bool) {
   // A stain leaves the log alone.

@@ -298,7 +298,7 @@ pub fn Wardrobe.collect(edit self, id: Id, back: Day, today: Day) {
   @garments[id].trips.finish(back, today)
 }
 
-// If another tab has canceled it already, there's nothing to do.
+// If the garment has no such trip, there's nothing to do.
 pub fn Wardrobe.cancel_trip(edit self, id: Id, trip: Trip) {
   claim if old @garments.get(id) is some(was) {
     @garments[id].trips.all == was.trips.all.filter(other => other != trip)

@@ -1,22 +1,29 @@
 // Sending a piece to the cleaner's, and getting it back.
 import time
+import widgets/dialog
 import widgets/toasts
 import ../clock
 import ../parts/links { GarmentLink }
+import ../parts/presses { Press }
 import ../parts/words
 import ../rules/days { date_of }
 import ../rules/garment { Garment, Id }
 import ../rules/trips { Refusal, Trip }
 import ../store
 
+// What's in the form.
+data Dates { date: time.Date?, already_back: time.Date? }
+
 // The part of a piece's own screen.
 pub view TripLog(garment: Garment) {
   var date: time.Date? = date_of(clock.today)
   var already_back: time.Date? = none
   var problem = ""
+  var last_press: Press<Dates>? = none
   live is_away = garment.trips.is_away(clock.today)
 
   fn save() {
+    if presses.is_repeat(@last_press, Dates { date: @date, already_back: @already_back }) { return }
     day = @date?.day_number() else clock.today
     (if @is_away {
       store.collect(garment.id, day)
@@ -28,11 +35,25 @@ pub view TripLog(garment: Garment) {
     }
 
     (@date, @already_back, @problem) = (date_of(clock.today), none, "")
+    @last_press = presses.leaving(Dates { date: @date, already_back: @already_back })
   }
 
-  fn cancel(trip: Trip) {
-    store.cancel_trip(garment.id, trip)
-    @problem = ""
+  action ask_to_cancel(trip: Trip) {
+    skip if running
+
+    shown = copy garment
+    if await dialog.confirm(
+      "Cancel this trip?",
+      detail: "{shown.details.name} was sent {dates_of(trip)}. Those days will count as if it had stayed at home.",
+      accept: "Cancel the trip",
+      decline: "Keep it",
+      is_destructive: true,
+    ) {
+      @problem = ""
+      store.cancel_trip(shown, trip) catch _ {
+        toasts.show("This trip has changed in another tab, so nothing was done.", kind: :warning)
+      }
+    }
   }
 
   <section class="trips" tabindex="-1">
@@ -59,7 +80,7 @@ pub view TripLog(garment: Garment) {
           <button
             class="ghost small"
             aria-label="Cancel the trip of {words.short_date(trip.sent)}"
-            on.click={cancel(trip)}
+            on.click={ask_to_cancel(trip)}
           >
             "Cancel"
           </button>

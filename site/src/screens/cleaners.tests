@@ -41,7 +41,7 @@ test "a blazer isn't passed over on its trip, a second can't clash, and the firs
     expect tab.texts(role(:alert)) == [why] and trips(tab) == ["Sent Feb 23, back Feb 26"]
   }
 
-  tab.click("Cancel the trip of Feb 23")
+  for step in ["Cancel the trip of Feb 23", "Cancel the trip"] { tab.click(step) }
   expect passes(tab, blazer) == "6" and saved(tab) == wardrobe
 }
 
@@ -160,6 +160,8 @@ test "a double tap sends, collects or cancels just once" {
   tab.type("Back on, if it's back", "2027-02-12")
   tab.click(send)
   tab.double_click("Cancel the trip of Feb 26")
+  expect trips(tab).size == 2
+  tab.double_click("Cancel the trip")
   expect trips(tab) == ["Sent Feb 10, back Feb 12"]
 }
 
@@ -168,6 +170,7 @@ test "two tabs take turns with one trip" {
   first.click(send)
   second.click("It's back: Dress")
   expect trips(first) == ["Sent Mar 1, back Mar 1"]
+  wait(1s)
   first.click(send)
   expect first.has_text(role(:alert), "would share a day") and away(second).is_empty()
 }
@@ -209,9 +212,9 @@ test "two quick presses of Enter send the sample's merino, and two more bring it
   }
 }
 
-type Press = click | enter | space | enter_in_the_date
+type Way = click | enter | space | enter_in_the_date
 
-fn press(tab: BrowserTab, how: Press) {
+fn press(tab: BrowserTab, how: Way) {
   match how {
     :click => tab.click(css(".trips form button"))
     :enter | :space => tab.press_in(css(".trips form button"), how.name)
@@ -223,7 +226,7 @@ type Job = sending | collecting | filling_in
 
 test "however the form is sent twice, the second counts just if a second has passed" {
   set_time_limit(120s)
-  (job, how, pause) = (Job.all[each(0..3)], Press.all[each(0..4)], each(0ms, 990ms, 1s))
+  (job, how, pause) = (Job.all[each(0..3)], Way.all[each(0..4)], each(0ms, 990ms, 1s))
   tab = open_with(blue_dress_away(), if job == :collecting { "/wardrobe/0" } else { "/wardrobe/1" })
   if job == :filling_in {
     tab.type("Sent on", "2027-02-10")
@@ -235,4 +238,22 @@ test "however the form is sent twice, the second counts just if a second has pas
   wait(pause)
   press(tab, how)
   expect (tab.texts(css(".trips")) == after_one) == (pause < 1s)
+}
+
+test "on Laundry, a second Enter doesn't bring back the next piece" {
+  tab = open_with(blue_dress_away(), "/wardrobe/1")
+  for step in [send, "Laundry"] { tab.click(step) }
+  tab.press_in("It's back: Blue dress", "enter")
+  tab.press("enter")
+  expect away(tab) == ["Green dress Sent Mar 1"]
+}
+
+test "a yes doesn't cancel a trip that another tab has ended since the question" {
+  (first, second) = (open_with(blue_dress_away(), "/wardrobe/0"), open_tab("/laundry"))
+  first.click("Cancel the trip of Feb 26")
+  expect first.has_text(css("dialog"), "sent Feb 26, not back yet")
+  second.click("It's back: Blue dress")
+  first.click("Cancel the trip")
+  expect trips(first) == ["Sent Feb 26, back Mar 1"]
+  expect first.screen().contains("changed in another tab")
 }

@@ -5,6 +5,7 @@ import widgets/dialog
 import ../clock
 import ../parts/choices { OneOf, SomeOf }
 import ../parts/drawing { Sketch }
+import ../parts/presses { Press }
 import ../parts/words
 import ../rules/days { Season, date_of }
 import ../rules/fabric { Color, Pattern }
@@ -21,14 +22,9 @@ data Draft {
   was_always_so: Bool = false,
 }
 
-// When a piece was added, and the form that it left for the next.
-data Addition { at: MonotonicTime, form_left: Draft }
-
-const double_click_time = 1s
-
 var draft: Draft? = none
 var before_editing: Details? = none
-var last_addition: Addition? = none
+var last_addition: Press<Draft>? = none
 var notice = ""
 var problem = ""
 
@@ -113,14 +109,9 @@ fn save() {
       form.finished(),
       if form.was_always_so { :whole_log } else { :from(clock.today) },
     )
-  } else if not is_double_click(form) {
+  } else if not presses.is_repeat(@last_addition, form) {
     add_new(form)
   }
-}
-
-fn is_double_click(form: Draft) -> Bool {
-  last = @last_addition else return false
-  form == last.form_left and Clock.monotonic() - last.at < double_click_time
 }
 
 fn save_changes(id: Id, details: Details, reach: Reach) {
@@ -157,7 +148,7 @@ fn add_new(form: Draft) {
   }
 
   @draft = form_left
-  @last_addition = Addition { at: Clock.monotonic(), form_left }
+  @last_addition = presses.leaving(form_left)
 }
 
 // The browser stops a press while a field is invalid, so `save` never hears of it.
