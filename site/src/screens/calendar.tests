@@ -51,3 +51,8 @@ test "a load is marked, and its day is one wash even if it's a laundry day too" 
     tab.click("Laundry day")
   }
 }
+
+test "the year 0 is like any month that can't be read" {
+  tab = open_with(february(), "/calendar?month={each("junk", "0000-01", "0000-12")}")
+  expect tab.texts(css("h1")) == ["March 2027"] and tab.texts(css("a.day")) == ["1"]
+}
