@@ -56,3 +56,14 @@ test "the year 0 is like any month that can't be read" {
   tab = open_with(february(), "/calendar?month={each("junk", "0000-01", "0000-12")}")
   expect tab.texts(css("h1")) == ["March 2027"] and tab.texts(css("a.day")) == ["1"]
 }
+
+test "whatever year an address has, a screen is headed with that year or else with this one" {
+  (written, year) =
+    each(("0000", "2027"), ("0001", "1"), ("0099", "99"), ("1969", "1969"), ("10000", "2027"))
+  address = each("/calendar?month={written}-01", "/?date={written}-01-05")
+  expect open_with(february(), address)
+    .texts(css("main > header hgroup"))[0]
+    .words()
+    .list()
+    .has(year)
+}
