@@ -10,7 +10,7 @@ import ../parts/conditions { OccasionChoice, WeatherChoice }
 import ../parts/drawing { FlatLay }
 import ../parts/outlook { MildNews, mild_outlook, outlook }
 import ../parts/words
-import ../rules/days { Day, date_of }
+import ../rules/days { Day, date_of, first_year }
 import ../rules/forecast { forecast }
 import ../rules/garment { Id }
 import ../rules/log { Entry }
@@ -23,7 +23,12 @@ import ./suggestions { Suggestions }
 import ./washing { Load, Stains }
 
 view Today(date: time.Date? = none) at "/" in Layout {
-  live day: Day = min(date?.day_number() else clock.today, clock.today)
+  live day: Day = if date is some(asked) and asked.year >= first_year {
+    min(asked.day_number(), clock.today)
+  } else {
+    clock.today
+  }
+
   live entry = store.wardrobe.entry_on(@day)
   var listener = shortcuts.Listener()
   var last_step: store.Undo? = none
