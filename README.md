@@ -145,6 +145,7 @@ The ticket left these open:
 - A garment is dirty once it's had its wears per wash. A laundry day washes everything except what you have on and what skips the laundry, and the wash is ready the next morning. What you have on keeps its wears, and gains that day's. You can still log a dirty or unsuitable piece, since the log is of what you did wear.
 - Every outfit needs a top, a bottom and shoes. Cool weather adds a warm layer, rain adds a coat, and cold adds both. A dress is a top and a bottom, and a sweater is a top and a warm layer.
 - Each press of "Add to wardrobe" adds a piece, unless it comes less than a second after an addition with the form unchanged. If you then have several of that name, the form says how many. That count ignores capitals and removed pieces.
+- A price can have your currency's sign before or after it, and no other's. That's the sign that the page writes, such as "CA$" or "SEK", or the one that's used at home, such as "$" or "kr". The field drops it as you leave.
 - Choosing a kind fills in its usual wears, seasons, weather and occasions, apart from any that you've set for this piece. After an addition the form keeps them for another of the same kind, and another kind starts afresh.
 - A new piece is dated the day when it's added, unless you type another date. If no earlier day has an outfit, it has no date, and counts as yours from the start. That includes your first morning, since the form says what a blank "Owned since" means. A date that you type is for that piece alone, and after each addition the form has the date that a freshly opened one would.
 - Seasons are three whole months each. Changing the hemisphere, or any of a garment's details but its wears per wash, recounts the whole log, so a mistake can be put right.

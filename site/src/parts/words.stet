@@ -1,5 +1,6 @@
 // Figures and dates as the page writes them.
 import locale
+import unicode
 import ../clock
 import ../rules/days { Day, date_of }
 import ../rules/garment { Garment, Id, Money }
@@ -8,6 +9,12 @@ import ../store
 
 pub fn money(amount: Money) -> Text {
   locale.money(amount, store.wardrobe.settings.currency.code())
+}
+
+// Such as "$" or "CA$".
+pub fn currency_sign() -> Text {
+  one = locale.money(1, store.wardrobe.settings.currency.code(), decimals: 0)
+  unicode.trim(one.replace(locale.number(1), ""))
 }
 
 // Such as "Mar 4", with the year if it isn't this one.

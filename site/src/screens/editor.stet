@@ -1,4 +1,5 @@
 // The dialog for adding a garment or changing its details.
+import form_state
 import time
 import unicode
 import widgets/dialog
@@ -11,6 +12,7 @@ import ../rules/days { Season, date_of }
 import ../rules/fabric { Color, Pattern }
 import ../rules/garment { Details, Guess, Id, Price, Reach, WearLimit }
 import ../rules/kinds { Kind, Occasion, Weather }
+import ../rules/prices { without_sign }
 import ../store
 
 // What's in the form. The name may be blank, and the id is none for a new garment.
@@ -151,6 +153,15 @@ fn add_new(form: Draft) {
   @last_addition = presses.leaving(form_left)
 }
 
+// The field reads a number as her language writes it, so it's handed back just the number. That
+// happens as she leaves the field or presses Enter, before the form is checked.
+action drop_sign(typed: Text) {
+  overlap if running
+
+  number = without_sign(typed, store.wardrobe.settings.currency, words.currency_sign()) else return
+  await form_state.enter("piece-form", "price", number)
+}
+
 // The browser stops a press while a field is invalid, so `save` never hears of it.
 fn withdraw_notice() { @notice = "" }
 
@@ -159,7 +170,7 @@ pub view Editor() {
   if @draft is some(form) {
     title = if form.id is none { "Add a piece" } else { "Edit this piece" }
     <dialog.AlertDialog class="editor" aria-label={title} on.close={close()}>
-      <form on.submit={save()}>
+      <form id="piece-form" on.submit={save()}>
         <h2>{title}</h2>
         <div class="columns">
           <Looks details={edit form.details}/>
@@ -233,9 +244,12 @@ view Facts(edit form: Draft) {
       <label>
         "Price"
         <input
+          name="price"
+          autocomplete="off"
           inputmode="decimal"
           placeholder="Optional"
           value={edit @form.details.price}
+          on.change={drop_sign(value)}
           on.invalid={withdraw_notice()}
         />
       </label>
