@@ -109,11 +109,11 @@ The ticket left these open:
 - When today's outfit has a piece in it but lacks a layer that the weather needs, "Finish the look" suggests the rest. It has every piece that you've tapped, and adds pieces only for the missing layers. It chooses them as "A safe bet" does, starting from your pieces, so it favors what you've most often worn with those.
 - It pictures the outfit and names what it adds, and follows each change to the outfit, the weather and the occasion. It logs nothing until you tap its "Wear this". That takes nothing out, so there's no Undo.
 - It isn't there when you've tapped nothing, when every layer is covered, or on an earlier day. If you have nothing clean and right for a missing layer, a line in its place names the layer.
+- One rule holds for every suggestion, so it offers nothing if you've tapped a piece that isn't clean, owned, at home, in season and suitable. The line names each such piece with the reason on its tile.
 - It's in the mirror, which stays in view, and no tile moves when it comes or goes. On a phone it's part of the mirror's bar, which is taller while it's there. Tab reaches it after "Clear".
 
 The ticket left these open:
 
-- **A question for the owner:** should it finish an outfit that you've begun with a piece that couldn't be suggested? It may not take that piece out, and a suggested outfit has only pieces that are clean, owned, at home, in season and suitable. So it offers nothing, and the line names each such piece with the reason on its tile. "Clean" is the brief's rule. "In season and suitable" is only this page's, and could be dropped for the pieces that you tap.
 - A piece that it adds may double a layer that you have on, but only if every choice for the missing layer would. So a sweater goes over your T-shirt if there's no other warm layer, and a dress goes with your skirt if there's no other top.
 - If another tab has meanwhile added to the outfit, its "Wear this" keeps those pieces too.
 
@@ -164,6 +164,17 @@ The ticket left these open:
 - A yes to Remove, Erase, Restore or canceling a trip does nothing if another tab has meanwhile changed the piece, the trip or the wardrobe that it was about, and the page says so.
 - An address whose month or day can't be read, or is in the year 0, shows this month or today.
 - A removed garment is never deleted. It can be brought back, and isn't blamed for the days when it was gone. It leaves Today at once unless you have it on, and from the next day you can add it to the outfit of the day when it went.
+
+## Limits that stay
+
+The owner has chosen to keep these. The sections above give two more: "Finish the look" may refuse an ordinary beginning or double a layer, and the plan isn't always the longest.
+
+- "Even after a wash" means after a laundry day, though the screen doesn't say so. A load may still help, as with stained shoes or your only trousers.
+- One tapped piece counts as the day's whole outfit. If you tap only your shoes, the forecast uses up no shirt today, so its advice may be a day late, and your clean tops each gain a pass.
+- Undo goes back one step. If you press "Wear this" on two suggestions in turn, it gives back the first, and the outfit that you tapped is lost.
+- A piece that's added on the log's first day has no date, so it can be passed over that day even if you bought it that evening. Type its date to prevent that.
+- A dress's only partners are shoes, which Insights doesn't say. So it can list a dress as having lost them all while you still have the blazer that you wore it with, and other shoes.
+- For up to half a minute after the computer wakes, "Today" may still be yesterday, as the date under it shows. A tap or an edit then counts for yesterday, and Undo goes when the page moves on.
 
 ## The code
 
