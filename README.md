@@ -27,7 +27,8 @@ Passes and cleanliness (usage.stet, garment.stet, log.stet, loads.stet, trips.st
 - **A garment is never counted as passed over while it was dirty, out of season or not yet owned,** nor while it was stained or at the cleaner's.
 - It's passed over on exactly the days when you logged an outfit without it, though it was owned, at home, clean, in season and right for the weather and the occasion. The day when it was bought or came back, from the cleaner's or from a removal of a night or more, doesn't count. The reason that's given for not counting a day is true.
 - A garment is owned on every day except those before it was bought and those when it stood removed.
-- It's dirty exactly when it's had its wears, or has been stained, since it was last washed or came back from the cleaner's. A load washes all that's in it. A laundry day washes all but what you have on and what skips the laundry.
+- It's dirty exactly when it's had that day's wears per wash, or has been stained, since it was last washed or came back from the cleaner's. A load washes all that's in it. A laundry day washes all but what you have on and what skips the laundry that day.
+- **Changing wears per wash alters no earlier day's answer for the piece,** unless it was always so. A new number holds for every day from that of the change, and one that was always so holds for every day.
 - "Lights" and "Darks" pick just the pieces that are described below, out of those that the screen offers.
 - A trip to the cleaner's is refused for just the reasons below, and no piece is on two trips in one day. A stain can be marked on just the days when the piece could be logged. Noting a trip or a stain changes nothing else that's saved, and removing a piece or bringing it back keeps both.
 
@@ -62,7 +63,7 @@ These are proved of the page's buttons and fields, under Stet's experimental mod
 
 - Adding, editing, removing or bringing back a piece leaves the log as it was, and so does changing a setting, a stain or a trip.
 - Only Today, and Laundry's switch and load, can edit the log. Each edit is to one day, and touches no garment. A load's buttons and field change nothing of that day but its load.
-- Erase and Restore, which replace the whole wardrobe, go ahead only after a yes.
+- Erase and Restore, which replace the whole wardrobe, go ahead only after a yes, and so does canceling a trip.
 - The save that's written for "Finish the look" only adds pieces to the outfit, and leaves the rest of the day alone. That its "Wear this" uses that save is only tested.
 
 ### Where the proofs stop
@@ -71,10 +72,10 @@ The proofs take some facts as given: a day's month and weekday, which layers a w
 
 These are only tested:
 
-- **All that the screens show,** including which tiles a day offers, the forecast's words and color, the threads between tops and bottoms, and that "Finish the look" is only there today.
-- **That each button and form saves the right piece, day and details.** That includes the date that the form gives a new piece, on which its passes depend, and which presses add one. It also includes that "Finish the look" logs nothing until it's tapped, and that "Clear" and "Wear this" leave the load alone.
+- **All that the screens show,** including which tiles a day offers, the forecast's words and color, mild weather's addition, the threads between tops and bottoms, and that "Finish the look" is only there today.
+- **That each button and form saves the right piece, day and details.** That includes the date that the form gives a new piece, on which its passes depend, how a price is read, and which presses add a piece or note a trip. It includes that an edit's wears per wash count from today unless the box is ticked. It also includes that "Finish the look" logs nothing until it's tapped, and that "Clear" and "Wear this" leave the load alone.
 - **Undo's part on the page:** that it remembers the right outfit, and when it's offered and withdrawn, as after an erase or a restore.
-- **Saving:** keeping your wardrobe in the browser, keeping the sample apart, and sharing changes between tabs. That includes that a yes is refused once another tab has changed what it was about, and that older wardrobes give the answers that they did.
+- **Saving:** keeping your wardrobe in the browser, keeping the sample apart, and sharing changes between tabs. That includes that the page says so whenever a change isn't saved, that a yes is refused once another tab has changed what it was about, and that older wardrobes give the answers that they did.
 - **Choices:** which pieces the suggestions, "Finish the look" and the forecast prefer, the figures that the suggestions quote, and what "Even after a wash" names.
 - That a load, a stain or a trip changes no other piece's cleanliness or passes.
 - That following each morning's new plan brings red on the eve of your last chance to wash.
@@ -83,7 +84,7 @@ A saved wardrobe or a backup is checked as it's read. It's refused if its days a
 
 ### How it's tested
 
-closets.tests generates wardrobes whose pieces are removed, away, not yet bought, unsuitable or about to go out of season, and over half of which have loads, stains or trips. Their passes, runs, partners, outfits, threads, suggestions, finished looks, darks and forecasts are compared with a plain model that calls none of the rules. The forecast is also compared with the longest that any plan could last, for clean clothes that suit every day, and for partly worn dresses or separates on a laundry morning or before a change of season. The page tests read back figures that were worked out by hand, and some have two tabs at work at once. Others measure in Chromium that "Finish the look" is in view and moves no tile.
+closets.tests generates wardrobes whose pieces are removed, away, not yet bought, unsuitable or about to go out of season, and over half of which have loads, stains or trips. About half have changes of wears per wash. Their passes, runs, partners, outfits, threads, suggestions, finished looks, darks and forecasts are compared with a plain model that calls none of the rules. The forecast is also compared with the longest that any plan could last, for clean clothes that suit every day, and for partly worn dresses or separates on a laundry morning or before a change of season. The page tests read back figures that were worked out by hand, and some have two tabs at work at once. One makes each kind of change with the storage full or not, and expects the warning just when a backup differs from what's stored. Others measure in Chromium that "Finish the look" is in view and moves no tile.
 
 ## Loads, stains and the cleaner's
 

@@ -207,7 +207,7 @@ test "a large wardrobe with five years of log still takes a tap" {
   expect tab.has_text(css("header p"), "From 1,826 logged days")
 }
 
-test "a large wardrobe with five years of loads, stains and trips still takes a tap" {
+test "a large wardrobe with five years of loads, stains, trips and new limits still takes a tap" {
   set_time_limit(120s)
   today = day("2027-03-01")
   var wardrobe = wardrobe_of(Kind.all.list().repeat(8)), week = List<Int>()
@@ -219,6 +219,12 @@ test "a large wardrobe with five years of loads, stains and trips still takes a 
       ..entry,
       load: if days_ago % 7 == 0 { replace(edit week, []) } else { [] },
     })
+
+    if days_ago % 2 == 0 {
+      changed = copy wardrobe.garments[days_ago % 160]
+      details = Details { ..changed.details, wears_per_wash: 1 + days_ago % 3 }
+      wardrobe.describe(changed.id, details, :from(entry.day))
+    }
 
     if days_ago % 9 == 0 { wardrobe.mark_stain(days_ago % 160, entry.day) }
     if days_ago % 11 == 0 {
