@@ -323,8 +323,4 @@ proof fn same_limits_same_dirt(history: [Entry], was: Garment, now: Garment, day
   }
 
   claim is_dirty(history, now, day) == is_dirty(history, was, day)
-
-  prove every entry in history { entry.washes(now) == entry.washes(was) }
-  prove last_wash(history, now) == last_wash(history, was)
-  prove wears_since_wash(history, now, day) == wears_since_wash(history, was, day)
 }
