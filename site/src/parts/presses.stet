@@ -11,5 +11,7 @@ pub fn leaving<Fields: Owned>(take form_left: Fields) -> Press<Fields> {
 
 // Whether a press now, with the form as it is, only repeats the last one.
 pub fn is_repeat<Fields: Equal>(last: Press<Fields>?, form: Fields) -> Bool {
-  last is some(press) and form == press.form_left and Clock.monotonic() - press.at < double_press_time
+  last is some(press)
+    and form == press.form_left
+    and Clock.monotonic() - press.at < double_press_time
 }
