@@ -1,14 +1,15 @@
 import json
 import test_tabs { BrowserTab, css, open_tab, role }
-import ./rules/kinds { Kind }
+import ./browsing {
+  basket, caption, choose_file, load, mark_stained, news, open_with, open_with_text, passes,
+  restore, safe_bet, save_elsewhere, saved, stains, stats, unready,
+}
 import ./rules/examples { anytime, day, wardrobe_of, wearing }
+import ./rules/kinds { Kind }
 import ./rules/garment { Details }
 import ./rules/log { Entry }
 import ./rules/trips { Trip }
-import ./scenes {
-  basket, choose_file, february, load, mark_stained, news, one_bottom, open_with, passes, saved,
-  stains, unready,
-}
+import ./scenes { february, one_bottom }
 
 with test_tabs
 
@@ -26,18 +27,15 @@ test "a newcomer adds three pieces, and is dressed and warned on her first morni
 
   tab.click("Close")
   tab.click("Cool")
-  tab.click("Wear this: A safe bet")
-  expect tab.texts(css(".caption strong"))
-    == ["Sky blue sweater, Sky blue trousers, and Sky blue flats"]
+  tab.click(safe_bet)
+  expect caption(tab) == ["Sky blue sweater, Sky blue trousers, and Sky blue flats"]
 
   // She has her only clothes on until then, so no wash would help.
   expect tab.texts(css(".forecast")) == ["There's no work outfit for Thursday"]
 }
 
 test "the page says so when what's saved can't be read" {
-  tab = open_tab("/")
-  tab.store(:unsent, "wardrobe", "[1, 2")
-  tab.reload()
+  tab = open_with_text("[1, 2", "/")
   expect tab.has_text(role(:alert), "can't be read")
 }
 
@@ -71,7 +69,7 @@ test "a yes goes ahead unless another tab has changed what the question was abou
     :other_wardrobe => expected = wardrobe_of([:dress])
   }
 
-  tab.store(:unsent, "wardrobe", json.encode(expected))
+  save_elsewhere(tab, expected)
   tab.click(match question {
     :remove => "Remove it"
     :erase => "Erase it all"
@@ -95,9 +93,9 @@ test "a piece that a hand-edited backup lists twice in a day is worn once" {
   var wardrobe = wardrobe_of([:dress])
   wardrobe.record(wearing(0, [0, 0]))
   tab = open_with(wardrobe, "/?date=1970-01-01")
-  expect tab.texts(css(".caption strong")) == ["Dress"]
+  expect caption(tab) == ["Dress"]
   tab.visit("/wardrobe/0")
-  expect tab.texts(css(".stats dd"))[0] == "1"
+  expect stats(tab)[0] == "1"
 }
 
 // Each piece's passes, and then the forecast.
@@ -129,8 +127,7 @@ test "a load, a stain and a trip reach another tab, and outlast a removal and a 
   }
 
   expect other.is_visible("Add my first piece")
-  choose_file(tab, tab.downloads()[0].body)
-  tab.click("Restore it")
+  restore(tab, tab.downloads()[0].body)
   expect saved(tab) == noted and figures(tab) == before
 }
 
@@ -153,14 +150,13 @@ const saved_earlier = concat([
 test "a wardrobe or a backup from before these notes opens with the figures that it had" {
   tab = open_tab("/settings")
   if each(false, true) {
-    choose_file(tab, saved_earlier)
-    tab.click("Restore it")
+    restore(tab, saved_earlier)
   } else {
     tab.store(:unsent, "wardrobe", saved_earlier)
   }
 
   tab.visit("/wardrobe/1")
-  expect tab.texts(css(".stats dd")) == ["1", "1", "$60.00", "Feb 22"]
+  expect stats(tab) == ["1", "1", "$60.00", "Feb 22"]
   tab.click("Laundry")
   expect news(tab) == ["Work outfits run out tomorrow", "Do laundry today."]
   expect basket(tab) == ["Red dress Worn 2 times"]
@@ -199,7 +195,7 @@ test "a large wardrobe with five years of log still takes a tap" {
   }
 
   tab = open_with(wardrobe, "/")
-  tab.click("Wear this: A safe bet")
+  tab.click(safe_bet)
   expect tab.is_visible("Logged. Every layer is covered.")
   for step in ["Cold", "Wear this: Finish the look"] { tab.click(step) }
   expect tab.is_visible("Logged. Every layer is covered.")
@@ -237,6 +233,6 @@ test "a large wardrobe with five years of loads, stains, trips and new limits st
   }
 
   tab = open_with(wardrobe, "/")
-  for step in ["Wear this: A safe bet", "Darks"] { tab.click(step) }
+  for step in [safe_bet, "Darks"] { tab.click(step) }
   expect tab.is_visible("Logged. Every layer is covered.") and not load(tab).is_empty()
 }

@@ -1,8 +1,6 @@
-// A small wardrobe for the page tests, whose figures were worked out by hand. The tests' clock
+// Small wardrobes for the page tests, whose figures were worked out by hand. The tests' clock
 // starts on Monday, March 1, 2027.
 import clock { FakeClock }
-import json
-import test_tabs { BrowserTab, css, open_tab }
 import ./rules/days { Season }
 import ./rules/examples { anytime, day, wearing }
 import ./rules/garment { Details, Price }
@@ -89,56 +87,3 @@ pub fn one_dress(dates: [Int], laundry_on: Int? = none) -> Wardrobe {
 
 // For a test that starts at nine on another morning.
 pub fn clock_on(date: Str) -> FakeClock { FakeClock { ms: (day(date) * 24 + 9) * 3_600_000 } }
-
-pub fn open_with(wardrobe: Wardrobe, address: Str) -> BrowserTab {
-  tab = open_tab(address)
-  tab.store(:unsent, "wardrobe", json.encode(wardrobe))
-  tab.reload()
-  tab
-}
-
-pub fn saved(tab: BrowserTab) -> Wardrobe {
-  json.try_decode<Wardrobe>(tab.stored(:unsent, "wardrobe") else "") else panic("it can be read")
-}
-
-pub fn choose_file(tab: BrowserTab, contents: [u8]) {
-  tab.add_file("backup.json", "application/json", contents)
-  tab.type(css("input[type=file]"), "backup.json")
-}
-
-pub fn news(tab: BrowserTab) -> List<Text> { tab.texts(css("main > header h1, main > header p")) }
-
-pub fn basket(tab: BrowserTab) -> List<Text> { tab.texts(css(".basket li")) }
-
-pub fn suggested(tab: BrowserTab) -> List<Text> {
-  List.filled_by(
-    tab.count(css(".idea")),
-    i => tab.name_of(css(".idea:nth-child({i + 1}) [role=img]")),
-  )
-}
-
-// This leaves the tab on the piece's screen.
-pub fn passes(tab: BrowserTab, id: Int) -> Text {
-  tab.visit("/wardrobe/{id}")
-  tab.texts(css(".stats dd"))[1]
-}
-
-pub fn load(tab: BrowserTab) -> List<Text> { chips(tab, ".load") }
-
-fn chips(tab: BrowserTab, within: Str) -> List<Text> {
-  tab.texts(css("{within} .chip")).map(it => it.replace(" ×", ""))
-}
-
-pub fn put_in_load(tab: BrowserTab, name: Str) { pick(tab, "Add to the load", name) }
-
-pub fn stains(tab: BrowserTab) -> List<Text> { chips(tab, ".stains") }
-
-pub fn mark_stained(tab: BrowserTab, name: Str) { pick(tab, "Mark as stained", name) }
-
-pub fn unready(tab: BrowserTab) -> List<Text> { tab.texts(css(".tile.is-unready")) }
-
-fn pick(tab: BrowserTab, field: Str, name: Str) {
-  tab.click(field)
-  tab.click(css("[role=option]", showing: name))
-  tab.press("escape")
-}

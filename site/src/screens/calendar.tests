@@ -1,6 +1,7 @@
 import test_tabs { css }
+import ../browsing { caption, open_with, passes, put_in_load }
 import ../rules/examples { day, wardrobe_of, wearing }
-import ../scenes { february, open_with, passes, put_in_load }
+import ../scenes { february }
 
 with test_tabs
 
@@ -17,7 +18,7 @@ test "a month shows each day's outfit, with the pieces that have since been remo
     == "Silk blouse, Green skirt, Brown boots"
 
   tab.click(css(".day", text: "24"))
-  expect tab.texts(css(".caption strong")) == ["Silk blouse, Black trousers, and Brown boots"]
+  expect caption(tab) == ["Silk blouse, Black trousers, and Brown boots"]
 }
 
 test "the first of the month is under its weekday" {

@@ -1,13 +1,14 @@
 import test_tabs { BrowserTab, css, open_tab, role, wait }
+import ../browsing {
+  basket, load, mark_stained, news, open_sample, open_with, passes, put_in_load, saved, stats,
+  suggested, unready, worn,
+}
 import ../rules/days { Season }
 import ../rules/examples { anytime, day, wearing }
 import ../rules/garment { Details }
 import ../rules/trips { Trip }
 import ../rules/wardrobe { Wardrobe }
-import ../scenes {
-  basket, dresses, load, mark_stained, news, one_dress, open_with, passes, put_in_load, saved,
-  suggested, unready,
-}
+import ../scenes { dresses, one_dress }
 
 with test_tabs
 
@@ -96,7 +97,7 @@ test "a piece at the cleaner's can be logged, but no wash brings it back" {
   tab.click("Darks")
   expect load(tab).is_empty()
   tab.click("Blue dress")
-  expect tab.texts(css(".tile[aria-pressed=true]")) == ["Blue dress At the cleaner's"]
+  expect worn(tab) == ["Blue dress At the cleaner's"]
   tab.click("Laundry")
   expect basket(tab).is_empty()
 
@@ -191,15 +192,14 @@ test "canceling a trip asks first, with its dates" {
   (answer, expected) = each(("Keep it", "1"), ("Cancel the trip", "5"))
   tab = open_with(blazer_back(), "/wardrobe/2")
   tab.click("Cancel the trip of Feb 22")
-  expect tab.texts(css(".stats dd"))[1] == "1"
+  expect stats(tab)[1] == "1"
   expect tab.has_text(css("dialog"), "sent Feb 22, back Feb 25")
   tab.click(answer)
   expect passes(tab, 2) == expected
 }
 
 test "two quick presses of Enter send the sample's merino, and two more bring it back" {
-  tab = open_tab("/")
-  tab.click("Look around a sample")
+  tab = open_sample()
   tab.visit("/wardrobe/9")
   for (button, trip) in [
     (send, "Sent Mar 1, not back yet"),

@@ -1,5 +1,6 @@
 import test_tabs { css }
-import ../scenes { february, open_with }
+import ../browsing { open_with, stats }
+import ../scenes { february }
 
 with test_tabs
 
@@ -16,7 +17,7 @@ test "the table has each kept garment's wears, passes and cost per wear" {
     "Teal dress Dresses 0 2 Never $130.00 –",
     "Brown boots Shoes 7 0 Feb 27 $150.00 $21.43",
   ]
-  expect tab.texts(css(".stats dd")) == ["9", "3", "$734.00", "$38.63"]
+  expect stats(tab) == ["9", "3", "$734.00", "$38.63"]
 }
 
 test "the table sorts by cost per wear, with the unworn last" {
@@ -29,5 +30,5 @@ test "the table sorts by cost per wear, with the unworn last" {
 test "a piece with no price doesn't bring the average down" {
   tab = open_with(february(), "/")
   for name in ["Pink tank", "Blue jeans", "Wardrobe"] { tab.click(name) }
-  expect tab.texts(css(".stats dd")) == ["9", "2", "$734.00", "$36.70"]
+  expect stats(tab) == ["9", "2", "$734.00", "$36.70"]
 }

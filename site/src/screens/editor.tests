@@ -1,9 +1,10 @@
 import random
 import test_tabs { BrowserTab, css, open_tab, role, wait }
+import ../browsing { caption, open_sample, open_with, passes, saved, stats, worn }
 import ../rules/days { Season, date_of }
 import ../rules/garment { Details }
 import ../rules/kinds { Kind, Occasion, Weather }
-import ../scenes { february, one_bottom, open_with, passes, saved }
+import ../scenes { february, one_bottom }
 
 with test_tabs
 
@@ -49,10 +50,10 @@ test "three presses add three T-shirts, each with its own wears" {
   tab.click("Close")
   expect tab.texts(css(".tile")) == ["White T-shirt", "White T-shirt", "White T-shirt"]
   tab.click(css(".tile:nth-child(2)"))
-  expect tab.count(css(".tile[aria-pressed=true]")) == 1
+  expect worn(tab).size == 1
   for (id, wears) in [(0, "0"), (1, "1"), (2, "0")] {
     tab.visit("/wardrobe/{id}")
-    expect tab.texts(css(".stats dd"))[0] == wears
+    expect stats(tab)[0] == wears
   }
 }
 
@@ -268,10 +269,7 @@ test "a piece that's added from a form left open for days isn't blamed for those
   for step in ["Add a piece", "Add to wardrobe"] { tab.click(step) }
   wait(48h)
   for step in ["Add to wardrobe", "Close", "The day before", "Brown boots"] { tab.click(step) }
-  for (id, passes) in [(10, "1"), (11, "0")] {
-    tab.visit("/wardrobe/{id}")
-    expect tab.texts(css(".stats dd"))[1] == passes
-  }
+  expect passes(tab, 10) == "1" and passes(tab, 11) == "0"
 }
 
 type Log = empty | begun_today | running
@@ -320,14 +318,14 @@ test "a piece that's added on her first morning has no date, so earlier days can
   for step in ["Top", "Add a piece"] { tab.click(step) }
   expect tab.value("Owned since") == ""
   for step in ["Add to wardrobe", "Close", "The day before", "Sky blue shirt"] { tab.click(step) }
-  expect tab.texts(css(".caption strong")) == ["Sky blue shirt"]
+  expect caption(tab) == ["Sky blue shirt"]
 }
 
 test "a new piece doesn't take the date of the one before it" {
   set_time_limit(120s)
   (typed, kind) = (each("2027-01-01", ""), each("Blouse", "Shirt"))
-  tab = open_tab("/")
-  for step in ["Look around a sample", "Add a piece"] { tab.click(step) }
+  tab = open_sample()
+  tab.click("Add a piece")
   tab.type("Name", "Old shirt")
   tab.type("Owned since", typed)
   tab.click("Add to wardrobe")

@@ -1,12 +1,14 @@
-import json
 import test_tabs { BrowserTab, css, open_tab, wait }
+import ../browsing {
+  load, mark_stained, open_with, put_in_load, safe_bet, saved, sleep_through, stats, suggested,
+  worn,
+}
 import ../rules/examples { anytime, day, wardrobe_of, wearing }
 import ../rules/garment { Details }
 import ../rules/kinds { Kind }
 import ../rules/log { Entry }
 import ../rules/trips { Trip }
 import ../rules/wardrobe { Wardrobe }
-import ../scenes { load, mark_stained, open_with, put_in_load, saved, suggested }
 
 with test_tabs
 
@@ -51,9 +53,7 @@ fn says(tab: BrowserTab) -> List<Text> { tab.texts(css(".finish p, p.finish")) }
 
 fn pictured(tab: BrowserTab) -> Text { tab.name_of(css(".finish [role=img]")) }
 
-fn worn(tab: BrowserTab) -> List<Text> { tab.texts(css(".tile[aria-pressed=true]")) }
-
-fn wears_of_blouse() -> Text { open_tab("/wardrobe/1").texts(css(".stats dd"))[0] }
+fn wears_of_blouse() -> Text { stats(open_tab("/wardrobe/1"))[0] }
 
 test "the skirt gets its usual partners, which aren't logged until she takes them" {
   tab = after_tapping([])
@@ -194,13 +194,13 @@ test "it follows another tab's taps, and takes out none that it slept through" {
 
   var changed = saved(tab)
   changed.record(Entry { ..changed.entry_on(today), worn: [3, 7, 5] })
-  tab.store(:unsent, "wardrobe", json.encode(changed), is_heard: false)
+  sleep_through(tab, changed)
   tab.click(wear_this)
   expect saved(tab).entry_on(today).worn == [3, 7, 5, 1] and not tab.is_visible("Undo")
 }
 
 test "taking it is a change to the outfit, which ends an earlier Undo" {
-  tab = after_tapping(["Dress", "Wear this: A safe bet", "Rainy"])
+  tab = after_tapping(["Dress", safe_bet, "Rainy"])
   expect tab.is_visible("Undo") and says(tab) == ["Adds Raincoat."]
   tab.click(wear_this)
   expect not tab.is_visible("Undo")
@@ -314,7 +314,7 @@ test "the longest names move no tile and cover no field, even beside Undo" {
   wardrobe.record(wearing(today, [6]))
   tab = open_with(wardrobe, "/")
   tab.resize(each(340, 1280), 800)
-  for step in ["Wear this: A safe bet", "Cold"] { tab.click(step) }
+  for step in [safe_bet, "Cold"] { tab.click(step) }
   tab.scroll_by(css(".finish h3"), 0.0, 9000.0)
   expect tab.is_visible("Undo") and is_in_view(tab, wear_this, 800)
   expect not tab.bounding_box(css(".mirror")).overlaps(tab.bounding_box("Mark as stained"))

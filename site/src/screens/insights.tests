@@ -1,6 +1,7 @@
 import test_tabs { BrowserTab, css }
+import ../browsing { open_with }
 import ../rules/examples { wardrobe_of, wearing }
-import ../scenes { february, open_with }
+import ../scenes { february }
 
 with test_tabs
 

@@ -1,12 +1,11 @@
 import test_tabs { BrowserTab, css, wait }
+import ../browsing { basket, news, open_with, planned, safe_bet, unready }
 import ../rules/days { Season }
 import ../rules/examples { anytime, day, wardrobe_of, wearing }
 import ../rules/garment { Details }
 import ../rules/log { Entry }
 import ../rules/wardrobe { Settings, Wardrobe }
-import ../scenes {
-  basket, clock_on, dresses, february, news, one_bottom, open_with, two_bottoms, unready,
-}
+import ../scenes { clock_on, dresses, february, one_bottom, two_bottoms }
 
 with test_tabs
 
@@ -142,12 +141,12 @@ test "her only trousers have to be washed on a day when the plan leaves them off
   // She follows the advice, and on Tuesday there's an outfit.
   for date in 4..=8 {
     tab.click("Today")
-    if date is 4 | 5 | 8 { tab.click("Wear this: A safe bet") }
+    if date is 4 | 5 | 8 { tab.click(safe_bet) }
     if date == 7 { tab.click("Laundry day") }
     wait(24h)
   }
 
-  expect tab.is_visible("Tuesday, March 9, 2027") and tab.is_visible("Wear this: A safe bet")
+  expect tab.is_visible("Tuesday, March 9, 2027") and tab.is_visible(safe_bet)
 }
 
 test "no wash helps if the plan has her only trousers on until they're dirty" {
@@ -182,13 +181,6 @@ test "running out today is red if a wash would help, and not if none would" {
 }
 
 const all_year: List<Season> = Season.all.list()
-
-fn planned(tab: BrowserTab) -> List<Text> {
-  List.filled_by(
-    tab.count(css(".plan li:not(.short)")),
-    i => tab.name_of(css(".plan li:nth-child({i + 1}) [role=img]")),
-  )
-}
 
 fn five_days_each(names: [Str]) -> List<Text> {
   names.flat_map(name => List.filled_by(5, _ => "{name}, Flats"))

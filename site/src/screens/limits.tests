@@ -1,10 +1,10 @@
 // Changing a piece's wears per wash.
 import test_tabs { BrowserTab, css, open_tab, wait }
+import ../browsing { load, open_sample, open_with, restore, suggested, unready }
 import ../rules/examples { anytime, day, wearing }
 import ../rules/garment { Details, WearLimit }
 import ../rules/kinds { Kind }
 import ../rules/wardrobe { Wardrobe }
-import ../scenes { choose_file, load, open_with, suggested, unready }
 
 with test_tabs
 
@@ -60,8 +60,7 @@ test "a shirt that she now washes less keeps its days in the laundry, unless it 
     tab.click(step)
   }
 
-  choose_file(tab, tab.downloads()[0].body)
-  tab.click("Restore it")
+  restore(tab, tab.downloads()[0].body)
   expect figures(tab, 0) == ["Passed over 1", "In the laundry 4"]
 
   for step in ["Edit", always, "Save"] { tab.click(step) }
@@ -81,8 +80,7 @@ test "a shirt that she now washes more keeps its passes, unless it was always so
 
 test "the sample's oxford keeps its figures at two wears, unless it was always so" {
   set_time_limit(120s)
-  tab = open_tab("/")
-  tab.click("Look around a sample")
+  tab = open_sample()
   change_wears(tab, 1, "2")
   expect figures(tab, 1) == ["Passed over 52", "In the laundry 68"]
   change_wears(tab, 1, "2", was_always_so: true)

@@ -1,12 +1,13 @@
 // Mild weather's warning, which is added when a missing coat or warm layer would hide it.
 import test_tabs { BrowserTab, css }
+import ../browsing { news, open_with }
 import ../rules/closets { Closet }
 import ../rules/days { date_of }
 import ../rules/examples { anytime, wardrobe_of }
 import ../rules/garment { Details }
 import ../rules/kinds { Weather }
 import ../rules/wardrobe { Settings, Wardrobe }
-import ../scenes { clock_on, news, open_with }
+import ../scenes { clock_on }
 
 with test_tabs
 

@@ -1,7 +1,7 @@
-import json
 import test_tabs { BrowserTab, css, open_tab, role, wait }
+import ../browsing { caption, open_with, safe_bet, save_elsewhere, saved, stats }
 import ../rules/examples { day, wardrobe_of, wearing }
-import ../scenes { february, open_with, saved }
+import ../scenes { february }
 
 with test_tabs
 
@@ -10,7 +10,7 @@ fn squares(tab: BrowserTab, fate: Str) -> Int { tab.count(css(".squares [data-fa
 test "a garment's screen accounts for every logged day" {
   tab = open_with(february(), "/wardrobe/0")
   expect tab.is_visible("Work, Casual, Dressy · Any weather · All year · 1 wear per wash · $60.00")
-  expect tab.texts(css(".stats dd")) == ["2", "2", "$30.00", "Feb 25"]
+  expect stats(tab) == ["2", "2", "$30.00", "Feb 25"]
   expect tab.texts(css(".key strong")) == ["2", "2", "3", "0", "0", "0"]
   expect tab.texts(css(".partners li")) == ["Black trousers Together 2 times"]
 
@@ -38,12 +38,12 @@ test "removing a garment says what it will cost, and leaves past outfits as they
   tab.click("Remove")
   tab.click("Remove it")
   expect tab.is_visible("Removed on Mar 1.")
-  expect tab.texts(css(".stats dd")) == ["4", "1", "$25.00", "Feb 25"]
+  expect stats(tab) == ["4", "1", "$25.00", "Feb 25"]
 
   tab.click("Today")
   expect not tab.is_visible("Black trousers") and tab.is_visible("Blue jeans")
   tab.visit("/?date=2027-02-22")
-  expect tab.texts(css(".caption strong")) == ["White shirt, Black trousers, and Brown boots"]
+  expect caption(tab) == ["White shirt, Black trousers, and Brown boots"]
 }
 
 test "a garment that's brought back isn't blamed for the days when it was gone" {
@@ -60,9 +60,7 @@ test "a garment that's brought back isn't blamed for the days when it was gone" 
 
 test "a piece that's bought after she's dressed wasn't passed over that morning" {
   tab = open_with(february(), "/")
-  for step in ["Wear this: A safe bet", "Add a piece", "Add to wardrobe", "Close"] {
-    tab.click(step)
-  }
+  for step in [safe_bet, "Add a piece", "Add to wardrobe", "Close"] { tab.click(step) }
 
   tab.visit("/wardrobe/10")
   expect tab.texts(css(".key strong")) == ["0", "0", "0", "0", "0", "8"]
@@ -77,7 +75,7 @@ test "nor was a piece that's brought back after she's dressed" {
   var wardrobe = february()
   wardrobe.remove(7, wardrobe.log.entries[0].day)
   tab = open_with(wardrobe, "/")
-  tab.click("Wear this: A safe bet")
+  tab.click(safe_bet)
   tab.visit("/wardrobe/7")
   tab.click("Bring it back")
   expect tab.texts(css(".key strong")) == ["0", "0", "0", "0", "0", "8"]
@@ -96,7 +94,7 @@ test "an edit corrects the counts, and a canceled one changes nothing" {
   tab.type("Owned since", "2027-02-22")
   tab.type("Price", "45")
   tab.click("Save")
-  expect tab.texts(css(".stats dd")) == ["2", "1", "$22.50", "Feb 25"]
+  expect stats(tab) == ["2", "1", "$22.50", "Feb 25"]
 }
 
 test "an address that names no garment says so" {
@@ -146,13 +144,13 @@ test "an outfit that another tab logs while she's removing or editing one of its
 
   expect saved(first).log.entries == february().log.entries + [wearing(day("2027-03-01"), [8, 5])]
   expect saved(first).garments[8].is_removed()
-  expect second.texts(css(".caption strong")) == ["Old dress and Brown boots"]
+  expect caption(second) == ["Old dress and Brown boots"]
 }
 
 test "a yes to removing one piece doesn't remove another that a restore has put in its place" {
   tab = open_with(february(), "/wardrobe/0")
   tab.click("Remove")
-  tab.store(:unsent, "wardrobe", json.encode(wardrobe_of([:dress])))
+  save_elsewhere(tab, wardrobe_of([:dress]))
   tab.click("Remove it")
   expect saved(tab) == wardrobe_of([:dress])
 }

@@ -1,8 +1,8 @@
-import json
 import test_tabs { BrowserTab, css, open_blank_tab, role }
+import ../browsing { open_with, save_elsewhere, saved, stats }
 import ../rules/garment { Money }
 import ../rules/wardrobe { Currency, Settings }
-import ../scenes { february, open_with, saved }
+import ../scenes { february }
 
 with test_tabs
 
@@ -26,7 +26,7 @@ test "in any currency, a price can be typed as the page writes it" {
   var wardrobe = february()
   wardrobe.configure(Settings { currency: Currency.all[each(0..Currency.all.size)] })
   tab = open_with(wardrobe, "/wardrobe/0")
-  per_wear = tab.texts(css(".stats dd"))[2]
+  per_wear = stats(tab)[2]
   expect price_after(tab, per_wear) == 30
 }
 
@@ -36,7 +36,7 @@ test "the number beside a sign is read in her language" {
   tab = open_blank_tab()
   tab.set_language("de")
   tab.visit("/wardrobe/0")
-  tab.store(:unsent, "wardrobe", json.encode(wardrobe))
+  save_elsewhere(tab, wardrobe)
   expect price_after(tab, "12,50 €") == 12.50 and price_after(tab, "$40") == 12.50
 }
 

@@ -1,6 +1,9 @@
 import json
 import test_tabs { BrowserTab, css, open_tab, role }
-import ../scenes { choose_file, february, open_with, saved }
+import ../browsing {
+  choose_file, open_with, open_with_text, passes, restore, safe_bet, saved, stats,
+}
+import ../scenes { february }
 
 with test_tabs
 
@@ -12,10 +15,9 @@ test "the settings change the forecast, the seasons and the prices" {
   expect tab.is_visible("Work outfits run out Thursday")
 
   // February is now summer, so the tank top had seven chances.
-  tab.visit("/wardrobe/6")
-  expect tab.texts(css(".stats dd"))[1] == "7"
+  expect passes(tab, 6) == "7"
   tab.visit("/wardrobe/0")
-  expect tab.texts(css(".stats dd"))[2] == "€30.00"
+  expect stats(tab)[2] == "€30.00"
 }
 
 test "a backup moves the wardrobe to another browser" {
@@ -65,13 +67,6 @@ test "a restore doesn't replace clothes that another tab added while it was aski
 // This has a color from a later version of the page.
 const too_new = json.encode(february()).replace("navy", "mauve")
 
-fn open_unreadable(text: Str) -> BrowserTab {
-  tab = open_tab("/settings")
-  tab.store(:unsent, "wardrobe", text)
-  tab.reload()
-  tab
-}
-
 fn download_everything(tab: BrowserTab) -> List<Text> {
   for label in tab.texts(role(:button)) {
     if label.starts_with("Download") and tab.is_enabled(label) { tab.click(label) }
@@ -81,11 +76,11 @@ fn download_everything(tab: BrowserTab) -> List<Text> {
 }
 
 test "if what's saved can't be read, she can download it, and gets no empty backup in its place" {
-  expect download_everything(open_unreadable(too_new)) == [too_new]
+  expect download_everything(open_with_text(too_new, "/settings")) == [too_new]
 }
 
 test "erasing everything leaves no copy of a wardrobe that couldn't be read" {
-  tab = open_unreadable(too_new)
+  tab = open_with_text(too_new, "/settings")
   for step in ["Erase everything", "Erase it all"] { tab.click(step) }
   expect tab.stored_keys(:unsent) == ["wardrobe"] and saved(tab) == Wardrobe()
   expect tab.is_visible("Add my first piece") and tab.count(role(:alert)) == 0
@@ -97,7 +92,7 @@ test "whatever the damage and whatever she does next, the text is hers until she
   set_time_limit(120s)
   good = json.encode(february())
   text = each(too_new, copy good.first_bytes(200), good.replace(`"worn":[1,`, `"worn":[77,`))
-  tab = open_unreadable(text)
+  tab = open_with_text(text, "/settings")
   next = each(Next.nothing, :setting, :new_piece, :restore)
   match next {
     :nothing => {}
@@ -106,10 +101,7 @@ test "whatever the damage and whatever she does next, the text is hers until she
       tab.visit("/")
       for step in ["Add my first piece", "Add to wardrobe", "Close"] { tab.click(step) }
     }
-    :restore => {
-      choose_file(tab, good)
-      tab.click("Restore it")
-    }
+    :restore => restore(tab, good)
   }
 
   tab.visit("/settings")
@@ -125,7 +117,7 @@ test "whatever the damage and whatever she does next, the text is hers until she
 test "nothing that's done in the sample touches her own wardrobe" {
   tab = open_with(february(), "/settings")
   tab.click("Look around a sample")
-  tab.click("Wear this: A safe bet")
+  tab.click(safe_bet)
   tab.click("Laundry day")
   tab.reload()
   expect tab.is_checked("Laundry day") and tab.is_visible("Breton top")

@@ -1,14 +1,8 @@
 import test_tabs { BrowserTab, css }
-import ../scenes { february, open_with }
+import ../browsing { caption, open_with, suggested }
+import ../scenes { february }
 
 with test_tabs
-
-fn suggested(tab: BrowserTab) -> List<Text> {
-  List.filled_by(
-    tab.count(css(".idea")),
-    i => tab.name_of(css(".idea:nth-child({i + 1}) [role=img]")),
-  )
-}
 
 test "the suggestions leave out what's dirty, removed or out of season, and give their reasons" {
   tab = open_with(february(), "/")
@@ -37,7 +31,7 @@ test "taking a suggestion replaces the outfit, and the suggestions hold still" {
   before = suggested(tab)
   tab.click("White shirt")
   tab.double_click("Wear this: Give it a chance")
-  expect tab.texts(css(".caption strong")) == ["Yellow blouse, Green skirt, and Brown boots"]
+  expect caption(tab) == ["Yellow blouse, Green skirt, and Brown boots"]
   expect tab.texts(css(".idea button")) == ["Wear this", "Wearing it", "Wear this"]
   expect suggested(tab) == before
 }

@@ -1,5 +1,6 @@
 import test_tabs { css }
-import ../scenes { february, open_with }
+import ../browsing { open_with }
+import ../scenes { february }
 
 with test_tabs
 

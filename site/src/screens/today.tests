@@ -1,10 +1,9 @@
 import test_tabs { BrowserTab, css, open_blank_tab, open_tab, wait }
+import ../browsing { caption, open_with, unready, worn }
 import ../rules/examples { day }
-import ../scenes { february, open_with }
+import ../scenes { february }
 
 with test_tabs
-
-fn worn(tab: BrowserTab) -> List<Text> { tab.texts(css(".tile[aria-pressed=true]")) }
 
 test "an outfit is saved as it's tapped, and the mirror says what it lacks" {
   tab = open_with(february(), "/")
@@ -17,7 +16,7 @@ test "an outfit is saved as it's tapped, and the mirror says what it lacks" {
   tab.click("Dressy")
 
   tab.reload()
-  expect tab.texts(css(".caption strong")) == ["Yellow blouse, Green skirt, and Brown boots"]
+  expect caption(tab) == ["Yellow blouse, Green skirt, and Brown boots"]
   expect tab.is_visible("Logged, with no coat so far.")
   expect tab.is_checked("Rainy") and tab.is_checked("Dressy")
   tab.click("Clear")
@@ -27,7 +26,7 @@ test "an outfit is saved as it's tapped, and the mirror says what it lacks" {
 test "a piece that isn't ready says why, and can still be logged" {
   tab = open_with(february(), "/")
   tab.click("Casual")
-  expect tab.texts(css(".tile.is-unready")) == [
+  expect unready(tab) == [
     "White shirt In the laundry",
     "Rust sweater In the laundry",
     "Pink tank Out of season",
@@ -44,7 +43,7 @@ test "a laundry day that's noted late makes today's clothes clean" {
   tab.click("Laundry day")
   tab.click("Back to today")
   expect not tab.is_checked("Laundry day")
-  expect tab.texts(css(".tile.is-unready")) == ["Pink tank Out of season"]
+  expect unready(tab) == ["Pink tank Out of season"]
 }
 
 test "an earlier day offers what she owned then" {
@@ -66,7 +65,7 @@ test "a page that's left open overnight moves on to the new day" {
   tab.click("Teal dress")
   wait(16h)
   expect tab.is_visible("Tuesday, March 2, 2027") and worn(tab).is_empty()
-  expect tab.texts(css(".tile.is-unready")).has("Teal dress In the laundry")
+  expect unready(tab).has("Teal dress In the laundry")
 }
 
 test "the day is the one where she is" {

@@ -1,16 +1,12 @@
 import json
 import random
 import test_tabs { BrowserTab, css, open_tab, wait }
+import ../browsing { caption, open_with, restore, safe_bet, saved, sleep_through, worn }
 import ../rules/examples { day, wardrobe_of, wearing }
 import ../rules/log { Entry }
-import ../rules/wardrobe { Wardrobe }
-import ../scenes { choose_file, february, open_with, saved }
+import ../scenes { february }
 
 with test_tabs
-
-const safe_bet = "Wear this: A safe bet"
-
-fn worn(tab: BrowserTab) -> List<Text> { tab.texts(css(".tile[aria-pressed=true]")) }
 
 // She's logged the dress and the boots today, and then tapped `button`.
 fn after_losing_the_dress(button: Str) -> BrowserTab {
@@ -97,7 +93,7 @@ test "Undo works when nothing can be saved" {
     tab.click(step)
   }
 
-  expect tab.texts(css(".caption strong")) == ["Breton top"]
+  expect caption(tab) == ["Breton top"]
 }
 
 test "Undo leaves an outfit that another tab has logged, and keeps its other changes" {
@@ -120,14 +116,9 @@ test "a tab that slept through another's outfit for the day changes nothing, and
   tab = after_losing_the_dress("Clear")
   var other = saved(tab)
   other.record(wearing(day("2027-03-01"), [9]))
-  tab.store(:unsent, "wardrobe", json.encode(other), is_heard: false)
+  sleep_through(tab, other)
   tab.click("Undo")
   expect saved(tab) == other and tab.screen().contains("changed in another tab")
-}
-
-fn restore(tab: BrowserTab, backup: Wardrobe) {
-  choose_file(tab, json.encode(backup))
-  tab.click("Restore it")
 }
 
 test "Undo is gone once another tab erases the wardrobe, or restores one that looks the same" {
@@ -138,7 +129,7 @@ test "Undo is gone once another tab erases the wardrobe, or restores one that lo
     expect not first.is_visible("Undo")
   }
 
-  restore(second, backup)
+  restore(second, json.encode(backup))
   expect not first.is_visible("Undo")
 
   // A later slip can be undone as usual.
@@ -160,9 +151,9 @@ test "the sample has its own Undo, which never reaches her wardrobe" {
   own.record(wearing(day("2027-03-01"), []))
   tab = open_with(own, "/settings")
   for step in ["Look around a sample", "Breton top", "Clear"] { tab.click(step) }
-  restore(open_tab("/settings"), own)
+  restore(open_tab("/settings"), json.encode(own))
   tab.click("Undo")
-  expect tab.texts(css(".caption strong")) == ["Breton top"]
+  expect caption(tab) == ["Breton top"]
 
   for step in ["Clear", "Leave the sample"] { tab.click(step) }
   expect not tab.is_visible("Undo") and saved(tab) == own

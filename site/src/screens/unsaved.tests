@@ -1,10 +1,13 @@
 import json
 import random
 import test_tabs { BrowserTab, css, open_tab, wait }
+import ../browsing {
+  caption, mark_stained, open_with, open_with_text, put_in_load, restore, safe_bet, saved,
+}
 import ../rules/examples { anytime, wardrobe_of }
 import ../rules/garment { Details }
 import ../rules/wardrobe { Wardrobe }
-import ../scenes { choose_file, february, mark_stained, open_with, put_in_load, saved }
+import ../scenes { february }
 
 with test_tabs
 
@@ -43,9 +46,9 @@ test "with storage full, the page says that her taps aren't saved until they are
   for step in ["Today", "Other shirt"] { tab.click(step) }
   expect not says_unsaved(tab)
   tab.reload()
-  expect tab.texts(css(".caption strong")) == ["Other shirt"]
+  expect caption(tab) == ["Other shirt"]
   tab.click("The day before")
-  expect tab.texts(css(".caption strong")) == ["Shirt, Trousers, and Flats"]
+  expect caption(tab) == ["Shirt, Trousers, and Flats"]
 }
 
 // Each way in which the page changes a wardrobe.
@@ -70,7 +73,7 @@ fn make(tab: BrowserTab, change: Change) {
   steps: List<Str> = match change {
     :tap => ["Today", "Green skirt"]
     :weather => ["Today", "Hot"]
-    :suggestion => ["Today", "Wear this: A safe bet"]
+    :suggestion => ["Today", safe_bet]
     :undo => ["Today", "Pink tank", "Clear", "Undo"]
     :laundry_switch => ["Laundry", "I did laundry today"]
     :load | :stain => ["Today"]
@@ -91,10 +94,7 @@ fn make(tab: BrowserTab, change: Change) {
       tab.type("Name", "Best shirt")
       tab.click("Save")
     }
-    :restore => {
-      choose_file(tab, json.encode(wardrobe_of([:dress])))
-      tab.click("Restore it")
-    }
+    :restore => restore(tab, json.encode(wardrobe_of([:dress])))
     else => {}
   }
 }
@@ -148,9 +148,7 @@ test "the warning follows her into the sample, and the sample's own doesn't foll
 }
 
 test "what she adds over a wardrobe that can't be read can be backed up, though it isn't saved" {
-  tab = open_tab("/")
-  tab.store(:unsent, "wardrobe", "[1, 2")
-  tab.reload()
+  tab = open_with_text("[1, 2", "/")
   tab.set_storage_full(true)
   for step in ["Add my first piece", "Add to wardrobe", "Close"] { tab.click(step) }
   expect says_unsaved(tab) and backup_of(tab).garments.size == 1

@@ -1,11 +1,12 @@
 import test_tabs { BrowserTab, css, open_tab, wait }
+import ../browsing {
+  basket, load, mark_stained, news, open_with, passes, put_in_load, safe_bet, saved, stains, stats,
+  suggested, unready, worn,
+}
 import ../rules/examples { anytime, day, wardrobe_of, wearing }
 import ../rules/garment { Details }
 import ../rules/wardrobe { Wardrobe }
-import ../scenes {
-  basket, clock_on, february, load, mark_stained, news, one_dress, open_with, passes, put_in_load,
-  saved, stains, suggested, unready,
-}
+import ../scenes { clock_on, february, one_dress }
 
 with test_tabs
 
@@ -57,7 +58,7 @@ test "a load can take the trousers that she has on, which a laundry day can't"
   expect news(tab) == ["Work outfits run out Tuesday", "Do laundry by Sunday."]
   expect tab.count(css("h1.danger")) == 0
   tab.visit("/wardrobe/0")
-  expect tab.texts(css(".stats dd"))[0] == "3"
+  expect stats(tab)[0] == "3"
 }
 
 test "a load is ready the next morning, and neither it nor a laundry day changes the other" {
@@ -161,10 +162,10 @@ test "Clear, Wear this and Undo leave a stain and a load alone" {
   tab = open_with(wardrobe_of([:shirt, :blouse, :jeans, :flats]), "/")
   for name in ["Shirt", "Jeans", "Flats"] { tab.click(name) }
   mark_stained(tab, "Shirt")
-  tab.click(each("Clear", "Wear this: A safe bet"))
+  tab.click(each("Clear", safe_bet))
   put_in_load(tab, "Shirt")
   tab.click("Undo")
-  expect tab.texts(css(".tile[aria-pressed=true]")) == ["Shirt Stained", "Jeans", "Flats"]
+  expect worn(tab) == ["Shirt Stained", "Jeans", "Flats"]
   expect stains(tab) == ["Shirt"] and load(tab) == ["Shirt"]
   wait(24h)
   expect unready(tab).is_empty()
