@@ -1,8 +1,8 @@
 import json
 import test_tabs { BrowserTab, css, open_tab, role }
 import ./browsing {
-  basket, caption, choose_file, load, mark_stained, news, open_with, open_with_text, passes,
-  restore, safe_bet, save_elsewhere, saved, stains, stats, unready,
+  basket, caption, choose_file, click_each, load, mark_stained, news, open_with, open_with_text,
+  passes, restore, safe_bet, save_elsewhere, saved, stains, stats, unready,
 }
 import ./rules/examples { anytime, day, wardrobe_of, wearing }
 import ./rules/kinds { Kind }
@@ -118,13 +118,11 @@ test "a load, a stain and a trip reach another tab, and outlast a removal and a 
 
   noted = saved(tab)
   tab.visit("/wardrobe/7")
-  for step in ["Remove", "Remove it", "Bring it back", "Laundry"] { tab.click(step) }
+  click_each(tab, ["Remove", "Remove it", "Bring it back", "Laundry"])
   expect basket(tab) == ["Rust sweater Worn 3 times", "Yellow blouse Stained"]
 
   before = figures(tab)
-  for step in ["Settings", "Download a backup", "Erase everything", "Erase it all", "Settings"] {
-    tab.click(step)
-  }
+  click_each(tab, ["Settings", "Download a backup", "Erase everything", "Erase it all", "Settings"])
 
   expect other.is_visible("Add my first piece")
   restore(tab, tab.downloads()[0].body)
@@ -197,7 +195,7 @@ test "a large wardrobe with five years of log still takes a tap" {
   tab = open_with(wardrobe, "/")
   tab.click(safe_bet)
   expect tab.is_visible("Logged. Every layer is covered.")
-  for step in ["Cold", "Wear this: Finish the look"] { tab.click(step) }
+  click_each(tab, ["Cold", "Wear this: Finish the look"])
   expect tab.is_visible("Logged. Every layer is covered.")
   tab.click("Insights")
   expect tab.has_text(css("header p"), "From 1,826 logged days")
@@ -233,6 +231,6 @@ test "a large wardrobe with five years of loads, stains, trips and new limits st
   }
 
   tab = open_with(wardrobe, "/")
-  for step in [safe_bet, "Darks"] { tab.click(step) }
+  click_each(tab, [safe_bet, "Darks"])
   expect tab.is_visible("Logged. Every layer is covered.") and not load(tab).is_empty()
 }

@@ -23,6 +23,10 @@ pub fn open_sample() -> BrowserTab {
   tab
 }
 
+pub fn click_each(tab: BrowserTab, targets: [Str]) {
+  for target in targets { tab.click(target) }
+}
+
 // Another tab saves the wardrobe, and this one hears of it.
 pub fn save_elsewhere(tab: BrowserTab, wardrobe: Wardrobe) {
   tab.store(:unsent, "wardrobe", json.encode(wardrobe))

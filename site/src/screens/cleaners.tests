@@ -1,7 +1,7 @@
 import test_tabs { BrowserTab, css, open_tab, role, wait }
 import ../browsing {
-  basket, load, mark_stained, news, open_sample, open_with, passes, put_in_load, saved, stats,
-  suggested, unready, worn,
+  basket, click_each, load, mark_stained, news, open_sample, open_with, passes, put_in_load, saved,
+  stats, suggested, unready, worn,
 }
 import ../rules/days { Season }
 import ../rules/examples { anytime, day, wearing }
@@ -42,7 +42,7 @@ test "a blazer isn't passed over on its trip, a second can't clash, and the firs
     expect tab.texts(role(:alert)) == [why] and trips(tab) == ["Sent Feb 23, back Feb 26"]
   }
 
-  for step in ["Cancel the trip of Feb 23", "Cancel the trip"] { tab.click(step) }
+  click_each(tab, ["Cancel the trip of Feb 23", "Cancel the trip"])
   expect passes(tab, blazer) == "6" and saved(tab) == wardrobe
 }
 
@@ -73,7 +73,7 @@ test "the plan does without a dress until it's back, and then has all its wears"
   expect tab.count(css(".plan li:not(.short)")) == 10 and away(tab).is_empty()
   tab.click("Today")
   expect suggested(tab)[0] == "Blue dress, Flats"
-  for name in ["Green dress", "Flats"] { tab.click(name) }
+  click_each(tab, ["Green dress", "Flats"])
   expect passes(tab, 0) == "0"
 }
 
@@ -111,7 +111,7 @@ test "a piece at the cleaner's can be logged, but no wash brings it back" {
 
 test "with her only dress at the cleaner's it's red, and no laundry day is asked for" {
   tab = open_with(one_dress([]), "/wardrobe/1")
-  for step in [send, "Laundry"] { tab.click(step) }
+  click_each(tab, [send, "Laundry"])
   expect tab.count(css("h1.danger")) == 1
   expect news(tab) == [
     "There's no work outfit for today",
@@ -242,7 +242,7 @@ test "however the form is sent twice, the second counts just if a second has pas
 
 test "on Laundry, a second Enter doesn't bring back the next piece" {
   tab = open_with(blue_dress_away(), "/wardrobe/1")
-  for step in [send, "Laundry"] { tab.click(step) }
+  click_each(tab, [send, "Laundry"])
   tab.press_in("It's back: Blue dress", "enter")
   tab.press("enter")
   expect away(tab) == ["Green dress Sent Mar 1"]

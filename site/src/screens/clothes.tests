@@ -1,5 +1,5 @@
 import test_tabs { css }
-import ../browsing { open_with, stats }
+import ../browsing { click_each, open_with, stats }
 import ../scenes { february }
 
 with test_tabs
@@ -29,6 +29,6 @@ test "the table sorts by cost per wear, with the unworn last" {
 
 test "a piece with no price doesn't bring the average down" {
   tab = open_with(february(), "/")
-  for name in ["Pink tank", "Blue jeans", "Wardrobe"] { tab.click(name) }
+  click_each(tab, ["Pink tank", "Blue jeans", "Wardrobe"])
   expect stats(tab) == ["9", "2", "$734.00", "$36.70"]
 }

@@ -1,6 +1,6 @@
 import random
 import test_tabs { BrowserTab, css, open_tab, role, wait }
-import ../browsing { caption, open_sample, open_with, passes, saved, stats, worn }
+import ../browsing { caption, click_each, open_sample, open_with, passes, saved, stats, worn }
 import ../rules/days { Season, date_of }
 import ../rules/garment { Details }
 import ../rules/kinds { Kind, Occasion, Weather }
@@ -33,7 +33,7 @@ test "a kind and a color are enough, and the form stays open for the next piece"
 
 fn choose_white_tee() -> BrowserTab {
   tab = open_tab("/")
-  for step in ["Add my first piece", "T-shirt", "White"] { tab.click(step) }
+  click_each(tab, ["Add my first piece", "T-shirt", "White"])
   tab
 }
 
@@ -162,7 +162,7 @@ test "boots don't take on what she said about the blazer before them" {
   tab = start_adding()
   tab.click("Blazer")
   tab.type("Wears per wash", "2")
-  for step in ["Summer", "Add to wardrobe", "Boots", "Add to wardrobe", "Close"] { tab.click(step) }
+  click_each(tab, ["Summer", "Add to wardrobe", "Boots", "Add to wardrobe", "Close"])
   tab.visit("/wardrobe/1")
   expect tab.texts(css("hgroup p")) == ["Work, Casual, Dressy · Mild, Cool, Cold, Rainy · All year"]
 }
@@ -170,7 +170,7 @@ test "boots don't take on what she said about the blazer before them" {
 test "her own choice is kept past a kind for which it's the usual one" {
   tab = start_adding()
   tab.type("Wears per wash", "3")
-  for kind in ["Trousers", "Jeans"] { tab.click(kind) }
+  click_each(tab, ["Trousers", "Jeans"])
   expect tab.value("Wears per wash") == "3"
 }
 
@@ -248,7 +248,7 @@ test "a piece with a mistake in it isn't added" {
   tab.type("Owned since", "2027-03-02")
   tab.click("Add to wardrobe")
   expect tab.texts(role(:alert)) == ["That date hasn't come yet."]
-  for occasion in ["Work", "Casual"] { tab.click(occasion) }
+  click_each(tab, ["Work", "Casual"])
   tab.click("Add to wardrobe")
   expect tab.texts(role(:alert)) == ["Choose at least one occasion."]
   tab.press("escape")
@@ -266,9 +266,9 @@ test "a piece that's added to a running log isn't blamed for earlier days" {
 
 test "a piece that's added from a form left open for days isn't blamed for those days" {
   tab = open_with(february(), "/")
-  for step in ["Add a piece", "Add to wardrobe"] { tab.click(step) }
+  click_each(tab, ["Add a piece", "Add to wardrobe"])
   wait(48h)
-  for step in ["Add to wardrobe", "Close", "The day before", "Brown boots"] { tab.click(step) }
+  click_each(tab, ["Add to wardrobe", "Close", "The day before", "Brown boots"])
   expect passes(tab, 10) == "1" and passes(tab, 11) == "0"
 }
 
@@ -315,9 +315,9 @@ test "an edit doesn't overwrite one that another tab made meanwhile" {
 
 test "a piece that's added on her first morning has no date, so earlier days can be filled in" {
   tab = open_with(one_bottom(), "/")
-  for step in ["Top", "Add a piece"] { tab.click(step) }
+  click_each(tab, ["Top", "Add a piece"])
   expect tab.value("Owned since") == ""
-  for step in ["Add to wardrobe", "Close", "The day before", "Sky blue shirt"] { tab.click(step) }
+  click_each(tab, ["Add to wardrobe", "Close", "The day before", "Sky blue shirt"])
   expect caption(tab) == ["Sky blue shirt"]
 }
 
@@ -333,7 +333,7 @@ test "a new piece doesn't take the date of the one before it" {
 
   tab.click(kind)
   tab.type("Name", "New blouse")
-  for step in ["Add to wardrobe", "Close"] { tab.click(step) }
+  click_each(tab, ["Add to wardrobe", "Close"])
   expect passes(tab, 27) == "0" and tab.texts(css("h1")) == ["New blouse"]
   tab.click("Edit")
   expect tab.value("Owned since") == "2027-03-01"

@@ -1,7 +1,7 @@
 import test_tabs { BrowserTab, css, open_tab, wait }
 import ../browsing {
-  load, mark_stained, open_with, put_in_load, safe_bet, saved, sleep_through, stats, suggested,
-  worn,
+  click_each, load, mark_stained, open_with, put_in_load, safe_bet, saved, sleep_through, stats,
+  suggested, worn,
 }
 import ../rules/examples { anytime, day, wardrobe_of, wearing }
 import ../rules/garment { Details }
@@ -44,7 +44,7 @@ fn two_habits(has_raincoat: Bool = true) -> Wardrobe {
 
 fn after_tapping(steps: [Str], wardrobe: Wardrobe = two_habits()) -> BrowserTab {
   tab = open_with(wardrobe, "/")
-  for step in steps { tab.click(step) }
+  click_each(tab, steps)
   tab
 }
 
@@ -178,7 +178,7 @@ test "a piece that no suggestion may have is named, and stays in her outfit" {
   expect says(tab) == ["Nothing is suggested to go with Green skirt ({note})."]
   expect not tab.is_visible(wear_this) and saved(tab) == wardrobe
 
-  for step in ["Blue blouse", "Boots"] { tab.click(step) }
+  click_each(tab, ["Blue blouse", "Boots"])
   expect says(tab).is_empty()
 }
 
@@ -250,7 +250,7 @@ test "it's in view from the weather to the page's end in any window, and covers 
   set_time_limit(120s)
   (width, height) = each((340, 600), (667, 375), (1280, 600), (1280, 900))
   tab = sample_at(width, height)
-  for step in ["Black flats", "Cold"] { tab.click(step) }
+  click_each(tab, ["Black flats", "Cold"])
   tab.scroll_by(css(".finish h3"), 0.0, -9000.0)
 
   // On a phone that's held sideways, even the weather has to be scrolled to.
@@ -314,7 +314,7 @@ test "the longest names move no tile and cover no field, even beside Undo" {
   wardrobe.record(wearing(today, [6]))
   tab = open_with(wardrobe, "/")
   tab.resize(each(340, 1280), 800)
-  for step in [safe_bet, "Cold"] { tab.click(step) }
+  click_each(tab, [safe_bet, "Cold"])
   tab.scroll_by(css(".finish h3"), 0.0, 9000.0)
   expect tab.is_visible("Undo") and is_in_view(tab, wear_this, 800)
   expect not tab.bounding_box(css(".mirror")).overlaps(tab.bounding_box("Mark as stained"))

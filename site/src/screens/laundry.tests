@@ -1,5 +1,5 @@
 import test_tabs { BrowserTab, css, wait }
-import ../browsing { basket, news, open_with, planned, safe_bet, unready }
+import ../browsing { basket, click_each, news, open_with, planned, safe_bet, unready }
 import ../rules/days { Season }
 import ../rules/examples { anytime, day, wardrobe_of, wearing }
 import ../rules/garment { Details }
@@ -22,7 +22,7 @@ test "two clean tops last until Wednesday" {
 
 test "today's laundry puts off the shortage, and leaves out what she has on" {
   tab = open_with(february(), "/")
-  for name in ["Teal dress", "Brown boots"] { tab.click(name) }
+  click_each(tab, ["Teal dress", "Brown boots"])
   tab.click(css(".forecast", showing: "Work outfits run out Wednesday"))
   expect basket(tab).size == 4
 
@@ -67,9 +67,7 @@ test "today's warning follows the weather, and is urgent within two days" {
 const trousers = "Black trousers"
 const skirt = "Green skirt"
 
-fn dress(tab: BrowserTab, bottom: Str) {
-  for name in ["Top", "Boots", bottom] { tab.click(name) }
-}
+fn dress(tab: BrowserTab, bottom: Str) { click_each(tab, ["Top", "Boots", bottom]) }
 
 // She wears the bottoms on a day each from Monday, March 1, and does laundry on the given dates.
 // The tab is left on the last of those days.
@@ -167,7 +165,7 @@ test "the last day for a wash can be today, though the outfits last for days" {
 
 test "the forecast starts from today's weather, and knows of today's wash" {
   tab = open_with(february(), "/")
-  for step in ["Cool", "Laundry day", "Laundry"] { tab.click(step) }
+  click_each(tab, ["Cool", "Laundry day", "Laundry"])
   expect tab.is_checked("Cool")
   expect news(tab) == ["You're out of clean work outfits", "Today's wash is ready tomorrow."]
 }

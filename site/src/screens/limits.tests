@@ -1,6 +1,6 @@
 // Changing a piece's wears per wash.
 import test_tabs { BrowserTab, css, open_tab, wait }
-import ../browsing { load, open_sample, open_with, restore, suggested, unready }
+import ../browsing { click_each, load, open_sample, open_with, restore, suggested, unready }
 import ../rules/examples { anytime, day, wearing }
 import ../rules/garment { Details, WearLimit }
 import ../rules/kinds { Kind }
@@ -56,14 +56,12 @@ test "a shirt that she now washes less keeps its days in the laundry, unless it 
   tab.click("Blouse")
   expect figures(tab, 0) == ["Passed over 1", "In the laundry 4"]
 
-  for step in ["Settings", "Download a backup", "Erase everything", "Erase it all", "Settings"] {
-    tab.click(step)
-  }
+  click_each(tab, ["Settings", "Download a backup", "Erase everything", "Erase it all", "Settings"])
 
   restore(tab, tab.downloads()[0].body)
   expect figures(tab, 0) == ["Passed over 1", "In the laundry 4"]
 
-  for step in ["Edit", always, "Save"] { tab.click(step) }
+  click_each(tab, ["Edit", always, "Save"])
   expect figures(tab, 0) == ["Passed over 5", "In the laundry 0"]
 }
 
@@ -116,7 +114,7 @@ test "each day's last change stands, and counts from the day when it's saved" {
   tab.click("Edit")
   tab.type("Wears per wash", "1")
   wait(24h)
-  for step in ["Save", "Today", "Blouse"] { tab.click(step) }
+  click_each(tab, ["Save", "Today", "Blouse"])
   expect figures(tab, 0) == ["Passed over 1", "In the laundry 5"]
 }
 
@@ -125,7 +123,7 @@ test "the box is in every edit, unticked, with a word on what an edit recounts" 
   tab.click("Add a piece")
   expect not tab.is_visible(always)
   tab.visit("/wardrobe/{each(0, 3)}")
-  for step in ["Edit", always, each("Save", "Cancel"), "Edit"] { tab.click(step) }
+  click_each(tab, ["Edit", always, each("Save", "Cancel"), "Edit"])
   expect not tab.is_checked(always)
   expect tab.has_text(css("dialog"), "Changing any other detail recounts the whole log.")
 }

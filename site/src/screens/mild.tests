@@ -1,6 +1,6 @@
 // Mild weather's warning, which is added when a missing coat or warm layer would hide it.
 import test_tabs { BrowserTab, css }
-import ../browsing { news, open_with }
+import ../browsing { click_each, news, open_with }
 import ../rules/closets { Closet }
 import ../rules/days { date_of }
 import ../rules/examples { anytime, wardrobe_of }
@@ -24,7 +24,7 @@ fn with_shirts(count: Int) -> Wardrobe {
 
 fn dressed(wardrobe: Wardrobe, weather: Str) -> BrowserTab {
   tab = open_with(wardrobe, "/")
-  for step in ["Shirt 1", "Trousers", "Flats", weather] { tab.click(step) }
+  click_each(tab, ["Shirt 1", "Trousers", "Flats", weather])
   tab
 }
 
@@ -62,7 +62,7 @@ test "with no workdays nothing is added, even on a day that she marks for work" 
   var wardrobe = with_shirts(1)
   wardrobe.configure(Settings { workdays: [] })
   tab = open_with(wardrobe, "/")
-  for step in ["Work", "Rainy", "Laundry"] { tab.click(step) }
+  click_each(tab, ["Work", "Rainy", "Laundry"])
   expect news(tab)[0] == "You have no workdays" and tab.count(css(".mild")) == 0
 }
 
@@ -93,7 +93,7 @@ test "on Today it moves no tile when a tap brings it, and covers no control" {
   set_time_limit(120s)
   tab = open_with(with_shirts(4), "/")
   tab.resize(each(340, 560, 800, 1280), 1400)
-  for step in ["Rainy", "Shirt 1", "Shirt 2"] { tab.click(step) }
+  click_each(tab, ["Rainy", "Shirt 1", "Shirt 2"])
   tiles = tab.bounding_boxes(css(".tile"))
   expect red(tab).is_empty()
   tab.click("Shirt 3")

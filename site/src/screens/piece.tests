@@ -1,5 +1,5 @@
 import test_tabs { BrowserTab, css, open_tab, role, wait }
-import ../browsing { caption, open_with, safe_bet, save_elsewhere, saved, stats }
+import ../browsing { caption, click_each, open_with, safe_bet, save_elsewhere, saved, stats }
 import ../rules/examples { day, wardrobe_of, wearing }
 import ../scenes { february }
 
@@ -60,13 +60,13 @@ test "a garment that's brought back isn't blamed for the days when it was gone" 
 
 test "a piece that's bought after she's dressed wasn't passed over that morning" {
   tab = open_with(february(), "/")
-  for step in [safe_bet, "Add a piece", "Add to wardrobe", "Close"] { tab.click(step) }
+  click_each(tab, [safe_bet, "Add a piece", "Add to wardrobe", "Close"])
 
   tab.visit("/wardrobe/10")
   expect tab.texts(css(".key strong")) == ["0", "0", "0", "0", "0", "8"]
 
   wait(24h)
-  for step in ["Today", "Brown boots"] { tab.click(step) }
+  click_each(tab, ["Today", "Brown boots"])
   tab.visit("/wardrobe/10")
   expect tab.texts(css(".key strong")) == ["0", "1", "0", "0", "0", "8"]
 }
@@ -112,17 +112,17 @@ test "partners are listed by days together, with the removed ones marked" {
 test "her last coat isn't made to look spare" {
   tab = open_with(wardrobe_of([:coat, :raincoat]), "/wardrobe/0")
   expect tab.is_visible("Without it you'd have 1 coat left.")
-  for step in ["Remove", "Remove it"] { tab.click(step) }
+  click_each(tab, ["Remove", "Remove it"])
   tab.visit("/wardrobe/1")
   expect tab.is_visible("Without it you'd have no coat left.")
 }
 
 test "the saved log is the same after a removal, an edit while it's gone, and a return" {
   tab = open_with(february(), "/wardrobe/3")
-  for step in ["Remove", "Remove it"] { tab.click(step) }
+  click_each(tab, ["Remove", "Remove it"])
   expect saved(tab).log == february().log and saved(tab).garments[3].is_removed()
 
-  for step in ["Edit", "Skirt", "Save"] { tab.click(step) }
+  click_each(tab, ["Edit", "Skirt", "Save"])
   expect saved(tab).log == february().log and saved(tab).garments[3].details.kind == :skirt
 
   wait(48h)

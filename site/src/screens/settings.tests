@@ -1,7 +1,7 @@
 import json
 import test_tabs { BrowserTab, css, open_tab, role }
 import ../browsing {
-  choose_file, open_with, open_with_text, passes, restore, safe_bet, saved, stats,
+  choose_file, click_each, open_with, open_with_text, passes, restore, safe_bet, saved, stats,
 }
 import ../scenes { february }
 
@@ -9,7 +9,7 @@ with test_tabs
 
 test "the settings change the forecast, the seasons and the prices" {
   tab = open_with(february(), "/settings")
-  for choice in ["Wed", "June to August"] { tab.click(choice) }
+  click_each(tab, ["Wed", "June to August"])
   tab.type("Currency", "EUR")
   tab.click("Laundry")
   expect tab.is_visible("Work outfits run out Thursday")
@@ -59,7 +59,7 @@ test "a restore doesn't replace clothes that another tab added while it was aski
   (first, second) = (open_tab("/settings"), open_tab("/"))
   choose_file(first, json.encode(february()))
   expect first.has_text(css("dialog"), "will replace the 0 pieces and 0 logged days here.")
-  for step in ["Add my first piece", "Add to wardrobe"] { second.click(step) }
+  click_each(second, ["Add my first piece", "Add to wardrobe"])
   first.click("Restore it")
   expect saved(first).garments.map(it => it.details.name) == ["Sky blue shirt"]
 }
@@ -81,7 +81,7 @@ test "if what's saved can't be read, she can download it, and gets no empty back
 
 test "erasing everything leaves no copy of a wardrobe that couldn't be read" {
   tab = open_with_text(too_new, "/settings")
-  for step in ["Erase everything", "Erase it all"] { tab.click(step) }
+  click_each(tab, ["Erase everything", "Erase it all"])
   expect tab.stored_keys(:unsent) == ["wardrobe"] and saved(tab) == Wardrobe()
   expect tab.is_visible("Add my first piece") and tab.count(role(:alert)) == 0
 }
@@ -99,7 +99,7 @@ test "whatever the damage and whatever she does next, the text is hers until she
     :setting => tab.click("Sat")
     :new_piece => {
       tab.visit("/")
-      for step in ["Add my first piece", "Add to wardrobe", "Close"] { tab.click(step) }
+      click_each(tab, ["Add my first piece", "Add to wardrobe", "Close"])
     }
     :restore => restore(tab, good)
   }

@@ -1,5 +1,5 @@
 import test_tabs { BrowserTab, css, open_blank_tab, open_tab, wait }
-import ../browsing { caption, open_with, unready, worn }
+import ../browsing { caption, click_each, open_with, unready, worn }
 import ../rules/examples { day }
 import ../scenes { february }
 
@@ -10,7 +10,7 @@ test "an outfit is saved as it's tapped, and the mirror says what it lacks" {
   expect tab.is_visible("Monday, March 1, 2027") and tab.is_visible("Nothing logged yet")
   tab.click("Yellow blouse")
   expect tab.is_visible("Logged, with no bottom or shoes so far.")
-  for name in ["Blue jeans", "Green skirt", "Brown boots", "Blue jeans"] { tab.click(name) }
+  click_each(tab, ["Blue jeans", "Green skirt", "Brown boots", "Blue jeans"])
   expect tab.is_visible("Logged. Every layer is covered.")
   tab.click("Rainy")
   tab.click("Dressy")
@@ -88,7 +88,7 @@ test "a piece that's removed on a day when she wore it keeps its tile for that d
   tab = open_with(february(), "/")
   tab.click("Teal dress")
   tab.visit("/wardrobe/8")
-  for step in ["Remove", "Remove it", "Today"] { tab.click(step) }
+  click_each(tab, ["Remove", "Remove it", "Today"])
   expect worn(tab) == ["Teal dress Removed"]
   tab.click("Brown boots")
   expect worn(tab) == ["Teal dress Removed", "Brown boots"]
@@ -98,7 +98,7 @@ test "a slip of the finger on that tile can be put right, then or later" {
   tab = open_with(february(), "/")
   tab.click("Teal dress")
   tab.visit("/wardrobe/8")
-  for step in ["Remove", "Remove it"] { tab.click(step) }
+  click_each(tab, ["Remove", "Remove it"])
   wait(each(0s, 16h))
   tab.visit("/?date=2027-03-01")
   tab.click(each("Teal dress", "Clear"))

@@ -1,7 +1,7 @@
 import json
 import random
 import test_tabs { BrowserTab, css, open_tab, wait }
-import ../browsing { caption, open_with, restore, safe_bet, saved, sleep_through, worn }
+import ../browsing { caption, click_each, open_with, restore, safe_bet, saved, sleep_through, worn }
 import ../rules/examples { day, wardrobe_of, wearing }
 import ../rules/log { Entry }
 import ../scenes { february }
@@ -11,7 +11,7 @@ with test_tabs
 // She's logged the dress and the boots today, and then tapped `button`.
 fn after_losing_the_dress(button: Str) -> BrowserTab {
   tab = open_with(february(), "/")
-  for step in ["Teal dress", "Brown boots", button] { tab.click(step) }
+  click_each(tab, ["Teal dress", "Brown boots", button])
   expect not worn(tab).has("Teal dress") and tab.is_visible("Undo")
   tab
 }
@@ -21,7 +21,7 @@ test "Undo gives an old day its outfit back, with a removed piece, and keeps the
   wardrobe.record(wearing(day("2027-02-10"), [0, 1, 2]))
   wardrobe.remove(0, day("2027-02-20"))
   tab = open_with(wardrobe, "/?date=2027-02-10")
-  for step in ["Clear", "Rainy", "Dressy", "Laundry day"] { tab.click(step) }
+  click_each(tab, ["Clear", "Rainy", "Dressy", "Laundry day"])
   wait(5m)
   tab.click("Undo")
   expect worn(tab) == ["Shirt", "Trousers", "Flats"] and not tab.is_visible("Undo")
@@ -41,12 +41,12 @@ test "Undo is offered when a piece comes off, and goes when she taps another" {
   tab = open_with(wardrobe_of([:shirt, :trousers, :cardigan, :flats]), "/")
   tab.click(safe_bet)
   expect not tab.is_visible("Undo")
-  for step in ["Cardigan", safe_bet] { tab.click(step) }
+  click_each(tab, ["Cardigan", safe_bet])
   expect worn(tab) == ["Shirt", "Trousers", "Flats"]
   tab.click("Undo")
   expect worn(tab) == ["Shirt", "Trousers", "Cardigan", "Flats"]
 
-  for step in ["Clear", "Shirt"] { tab.click(step) }
+  click_each(tab, ["Clear", "Shirt"])
   expect not tab.is_visible("Undo")
   tab.click("Shirt")
   expect worn(tab).is_empty() and not tab.is_visible("Undo")
@@ -54,16 +54,16 @@ test "Undo is offered when a piece comes off, and goes when she taps another" {
 
 test "a second tap on the same suggestion leaves Undo on offer" {
   tab = after_losing_the_dress(safe_bet)
-  for step in [safe_bet, "Undo"] { tab.click(step) }
+  click_each(tab, [safe_bet, "Undo"])
   expect worn(tab) == ["Teal dress", "Brown boots"]
 }
 
 test "Undo goes back one step" {
   tab = after_losing_the_dress(safe_bet)
-  for step in ["Clear", "Undo"] { tab.click(step) }
+  click_each(tab, ["Clear", "Undo"])
   expect worn(tab) == ["Yellow blouse", "Blue jeans", "Brown boots"] and not tab.is_visible("Undo")
 
-  for step in ["Clear", safe_bet] { tab.click(step) }
+  click_each(tab, ["Clear", safe_bet])
   expect not tab.is_visible("Undo")
 }
 
@@ -86,12 +86,10 @@ test "Undo is gone when Today moves on at midnight" {
 test "Undo works when nothing can be saved" {
   tab = open_with(february(), "/?date=2027-02-24")
   tab.set_storage_full(true)
-  for step in ["Clear", "Undo"] { tab.click(step) }
+  click_each(tab, ["Clear", "Undo"])
   expect worn(tab) == ["Silk blouse", "Black trousers", "Brown boots"]
 
-  for step in ["Settings", "Look around a sample", "Breton top", "Clear", "Undo"] {
-    tab.click(step)
-  }
+  click_each(tab, ["Settings", "Look around a sample", "Breton top", "Clear", "Undo"])
 
   expect caption(tab) == ["Breton top"]
 }
@@ -100,7 +98,7 @@ test "Undo leaves an outfit that another tab has logged, and keeps its other cha
   (first, second) = (after_losing_the_dress("Clear"), open_tab("/?date=2027-02-28"))
   second.click("Green skirt")
   second.visit("/wardrobe/8")
-  for step in ["Remove", "Remove it", "Today"] { second.click(step) }
+  click_each(second, ["Remove", "Remove it", "Today"])
   first.click("Undo")
   expect worn(second) == ["Teal dress Removed", "Brown boots"]
   expect saved(first).entry_on(day("2027-02-28")).worn == [4]
@@ -125,7 +123,7 @@ test "Undo is gone once another tab erases the wardrobe, or restores one that lo
   (first, second) = (after_losing_the_dress(each("Clear", safe_bet)), open_tab("/settings"))
   backup = saved(first)
   if each(false, true) {
-    for step in ["Erase everything", "Erase it all", "Settings"] { second.click(step) }
+    click_each(second, ["Erase everything", "Erase it all", "Settings"])
     expect not first.is_visible("Undo")
   }
 
@@ -133,7 +131,7 @@ test "Undo is gone once another tab erases the wardrobe, or restores one that lo
   expect not first.is_visible("Undo")
 
   // A later slip can be undone as usual.
-  for step in ["Green skirt", "Clear", "Undo"] { first.click(step) }
+  click_each(first, ["Green skirt", "Clear", "Undo"])
   expect worn(first).has("Green skirt")
 }
 
@@ -150,12 +148,12 @@ test "the sample has its own Undo, which never reaches her wardrobe" {
   var own = wardrobe_of(List.filled(30, :dress))
   own.record(wearing(day("2027-03-01"), []))
   tab = open_with(own, "/settings")
-  for step in ["Look around a sample", "Breton top", "Clear"] { tab.click(step) }
+  click_each(tab, ["Look around a sample", "Breton top", "Clear"])
   restore(open_tab("/settings"), json.encode(own))
   tab.click("Undo")
   expect caption(tab) == ["Breton top"]
 
-  for step in ["Clear", "Leave the sample"] { tab.click(step) }
+  click_each(tab, ["Clear", "Leave the sample"])
   expect not tab.is_visible("Undo") and saved(tab) == own
 }
 

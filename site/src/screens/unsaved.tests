@@ -2,7 +2,8 @@ import json
 import random
 import test_tabs { BrowserTab, css, open_tab, wait }
 import ../browsing {
-  caption, mark_stained, open_with, open_with_text, put_in_load, restore, safe_bet, saved,
+  caption, click_each, mark_stained, open_with, open_with_text, put_in_load, restore, safe_bet,
+  saved,
 }
 import ../rules/examples { anytime, wardrobe_of }
 import ../rules/garment { Details }
@@ -19,7 +20,7 @@ fn backup_of(tab: BrowserTab) -> Wardrobe {
   // Chromium drops a download that comes in a burst of more than ten.
   wait(2s)
   earlier = tab.downloads().size
-  for step in ["Settings", "Download a backup"] { tab.click(step) }
+  click_each(tab, ["Settings", "Download a backup"])
   file = tab.downloads().get(earlier) else panic("one was just downloaded")
   json.try_decode<Wardrobe>(file.text()) else panic("a backup can be read")
 }
@@ -43,7 +44,7 @@ test "with storage full, the page says that her taps aren't saved until they are
   expect backup_of(tab).log.entries.map(it => it.worn) == [[0, 1, 2]]
 
   tab.set_storage_full(false)
-  for step in ["Today", "Other shirt"] { tab.click(step) }
+  click_each(tab, ["Today", "Other shirt"])
   expect not says_unsaved(tab)
   tab.reload()
   expect caption(tab) == ["Other shirt"]
@@ -86,7 +87,7 @@ fn make(tab: BrowserTab, change: Change) {
     :restore => ["Settings"]
   }
 
-  for step in steps { tab.click(step) }
+  click_each(tab, steps)
   match change {
     :load => put_in_load(tab, "Blue jeans")
     :stain => mark_stained(tab, "Pink tank")
@@ -150,7 +151,7 @@ test "the warning follows her into the sample, and the sample's own doesn't foll
 test "what she adds over a wardrobe that can't be read can be backed up, though it isn't saved" {
   tab = open_with_text("[1, 2", "/")
   tab.set_storage_full(true)
-  for step in ["Add my first piece", "Add to wardrobe", "Close"] { tab.click(step) }
+  click_each(tab, ["Add my first piece", "Add to wardrobe", "Close"])
   expect says_unsaved(tab) and backup_of(tab).garments.size == 1
 }
 

@@ -1,7 +1,7 @@
 import test_tabs { BrowserTab, css, open_tab, wait }
 import ../browsing {
-  basket, load, mark_stained, news, open_with, passes, put_in_load, safe_bet, saved, stains, stats,
-  suggested, unready, worn,
+  basket, click_each, load, mark_stained, news, open_with, passes, put_in_load, safe_bet, saved,
+  stains, stats, suggested, unready, worn,
 }
 import ../rules/examples { anytime, day, wardrobe_of, wearing }
 import ../rules/garment { Details }
@@ -63,7 +63,7 @@ test "a load can take the trousers that she has on, which a laundry day can't"
 
 test "a load is ready the next morning, and neither it nor a laundry day changes the other" {
   tab = open_with(three_shirts(), "/")
-  for step in ["Laundry day", "Lights", "Lights", "Laundry day"] { tab.click(step) }
+  click_each(tab, ["Laundry day", "Lights", "Lights", "Laundry day"])
   expect load(tab) == ["White shirt"] and suggested(tab).is_empty()
   tab.click("Laundry")
   expect load(tab) == ["White shirt"] and not tab.is_checked("I did laundry today")
@@ -137,7 +137,7 @@ test "stained flats need a load, and no laundry day is asked for" {
   tab = open_with(one_dress([]), "/")
   mark_stained(tab, "Flats")
   for _ in 0..2 {
-    for step in ["Lights", "Darks"] { tab.click(step) }
+    click_each(tab, ["Lights", "Darks"])
     expect suggested(tab).is_empty() and load(tab).is_empty()
     tab.click("Laundry")
     expect news(tab) == [
@@ -145,7 +145,7 @@ test "stained flats need a load, and no laundry day is asked for" {
       "Even after a wash, you'd have no shoes for work in mild weather.",
     ]
     expect tab.count(css("h1.danger")) == 1 and basket(tab) == ["Flats Stained"]
-    for step in ["Today", "Laundry day"] { tab.click(step) }
+    click_each(tab, ["Today", "Laundry day"])
   }
 
   put_in_load(tab, "Flats")
@@ -160,7 +160,7 @@ test "stained flats need a load, and no laundry day is asked for" {
 
 test "Clear, Wear this and Undo leave a stain and a load alone" {
   tab = open_with(wardrobe_of([:shirt, :blouse, :jeans, :flats]), "/")
-  for name in ["Shirt", "Jeans", "Flats"] { tab.click(name) }
+  click_each(tab, ["Shirt", "Jeans", "Flats"])
   mark_stained(tab, "Shirt")
   tab.click(each("Clear", safe_bet))
   put_in_load(tab, "Shirt")
@@ -181,7 +181,7 @@ test "a stain shows on a piece that's out of season, and goes in with its shade"
 
 test "Ctrl+Z in the load's field is about what's typed there, and not the outfit" {
   tab = open_with(february(), "/")
-  for step in ["Teal dress", "Clear"] { tab.click(step) }
+  click_each(tab, ["Teal dress", "Clear"])
   tab.type("Add to the load", "sh")
   tab.press("ctrl+z")
   expect tab.is_visible("Nothing logged yet")
