@@ -4,7 +4,7 @@ import ./browsing {
   basket, caption, choose_file, click_each, load, mark_stained, news, open_with, open_with_text,
   passes, restore, safe_bet, save_elsewhere, saved, stains, stats, unready,
 }
-import ./rules/examples { anytime, day, wardrobe_of, wearing }
+import ./rules/examples { anytime, march_1, wardrobe_of, wearing }
 import ./rules/kinds { Kind }
 import ./rules/garment { Details }
 import ./rules/log { Entry }
@@ -62,7 +62,7 @@ test "a yes goes ahead unless another tab has changed what the question was abou
   var expected = february()
   match meanwhile {
     :nothing => {}
-    :new_day => expected.record(wearing(day("2027-03-01"), [0]))
+    :new_day => expected.record(wearing(march_1, [0]))
     :new_piece => _ = expected.add(anytime(:coat))
     :new_name =>
       expected.describe(0, Details { ..expected.garments[0].details, name: "Best" }, :whole_log)
@@ -79,7 +79,7 @@ test "a yes goes ahead unless another tab has changed what the question was abou
   goes_ahead = meanwhile == :nothing or (question == :remove and meanwhile is :new_day | :new_piece)
   if goes_ahead {
     match question {
-      :remove => expected.remove(0, day("2027-03-01"))
+      :remove => expected.remove(0, march_1)
       :erase => expected = wardrobe_of([])
       :restore => expected = one_bottom()
     }
@@ -185,7 +185,7 @@ test "a large wardrobe with five years of log still takes a tap" {
     outfit: List<Int> = [days_ago % 5, 5 + days_ago % 4, 11, 16 + days_ago % 3]
     wardrobe.record(
       wearing(
-        day("2027-03-01") - days_ago,
+        march_1 - days_ago,
         outfit.map(id => id + 20 * (days_ago / 7 % 8)),
         is_laundry_day: days_ago % 7 == 0,
       )
@@ -203,11 +203,10 @@ test "a large wardrobe with five years of log still takes a tap" {
 
 test "a large wardrobe with five years of loads, stains, trips and new limits still takes a tap" {
   set_time_limit(120s)
-  today = day("2027-03-01")
   var wardrobe = wardrobe_of(Kind.all.list().repeat(8)), week = List<Int>()
   for days_ago in reverse 1..=1825 {
     outfit: List<Int> = [days_ago % 5, 5 + days_ago % 4, 11, 16 + days_ago % 3]
-    entry = wearing(today - days_ago, outfit.map(id => id + 20 * (days_ago / 7 % 8)))
+    entry = wearing(march_1 - days_ago, outfit.map(id => id + 20 * (days_ago / 7 % 8)))
     for id in entry.worn { week.push_unique(id) }
     wardrobe.record(Entry {
       ..entry,
@@ -225,7 +224,7 @@ test "a large wardrobe with five years of loads, stains, trips and new limits st
       wardrobe.send_to_cleaners(
         days_ago % 160,
         Trip { sent: entry.day, back: entry.day + 3 },
-        today,
+        march_1,
       )
     }
   }

@@ -2,7 +2,7 @@
 // starts on Monday, March 1, 2027.
 import clock { FakeClock }
 import ./rules/days { Season }
-import ./rules/examples { anytime, day, wearing }
+import ./rules/examples { anytime, day, wearing, with_log }
 import ./rules/garment { Details, Price }
 import ./rules/kinds { Kind }
 import ./rules/log { Entry }
@@ -25,7 +25,7 @@ pub fn february() -> Wardrobe {
   _ = wardrobe.add(Details { ..priced("Teal dress", :dress, 130), owned_since: day("2027-02-25") })
   jeans = wardrobe.add(priced("Blue jeans", :jeans, 70))
 
-  for entry in [
+  wardrobe = with_log(wardrobe, [
     wearing(day("2027-02-19"), [silk, skirt, boots]),
     wearing(day("2027-02-22"), [shirt, trousers, boots]),
     wearing(day("2027-02-23"), [sweater, trousers, boots], is_laundry_day: true),
@@ -33,9 +33,7 @@ pub fn february() -> Wardrobe {
     wearing(day("2027-02-25"), [shirt, trousers, boots]),
     wearing(day("2027-02-26"), [sweater, jeans, boots]),
     Entry { ..wearing(day("2027-02-27"), [sweater, jeans, boots]), occasion: :casual },
-  ] {
-    wardrobe.record(entry) catch _ { panic("she owns them all") }
-  }
+  ])
 
   wardrobe.remove(silk, day("2027-02-26"))
   wardrobe
@@ -74,15 +72,10 @@ pub fn one_dress(dates: [Int], laundry_on: Int? = none) -> Wardrobe {
   var wardrobe = Wardrobe()
   _ = wardrobe.add(anytime(:flats))
   _ = wardrobe.add(Details { ..anytime(:dress), wears_per_wash: 10 })
-  for date in dates {
-    wardrobe.record(
-      wearing(day("2027-02-{date}"), [0, 1], is_laundry_day: laundry_on == date)
-    ) catch _ {
-      panic("she owns them both")
-    }
-  }
-
-  wardrobe
+  with_log(
+    wardrobe,
+    dates.map(date => wearing(day("2027-02-{date}"), [0, 1], is_laundry_day: laundry_on == date)),
+  )
 }
 
 // For a test that starts at nine on another morning.

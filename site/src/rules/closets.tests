@@ -3,15 +3,12 @@
 import random
 import time
 import ./days { Day }
-import ./examples { anytime, day }
+import ./examples { anytime, march_1, with_log }
 import ./garment { Details, Id }
 import ./kinds { Kind, Weather }
 import ./log { Entry }
 import ./trips { Trip }
 import ./wardrobe { Settings, Wardrobe }
-
-// The seasons turn on this Monday, and every closet's today is near it.
-const march_1 = day("2027-03-01")
 
 pub type Sort = tee | sweater | skirt | dress | cardigan | raincoat | flats
 
@@ -40,6 +37,8 @@ pub data Closet { items: List<Item>, log: List<Entry>, today: Day, is_south: Boo
 // Closets that Stet generated were too bare to run out of outfits today, so these come from a seed.
 pub fn Closet.new(seed: u64) -> Closet {
   var rng = random.new(seed)
+
+  // The seasons turn near every closet's today.
   today: Day = march_1 - rng.between(-3, 12)
 
   // She always has a few basics, so that most closets can make some outfits.
@@ -185,11 +184,7 @@ pub fn Closet.wardrobe(self) -> Wardrobe {
     }
   }
 
-  for entry in @log {
-    wardrobe.record(entry) catch _ { panic("she owned them then") }
-  }
-
-  wardrobe
+  with_log(wardrobe, @log)
 }
 
 pub fn Closet.is_kept(self, id: Id) -> Bool { @items[id].snag is not some(:removed(_)) }

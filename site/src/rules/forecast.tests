@@ -1,6 +1,6 @@
 import random
 import ./closets { Closet, Item, Snag, Sort }
-import ./examples { anytime, day, wardrobe_of, wearing }
+import ./examples { anytime, day, march_1, wardrobe_of, wearing, with_log }
 import ./garment { Details, Id }
 import ./kinds { Kind }
 
@@ -103,13 +103,13 @@ data Lived { picks: List<Pick>, is_laundry_day: Bool }
 fn wardrobe_after(clothes: [(Basic, SmallLimit)], days: [Lived], today: Day) -> Wardrobe {
   var wardrobe = wardrobe_with(clothes)
   for i, lived in days {
-    wardrobe.record(Entry {
+    entry = Entry {
       ..wardrobe.entry_on(today + 1 - days.size + i),
       worn: lived.picks.map(pick => pick % wardrobe.garments.size),
       is_laundry_day: lived.is_laundry_day,
-    }) catch _ {
-      panic("she owns them all")
     }
+
+    wardrobe = with_log(wardrobe, [entry])
   }
 
   wardrobe
@@ -338,12 +338,10 @@ fn latest_possible(closet: Closet, weather: Weather) -> Day? {
   none
 }
 
-const first_of_spring = day("2027-03-01")
-
 test "with only dresses, no plan lasts longer, whatever the wash and the season" (seed: u64) {
   var rng = random.new(seed)
   sorts = List.filled(2 + rng.below(3), Sort.dress)
-  closet = partly_worn(sorts, first_of_spring - rng.between(-2, 10), rng.chance(0.5), edit rng)
+  closet = partly_worn(sorts, march_1 - rng.between(-2, 10), rng.chance(0.5), edit rng)
   expect forecast(closet.wardrobe(), closet.today, :mild).shortage?.day
     == latest_possible(closet, :mild)
 }
@@ -353,7 +351,7 @@ test "with separates, no plan lasts longer on a laundry morning, or else before 
   is_laundry_day: Bool,
 ) {
   var rng = random.new(seed)
-  today: Day = if is_laundry_day { monday + rng.below(7) } else { first_of_spring - rng.below(8) }
+  today: Day = if is_laundry_day { monday + rng.below(7) } else { march_1 - rng.below(8) }
   sorts: List<Sort> = [:tee, :tee, :skirt, :skirt, :cardigan, :cardigan]
   closet = partly_worn(sorts, today, is_laundry_day, edit rng)
   weather = if rng.chance(0.5) { Weather.cool } else { :mild }

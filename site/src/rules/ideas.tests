@@ -1,5 +1,5 @@
 import ./closets { Closet }
-import ./examples { anytime, wardrobe_of, wearing }
+import ./examples { anytime, wardrobe_of, wearing, with_log }
 import ./garment { Details }
 import ./kinds { Kind }
 
@@ -74,11 +74,8 @@ test "the chance goes to the longest run, however short, and not to the most pas
 
 // The ids that are added to `tapped`, on the day after `history`.
 fn added_to(tapped: List<Id>, kinds: [Kind], weather: Weather, history: [Entry] = []) -> List<Id>? {
-  var wardrobe = wardrobe_of(kinds)
-  for entry in history + [Entry { ..wearing(history.size, tapped), weather }] {
-    wardrobe.record(entry) catch _ { panic("she owns them all") }
-  }
-
+  today = Entry { ..wearing(history.size, tapped), weather }
+  wardrobe = with_log(wardrobe_of(kinds), history + [today])
   some(:look(pieces, added)) = finish(wardrobe, history.size) else return none
   expect pieces.map(it => it.id).sorted() == (tapped + added.map(it => it.id)).sorted()
   added.map(it => it.id)

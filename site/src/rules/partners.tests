@@ -1,5 +1,5 @@
 import ./closets { Closet }
-import ./examples { wardrobe_of, wearing }
+import ./examples { wardrobe_of, wearing, with_log }
 
 const shirt = 0
 const blouse = 1
@@ -10,12 +10,8 @@ const coat = 5
 const dress = 6
 
 fn worn_as(outfits: [List<Id>]) -> Wardrobe {
-  var wardrobe = wardrobe_of([:shirt, :blouse, :jeans, :skirt, :boots, :coat, :dress])
-  for day, outfit in outfits {
-    wardrobe.record(wearing(day, outfit)) catch _ { panic("she owns them all") }
-  }
-
-  wardrobe
+  wardrobe = wardrobe_of([:shirt, :blouse, :jeans, :skirt, :boots, :coat, :dress])
+  with_log(wardrobe, List.filled_by(outfits.size, day => wearing(day, outfits[day])))
 }
 
 fn ids(ties: [Ties]) -> List<Id> { ties.map(it => it.garment.id) }

@@ -1,4 +1,4 @@
-import ./examples { anytime, wardrobe_of, wearing }
+import ./examples { anytime, wardrobe_of, wearing, with_log }
 import ./garment { Details }
 import ./wardrobe { Wardrobe }
 
@@ -9,8 +9,7 @@ test "only a tap that takes a piece out is a loss" {
 
 // Day 5 had a shirt and jeans, and a tap has left it with `ids`.
 fn after_a_tap(ids: List<Id>) -> (Wardrobe, Loss) {
-  var wardrobe = wardrobe_of([:shirt, :jeans, :dress, :flats])
-  wardrobe.record(wearing(5, ids)) catch _ { panic("she owns them all") }
+  wardrobe = with_log(wardrobe_of([:shirt, :jeans, :dress, :flats]), [wearing(5, ids)])
   (wardrobe, loss_of(wearing(5, [0, 1]), ids) else panic("a piece came off"))
 }
 

@@ -4,7 +4,7 @@ import ../browsing {
   stats, suggested, unready, worn,
 }
 import ../rules/days { Season }
-import ../rules/examples { anytime, day, wearing }
+import ../rules/examples { anytime, day, wearing, with_log, with_trip }
 import ../rules/garment { Details }
 import ../rules/trips { Trip }
 import ../rules/wardrobe { Wardrobe }
@@ -48,15 +48,9 @@ test "a blazer isn't passed over on its trip, a second can't clash, and the firs
 
 // She wore the blue dress four times, and sent it on February 26.
 fn blue_dress_away() -> Wardrobe {
-  var wardrobe = dresses([("Blue dress", Season.all.list()), ("Green dress", Season.all.list())])
-  {
-    for date in 22..=25 { wardrobe.record(wearing(day("2027-02-{date}"), [0, 2])) }
-    wardrobe.send_to_cleaners(0, Trip { sent: day("2027-02-26") }, day("2027-03-01"))
-  } catch _ {
-    panic("she owns them all")
-  }
-
-  wardrobe
+  wardrobe = dresses([("Blue dress", Season.all.list()), ("Green dress", Season.all.list())])
+  entries = [22, 23, 24, 25].map(date => wearing(day("2027-02-{date}"), [0, 2]))
+  with_trip(with_log(wardrobe, entries), 0, Trip { sent: day("2027-02-26") })
 }
 
 test "the plan does without a dress until it's back, and then has all its wears" {
@@ -180,12 +174,8 @@ test "two tabs take turns with one trip" {
 // 25th.
 fn blazer_back() -> Wardrobe {
   var wardrobe = one_dress([22, 23, 24, 25, 26])
-  trip = Trip { sent: day("2027-02-22"), back: day("2027-02-25") }
-  wardrobe.send_to_cleaners(wardrobe.add(anytime(:blazer)), trip, day("2027-03-01")) catch _ {
-    panic("it's her first trip")
-  }
-
-  wardrobe
+  blazer = wardrobe.add(anytime(:blazer))
+  with_trip(wardrobe, blazer, Trip { sent: day("2027-02-22"), back: day("2027-02-25") })
 }
 
 test "canceling a trip asks first, with its dates" {

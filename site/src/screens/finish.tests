@@ -3,7 +3,7 @@ import ../browsing {
   click_each, load, mark_stained, open_with, put_in_load, safe_bet, saved, sleep_through, stats,
   suggested, worn,
 }
-import ../rules/examples { anytime, day, wardrobe_of, wearing }
+import ../rules/examples { anytime, day, march_1, wardrobe_of, wearing, with_log }
 import ../rules/garment { Details }
 import ../rules/kinds { Kind }
 import ../rules/log { Entry }
@@ -13,7 +13,6 @@ import ../rules/wardrobe { Wardrobe }
 with test_tabs
 
 const wear_this = "Wear this: Finish the look"
-const today = day("2027-03-01")
 
 // Each piece takes ten wears. She wore the shirt, the trousers and the flats three times, and then
 // the blouse, the skirt and the boots twice.
@@ -34,12 +33,10 @@ fn two_habits(has_raincoat: Bool = true) -> Wardrobe {
     _ = wardrobe.add(Details { ..anytime(kind), name, wears_per_wash: 10 })
   }
 
-  for date in 22..=26 {
+  with_log(wardrobe, [22, 23, 24, 25, 26].map(date => {
     outfit: List<Int> = if date <= 24 { [0, 2, 4] } else { [1, 3, 5] }
-    wardrobe.record(wearing(day("2027-02-{date}"), outfit)) catch _ { panic("she owns them all") }
-  }
-
-  wardrobe
+    wearing(day("2027-02-{date}"), outfit)
+  }))
 }
 
 fn after_tapping(steps: [Str], wardrobe: Wardrobe = two_habits()) -> BrowserTab {
@@ -63,7 +60,7 @@ test "the skirt gets its usual partners, which aren't logged until she takes the
   expect tab.is_visible("Finish the look") and pictured(tab) == "Blue blouse, Green skirt, Boots"
   expect says(tab) == ["Adds Blue blouse and Boots."]
   expect suggested(tab) == others and others[0] == "White shirt, Black trousers, Flats"
-  expect saved(tab).entry_on(today).worn == [3] and wears_of_blouse() == "2"
+  expect saved(tab).entry_on(march_1).worn == [3] and wears_of_blouse() == "2"
 
   tab.click(wear_this)
   expect worn(tab) == ["Blue blouse", "Green skirt", "Boots"] and wears_of_blouse() == "3"
@@ -143,7 +140,7 @@ test "it follows the occasion" {
 
 test "it adds nothing that's stained or at the cleaner's, and leaves today's load alone" {
   var wardrobe = two_habits()
-  wardrobe.send_to_cleaners(5, Trip { sent: today }, today)
+  wardrobe.send_to_cleaners(5, Trip { sent: march_1 }, march_1)
   tab = after_tapping(["Green skirt"], wardrobe: wardrobe)
   expect says(tab) == ["Adds Blue blouse and Flats."]
   mark_stained(tab, "Blue blouse")
@@ -163,14 +160,14 @@ test "a piece that no suggestion may have is named, and stays in her outfit" {
     "removed",
   )
   var wardrobe = two_habits(), skirt = wardrobe.garments[3].details
-  wardrobe.record(wearing(today, [3]))
+  wardrobe.record(wearing(march_1, [3]))
   match note {
     "in the laundry" => skirt.wears_per_wash = 2
-    "stained" => wardrobe.mark_stain(3, today)
-    "at the cleaner's" => wardrobe.send_to_cleaners(3, Trip { sent: today }, today)
+    "stained" => wardrobe.mark_stain(3, march_1)
+    "at the cleaner's" => wardrobe.send_to_cleaners(3, Trip { sent: march_1 }, march_1)
     "out of season" => skirt.seasons = [:summer]
     "not for this day" => skirt.occasions = [:dressy]
-    else => wardrobe.remove(3, today)
+    else => wardrobe.remove(3, march_1)
   }
 
   wardrobe.describe(3, skirt, :whole_log)
@@ -193,10 +190,10 @@ test "it follows another tab's taps, and takes out none that it slept through" {
   expect says(tab) == ["Adds Blue blouse and Boots."]
 
   var changed = saved(tab)
-  changed.record(Entry { ..changed.entry_on(today), worn: [3, 7, 5] })
+  changed.record(Entry { ..changed.entry_on(march_1), worn: [3, 7, 5] })
   sleep_through(tab, changed)
   tab.click(wear_this)
-  expect saved(tab).entry_on(today).worn == [3, 7, 5, 1] and not tab.is_visible("Undo")
+  expect saved(tab).entry_on(march_1).worn == [3, 7, 5, 1] and not tab.is_visible("Undo")
 }
 
 test "taking it is a change to the outfit, which ends an earlier Undo" {
@@ -311,7 +308,7 @@ test "the longest names move no tile and cover no field, even beside Undo" {
     wardrobe.describe(garment.id, Details { ..garment.details, name }, :whole_log)
   }
 
-  wardrobe.record(wearing(today, [6]))
+  wardrobe.record(wearing(march_1, [6]))
   tab = open_with(wardrobe, "/")
   tab.resize(each(340, 1280), 800)
   click_each(tab, [safe_bet, "Cold"])

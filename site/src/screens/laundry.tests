@@ -1,7 +1,7 @@
 import test_tabs { BrowserTab, css, wait }
 import ../browsing { basket, click_each, news, open_with, planned, safe_bet, unready }
 import ../rules/days { Season }
-import ../rules/examples { anytime, day, wardrobe_of, wearing }
+import ../rules/examples { anytime, day, wardrobe_of, wearing, with_log }
 import ../rules/garment { Details }
 import ../rules/log { Entry }
 import ../rules/wardrobe { Settings, Wardrobe }
@@ -198,15 +198,10 @@ test "on a laundry morning the plan leaves the dress that most needs it for the 
 
 // She wore the all-year one on that Friday, and did laundry the next day.
 fn all_year_and_spring(friday: Str) -> Wardrobe {
-  var wardrobe = dresses([("All-year dress", all_year), ("Spring dress", [:spring])])
-  for entry in [
+  with_log(dresses([("All-year dress", all_year), ("Spring dress", [:spring])]), [
     wearing(day(friday), [0, 2]),
     Entry { ..wearing(day(friday) + 1, [], is_laundry_day: true), occasion: :casual },
-  ] {
-    wardrobe.record(entry) catch _ { panic("she owns them all") }
-  }
-
-  wardrobe
+  ])
 }
 
 test "before summer the plan uses the spring dress first" with Clock = clock_on("2027-05-24") {

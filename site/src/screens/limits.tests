@@ -1,7 +1,7 @@
 // Changing a piece's wears per wash.
 import test_tabs { BrowserTab, css, open_tab, wait }
 import ../browsing { click_each, load, open_sample, open_with, restore, suggested, unready }
-import ../rules/examples { anytime, day, wearing }
+import ../rules/examples { anytime, day, wearing, with_log }
 import ../rules/garment { Details, WearLimit }
 import ../rules/kinds { Kind }
 import ../rules/wardrobe { Wardrobe }
@@ -18,17 +18,10 @@ fn shirt_worn_once(wears_per_wash: WearLimit?) -> Wardrobe {
     _ = wardrobe.add(Details { ..anytime(kind), wears_per_wash: none })
   }
 
-  for date in 22..=26 {
-    wardrobe.record(wearing(day("2027-02-{date}"), [
-      if date == 22 { 0 } else { 1 },
-      2,
-      3,
-    ])) catch _ {
-      panic("she owns them all")
-    }
-  }
-
-  wardrobe
+  with_log(wardrobe, [22, 23, 24, 25, 26].map(date => {
+    top = if date == 22 { 0 } else { 1 }
+    wearing(day("2027-02-{date}"), [top, 2, 3])
+  }))
 }
 
 // These two leave the tab on the piece's screen.

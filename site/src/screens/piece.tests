@@ -1,6 +1,6 @@
 import test_tabs { BrowserTab, css, open_tab, role, wait }
 import ../browsing { caption, click_each, open_with, safe_bet, save_elsewhere, saved, stats }
-import ../rules/examples { day, wardrobe_of, wearing }
+import ../rules/examples { march_1, wardrobe_of, wearing }
 import ../scenes { february }
 
 with test_tabs
@@ -128,7 +128,7 @@ test "the saved log is the same after a removal, an edit while it's gone, and a 
   wait(48h)
   tab.click("Bring it back")
   expect saved(tab).log == february().log
-  expect [-1, 0, 1, 2].map(n => saved(tab).garments[3].is_owned(day("2027-03-01") + n))
+  expect [-1, 0, 1, 2].map(n => saved(tab).garments[3].is_owned(march_1 + n))
     == [true, false, false, true]
 }
 
@@ -142,7 +142,7 @@ test "an outfit that another tab logs while she's removing or editing one of its
   second.click("Brown boots")
   first.click("Save")
 
-  expect saved(first).log.entries == february().log.entries + [wearing(day("2027-03-01"), [8, 5])]
+  expect saved(first).log.entries == february().log.entries + [wearing(march_1, [8, 5])]
   expect saved(first).garments[8].is_removed()
   expect caption(second) == ["Old dress and Brown boots"]
 }

@@ -1,6 +1,6 @@
 import test_tabs { BrowserTab, css, open_blank_tab, open_tab, wait }
 import ../browsing { caption, click_each, open_with, unready, worn }
-import ../rules/examples { day }
+import ../rules/examples { march_1 }
 import ../scenes { february }
 
 with test_tabs
@@ -109,7 +109,7 @@ test "a slip of the finger on that tile can be put right, then or later" {
 
 test "the day of a removal can be filled in afterward, whether or not the piece has come back" {
   var wardrobe = february()
-  if each(false, true) { wardrobe.bring_back(1, day("2027-03-01")) }
+  if each(false, true) { wardrobe.bring_back(1, march_1) }
   tab = open_with(wardrobe, "/?date=2027-02-26")
   tab.click("Silk blouse")
   expect worn(tab).has("Silk blouse Removed") and not tab.has_text(css("main"), "This leaves out")

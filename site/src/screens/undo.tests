@@ -2,7 +2,7 @@ import json
 import random
 import test_tabs { BrowserTab, css, open_tab, wait }
 import ../browsing { caption, click_each, open_with, restore, safe_bet, saved, sleep_through, worn }
-import ../rules/examples { day, wardrobe_of, wearing }
+import ../rules/examples { day, march_1, wardrobe_of, wearing }
 import ../rules/log { Entry }
 import ../scenes { february }
 
@@ -113,7 +113,7 @@ test "Undo leaves an outfit that another tab has logged, and keeps its other cha
 test "a tab that slept through another's outfit for the day changes nothing, and says why" {
   tab = after_losing_the_dress("Clear")
   var other = saved(tab)
-  other.record(wearing(day("2027-03-01"), [9]))
+  other.record(wearing(march_1, [9]))
   sleep_through(tab, other)
   tab.click("Undo")
   expect saved(tab) == other and tab.screen().contains("changed in another tab")
@@ -146,7 +146,7 @@ test "a tab that slept through a restore changes nothing, and says why" {
 test "the sample has its own Undo, which never reaches her wardrobe" {
   // Her own day is empty too, and she has a piece for each of the sample's.
   var own = wardrobe_of(List.filled(30, :dress))
-  own.record(wearing(day("2027-03-01"), []))
+  own.record(wearing(march_1, []))
   tab = open_with(own, "/settings")
   click_each(tab, ["Look around a sample", "Breton top", "Clear"])
   restore(open_tab("/settings"), json.encode(own))
@@ -192,8 +192,7 @@ test "after any taps in two tabs, Undo is offered just when it's due, and gives 
 
     if outfit != was { offers = [none, none] }
     if step is :clear | :suggestion and was.any(id => not outfit.has(id)) { offers[at] = was }
-    today = day("2027-03-01")
-    expect saved(tabs[at]).log.entries == [wearing(today, outfit, is_laundry_day: is_laundry_day)]
+    expect saved(tabs[at]).log.entries == [wearing(march_1, outfit, is_laundry_day: is_laundry_day)]
     for i, tab in tabs { expect tab.is_visible("Undo") == (offers[i] is not none) }
   }
 }

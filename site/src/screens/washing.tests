@@ -3,7 +3,7 @@ import ../browsing {
   basket, click_each, load, mark_stained, news, open_with, passes, put_in_load, safe_bet, saved,
   stains, stats, suggested, unready, worn,
 }
-import ../rules/examples { anytime, day, wardrobe_of, wearing }
+import ../rules/examples { anytime, day, wardrobe_of, wearing, with_log }
 import ../rules/garment { Details }
 import ../rules/wardrobe { Wardrobe }
 import ../scenes { clock_on, february, one_dress }
@@ -16,13 +16,9 @@ fn three_shirts() -> Wardrobe {
   navy = wardrobe.add(Details.usual(:shirt, :navy))
   red = wardrobe.add(Details.usual(:shirt, :red))
   jeans = wardrobe.add(Details.usual(:jeans, :black))
-  for (date, shirt) in [(22, white), (23, navy), (24, red), (25, red)] {
-    wardrobe.record(wearing(day("2027-02-{date}"), [shirt, jeans, 0])) catch _ {
-      panic("she owns them all")
-    }
-  }
-
-  wardrobe
+  with_log(wardrobe, [(22, white), (23, navy), (24, red), (25, red)].map(((date, shirt)) => {
+    wearing(day("2027-02-{date}"), [shirt, jeans, 0])
+  }))
 }
 
 test "a load of darks leaves the white shirt in the basket, and can be corrected later" {
