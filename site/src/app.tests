@@ -9,6 +9,7 @@ import ./rules/kinds { Kind }
 import ./rules/garment { Details }
 import ./rules/log { Entry }
 import ./rules/trips { Trip }
+import ./rules/wardrobe { Wardrobe }
 import ./scenes { february, one_bottom }
 
 with test_tabs
@@ -37,13 +38,6 @@ test "a newcomer adds three pieces, and is dressed and warned on her first morni
 test "the page says so when what's saved can't be read" {
   tab = open_with_text("[1, 2", "/")
   expect tab.has_text(role(:alert), "can't be read")
-}
-
-test "the page says so when it can't save" {
-  tab = open_with(february(), "/")
-  tab.set_storage_full(true)
-  tab.click("Teal dress")
-  expect tab.screen().contains("aren't saved")
 }
 
 type Question = remove | erase | restore
@@ -177,19 +171,20 @@ test "random taps never break the page" {
   open_with(february(), each("/", "/wardrobe/3", "/settings")).run_random_steps(60)
 }
 
+// It has 160 pieces, eight of each kind.
+fn large_wardrobe() -> Wardrobe { wardrobe_of(Kind.all.list().repeat(8)) }
+
+// Each week's outfits come from the next twenty of those pieces.
+fn outfit_from(days_ago: Int) -> Entry {
+  outfit: List<Int> = [days_ago % 5, 5 + days_ago % 4, 11, 16 + days_ago % 3]
+  wearing(march_1 - days_ago, outfit.map(id => id + 20 * (days_ago / 7 % 8)))
+}
+
 test "a large wardrobe with five years of log still takes a tap" {
   set_time_limit(120s)
-  kinds = Kind.all.list().repeat(8)
-  var wardrobe = wardrobe_of(kinds)
+  var wardrobe = large_wardrobe()
   for days_ago in reverse 1..=1825 {
-    outfit: List<Int> = [days_ago % 5, 5 + days_ago % 4, 11, 16 + days_ago % 3]
-    wardrobe.record(
-      wearing(
-        march_1 - days_ago,
-        outfit.map(id => id + 20 * (days_ago / 7 % 8)),
-        is_laundry_day: days_ago % 7 == 0,
-      )
-    )
+    wardrobe.record(Entry { ..outfit_from(days_ago), is_laundry_day: days_ago % 7 == 0 })
   }
 
   tab = open_with(wardrobe, "/")
@@ -203,10 +198,9 @@ test "a large wardrobe with five years of log still takes a tap" {
 
 test "a large wardrobe with five years of loads, stains, trips and new limits still takes a tap" {
   set_time_limit(120s)
-  var wardrobe = wardrobe_of(Kind.all.list().repeat(8)), week = List<Int>()
+  var wardrobe = large_wardrobe(), week = List<Int>()
   for days_ago in reverse 1..=1825 {
-    outfit: List<Int> = [days_ago % 5, 5 + days_ago % 4, 11, 16 + days_ago % 3]
-    entry = wearing(march_1 - days_ago, outfit.map(id => id + 20 * (days_ago / 7 % 8)))
+    entry = outfit_from(days_ago)
     for id in entry.worn { week.push_unique(id) }
     wardrobe.record(Entry {
       ..entry,

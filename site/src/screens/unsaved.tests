@@ -32,6 +32,7 @@ test "with storage full, the page says that her taps aren't saved until they are
   tab = open_with(wardrobe, "/")
   tab.set_storage_full(true)
   tab.click("Shirt")
+  expect says_unsaved(tab)
   if tab.is_visible("Dismiss") { tab.click("Dismiss") }
   for step in ["Trousers", "Flats", "Wardrobe", "Settings", "Today"] {
     tab.click(step)
