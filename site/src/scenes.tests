@@ -2,7 +2,7 @@
 // starts on Monday, March 1, 2027.
 import clock { FakeClock }
 import ./rules/days { Season }
-import ./rules/examples { anytime, day, wearing, with_log }
+import ./rules/examples { anytime, day, wardrobe_of, wearing, with_log }
 import ./rules/garment { Details, Price }
 import ./rules/kinds { Kind }
 import ./rules/log { Entry }
@@ -38,6 +38,10 @@ pub fn february() -> Wardrobe {
   wardrobe.remove(silk, day("2027-02-26"))
   wardrobe
 }
+
+// The shirt and the blouse take one wear per wash, and the trousers three. Their ids are in this
+// order, and nothing is logged.
+pub fn small_wardrobe() -> Wardrobe { wardrobe_of([:shirt, :blouse, :trousers, :flats]) }
 
 // The trousers take three wears per wash, and the top and the boots skip the laundry.
 pub fn one_bottom() -> Wardrobe {

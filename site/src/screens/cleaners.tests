@@ -1,10 +1,10 @@
 import test_tabs { BrowserTab, css, open_tab, role, wait }
 import ../browsing {
   basket, click_each, load, mark_stained, news, open_sample, open_with, passes, put_in_load, saved,
-  stats, suggested, unready, worn,
+  sleep_through, stats, suggested, unready, worn,
 }
 import ../rules/days { Season }
-import ../rules/examples { anytime, day, wearing, with_log, with_trip }
+import ../rules/examples { anytime, day, march_1, wardrobe_of, wearing, with_log, with_trip }
 import ../rules/garment { Details }
 import ../rules/trips { Trip }
 import ../rules/wardrobe { Wardrobe }
@@ -246,4 +246,15 @@ test "a yes doesn't cancel a trip that another tab has ended since the question"
   first.click("Cancel the trip")
   expect trips(first) == ["Sent Feb 26, back Mar 1"]
   expect first.screen().contains("changed in another tab")
+}
+
+test "a tab that slept through a piece's return doesn't bring it back again" {
+  var wardrobe = with_trip(wardrobe_of([:blazer]), 0, Trip { sent: day("2027-02-25") })
+  tab = open_with(wardrobe, "/laundry")
+  wardrobe.collect(0, day("2027-02-27"), march_1)
+  sleep_through(tab, wardrobe)
+  tab.click("It's back: Blazer")
+  expect tab.is_visible("It's no longer at the cleaner's, after a change in another tab.")
+  tab.visit("/wardrobe/0")
+  expect trips(tab) == ["Sent Feb 25, back Feb 27"]
 }

@@ -4,7 +4,7 @@ import ../browsing { caption, click_each, open_sample, open_with, passes, saved,
 import ../rules/days { Season, date_of }
 import ../rules/garment { Details }
 import ../rules/kinds { Kind, Occasion, Weather }
-import ../scenes { february, one_bottom }
+import ../scenes { february, one_bottom, small_wardrobe }
 
 with test_tabs
 
@@ -379,4 +379,30 @@ test "in any run of steps, a piece has the date that she typed for it, or else a
 
     expect tab.value("Owned since") == (typed else date_in_a_fresh_form(other))
   }
+}
+
+test "an edit needs a season and a kind of weather, and asks for them in that order" {
+  tab = open_with(small_wardrobe(), "/wardrobe/0")
+  tab.click("Edit")
+  for chip in seasons + weathers { tab.click(chip) }
+  tab.click("Save")
+  expect tab.texts(role(:alert)) == ["Choose at least one season."]
+  click_each(tab, ["Spring", "Save"])
+  expect tab.texts(role(:alert)) == ["Choose at least one kind of weather."]
+  click_each(tab, ["Mild", "Save"])
+  expect tab.texts(css("hgroup p")) == ["Work, Casual, Dressy · Mild · Spring · 1 wear per wash"]
+}
+
+test "a half-filled form outlasts the browser's Back, and the next one starts afresh" {
+  (opener, closer, name) = each(("Edit", "Cancel", "Shirt"), ("Add a piece", "Close", ""))
+  tab = open_with(small_wardrobe(), "/")
+  tab.click("Wardrobe")
+  if opener == "Edit" { tab.click("Shirt") }
+  tab.click(opener)
+  tab.type("Name", "Half")
+  tab.back()
+  expect tab.value("Name") == "Half"
+  tab.forward()
+  click_each(tab, [closer, opener])
+  expect tab.value("Name") == name
 }

@@ -1,11 +1,11 @@
 import test_tabs { BrowserTab, css, wait }
-import ../browsing { basket, click_each, news, open_with, planned, safe_bet, unready }
+import ../browsing { basket, click_each, news, open_with, planned, put_in_load, safe_bet, unready }
 import ../rules/days { Season }
 import ../rules/examples { anytime, day, wardrobe_of, wearing, with_log }
 import ../rules/garment { Details }
 import ../rules/log { Entry }
 import ../rules/wardrobe { Settings, Wardrobe }
-import ../scenes { clock_on, dresses, february, one_bottom, two_bottoms }
+import ../scenes { clock_on, dresses, february, one_bottom, small_wardrobe, two_bottoms }
 
 with test_tabs
 
@@ -269,4 +269,33 @@ test "it's red from the day before the last chance to wash, though the outfits l
   with Clock = clock_on("2027-03-0{date}") {
     expect warning(wardrobe) == ([headline, advice], is_red)
   }
+}
+
+test "the basket says what today's wash leaves out" {
+  tab = open_with(small_wardrobe(), "/laundry")
+  expect tab.texts(css(".basket p"))
+    == ["You haven't noted a laundry day yet.", "The basket is empty."]
+
+  click_each(tab, ["Today", "Shirt", "Trousers", "Flats", "Laundry", "I did laundry today"])
+  expect tab.texts(css(".basket p"))
+    == ["Today's wash is ready tomorrow. What you have on waits for the next."]
+  expect basket(tab) == ["Shirt Worn once"]
+
+  put_in_load(tab, "Shirt")
+  expect tab.texts(css(".basket p")) == [
+    "Today's wash is ready tomorrow. What you have on waits for the next, unless it's in the load.",
+    "The basket is empty.",
+  ]
+  expect basket(tab).is_empty()
+}
+
+test "a dress of twenty wears lasts the four weeks, and one of nineteen doesn't" {
+  (wears_per_wash, headline, advice) = each(
+    (20, "Work outfits last at least 4 weeks", "Laundry can wait."),
+    (19, "Work outfits run out Friday, Mar 26", "Do laundry by Sunday, Mar 21."),
+  )
+  var wardrobe = wardrobe_of([:flats])
+  _ = wardrobe.add(Details { ..anytime(:dress), wears_per_wash })
+  expect warning(wardrobe) == ([headline, advice], false)
+  expect planned(open_with(wardrobe, "/laundry")).size == wears_per_wash
 }

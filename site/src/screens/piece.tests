@@ -1,7 +1,7 @@
 import test_tabs { BrowserTab, css, open_tab, role, wait }
 import ../browsing { caption, click_each, open_with, safe_bet, save_elsewhere, saved, stats }
-import ../rules/examples { march_1, wardrobe_of, wearing }
-import ../scenes { february }
+import ../rules/examples { day, march_1, wardrobe_of, wearing, with_log }
+import ../scenes { february, small_wardrobe }
 
 with test_tabs
 
@@ -166,4 +166,16 @@ test "an edit keeps the details that she didn't touch, so no earlier day starts 
   expected[id].details.name = "Renamed"
   expect saved(tab).garments == expected
   expect tab.texts(css(".key strong")).join(" ") == counts
+}
+
+test "a piece's screen says whether her only outfit would go with it" {
+  tab = open_with(
+    with_log(small_wardrobe(), [wearing(day("2027-02-26"), [0, 2, 3])]),
+    "/wardrobe/0",
+  )
+  expect tab.is_visible(
+    "Without it you'd lose your only outfit, and Trousers would have no partner left."
+  )
+  tab.visit("/wardrobe/1")
+  expect tab.is_visible("Without it you'd lose none of your outfits.")
 }

@@ -1,7 +1,11 @@
 import test_tabs { BrowserTab, css, open_blank_tab, open_tab, wait }
-import ../browsing { caption, click_each, open_with, unready, worn }
-import ../rules/examples { march_1 }
-import ../scenes { february }
+import ../browsing {
+  caption, click_each, mark_stained, open_with, put_in_load, safe_bet, saved, sleep_through,
+  unready, worn,
+}
+import ../rules/examples { day, march_1, wearing }
+import ../rules/log { Entry }
+import ../scenes { february, small_wardrobe }
 
 with test_tabs
 
@@ -115,4 +119,33 @@ test "the day of a removal can be filled in afterward, whether or not the piece 
   expect worn(tab).has("Silk blouse Removed") and not tab.has_text(css("main"), "This leaves out")
   tab.click("The day after")
   expect not tab.is_visible("Silk blouse")
+}
+
+type Way = tile | stain | suggestion | finished_look | load | darks
+
+test "a piece that was removed while the tab slept isn't logged or marked, and the page says why" {
+  set_time_limit(120s)
+  way = Way.all[each(0..6)]
+  var wardrobe = small_wardrobe()
+  if way == :finished_look { wardrobe.record(wearing(march_1, [2])) }
+  if way == :darks { wardrobe.mark_stain(0, day("2027-02-19")) }
+
+  // She has only ever worn the shirt, so it's the top that's suggested.
+  if way is :suggestion | :finished_look {
+    wardrobe.record(Entry { ..wearing(day("2027-02-19"), [0]), load: [0] })
+  }
+
+  tab = open_with(wardrobe, "/")
+  wardrobe.remove(0, day("2027-02-20"))
+  sleep_through(tab, wardrobe)
+  match way {
+    :tile => tab.click("Shirt")
+    :stain => mark_stained(tab, "Shirt")
+    :suggestion => tab.click(safe_bet)
+    :finished_look => tab.click("Wear this: Finish the look")
+    :load => put_in_load(tab, "Shirt")
+    :darks => tab.click("Darks")
+  }
+
+  expect tab.is_visible("That piece was just removed in another tab.") and saved(tab) == wardrobe
 }

@@ -8,7 +8,7 @@ import ../browsing {
 import ../rules/examples { anytime, wardrobe_of }
 import ../rules/garment { Details }
 import ../rules/wardrobe { Wardrobe }
-import ../scenes { february }
+import ../scenes { february, small_wardrobe }
 
 with test_tabs
 
@@ -172,4 +172,16 @@ test "in any window the warning stays in view, and covers no control and moves n
   expect not links.any(link => link.overlaps(line))
   tab.click("Get a backup in Settings.")
   expect tab.is_enabled("Download a backup")
+}
+
+test "with storage full, the form says that a new piece is on show but isn't saved" {
+  tab = open_with(small_wardrobe(), "/")
+  tab.set_storage_full(true)
+  tab.click("Add a piece")
+  tab.type("Name", "Shirt")
+  tab.click("Add to wardrobe")
+  expect tab.texts(css("dialog footer p")) == [
+    "Your changes aren't saved. Close this, and get a backup in Settings.",
+    "Shirt is on show, but isn't saved. You now have 2.",
+  ]
 }

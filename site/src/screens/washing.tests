@@ -3,10 +3,11 @@ import ../browsing {
   basket, click_each, load, mark_stained, news, open_with, passes, put_in_load, safe_bet, saved,
   stains, stats, suggested, unready, worn,
 }
-import ../rules/examples { anytime, day, wardrobe_of, wearing, with_log }
+import ../rules/examples { anytime, day, march_1, wardrobe_of, wearing, with_log }
 import ../rules/garment { Details }
+import ../rules/trips { Trip }
 import ../rules/wardrobe { Wardrobe }
-import ../scenes { clock_on, february, one_dress }
+import ../scenes { clock_on, february, one_dress, small_wardrobe }
 
 with test_tabs
 
@@ -183,4 +184,30 @@ test "Ctrl+Z in the load's field is about what's typed there, and not the outfit
   expect tab.is_visible("Nothing logged yet")
   tab.press_in("Darks", "ctrl+z")
   expect not tab.is_visible("Nothing logged yet")
+}
+
+test "the load's list, the tiles and the basket each have their own words for how a piece stands" {
+  var wardrobe = small_wardrobe()
+  _ = wardrobe.add(Details { ..anytime(:tee), name: "Tee" })
+  blazer = wardrobe.add(anytime(:blazer))
+  for (id, date) in [(0, 24), (0, 26), (blazer, 24)] {
+    wardrobe.mark_stain(id, day("2027-02-{date}"))
+  }
+
+  wardrobe.send_to_cleaners(blazer, Trip { sent: day("2027-02-25") }, march_1)
+  wardrobe.record(wearing(day("2027-02-26"), [1, 2, 3]))
+  tab = open_with(wardrobe, "/")
+  click_each(tab, ["Trousers", "Add to the load"])
+  expect tab.texts(css("[role=option]")) == [
+    "Shirt Stained Feb 26",
+    "Blouse Worn once",
+    "Tee Clean",
+    "Trousers In the outfit",
+    "Blazer At the cleaner's",
+    "Flats Skips the laundry",
+  ]
+  tab.press("escape")
+  expect unready(tab) == ["Shirt Stained", "Blouse In the laundry", "Blazer At the cleaner's"]
+  tab.click("Laundry")
+  expect basket(tab) == ["Shirt Stained", "Blouse Worn once"]
 }
