@@ -5,8 +5,8 @@ import ../parts/words
 import ../rules/garment { Garment }
 import ../rules/ideas { finish }
 import ../rules/log { Entry }
+import ../rules/standing { hitch_on }
 import ../store
-import ./picker { note_on }
 
 pub view FinishTheLook(entry: Entry) {
   live found = finish(store.wardrobe, entry.day)
@@ -40,8 +40,8 @@ pub view FinishTheLook(entry: Entry) {
 // Such as "White shirt (stained) or Jeans (in the laundry)".
 fn with_notes(unready: [Garment], entry: Entry) -> Text {
   described = unready.map(piece => {
-    note = note_on(piece, entry) else panic("a piece that isn't ready has a note")
-    "{piece.details.name} ({note.lower_ascii()})"
+    hitch = hitch_on(store.wardrobe, piece, entry) else panic("the piece isn't ready")
+    "{piece.details.name} ({hitch.label.lower_ascii()})"
   })
 
   locale.list(described, :disjunction)

@@ -10,7 +10,7 @@ import ../parts/words
 import ../rules/days { Day, date_of }
 import ../rules/forecast { Forecast, forecast }
 import ../rules/kinds { Weather }
-import ../rules/log { is_dirty, is_stained, wears_since_wash }
+import ../rules/standing { basket_by_night }
 import ../store
 import ./cleaners { AtTheCleaners }
 import ./layout { Layout }
@@ -71,12 +71,10 @@ view DayLabel(day: Day) {
 
 // The basket as it will be tonight, so it has what she's wearing and lacks what's in today's wash.
 view Basket() {
-  live history = store.wardrobe.log.before(clock.today + 1)
-  live dirty = store.wardrobe.kept().filter(
-    garment => is_dirty(@history, garment, clock.today) and not garment.trips.is_away(clock.today)
-  )
-  live last_wash = @history.last_where(entry => entry.is_laundry_day)?.day
-  live is_washed_today = @last_wash == clock.today
+  live dirty = basket_by_night(store.wardrobe, clock.today)
+  live last_laundry_day =
+    store.wardrobe.log.before(clock.today + 1).last_where(entry => entry.is_laundry_day)?.day
+  live is_washed_today = @last_laundry_day == clock.today
   live entry = store.wardrobe.entry_on(clock.today)
   live is_washing_outfit = @entry.worn.any(id => @entry.load.has(id))
 
@@ -85,7 +83,7 @@ view Basket() {
       <hgroup>
         <h2>"In the basket by tonight"</h2>
         <p>
-          match @last_wash {
+          match @last_laundry_day {
             none => "You haven't noted a laundry day yet."
             some(_)
               if @is_washed_today => "Today's wash is ready tomorrow. What you have on waits for the next{if @is_washing_outfit { ", unless it's in the load" } else { "" }}."
@@ -105,15 +103,11 @@ view Basket() {
     </header>
     if @dirty.is_empty() { <p class="muted">"The basket is empty."</p> }
     <ul class="plain-list in-columns">
-      for garment in @dirty {
+      for (garment, condition) in @dirty key garment.id {
         <li>
           <GarmentLink garment={garment}>
             <small>
-              if is_stained(@history, garment, clock.today) {
-                "Stained"
-              } else {
-                {words.wears(wears_since_wash(@history, garment, clock.today))}
-              }
+              if condition is :dirty(wears) { {words.wears(wears)} } else { "Stained" }
             </small>
           </GarmentLink>
         </li>

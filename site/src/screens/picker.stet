@@ -4,54 +4,25 @@ import ../clock
 import ../parts/drawing { Drawing }
 import ../rules/garment { Garment, Id }
 import ../rules/kinds { Shelf }
-import ../rules/log { Entry, is_dirty, is_stained }
-import ../rules/usage { Fate, obstacle }
+import ../rules/log { Entry }
+import ../rules/standing { Hitch, hitch_on, is_offered }
 import ../store
 import ./editor
 
-data Offer { garment: Garment, obstacle: Fate?, is_stained: Bool }
+data Offer { garment: Garment, hitch: Hitch? }
 
-// A piece that she removed today is put away at once, unless she'd logged it.
-pub fn is_offered(garment: Garment, entry: Entry, worn_at_first: [Id]) -> Bool {
-  is_put_away = garment.removed_on == clock.today and entry.day == clock.today
-  entry.worn.has(garment.id)
-    or (garment.can_be_logged(entry.day) and (not is_put_away or worn_at_first.has(garment.id)))
-}
-
-fn offer_of(garment: Garment, entry: Entry) -> Offer {
-  history = store.wardrobe.log.before(entry.day)
-  Offer {
-    garment,
-    obstacle: obstacle(
-      garment,
-      entry,
-      store.wardrobe.settings,
-      not is_dirty(history, garment, entry.day),
-    ),
-    is_stained: is_stained(history, garment, entry.day),
-  }
+// A piece that she had on when she came to the screen keeps its tile, even if it's been put away
+// since, so that a slip of the finger can be put right.
+fn has_tile(garment: Garment, entry: Entry, worn_at_first: [Id]) -> Bool {
+  is_offered(garment, entry, clock.today)
+    or (worn_at_first.has(garment.id) and garment.can_be_logged(entry.day))
 }
 
 fn offers_for(entry: Entry, worn_at_first: [Id]) -> List<Offer> {
   store.wardrobe.garments
-    .filter(garment => is_offered(garment, entry, worn_at_first))
-    .map(garment => offer_of(garment, entry))
-    .sorted_by(offer => offer.obstacle is not none)
-}
-
-table note_for(obstacle: Fate, is_stained: Bool) -> Str {
-  :not_owned     | _    => "Removed"
-  :at_cleaners   | _    => "At the cleaner's"
-  _              | true => "Stained"
-  :dirty         | _    => "In the laundry"
-  :out_of_season | _    => "Out of season"
-  _              | _    => "Not for this day"
-}
-
-// What the piece's tile says about it, if it isn't ready to wear.
-pub fn note_on(garment: Garment, entry: Entry) -> Text? {
-  offer = offer_of(garment, entry)
-  note_for(try offer.obstacle, offer.is_stained)
+    .filter(garment => has_tile(garment, entry, worn_at_first))
+    .map(garment => Offer { garment, hitch: hitch_on(store.wardrobe, garment, entry) })
+    .sorted_by(offer => offer.hitch is not none)
 }
 
 pub view Picker(entry: Entry) {
@@ -86,7 +57,7 @@ view Tile(offer: Offer, entry: Entry) {
 
   <button
     class="tile plain"
-    class.is-unready={offer.obstacle is not none}
+    class.is-unready={offer.hitch is not none}
     aria-label={offer.garment.details.name}
     aria-describedby="note-{offer.garment.id}"
     aria-pressed={@is_worn}
@@ -96,7 +67,7 @@ view Tile(offer: Offer, entry: Entry) {
     if @is_worn { <span class="tick"><Icon name={icons.check}/></span> }
     <span>{offer.garment.details.name}</span>
     <small id="note-{offer.garment.id}">
-      if offer.obstacle is some(obstacle) { {note_for(obstacle, offer.is_stained)} }
+      if offer.hitch is some(hitch) { {hitch.label} }
     </small>
   </button>
 }

@@ -4,13 +4,13 @@ import ../parts/pieces { PieceField }
 import ../parts/words
 import ../rules/garment { Garment }
 import ../rules/loads { Shade, pile_of }
-import ../rules/log { Entry, is_stained, wears_since_wash }
+import ../rules/log { Entry }
+import ../rules/standing { condition_on, is_offered }
 import ../store
-import ./picker { is_offered }
 
 fn offered_on(entry: Entry) -> List<Garment> {
   store.wardrobe.garments
-    .filter(garment => is_offered(garment, entry, []))
+    .filter(garment => is_offered(garment, entry, clock.today))
     .sorted_by(it => Int(it.shelf()))
 }
 
@@ -76,15 +76,12 @@ pub view Stains(entry: Entry) {
 
 // How the piece stood that morning, which also tells apart two of the same name.
 fn state_of(garment: Garment, entry: Entry) -> Text {
-  if garment.trips.is_away(entry.day) { return "At the cleaner's" }
-  history = store.wardrobe.log.before(entry.day)
-  if is_stained(history, garment, entry.day)
-      and garment.stains.filter(it => it <= entry.day).max() is some(marked) {
-    return "Stained {words.short_date(marked)}"
+  match condition_on(store.wardrobe, garment, entry.day) {
+    :at_cleaners => "At the cleaner's"
+    :stained(marked) => "Stained {words.short_date(marked)}"
+    _ if entry.worn.has(garment.id) => "In the outfit"
+    :skips_laundry => "Skips the laundry"
+    :clean(0) => "Clean"
+    :clean(wears) | :dirty(wears) => words.wears(wears)
   }
-
-  if entry.worn.has(garment.id) { return "In the outfit" }
-  if not garment.is_laundered(entry.day) { return "Skips the laundry" }
-  wears = wears_since_wash(history, garment, entry.day)
-  if wears == 0 { "Clean" } else { words.wears(wears) }
 }
