@@ -40,18 +40,6 @@ pub fn Details.usual(kind: Kind, color: Color) -> Details {
   }
 }
 
-// The details that are filled in for her when she adds a garment.
-pub type Guess = owned_since | wears_per_wash | seasons | weathers | occasions
-
-// Changes the kind, along with each guess from it that she hasn't corrected.
-pub fn Details.guess_again(edit self, kind: Kind, corrected: [Guess]) {
-  if not corrected.has(:wears_per_wash) { @wears_per_wash = kind.usual_wears }
-  if not corrected.has(:seasons) { @seasons = usual_seasons(kind) }
-  if not corrected.has(:weathers) { @weathers = usual_weathers(kind) }
-  if not corrected.has(:occasions) { @occasions = usual_occasions(kind) }
-  @kind = kind
-}
-
 // The days between a removal and a change of heart. The garment is back on `until`.
 pub data Absence { from: Day, until: Day }
 

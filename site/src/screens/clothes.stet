@@ -9,7 +9,7 @@ import ../rules/garment { Id, Money }
 import ../rules/kinds { Shelf }
 import ../rules/usage { Usage }
 import ../store
-import ./editor
+import ./adding
 import ./layout { Layout }
 
 data Row {
@@ -44,7 +44,7 @@ view Clothes() at "/wardrobe" in Layout {
   <title>"Wardrobe · What I Actually Wear"</title>
   <header>
     <h1>"Wardrobe"</h1>
-    <button class="primary" on.click={editor.add_garment()}>
+    <button class="primary" on.click={adding.open()}>
       <Icon name={icons.plus}/>"Add a piece"
     </button>
   </header>

@@ -6,7 +6,8 @@ import widgets/toasts
 import widgets/tooltips
 import ../parts/drawing { Sketch, Weaves }
 import ../store
-import ./editor { Editor }
+import ./adding { Adding }
+import ./editing { Editing }
 import ./welcome { Welcome }
 
 pub view Layout(children: view()) {
@@ -33,7 +34,8 @@ pub view Layout(children: view()) {
       // A backup can be restored before there are any clothes.
       if @is_empty and router.segments() != ["settings"] { <Welcome/> } else { children() }
     </main>
-    <Editor/>
+    <Adding/>
+    <Editing/>
     <Weaves/>
     <dialog.ConfirmDialog/>
     <toasts.ToastList/>

@@ -7,7 +7,7 @@ import ../rules/kinds { Shelf }
 import ../rules/log { Entry }
 import ../rules/standing { Hitch, hitch_on, is_offered }
 import ../store
-import ./editor
+import ./adding
 
 data Offer { garment: Garment, hitch: Hitch? }
 
@@ -43,7 +43,7 @@ pub view Picker(entry: Entry) {
     }
   </div>
   <div class="row">
-    <button on.click={editor.add_garment()}><Icon name={icons.plus}/>"Add a piece"</button>
+    <button on.click={adding.open()}><Icon name={icons.plus}/>"Add a piece"</button>
     if @not_owned > 0 {
       <small class="muted">
         "This leaves out {@not_owned.with_noun("piece", "pieces")} that you didn't own on this day."

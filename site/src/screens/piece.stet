@@ -12,7 +12,7 @@ import ../rules/usage { Usage }
 import ../store
 import ./chances { Chances }
 import ./cleaners { TripLog }
-import ./editor
+import ./editing
 import ./layout { Layout }
 
 view Piece(id: Id) at "/wardrobe/{id}" in Layout {
@@ -71,7 +71,7 @@ view Portrait(usage: Usage) {
         </div>
       </dl>
       <div class="row">
-        <button on.click={editor.edit_garment(@garment.id)}>
+        <button on.click={editing.open(@garment)}>
           <Icon name={icons.pencil}/>"Edit"
         </button>
         if @garment.removed_on is some(day) {

@@ -3,7 +3,7 @@ import ../parts/drawing { Sketch }
 import ../rules/fabric { Color, Pattern }
 import ../rules/kinds { Kind }
 import ../store
-import ./editor
+import ./adding
 
 const on_the_line: List<(Kind, Color, Pattern)> = [
   (:skirt, :green, :plain),
@@ -27,7 +27,7 @@ pub view Welcome() {
       "Tap your outfit each morning. In a few weeks you'll know what to buy, what to let go, and when to do the laundry."
     </p>
     <div class="row">
-      <button class="primary" on.click={editor.add_garment()}>"Add my first piece"</button>
+      <button class="primary" on.click={adding.open()}>"Add my first piece"</button>
       <button on.click={store.open_sample()}>"Look around a sample"</button>
     </div>
     <ul class="promises">

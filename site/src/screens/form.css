@@ -2,7 +2,6 @@
 form { max-width: none; }
 .columns { --column-width: 19rem; --gap: 1.25rem 2rem; }
 .pair { display: grid; grid-template-columns: minmax(0, 3fr) minmax(0, 2fr); gap: 0.75rem; align-items: start; }
-.reach { display: grid; gap: 0.25rem; }
 
 .kinds :global(.chips) { display: grid; grid-template-columns: repeat(5, minmax(0, 1fr)); }
 

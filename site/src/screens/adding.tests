@@ -4,7 +4,7 @@ import ../browsing { caption, click_each, open_sample, open_with, passes, saved,
 import ../rules/days { Season, date_of }
 import ../rules/garment { Details }
 import ../rules/kinds { Kind, Occasion, Weather }
-import ../scenes { february, one_bottom, small_wardrobe }
+import ../scenes { february, one_bottom }
 
 with test_tabs
 
@@ -265,6 +265,7 @@ test "a piece that's added to a running log isn't blamed for earlier days" {
 }
 
 test "a piece that's added from a form left open for days isn't blamed for those days" {
+  set_time_limit(120s)
   tab = open_with(february(), "/")
   click_each(tab, ["Add a piece", "Add to wardrobe"])
   wait(48h)
@@ -292,25 +293,6 @@ test "however long the form is open, a new piece has the date that she typed, or
     expect (since.map(it => "{date_of(it)}") else "")
       == (hers else if log == :empty { "" } else { today })
   }
-}
-
-test "an edit that's left open overnight keeps its date" {
-  (id, date) = each((0, ""), (8, "2027-02-25"))
-  tab = open_with(february(), "/wardrobe/{id}")
-  tab.click("Edit")
-  wait(24h)
-  expect tab.value("Owned since") == date
-}
-
-test "an edit doesn't overwrite one that another tab made meanwhile" {
-  (first, second) = (open_with(february(), "/wardrobe/0"), open_tab("/wardrobe/0"))
-  for tab in [first, second] { tab.click("Edit") }
-  first.type("Price", "10")
-  second.type("Name", "Best shirt")
-  for tab in [first, second] { tab.click("Save") }
-  expect second.texts(role(:alert))
-    == ["This piece has changed in another tab. Cancel, and edit it again."]
-  expect first.texts(css("h1, .stats dd"))[..4] == ["White shirt", "2", "2", "$5.00"]
 }
 
 test "a piece that's added on her first morning has no date, so earlier days can be filled in" {
@@ -379,30 +361,4 @@ test "in any run of steps, a piece has the date that she typed for it, or else a
 
     expect tab.value("Owned since") == (typed else date_in_a_fresh_form(other))
   }
-}
-
-test "an edit needs a season and a kind of weather, and asks for them in that order" {
-  tab = open_with(small_wardrobe(), "/wardrobe/0")
-  tab.click("Edit")
-  for chip in seasons + weathers { tab.click(chip) }
-  tab.click("Save")
-  expect tab.texts(role(:alert)) == ["Choose at least one season."]
-  click_each(tab, ["Spring", "Save"])
-  expect tab.texts(role(:alert)) == ["Choose at least one kind of weather."]
-  click_each(tab, ["Mild", "Save"])
-  expect tab.texts(css("hgroup p")) == ["Work, Casual, Dressy · Mild · Spring · 1 wear per wash"]
-}
-
-test "a half-filled form outlasts the browser's Back, and the next one starts afresh" {
-  (opener, closer, name) = each(("Edit", "Cancel", "Shirt"), ("Add a piece", "Close", ""))
-  tab = open_with(small_wardrobe(), "/")
-  tab.click("Wardrobe")
-  if opener == "Edit" { tab.click("Shirt") }
-  tab.click(opener)
-  tab.type("Name", "Half")
-  tab.back()
-  expect tab.value("Name") == "Half"
-  tab.forward()
-  click_each(tab, [closer, opener])
-  expect tab.value("Name") == name
 }

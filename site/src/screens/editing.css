@@ -1,0 +1,1 @@
+.reach { display: grid; gap: 0.25rem; }
