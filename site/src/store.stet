@@ -9,10 +9,11 @@ import ./rules/kinds { Occasion, Weather }
 import ./rules/log { Entry }
 import ./rules/partners
 import ./rules/sample
+import ./rules/settings { Settings }
 import ./rules/trips { Trip }
 import ./rules/undo { Loss, loss_of }
 import ./rules/usage { usage }
-import ./rules/wardrobe { Settings, Wardrobe }
+import ./rules/wardrobe { Wardrobe }
 
 live own = storage.slot("wardrobe", Wardrobe(), area: :unsent, shows_notice: false)
 

@@ -7,8 +7,9 @@ import ./examples { anytime, march_1, with_log }
 import ./garment { Details, Id }
 import ./kinds { Kind, Weather }
 import ./log { Entry }
+import ./settings { Settings }
 import ./trips { Trip }
-import ./wardrobe { Settings, Wardrobe }
+import ./wardrobe { Wardrobe }
 
 pub type Sort = tee | sweater | skirt | dress | cardigan | raincoat | flats
 

@@ -2,8 +2,8 @@
 import ./garment { Garment, Id }
 import ./kinds { Layer, Weather, needs }
 import ./log { Entry, is_dirty }
+import ./settings { Settings }
 import ./usage { obstacle }
-import ./wardrobe { Settings }
 
 // The needed layers that none of the pieces cover.
 pub fn missing_layers(pieces: [Garment], weather: Weather) -> List<Layer> {

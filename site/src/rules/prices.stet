@@ -1,6 +1,6 @@
 // A price that's typed with its currency's sign.
 import unicode
-import ./wardrobe { Currency }
+import ./currency { Currency }
 
 // How each is written at home. "kr." comes first, or "kr.40" would be forty hundredths.
 table home_signs(currency: Currency) -> List<Text> {

@@ -1,3 +1,5 @@
+import ./currency { Currency }
+
 test "a sign is dropped only if it's hers, and is all that's beside the number" {
   (typed, currency, written_sign, expected): (Str, Currency, Str, Text?) = each(
     ("$40", :usd, "$", "40"),

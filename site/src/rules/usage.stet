@@ -2,8 +2,9 @@
 import ./days { Day }
 import ./garment { Details, Garment, Id, Money, WearLimit }
 import ./log { Entry, is_dirty, last_wash, wears_since_wash }
+import ./settings { Settings }
 import ./trips { is_during }
-import ./wardrobe { Settings, Wardrobe }
+import ./wardrobe { Wardrobe }
 
 pub table Fate  | label: Str {
   worn          | "Worn"

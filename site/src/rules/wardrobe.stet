@@ -1,48 +1,12 @@
 // Everything that's saved: the clothes, the log and a few settings.
 import json { Json }
 import unicode
-import ./days { Day, Hemisphere, Season, season_of, weekday_of }
+import ./days { Day, weekday_of }
 import ./garment { Absence, Details, Garment, Id, Reach, limit_after_edit }
 import ./log { Entry, Log }
+import ./settings { Settings }
 import ./trips { Refusal, Trip, can_add }
 import ./undo { Loss, loss_of }
-
-pub type Currency =
-  | usd
-  | eur
-  | gbp
-  | aud
-  | brl
-  | cad
-  | chf
-  | cny
-  | dkk
-  | inr
-  | jpy
-  | krw
-  | mxn
-  | nok
-  | nzd
-  | pln
-  | sek
-  | zar
-
-pub fn Currency.code(self) -> Text { @name.upper_ascii() }
-
-pub data Settings {
-  currency: Currency = :usd,
-  hemisphere: Hemisphere = :north,
-  workdays: List<Int> = [1, 2, 3, 4, 5],  // Monday is 1.
-}
-
-pub fn Settings.is_workday(self, day: Day) -> Bool { @workdays.has(weekday_of(day)) }
-
-pub fn Settings.season(self, day: Day) -> Season {
-  // The claims on passes and suggestions ask this for the season, so they'd share a slip here.
-  claim result == season_of(day, @hemisphere)
-
-  season_of(day, @hemisphere)
-}
 
 pub type Wardrobe {
   pub readonly garments: List<Garment>,

@@ -4,7 +4,8 @@ import ../rules/days { Season }
 import ../rules/examples { anytime, day, wardrobe_of, wearing, with_log }
 import ../rules/garment { Details }
 import ../rules/log { Entry }
-import ../rules/wardrobe { Settings, Wardrobe }
+import ../rules/settings { Settings }
+import ../rules/wardrobe { Wardrobe }
 import ../scenes { clock_on, dresses, february, one_bottom, small_wardrobe, two_bottoms }
 
 with test_tabs

@@ -6,7 +6,8 @@ import ../rules/days { date_of }
 import ../rules/examples { anytime, wardrobe_of }
 import ../rules/garment { Details }
 import ../rules/kinds { Weather }
-import ../rules/wardrobe { Settings, Wardrobe }
+import ../rules/settings { Settings }
+import ../rules/wardrobe { Wardrobe }
 import ../scenes { clock_on }
 
 with test_tabs

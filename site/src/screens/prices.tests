@@ -1,7 +1,8 @@
 import test_tabs { BrowserTab, css, open_blank_tab, role }
 import ../browsing { open_with, save_elsewhere, saved, stats }
+import ../rules/currency { Currency }
 import ../rules/garment { Money }
-import ../rules/wardrobe { Currency, Settings }
+import ../rules/settings { Settings }
 import ../scenes { february }
 
 with test_tabs

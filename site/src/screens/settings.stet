@@ -9,8 +9,9 @@ import widgets/dialog
 import widgets/toasts
 import ../clock
 import ../parts/choices { OneOf, SomeOf }
+import ../rules/currency { Currency }
 import ../rules/days { Hemisphere, date_of }
-import ../rules/wardrobe { Currency, Wardrobe }
+import ../rules/wardrobe { Wardrobe }
 import ../store
 import ./layout { Layout }
 
