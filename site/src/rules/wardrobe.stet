@@ -8,6 +8,8 @@ import ./settings { Settings }
 import ./trips { Refusal, Trip, can_add }
 import ./undo { Loss, loss_of }
 
+part proofs/wardrobe
+
 pub type Wardrobe {
   pub readonly garments: List<Garment>,
   pub readonly log: Log,
@@ -155,42 +157,6 @@ pub fn Wardrobe.bring_back(edit self, id: Id, today: Day) {
   }
 
   @garments[id].removed_on = none
-}
-
-// After a removal and a return, a garment is hers on the days that it was, less those in between.
-pub fn only_the_days_away_are_lost(
-  take wardrobe: Wardrobe,
-  id: Id,
-  left: Day,
-  back: Day,
-  day: Day,
-) -> Bool {
-  require not wardrobe.garments[id].is_removed()
-  claim result
-
-  was_owned = wardrobe.garments[id].is_owned(day)
-  wardrobe.remove(id, left)
-  wardrobe.bring_back(id, back)
-  wardrobe.garments[id].is_owned(day) == (was_owned and not (left <= day < back))
-}
-
-// An outfit that she owned on the day of a removal, or before it, can always be logged afterward.
-pub fn a_removal_locks_no_outfit(
-  take wardrobe: Wardrobe,
-  id: Id,
-  left: Day,
-  back: Day?,
-  entry: Entry,
-) -> Bool {
-  require entry.day <= left and not wardrobe.garments[id].is_removed()
-  require entry.worn.all(it => wardrobe.garments.get(it)?.is_owned(entry.day) else false)
-  require entry.load.all(it => wardrobe.garments.get(it)?.is_owned(entry.day) else false)
-  claim result
-
-  wardrobe.remove(id, left)
-  if back is some(day) { wardrobe.bring_back(id, day) }
-  wardrobe.record(entry) catch _ { return false }
-  true
 }
 
 // Marks the garment as stained on a day when she could log it.
@@ -371,21 +337,4 @@ pub fn Wardrobe.undo(edit self, loss: Loss) -> Bool {
   if not @can_undo(loss) { return false }
   @log.put(Entry { ..@entry_on(loss.day), worn: loss.before })
   true
-}
-
-// A piece that a tap took off comes back with the rest, even if something has been removed since.
-pub fn a_lost_outfit_comes_back(
-  take wardrobe: Wardrobe,
-  day: Day,
-  ids: List<Id>,
-  removed: Id,
-  left: Day,
-) -> Bool {
-  claim result
-
-  was = copy wardrobe.entry_on(day)
-  loss = loss_of(was, ids) else return true
-  wardrobe.record(Entry { ..was, worn: ids }) catch _ { return true }
-  wardrobe.remove(removed, left)
-  wardrobe.undo(loss) and wardrobe.entry_on(day) == was
 }
