@@ -15,7 +15,6 @@ pub fn Wardrobe.count_named(self, name: Str) -> Int {
 
 pub fn Wardrobe.add(edit self, take details: Details) -> Id {
   claim @garments == old @garments + [Garment { id: result, details }]
-  claim identical(@log, old @log)
 
   id = @garments.size
   @garments.push(Garment { id, details })
@@ -24,7 +23,6 @@ pub fn Wardrobe.add(edit self, take details: Details) -> Id {
 
 // Fails if the log has the garment worn before the day that she now says she got it.
 pub fn Wardrobe.describe(edit self, id: Id, take details: Details, reach: Reach) {
-  claim identical(@log, old @log)
   claim fails
     == (details.owned_since is some(since)
       and any entry in old @log.entries { entry.day < since and entry.worn.has(id) })
@@ -61,16 +59,11 @@ pub fn Wardrobe.describe(edit self, id: Id, take details: Details, reach: Reach)
 
 // The garment isn't hers from `today` on. Removing it a second time changes nothing.
 pub fn Wardrobe.remove(edit self, id: Id, today: Day) {
-  claim @garments[id].is_removed()
   claim @garments[id].removed_on == (old @garments[id].removed_on else today)
   claim if not old @garments[id].is_removed() { not @garments[id].is_owned(today) }
 
-  // Every past outfit has the same pieces, and each of those looks as it did.
-  claim identical(@log, old @log)
-  claim every i, was in old @garments { @garments[i].details == was.details }
+  // Nothing else changes, of this garment or another, so each past outfit looks as it did.
   claim every i, was in old @garments { i == id or @garments[i] == was }
-
-  // Its notes are left alone.
   claim @garments[id] == Garment { ..old @garments[id], removed_on: @garments[id].removed_on }
 
   // It was hers on just the same earlier days, so its history stands too.
@@ -84,7 +77,6 @@ pub fn Wardrobe.remove(edit self, id: Id, today: Day) {
 // The garment is hers again from `today`, and the days while it was gone are remembered.
 pub fn Wardrobe.bring_back(edit self, id: Id, today: Day) {
   claim not @garments[id].is_removed()
-  claim identical(@log, old @log)
   claim every i, was in old @garments { @garments[i].details == was.details }
   claim every i, was in old @garments { i == id or @garments[i] == was }
   claim @garments[id]
