@@ -28,36 +28,19 @@ pub fn outlook(expected: Forecast, weather: Weather) -> Outlook {
     advice: "Laundry can wait.",
   }
 
-  if not shortage.is_cured_by_laundry() {
-    lacking = words.layers(shortage.missing_even_if_washed)
-    return Outlook {
-      headline: "There's no work outfit for {words.coming_day(shortage.day)}",
-      advice: "Even after a wash, you'd have no {lacking} for work in {weather.name} weather.",
-      is_urgent: shortage.is_urgent,
-    }
+  when = words.coming_day(shortage.day)
+  (headline, advice): (Text, Text) = match shortage.cure {
+    :wash_by(last) if last == clock.today => ("Work outfits run out {when}", "Do laundry today.")
+    :wash_by(last) => ("Work outfits run out {when}", "Do laundry by {words.coming_day(last)}.")
+    :wash_today => ("You're out of clean work outfits", "Do laundry today.")
+    :noted_wash => ("You're out of clean work outfits", "Today's wash is ready tomorrow.")
+    :no_wash(lacking) => (
+      "There's no work outfit for {when}",
+      "Even after a wash, you'd have no {words.layers(lacking)} for work in {weather.name} weather.",
+    )
   }
 
-  if shortage.day == clock.today {
-    return Outlook {
-      headline: "You're out of clean work outfits",
-      advice: if shortage.is_cured_tonight {
-        "Today's wash is ready tomorrow."
-      } else {
-        "Do laundry today."
-      },
-      is_urgent: shortage.is_urgent,
-    }
-  }
-
-  Outlook {
-    headline: "Work outfits run out {words.coming_day(shortage.day)}",
-    advice: if shortage.wash_by == clock.today {
-      "Do laundry today."
-    } else {
-      "Do laundry by {words.coming_day(shortage.wash_by)}."
-    },
-    is_urgent: shortage.is_urgent,
-  }
+  Outlook { headline, advice, is_urgent: shortage.is_urgent }
 }
 
 pub view MildNews(news: Outlook) {

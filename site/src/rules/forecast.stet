@@ -1,9 +1,10 @@
 // When the clean work outfits run out, if there's no more laundry.
 import ./days { Day, Season }
 import ./garment { Garment }
-import ./kinds { Layer, Weather, needs }
+import ./kinds { Weather }
 import ./log { Entry }
-import ./outfits { complete, covers_every_layer, is_ready, missing_layers, rail, rail_if_clean }
+import ./outfits { complete, covers_every_layer, is_ready, rail }
+import ./shortage { Shortage, is_rightly_told, shortage_on }
 import ./thrift { Thrift, kept_back, thrifty_ways }
 import ./wardrobe { Wardrobe }
 
@@ -13,28 +14,6 @@ pub const days_ahead = 28
 const entries_for_taste = 120
 
 pub data PlannedDay { key day: Day, pieces: List<Garment> }
-
-// The first workday that has no outfit.
-pub data Shortage {
-  day: Day,
-  missing: List<Layer>,
-  wash_by: Day,  // The last of the days on which a wash would help most.
-  missing_even_if_washed: List<Layer>,
-  is_urgent: Bool,                 // The warning is red.
-  is_cured_tonight: Bool = false,  // It's today, and the washing that she's noted is enough.
-}
-
-pub fn Shortage.is_cured_by_laundry(self) -> Bool { @missing_even_if_washed.is_empty() }
-
-// Whether all that she'd lack after a wash is a coat or a warm layer. The forecast stops there, and
-// so may hide a wash that her other clothes need.
-pub fn Shortage.lacks_only_outer_layers(self) -> Bool {
-  claim result
-    == (not @missing_even_if_washed.is_empty()
-      and every layer in @missing_even_if_washed { not needs(:mild, layer) })
-
-  not @is_cured_by_laundry() and @missing_even_if_washed.all(layer => layer is :coat | :warmth)
-}
 
 pub data Forecast { plan: List<PlannedDay>, shortage: Shortage? }
 
@@ -104,67 +83,13 @@ fn forecast_by(rules: [Thrift], wardrobe: Wardrobe, today: Day, weather: Weather
     not needs_outfit(wardrobe, day) or any planned in result.plan { planned.day == day }
   }
 
-  // They only run out on a workday when no outfit can be made.
+  // They only run out on a workday, and the warning is right if she follows this very plan.
   claim if result.shortage is some(shortage) {
     workday = Entry { ..wardrobe.entry_on(shortage.day), weather }
     followed = log_if_followed(wardrobe, result.plan, today, weather, shortage.day)
     today <= shortage.day < today + 28
       and needs_outfit(wardrobe, shortage.day)
-      and not can_dress(workday, followed, wardrobe)
-      and shortage.missing == missing_on(workday, followed, wardrobe)
-  }
-
-  // The advice is the last day when a wash would leave an outfit, if she follows this very plan.
-  claim if result.shortage is some(shortage) and today < shortage.day {
-    workday = Entry { ..wardrobe.entry_on(shortage.day), weather }
-    followed = log_if_followed(wardrobe, result.plan, today, weather, shortage.day)
-    is_cured = shortage.missing_even_if_washed.is_empty()
-    (if is_cured {
-      today <= shortage.wash_by < shortage.day
-        and can_dress(workday, with_wash(followed, shortage.wash_by), wardrobe)
-    })
-      and every day in today..shortage.day {
-        if can_dress(workday, with_wash(followed, day), wardrobe) {
-          is_cured and day <= shortage.wash_by
-        }
-      }
-  }
-
-  // If they've run out today, she's only asked for a laundry day that would leave her an outfit,
-  // and only if the washing that she's already noted wouldn't.
-  claim if result.shortage is some(shortage) and shortage.day == today {
-    workday = Entry { ..wardrobe.entry_on(today), weather }
-    past = wardrobe.log.before(today)
-    shortage.is_cured_tonight == can_dress(workday, by_night(past, workday), wardrobe)
-      and shortage.missing_even_if_washed.is_empty()
-        == can_dress(workday, by_night(past, Entry { ..workday, is_laundry_day: true }), wardrobe)
-  }
-
-  // It's urgent when they run out within two days for want of clean clothes, or when the last day
-  // for a wash is today or tomorrow.
-  claim if result.shortage is some(shortage) {
-    workday = Entry { ..wardrobe.entry_on(shortage.day), weather }
-    shortage.is_urgent
-      == ((shortage.day - today <= 2 and owns_an_outfit(workday, wardrobe))
-        or (shortage.missing_even_if_washed.is_empty() and shortage.wash_by - today <= 1))
-  }
-
-  // While it isn't urgent she loses nothing by waiting: if any wash would leave her an outfit, so
-  // would one after tomorrow.
-  claim if result.shortage is some(shortage) and not shortage.is_urgent {
-    workday = Entry { ..wardrobe.entry_on(shortage.day), weather }
-    followed = log_if_followed(wardrobe, result.plan, today, weather, shortage.day)
-    every day in today..shortage.day {
-      if can_dress(workday, with_wash(followed, day), wardrobe) {
-        shortage.wash_by > today + 1
-          and can_dress(workday, with_wash(followed, shortage.wash_by), wardrobe)
-      }
-    }
-  }
-
-  // Nor is she alarmed when she'd lack a layer even with everything clean.
-  claim if result.shortage is some(shortage) and shortage.is_urgent {
-    owns_an_outfit(Entry { ..wardrobe.entry_on(shortage.day), weather }, wardrobe)
+      and is_rightly_told(shortage, workday, followed, wardrobe, today)
   }
 
   var history = wardrobe.log.before(today).list(), plan = List<PlannedDay>()
@@ -261,95 +186,4 @@ spec fn is_wearable(
   every piece in planned.pieces {
     wardrobe.garments.has(piece) and is_ready(piece, history, workday, wardrobe.settings)
   }
-}
-
-// `history` is the log as it will be on the morning of `workday`, if she follows the plan.
-fn shortage_on(workday: Entry, history: [Entry], wardrobe: Wardrobe, today: Day) -> Shortage {
-  proved require today <= workday.day and not can_dress(workday, history, wardrobe)
-
-  claim result.day == workday.day and result.missing == missing_on(workday, history, wardrobe)
-
-  // The advice is the last day on which a wash leaves her an outfit.
-  claim if today < workday.day and result.is_cured_by_laundry() {
-    today <= result.wash_by < workday.day
-      and can_dress(workday, with_wash(history, result.wash_by), wardrobe)
-  }
-
-  // Nor is she told that no wash would help when one would.
-  claim every day in today..workday.day {
-    if can_dress(workday, with_wash(history, day), wardrobe) {
-      result.is_cured_by_laundry() and day <= result.wash_by
-    }
-  }
-
-  claim if workday.day == today {
-    result.is_cured_tonight == can_dress(workday, by_night(history, workday), wardrobe)
-      and result.is_cured_by_laundry() == can_dress(
-        workday,
-        by_night(history, Entry { ..workday, is_laundry_day: true }),
-        wardrobe,
-      )
-  }
-
-  // It's only urgent if she owns an outfit for that day, and then once either day is close.
-  claim if result.is_urgent { owns_an_outfit(workday, wardrobe) }
-  claim result.is_urgent
-    == ((workday.day <= today + 2 and owns_an_outfit(workday, wardrobe))
-      or (result.is_cured_by_laundry() and result.wash_by <= today + 1))
-
-  missing = missing_on(workday, history, wardrobe)
-  if_clean = rail_if_clean(wardrobe.garments, workday, wardrobe.settings)
-  is_near = workday.day <= today + 2 and missing_layers(if_clean, workday.weather).is_empty()
-  if workday.day == today {
-    // No wash is in time, so this asks whether tonight's would leave her an outfit for such a day.
-    laundry_day = Entry { ..workday, is_laundry_day: true }
-    return Shortage {
-      day: today,
-      missing,
-      wash_by: today,
-      missing_even_if_washed: missing_on(workday, by_night(history, laundry_day), wardrobe),
-      is_urgent: is_near,
-      is_cured_tonight: missing_on(workday, by_night(history, workday), wardrobe).is_empty(),
-    }
-  }
-
-  // The day before may not do, since what she has on then isn't washed.
-  var wash_by: Day = workday.day - 1, fewest = missing
-  for day in reverse today..workday.day {
-    left = missing_on(workday, with_wash(history, day), wardrobe)
-    if left.size < fewest.size { (wash_by, fewest) = (day, left) }
-    if fewest.is_empty() { break }
-  }
-
-  is_urgent = is_near or (fewest.is_empty() and wash_by <= today + 1)
-  Shortage { day: workday.day, missing, wash_by, missing_even_if_washed: fewest, is_urgent }
-}
-
-spec fn can_dress(workday: Entry, history: [Entry], wardrobe: Wardrobe) -> Bool {
-  covers_every_layer(rail(wardrobe.garments, history, workday, wardrobe.settings), workday.weather)
-}
-
-spec fn owns_an_outfit(workday: Entry, wardrobe: Wardrobe) -> Bool {
-  covers_every_layer(rail_if_clean(wardrobe.garments, workday, wardrobe.settings), workday.weather)
-}
-
-fn missing_on(workday: Entry, history: [Entry], wardrobe: Wardrobe) -> List<Layer> {
-  missing_layers(rail(wardrobe.garments, history, workday, wardrobe.settings), workday.weather)
-}
-
-// The log once the entry's day is over, and its washing is done.
-fn by_night(history: [Entry], entry: Entry) -> List<Entry> {
-  claim result == history + [entry]
-
-  history.list() + [entry]
-}
-
-fn with_wash(history: [Entry], day: Day) -> List<Entry> {
-  // The advice counts on one more wash, and on nothing else.
-  claim result.size == history.size
-  claim every i, was in history {
-    result[i] == if was.day == day { Entry { ..was, is_laundry_day: true } } else { was }
-  }
-
-  history.map(entry => Entry { ..entry, is_laundry_day: entry.is_laundry_day or entry.day == day })
 }

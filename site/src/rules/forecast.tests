@@ -2,7 +2,9 @@ import random
 import ./closets { Closet, Item, Snag, Sort }
 import ./examples { anytime, day, march_1, wardrobe_of, wearing, with_log }
 import ./garment { Details, Id }
-import ./kinds { Kind }
+import ./kinds { Kind, Layer }
+import ./outfits { missing_layers }
+import ./shortage { Cure }
 
 const monday = day("2027-01-04")
 
@@ -12,8 +14,7 @@ test "the weekend is skipped, and the layer that runs out is named" {
   expect found.shortage == Shortage {
     day: monday + 4,
     missing: [:warmth],
-    wash_by: monday + 3,
-    missing_even_if_washed: [:warmth],  // She has her only sweater on every day until then.
+    cure: :no_wash([:warmth]),  // She has her only sweater on every day until then.
     is_urgent: false,
   }
 
@@ -34,18 +35,13 @@ test "today's outfit is used up, and today's laundry is back tomorrow" {
 test "laundry is no cure if she has nothing suitable" {
   var wardrobe = wardrobe_of([:shirt, :jeans])
   _ = wardrobe.add(Details { ..anytime(:sneakers), occasions: [:casual] })
-  expect forecast(wardrobe, monday, :mild).shortage?.missing_even_if_washed == [:shoes]
+  expect forecast(wardrobe, monday, :mild).shortage?.cure == :no_wash([:shoes])
 }
 
 test "laundry is no cure if her only top is the one that she has on" {
   found = forecast(wardrobe_of([:shirt, :jeans, :boots]), monday, :mild)
-  expect found.shortage == Shortage {
-    day: monday + 1,
-    missing: [:top],
-    wash_by: monday,
-    missing_even_if_washed: [:top],
-    is_urgent: true,
-  }
+  expect found.shortage
+    == Shortage { day: monday + 1, missing: [:top], cure: :no_wash([:top]), is_urgent: true }
 }
 
 test "a day off needs no work outfit" {
@@ -158,6 +154,11 @@ test "after any log, the plan has only clean pieces, and stops only when there's
   }
 }
 
+// What she'd lack after the laundry day that helps most.
+fn still_missing(cure: Cure) -> List<Layer> {
+  if cure is :no_wash(layers) { layers } else { [] }
+}
+
 test "after any log, the advice is the last day when a wash would leave an outfit, if there is one" (
   clothes: List<(Basic, SmallLimit)>,
   days: List<Lived>,
@@ -170,20 +171,17 @@ test "after any log, the advice is the last day when a wash would leave an outfi
   shortage = found.shortage else return
   if shortage.day == today {
     // No wash is in time, so it's enough that she owns an outfit.
-    expect shortage.missing_even_if_washed == missing_layers(wardrobe.garments, weather)
+    expect still_missing(shortage.cure) == missing_layers(wardrobe.garments, weather)
     return
   }
 
-  var last_in_time: Day? = none
+  var best: Day = today, least: List<Layer> = Layer.all.list()
   for wash in today..shortage.day {
     missing = missing_layers(clean_on(shortage.day, wardrobe, found.plan, wash: wash), weather)
-    if missing.is_empty() { last_in_time = wash }
-    if wash == shortage.wash_by { expect shortage.missing_even_if_washed == missing }
-    expect shortage.missing_even_if_washed.size <= missing.size
+    if missing.size <= least.size { (best, least) = (wash, missing) }
   }
 
-  expect today <= shortage.wash_by < shortage.day
-  expect last_in_time == if shortage.is_cured_by_laundry() { some(shortage.wash_by) } else { none }
+  expect shortage.cure == if least.is_empty() { Cure.wash_by(best) } else { :no_wash(least) }
 }
 
 test "if no wash is enough, only what's lacking after the best one is named" {
@@ -194,8 +192,7 @@ test "if no wash is enough, only what's lacking after the best one is named" {
   expect forecast(wardrobe, monday, :mild).shortage == Shortage {
     day: monday + 2,
     missing: [:top, :bottom],
-    wash_by: monday,
-    missing_even_if_washed: [:top],
+    cure: :no_wash([:top]),
     is_urgent: true,
   }
 }
@@ -247,14 +244,14 @@ test "with clothes that are gone, unsuitable or going out of season, the forecas
   if shortage.day == closet.today {
     laundry_day = Entry { ..morning, is_laundry_day: true }
     washed = closet.wearable(morning, log + [laundry_day], is_night: true)
-    expect names(shortage.missing_even_if_washed) == closet.lacks(washed, weather)
+    expect names(still_missing(shortage.cure)) == closet.lacks(washed, weather)
     if closet.items.all(it => it.stains.is_empty() and it.trips.is_empty()) {
-      expect names(shortage.missing_even_if_washed) == lacking_if_clean
+      expect names(still_missing(shortage.cure)) == lacking_if_clean
     }
 
     expect shortage.is_urgent == lacking_if_clean.is_empty()
     tonight = closet.wearable(morning, log + [morning], is_night: true)
-    expect shortage.is_cured_tonight == closet.lacks(tonight, weather).is_empty()
+    expect (shortage.cure == :noted_wash) == closet.lacks(tonight, weather).is_empty()
     return
   }
 
@@ -266,7 +263,8 @@ test "with clothes that are gone, unsuitable or going out of season, the forecas
     if lacking.size <= (least?.size else lacking.size) { (best, least) = (wash, lacking) }
   }
 
-  expect shortage.wash_by == best and names(shortage.missing_even_if_washed) == least
+  expect names(still_missing(shortage.cure)) == least
+  expect (shortage.cure == :wash_by(best)) == (least?.size == 0)
   expect shortage.is_urgent
     == ((morning.day <= closet.today + 2 and lacking_if_clean.is_empty())
       or (least?.size == 0 and best <= closet.today + 1))
@@ -440,6 +438,10 @@ test "the rules go a layer at a time, so README.md's example lasts three days an
   expect forecast(wardrobe, monday, :mild).shortage?.day == monday + 4
 }
 
+fn is_last_chance(cure: Cure, today: Day) -> Bool {
+  cure == :wash_by(today) or cure is :wash_today | :noted_wash
+}
+
 test "if she follows each morning's plan, it's red on the eve of her last chance to wash" (
   seed: u64,
   weather: Weather,
@@ -448,9 +450,7 @@ test "if she follows each morning's plan, it's red on the eve of her last chance
   var wardrobe = closet.wardrobe(), was_red = true
   for today in closet.today..closet.today + 14 {
     found = forecast(wardrobe, today, weather)
-    if found.shortage is some(shortage)
-        and shortage.is_cured_by_laundry()
-        and shortage.wash_by == today {
+    if found.shortage is some(shortage) and is_last_chance(shortage.cure, today) {
       expect was_red and shortage.is_urgent
       return
     }
@@ -472,9 +472,9 @@ test "once the outfits have run out, today's load is enough only if it brings ba
   var wardrobe = wardrobe_of([:shirt, :boots])
   skirt = wardrobe.add(Details { ..anytime(:skirt), wears_per_wash: 1 })
   wardrobe.record(wearing(monday - 1, [0, 1, skirt]))
-  (load, is_enough): (List<Id>, Bool) = each(([], false), ([0], false), ([0, skirt], true))
+  (load, cure): (List<Id>, Cure) =
+    each(([], :wash_today), ([0], :wash_today), ([0, skirt], :noted_wash))
   wardrobe.record(Entry { ..wearing(monday, []), load })
   shortage = forecast(wardrobe, monday, :mild).shortage else panic("nothing is clean yet")
-  expect shortage.day == monday and shortage.is_cured_by_laundry()
-  expect shortage.is_cured_tonight == is_enough
+  expect shortage.day == monday and shortage.cure == cure
 }

@@ -12,8 +12,8 @@ test "the sample has something to show in every season" {
   expect network(wardrobe).stranded().any(it => it.garment.details.name == "Pleated skirt")
   expect overlooked(wardrobe.garments.map(it => usage(wardrobe, it))).size >= 2
   expect not ideas(wardrobe, today).is_empty()
-  expect forecast(wardrobe, today, wardrobe.entry_on(today).weather).shortage?.is_cured_by_laundry()
-    == true
+  found = forecast(wardrobe, today, wardrobe.entry_on(today).weather)
+  expect found.shortage is some(shortage) and shortage.cure is not :no_wash(_)
 }
 
 test "the sample has a load, a stain and a piece at the cleaner's, on any day" {
