@@ -8,6 +8,8 @@ import ./shortage { Shortage, is_rightly_told, shortage_on }
 import ./thrift { Thrift, kept_back, thrifty_ways }
 import ./wardrobe { Wardrobe }
 
+part proofs/forecast
+
 pub const days_ahead = 28
 
 // Only the latest entries guide the choice of outfits, which keeps a long log quick.
@@ -62,35 +64,9 @@ fn last_season(wardrobe: Wardrobe, today: Day) -> Season {
 // today, unless she's already dressed or has said that today isn't for work.
 fn forecast_by(rules: [Thrift], wardrobe: Wardrobe, today: Day, weather: Weather) -> Forecast {
   claim every planned in result.plan { covers_every_layer(planned.pieces, weather) }
-  claim every planned in result.plan {
-    planned.day >= today and wardrobe.entry_on(planned.day).occasion == :work
-  }
-
-  claim every planned in result.plan {
-    every piece in planned.pieces { piece.is_owned(planned.day) and piece.suits(weather, :work) }
-  }
-
-  claim if result.shortage is some(shortage) { not shortage.missing.is_empty() }
-
-  // Each piece is clean and in season on its day, once she's worn all that's planned before it.
   claim every planned in result.plan { is_wearable(planned, wardrobe, result.plan, today, weather) }
-
-  // Each workday has one outfit, until they run out or four weeks are up.
-  spec end = result.shortage?.day else today + 28
-  claim every later in 1..result.plan.size { result.plan[later - 1].day < result.plan[later].day }
-  claim every planned in result.plan { planned.day < end and needs_outfit(wardrobe, planned.day) }
-  claim every day in today..end {
-    not needs_outfit(wardrobe, day) or any planned in result.plan { planned.day == day }
-  }
-
-  // They only run out on a workday, and the warning is right if she follows this very plan.
-  claim if result.shortage is some(shortage) {
-    workday = Entry { ..wardrobe.entry_on(shortage.day), weather }
-    followed = log_if_followed(wardrobe, result.plan, today, weather, shortage.day)
-    today <= shortage.day < today + 28
-      and needs_outfit(wardrobe, shortage.day)
-      and is_rightly_told(shortage, workday, followed, wardrobe, today)
-  }
+  claim dresses_each_workday(result, wardrobe, today)
+  claim warns_rightly(result, wardrobe, today, weather)
 
   var history = wardrobe.log.before(today).list(), plan = List<PlannedDay>()
   for day in today..today + days_ahead {
@@ -124,66 +100,4 @@ fn forecast_by(rules: [Thrift], wardrobe: Wardrobe, today: Day, weather: Weather
   }
 
   Forecast { plan, shortage: none }
-}
-
-spec fn needs_outfit(wardrobe: Wardrobe, day: Day) -> Bool {
-  wardrobe.entry_on(day).occasion == :work and wardrobe.entry_on(day).worn.is_empty()
-}
-
-// The log as it would stand on `morning`, if she wore what's planned and noted no more laundry.
-spec fn log_if_followed(
-  wardrobe: Wardrobe,
-  plan: [PlannedDay],
-  today: Day,
-  weather: Weather,
-  morning: Int,
-) -> [Entry] {
-  decreases max(morning - today, 0)
-
-  if morning <= today { return wardrobe.log.before(today) }
-  day = Day.of(morning - 1) else return []
-  log_if_followed(wardrobe, plan, today, weather, day)
-    + [day_if_followed(wardrobe, plan, weather, day)]
-}
-
-spec fn day_if_followed(
-  wardrobe: Wardrobe,
-  plan: [PlannedDay],
-  weather: Weather,
-  day: Day,
-) -> Entry {
-  planned = plan.first_where(it => it.day == day) else return wardrobe.entry_on(day)
-  Entry { ..wardrobe.entry_on(day), weather, worn: planned.pieces.map(piece => piece.id) }
-}
-
-proof fn later_plans_change_nothing(
-  wardrobe: Wardrobe,
-  plan: [PlannedDay],
-  later: PlannedDay,
-  today: Day,
-  weather: Weather,
-  morning: Day,
-) {
-  require morning <= later.day
-  decreases max(morning - today, 0)
-  claim log_if_followed(wardrobe, plan + [later], today, weather, morning)
-    == log_if_followed(wardrobe, plan, today, weather, morning)
-
-  if morning > today {
-    later_plans_change_nothing(wardrobe, plan, later, today, weather, morning - 1)
-  }
-}
-
-spec fn is_wearable(
-  planned: PlannedDay,
-  wardrobe: Wardrobe,
-  plan: [PlannedDay],
-  today: Day,
-  weather: Weather,
-) -> Bool {
-  history = log_if_followed(wardrobe, plan, today, weather, planned.day)
-  workday = Entry { ..wardrobe.entry_on(planned.day), weather }
-  every piece in planned.pieces {
-    wardrobe.garments.has(piece) and is_ready(piece, history, workday, wardrobe.settings)
-  }
 }
