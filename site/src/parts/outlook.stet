@@ -7,15 +7,23 @@ import ./words
 
 pub data Outlook { headline: Text, advice: Text, is_urgent: Bool = false }
 
+// `mild_news` is mild weather's outlook, if `news` speaks only of a coat or a warm layer.
+pub data Report { expected: Forecast, news: Outlook, mild_news: Outlook? }
+
+// The forecast from today on, if this weather holds.
+pub fn report_for(weather: Weather) -> Report {
+  expected = forecast(store.wardrobe, clock.today, weather)
+  Report { news: outlook(expected, weather), mild_news: mild_outlook(expected), expected }
+}
+
 fn has_no_workdays() -> Bool { store.wardrobe.settings.workdays.is_empty() }
 
-// Mild weather's outlook, if the one for `expected` speaks only of a coat or a warm layer.
-pub fn mild_outlook(expected: Forecast) -> Outlook? {
+fn mild_outlook(expected: Forecast) -> Outlook? {
   if has_no_workdays() or not (try expected.shortage).lacks_only_outer_layers() { return none }
   outlook(forecast(store.wardrobe, clock.today, :mild), :mild)
 }
 
-pub fn outlook(expected: Forecast, weather: Weather) -> Outlook {
+fn outlook(expected: Forecast, weather: Weather) -> Outlook {
   if has_no_workdays() {
     return Outlook {
       headline: "You have no workdays",

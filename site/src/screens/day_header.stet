@@ -4,9 +4,9 @@ import locale
 import router
 import time
 import ../clock
-import ../parts/outlook { MildNews, mild_outlook, outlook }
+import ../parts/outlook { MildNews, report_for }
 import ../rules/days { date_of }
-import ../rules/forecast { forecast }
+import ../rules/kinds { Weather }
 import ../rules/log { Entry }
 import ../store
 
@@ -27,7 +27,7 @@ pub view DayHeader(entry: Entry, ...header) {
         }
       </p>
     </hgroup>
-    if entry.day == clock.today { <ForecastLink entry={entry}/> }
+    if entry.day == clock.today { <ForecastLink weather={entry.weather}/> }
     <div class="row">
       <label class="laundry-switch">
         <input
@@ -48,17 +48,15 @@ pub view DayHeader(entry: Entry, ...header) {
   </header>
 }
 
-view ForecastLink(entry: Entry) {
-  live expected = forecast(store.wardrobe, entry.day, entry.weather)
-  live news = outlook(@expected, entry.weather)
-  live mild_news = mild_outlook(@expected)
+view ForecastLink(weather: Weather) {
+  live report = report_for(weather)
 
   <div class="news">
-    <a class="forecast" class.is-urgent={@news.is_urgent} href="/laundry">
+    <a class="forecast" class.is-urgent={@report.news.is_urgent} href="/laundry">
       <Icon name={icons.washing_machine}/>
-      {@news.headline}
+      {@report.news.headline}
     </a>
-    if @mild_news is some(mild) and mild.is_urgent {
+    if @report.mild_news is some(mild) and mild.is_urgent {
       <a class="forecast mild is-urgent" href="/laundry"><span><MildNews news={mild}/></span></a>
     }
   </div>

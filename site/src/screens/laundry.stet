@@ -5,10 +5,10 @@ import ../clock
 import ../parts/conditions { WeatherChoice }
 import ../parts/drawing { FlatLay }
 import ../parts/links { GarmentLink }
-import ../parts/outlook { MildNews, mild_outlook, outlook }
+import ../parts/outlook { MildNews, report_for }
 import ../parts/words
 import ../rules/days { Day, date_of }
-import ../rules/forecast { Forecast, forecast }
+import ../rules/forecast { Forecast }
 import ../rules/kinds { Weather }
 import ../rules/standing { basket_by_night }
 import ../store
@@ -18,23 +18,21 @@ import ./washing { Load }
 
 view Laundry(edit weather: Weather? = none) at "/laundry" in Layout {
   live assumed = @weather else store.wardrobe.entry_on(clock.today).weather
-  live expected = forecast(store.wardrobe, clock.today, @assumed)
-  live news = outlook(@expected, @assumed)
-  live mild_news = mild_outlook(@expected)
+  live report = report_for(@assumed)
 
   <title>"Laundry · What I Actually Wear"</title>
   <header>
     <hgroup>
-      <h1 class.danger={@news.is_urgent}>{@news.headline}</h1>
-      <p>{@news.advice}</p>
+      <h1 class.danger={@report.news.is_urgent}>{@report.news.headline}</h1>
+      <p>{@report.news.advice}</p>
     </hgroup>
   </header>
   <div class="stack">
     <WeatherChoice legend="If the weather stays" chosen={@assumed} on.choose={@weather = value}/>
-    if @mild_news is some(mild) {
+    if @report.mild_news is some(mild) {
       <p class="mild" class.is-urgent={mild.is_urgent}><MildNews news={mild}/></p>
     }
-    <Plan expected={@expected}/>
+    <Plan expected={@report.expected}/>
     <small class="muted">
       "This is one way to stretch your clean clothes. It supposes that you save them for workdays, and that you'd wear any that suit."
     </small>
