@@ -4,9 +4,6 @@ import time
 // A day is a count from January 1, 1970, so the next one is `day + 1`.
 pub type Day = time.DayNumber
 
-// A browser writes the year 0 as 1, so an address with that year counts as unreadable.
-pub const first_year = 1
-
 pub type Hemisphere = north | south
 
 pub table Season | label: Str {

@@ -5,13 +5,13 @@ import time { YearMonth }
 import ../clock
 import ../parts/conditions { weather_icon }
 import ../parts/drawing { FlatLay }
-import ../rules/days { Day, date_of, first_year, weekday_of }
+import ../rules/addresses { month_shown }
+import ../rules/days { Day, date_of, weekday_of }
 import ../store
 import ./layout { Layout }
 
 view Calendar(edit month: YearMonth? = none) at "/calendar" in Layout {
-  live this_month = date_of(clock.today).year_month()
-  live shown = if @month is some(asked) and asked.year >= first_year { asked } else { @this_month }
+  live shown = month_shown(@month, clock.today)
   live first: Day = @shown.first_day().day_number()
   live last: Day = @shown.last_day().day_number()
   live entries = store.wardrobe.log.entries.filter(entry => @first <= entry.day <= @last)

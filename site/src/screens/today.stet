@@ -2,7 +2,7 @@
 import time
 import ../clock
 import ../parts/conditions { OccasionChoice, WeatherChoice }
-import ../rules/days { Day, first_year }
+import ../rules/addresses { day_shown }
 import ../store
 import ./day_header { DayHeader }
 import ./layout { Layout }
@@ -13,12 +13,7 @@ import ./undo { undo_for }
 import ./washing { Load, Stains }
 
 view Today(date: time.Date? = none) at "/" in Layout {
-  live day: Day = if date is some(asked) and asked.year >= first_year {
-    min(asked.day_number(), clock.today)
-  } else {
-    clock.today
-  }
-
+  live day = day_shown(date, clock.today)
   live entry = store.wardrobe.entry_on(@day)
   live undo = undo_for(@day)
 
