@@ -1,7 +1,7 @@
-// The wardrobe that's on show, and the ways to change it.
+// The wardrobe that's on show, and the ways to change it. A change that's refused fails, and the
+// screen that asked for it says why.
 import json
 import storage
-import widgets/toasts
 import ./clock
 import ./rules/days { Day }
 import ./rules/garment { Details, Garment, Id, Reach }
@@ -141,17 +141,11 @@ pub fn set_stain(day: Day, id: Id, is_stained: Bool) {
     it.mark_stain(id, day)
   } else {
     it.unmark_stain(id, day)
-  }) catch _ {
-    warn_of_removal()
-  }
+  })
 }
 
-fn warn_of_removal() {
-  toasts.show("That piece was just removed in another tab.", kind: :warning)
-}
-
-// Returns the entry as it was last saved, or none if the change was refused.
-fn change_day(day: Day, make_change: pure fn(edit Entry)) -> Entry? {
+// Returns the entry as it was last saved. It fails if a piece joins the day that wasn't hers then.
+fn change_day(day: Day, make_change: pure fn(edit Entry)) -> Entry {
   change(it => {
     // A tap changes no other day, and no garment.
     claim every entry in old it.log.entries { entry.day == day or it.log.entries.has(entry) }
@@ -163,22 +157,23 @@ fn change_day(day: Day, make_change: pure fn(edit Entry)) -> Entry? {
     make_change(edit entry)
     it.record(entry)
     was
-  }) catch _ {
-    warn_of_removal()
-    return none
-  }
+  })
+}
+
+fn change_beside_pieces(day: Day, make_change: pure fn(edit Entry)) {
+  _ = change_day(day, make_change) catch _ { panic("only a piece that joins a day is refused") }
 }
 
 pub fn set_weather(day: Day, weather: Weather) {
-  _ = change_day(day, entry => entry.weather = weather)
+  change_beside_pieces(day, entry => entry.weather = weather)
 }
 
 pub fn set_occasion(day: Day, occasion: Occasion) {
-  _ = change_day(day, entry => entry.occasion = occasion)
+  change_beside_pieces(day, entry => entry.occasion = occasion)
 }
 
 pub fn set_laundry(day: Day, is_done: Bool) {
-  _ = change_day(day, entry => entry.is_laundry_day = is_done)
+  change_beside_pieces(day, entry => entry.is_laundry_day = is_done)
 }
 
 fn change_load(day: Day, make_change: pure fn(edit List<Id>)) {
@@ -195,7 +190,9 @@ pub fn add_to_load(day: Day, ids: List<Id>) {
 }
 
 pub fn take_from_load(day: Day, id: Id) {
-  change_load(day, load => load.retain(other => other != id))
+  change_load(day, load => load.retain(other => other != id)) catch _ {
+    panic("only a piece that joins a day is refused")
+  }
 }
 
 // A loss can only be undone in the wardrobe that it happened to.
@@ -204,7 +201,7 @@ pub type Undo { pub readonly loss: Loss, edition: Int? }
 // Returns a way back, if that took any piece out of the outfit.
 pub fn set_outfit(day: Day, ids: List<Id>) -> Undo? {
   @replacements.read_again()
-  was = try change_day(day, entry => entry.worn = ids)
+  was = change_day(day, entry => entry.worn = ids)
   Undo { loss: try loss_of(was, ids), edition: @edition }
 }
 

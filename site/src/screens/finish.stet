@@ -1,6 +1,7 @@
 // The rest of an outfit that she's begun, or a line on why there's none to suggest.
 import locale
 import ../parts/drawing { FlatLay }
+import ../parts/warnings { warn_of_removal }
 import ../parts/words
 import ../rules/garment { Garment }
 import ../rules/ideas { finish }
@@ -23,7 +24,9 @@ pub view FinishTheLook(entry: Entry) {
       <button
         class="small"
         aria-label="Wear this: Finish the look"
-        on.click={store.add_to_outfit(entry.day, pieces.map(piece => piece.id))}
+        on.click={store.add_to_outfit(entry.day, pieces.map(piece => piece.id)) catch _ {
+          warn_of_removal()
+        }}
       >
         "Wear this"
       </button>

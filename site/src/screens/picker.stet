@@ -2,6 +2,7 @@
 import icons { Icon }
 import ../clock
 import ../parts/drawing { Drawing }
+import ../parts/warnings { warn_of_removal }
 import ../rules/garment { Garment, Id }
 import ../rules/kinds { Shelf }
 import ../rules/log { Entry }
@@ -61,7 +62,9 @@ view Tile(offer: Offer, entry: Entry) {
     aria-label={offer.garment.details.name}
     aria-describedby="note-{offer.garment.id}"
     aria-pressed={@is_worn}
-    on.click={store.set_worn(entry.day, offer.garment.id, not @is_worn)}
+    on.click={store.set_worn(entry.day, offer.garment.id, not @is_worn) catch _ {
+      warn_of_removal()
+    }}
   >
     <span class="cloth"><Drawing garment={offer.garment}/></span>
     if @is_worn { <span class="tick"><Icon name={icons.check}/></span> }

@@ -2,6 +2,7 @@
 import icons { Icon }
 import widgets/shortcuts
 import widgets/toasts
+import ../parts/warnings { warn_of_removal }
 import ../rules/days { Day }
 import ../rules/garment { Id }
 import ../store
@@ -20,7 +21,12 @@ pub helper undo_for(day: Day) {
   }
 
   pub fn replace_outfit(ids: List<Id>) {
-    if store.set_outfit(day, ids) is some(step) { @last_step = step }
+    way_back = store.set_outfit(day, ids) catch _ {
+      warn_of_removal()
+      return
+    }
+
+    if way_back is some(step) { @last_step = step }
   }
 
   pub fn go_back() {

@@ -1,8 +1,10 @@
 // A day's load, and its stains.
 import ../clock
 import ../parts/pieces { PieceField }
+import ../parts/warnings { warn_of_removal }
 import ../parts/words
-import ../rules/garment { Garment }
+import ../rules/days { Day }
+import ../rules/garment { Garment, Id }
 import ../rules/loads { Shade, pile_of }
 import ../rules/log { Entry }
 import ../rules/standing { condition_on, is_offered }
@@ -14,13 +16,21 @@ fn offered_on(entry: Entry) -> List<Garment> {
     .sorted_by(it => Int(it.shelf()))
 }
 
+fn add_to_load(day: Day, ids: List<Id>) {
+  store.add_to_load(day, ids) catch _ { warn_of_removal() }
+}
+
+fn set_stain(day: Day, id: Id, is_stained: Bool) {
+  store.set_stain(day, id, is_stained) catch _ { warn_of_removal() }
+}
+
 pub view Load(entry: Entry) {
   var empty_pile: Shade? = none
 
   fn add(shade: Shade) {
     pile = pile_of(shade, offered_on(entry), store.wardrobe.log.before(entry.day), entry)
     @empty_pile = if pile.is_empty() { shade } else { none }
-    if not pile.is_empty() { store.add_to_load(entry.day, pile.map(it => it.id)) }
+    if not pile.is_empty() { add_to_load(entry.day, pile.map(it => it.id)) }
   }
 
   <section class="load">
@@ -37,7 +47,7 @@ pub view Load(entry: Entry) {
       offered={offered_on(entry)}
       on.add={
         @empty_pile = none
-        store.add_to_load(entry.day, [value])
+        add_to_load(entry.day, [value])
       }
       on.remove={store.take_from_load(entry.day, value)}
     >
@@ -65,8 +75,8 @@ pub view Stains(entry: Entry) {
       placeholder="Mark a piece as stained"
       chosen={store.wardrobe.garments.filter(it => it.stains.has(entry.day))}
       offered={offered_on(entry).sorted_by(it => not entry.worn.has(it.id))}
-      on.add={store.set_stain(entry.day, value, true)}
-      on.remove={store.set_stain(entry.day, value, false)}
+      on.add={set_stain(entry.day, value, true)}
+      on.remove={set_stain(entry.day, value, false)}
     >
       view note(garment) { {state_of(garment, entry)} }
     </PieceField>

@@ -37,6 +37,16 @@ pub fn a_removal_locks_no_outfit(
   true
 }
 
+// A day is only refused for a piece that joins it, so new weather or a shorter load can't be.
+pub fn a_day_with_no_new_piece_is_saved(take wardrobe: Wardrobe, entry: Entry) -> Bool {
+  require entry.worn.all(id => wardrobe.entry_on(entry.day).worn.has(id))
+  require entry.load.all(id => wardrobe.entry_on(entry.day).load.has(id))
+  claim result
+
+  wardrobe.record(entry) catch _ { return false }
+  true
+}
+
 // A piece that a tap took off comes back with the rest, even if something has been removed since.
 pub fn a_lost_outfit_comes_back(
   take wardrobe: Wardrobe,
