@@ -10,7 +10,7 @@ import ./rules/garment { Details }
 import ./rules/log { Entry }
 import ./rules/trips { Trip }
 import ./rules/wardrobe { Wardrobe }
-import ./scenes { february, one_bottom }
+import ./scenes { clock_on, february, one_bottom }
 
 with test_tabs
 
@@ -33,6 +33,39 @@ test "a newcomer adds three pieces, and is dressed and warned on her first morni
 
   // She has her only clothes on until then, so no wash would help.
   expect tab.texts(css(".forecast")) == ["There's no work outfit for Thursday"]
+}
+
+test "README.md's first morning goes as it says, on any day of the week and in any season" {
+  set_time_limit(120s)
+  (date, runs_out) = each(
+    ("2027-01-09", "Monday"),
+    ("2027-02-28", "Tuesday"),
+    ("2027-05-31", "Wednesday"),
+    ("2027-08-31", "Thursday"),
+    ("2027-10-13", "Friday"),
+    ("2027-12-30", "Saturday"),
+    ("2028-07-14", "Sunday"),
+  )
+  with Clock = clock_on(date) {
+    tab = open_tab("/")
+    tab.click("Add my first piece")
+    tab.type("Price", "40")
+    tab.click("Add to wardrobe")
+    for kind in ["Blouse", "Trousers", "Flats"] { click_each(tab, [kind, "Add to wardrobe"]) }
+    click_each(tab, ["Close", "Settings", "Sat", "Sun"])
+
+    click_each(tab, ["Today", "Sky blue shirt", "Sky blue trousers", "Sky blue flats"])
+    expect tab.is_visible("Logged. Every layer is covered.")
+
+    tab.click("Wardrobe")
+    [shirt, blouse, ..] = tab.texts(css("tbody tr:has(.named)")) else panic("she has four pieces")
+    expect shirt.starts_with("Sky blue shirt Tops 1 0 ") and shirt.ends_with(" $40.00 $40.00")
+    expect blouse == "Sky blue blouse Tops 0 1 Never – –"
+
+    tab.click("Laundry")
+    expect basket(tab) == ["Sky blue shirt Worn once"] and tab.count(css("h1.danger")) == 1
+    expect news(tab) == ["Work outfits run out {runs_out}", "Do laundry by tomorrow."]
+  }
 }
 
 test "the page says so when what's saved can't be read" {
